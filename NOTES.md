@@ -1,0 +1,62 @@
+# Notes
+
+## Open questions
+The brief doesn't settle these. Each says what the app does today.
+
+- **What if the last inspection reads thicker than the one before?** Steel doesn't grow back, so the
+  part is projected to stay as it is, and the page asks for it to be measured again.
+- **What if a part once read below its discard thickness, and later above?** It stays marked until
+  the low reading is struck out. That's stricter than the last two inspections alone.
+- **What if the last two inspections are only days apart?** They're still the two that count. The
+  page warns that the rate is rough if they're under 30 days apart.
+- **Does time ashore count as wear?** Yes, the rate is per calendar day. A part that spent long in the
+  store between its last two inspections will wear faster than its projection says.
+- **What if the lift date has passed?** The mooring needs work, and its parts are projected to today.
+
+## Rules that always hold
+### Who may do what
+- Nobody sees or changes anything without signing in, and nobody joins without an invitation.
+- Everyone who is signed in sees every mooring, part and reading, and the logbook.
+- A **deckhand** enters readings, strikes out their own, and replaces, moves, reorders, takes off and
+  scraps parts.
+- A **harbormaster** does all that too. Only they can add, change or remove a mooring, set its next
+  lift, list a part, change a part's tag or discard thickness, remove a position, bring back a
+  scrapped part, strike out someone else's reading, invite deckhands or see email addresses.
+- An **admin** is a harbormaster who also gives out roles.
+
+### Wear
+- Any part that's projected to fall below its discard thickness before the next lift is marked for
+  replacement. The projection is the straight line through its last two inspections.
+- A part that has been measured below its discard thickness is always marked, and can't be fitted.
+- A part with fewer than two inspections is never called sound.
+- A mooring is never called sound while a part is marked or missing, or its lift is overdue.
+
+### Parts
+- A part is never on two moorings, even if two deckhands fit it at once. The second is told who got
+  there first.
+- Two parts are never in the same position, and no two parts have the same tag.
+- A part only goes where the same kind is listed, with a discard thickness that's no higher than its
+  own. So a deckhand can't lower the bar by swapping in a lighter part.
+- A scrapped part is never fitted.
+- Every move is written in the logbook, under the name of whoever made it.
+
+### The record
+- A part's readings follow it when it moves.
+- No part, reading or logbook entry is ever deleted. A wrong reading is struck out, and stays in view.
+- Nobody enters a reading in someone else's name, or for a day that hasn't come.
+
+## Other rules that a user would notice
+- Thicknesses are in millimeters, to one decimal place, from 0.1 to 200.
+- A part's readings from one day are one inspection, and the thinnest counts.
+- A part that would be exactly at its discard thickness on the day of the lift isn't marked.
+  Projected thicknesses are rounded down.
+- A mooring is a list of positions, from the buoy down. A part that's moved or taken off leaves a gap,
+  which counts as work until it's filled or the harbormaster removes the position.
+- A part can also be moved onto a mooring as an extra, which adds a position at the bottom.
+- A new part that a deckhand fits takes its size and discard thickness from its position, and is
+  measured as it goes on. Changing a fitted part's size or discard thickness changes its position's.
+- A reading that's over a fifth thicker than the part was when new, or over 30 years old, is refused
+  as a slip of the finger. So is a lift that's over 10 years from today.
+- Mooring names and part tags are compared without regard to case.
+- Removing a mooring sends its parts to the store.
+- "Today" is the date in the server's time zone.
