@@ -1,0 +1,41 @@
+import test_tabs { css }
+import server/scenarios { anonymous, becomes_true }
+import ./account { joined }
+import ./main { play }
+import ./test_harbor { date, harbormaster, mooring }
+
+with scenarios
+
+test "the harbormaster adds a mooring, and a deckhand sees it" with test_tabs {
+  play(() => {
+    (office, deck) = (harbormaster().open_tab("/"), joined("ann").open_tab("/"))
+    office.click("Add a mooring")
+    office.type("Name", "A1")
+    office.type("Next lift", "2027-06-01")
+    office.click("Add")
+    expect becomes_true(5s, () => deck.has_text(css("main"), "A1"))
+    expect not deck.is_visible("Add a mooring")
+  })
+}
+
+test "a mooring needs a name of its own, and a lift within ten years" {
+  play(() => {
+    office = harbormaster()
+    _ = office.send(Server.moorings.add(mooring("A1", "2027-06-01")))
+    expect office.send(Server.moorings.add(mooring(" a1", "2027-06-01"))) fails e
+      and e.message == "There's already a mooring called A1."
+    for lift in ["2072-06-01", "0027-06-01"] {
+      expect office.send(Server.moorings.add(mooring("A2", lift))) fails e
+        and e.message.contains("Check the year")
+    }
+  })
+}
+
+test "neither a deckhand nor a stranger can add a mooring" {
+  play(() => {
+    adding = Server.moorings.add(mooring("A1", "2027-06-01"))
+    expect joined("ann").send(adding) fails e
+      and e.message == "Only the harbormaster can add a mooring."
+    expect anonymous().send(adding) fails e and e.kind is :signed_out
+  })
+}
