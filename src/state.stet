@@ -54,7 +54,15 @@ pub State is saved_state.Stored {
     // A new table won't compile until it's listed here.
     State { names: _, moorings: _ } = after
 
-    rules.guard_names(before, after, edit tx)
-    rules.guard_moorings(before, after, edit tx)
+    tx.guard_rule(
+      "only a harbormaster can set someone else's name",
+      rules.names_are_own(before, after, tx),
+    )
+
+    kept_moorings = tx.keeps_rule(
+      "only a harbormaster can add, change or remove a mooring",
+      rules.moorings_are_harbormasters(before, after, tx),
+    )
+    proved require kept_moorings
   }
 }
