@@ -1,0 +1,184 @@
+// Projects a part's wear. The server judges parts with this, and the page draws their charts and
+// previews a change with it, so the two agree. It's all in whole days and tenths of a millimeter,
+// so no rounding can change a verdict.
+import time { Date }
+import ./gear { Millimeters, Thickness }
+
+pub data Measurement { day: Date, thickness: Thickness }
+
+// The straight line through a part's last two inspections.
+pub data Trend { earlier: Measurement, latest: Measurement }
+  where earlier.day.day_number() < latest.day.day_number()
+
+// Returns the last inspection before the day with this number. A day's measurements are one
+// inspection, and the thinnest counts.
+fn inspection_before(measurements: [Measurement], limit: Int) -> Measurement? {
+  claim if result is some(found) {
+    measurements.has(found) and found.day.day_number() < limit and every other in measurements {
+      other.day.day_number() >= limit or counts_over(found, other)
+    }
+  } else {
+    every other in measurements { other.day.day_number() >= limit }
+  }
+
+  measurements
+    .filter(it => it.day.day_number() < limit)
+    .min_by(it => (-it.day.day_number(), it.thickness.units))
+}
+
+spec fn counts_over(one: Measurement, other: Measurement) -> Bool {
+  other.day.day_number() < one.day.day_number()
+    or (other.day.day_number() == one.day.day_number() and one.thickness <= other.thickness)
+}
+
+pub fn last_inspection(measurements: [Measurement]) -> Measurement? {
+  inspection_before(measurements, Int.max_value())
+}
+
+// Every inspection, oldest first.
+pub fn inspections(measurements: [Measurement]) -> List<Measurement> {
+  var found = List<Measurement>()
+  for next in measurements.sorted_by(it => (it.day.day_number(), it.thickness.units)) {
+    if found.last()?.day != next.day { found.push(next) }
+  }
+
+  found
+}
+
+// It's none until the part has been inspected on two days.
+pub fn trend(measurements: [Measurement]) -> Trend? {
+  claim every earlier in measurements {
+    every latest in measurements {
+      if are_last_two(measurements, earlier, latest) {
+        result is some(line) and is_same(line.earlier, earlier) and is_same(line.latest, latest)
+      }
+    }
+  }
+
+  latest = try last_inspection(measurements)
+  earlier = try inspection_before(measurements, latest.day.day_number())
+  Trend { earlier, latest }
+}
+
+spec fn is_same(one: Measurement, other: Measurement) -> Bool {
+  one.day.day_number() == other.day.day_number() and one.thickness == other.thickness
+}
+
+pub fn Trend.days(self) -> Int { @latest.day.day_number() - @earlier.day.day_number() }
+
+// Steel doesn't grow back, so a part that reads thicker than before has lost nothing.
+pub fn Trend.loss(self) -> Millimeters {
+  Millimeters.units(max(0, @earlier.thickness.units - @latest.thickness.units))
+}
+
+// The projected thickness, rounded down. For a day that isn't after the last inspection, it's what
+// was measured then.
+pub fn Trend.thickness_on(self, day: Date) -> Millimeters {
+  days_ahead = max(0, day.day_number() - @latest.day.day_number())
+  worn = (@loss().units * days_ahead).ceil_div(@days())
+  Millimeters.units(max(0, @latest.thickness.units - worn))
+}
+
+// The last day on which the part isn't below `discard`. It's none if the part is below it already,
+// or won't be within the calendar's range, as when it isn't wearing.
+pub fn Trend.good_until(self, discard: Thickness) -> Date? {
+  if @latest.thickness < discard or @loss() == 0 { return none }
+  @latest.day.plus_days(@days_left(discard))
+}
+
+fn Trend.days_left(self, discard: Thickness) -> Int {
+  require @latest.thickness >= discard and @loss() > 0
+
+  // The date that's shown for a part agrees with its verdict, to the day.
+  claim every day: Date {
+    (@thickness_on(day) >= discard) == (day.day_number() <= @latest.day.day_number() + result)
+  }
+
+  (@latest.thickness.units - discard.units) * @days() / @loss().units
+}
+
+// The day that a mooring's parts have to last until. If its lift is overdue, they're still wearing.
+pub fn horizon(next_lift: Date, today: Date) -> Date {
+  if next_lift.day_number() < today.day_number() { today } else { next_lift }
+}
+
+pub type Verdict =
+  | worn_out     // It has been measured below its discard thickness.
+  | wont_last    // It's projected to fall below that before the next lift.
+  | unprojected  // It hasn't had two inspections.
+  | sound
+
+// Whether the part is marked for replacement.
+pub fn Verdict.is_marked(self) -> Bool { self is :worn_out | :wont_last }
+
+pub fn is_worn_out(measurements: [Measurement], discard: Thickness) -> Bool {
+  measurements.any(it => it.thickness < discard)
+}
+
+pub fn verdict(
+  measurements: [Measurement],
+  discard: Thickness,
+  next_lift: Date,
+  today: Date,
+) -> Verdict {
+  spec is_measured_thin = any it in measurements { it.thickness < discard }
+
+  // The brief's rule. A part is marked just if it's been measured too thin, or the line through its
+  // last two inspections falls below its discard thickness by the next lift, or by today.
+  claim every earlier in measurements {
+    every latest in measurements {
+      if are_last_two(measurements, earlier, latest) {
+        falls = is_below_on(earlier, latest, discard, next_lift)
+          or is_below_on(earlier, latest, discard, today)
+        result is not :unprojected and result.is_marked() == (is_measured_thin or falls)
+      }
+    }
+  }
+
+  // No later reading or odd date can pass a part that's been measured too thin, and none is called
+  // sound on less than two days' readings.
+  claim if is_measured_thin { result.is_marked() }
+  claim if result is :sound {
+    any one in measurements {
+      any other in measurements { one.day != other.day }
+    }
+  }
+
+  if is_worn_out(measurements, discard) { return :worn_out }
+  line = trend(measurements) else return :unprojected
+  if line.falls_below(discard, next_lift, today) { :wont_last } else { :sound }
+}
+
+fn Trend.falls_below(self, discard: Thickness, next_lift: Date, today: Date) -> Bool {
+  require @latest.thickness >= discard
+  claim result
+    == (is_below_on(@earlier, @latest, discard, next_lift)
+      or is_below_on(@earlier, @latest, discard, today))
+
+  @thickness_on(horizon(next_lift, today)) < discard
+}
+
+spec fn are_last_two(
+  measurements: [Measurement],
+  earlier: Measurement,
+  latest: Measurement,
+) -> Bool {
+  earlier.day.day_number() < latest.day.day_number() and every other in measurements {
+    counts_over(latest, other)
+      and (other.day.day_number() == latest.day.day_number() or counts_over(earlier, other))
+  }
+}
+
+// Whether the exact line is below `discard` on a day after the last inspection. Both sides are
+// multiplied by the days between the inspections, so that nothing is divided.
+spec fn is_below_on(
+  earlier: Measurement,
+  latest: Measurement,
+  discard: Thickness,
+  day: Date,
+) -> Bool {
+  between = latest.day.day_number() - earlier.day.day_number()
+  ahead = day.day_number() - latest.day.day_number()
+  lost = earlier.thickness.units - latest.thickness.units
+  ahead > 0 and latest.thickness.units * between - lost * ahead < discard.units * between
+}
