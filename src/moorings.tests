@@ -39,3 +39,25 @@ test "neither a deckhand nor a stranger can add a mooring" {
     expect anonymous().send(adding) fails e and e.kind is :signed_out
   })
 }
+
+test "a change of lift is logged, and doesn't undo a change from another screen" with test_tabs {
+  play(() => {
+    office = harbormaster()
+    address = "/moorings/{office.send(Server.moorings.add(mooring("A1", "2027-06-01")))}"
+    (desk, launch) = (office.open_tab(address), office.open_tab(address, browser: "phone"))
+    desk.click("Edit or set lift")
+    launch.click("Edit or set lift")
+    desk.type("Next lift", "2027-03-13")
+    launch.type("Boat", "Puffin")
+    desk.click("Save")
+    launch.click("Save")
+    expect launch.has_text(css("dialog"), "while you were editing")
+    launch.click("Save")
+    expect launch.texts(css(".stats dd"))[..2] == ["Mar 13, 2027", "in 12 days"]
+    expect launch.texts(css(".log p")) == [
+      "hal changed the details of A1.",
+      "hal changed the next lift of A1 from Jun 1, 2027 to Mar 13, 2027.",
+      "hal added mooring A1, to be lifted on Jun 1, 2027.",
+    ]
+  })
+}

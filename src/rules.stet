@@ -11,3 +11,7 @@ pub fn names_are_own(before: State, after: State, tx: Tx) -> Bool {
 pub fn moorings_are_harbormasters(before: State, after: State, tx: Tx) -> Bool {
   is_harbormaster(tx.role) or after.moorings.all_changes(before.moorings, (_, _, _) => false)
 }
+
+pub fn log_is_faithful(before: State, after: State, tx: Tx) -> Bool {
+  after.log.all_changes(before.log, (_, was, now) => was is none and now?.author_id == tx.user_id)
+}

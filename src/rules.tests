@@ -3,7 +3,7 @@
 import time
 import ../share/wording
 import ./roles { Role }
-import ./state { Mooring }
+import ./state { Entry, Mooring }
 
 const day = time.Date { year: 2027, month: 3, day: 1 }
 
@@ -11,9 +11,14 @@ fn mooring(name: wording.MooringName) -> Mooring {
   Mooring { name, boat: "", note: "", next_lift: day }
 }
 
+fn entry(author_id: Str, subjects: List<Text> = []) -> Entry {
+  Entry { at: Moment.epoch(), author_id, topic: :move, subjects, text: "did something" }
+}
+
 fn harbor() -> State {
   var db = State {}
   db.moorings.insert("a1", mooring("A1"))
+  db.log.insert("old", entry("ann"))
   db
 }
 
@@ -38,4 +43,11 @@ test "only a harbormaster can set someone else's name" {
 test "only a harbormaster can add, change or remove a mooring" {
   expect is_for_harbormasters(db => db.moorings.put(each("a1", "c3"), mooring("C3")))
   expect is_for_harbormasters(db => db.moorings.remove("a1"))
+}
+
+test "the logbook is only added to, in one's own name" {
+  expect is_allowed(:deckhand, db => db.log.put("new", entry("ann")))
+  expect not is_allowed(:admin, db => db.log.put("new", entry("bo")))
+  expect not is_allowed(:admin, db => db.log.put("old", entry("ann", ["a1"])))
+  expect not is_allowed(:admin, db => db.log.remove("old"))
 }

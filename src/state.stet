@@ -1,5 +1,6 @@
 // What the server saves, and the rules that it follows. Rows are held in memory, and each change is
 // synced to a log on disk before the reply is sent.
+import calls
 import time
 import unicode
 import server/members
@@ -23,13 +24,32 @@ pub MooringIndexes is store.Indexes<Text, Mooring> {
   }
 }
 
+pub type Topic = plan | reading | move
+
+// A line of the logbook. `subjects` has the ids of the moorings and parts that it's about, and
+// `text` names them as they were called at the time.
+pub data Entry { at: Moment, author_id: Text, topic: Topic, subjects: List<Text>, text: Text }
+
+pub data EntryIndexes { subject: store.Index<Text> }
+
+pub EntryIndexes is store.Indexes<Text, Entry> {
+  fn add_keys(edit self, _id: Text, entry: Entry) {
+    for id in entry.subjects { @subject.add(id) }
+  }
+}
+
 // Everyone who is signed in may see all of these rows. Each table is keyed by id.
 pub type State {
   pub names: store.Table<Text, UserName> = store.Table(),  // Show these, and not email addresses.
   pub moorings: store.Table<Text, Mooring, store.InMemory, MooringIndexes> = store.Table(),
+  pub log: store.Table<Text, Entry, store.InMemory, EntryIndexes> = store.Table(),
 }
 
 pub State is store.Tables
+
+pub fn State.mooring(self, id: Str) -> Mooring {
+  @moorings.get(id) else fail calls.not_found("That mooring isn't in the harbor's list.")
+}
 
 pub const database = saved_state.Database<State>.new()
 
@@ -52,7 +72,7 @@ pub State is saved_state.Stored {
   // saved.
   fn rules(before: State, after: State, edit tx: saved_state.Tx) {
     // A new table won't compile until it's listed here.
-    State { names: _, moorings: _ } = after
+    State { names: _, moorings: _, log: _ } = after
 
     tx.guard_rule(
       "only a harbormaster can set someone else's name",
@@ -64,5 +84,11 @@ pub State is saved_state.Stored {
       rules.moorings_are_harbormasters(before, after, tx),
     )
     proved require kept_moorings
+
+    kept_log = tx.keeps_rule(
+      "the logbook is only added to, in one's own name",
+      rules.log_is_faithful(before, after, tx),
+    )
+    proved require kept_log
   }
 }

@@ -5,6 +5,8 @@ import site
 import ./layout { Layout, Porch }
 import ./account_screen
 import ./harbor_screen
+import ./logbook_screen
+import ./mooring_screen
 import ./people_screen
 import ./reset_screens
 import ./sign_in { SignInForm }

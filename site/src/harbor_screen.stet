@@ -17,7 +17,9 @@ view HarborScreen() at "/" in Shell {
     }
   </header>
   <ul class="list">
-    for mooring in @listed { <li>{mooring.details.name}</li> }
+    for mooring in @listed {
+      <li><a href="/moorings/{mooring.id}">{mooring.details.name}</a></li>
+    }
   </ul>
   if @is_adding { <AddMooringDialog on.close={@is_adding = false}/> }
 }

@@ -37,6 +37,9 @@ pub view Shell(children: view()) in Layout {
         <a href="/" aria-current={if @section == "moorings" { "page" }}>
           <Icon name={icons.sailboat}/>"Moorings"
         </a>
+        <a href="/logbook" aria-current={if @section == "logbook" { "page" }}>
+          <Icon name={icons.book_open}/>"Logbook"
+        </a>
         if @me.is_harbormaster {
           <a href="/people" aria-current={if @section == "people" { "page" }}>
             <Icon name={icons.users}/>"Crew"
@@ -73,3 +76,11 @@ pub view Porch(children: view()) {
 // An input and its label. If what's typed is refused, Stet puts the reason after the label, inside
 // the div.
 pub view Field(label: Str, ...input) {<div><label>{label} <input .../></label></div>}
+
+// A form's last row, in a dialog. `children` is the label of the button that sends it.
+pub view DialogButtons(children: view(), on.cancel) {
+  <footer>
+    <button type="button" on.click={on.cancel()}>"Cancel"</button>
+    <button class="primary">children()</button>
+  </footer>
+}

@@ -1,8 +1,10 @@
 // The harbormaster's forms for a mooring.
 import editing { Draft }
+import router
 import widgets/dialog
 import ../../src/moorings { Details }
-import ./layout { Field }
+import ../../src/survey { MooringSurvey }
+import ./layout { DialogButtons, Field }
 
 pub view AddMooringDialog(on.close) {
   var draft = Draft<Details>.blank()
@@ -13,15 +15,31 @@ pub view AddMooringDialog(on.close) {
       edits={edit @draft}
       key={1}
       on.submit={
-        _ = await Server.moorings.add(form)
+        id = await Server.moorings.add(form)
+        router.push("/moorings/{id}")
+      }
+    >
+      <MooringFields details={edit @draft}/>
+      <DialogButtons on.cancel={on.close()}>"Add"</DialogButtons>
+    </form>
+  </dialog.Dialog>
+}
+
+pub view EditMooringDialog(mooring: MooringSurvey, on.close) {
+  var draft = Draft.of(mooring.details)
+
+  <dialog.Dialog aria-label="Edit mooring" on.close={on.close()}>
+    <h2>"Edit mooring {mooring.details.name}"</h2>
+    <form
+      edits={edit @draft}
+      key={mooring.id}
+      on.submit={
+        await Server.moorings.update(mooring.id, form)
         on.close()
       }
     >
       <MooringFields details={edit @draft}/>
-      <footer>
-        <button type="button" on.click={on.close()}>"Cancel"</button>
-        <button class="primary">"Add"</button>
-      </footer>
+      <DialogButtons on.cancel={on.close()}>"Save"</DialogButtons>
     </form>
   </dialog.Dialog>
 }

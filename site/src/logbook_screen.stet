@@ -1,0 +1,48 @@
+// The logbook, for the whole harbor or for one mooring or part.
+import icons { Icon }
+import locale
+import ../../src/logbook { Line, Lines }
+import ./layout { Shell }
+
+view LogbookScreen(about: Text? = none, before: Text? = none) at "/logbook" in Shell {
+  live lines = await Server.logbook.lines(about, before)
+
+  <title>"Logbook"</title>
+  <header>
+    <hgroup>
+      <h1>"Logbook"</h1><p>"Who did what, newest first. Nothing here is ever changed."</p>
+    </hgroup>
+    if about is not none or before is not none {
+      <a class="button" href="/logbook">"Latest in the whole harbor"</a>
+    }
+  </header>
+  <LogLines lines={@lines} about={about}/>
+}
+
+pub view LogLines(lines: Lines, about: Text?) {
+  if lines.items.is_empty() { <p class="empty">"Nothing has been logged yet."</p> }
+  <ol class="log">
+    for line in lines.items { <LogLine line={line}/> }
+  </ol>
+  if lines.next is some(next) {
+    if about is some(subject) {
+      <a href="/logbook?about={subject}&before={next}">"Older entries"</a>
+    } else {
+      <a href="/logbook?before={next}">"Older entries"</a>
+    }
+  }
+}
+
+view LogLine(line: Line) {
+  <li>
+    <Icon
+      name={match line.topic {
+        :plan => icons.clipboard_list
+        :reading => icons.ruler
+        :move => icons.arrow_left_right
+      }}
+    />
+    <p><strong>{line.author}</strong>" {line.text}."</p>
+    <small>{locale.date_time(line.at)}</small>
+  </li>
+}
