@@ -1,9 +1,14 @@
+import calls { Edit }
 import server/access_test { Customer }
-import server/scenarios { anonymous }
+import server/scenarios { TestClient, anonymous }
 import server/two_worlds
+import ../share/gear { Kind, Spec }
+import ../share/wording { Tag }
 import ./account { joined, signed_in }
 import ./main { play }
+import ./parts { PartDetails }
 import ./people { invited }
+import ./test_harbor { add_mooring, chain, list_part }
 
 // This fails if a user can see or change what's another's, or use what's only for staff. It finds
 // each export by itself. The whole crew works on one harbor, so its routes are listed as shared.
@@ -46,14 +51,29 @@ fn set_up_users(name: Str) -> Customer {
   expect signed_out.post("/_calls/sign_out", "").status() == 204
   ((clerk, _), (leaver, leaver_id)) =
     (invited("clerk-{name}", :harbormaster), invited("left-{name}", :harbormaster))
+  set_up_mooring(admin, name)
   Customer {
     people: [user],
     staff: [copy admin, copy clerk],  // They may see every user's data.
     staff_only: [
       "/_calls/people/*",
+      "/_calls/parts/*",
+      "/_calls/positions/*",
       "/_calls/moorings/* except /_calls/moorings/list /_calls/moorings/one",
     ],
     refused: [(signed_out, "/_calls/account/me"), (clerk, only_for_admins)],
     leavers: [(leaver, admin.new_call(Server.people.set_disabled(leaver_id, true)))],
+  }
+}
+
+// Makes the calls that the test can't find arguments for by itself.
+fn set_up_mooring(admin: TestClient, name: Str) {
+  tag = Tag.of("C-{name}") else panic("that's short enough")
+  mooring_id = add_mooring(admin, tag, "2027-06-01")
+  part_id = list_part(admin, mooring_id, "Riser", tag)
+  var details = PartDetails { tag, spec: chain }
+  for kind in Kind.all.reversed() {
+    changed = PartDetails { tag, spec: Spec { ..chain, kind } }
+    details = admin.send(Server.parts.update(part_id, Edit.of(details, changed)))
   }
 }

@@ -5,7 +5,9 @@ import ./account
 import ./account_mail
 import ./logbook
 import ./moorings
+import ./parts
 import ./people
+import ./positions
 import ./reset
 import ./state { database }
 
@@ -21,7 +23,9 @@ pub fn add(edit router: backend.Router) {
   account.add_routes(edit router)
   logbook.add_routes(edit router)
   moorings.add_routes(edit router)
+  parts.add_routes(edit router)
   people.add_routes(edit router)
+  positions.add_routes(edit router)
   reset.add_routes(edit router)
   backend.add_sign_out(edit router, database)
   router.background(() => account_mail.send_codes(database))

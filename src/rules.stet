@@ -2,7 +2,7 @@
 // `State.rules` gives the rule in words.
 import server/saved_state { Tx }
 import ./access { is_harbormaster }
-import ./state { State }
+import ./state { Position, State }
 
 pub fn names_are_own(before: State, after: State, tx: Tx) -> Bool {
   is_harbormaster(tx.role) or after.names.all_changes(before.names, (id, _, _) => id == tx.user_id)
@@ -14,4 +14,22 @@ pub fn moorings_are_harbormasters(before: State, after: State, tx: Tx) -> Bool {
 
 pub fn log_is_faithful(before: State, after: State, tx: Tx) -> Bool {
   after.log.all_changes(before.log, (_, was, now) => was is none and now?.author_id == tx.user_id)
+}
+
+// A deckhand may add a position for an extra part, and put positions in order.
+pub fn positions_are_harbormasters(before: State, after: State, tx: Tx) -> Bool {
+  is_harbormaster(tx.role) or after.positions.all_changes(before.positions, (_, was, now) => {
+    listed = was else return true
+    now is some(position) and position == Position { ..listed, rank: position.rank }
+  })
+}
+
+// A deckhand may add a part only by fitting it, with the thicknesses that its position already had.
+pub fn parts_are_harbormasters(before: State, after: State, tx: Tx) -> Bool {
+  after.parts.all_changes(before.parts, (_, was, now) => {
+    part = now else return false
+    if is_harbormaster(tx.role) { return true }
+    if was is some(listed) { return part.tag == listed.tag and part.spec == listed.spec }
+    part.place is :fitted(id) and before.positions.get(id)?.spec == part.spec
+  })
 }

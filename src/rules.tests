@@ -1,9 +1,11 @@
 // These tests break each rule on purpose. The mutations never do, so nothing else would notice if a
 // rule were weakened or removed.
 import time
+import ../share/gear { Spec }
 import ../share/wording
 import ./roles { Role }
-import ./state { Entry, Mooring }
+import ./state { Entry, Mooring, Part, Place }
+import ./test_harbor { chain }
 
 const day = time.Date { year: 2027, month: 3, day: 1 }
 
@@ -15,9 +17,23 @@ fn entry(author_id: Str, subjects: List<Text> = []) -> Entry {
   Entry { at: Moment.epoch(), author_id, topic: :move, subjects, text: "did something" }
 }
 
+fn position(mooring_id: Str, spec: Spec = chain) -> Position {
+  Position { mooring_id, name: "Riser", rank: 0, spec }
+}
+
+fn part(tag: wording.Tag, place: Place, spec: Spec = chain) -> Part {
+  Part { tag, spec, place, last_move: "old" }
+}
+
+const light_chain = Spec { kind: :chain, size: 13.0, discard: 10.0 }
+
+// A1 has a riser with the part C-1 in it, and a gap. B2 has no positions.
 fn harbor() -> State {
   var db = State {}
   db.moorings.insert("a1", mooring("A1"))
+  db.moorings.insert("b2", mooring("B2"))
+  for id in ["riser", "gap"] { db.positions.insert(id, position("a1")) }
+  db.parts.insert("c1", part("C-1", :fitted("riser")))
   db.log.insert("old", entry("ann"))
   db
 }
@@ -42,7 +58,7 @@ test "only a harbormaster can set someone else's name" {
 
 test "only a harbormaster can add, change or remove a mooring" {
   expect is_for_harbormasters(db => db.moorings.put(each("a1", "c3"), mooring("C3")))
-  expect is_for_harbormasters(db => db.moorings.remove("a1"))
+  expect is_for_harbormasters(db => db.moorings.remove("b2"))
 }
 
 test "the logbook is only added to, in one's own name" {
@@ -50,4 +66,53 @@ test "the logbook is only added to, in one's own name" {
   expect not is_allowed(:admin, db => db.log.put("new", entry("bo")))
   expect not is_allowed(:admin, db => db.log.put("old", entry("ann", ["a1"])))
   expect not is_allowed(:admin, db => db.log.remove("old"))
+}
+
+test "only a harbormaster can change or remove a position" {
+  expect is_allowed(:deckhand, db => db.positions.put("extra", position("a1")))
+  expect is_allowed(:deckhand, db => db.positions.put("gap", Position {
+    ..position("a1"),
+    rank: 1,
+  }))
+
+  expect is_for_harbormasters(db => db.positions.put("gap", position("a1", light_chain)))
+  expect is_for_harbormasters(db => db.positions.put("gap", position("b2")))
+  expect is_for_harbormasters(db => db.positions.remove("gap"))
+}
+
+// Saves a part, with an entry in the logbook for its move.
+fn put_logged(edit db: State, id: Str, moved: Part) {
+  db.log.put("new", entry("ann", [id]))
+  db.parts.put(id, Part { ..moved, last_move: "new" })
+}
+
+test "no part is deleted, and only a harbormaster chooses its discard thickness" {
+  stricter = Spec { ..chain, discard: 15.0 }
+  expect not is_allowed(:admin, db => db.parts.remove("c1"))
+  expect is_for_harbormasters(db => db.parts.put("c1", part("C-1", :fitted("riser"), stricter)))
+  expect is_for_harbormasters(db => db.parts.put("c1", part("C-9", :fitted("riser"))))
+  expect is_allowed(:deckhand, db => put_logged(edit db, "c2", part("C-2", :fitted("gap"))))
+  expect is_for_harbormasters(
+    db => put_logged(edit db, "c2", part("C-2", :fitted("gap"), stricter))
+  )
+  expect is_for_harbormasters(db => put_logged(edit db, "c2", part("C-2", :in_store)))
+}
+
+test "a position's mooring exists" {
+  expect not is_allowed(:admin, db => db.positions.put("extra", position("nowhere")))
+  expect not is_allowed(:admin, db => db.moorings.remove("a1"))
+}
+
+test "a fitted part suits its position" {
+  expect not is_allowed(
+    :admin,
+    db => put_logged(edit db, "c2", part("C-2", :fitted("gap"), light_chain)),
+  )
+  expect not is_allowed(:admin, db => put_logged(edit db, "c1", part("C-1", :fitted("nowhere"))))
+  expect not is_allowed(:admin, db => db.positions.put("riser", position("a1", Spec {
+    ..chain,
+    kind: :ring,
+  })))
+
+  expect not is_allowed(:admin, db => db.positions.remove("riser"))
 }

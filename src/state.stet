@@ -1,12 +1,16 @@
 // What the server saves, and the rules that it follows. Rows are held in memory, and each change is
 // synced to a log on disk before the reply is sent.
+part lookups
+
 import calls
 import time
 import unicode
 import server/members
 import server/saved_state
 import server/store
-import ../share/wording { BoatName, MooringName, Note }
+import ../share/gear { Spec }
+import ../share/wording { BoatName, MooringName, Note, PositionName, Tag }
+import ./invariants
 import ./roles { Role }
 import ./rules
 
@@ -21,6 +25,31 @@ pub data MooringIndexes { name: store.Index<Text> }
 pub MooringIndexes is store.Indexes<Text, Mooring> {
   fn add_keys(edit self, _id: Text, mooring: Mooring) {
     @name.add_unique(unicode.name_key(mooring.name))
+  }
+}
+
+// A place for one part on a mooring. It outlasts the parts that fill it, so that a mooring which
+// has lost one shows a gap. `spec` is what belongs there, and `rank` counts from the buoy down.
+pub data Position { mooring_id: Text, name: PositionName, rank: Int, spec: Spec }
+
+pub data PositionIndexes { mooring: store.Index<Text> }
+
+pub PositionIndexes is store.Indexes<Text, Position> {
+  fn add_keys(edit self, _id: Text, position: Position) { @mooring.add(position.mooring_id) }
+}
+
+pub type Place = in_store | fitted(position_id: Text) | scrapped
+
+// `place` is the only record of where a part is, so there's no way to save one on two moorings.
+// `last_move` is the id of the logbook's entry for how it got there.
+pub data Part { tag: Tag, spec: Spec, place: Place, last_move: Text }
+
+pub data PartIndexes { tag: store.Index<Text>, position: store.Index<Text> }
+
+pub PartIndexes is store.Indexes<Text, Part> {
+  fn add_keys(edit self, _id: Text, part: Part) {
+    @tag.add_unique(unicode.name_key(part.tag))
+    if part.place is :fitted(position_id) { @position.add_unique(position_id) }
   }
 }
 
@@ -42,14 +71,12 @@ pub EntryIndexes is store.Indexes<Text, Entry> {
 pub type State {
   pub names: store.Table<Text, UserName> = store.Table(),  // Show these, and not email addresses.
   pub moorings: store.Table<Text, Mooring, store.InMemory, MooringIndexes> = store.Table(),
+  pub positions: store.Table<Text, Position, store.InMemory, PositionIndexes> = store.Table(),
+  pub parts: store.Table<Text, Part, store.InMemory, PartIndexes> = store.Table(),
   pub log: store.Table<Text, Entry, store.InMemory, EntryIndexes> = store.Table(),
 }
 
 pub State is store.Tables
-
-pub fn State.mooring(self, id: Str) -> Mooring {
-  @moorings.get(id) else fail calls.not_found("That mooring isn't in the harbor's list.")
-}
 
 pub const database = saved_state.Database<State>.new()
 
@@ -72,7 +99,7 @@ pub State is saved_state.Stored {
   // saved.
   fn rules(before: State, after: State, edit tx: saved_state.Tx) {
     // A new table won't compile until it's listed here.
-    State { names: _, moorings: _, log: _ } = after
+    State { names: _, moorings: _, positions: _, parts: _, log: _ } = after
 
     tx.guard_rule(
       "only a harbormaster can set someone else's name",
@@ -90,5 +117,31 @@ pub State is saved_state.Stored {
       rules.log_is_faithful(before, after, tx),
     )
     proved require kept_log
+
+    kept_positions = tx.keeps_rule(
+      "only a harbormaster can change or remove a position",
+      rules.positions_are_harbormasters(before, after, tx),
+    )
+    proved require kept_positions
+
+    kept_parts = tx.keeps_rule(
+      "no part is deleted, and only a harbormaster chooses its discard thickness",
+      rules.parts_are_harbormasters(before, after, tx),
+    )
+    proved require kept_parts
+  }
+
+  // These are true of all the rows, and a release tests them on the rows that it starts with.
+  fn invariants(before: State, after: State, edit checks: saved_state.Checks) {
+    checks.guard_rule(
+      "a position's mooring exists",
+      invariants.positions_are_on_moorings(before, after),
+    )
+
+    kept_suitable = checks.keeps_rule(
+      "a fitted part suits its position",
+      invariants.parts_suit_positions(before, after),
+    )
+    proved require kept_suitable
   }
 }

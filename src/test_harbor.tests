@@ -1,9 +1,14 @@
 // What the scenes use to set up a harbor. In a scene, today is Monday, March 1, 2027.
 import time
 import server/scenarios { TestClient }
-import ../share/wording { MooringName }
+import ../share/gear { Spec }
+import ../share/wording { MooringName, PositionName, Tag }
 import ./moorings { Details }
+import ./parts { PartDetails }
 import ./people { invited }
+import ./positions { Listing }
+
+pub const chain = Spec { kind: :chain, size: 19.0, discard: 14.0 }
 
 pub fn date(text: Str) -> time.Date { time.Date.parse(text) else panic("that isn't a date") }
 
@@ -11,4 +16,23 @@ pub fn harbormaster() -> TestClient { invited("hal", :harbormaster).0 }
 
 pub fn mooring(name: MooringName, next_lift: Str) -> Details {
   Details { name, boat: "", note: "", next_lift: date(next_lift) }
+}
+
+// Returns the mooring's id.
+pub fn add_mooring(office: TestClient, name: MooringName, next_lift: Str) -> Text {
+  office.send(Server.moorings.add(mooring(name, next_lift)))
+}
+
+// Returns the part's id.
+pub fn list_part(
+  office: TestClient,
+  mooring_id: Str,
+  name: PositionName,
+  tag: Tag,
+  spec: Spec = chain,
+) -> Text {
+  office.send(Server.positions.list_part(mooring_id, Listing {
+    name,
+    part: PartDetails { tag, spec },
+  }))
 }

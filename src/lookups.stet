@@ -1,0 +1,46 @@
+// Finding rows. Those that fail do so in words that suit someone whose screen is out of date.
+part of state
+
+pub fn State.mooring(self, id: Str) -> Mooring {
+  @moorings.get(id) else fail calls.not_found("That mooring isn't in the harbor's list.")
+}
+
+pub fn State.position(self, id: Str) -> Position {
+  @positions.get(id) else fail calls.not_found("That position has been removed from its mooring.")
+}
+
+pub fn State.part(self, id: Str) -> Part {
+  @parts.get(id) else fail calls.not_found("That part isn't in the harbor's list.")
+}
+
+// A mooring's positions and their ids, from the buoy down.
+pub fn State.positions_on(self, mooring_id: Str) -> List<(Text, Position)> {
+  found = @positions.all_with_key(it => it.mooring, mooring_id).to_list()
+  found.sorted_by(((_, position)) => position.rank)
+}
+
+// The part in a position and its id, or none for a gap.
+pub fn State.part_at(self, position_id: Str) -> (Text, Part)? {
+  @parts.find(it => it.position, position_id)
+}
+
+// The ids of the moorings that any of these places are on.
+pub fn State.moorings_at(self, places: [Place]) -> List<Text> {
+  places.filter_map(place => if place is :fitted(id) {
+    @positions.get(id)?.mooring_id
+  } else {
+    none
+  })
+}
+
+// As in "the store", or "A1 (Top chain)".
+pub fn State.place_name(self, place: Place) -> Text {
+  match place {
+    :in_store => "the store"
+    :scrapped => "the scrap heap"
+    :fitted(id) => {
+      position = @position(id)
+      "{@mooring(position.mooring_id).name} ({position.name})"
+    }
+  }
+}

@@ -1,0 +1,62 @@
+// The harbor's parts, wherever they are.
+import calls { Edit }
+import unicode
+import server/backend { Tx }
+import ../share/gear { Spec }
+import ../share/wording { Tag }
+import ./access
+import ./logbook
+import ./state { Part, Place, Position, State }
+
+pub data PartDetails { tag: Tag, spec: Spec }
+
+// Saves a part that's new to the harbor, and returns its id.
+pub fn add(edit db: State, edit tx: Tx, details: PartDetails, place: Place) -> Text {
+  id = tx.new_id()
+  PartDetails { tag, spec } = details
+  check_tag_is_free(db, id, tag)
+  text = "put {tag}, {in_full(spec)}, in {db.place_name(place)}"
+  last_move = logbook.write(edit db, edit tx, :plan, [id] + db.moorings_at([place]), text)
+  db.parts.insert(id, Part { tag, spec, place, last_move })
+  id
+}
+
+export mutation update(
+  edit db: State,
+  edit tx: Tx,
+  id: Text,
+  change: Edit<PartDetails>,
+) -> PartDetails {
+  access.check_harbormaster(tx, "change a part's tag or thicknesses")
+  saved = db.part(id)
+  PartDetails { tag, spec } = change.over(PartDetails { tag: saved.tag, spec: saved.spec })
+  check_tag_is_free(db, id, tag)
+  db.parts.put(id, Part { ..saved, tag, spec })
+
+  subjects = [id] + db.moorings_at([saved.place])
+  if tag != saved.tag {
+    logbook.write(edit db, edit tx, :plan, subjects, "changed the tag {saved.tag} to {tag}")
+  }
+
+  if spec != saved.spec {
+    // Whatever replaces this part is then held to the new thicknesses too.
+    if saved.place is :fitted(position_id) {
+      db.positions.put(position_id, Position { ..db.position(position_id), spec })
+    }
+
+    text = "changed {tag} from {in_full(saved.spec)} to {in_full(spec)}"
+    logbook.write(edit db, edit tx, :plan, subjects, text)
+  }
+
+  PartDetails { tag, spec }
+}
+
+fn in_full(spec: Spec) -> Text { "{spec.text()} (discard at {spec.discard} mm)" }
+
+fn check_tag_is_free(db: State, id: Str, tag: Str) {
+  (other_id, other) = db.parts.find(it => it.tag, unicode.name_key(tag)) else return
+  if other_id != id {
+    place = db.place_name(other.place)
+    fail calls.invalid("There's already a part tagged {other.tag}, in {place}.", field: "tag")
+  }
+}

@@ -1,0 +1,72 @@
+import test_tabs { BrowserTab, css }
+import server/scenarios
+import ./account { joined }
+import ./main { play }
+import ./positions { Listing }
+import ./test_harbor { add_mooring, chain, harbormaster, list_part }
+import ./moorings
+
+with scenarios
+
+fn fill_in(tab: BrowserTab, position: Str, tag: Str, kind: Str, size: Str, discard: Str) {
+  tab.type("Position", position)
+  tab.type("Tag", tag)
+  tab.type("Kind", kind)
+  tab.type("Thickness when new (mm)", size)
+  tab.type("Discard below (mm)", discard)
+  tab.click("Add part")
+}
+
+test "the harbormaster lists a mooring's parts from the buoy down, and corrects one"
+    with test_tabs {
+  play(() => {
+    office = harbormaster()
+    tab = office.open_tab("/moorings/{add_mooring(office, "A1", "2027-06-01")}")
+    tab.click("List parts")
+    fill_in(tab, "Top shackle", "S-1", "Shackle", "22", "17.5")
+    fill_in(tab, "Riser", "C-1", "Chain", "19", "12")
+    tab.click("Done")
+    tab.click("More for Riser")
+    tab.click("Edit part")
+    tab.type("Discard below (mm)", "14")
+    tab.click("Save")
+    expect tab.texts(css(".position h3")) == ["Top shackle", "Riser"]
+    expect tab.texts(css(".log p"))[..2] == [
+      "hal changed C-1 from 19 mm chain (discard at 12.0 mm) to 19 mm chain (discard at 14.0 mm).",
+      "hal put C-1, 19 mm chain (discard at 12.0 mm), in A1 (Riser).",
+    ]
+  })
+}
+
+test "a tag that's taken, or thicknesses that make no sense, are explained" with test_tabs {
+  play(() => {
+    office = harbormaster()
+    a1 = add_mooring(office, "A1", "2027-06-01")
+    _ = list_part(office, a1, "Riser", "C-1")
+    tab = office.open_tab("/moorings/{a1}")
+    tab.click("List parts")
+    fill_in(tab, "Ground chain", "c-1", "Chain", "19", "14")
+    expect tab.has_text(css("dialog"), "There's already a part tagged C-1, in A1 (Riser).")
+    fill_in(tab, "Ground chain", "C-2", "Chain", "19", "19")
+    expect tab.has_text(css("dialog"), "has to be less than the thickness when new")
+    fill_in(tab, "Ground chain", "C-2", "Chain", "19", "0")
+    expect tab.has_text(css("dialog"), "Enter a thickness from 0.1 to 200 mm.")
+    expect office.send(Server.moorings.one(a1)).positions.size == 1
+  })
+}
+
+test "a deckhand can't list a part or change its discard thickness" with test_tabs {
+  play(() => {
+    (office, ann) = (harbormaster(), joined("ann"))
+    a1 = add_mooring(office, "A1", "2027-06-01")
+    id = list_part(office, a1, "Riser", "C-1")
+    expect not ann.open_tab("/moorings/{a1}").is_visible("List parts")
+
+    listed = PartDetails { tag: "C-1", spec: chain }
+    lowered = PartDetails { tag: "C-2", spec: Spec { ..chain, discard: 1.0 } }
+    expect ann.send(Server.parts.update(id, Edit.of(listed, lowered))) fails e
+      and e.kind is :forbidden
+    expect ann.send(Server.positions.list_part(a1, Listing { name: "Tail", part: lowered })) fails e
+      and e.message == "Only the harbormaster can list a mooring's parts."
+  })
+}
