@@ -44,3 +44,9 @@ pub fn State.place_name(self, place: Place) -> Text {
     }
   }
 }
+
+// A part's readings that count, wherever they were taken.
+pub fn State.measurements(self, part_id: Str) -> List<Measurement> {
+  readings = @readings.all().under(part_id).values().filter(it => it.struck_by is none)
+  readings.map(it => Measurement { day: it.day, thickness: it.thickness })
+}

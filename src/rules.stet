@@ -1,5 +1,6 @@
 // How the saved rows may change. Each function says whether one change keeps a rule, and
 // `State.rules` gives the rule in words.
+import time
 import server/saved_state { Tx }
 import ./access { is_harbormaster }
 import ./state { Position, State }
@@ -32,4 +33,21 @@ pub fn parts_are_harbormasters(before: State, after: State, tx: Tx) -> Bool {
     if was is some(listed) { return part.tag == listed.tag and part.spec == listed.spec }
     part.place is :fitted(id) and before.positions.get(id)?.spec == part.spec
   })
+}
+
+// A reading's key names its part, so one that's never removed can't be parted from it.
+pub fn readings_are_faithful(before: State, after: State, tx: Tx) -> Bool {
+  after.readings.all_changes(before.readings, ((part_id, _), was, now) => {
+    reading = now else return false
+    was is none and reading.author_id == tx.user_id and after.parts.has(part_id)
+  })
+}
+
+// A rule can't know the harbor's time zone, but none is over 14 hours ahead of UTC.
+pub fn readings_are_past(before: State, after: State, tx: Tx) -> Bool {
+  after.readings.all_new_values(
+    before.readings,
+    it => it.day,
+    day => day <= time.date(tx.now + 14h),
+  )
 }

@@ -1,10 +1,9 @@
 // These tests break each rule on purpose. The mutations never do, so nothing else would notice if a
 // rule were weakened or removed.
-import time
 import ../share/gear { Spec }
 import ../share/wording
 import ./roles { Role }
-import ./state { Entry, Mooring, Part, Place }
+import ./state { Entry, Mooring, Part, Place, Reading }
 import ./test_harbor { chain }
 
 const day = time.Date { year: 2027, month: 3, day: 1 }
@@ -25,15 +24,18 @@ fn part(tag: wording.Tag, place: Place, spec: Spec = chain) -> Part {
   Part { tag, spec, place, last_move: "old" }
 }
 
+fn reading(author_id: Str) -> Reading { Reading { day, thickness: 15.0, author_id, place: "A1" } }
+
 const light_chain = Spec { kind: :chain, size: 13.0, discard: 10.0 }
 
-// A1 has a riser with the part C-1 in it, and a gap. B2 has no positions.
+// A1 has a riser with the part C-1 in it, which Ann and Bo have measured, and a gap. B2 is bare.
 fn harbor() -> State {
   var db = State {}
   db.moorings.insert("a1", mooring("A1"))
   db.moorings.insert("b2", mooring("B2"))
   for id in ["riser", "gap"] { db.positions.insert(id, position("a1")) }
   db.parts.insert("c1", part("C-1", :fitted("riser")))
+  for author_id in ["ann", "bo"] { db.readings.insert(("c1", author_id), reading(author_id)) }
   db.log.insert("old", entry("ann"))
   db
 }
@@ -41,7 +43,7 @@ fn harbor() -> State {
 // Returns whether the rules let Ann make this edit to the harbor, if she has that role.
 fn is_allowed(role: Role, make_edit: fn(edit State)) -> Bool {
   before = harbor()
-  var after = copy before, tx = saved_state.fake_tx("ann", Moment.epoch(), role.rank())
+  var after = copy before, tx = saved_state.fake_tx("ann", day.start_of_day(), role.rank())
   make_edit(edit after)
   saved_state.run_rules(before, after, edit tx)
   tx.broken_rule is none
@@ -115,4 +117,21 @@ test "a fitted part suits its position" {
   })))
 
   expect not is_allowed(:admin, db => db.positions.remove("riser"))
+}
+
+test "a reading stays with its part, as its author entered it" {
+  expect is_allowed(:deckhand, db => db.readings.put(("c1", "new"), reading("ann")))
+  expect not is_allowed(:admin, db => db.readings.put(("c1", "new"), reading("bo")))
+  expect not is_allowed(:admin, db => db.readings.put(("nothing", "new"), reading("ann")))
+  expect not is_allowed(:admin, db => db.readings.put(("c1", "ann"), Reading {
+    ..reading("ann"),
+    thickness: 18.0,
+  }))
+
+  expect not is_allowed(:admin, db => db.readings.remove(("c1", "ann")))
+}
+
+test "no reading is for a day that hasn't come" {
+  tomorrows = Reading { ..reading("ann"), day: time.Date { ..day, day: 2 } }
+  expect not is_allowed(:admin, db => db.readings.put(("c1", "new"), tomorrows))
 }

@@ -8,7 +8,8 @@ import unicode
 import server/members
 import server/saved_state
 import server/store
-import ../share/gear { Spec }
+import ../share/gear { Spec, Thickness }
+import ../share/wear { Measurement }
 import ../share/wording { BoatName, MooringName, Note, PositionName, Tag }
 import ./invariants
 import ./roles { Role }
@@ -53,6 +54,16 @@ pub PartIndexes is store.Indexes<Text, Part> {
   }
 }
 
+// `place` says where the part was when this was entered. A reading that's been struck out has the
+// id of whoever did that, and no longer counts.
+pub data Reading {
+  day: time.Date,
+  thickness: Thickness,
+  author_id: Text,
+  place: Text,
+  struck_by: Text? = none,
+}
+
 pub type Topic = plan | reading | move
 
 // A line of the logbook. `subjects` has the ids of the moorings and parts that it's about, and
@@ -73,6 +84,8 @@ pub type State {
   pub moorings: store.Table<Text, Mooring, store.InMemory, MooringIndexes> = store.Table(),
   pub positions: store.Table<Text, Position, store.InMemory, PositionIndexes> = store.Table(),
   pub parts: store.Table<Text, Part, store.InMemory, PartIndexes> = store.Table(),
+  // by the part's id, then its own
+  pub readings: store.Table<(Text, Text), Reading> = store.Table(),
   pub log: store.Table<Text, Entry, store.InMemory, EntryIndexes> = store.Table(),
 }
 
@@ -99,7 +112,7 @@ pub State is saved_state.Stored {
   // saved.
   fn rules(before: State, after: State, edit tx: saved_state.Tx) {
     // A new table won't compile until it's listed here.
-    State { names: _, moorings: _, positions: _, parts: _, log: _ } = after
+    State { names: _, moorings: _, positions: _, parts: _, readings: _, log: _ } = after
 
     tx.guard_rule(
       "only a harbormaster can set someone else's name",
@@ -129,6 +142,17 @@ pub State is saved_state.Stored {
       rules.parts_are_harbormasters(before, after, tx),
     )
     proved require kept_parts
+
+    kept_readings = tx.keeps_rule(
+      "a reading stays with its part, as its author entered it",
+      rules.readings_are_faithful(before, after, tx),
+    )
+    proved require kept_readings
+
+    tx.guard_rule(
+      "no reading is for a day that hasn't come",
+      rules.readings_are_past(before, after, tx),
+    )
   }
 
   // These are true of all the rows, and a release tests them on the rows that it starts with.

@@ -1,15 +1,23 @@
 // What the screens are told about a mooring and its parts, as they stand today.
 import time { Date }
 import ../share/gear { Spec }
+import ../share/wear { Measurement, Verdict }
 import ../share/wording { PositionName }
 import ./moorings { Details }
 import ./parts { PartDetails }
-import ./state { Part, Position, State }
+import ./state { Part, State }
 
-pub data PartSurvey { key id: Text, details: PartDetails }
+// `inspections` has one measurement for each day, oldest first.
+pub data PartSurvey { key id: Text, details: PartDetails, inspections: List<Measurement> }
 
-// `part` is none for a gap.
-pub data PositionSurvey { key id: Text, name: PositionName, spec: Spec, part: PartSurvey? }
+// `part` and `verdict` are none for a gap.
+pub data PositionSurvey {
+  key id: Text,
+  name: PositionName,
+  spec: Spec,
+  part: PartSurvey?,
+  verdict: Verdict?,
+}
 
 // `positions` runs from the buoy down.
 pub data MooringSurvey {
@@ -21,16 +29,26 @@ pub data MooringSurvey {
 
 pub fn of_mooring(db: State, id: Str, today: Date) -> MooringSurvey {
   details = Details(db.mooring(id))
-  positions =
-    db.positions_on(id).map(((position_id, position)) => of_position(db, position_id, position))
+  var positions = List<PositionSurvey>()
+  for (position_id, position) in db.positions_on(id) {
+    positions.push(PositionSurvey {
+      id: position_id,
+      name: position.name,
+      spec: position.spec,
+      part: db.part_at(position_id).map(((part_id, part)) => of_part(db, part_id, part)),
+      verdict: verdict_at(db, position_id, details.next_lift, today),
+    })
+  }
+
   MooringSurvey { id, details, today, positions }
 }
 
-fn of_position(db: State, id: Str, position: Position) -> PositionSurvey {
-  part = db.part_at(id).map(((part_id, saved)) => of_part(part_id, saved))
-  PositionSurvey { id, name: position.name, spec: position.spec, part }
+pub fn verdict_at(db: State, position_id: Str, next_lift: Date, today: Date) -> Verdict? {
+  (part_id, part) = try db.part_at(position_id)
+  wear.verdict(db.measurements(part_id), part.spec.discard, next_lift, today)
 }
 
-pub fn of_part(id: Str, part: Part) -> PartSurvey {
-  PartSurvey { id, details: PartDetails { tag: part.tag, spec: part.spec } }
+pub fn of_part(db: State, id: Str, part: Part) -> PartSurvey {
+  details = PartDetails { tag: part.tag, spec: part.spec }
+  PartSurvey { id, details, inspections: wear.inspections(db.measurements(id)) }
 }

@@ -1,12 +1,13 @@
 // What the scenes use to set up a harbor. In a scene, today is Monday, March 1, 2027.
 import time
 import server/scenarios { TestClient }
-import ../share/gear { Spec }
+import ../share/gear { Spec, Thickness }
 import ../share/wording { MooringName, PositionName, Tag }
 import ./moorings { Details }
 import ./parts { PartDetails }
 import ./people { invited }
 import ./positions { Listing }
+import ./readings { SheetLine }
 
 pub const chain = Spec { kind: :chain, size: 19.0, discard: 14.0 }
 
@@ -35,4 +36,14 @@ pub fn list_part(
     name,
     part: PartDetails { tag, spec },
   }))
+}
+
+pub fn measure(crew: TestClient, part_id: Str, day: Str, thickness: Thickness) {
+  _ = crew.send(Server.readings.record(date(day), [SheetLine { part_id, thickness }]))
+}
+
+// How many inspections each of a mooring's parts has had, from the buoy down.
+pub fn inspections_on(crew: TestClient, mooring_id: Str) -> List<Int> {
+  positions = crew.send(Server.moorings.one(mooring_id)).positions
+  positions.filter_map(position => position.part?.inspections.size)
 }

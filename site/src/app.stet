@@ -5,6 +5,7 @@ import site
 import ./layout { Layout, Porch }
 import ./account_screen
 import ./harbor_screen
+import ./inspection_screen
 import ./logbook_screen
 import ./mooring_screen
 import ./people_screen

@@ -27,6 +27,11 @@ view MooringScreen(id: Text) at "/moorings/{id}" in Shell {
     if @me.is_harbormaster {
       <button on.click={@is_editing = true}><Icon name={icons.calendar}/>"Edit or set lift"</button>
     }
+    if @mooring.positions.any(it => it.part is not none) {
+      <a class="button primary" href="/moorings/{id}/inspect">
+        <Icon name={icons.ruler}/>"Enter readings"
+      </a>
+    }
   </header>
   <dl class="stats">
     <div>

@@ -2,6 +2,7 @@
 import icons { Icon }
 import widgets/menus
 import ../../src/survey { PositionSurvey }
+import ./badges { VerdictBadge }
 import ./part_forms { EditPartDialog }
 
 pub view PositionRow(position: PositionSurvey, is_harbormaster: Bool) {
@@ -13,6 +14,7 @@ pub view PositionRow(position: PositionSurvey, is_harbormaster: Bool) {
     <p class="spec">
       "{part.details.tag} · {part.details.spec.text()} · discard below {part.details.spec.discard} mm"
     </p>
+    if position.verdict is some(verdict) { <VerdictBadge verdict={verdict}/> }
     if is_harbormaster {
       <menus.Menu class="ghost icon" aria-label="More for {position.name}">
         view label() { <Icon name={icons.ellipsis}/> }
