@@ -17,8 +17,10 @@ test "each route keeps users apart" with scenarios {
   access_test.run(play, set_up_users, [
     :shared("/_calls/account/join"),
     :shared("/_calls/reset/*"),
+    :shared("/_calls/fitting/*"),
     :shared("/_calls/logbook/*"),
     :shared("/_calls/moorings/*"),
+    :shared("/_calls/parts/*"),
     :shared("/_calls/readings/*"),
   ])
 }
@@ -58,7 +60,7 @@ fn set_up_users(name: Str) -> Customer {
     staff: [copy admin, copy clerk],  // They may see every user's data.
     staff_only: [
       "/_calls/people/*",
-      "/_calls/parts/*",
+      "/_calls/parts/* except /_calls/parts/one",
       "/_calls/positions/*",
       "/_calls/moorings/* except /_calls/moorings/list /_calls/moorings/one",
     ],

@@ -14,6 +14,11 @@ pub fn positions_are_on_moorings(before: State, after: State) -> Bool {
     })
 }
 
+// No part is ever deleted, so only a new reading could break this.
+pub fn readings_are_of_parts(before: State, after: State) -> Bool {
+  after.readings.all_changes(before.readings, ((part_id, _), _, _) => after.parts.has(part_id))
+}
+
 // This can be broken by changing a part, or by changing the position that it's in.
 pub fn parts_suit_positions(before: State, after: State) -> Bool {
   after.parts.all_new_values(

@@ -15,13 +15,30 @@ pub fn State.part(self, id: Str) -> Part {
 
 // A mooring's positions and their ids, from the buoy down.
 pub fn State.positions_on(self, mooring_id: Str) -> List<(Text, Position)> {
-  found = @positions.all_with_key(it => it.mooring, mooring_id).to_list()
-  found.sorted_by(((_, position)) => position.rank)
+  claim every found in result { @positions.row(found.0)?.mooring_id == mooring_id }
+
+  unsorted = @positions.all_with_key(it => it.mooring, mooring_id).to_list()
+  unsorted.sorted_by(((_, position)) => position.rank)
 }
 
 // The part in a position and its id, or none for a gap.
 pub fn State.part_at(self, position_id: Str) -> (Text, Part)? {
+  claim if result is some((id, part)) {
+    @parts.row(id) == part and part.place == :fitted(position_id)
+  }
+
   @parts.find(it => it.position, position_id)
+}
+
+// Whatever rows are saved, no part is found on two moorings, or twice on one.
+pub proof fn never_on_two_moorings(db: State, one: Text, other: Text) {
+  claim every here in db.positions_on(one) {
+    every there in db.positions_on(other) {
+      if db.part_at(here.0) is some((id, _)) and db.part_at(there.0) is some((other_id, _)) {
+        id != other_id or (one == other and here.0 == there.0)
+      }
+    }
+  }
 }
 
 // The ids of the moorings that any of these places are on.

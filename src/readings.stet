@@ -24,6 +24,12 @@ export mutation record(
   check_day(day, zone.to_local(tx.now).date)
   var count = 0
   for i, line in lines {
+    invariant tx.user_id == old tx.user_id
+    invariant every key: (Text, Text) {
+      db.readings.row(key) == (old db).readings.row(key)
+        or ((old db).readings.row(key) is none and db.readings.row(key)?.author_id == tx.user_id)
+    }
+
     thickness = line.thickness else continue
     add(edit db, edit tx, line.part_id, day, thickness, field: "lines[{i}].thickness")
     count += 1

@@ -2,6 +2,7 @@
 // `State.rules` gives the rule in words.
 import time
 import server/saved_state { Tx }
+import ../share/wear
 import ./access { is_harbormaster }
 import ./state { Position, State }
 
@@ -37,9 +38,9 @@ pub fn parts_are_harbormasters(before: State, after: State, tx: Tx) -> Bool {
 
 // A reading's key names its part, so one that's never removed can't be parted from it.
 pub fn readings_are_faithful(before: State, after: State, tx: Tx) -> Bool {
-  after.readings.all_changes(before.readings, ((part_id, _), was, now) => {
+  after.readings.all_changes(before.readings, (_, was, now) => {
     reading = now else return false
-    was is none and reading.author_id == tx.user_id and after.parts.has(part_id)
+    was is none and reading.author_id == tx.user_id
   })
 }
 
@@ -50,4 +51,30 @@ pub fn readings_are_past(before: State, after: State, tx: Tx) -> Bool {
     it => it.day,
     day => day <= time.date(tx.now + 14h),
   )
+}
+
+pub fn moves_are_logged(before: State, after: State) -> Bool {
+  after.parts.all_changes(before.parts, (id, was, now) => {
+    part = now else return true
+    if was?.place == part.place { return true }
+    not before.log.has(part.last_move)
+      and after.log.get(part.last_move) is some(entry)
+      and entry.subjects.has(id)
+  })
+}
+
+pub fn scrap_stays_ashore(before: State, after: State, tx: Tx) -> Bool {
+  after.parts.all_changes(before.parts, (_, was, now) => {
+    was?.place != :scrapped
+      or now?.place == :scrapped
+      or (now?.place == :in_store and is_harbormaster(tx.role))
+  })
+}
+
+pub fn worn_parts_stay_ashore(before: State, after: State) -> Bool {
+  after.parts.all_changes(before.parts, (id, was, now) => {
+    part = now else return true
+    is_being_fitted = part.place is :fitted(_) and was?.place != part.place
+    not (is_being_fitted and wear.is_worn_out(after.measurements(id), part.spec.discard))
+  })
 }

@@ -36,7 +36,8 @@ fn harbor() -> State {
   for id in ["riser", "gap"] { db.positions.insert(id, position("a1")) }
   db.parts.insert("c1", part("C-1", :fitted("riser")))
   for author_id in ["ann", "bo"] { db.readings.insert(("c1", author_id), reading(author_id)) }
-  db.log.insert("old", entry("ann"))
+  db.parts.insert("junk", part("C-0", :scrapped))
+  db.log.insert("old", entry("ann", ["c1"]))
   db
 }
 
@@ -122,7 +123,6 @@ test "a fitted part suits its position" {
 test "a reading stays with its part, as its author entered it" {
   expect is_allowed(:deckhand, db => db.readings.put(("c1", "new"), reading("ann")))
   expect not is_allowed(:admin, db => db.readings.put(("c1", "new"), reading("bo")))
-  expect not is_allowed(:admin, db => db.readings.put(("nothing", "new"), reading("ann")))
   expect not is_allowed(:admin, db => db.readings.put(("c1", "ann"), Reading {
     ..reading("ann"),
     thickness: 18.0,
@@ -134,4 +134,31 @@ test "a reading stays with its part, as its author entered it" {
 test "no reading is for a day that hasn't come" {
   tomorrows = Reading { ..reading("ann"), day: time.Date { ..day, day: 2 } }
   expect not is_allowed(:admin, db => db.readings.put(("c1", "new"), tomorrows))
+}
+
+test "every move is written in the logbook" {
+  expect is_allowed(:deckhand, db => put_logged(edit db, "c1", part("C-1", :fitted("gap"))))
+  expect not is_allowed(:admin, db => db.parts.put("c1", part("C-1", :fitted("gap"))))
+  expect not is_allowed(:admin, db => {
+    put_logged(edit db, "c1", part("C-1", :in_store))
+    db.log.put("new", entry("ann", ["another part"]))
+  })
+}
+
+test "a scrapped part only goes back to the store, and only by a harbormaster" {
+  expect is_for_harbormasters(db => put_logged(edit db, "junk", part("C-0", :in_store)))
+  expect not is_allowed(:admin, db => put_logged(edit db, "junk", part("C-0", :fitted("gap"))))
+}
+
+test "a worn-out part isn't fitted" {
+  too_thin = Reading { ..reading("ann"), thickness: 13.9 }
+  expect is_allowed(:deckhand, db => db.readings.put(("c1", "new"), too_thin))
+  expect not is_allowed(:admin, db => {
+    db.readings.put(("c1", "new"), too_thin)
+    put_logged(edit db, "c1", part("C-1", :fitted("gap")))
+  })
+}
+
+test "a reading's part exists" {
+  expect not is_allowed(:admin, db => db.readings.put(("nothing", "new"), reading("ann")))
 }

@@ -153,6 +153,18 @@ pub State is saved_state.Stored {
       "no reading is for a day that hasn't come",
       rules.readings_are_past(before, after, tx),
     )
+
+    kept_moves =
+      tx.keeps_rule("every move is written in the logbook", rules.moves_are_logged(before, after))
+    proved require kept_moves
+
+    kept_scrap = tx.keeps_rule(
+      "a scrapped part only goes back to the store, and only by a harbormaster",
+      rules.scrap_stays_ashore(before, after, tx),
+    )
+    proved require kept_scrap
+
+    tx.guard_rule("a worn-out part isn't fitted", rules.worn_parts_stay_ashore(before, after))
   }
 
   // These are true of all the rows, and a release tests them on the rows that it starts with.
@@ -161,6 +173,8 @@ pub State is saved_state.Stored {
       "a position's mooring exists",
       invariants.positions_are_on_moorings(before, after),
     )
+
+    checks.guard_rule("a reading's part exists", invariants.readings_are_of_parts(before, after))
 
     kept_suitable = checks.keeps_rule(
       "a fitted part suits its position",

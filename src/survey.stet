@@ -1,20 +1,25 @@
 // What the screens are told about a mooring and its parts, as they stand today.
 import time { Date }
-import ../share/gear { Spec }
 import ../share/wear { Measurement, Verdict }
 import ../share/wording { PositionName }
+import ./fitting { Opening, Whereabouts }
 import ./moorings { Details }
 import ./parts { PartDetails }
 import ./state { Part, State }
 
 // `inspections` has one measurement for each day, oldest first.
-pub data PartSurvey { key id: Text, details: PartDetails, inspections: List<Measurement> }
+pub data PartSurvey {
+  key id: Text,
+  details: PartDetails,
+  whereabouts: Whereabouts,
+  inspections: List<Measurement>,
+}
 
 // `part` and `verdict` are none for a gap.
 pub data PositionSurvey {
   key id: Text,
   name: PositionName,
-  spec: Spec,
+  opening: Opening,
   part: PartSurvey?,
   verdict: Verdict?,
 }
@@ -34,7 +39,7 @@ pub fn of_mooring(db: State, id: Str, today: Date) -> MooringSurvey {
     positions.push(PositionSurvey {
       id: position_id,
       name: position.name,
-      spec: position.spec,
+      opening: fitting.opening(db, position_id),
       part: db.part_at(position_id).map(((part_id, part)) => of_part(db, part_id, part)),
       verdict: verdict_at(db, position_id, details.next_lift, today),
     })
@@ -50,5 +55,6 @@ pub fn verdict_at(db: State, position_id: Str, next_lift: Date, today: Date) -> 
 
 pub fn of_part(db: State, id: Str, part: Part) -> PartSurvey {
   details = PartDetails { tag: part.tag, spec: part.spec }
-  PartSurvey { id, details, inspections: wear.inspections(db.measurements(id)) }
+  whereabouts = Whereabouts { part_id: id, last_move: part.last_move }
+  PartSurvey { id, details, whereabouts, inspections: wear.inspections(db.measurements(id)) }
 }

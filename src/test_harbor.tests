@@ -1,8 +1,10 @@
 // What the scenes use to set up a harbor. In a scene, today is Monday, March 1, 2027.
+import calls { Seen }
 import time
 import server/scenarios { TestClient }
 import ../share/gear { Spec, Thickness }
 import ../share/wording { MooringName, PositionName, Tag }
+import ./fitting { Opening, Whereabouts }
 import ./moorings { Details }
 import ./parts { PartDetails }
 import ./people { invited }
@@ -46,4 +48,19 @@ pub fn measure(crew: TestClient, part_id: Str, day: Str, thickness: Thickness) {
 pub fn inspections_on(crew: TestClient, mooring_id: Str) -> List<Int> {
   positions = crew.send(Server.moorings.one(mooring_id)).positions
   positions.filter_map(position => position.part?.inspections.size)
+}
+
+// A part, as the page would pass it to be moved.
+pub fn seen(crew: TestClient, part_id: Str) -> Seen<Whereabouts> {
+  Seen.of(crew.send(Server.parts.one(part_id)).whereabouts)
+}
+
+// A mooring's top position, as the page would pass it to be filled.
+pub fn opening_on(crew: TestClient, mooring_id: Str) -> Seen<Opening> {
+  Seen.of(crew.send(Server.moorings.one(mooring_id)).positions[0].opening)
+}
+
+pub fn tags_on(crew: TestClient, mooring_id: Str) -> List<Text> {
+  positions = crew.send(Server.moorings.one(mooring_id)).positions
+  positions.map(position => Text(position.part?.details.tag else "gap"))
 }

@@ -16,6 +16,8 @@ view InspectionScreen(id: Text) at "/moorings/{id}/inspect" in Shell {
   var day: Date? = @mooring.today
 
   <title>"Inspect {@mooring.details.name}"</title>
+
+  // allow(unchecked-edit): It only adds readings, and suggests today as their day.
   <form
     class="sheet"
     on.submit={

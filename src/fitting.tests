@@ -1,0 +1,137 @@
+import tasks
+import server/scenarios
+import ./account { joined }
+import ./main { play }
+import ./test_harbor {
+  add_mooring, chain, harbormaster, list_part, measure, opening_on, seen, tags_on,
+}
+import ./moorings
+
+with scenarios
+
+test "a part's readings follow it to another mooring, where it's judged by that one's lift" {
+  play(() => {
+    (office, ann) = (harbormaster(), joined("ann"))
+    (a1, b2) = (add_mooring(office, "A1", "2027-06-01"), add_mooring(office, "B2", "2028-06-01"))
+    (c1, _) = (list_part(office, a1, "Riser", "C-1"), list_part(office, b2, "Riser", "C-2"))
+    measure(ann, c1, "2026-01-01", 18.0)
+    measure(ann, c1, "2027-01-01", 16.0)
+    before = copy ann.send(Server.moorings.one(a1)).positions[0]
+    ann.send(Server.fitting.fit(seen(ann, c1), opening_on(ann, b2), :keep))
+
+    after = copy ann.send(Server.moorings.one(b2)).positions[0]
+    expect after.part?.inspections == before.part?.inspections and after.part?.inspections.size == 2
+    expect before.verdict == :sound and after.verdict == :wont_last
+    expect tags_on(ann, a1) == ["gap"] and tags_on(ann, b2) == ["C-1"]
+  })
+}
+
+test "of four deckhands who fit the same part at once, just one succeeds" {
+  play(() => {
+    office = harbormaster()
+    c1 = list_part(office, add_mooring(office, "A1", "2027-06-01"), "Riser", "C-1")
+    names: List<Tag> = ["ann", "bo", "cy", "di"]
+    crew = names.map(name => joined(name))
+    targets = names.map(name => add_mooring(office, name, "2027-06-01"))
+    for i, name in names { _ = list_part(office, targets[i], "Riser", name) }
+    fits = targets.map(id => Server.fitting.fit(seen(office, c1), opening_on(office, id), :scrap))
+
+    simulate(only: [], () => {
+      replies = tasks.map_index(crew.size, i => crew[i].post_call(fits[i]))
+      expect replies.count(reply => reply.status() == 200) == 1
+      expect replies.count(reply => reply.contains("has already moved C-1 from A1 (Riser)")) == 3
+
+      // Those who lost still have their old parts.
+      for i, reply in replies {
+        expect tags_on(office, targets[i]) == [if reply.status() == 200 { "C-1" } else { names[i] }]
+      }
+    })
+  })
+}
+
+test "a replacement is made whole and once, even if the server crashes or its disk fails" {
+  play(() => {
+    office = harbormaster()
+    a1 = add_mooring(office, "A1", "2027-06-01")
+    _ = list_part(office, a1, "Riser", "C-1")
+    ann = joined("ann").with_header("idempotency-key", "first-replacement")
+    replacing = Server.fitting.fit_new(opening_on(office, a1), "C-2", 19.0, :scrap)
+    _ = simulate(() => ann.post_call(replacing))
+    ann.send(replacing)
+    expect tags_on(office, a1) == ["C-2"]
+    expect office.send(Server.logbook.lines(a1, none)).items.count(it => it.author == "ann") == 2
+  })
+}
+
+test "a second replacement from a screen that's behind doesn't scrap the first" {
+  play(() => {
+    (office, ann, bo) = (harbormaster(), joined("ann"), joined("bo"))
+    a1 = add_mooring(office, "A1", "2027-06-01")
+    _ = list_part(office, a1, "Riser", "C-1")
+    riser = opening_on(bo, a1)
+    ann.send(Server.fitting.fit_new(riser, "C-2", 19.0, :scrap))
+    expect bo.send(Server.fitting.fit_new(riser, "C-3", 19.0, :scrap)) fails e
+      and e.message.starts_with("ann has already put C-2")
+    expect tags_on(bo, a1) == ["C-2"]
+  })
+}
+
+test "a late request can't take off a part that has been off and on again" {
+  play(() => {
+    (office, ann) = (harbormaster(), joined("ann"))
+    a1 = add_mooring(office, "A1", "2027-06-01")
+    c1 = list_part(office, a1, "Riser", "C-1")
+    taking_off = Server.fitting.put_ashore(seen(ann, c1), :keep)
+    office.send(taking_off)
+    office.send(Server.fitting.fit(seen(ann, c1), opening_on(ann, a1), :scrap))
+    expect ann.send(taking_off) fails e and e.code == "changed_elsewhere"
+  })
+}
+
+test "a part isn't fitted if it's too light, of another kind, worn out or there already" {
+  play(() => {
+    (office, ann) = (harbormaster(), joined("ann"))
+    (a1, b2) = (add_mooring(office, "A1", "2027-06-01"), add_mooring(office, "B2", "2027-06-01"))
+    c1 = list_part(office, a1, "Riser", "C-1")
+    light = list_part(office, b2, "Riser", "C-2", Spec { ..chain, discard: 13.9 })
+    ring = list_part(office, b2, "Ring", "R-1", Spec { ..chain, kind: :ring })
+    worn = list_part(office, b2, "Tail", "C-3")
+    measure(ann, worn, "2027-03-01", 13.9)
+
+    unsuited = "That position needs a chain with a discard thickness of 14.0 mm or more."
+    too_thin = "C-3 is below its discard thickness, so it can't be fitted."
+    for (id, reason) in [
+      (light, unsuited),
+      (ring, unsuited),
+      (copy worn, too_thin),
+      (c1, "C-1 is already there."),
+    ] {
+      expect ann.send(Server.fitting.fit(seen(ann, id), opening_on(ann, a1), :scrap)) fails e
+        and e.message == reason
+    }
+
+    expect ann.send(Server.fitting.fit_as_extra(seen(ann, worn), a1)) fails e
+      and e.message == too_thin
+    expect ann.send(Server.fitting.fit_new(opening_on(ann, a1), "C-4", 13.9, :scrap)) fails e
+      and e.message == "That's already below the discard thickness of 14.0 mm."
+    expect tags_on(ann, a1) == ["C-1"]
+  })
+}
+
+test "a scrapped part isn't fitted or measured until the harbormaster brings it back" {
+  play(() => {
+    (office, ann) = (harbormaster(), joined("ann"))
+    a1 = add_mooring(office, "A1", "2027-06-01")
+    c1 = list_part(office, a1, "Riser", "C-1")
+    ann.send(Server.fitting.put_ashore(seen(ann, c1), :scrap))
+    expect office.send(Server.fitting.fit_as_extra(seen(ann, c1), a1)) fails e
+      and e.message == "C-1 has been scrapped."
+    expect measure(ann, c1, "2027-03-01", 18.0) fails e and e.message == "C-1 has been scrapped."
+    expect ann.send(Server.fitting.put_ashore(seen(ann, c1), :keep)) fails e
+      and e.kind is :forbidden
+
+    office.send(Server.fitting.put_ashore(seen(ann, c1), :keep))
+    ann.send(Server.fitting.fit_as_extra(seen(ann, c1), a1))
+    expect tags_on(ann, a1) == ["gap", "C-1"]
+  })
+}
