@@ -27,3 +27,19 @@ fieldset[name=code] { display: contents }
 .porch-title svg { width: 2.75rem; height: 2.75rem; color: var(--primary-text) }
 .porch-title strong { font-size: 1.75rem }
 .porch-title p { color: var(--muted-foreground) }
+
+/* A list of radio buttons, each with a line about what it is. */
+.choices { display: grid; gap: 0.5rem; max-height: 40dvh; overflow-y: auto }
+.choices:empty { display: none }
+.choices label {
+  display: flex;
+  align-items: center;
+  gap: 0.75rem;
+  padding: 0.5rem 0.75rem;
+  border: 1px solid var(--border);
+  border-radius: var(--radius);
+  cursor: pointer;
+}
+.choices label:has(:checked) { border-color: var(--primary); background: var(--selected) }
+.choices label > span:first-of-type { flex: 1 }
+.choices small { display: block; color: var(--muted-foreground) }

@@ -41,6 +41,10 @@ pub proof fn never_on_two_moorings(db: State, one: Text, other: Text) {
   }
 }
 
+pub fn State.parts_in_store(self) -> List<(Text, Part)> {
+  @parts.all().to_list().filter(((_, part)) => part.place is :in_store)
+}
+
 // The ids of the moorings that any of these places are on.
 pub fn State.moorings_at(self, places: [Place]) -> List<Text> {
   places.filter_map(place => if place is :fitted(id) {

@@ -1,0 +1,67 @@
+// What a deckhand can choose from when they fit a part. Each choice comes with the verdict that the
+// part would get there, so that they don't fit one which has to come straight off again.
+import server/backend { Now, ServerZone, User }
+import ../share/wear { Verdict }
+import ./fitting { Opening }
+import ./state { Part, State }
+import ./survey { PartSurvey }
+
+pub data Spare { key id: Text, part: PartSurvey, verdict: Verdict }
+
+// The parts in the store that could go in a position.
+export query spares(
+  _user: User,
+  db: State,
+  now: Now,
+  zone: ServerZone,
+  position_id: Text,
+) -> List<Spare> {
+  position = db.positions.get(position_id) else return []
+  (next_lift, today) = (db.mooring(position.mooring_id).next_lift, zone.to_local(now).date)
+  var found = List<Spare>()
+  for (id, part) in db.parts_in_store() {
+    if not part.spec.suits(position.spec) { continue }
+    verdict = wear.verdict(db.measurements(id), part.spec.discard, next_lift, today)
+    if verdict is not :worn_out {
+      found.push(Spare { id, part: survey.of_part(db, id, part), verdict })
+    }
+  }
+
+  found
+}
+
+// `occupant` is the tag of the part that's there now.
+pub data Slot { key id: Text, name: Text, opening: Opening, occupant: Text? }
+
+// `slots` has the mooring's positions that the part suits.
+pub data Destination { key id: Text, name: Text, boat: Text, verdict: Verdict, slots: List<Slot> }
+
+// Every mooring, as somewhere to put this part.
+export query destinations(
+  _user: User,
+  db: State,
+  now: Now,
+  zone: ServerZone,
+  part_id: Text,
+) -> List<Destination> {
+  (part, measurements, today) =
+    (db.part(part_id), db.measurements(part_id), zone.to_local(now).date)
+  db.moorings.all().to_list().map(((id, mooring)) => Destination {
+    id,
+    name: mooring.name,
+    boat: mooring.boat,
+    verdict: wear.verdict(measurements, part.spec.discard, mooring.next_lift, today),
+    slots: slots_for(db, part, id),
+  })
+}
+
+fn slots_for(db: State, part: Part, mooring_id: Str) -> List<Slot> {
+  var slots = List<Slot>()
+  for (id, position) in db.positions_on(mooring_id) {
+    if part.place == :fitted(id) or not part.spec.suits(position.spec) { continue }
+    occupant = db.part_at(id).map(((_, there)) => Text(there.tag))
+    slots.push(Slot { id, name: position.name, opening: fitting.opening(db, id), occupant })
+  }
+
+  slots
+}
