@@ -21,6 +21,7 @@ test "each route keeps users apart" with scenarios {
     :shared("/_calls/fitting/*"),
     :shared("/_calls/logbook/*"),
     :shared("/_calls/moorings/*"),
+    :shared("/_calls/overview/*"),
     :shared("/_calls/parts/*"),
     :shared("/_calls/readings/*"),
   ])
@@ -63,7 +64,7 @@ fn set_up_users(name: Str) -> Customer {
       "/_calls/people/*",
       "/_calls/parts/* except /_calls/parts/one",
       "/_calls/positions/*",
-      "/_calls/moorings/* except /_calls/moorings/list /_calls/moorings/one",
+      "/_calls/moorings/* except /_calls/moorings/one",
     ],
     refused: [(signed_out, "/_calls/account/me"), (clerk, only_for_admins)],
     leavers: [(leaver, admin.new_call(Server.people.set_disabled(leaver_id, true)))],

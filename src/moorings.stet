@@ -24,11 +24,6 @@ fn Details.to_save(self) -> Mooring {
 // A lift that's further from today than this is taken for a mistyped year.
 const max_months_to_lift = 120
 
-export query list(_user: User, db: State, now: Now, zone: ServerZone) -> List<MooringSurvey> {
-  today = zone.to_local(now).date
-  db.moorings.all().keys().map(id => survey.of_mooring(db, id, today))
-}
-
 export query one(_user: User, db: State, now: Now, zone: ServerZone, id: Text) -> MooringSurvey {
   survey.of_mooring(db, id, zone.to_local(now).date)
 }

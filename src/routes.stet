@@ -7,6 +7,7 @@ import ./choices
 import ./fitting
 import ./logbook
 import ./moorings
+import ./overview
 import ./parts
 import ./people
 import ./positions
@@ -28,6 +29,7 @@ pub fn add(edit router: backend.Router) {
   fitting.add_routes(edit router)
   logbook.add_routes(edit router)
   moorings.add_routes(edit router)
+  overview.add_routes(edit router)
   parts.add_routes(edit router)
   people.add_routes(edit router)
   positions.add_routes(edit router)

@@ -1,4 +1,6 @@
-// How a verdict is worded and colored, wherever it's shown.
+// How verdicts and conditions are worded and colored, wherever they're shown.
+import extra/data_table { FilterOption }
+import ../../share/condition { Condition }
 import ../../share/wear { Verdict }
 
 pub table tone(verdict: Verdict) -> Literal {
@@ -16,4 +18,19 @@ table wording(verdict: Verdict) -> Str {
 
 pub view VerdictBadge(verdict: Verdict) {
   <span class="badge {tone(verdict)}">{wording(verdict)}</span>
+}
+
+table condition_tone(condition: Condition) -> Literal {
+  :has_marked_parts or :incomplete => "danger"
+  :overdue                         => "warning"
+  :unprojected                     => "unknown"
+  :sound                           => "success"
+}
+
+pub view ConditionBadge(condition: Condition) {
+  <span class="badge {condition_tone(condition)}">{condition.label}</span>
+}
+
+pub fn condition_options() -> List<FilterOption> {
+  Condition.all.map(it => FilterOption { value: it.name, label: it.label })
 }

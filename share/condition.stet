@@ -1,0 +1,41 @@
+// Sums up a whole mooring.
+import time { Date }
+import ./wear { Verdict }
+
+// The most urgent comes first.
+pub table Condition | label: Str          | needs_work: Bool {
+  has_marked_parts  | "Replace parts"     | true
+  incomplete        | "Part missing"      | true
+  overdue           | "Lift overdue"      | true
+  unprojected       | "Can't project yet" | false
+  sound             | "Sound"             | false
+}
+
+// `verdicts` has one for each position, which is none for a gap.
+pub fn of_mooring(verdicts: [Verdict?], next_lift: Date, today: Date) -> Condition {
+  spec has_fault = any it in verdicts {
+    it is none or it == Verdict.worn_out or it == Verdict.wont_last
+  }
+
+  claim result.needs_work == (has_fault or verdicts.is_empty() or next_lift < today)
+
+  // Nobody is told that a mooring is sound unless every part of it is known to be.
+  claim (result is :sound)
+    == (not verdicts.is_empty()
+      and today <= next_lift
+      and every it in verdicts { it == Verdict.sound })
+
+  if verdicts.any(it => it?.is_marked() == true) { return :has_marked_parts }
+  if verdicts.is_empty() or verdicts.any(it => it is none) { return :incomplete }
+  if next_lift < today { return :overdue }
+  if verdicts.any(it => it == :unprojected) { :unprojected } else { :sound }
+}
+
+test "a mooring is summed up by its most urgent trouble" {
+  (yesterday, today) =
+    (Date { year: 2027, month: 2, day: 28 }, Date { year: 2027, month: 3, day: 1 })
+  expect of_mooring([none, Verdict.wont_last], yesterday, today) is :has_marked_parts
+  expect of_mooring([Verdict.sound, none], yesterday, today) is :incomplete
+  expect of_mooring([Verdict.unprojected], yesterday, today) is :overdue
+  expect of_mooring([Verdict.sound], today, today) is :sound
+}

@@ -1,0 +1,13 @@
+.string { flex-wrap: nowrap }
+.links { display: inline-flex; align-items: center }
+.links > span {
+  width: 1.35rem;
+  height: 0.8rem;
+  margin-inline-end: -0.2rem;
+  border: 2.5px solid currentColor;
+  border-radius: 0.4rem;
+}
+.links > .success { color: color-mix(in oklab, var(--success) 70%, var(--background)) }
+.links > .danger { background: currentColor }
+.links > .unknown { color: var(--input) }
+.links > .gap { border: 2px dotted var(--destructive) }

@@ -1,0 +1,41 @@
+// The whole harbor at a glance.
+import fields
+import time { Date }
+import server/backend { Now, ServerZone, User }
+import ../share/condition { Condition }
+import ../share/wear { Verdict }
+import ./state { Mooring, State }
+import ./survey
+
+// `verdicts` runs from the buoy down, and has none for a gap.
+pub data MooringRow {
+  key id: Text,
+  name: Text,
+  boat: Text,
+  next_lift: Date,
+  condition: Condition,
+  verdicts: List<Verdict?>,
+}
+
+pub MooringRow is fields.Fields
+
+pub data Harbor { today: Date, moorings: List<MooringRow> }
+
+export query harbor(_user: User, db: State, now: Now, zone: ServerZone) -> Harbor {
+  today = zone.to_local(now).date
+  Harbor { today, moorings: db.moorings.all().keys().map(id => row(db, id, today)) }
+}
+
+fn row(db: State, id: Str, today: Date) -> MooringRow {
+  Mooring { name, boat, next_lift, .. } = db.mooring(id)
+  verdicts = db.positions_on(id)
+    .map(((position_id, _)) => survey.verdict_at(db, position_id, next_lift, today))
+  MooringRow {
+    id,
+    name,
+    boat,
+    next_lift,
+    condition: condition.of_mooring(verdicts, next_lift, today),
+    verdicts,
+  }
+}
