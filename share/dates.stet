@@ -2,9 +2,9 @@
 import time { Date }
 
 // As in "Mar 4, 2027".
-pub fn spelled(day: Date) -> Text {
-  "{time.month_names[day.month - 1].first_bytes(3)} {day.day}, {day.year}"
-}
+pub fn spelled(day: Date) -> Text { "{short_month(day)} {day.day}, {day.year}" }
+
+pub fn short_month(day: Date) -> Text { time.month_names[day.month - 1].first_bytes(3) }
 
 // As in "in 12 days" or "3 months ago".
 pub fn from_today(day: Date, today: Date) -> Text {

@@ -97,6 +97,14 @@ fn Trend.days_left(self, discard: Thickness) -> Int {
   (@latest.thickness.units - discard.units) * @days() / @loss().units
 }
 
+// The day on which the line reaches nothing, or `limit` if that's sooner. A chart's line ends
+// there, so that it has the right slope.
+pub fn Trend.gone_by(self, limit: Date) -> Date {
+  if @loss() == 0 { return limit }
+  gone = @latest.day.plus_days(@latest.thickness.units * @days() / @loss().units) else return limit
+  if gone < limit { gone } else { limit }
+}
+
 // The day that a mooring's parts have to last until. If its lift is overdue, they're still wearing.
 pub fn horizon(next_lift: Date, today: Date) -> Date {
   if next_lift.day_number() < today.day_number() { today } else { next_lift }

@@ -3,6 +3,11 @@
 /* The build works out the page's colors from this one. `stet doc PAGE-PARTS.look` has the other settings, and the classes. */
 @palette { color: #0b5c8a; gray: cool }
 
+:root { --water: color-mix(in oklab, #2b9bd8 15%, var(--background)); --water-width: 5rem }
+@media (width < 40rem) {
+  :root { --water-width: 3rem }
+}
+
 .sign-in { width: 100%; max-width: 24rem; margin-inline: auto }
 .signed-out { visibility: hidden }
 .sign-in-again { width: 26rem; border: 0; background: none; box-shadow: none }
@@ -43,3 +48,13 @@ fieldset[name=code] { display: contents }
 .choices label:has(:checked) { border-color: var(--primary); background: var(--selected) }
 .choices label > span:first-of-type { flex: 1 }
 .choices small { display: block; color: var(--muted-foreground) }
+
+.shell > header { background: #0b2a3f; color: #f1f6fa }
+.flow > section { border-top: 1px solid var(--border) }
+.stats { margin-block-end: 1rem }
+h1 .badge { letter-spacing: normal; vertical-align: middle }
+
+@media (width < 40rem) {
+  .shell > header > nav { background: #0b2a3f }
+  .stats dd:first-of-type { font-size: 1.35rem }
+}

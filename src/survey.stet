@@ -1,5 +1,6 @@
 // What the screens are told about a mooring and its parts, as they stand today.
 import time { Date }
+import ../share/condition { Condition }
 import ../share/wear { Measurement, Verdict }
 import ../share/wording { PositionName }
 import ./fitting { Opening, Whereabouts }
@@ -29,6 +30,7 @@ pub data MooringSurvey {
   key id: Text,
   details: Details,
   today: Date,
+  condition: Condition,
   positions: List<PositionSurvey>,
 }
 
@@ -45,7 +47,8 @@ pub fn of_mooring(db: State, id: Str, today: Date) -> MooringSurvey {
     })
   }
 
-  MooringSurvey { id, details, today, positions }
+  summed_up = condition.of_mooring(positions.map(it => it.verdict), details.next_lift, today)
+  MooringSurvey { id, details, today, condition: summed_up, positions }
 }
 
 pub fn verdict_at(db: State, position_id: Str, next_lift: Date, today: Date) -> Verdict? {

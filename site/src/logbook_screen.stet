@@ -4,6 +4,8 @@ import locale
 import ../../src/logbook { Line, Lines }
 import ./layout { Shell }
 
+const recent_lines = 5
+
 view LogbookScreen(about: Text? = none, before: Text? = none) at "/logbook" in Shell {
   live lines = await Server.logbook.lines(about, before)
 
@@ -19,7 +21,20 @@ view LogbookScreen(about: Text? = none, before: Text? = none) at "/logbook" in S
   <LogLines lines={@lines} about={about}/>
 }
 
-pub view LogLines(lines: Lines, about: Text?) {
+// The last few lines about a mooring or a part.
+pub view History(lines: Lines, about: Text) {
+  <section>
+    <header>
+      <h2>"History"</h2>
+      if lines.items.size > recent_lines { <a href="/logbook?about={about}">"All entries"</a> }
+    </header>
+    <ol class="log">
+      for line in lines.items[..min(recent_lines, lines.items.size)] { <LogLine line={line}/> }
+    </ol>
+  </section>
+}
+
+view LogLines(lines: Lines, about: Text?) {
   if lines.items.is_empty() { <p class="empty">"Nothing has been logged yet."</p> }
   <ol class="log">
     for line in lines.items { <LogLine line={line}/> }

@@ -1,69 +1,144 @@
-// One mooring.
+// One mooring, drawn from the buoy down, with the wear on each of its parts.
 import icons { Icon }
 import ../../share/dates
+import ../../share/wear
 import ../../src/account
 import ../../src/logbook
 import ../../src/moorings
+import ../../src/survey { MooringSurvey }
+import ./badges { ConditionBadge }
+import ./gear_drawing { Buoy, Sinker }
 import ./layout { Shell }
-import ./logbook_screen { LogLines }
+import ./logbook_screen { History }
 import ./mooring_forms { EditMooringDialog }
 import ./part_forms { ListPartDialog }
 import ./position_row { PositionRow }
+
+type Errand = idle | change | list_parts
 
 view MooringScreen(id: Text) at "/moorings/{id}" in Shell {
   live me = await Server.account.me()
   live mooring = await Server.moorings.one(id)
   live history = await Server.logbook.lines(id, none)
   live details = @mooring.details
-  var is_editing = false
-  var is_listing = false
+  var errand = Errand.idle
 
   <title>"Mooring {@details.name}"</title>
   <header>
     <hgroup>
-      <h1>"Mooring {@details.name}"</h1>
+      <h1>"Mooring {@details.name} " <ConditionBadge condition={@mooring.condition}/></h1>
       <p>{[@details.boat, @details.note].filter(it => not it.is_blank()).join(" · ")}</p>
     </hgroup>
-    if @me.is_harbormaster {
-      <button on.click={@is_editing = true}><Icon name={icons.calendar}/>"Edit or set lift"</button>
-    }
-    if @mooring.positions.any(it => it.part is not none) {
-      <a class="button primary" href="/moorings/{id}/inspect">
-        <Icon name={icons.ruler}/>"Enter readings"
-      </a>
-    }
-  </header>
-  <dl class="stats">
-    <div>
-      <dt>"Next lift"</dt>
-      <dd>{dates.spelled(@details.next_lift)}</dd>
-      <dd>{dates.from_today(@details.next_lift, @mooring.today)}</dd>
+    <div class="row">
+      if @me.is_harbormaster {
+        <button on.click={@errand = :change}>
+          <Icon name={icons.calendar}/>"Edit or set lift"
+        </button>
+      }
+      if @mooring.positions.any(it => it.part is not none) {
+        <a class="button primary" href="/moorings/{id}/inspect">
+          <Icon name={icons.ruler}/>"Enter readings"
+        </a>
+      }
     </div>
-  </dl>
+  </header>
+  if @details.next_lift <= @mooring.today {
+    <p class="alert warning">
+      if @details.next_lift == @mooring.today {
+        "The lift is due today. "
+      } else {
+        "The date of the lift has passed. "
+      }
+      "Until the harbormaster sets the next one, these parts are only projected as far as today."
+    </p>
+  }
+  <Summary mooring={@mooring}/>
   <section>
     <header>
       <h2>"From the buoy down"</h2>
       if @me.is_harbormaster {
-        <button on.click={@is_listing = true}><Icon name={icons.plus}/>"List parts"</button>
+        <button on.click={@errand = :list_parts}><Icon name={icons.plus}/>"List parts"</button>
       }
     </header>
-    if @mooring.positions.is_empty() {
-      <p class="empty">"The harbormaster hasn't listed this mooring's parts yet."</p>
-    }
-    <ol class="string">
-      for position in @mooring.positions {
-        <PositionRow position={position} is_harbormaster={@me.is_harbormaster}/>
-      }
-    </ol>
+    <PartString mooring={@mooring} is_harbormaster={@me.is_harbormaster}/>
   </section>
-  <section>
-    <h2>"History"</h2>
-    <LogLines lines={@history} about={id}/>
-  </section>
-  if @is_listing {
-    <ListPartDialog mooring={@mooring} on.close={@is_listing = false}/>
+  <History lines={@history} about={id}/>
+  match @errand {
+    :idle => {}
+    :change => <EditMooringDialog mooring={@mooring} on.close={@errand = :idle}/>
+    :list_parts => <ListPartDialog mooring={@mooring} on.close={@errand = :idle}/>
   }
-  if @is_editing {
-    <EditMooringDialog mooring={@mooring} on.close={@is_editing = false}/>
+}
+
+view Summary(mooring: MooringSurvey) {
+  live verdicts = mooring.positions.filter_map(it => it.verdict)
+  live marked = @verdicts.count(it => it.is_marked())
+
+  <dl class="stats">
+    <div>
+      <dt>"Next lift"</dt>
+      <dd>{dates.spelled(mooring.details.next_lift)}</dd>
+      <dd>{dates.from_today(mooring.details.next_lift, mooring.today)}</dd>
+    </div>
+    <div>
+      <dt>"To replace"</dt>
+      <dd class.danger={@marked > 0}>{@marked}</dd>
+      <dd>"of {@verdicts.size.with_noun("part", "parts")}"</dd>
+    </div>
+    <div>
+      (limit, reason) = good_until(mooring)
+      <dt>"Good until"</dt>
+      <dd>{limit}</dd>
+      <dd>{reason}</dd>
+    </div>
+  </dl>
+}
+
+// How long the mooring's weakest part will last, and which that is.
+fn good_until(mooring: MooringSurvey) -> (Text, Text) {
+  if mooring.positions.first_where(it => it.verdict == :worn_out)?.part is some(part) {
+    return ("Unsafe now", "{part.details.tag} is worn out")
+  }
+
+  if mooring.positions.any(it => it.part is none) { return ("Unknown", "a part is missing") }
+
+  limits = mooring.positions.filter_map(position => {
+    part = try position.part
+    (
+      try wear.trend(part.inspections)?.good_until(part.details.spec.discard),
+      Text(part.details.tag),
+    )
+  })
+
+  (day, tag) = limits.min_by(it => it.0) else return ("Unknown", "no wear has been measured yet")
+  if day < mooring.today {
+    return ("Unsafe now", "{tag} was good until {dates.spelled(day)}")
+  }
+
+  unknown = mooring.positions.count(it => it.verdict == :unprojected)
+  (
+    dates.spelled(day),
+    if unknown == 0 { "set by {tag}" } else { "set by {tag}, with {unknown} not projected" },
+  )
+}
+
+view PartString(mooring: MooringSurvey, is_harbormaster: Bool) {
+  if mooring.positions.is_empty() {
+    <p class="empty">"The harbormaster hasn't listed this mooring's parts yet."</p>
+  } else {
+    <div>
+      <Buoy/>
+      <ol class="string">
+        for position in mooring.positions {
+          <PositionRow
+            position={position}
+            next_lift={mooring.details.next_lift}
+            today={mooring.today}
+            is_harbormaster={is_harbormaster}
+          />
+        }
+      </ol>
+      <Sinker/>
+    </div>
   }
 }

@@ -1,22 +1,37 @@
 // One position on a mooring, with the part that's in it.
 import icons { Icon }
+import time { Date }
 import widgets/menus
+import ../../share/gear { Millimeters }
+import ../../share/wear
 import ../../src/survey { PartSurvey, PositionSurvey }
 import ./badges { VerdictBadge }
+import ./gear_drawing { Gear }
 import ./move_dialog { MoveDialog, put_ashore }
 import ./part_forms { EditPartDialog }
 import ./replace_dialog { ReplaceDialog }
+import ./wear_chart { WearChart }
 
 // A dialog keeps what it was opened for, since the position may hold another part by the time it's
 // sent.
 type Errand = idle | replace(PositionSurvey) | move(PartSurvey) | change(part_id: Text)
 
-pub view PositionRow(position: PositionSurvey, is_harbormaster: Bool) {
+pub view PositionRow(
+  position: PositionSurvey,
+  next_lift: Date,
+  today: Date,
+  is_harbormaster: Bool,
+) {
   var errand = Errand.idle
   live spec = position.part?.details.spec else position.opening.spec
   live needs_part = position.verdict?.is_marked() else true
 
   <li class="position">
+    <Gear
+      class="drawing {badges.tone(position.verdict else :worn_out)}"
+      kind={@spec.kind}
+      is_missing={position.part is none}
+    />
     <div class="name">
       <h3>{position.name}</h3>
       <p>
@@ -29,6 +44,10 @@ pub view PositionRow(position: PositionSurvey, is_harbormaster: Bool) {
         <span class="badge danger">"Missing"</span>
       }
     </div>
+    if position.part is some(part) {
+      <div class="wear"><WearChart part={part} today={today} next_lift={next_lift} is_small/></div>
+      <Figures part={part} next_lift={next_lift} today={today}/>
+    }
     <div class="actions">
       <button
         class.primary={@needs_part}
@@ -52,6 +71,33 @@ pub view PositionRow(position: PositionSurvey, is_harbormaster: Bool) {
       }
     }
   </li>
+}
+
+view Figures(part: PartSurvey, next_lift: Date, today: Date) {
+  live discard = part.details.spec.discard
+  live last = wear.last_inspection(part.inspections)
+  live projected = wear.trend(part.inspections)?.thickness_on(wear.horizon(next_lift, today))
+
+  <dl class="figures">
+    <Figure label="Last reading" thickness={@last?.thickness} discard={@discard}/>
+    <Figure
+      label={if next_lift < today { "By today" } else { "By the lift" }}
+      thickness={@projected}
+      discard={@discard}
+    />
+    <Figure label="Discard below" thickness={@discard} discard={@discard}/>
+  </dl>
+}
+
+view Figure(label: Str, thickness: Millimeters?, discard: Millimeters) {
+  <div>
+    <dt>{label}</dt>
+    if thickness is some(known) {
+      <dd class.danger={known < discard}>"{known} mm"</dd>
+    } else {
+      <dd>"–"</dd>
+    }
+  </div>
 }
 
 view PositionMenu(position: PositionSurvey, is_harbormaster: Bool, on.choose: Errand) {

@@ -1,0 +1,1 @@
+.string { list-style: none; margin: 0; padding: 0 }

@@ -1,0 +1,61 @@
+// What a mooring's screen shows.
+import test_tabs { BrowserTab, css }
+import server/scenarios
+import ./main { play }
+import ./overview { wearing }
+import ./test_harbor { add_mooring, harbormaster, list_part }
+
+with scenarios, test_tabs
+
+// One of an element's coordinates in a chart, as a percentage from the top left.
+pub fn coordinate(tab: BrowserTab, selector: Str, name: Str) -> F64 {
+  text = tab.attribute(css(selector), name) else panic("it's drawn")
+  text.strip_suffix("%")?.to_float() else panic("it's a percentage")
+}
+
+test "each part shows its last reading, its projection and its discard thickness" {
+  play(() => {
+    office = harbormaster()
+    a1 = add_mooring(office, "A1", "2027-09-01")
+    wearing(office, a1, "C-1", 17.0)
+    wearing(office, a1, "C-2", 15.0)
+    _ = list_part(office, a1, "Tail", "C-3")
+    tab = office.open_tab("/moorings/{a1}")
+
+    // The lift is 243 days after the last inspection. C-2 loses its spare millimeter in 121.
+    expect tab.texts(css(".figures dd")).join(" | ")
+      == "17.0 mm | 16.3 mm | 14.0 mm | 15.0 mm | 13.0 mm | 14.0 mm | – | – | 14.0 mm"
+    expect tab.texts(css(".position .badge"))
+      == ["Sound", "Replace: won't last", "Can't project yet"]
+    expect tab.texts(css(".stats dd")).join(" | ")
+      == "Sep 1, 2027 | in 6 months | 1 | of 3 parts | May 2, 2027 | set by C-2, with 1 not projected"
+  })
+}
+
+test "the chart's projection ends at the lift, and below the discard line just if the part is marked" {
+  play(() => {
+    office = harbormaster()
+    a1 = add_mooring(office, "A1", "2027-09-01")
+    is_marked = each(false, true)
+    wearing(office, a1, "C-1", if is_marked { 15.0 } else { 17.0 })
+    tab = office.open_tab("/moorings/{a1}")
+    expect tab.count(css(".inspection")) == 2
+
+    // The plot has 684 days: 38 of margin, 365 between the inspections, 243 to the lift and 38
+    // more.
+    expect coordinate(tab, ".measured", "x1") == 5.56
+      and coordinate(tab, ".measured", "x2") == 58.92
+    expect coordinate(tab, ".projection line", "x1") == 58.92
+    expect coordinate(tab, ".projection circle", "cx") == 94.44
+      and coordinate(tab, ".lift", "x1") == 94.44
+
+    // It runs from 19.6 mm down to 12.8, or from 19.7 to 11.6 to make room for a projection of
+    // 13.0.
+    heights = [
+      (".measured", "y1"), (".measured", "y2"), (".projection circle", "cy"), (".discard", "y1"),
+    ]
+    expect heights.map(((selector, name)) => coordinate(tab, selector, name))
+      == if is_marked { [20.99, 58.02, 82.72, 70.37] } else { [23.53, 38.24, 48.53, 82.35] }
+    expect tab.count(css(".falls-short")) == if is_marked { 1 } else { 0 }
+  })
+}
