@@ -2,9 +2,12 @@
 // previews a change with it, so the two agree. It's all in whole days and tenths of a millimeter,
 // so no rounding can change a verdict.
 import time { Date }
+import ./dates
 import ./gear { Millimeters, Thickness }
 
 pub data Measurement { day: Date, thickness: Thickness }
+
+pub fn Measurement.text(self) -> Text { "{@thickness} mm on {dates.spelled(@day)}" }
 
 // The straight line through a part's last two inspections.
 pub data Trend { earlier: Measurement, latest: Measurement }

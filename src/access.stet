@@ -2,6 +2,7 @@
 import calls
 import server/backend { Tx }
 import ./roles { Role }
+import ./state { Reading }
 
 // An admin counts as a harbormaster too.
 pub fn is_harbormaster(rank: Int) -> Bool {
@@ -16,4 +17,8 @@ pub fn is_harbormaster(rank: Int) -> Bool {
 // `deed` finishes the sentence that a deckhand is shown.
 pub fn check_harbormaster(tx: Tx, deed: Str) {
   if not is_harbormaster(tx.role) { fail calls.forbidden("Only the harbormaster can {deed}.") }
+}
+
+pub fn may_strike(user_id: Str, rank: Int, reading: Reading) -> Bool {
+  reading.author_id == user_id or is_harbormaster(rank)
 }

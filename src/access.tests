@@ -22,7 +22,7 @@ test "each route keeps users apart" with scenarios {
     :shared("/_calls/logbook/*"),
     :shared("/_calls/moorings/*"),
     :shared("/_calls/overview/*"),
-    :shared("/_calls/parts/*"),
+    :shared("/_calls/part_record/*"),
     :shared("/_calls/readings/*"),
   ])
 }
@@ -62,7 +62,7 @@ fn set_up_users(name: Str) -> Customer {
     staff: [copy admin, copy clerk],  // They may see every user's data.
     staff_only: [
       "/_calls/people/*",
-      "/_calls/parts/* except /_calls/parts/one",
+      "/_calls/parts/*",
       "/_calls/positions/*",
       "/_calls/moorings/* except /_calls/moorings/one",
     ],

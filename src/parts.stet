@@ -1,19 +1,14 @@
 // The harbor's parts, wherever they are.
 import calls { Edit }
 import unicode
-import server/backend { Tx, User }
+import server/backend { Tx }
 import ../share/gear { Spec }
 import ../share/wording { Tag }
 import ./access
 import ./logbook
 import ./state { Part, Place, Position, State }
-import ./survey { PartSurvey }
 
 pub data PartDetails { tag: Tag, spec: Spec }
-
-export query one(_user: User, db: State, id: Text) -> PartSurvey {
-  survey.of_part(db, id, db.part(id))
-}
 
 // Saves a part that's new to the harbor, and returns its id.
 pub fn add(edit db: State, edit tx: Tx, details: PartDetails, place: Place) -> Text {

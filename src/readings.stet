@@ -4,6 +4,7 @@ import time { Date }
 import server/backend { ServerZone, Tx }
 import ../share/dates
 import ../share/gear { Thickness }
+import ./access
 import ./logbook
 import ./state { Part, Reading, State }
 
@@ -38,6 +39,20 @@ export mutation record(
   if count == 0 { fail calls.invalid("Enter at least one thickness.") }
   log_sheet(edit db, edit tx, day, lines)
   count
+}
+
+// A reading is never edited, so a screen that's out of date can't strike out a different figure.
+export mutation strike(edit db: State, edit tx: Tx, part_id: Text, id: Text) {
+  reading = db.readings.get((part_id, id)) else fail calls.not_found("There's no such reading.")
+  if not access.may_strike(tx.user_id, tx.role, reading) {
+    fail calls.forbidden("Only the harbormaster can strike out someone else's reading.")
+  }
+
+  if reading.struck_by is not none { return }
+  db.readings.put((part_id, id), Reading { ..reading, struck_by: tx.user_id })
+  part = db.part(part_id)
+  text = "struck out {part.tag}'s reading of {reading.thickness} mm on {dates.spelled(reading.day)}"
+  logbook.write(edit db, edit tx, :reading, [part_id] + db.moorings_at([part.place]), text)
 }
 
 // `field` is where the form shows a refusal.

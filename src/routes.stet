@@ -8,6 +8,7 @@ import ./fitting
 import ./logbook
 import ./moorings
 import ./overview
+import ./part_record
 import ./parts
 import ./people
 import ./positions
@@ -30,6 +31,7 @@ pub fn add(edit router: backend.Router) {
   logbook.add_routes(edit router)
   moorings.add_routes(edit router)
   overview.add_routes(edit router)
+  part_record.add_routes(edit router)
   parts.add_routes(edit router)
   people.add_routes(edit router)
   positions.add_routes(edit router)

@@ -4,7 +4,7 @@ import time
 import server/saved_state { Tx }
 import ../share/wear
 import ./access { is_harbormaster }
-import ./state { Position, State }
+import ./state { Position, Reading, State }
 
 pub fn names_are_own(before: State, after: State, tx: Tx) -> Bool {
   is_harbormaster(tx.role) or after.names.all_changes(before.names, (id, _, _) => id == tx.user_id)
@@ -36,11 +36,15 @@ pub fn parts_are_harbormasters(before: State, after: State, tx: Tx) -> Bool {
   })
 }
 
-// A reading's key names its part, so one that's never removed can't be parted from it.
+// A reading's key names its part, so one that's never removed can't be parted from it. All that can
+// happen to it is to be struck out, once, by its author or a harbormaster.
 pub fn readings_are_faithful(before: State, after: State, tx: Tx) -> Bool {
   after.readings.all_changes(before.readings, (_, was, now) => {
     reading = now else return false
-    was is none and reading.author_id == tx.user_id
+    entered = was else return reading.author_id == tx.user_id
+    entered.struck_by is none
+      and reading == Reading { ..entered, struck_by: tx.user_id }
+      and (entered.author_id == tx.user_id or is_harbormaster(tx.role))
   })
 }
 

@@ -131,6 +131,20 @@ test "a reading stays with its part, as its author entered it" {
   expect not is_allowed(:admin, db => db.readings.remove(("c1", "ann")))
 }
 
+test "only its author or a harbormaster can strike out a reading, in their own name" {
+  struck = Reading { ..reading("ann"), struck_by: "ann" }
+  expect is_allowed(:deckhand, db => db.readings.put(("c1", "ann"), struck))
+  expect is_for_harbormasters(db => db.readings.put(("c1", "bo"), Reading {
+    ..struck,
+    author_id: "bo",
+  }))
+
+  expect not is_allowed(:admin, db => db.readings.put(("c1", "ann"), Reading {
+    ..struck,
+    struck_by: "bo",
+  }))
+}
+
 test "no reading is for a day that hasn't come" {
   tomorrows = Reading { ..reading("ann"), day: time.Date { ..day, day: 2 } }
   expect not is_allowed(:admin, db => db.readings.put(("c1", "new"), tomorrows))

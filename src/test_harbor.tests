@@ -10,6 +10,7 @@ import ./parts { PartDetails }
 import ./people { invited }
 import ./positions { Listing }
 import ./readings { SheetLine }
+import ./part_record
 
 pub const chain = Spec { kind: :chain, size: 19.0, discard: 14.0 }
 
@@ -52,7 +53,7 @@ pub fn inspections_on(crew: TestClient, mooring_id: Str) -> List<Int> {
 
 // A part, as the page would pass it to be moved.
 pub fn seen(crew: TestClient, part_id: Str) -> Seen<Whereabouts> {
-  Seen.of(crew.send(Server.parts.one(part_id)).whereabouts)
+  Seen.of(crew.send(Server.part_record.one(part_id)).part.whereabouts)
 }
 
 // A mooring's top position, as the page would pass it to be filled.

@@ -8,6 +8,7 @@ import ./harbor_screen
 import ./inspection_screen
 import ./logbook_screen
 import ./mooring_screen
+import ./part_screen
 import ./people_screen
 import ./reset_screens
 import ./sign_in { SignInForm }

@@ -35,7 +35,10 @@ pub view PositionRow(
     <div class="name">
       <h3>{position.name}</h3>
       <p>
-        if position.part is some(part) { "{part.details.tag} · " }
+        if position.part is some(part) {
+          <a href="/parts/{part.id}">{part.details.tag}</a>
+          " · "
+        }
         {@spec.text()}
       </p>
       if position.verdict is some(verdict) {

@@ -1,9 +1,8 @@
 // The chart of a part's wear: its inspections, its discard thickness, and its projection to the
 // lift.
 import time { Date }
-import ../../share/dates
 import ../../share/plot { Plot, Point }
-import ../../share/wear { Measurement, Trend }
+import ../../share/wear { Trend }
 import ../../src/survey { PartSurvey }
 
 // `next_lift` is none for a part that's ashore, which isn't projected. A small chart has no labels.
@@ -57,7 +56,7 @@ pub view WearChart(part: PartSurvey, today: Date, next_lift: Date?, is_small: Bo
           cx="{point.x}%"
           cy="{point.y}%"
           r={if is_small { 3 } else { 5 }}
-          data-tip={caption(inspection)}
+          data-tip={inspection.text()}
         />
       }
     </svg>
@@ -93,11 +92,7 @@ view Segment(from: Point, to: Point, ...line) {
 
 view DayLine(x: F64, ...line) {<line x1="{x}%" x2="{x}%" y2="100%" .../>}
 
-fn caption(inspection: Measurement) -> Text {
-  "{inspection.thickness} mm on {dates.spelled(inspection.day)}"
-}
-
 fn description(part: PartSurvey) -> Text {
   if part.inspections.is_empty() { return "{part.details.tag} has never been measured" }
-  "Wear of {part.details.tag}: {part.inspections.map(caption).join("; ")}"
+  "Wear of {part.details.tag}: {part.inspections.map(it => it.text()).join("; ")}"
 }
