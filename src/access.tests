@@ -19,6 +19,7 @@ test "each route keeps users apart" with scenarios {
     :shared("/_calls/reset/*"),
     :shared("/_calls/choices/*"),
     :shared("/_calls/fitting/*"),
+    :shared("/_calls/inventory/*"),
     :shared("/_calls/logbook/*"),
     :shared("/_calls/moorings/*"),
     :shared("/_calls/overview/*"),

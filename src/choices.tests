@@ -1,21 +1,13 @@
 // Replacing and moving parts through the page.
 import test_tabs { BrowserTab, css }
-import server/scenarios { TestClient, becomes_true, wait }
+import server/scenarios { becomes_true, wait }
 import ../share/gear { Spec }
-import ../share/wording { Tag }
 import ./account { joined }
 import ./main { play }
-import ./test_harbor { add_mooring, chain, harbormaster, list_part, measure, seen, tags_on }
+import ./test_harbor { add_mooring, chain, harbormaster, list_part, measure, stock, tags_on }
 import ./moorings
 
 with scenarios, test_tabs
-
-// Leaves a part in the store, by way of a mooring of its own.
-fn stock(office: TestClient, tag: Tag, spec: Spec = chain) -> Text {
-  id = list_part(office, add_mooring(office, tag, "2027-06-01"), "Riser", tag, spec)
-  office.send(Server.fitting.put_ashore(seen(office, id), :keep))
-  id
-}
 
 fn choose_spare(tab: BrowserTab, tag: Str) {
   tab.click("Replace Riser")

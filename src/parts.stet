@@ -10,6 +10,12 @@ import ./state { Part, Place, Position, State }
 
 pub data PartDetails { tag: Tag, spec: Spec }
 
+// Returns the spare's id.
+export mutation add_spare(edit db: State, edit tx: Tx, details: PartDetails) -> Text {
+  access.check_harbormaster(tx, "add a spare")
+  add(edit db, edit tx, details, :in_store)
+}
+
 // Saves a part that's new to the harbor, and returns its id.
 pub fn add(edit db: State, edit tx: Tx, details: PartDetails, place: Place) -> Text {
   id = tx.new_id()

@@ -5,6 +5,7 @@ import ./account
 import ./account_mail
 import ./choices
 import ./fitting
+import ./inventory
 import ./logbook
 import ./moorings
 import ./overview
@@ -28,6 +29,7 @@ pub fn add(edit router: backend.Router) {
   account.add_routes(edit router)
   choices.add_routes(edit router)
   fitting.add_routes(edit router)
+  inventory.add_routes(edit router)
   logbook.add_routes(edit router)
   moorings.add_routes(edit router)
   overview.add_routes(edit router)

@@ -41,6 +41,11 @@ pub fn list_part(
   }))
 }
 
+// Adds a spare, and returns its id.
+pub fn stock(office: TestClient, tag: Tag, spec: Spec = chain) -> Text {
+  office.send(Server.parts.add_spare(PartDetails { tag, spec }))
+}
+
 pub fn measure(crew: TestClient, part_id: Str, day: Str, thickness: Thickness) {
   _ = crew.send(Server.readings.record(date(day), [SheetLine { part_id, thickness }]))
 }

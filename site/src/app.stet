@@ -6,6 +6,7 @@ import ./layout { Layout, Porch }
 import ./account_screen
 import ./harbor_screen
 import ./inspection_screen
+import ./inventory_screen
 import ./logbook_screen
 import ./mooring_screen
 import ./part_screen

@@ -20,6 +20,10 @@ pub view VerdictBadge(verdict: Verdict) {
   <span class="badge {tone(verdict)}">{wording(verdict)}</span>
 }
 
+pub fn verdict_options() -> List<FilterOption> {
+  Verdict.all.map(it => FilterOption { value: it.name, label: wording(it) })
+}
+
 table condition_tone(condition: Condition) -> Literal {
   :has_marked_parts or :incomplete => "danger"
   :overdue                         => "warning"

@@ -27,7 +27,6 @@ pub view Layout(children: view()) {
 // Goes around the screens that need an account.
 pub view Shell(children: view()) in Layout {
   live me = await Server.account.me()
-  live section = router.segments().first() else "moorings"
 
   // Shows what the rest of the crew does meanwhile.
   task live { await Server.follow_changes() }
@@ -36,16 +35,11 @@ pub view Shell(children: view()) in Layout {
     <header class="dark">
       <a class="brand" href="/"><Icon name={icons.anchor}/>"Mooring Check"</a>
       <nav>
-        <a href="/" aria-current={if @section == "moorings" { "page" }}>
-          <Icon name={icons.sailboat}/>"Moorings"
-        </a>
-        <a href="/logbook" aria-current={if @section == "logbook" { "page" }}>
-          <Icon name={icons.book_open}/>"Logbook"
-        </a>
+        <NavLink href="/" section="moorings"><Icon name={icons.sailboat}/>"Moorings"</NavLink>
+        <NavLink href="/parts" section="parts"><Icon name={icons.link}/>"Parts"</NavLink>
+        <NavLink href="/logbook" section="logbook"><Icon name={icons.book_open}/>"Logbook"</NavLink>
         if @me.is_harbormaster {
-          <a href="/people" aria-current={if @section == "people" { "page" }}>
-            <Icon name={icons.users}/>"Crew"
-          </a>
+          <NavLink href="/people" section="people"><Icon name={icons.users}/>"Crew"</NavLink>
         }
       </nav>
       <menus.Menu class="ghost" aria-label="Your account">
@@ -59,6 +53,15 @@ pub view Shell(children: view()) in Layout {
     </header>
     <main class="flow">children()</main>
   </div>
+}
+
+// `section` is how the addresses of its screens begin.
+view NavLink(section: Str, children: view(), ...a) {
+  live is_current = (router.segments().first() else "moorings") == section
+
+  <a aria-current={if @is_current { "page" }} ...>
+    children()
+  </a>
 }
 
 // Goes around the screens for someone who isn't signed in.

@@ -2,7 +2,7 @@
 import editing { Draft }
 import widgets/dialog
 import widgets/toasts
-import ../../share/gear { Kind }
+import ../../share/gear { Kind, Spec }
 import ../../src/parts { PartDetails }
 import ../../src/positions { Listing }
 import ../../src/survey { MooringSurvey, PartSurvey }
@@ -42,6 +42,34 @@ pub view ListPartDialog(mooring: MooringSurvey, on.close) {
       <footer>
         <button type="button" on.click={on.close()}>"Done"</button>
         <button class="primary">"Add part"</button>
+      </footer>
+    </form>
+  </dialog.Dialog>
+}
+
+// It stays open and keeps all but the tag, since spares come by the box.
+pub view AddSpareDialog(on.close) {
+  var last_spec: Spec? = none
+  var draft = Draft<PartDetails>.blank().preset((edit new) => {
+    if @last_spec is some(spec) { new.spec.set(spec) } else { new.spec.kind.set(:chain) }
+  })
+
+  <dialog.Dialog aria-label="New spares" on.close={on.close()}>
+    <h2>"New spares"</h2>
+    <form
+      edits={edit @draft}
+      key={1}
+      on.submit={
+        _ = await Server.parts.add_spare(form)
+        toasts.show("{@draft.tag.text()} is in the store.", kind: :success)
+        @last_spec = @draft.spec.value()
+        form.reset()
+      }
+    >
+      <PartFields details={edit @draft}/>
+      <footer>
+        <button type="button" on.click={on.close()}>"Done"</button>
+        <button class="primary">"Add to the store"</button>
       </footer>
     </form>
   </dialog.Dialog>
