@@ -16,6 +16,7 @@
 .sign-in-again::backdrop { background: var(--background) }
 fieldset[name=code] { display: contents }
 
+footer > .apart { margin-inline-end: auto; color: var(--destructive) }
 .field-pair { display: grid; grid-template-columns: 1fr 1fr; gap: 1rem; align-items: start }
 
 /* The screens for someone who isn't signed in. */

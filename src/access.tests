@@ -24,6 +24,7 @@ test "each route keeps users apart" with scenarios {
     :shared("/_calls/moorings/*"),
     :shared("/_calls/overview/*"),
     :shared("/_calls/part_record/*"),
+    :shared("/_calls/positions/reorder"),
     :shared("/_calls/readings/*"),
   ])
 }
@@ -64,7 +65,7 @@ fn set_up_users(name: Str) -> Customer {
     staff_only: [
       "/_calls/people/*",
       "/_calls/parts/*",
-      "/_calls/positions/*",
+      "/_calls/positions/* except /_calls/positions/reorder",
       "/_calls/moorings/* except /_calls/moorings/one",
     ],
     refused: [(signed_out, "/_calls/account/me"), (clerk, only_for_admins)],

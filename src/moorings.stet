@@ -1,13 +1,14 @@
 // The harbormaster's list of moorings.
-import calls { Edit }
+import calls { Edit, Seen }
 import time { Date }
 import unicode
 import server/backend { Now, ServerZone, Tx, User }
 import ../share/dates
 import ../share/wording { BoatName, MooringName, Note }
 import ./access
+import ./fitting { Opening }
 import ./logbook
-import ./state { Mooring, State }
+import ./state { Mooring, Place, State }
 import ./survey { MooringSurvey }
 
 pub data Details { name: MooringName, boat: BoatName, note: Note, next_lift: Date }
@@ -63,6 +64,54 @@ export mutation update(
   db.moorings.put(id, mooring.to_save())
   for text in changes(saved, mooring) { logbook.write(edit db, edit tx, :plan, [id], text) }
   mooring
+}
+
+// Sends the mooring's parts to the store. `seen` has its positions, so none goes there unnoticed.
+export mutation remove(edit db: State, edit tx: Tx, id: Text, seen: Seen<List<Opening>>) {
+  access.check_harbormaster(tx, "remove a mooring")
+  name = db.mooring(id).name
+  position_ids = db.positions_on(id).map(((position_id, _)) => position_id)
+  seen.check_unchanged(position_ids.map(it => fitting.opening(db, it)))
+  for position_id in position_ids {
+    invariant tx.user_id == old tx.user_id and tx.role == old tx.role
+    invariant only_added_to_log(old db, db, tx.user_id)
+    invariant every part_id: Text {
+      db.parts.row(part_id) == (old db).parts.row(part_id) or was_taken_off(old db, db, part_id)
+    }
+
+    invariant every key: Text {
+      db.positions.row(key) == (old db).positions.row(key)
+        or (db.positions.row(key) is none
+          and every part_id: Text { db.parts.row(part_id)?.place != Place.fitted(key) })
+    }
+
+    if db.part_at(position_id) is some((part_id, _)) {
+      fitting.move(edit db, edit tx, part_id, :in_store)
+    }
+
+    db.positions.remove(position_id)
+  }
+
+  db.moorings.remove(id)
+  logbook.write(edit db, edit tx, :plan, [id], "removed mooring {name}")
+}
+
+// This and the next tell the prover what the loop in `remove` has done so far.
+spec fn only_added_to_log(before: State, after: State, user_id: Str) -> Bool {
+  every id: Text {
+    after.log.row(id) == before.log.row(id)
+      or (before.log.row(id) is none and after.log.row(id)?.author_id == user_id)
+  }
+}
+
+spec fn was_taken_off(before: State, after: State, id: Text) -> Bool {
+  before.parts.row(id) is some(was)
+    and was.place is :fitted(_)
+    and after.parts.row(id) is some(part)
+    and part.place is :in_store
+    and before.log.row(part.last_move) is none
+    and after.log.row(part.last_move) is some(entry)
+    and entry.subjects.has(id)
 }
 
 fn changes(was: Details, now: Details) -> List<Text> {

@@ -1,8 +1,11 @@
 // The positions on a mooring, each of which holds one part.
+import calls { Edit, Seen }
 import server/backend { Tx }
 import ../share/gear { Spec }
 import ../share/wording { PositionName }
 import ./access
+import ./fitting { Opening }
+import ./logbook
 import ./parts { PartDetails }
 import ./state { Position, State }
 
@@ -14,6 +17,63 @@ export mutation list_part(edit db: State, edit tx: Tx, mooring_id: Text, listing
   position_id = add(edit db, edit tx, mooring_id, listing.name, listing.part.spec)
   parts.add(edit db, edit tx, listing.part, :fitted(position_id))
 }
+
+export mutation rename(
+  edit db: State,
+  edit tx: Tx,
+  id: Text,
+  change: Edit<PositionName>,
+) -> PositionName {
+  access.check_harbormaster(tx, "rename a position")
+  saved = db.position(id)
+  name = change.over(saved.name)
+  if name == saved.name { return name }
+  logbook.write(
+    edit db,
+    edit tx,
+    :plan,
+    [saved.mooring_id],
+    "renamed {db.place_name(:fitted(id))} to {name}",
+  )
+  db.positions.put(id, Position { ..saved, name })
+  name
+}
+
+// Closes a gap, for a mooring that no longer needs the part.
+export mutation remove(edit db: State, edit tx: Tx, seen: Seen<Opening>) {
+  access.check_harbormaster(tx, "remove a position")
+  fitting.check_opening(db, seen)
+  id = seen.value.position_id
+  if db.part_at(id) is some((_, part)) { fail calls.invalid("Take {part.tag} off first.") }
+  text = "removed the position {db.place_name(:fitted(id))}"
+  logbook.write(edit db, edit tx, :plan, [db.position(id).mooring_id], text)
+  db.positions.remove(id)
+}
+
+// `seen` and `order` are the ids of all the mooring's positions, from the buoy down.
+export mutation reorder(
+  edit db: State,
+  edit tx: Tx,
+  mooring_id: Text,
+  seen: Seen<List<Text>>,
+  order: List<Text>,
+) {
+  name = db.mooring(mooring_id).name
+  current = db.positions_on(mooring_id).map(((id, _)) => id)
+  seen.check_unchanged(current, message: "Someone has changed this list. Cancel, and start again.")
+  if order.sorted() != current.sorted() { fail calls.invalid("List each position once.") }
+  if order == current { return }
+  logbook.write(edit db, edit tx, :move, [mooring_id], "reordered the parts of {name}")
+  for rank, id in order {
+    invariant every key: Text {
+      unranked(db.positions.row(key)) == unranked((old db).positions.row(key))
+    }
+
+    db.positions.put(id, Position { ..db.position(id), rank })
+  }
+}
+
+spec fn unranked(row: Position?) -> Position? { row.map(it => Position { ..it, rank: 0 }) }
 
 // Adds an empty position at the bottom of a mooring, and returns its id.
 pub fn add(edit db: State, edit tx: Tx, mooring_id: Str, name: PositionName, spec: Spec) -> Text {

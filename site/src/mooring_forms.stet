@@ -1,4 +1,5 @@
 // The harbormaster's forms for a mooring.
+import calls
 import editing { Draft }
 import router
 import widgets/dialog
@@ -39,9 +40,36 @@ pub view EditMooringDialog(mooring: MooringSurvey, on.close) {
       }
     >
       <MooringFields details={edit @draft}/>
-      <DialogButtons on.cancel={on.close()}>"Save"</DialogButtons>
+      <footer>
+        <RemoveButton mooring={mooring}/>
+        <button type="button" on.click={on.close()}>"Cancel"</button>
+        <button class="primary">"Save"</button>
+      </footer>
     </form>
   </dialog.Dialog>
+}
+
+view RemoveButton(mooring: MooringSurvey) {
+  live decision = calls.deciding_on(mooring.positions.map(it => it.opening))
+
+  <button
+    type="button"
+    class="ghost apart"
+    on.click={
+      detail = "Its parts go to the store, with their readings."
+      if await dialog.confirm(
+        "Remove mooring {mooring.details.name}?",
+        detail,
+        accept: "Remove it",
+        is_destructive: true,
+      ) {
+        await Server.moorings.remove(mooring.id, @decision.seen)
+        router.replace("/")
+      }
+    }
+  >
+    "Remove mooring"
+  </button>
 }
 
 view MooringFields(edit details: Draft<Details>) {

@@ -12,9 +12,10 @@ import ./layout { Shell }
 import ./logbook_screen { History }
 import ./mooring_forms { EditMooringDialog }
 import ./part_forms { ListPartDialog }
+import ./position_forms { ReorderDialog }
 import ./position_row { PositionRow }
 
-type Errand = idle | change | list_parts
+type Errand = idle | change | list_parts | reorder
 
 view MooringScreen(id: Text) at "/moorings/{id}" in Shell {
   live me = await Server.account.me()
@@ -56,15 +57,23 @@ view MooringScreen(id: Text) at "/moorings/{id}" in Shell {
   <section>
     <header>
       <h2>"From the buoy down"</h2>
-      if @me.is_harbormaster {
-        <button on.click={@errand = :list_parts}><Icon name={icons.plus}/>"List parts"</button>
-      }
+      <div class="row">
+        if @mooring.positions.size > 1 {
+          <button class="ghost" on.click={@errand = :reorder}>
+            <Icon name={icons.arrow_up_down}/>"Reorder"
+          </button>
+        }
+        if @me.is_harbormaster {
+          <button on.click={@errand = :list_parts}><Icon name={icons.plus}/>"List parts"</button>
+        }
+      </div>
     </header>
     <PartString mooring={@mooring} is_harbormaster={@me.is_harbormaster}/>
   </section>
   <History lines={@history} about={id}/>
   match @errand {
     :idle => {}
+    :reorder => <ReorderDialog key={id} mooring={@mooring} on.close={@errand = :idle}/>
     :change => <EditMooringDialog mooring={@mooring} on.close={@errand = :idle}/>
     :list_parts => <ListPartDialog mooring={@mooring} on.close={@errand = :idle}/>
   }

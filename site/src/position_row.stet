@@ -1,6 +1,8 @@
 // One position on a mooring, with the part that's in it.
+import calls
 import icons { Icon }
 import time { Date }
+import widgets/dialog
 import widgets/menus
 import ../../share/gear { Millimeters }
 import ../../share/wear
@@ -9,12 +11,14 @@ import ./badges { VerdictBadge }
 import ./gear_drawing { Gear }
 import ./move_dialog { MoveDialog, put_ashore }
 import ./part_forms { EditPartDialog }
+import ./position_forms { RenameDialog }
 import ./replace_dialog { ReplaceDialog }
 import ./wear_chart { WearChart }
+import ../../src/positions
 
 // A dialog keeps what it was opened for, since the position may hold another part by the time it's
 // sent.
-type Errand = idle | replace(PositionSurvey) | move(PartSurvey) | change(part_id: Text)
+type Errand = idle | replace(PositionSurvey) | move(PartSurvey) | change(part_id: Text) | rename
 
 pub view PositionRow(
   position: PositionSurvey,
@@ -67,6 +71,7 @@ pub view PositionRow(
     </div>
     match @errand {
       :idle => {}
+      :rename => <RenameDialog position={position} on.close={@errand = :idle}/>
       :replace(seen) => <ReplaceDialog position={seen} on.close={@errand = :idle}/>
       :move(part) => <MoveDialog part={part} on.close={@errand = :idle}/>
       :change(id) => if position.part is some(part) and part.id == id {
@@ -104,17 +109,40 @@ view Figure(label: Str, thickness: Millimeters?, discard: Millimeters) {
 }
 
 view PositionMenu(position: PositionSurvey, is_harbormaster: Bool, on.choose: Errand) {
-  part = position.part else return
+  live decision = calls.deciding_on(position.opening)
 
+  fn remove() {
+    detail = "The mooring will no longer be missing a part there."
+    if await dialog.confirm(
+      "Remove “{position.name}”?",
+      detail,
+      accept: "Remove it",
+      is_destructive: true,
+    ) {
+      await Server.positions.remove(@decision.seen)
+    }
+  }
+
+  if position.part is none and not is_harbormaster { return }
   <menus.Menu class="ghost icon" aria-label="More for {position.name}">
     view label() { <Icon name={icons.ellipsis}/> }
-    if position.verdict != :worn_out {
-      <menus.MenuItem on.click={on.choose(:move(part))}>"Move to a mooring"</menus.MenuItem>
+    if position.part is some(part) {
+      if position.verdict != :worn_out {
+        <menus.MenuItem on.click={on.choose(:move(part))}>"Move to a mooring"</menus.MenuItem>
+      }
+      <menus.MenuItem on.click={await put_ashore(part, :keep)}>"Take off and keep"</menus.MenuItem>
+      <menus.MenuItem on.click={await put_ashore(part, :scrap)}>
+        "Take off and scrap"
+      </menus.MenuItem>
+      if is_harbormaster {
+        <menus.MenuItem on.click={on.choose(:change(part.id))}>"Edit part"</menus.MenuItem>
+      }
     }
-    <menus.MenuItem on.click={await put_ashore(part, :keep)}>"Take off and keep"</menus.MenuItem>
-    <menus.MenuItem on.click={await put_ashore(part, :scrap)}>"Take off and scrap"</menus.MenuItem>
     if is_harbormaster {
-      <menus.MenuItem on.click={on.choose(:change(part.id))}>"Edit part"</menus.MenuItem>
+      <menus.MenuItem on.click={on.choose(:rename)}>"Rename position"</menus.MenuItem>
+      if position.part is none {
+        <menus.MenuItem on.click={await remove()}>"Remove position"</menus.MenuItem>
+      }
     }
   </menus.Menu>
 }
