@@ -26,6 +26,7 @@ test "each route keeps users apart" with scenarios {
     :shared("/_calls/part_record/*"),
     :shared("/_calls/positions/reorder"),
     :shared("/_calls/readings/*"),
+    :shared("/_calls/work/*"),
   ])
 }
 

@@ -16,6 +16,7 @@ import ./positions
 import ./readings
 import ./reset
 import ./state { database }
+import ./work
 
 // To keep one user from filling the server, add `calls_per_tenant` (`stet doc OVERLOAD`).
 pub fn config() -> http.Config {
@@ -39,6 +40,7 @@ pub fn add(edit router: backend.Router) {
   positions.add_routes(edit router)
   readings.add_routes(edit router)
   reset.add_routes(edit router)
+  work.add_routes(edit router)
   backend.add_sign_out(edit router, database)
   router.background(() => account_mail.send_codes(database))
   router.background(() => account_mail.send_links(database))

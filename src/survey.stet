@@ -8,12 +8,14 @@ import ./moorings { Details }
 import ./parts { PartDetails }
 import ./state { Part, State }
 
-// `inspections` has one measurement for each day, oldest first.
+// `inspections` has one measurement for each day, oldest first. `good_until` is the last day on
+// which the part is projected not to be below its discard thickness, if there is one.
 pub data PartSurvey {
   key id: Text,
   details: PartDetails,
   whereabouts: Whereabouts,
   inspections: List<Measurement>,
+  good_until: Date?,
 }
 
 // `part` and `verdict` are none for a gap.
@@ -59,5 +61,7 @@ pub fn verdict_at(db: State, position_id: Str, next_lift: Date, today: Date) -> 
 pub fn of_part(db: State, id: Str, part: Part) -> PartSurvey {
   details = PartDetails { tag: part.tag, spec: part.spec }
   whereabouts = Whereabouts { part_id: id, last_move: part.last_move }
-  PartSurvey { id, details, whereabouts, inspections: wear.inspections(db.measurements(id)) }
+  measurements = db.measurements(id)
+  good_until = wear.trend(measurements)?.good_until(part.spec.discard)
+  PartSurvey { id, details, whereabouts, inspections: wear.inspections(measurements), good_until }
 }

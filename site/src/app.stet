@@ -12,6 +12,7 @@ import ./mooring_screen
 import ./part_screen
 import ./people_screen
 import ./reset_screens
+import ./work_screen
 import ./sign_in { SignInForm }
 
 // The page's settings, which an ordinary app leaves as they are.

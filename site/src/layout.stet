@@ -36,6 +36,7 @@ pub view Shell(children: view()) in Layout {
       <a class="brand" href="/"><Icon name={icons.anchor}/>"Mooring Check"</a>
       <nav>
         <NavLink href="/" section="moorings"><Icon name={icons.sailboat}/>"Moorings"</NavLink>
+        <NavLink href="/work" section="work"><Icon name={icons.wrench}/>"Work list"</NavLink>
         <NavLink href="/parts" section="parts"><Icon name={icons.link}/>"Parts"</NavLink>
         <NavLink href="/logbook" section="logbook"><Icon name={icons.book_open}/>"Logbook"</NavLink>
         if @me.is_harbormaster {

@@ -1,7 +1,6 @@
 // One mooring, drawn from the buoy down, with the wear on each of its parts.
 import icons { Icon }
 import ../../share/dates
-import ../../share/wear
 import ../../src/account
 import ../../src/logbook
 import ../../src/moorings
@@ -111,14 +110,8 @@ fn good_until(mooring: MooringSurvey) -> (Text, Text) {
 
   if mooring.positions.any(it => it.part is none) { return ("Unknown", "a part is missing") }
 
-  limits = mooring.positions.filter_map(position => {
-    part = try position.part
-    (
-      try wear.trend(part.inspections)?.good_until(part.details.spec.discard),
-      Text(part.details.tag),
-    )
-  })
-
+  parts = mooring.positions.filter_map(it => it.part)
+  limits = parts.filter_map(part => (try part.good_until, Text(part.details.tag)))
   (day, tag) = limits.min_by(it => it.0) else return ("Unknown", "no wear has been measured yet")
   if day < mooring.today {
     return ("Unsafe now", "{tag} was good until {dates.spelled(day)}")

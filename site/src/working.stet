@@ -40,7 +40,7 @@ pub view Working(part: PartSurvey, today: Date, next_lift: Date?) {
       <Step label="Only inspection">{only.text()}</Step>
     }
     <Step label="Discard below">"{@discard} mm"</Step>
-    if @too_thin is none and line?.good_until(@discard) is some(day) {
+    if @too_thin is none and part.good_until is some(day) {
       <Step label="Good until">{dates.spelled(day)}</Step>
     }
   </dl>
