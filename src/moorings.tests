@@ -2,7 +2,8 @@ import test_tabs { css }
 import server/scenarios { anonymous, becomes_true }
 import ./account { joined }
 import ./main { play }
-import ./test_harbor { date, harbormaster, mooring }
+import ./overview { wearing }
+import ./test_harbor { add_mooring, date, harbormaster, mooring }
 
 with scenarios
 
@@ -59,5 +60,24 @@ test "a change of lift is logged, and doesn't undo a change from another screen"
       "hal changed the next lift of A1 from Jun 1, 2027 to Mar 13, 2027.",
       "hal added mooring A1, to be lifted on Jun 1, 2027.",
     ]
+  })
+}
+
+test "the harbormaster sees which parts a later lift would mark, and saving it marks them"
+    with test_tabs {
+  play(() => {
+    office = harbormaster()
+    a1 = add_mooring(office, "A1", "2027-03-01")
+    wearing(office, a1, "C-1", 15.0)
+    wearing(office, a1, "C-2", 17.0)
+    tab = office.open_tab("/moorings/{a1}")
+    expect tab.has_text(css(".alert"), "The lift is due today.")
+    tab.click("Edit or set lift")
+    tab.type("Next lift", "2027-05-02")
+    expect tab.is_visible("With that date, no part is marked for replacement.")
+    tab.type("Next lift", "2027-05-03")
+    expect tab.is_visible("With that date, C-1 must be replaced.")
+    tab.click("Save")
+    expect tab.texts(css(".position .badge")) == ["Replace: won't last", "Sound"]
   })
 }

@@ -1,8 +1,11 @@
 // The harbormaster's forms for a mooring.
 import calls
 import editing { Draft }
+import locale
 import router
+import time { Date }
 import widgets/dialog
+import ../../share/wear
 import ../../src/moorings { Details }
 import ../../src/survey { MooringSurvey }
 import ./layout { DialogButtons, Field }
@@ -40,6 +43,7 @@ pub view EditMooringDialog(mooring: MooringSurvey, on.close) {
       }
     >
       <MooringFields details={edit @draft}/>
+      if @draft.next_lift.value() is some(lift) { <LiftPreview mooring={mooring} lift={lift}/> }
       <footer>
         <RemoveButton mooring={mooring}/>
         <button type="button" on.click={on.close()}>"Cancel"</button>
@@ -47,6 +51,23 @@ pub view EditMooringDialog(mooring: MooringSurvey, on.close) {
       </footer>
     </form>
   </dialog.Dialog>
+}
+
+// Says what a date would mean before it's saved, since an earlier lift may save a part.
+view LiftPreview(mooring: MooringSurvey, lift: Date) {
+  live parts = mooring.positions.filter_map(it => it.part)
+  live marked = @parts.filter(part => {
+    wear.verdict(part.inspections, part.details.spec.discard, lift, mooring.today).is_marked()
+  })
+
+  if @parts.is_empty() { return }
+  <p role="status" class="alert" class.danger={not @marked.is_empty()}>
+    if @marked.is_empty() {
+      "With that date, no part is marked for replacement."
+    } else {
+      "With that date, {locale.list(@marked.map(it => Text(it.details.tag)))} must be replaced."
+    }
+  </p>
 }
 
 view RemoveButton(mooring: MooringSurvey) {
