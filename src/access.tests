@@ -27,6 +27,7 @@ test "each route keeps users apart" with scenarios {
     :shared("/_calls/positions/reorder"),
     :shared("/_calls/readings/*"),
     :shared("/_calls/work/*"),
+    :shared("/readings.csv"),
   ])
 }
 

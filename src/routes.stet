@@ -15,6 +15,7 @@ import ./people
 import ./positions
 import ./readings
 import ./reset
+import ./spreadsheet
 import ./state { database }
 import ./work
 
@@ -40,6 +41,7 @@ pub fn add(edit router: backend.Router) {
   positions.add_routes(edit router)
   readings.add_routes(edit router)
   reset.add_routes(edit router)
+  spreadsheet.add_routes(edit router)
   work.add_routes(edit router)
   backend.add_sign_out(edit router, database)
   router.background(() => account_mail.send_codes(database))

@@ -26,11 +26,16 @@ view InventoryScreen() at "/parts" in Shell {
         "{@parts.count(it => it.keeping is :fitted)} on moorings, and {@parts.count(it => it.keeping is :in_store)} in the store"
       </p>
     </hgroup>
-    if @me.is_harbormaster {
-      <button class="primary" on.click={@is_adding = true}>
-        <Icon name={icons.plus}/>"Add spares"
-      </button>
-    }
+    <div class="row">
+      <a class="button" href="/readings.csv" rel="external" download>
+        <Icon name={icons.download}/>"Download readings"
+      </a>
+      if @me.is_harbormaster {
+        <button class="primary" on.click={@is_adding = true}>
+          <Icon name={icons.plus}/>"Add spares"
+        </button>
+      }
+    </div>
   </header>
   <PartTable parts={@parts}/>
   if @is_adding { <AddSpareDialog on.close={@is_adding = false}/> }
