@@ -3,7 +3,7 @@
 /* The build works out the page's colors from this one. `stet doc PAGE-PARTS.look` has the other settings, and the classes. */
 @palette { color: #0b5c8a; gray: cool }
 
-:root { --water: color-mix(in oklab, #2b9bd8 15%, var(--background)); --water-width: 5rem }
+:root { --navy: #0b2a3f; --water: color-mix(in oklab, #2b9bd8 15%, var(--background)); --water-width: 5rem }
 @media (width < 40rem) {
   :root { --water-width: 3rem }
 }
@@ -50,12 +50,15 @@ footer > .apart { margin-inline-end: auto; color: var(--destructive) }
 .choices label > span:first-of-type { flex: 1 }
 .choices small { display: block; color: var(--muted-foreground) }
 
-.shell > header { background: #0b2a3f; color: #f1f6fa }
-.flow > section { border-top: 1px solid var(--border) }
+@media screen {
+  .shell > header { --accent: #ffffff24; --secondary: #ffffff24; --muted-foreground: #b4c8d6; background: var(--navy); color: #f1f6fa }
+}
+
+.flow section { border-top: 1px solid var(--border) }
 .stats { margin-block-end: 1rem }
 h1 .badge { letter-spacing: normal; vertical-align: middle }
 
 @media (width < 40rem) {
-  .shell > header > nav { background: #0b2a3f }
+  .shell > header > nav { background: var(--navy) }
   .stats dd:first-of-type { font-size: 1.35rem }
 }

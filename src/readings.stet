@@ -85,12 +85,13 @@ fn check_day(day: Date, today: Date) {
   }
 }
 
+// The entry is filed under the mooring alone, since each part has its own list of readings.
 fn log_sheet(edit db: State, edit tx: Tx, day: Date, lines: [SheetLine]) {
   var subjects = List<Text>(), figures = List<Text>()
   for line in lines {
     thickness = line.thickness else continue
     part = db.part(line.part_id)
-    subjects += [line.part_id] + db.moorings_at([part.place])
+    subjects += db.moorings_at([part.place])
     figures.push("{part.tag} at {thickness} mm")
   }
 

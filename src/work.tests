@@ -29,7 +29,7 @@ test "the work list has each job and its reason, most urgent first, and offers e
       "Replace C-5 · C-5",
       "Replace C-7 · C-7",
       "Replace C-8 · C-8",
-      "Lift it, and set the next lift",
+      "Lift it, or set the date of its next lift",
     ]
     expect tab.texts(css(".visit li > div > small")) == [
       "There's no part there now.",

@@ -18,7 +18,7 @@
 }
 .links.heavy { width: 1.1rem; background: currentColor }
 
-.terminal { width: var(--water-width) }
+.terminal { width: var(--water-width); margin-block: -1px }
 .terminal svg { display: block; width: 100% }
 .eye { fill: none; stroke: var(--input); stroke-width: 3 }
 .float { fill: #f26a21 }

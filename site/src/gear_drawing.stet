@@ -28,10 +28,10 @@ pub view Gear(kind: Kind, is_missing: Bool, ...div) {
 pub view Buoy() {
   <div class="terminal" aria-hidden="true">
     <svg viewBox="0 0 80 56">
+      <path class="sea" d="M0 40Q10 34 20 40T40 40T60 40T80 40V56H0Z"/>
       <circle class="eye" cx="40" cy="9" r="4"/>
       <circle class="float" cx="40" cy="32" r="19"/>
       <path class="band" d="M21.7 27H58.3A19 19 0 0 1 58.9 34H21.1A19 19 0 0 1 21.7 27Z"/>
-      <path class="sea" d="M0 40Q10 34 20 40T40 40T60 40T80 40V56H0Z"/>
       <path class="eye" d="M40 51V56"/>
     </svg>
   </div>

@@ -1,4 +1,5 @@
-.string { flex-wrap: nowrap }
+.string { gap: 0.15rem 0.75rem }
+.string small { white-space: nowrap }
 .links { display: inline-flex; align-items: center }
 .links > span {
   width: 1.35rem;

@@ -86,7 +86,7 @@ view MooringTable(harbor: Harbor) {
       cell_class: "card-top",
     ),
     data_table.column("boat", "Boat"),
-    data_table.column("string", "Parts, from the buoy down", has_data: false),
+    data_table.column("string", "Parts", has_data: false),
     data_table.column("next_lift", "Next lift"),
   ]
   live table =

@@ -10,6 +10,7 @@ li {
   padding-block: 0.75rem;
   border-bottom: 1px solid var(--border);
 }
+li:last-child { border-bottom: 0; padding-bottom: 0 }
 li small { display: block; color: var(--muted-foreground) }
 fieldset { display: contents }
 li :global(.field-error) { grid-column: 1 / -1; text-align: end }

@@ -90,7 +90,7 @@ view SheetRow(row: Int, name: Str, part: PartSurvey, mooring: MooringSurvey, day
           autocomplete="off"
           on.input={@typed = value}
         />
-        "mm"
+        <span>"mm"</span>
       </div>
     </fieldset>
   </li>

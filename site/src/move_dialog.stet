@@ -81,7 +81,7 @@ view PlacementForm(part: PartSurvey, destination: Destination, on.close) {
     }
   >
     <p class="row">
-      "On {destination.name}, it would be" <VerdictBadge verdict={destination.verdict}/>
+      "Its verdict on {destination.name}:" <VerdictBadge verdict={destination.verdict}/>
     </p>
     <div class="choices" role="radiogroup" aria-label="Position">
       for slot in destination.slots {

@@ -43,8 +43,8 @@ view PartScreen(id: Text) at "/parts/{id}" in Shell {
     </hgroup>
     <PartActions record={@record} is_harbormaster={@me.is_harbormaster}/>
   </header>
-  <div class="columns">
-    <section class="wide">
+  <div class="wear">
+    <section>
       <h2>"Thickness, in mm"</h2>
       <WearChart part={@record.part} today={@record.today} next_lift={@fitting?.next_lift}/>
     </section>

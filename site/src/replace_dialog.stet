@@ -133,7 +133,7 @@ pub view FateField(tag: Text?) {
 
   <fieldset name="fate">
     <legend>"What becomes of {displaced}?"</legend>
-    <div class="row">
+    <div class="row" style.column-gap="1.5rem">
       <label><input type="radio" name="fate" value="scrap" checked/>"Scrap it"</label>
       <label><input type="radio" name="fate" value="keep"/>"Keep it in the store"</label>
     </div>

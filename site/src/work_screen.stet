@@ -16,7 +16,7 @@ view WorkScreen() at "/work" in Shell {
       <h1>"Work list"</h1><p>"What has to be done before each next lift, most urgent first"</p>
     </hgroup>
     if not @visits.is_empty() {
-      <button class="screen-only" on.click={Window.print()}>
+      <button class="screen-only wide-only" on.click={Window.print()}>
         <Icon name={icons.printer}/>"Print"
       </button>
     }
@@ -59,7 +59,7 @@ view VisitCard(visit: Visit) {
       if @details.next_lift < @today {
         <li>
           <div>
-            <strong>"Lift it, and set the next lift"</strong>
+            <strong>"Lift it, or set the date of its next lift"</strong>
             <small class="warning">
               "It was due {dates.from_today(@details.next_lift, @today)}."
             </small>

@@ -27,7 +27,7 @@ pub view Working(part: PartSurvey, today: Date, next_lift: Date?) {
       <Step label="Wear between them">
         "{trend.loss()} mm in {trend.days().with_noun("day", "days")}"
       </Step>
-      <Step label="That's a year's wear of">
+      <Step label="Wear in a year">
         "{(F64(trend.loss().units) * 36.5 / F64(trend.days())).to_fixed(1)} mm"
       </Step>
       if next_lift is some(lift) {

@@ -1,0 +1,6 @@
+.wear { display: grid; gap: 2rem; margin-block-start: 1.5rem }
+.wear > section { margin: 0 }
+
+@media (width >= 56rem) {
+  .wear { grid-template-columns: minmax(0, 1fr) 22rem }
+}
