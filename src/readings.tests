@@ -93,3 +93,17 @@ test "today is the harbor's day, and not Greenwich's" {
     measure(office, part_id, "2027-03-02", 18.0)
   })
 }
+
+test "on the day of a lift, the sheet says how long each part is good for" with test_tabs {
+  play(() => {
+    office = harbormaster()
+    a1 = add_mooring(office, "A1", "2027-03-01")
+    measure(office, list_part(office, a1, "Riser", "C-1"), "2026-03-01", 16.5)
+    tab = joined("ann").open_tab("/moorings/{a1}/inspect")
+    tab.type("Thickness of C-1", "14.5")
+    expect tab.has_text(css(".alert"), "The next lift is still set for Mar 1, 2027.")
+
+    // A quarter of a year's wear is left, which is 91 days.
+    expect tab.texts(css("output > *")) == ["Sound", "Good until May 31, 2027"]
+  })
+}

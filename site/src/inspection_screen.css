@@ -12,6 +12,7 @@ li {
 }
 li:last-child { border-bottom: 0; padding-bottom: 0 }
 li small { display: block; color: var(--muted-foreground) }
+output { text-align: end }
 fieldset { display: contents }
 li :global(.field-error) { grid-column: 1 / -1; text-align: end }
 
@@ -20,6 +21,6 @@ li :global(.field-error) { grid-column: 1 / -1; text-align: end }
 
 @media (width < 40rem) {
   li { grid-template-columns: 1fr 7rem }
-  output { grid-area: 2 / 1 / auto / -1 }
+  output { grid-area: 2 / 1 / auto / -1; display: flex; align-items: center; gap: 0.5rem }
   output:empty { display: none }
 }

@@ -11,6 +11,10 @@ import ../../src/survey { MooringSurvey, PartSurvey }
 import ./badges { VerdictBadge }
 import ./layout { Field, Shell }
 
+// If the lift is this near or has passed, it's probably the one that's under way. A part that's
+// sound for that lift may not last until the one after.
+const days_to_be_this_lift = 30
+
 view InspectionScreen(id: Text) at "/moorings/{id}/inspect" in Shell {
   live mooring = await Server.moorings.one(id)
   var day: Date? = @mooring.today
@@ -31,6 +35,11 @@ view InspectionScreen(id: Text) at "/moorings/{id}/inspect" in Shell {
       <h1>"Inspect {@mooring.details.name}"</h1>
       <p>"Measure each part where it's thinnest. Leave blank any that you didn't measure."</p>
     </hgroup>
+    if time.days_between(@mooring.today, @mooring.details.next_lift) <= days_to_be_this_lift {
+      <p class="alert warning">
+        "The next lift is still set for {dates.spelled(@mooring.details.next_lift)}. If this is that lift, go by each part's “Good until” until the harbormaster sets a new date."
+      </p>
+    }
     <Field
       label="Day of the inspection"
       class="day"
@@ -78,7 +87,9 @@ view SheetRow(row: Int, name: Str, part: PartSurvey, mooring: MooringSurvey, day
       </small>
     </div>
     <output>
-      if preview(part, mooring, day, @typed) is some(verdict) { <VerdictBadge verdict={verdict}/> }
+      if typed_reading(day, @typed) is some(reading) {
+        <Preview part={part} mooring={mooring} reading={reading}/>
+      }
     </output>
     <input type="hidden" name="lines[{row}].part_id" value={part.id}/>
     <fieldset name="lines[{row}].thickness">
@@ -96,8 +107,17 @@ view SheetRow(row: Int, name: Str, part: PartSurvey, mooring: MooringSurvey, day
   </li>
 }
 
-fn preview(part: PartSurvey, mooring: MooringSurvey, day: Date?, typed: Str) -> wear.Verdict? {
-  thickness = try Thickness.of(try Millimeters.read(typed.trim()))
-  measurements = part.inspections + [Measurement { day: try day, thickness }]
-  wear.verdict(measurements, part.details.spec.discard, mooring.details.next_lift, mooring.today)
+view Preview(part: PartSurvey, mooring: MooringSurvey, reading: Measurement) {
+  live discard = part.details.spec.discard
+  live measurements = part.inspections + [reading]
+  live verdict = wear.verdict(@measurements, @discard, mooring.details.next_lift, mooring.today)
+
+  <VerdictBadge verdict={@verdict}/>
+  if @verdict is not :worn_out and wear.trend(@measurements)?.good_until(@discard) is some(day) {
+    <small>"Good until {dates.spelled(day)}"</small>
+  }
+}
+
+fn typed_reading(day: Date?, typed: Str) -> Measurement? {
+  Measurement { day: try day, thickness: try Thickness.of(try Millimeters.read(typed.trim())) }
 }
