@@ -1,9 +1,11 @@
 // Joining, signing in, and a user's own account.
 import calls { Edit }
-import server/backend { Password, Session, User }
+import unicode
+import server/backend { Password, Session, Tx, User }
 import ../share/joining { anyone_may_join }
 import ./access
 import ./account_mail
+import ./logbook
 import ./roles { Role }
 import ./state { database, State }
 
@@ -26,10 +28,23 @@ fn own_name(db: State, user: User) -> UserName {
   db.names.get(user.id) else panic("every account is given a name")
 }
 
-// The logbook shows people by name, and the first admin starts out as "Admin".
-export mutation rename(user: User, edit db: State, change: Edit<UserName>) -> UserName {
-  name = change.over(own_name(db, user))
+// The logbook shows people by name, so nobody may take another's, and the change is itself logged.
+export mutation rename(
+  user: User,
+  edit db: State,
+  edit tx: Tx,
+  change: Edit<UserName>,
+) -> UserName {
+  was = own_name(db, user)
+  name = change.over(was)
+  if name == was { return name }
+  others = db.names.all().to_list().filter(((id, _)) => id != user.id)
+  if others.any(((_, other)) => unicode.name_key(other) == unicode.name_key(name)) {
+    fail calls.invalid("Someone else in the crew has that name.")
+  }
+
   db.names.put(user.id, name)
+  logbook.write(edit db, edit tx, :plan, [], "changed their name from {was} to {name}")
   name
 }
 

@@ -90,3 +90,13 @@ test "the first admin gives themselves a name" with scenarios, test_tabs {
     expect admin.send(Server.account.me()).name == "Halina Berg"
   })
 }
+
+test "nobody can pass as someone else in the logbook" with scenarios {
+  play(() => {
+    (ann, _) = (joined("ann"), joined("bo"))
+    expect ann.send(Server.account.rename(Edit.of("ann", "BO "))) fails e and e.kind is :invalid
+    _ = ann.send(Server.account.rename(Edit.of("ann", "Ann")))
+    expect ann.send(Server.logbook.lines(none, none)).items[0].text
+      == "changed their name from ann to Ann"
+  })
+}
