@@ -1,14 +1,24 @@
-import calls { Edit }
+import calls { Edit, Seen }
 import server/access_test { Customer }
 import server/scenarios { TestClient, anonymous }
 import server/two_worlds
 import ../share/gear { Kind, Spec }
 import ../share/wording { Tag }
 import ./account { joined, signed_in }
+import ./fitting
 import ./main { play }
+import ./moorings
 import ./parts { PartDetails }
 import ./people { invited }
-import ./test_harbor { add_mooring, chain, list_part }
+import ./positions
+import ./readings { SheetLine }
+import ./test_harbor { add_mooring, chain, date, list_part, opening_on, seen, stock }
+import ./overview
+import ./part_record
+import ./inventory
+import ./work
+import ./logbook
+import ./choices
 
 // This fails if a user can see or change what's another's, or use what's only for staff. It finds
 // each export by itself. The whole crew works on one harbor, so its routes are listed as shared.
@@ -32,18 +42,56 @@ test "each route keeps users apart" with scenarios {
 }
 
 // The test above lets a `:shared` route send anything. This one plays a scene twice, changing only
-// a secret, and fails if any route then sends an outsider something different. Copy it for each
-// thing that your app hides, such as a private title or a bid.
-test "only staff can tell what a member's email address is" with scenarios {
+// a secret, and fails if any route then sends an outsider something different.
+test "only a harbormaster can tell what someone's email address is" with scenarios {
   set_time_limit(5m)
   two_worlds.run(play, worlds => {
     (admin, (bo, _)) = (signed_in("admin"), invited("bo"))
     _ = worlds.secretly_either(
       owner: admin,
-      outsiders: [bo, anonymous()],
+      outsiders: [copy bo, anonymous()],
       () => admin.post_call(Server.people.invite("Ann", "ann@example.com", :deckhand)),
       () => admin.post_call(Server.people.invite("Ann", "amy@example.com", :deckhand)),
     )
+
+    // The test can't make up arguments for these.
+    (a1, spare) = (add_mooring(admin, "A1", "2027-06-01"), stock(admin, "C-2"))
+    _ = list_part(admin, a1, "Riser", "C-1")
+    details = PartDetails { tag: "C-2", spec: chain }
+    for outsider in [copy bo, anonymous()] {
+      _ = outsider.post_call(Server.fitting.fit(seen(admin, spare), opening_on(admin, a1), :keep))
+      _ = outsider.post_call(Server.fitting.fit_new(opening_on(admin, a1), "C-3", 19.0, :keep))
+      _ = outsider.post_call(Server.positions.remove(opening_on(admin, a1)))
+      _ = outsider.post_call(Server.parts.update(spare, Edit.of(details, details)))
+    }
+  })
+}
+
+// The first test doesn't look at what a `:shared` route sends.
+test "neither a stranger nor someone who has left can see or touch the harbor" with scenarios {
+  play(() => {
+    (admin, (leaver, leaver_id)) = (signed_in("admin"), invited("bo"))
+    a1 = add_mooring(admin, "A1", "2027-06-01")
+    c1 = list_part(admin, a1, "Riser", "C-1")
+    admin.send(Server.people.set_disabled(leaver_id, true))
+    for outsider in [leaver, anonymous()] {
+      replies = [
+        outsider.post_call(Server.overview.harbor()),
+        outsider.post_call(Server.moorings.one(a1)),
+        outsider.post_call(Server.part_record.one(c1)),
+        outsider.post_call(Server.inventory.list()),
+        outsider.post_call(Server.work.list()),
+        outsider.post_call(Server.logbook.lines(none, none)),
+        outsider.post_call(Server.choices.spares(opening_on(admin, a1).value.position_id)),
+        outsider.post_call(Server.choices.destinations(c1)),
+        outsider.post_call(Server.fitting.put_ashore(seen(admin, c1), :scrap)),
+        outsider.post_call(Server.readings.record(date("2027-03-01"), [
+          SheetLine { part_id: c1, thickness: 18.0 },
+        ])),
+      ]
+
+      expect replies.all(reply => reply.status() == 401)
+    }
   })
 }
 
@@ -85,4 +133,8 @@ fn set_up_mooring(admin: TestClient, name: Str) {
     changed = PartDetails { tag, spec: Spec { ..chain, kind } }
     details = admin.send(Server.parts.update(part_id, Edit.of(details, changed)))
   }
+
+  admin.send(Server.fitting.put_ashore(seen(admin, part_id), :keep))
+  admin.send(Server.positions.remove(opening_on(admin, mooring_id)))
+  admin.send(Server.moorings.remove(mooring_id, Seen.of([])))
 }

@@ -17,7 +17,7 @@ const days_to_be_this_lift = 30
 
 view InspectionScreen(id: Text) at "/moorings/{id}/inspect" in Shell {
   live mooring = await Server.moorings.one(id)
-  var day: Date? = @mooring.today
+  var day = @mooring.today
 
   <title>"Inspect {@mooring.details.name}"</title>
 
@@ -46,7 +46,7 @@ view InspectionScreen(id: Text) at "/moorings/{id}/inspect" in Shell {
       type="date"
       name="day"
       value={@mooring.today}
-      on.input={@day = Date.parse("{value}")}
+      on.input={@day = value}
       required
     />
     <ol>
@@ -70,7 +70,7 @@ view InspectionScreen(id: Text) at "/moorings/{id}/inspect" in Shell {
 }
 
 // It shows what the verdict would be as the figure is typed, while the part is still within reach.
-view SheetRow(row: Int, name: Str, part: PartSurvey, mooring: MooringSurvey, day: Date?) {
+view SheetRow(row: Int, name: Str, part: PartSurvey, mooring: MooringSurvey, day: Date) {
   var typed = ""
   live spec = part.details.spec
 
@@ -118,6 +118,6 @@ view Preview(part: PartSurvey, mooring: MooringSurvey, reading: Measurement) {
   }
 }
 
-fn typed_reading(day: Date?, typed: Str) -> Measurement? {
-  Measurement { day: try day, thickness: try Thickness.of(try Millimeters.read(typed.trim())) }
+fn typed_reading(day: Date, typed: Str) -> Measurement? {
+  Measurement { day, thickness: try Thickness.of(try Millimeters.read(typed.trim())) }
 }

@@ -1,0 +1,94 @@
+#!/usr/bin/env node
+// Fills the built server with a large harbor, checks what it marks, and prints how long the heaviest
+// screens take. Then it has twenty requests race to fit one part.
+import assert from "node:assert/strict";
+import { spawn } from "node:child_process";
+import { once } from "node:events";
+import { mkdtempSync, rmSync } from "node:fs";
+import { tmpdir } from "node:os";
+import { join } from "node:path";
+import { setTimeout as sleep } from "node:timers/promises";
+
+const MOORINGS = 300;
+const PARTS_EACH = 6;
+const YEARS = 10;
+
+const origin = `http://127.0.0.1:${process.env.PORT}`;
+const login = { email: "admin@example.com", password: "a-long-password" };
+const range = (size) => [...Array(size).keys()];
+const daysFromNow = (days) => new Date(Date.now() + days * 86_400_000).toISOString().slice(0, 10);
+let cookie = "";
+
+function post(name, body = {}) {
+  const headers = { "content-type": "application/json", origin, cookie };
+  return fetch(`${origin}/_calls/${name}`, { method: "POST", headers, body: JSON.stringify(body) });
+}
+
+async function call(name, body) {
+  const reply = await post(name, body);
+  const text = await reply.text();
+  assert.equal(reply.status, 200, `${name}: ${text}`);
+  return JSON.parse(text);
+}
+
+async function timed(name, body) {
+  const start = performance.now();
+  const result = await call(name, body);
+  console.log(`${name} took ${Math.round(performance.now() - start)} ms`);
+  return result;
+}
+
+async function signIn() {
+  const isUp = () => fetch(`${origin}/healthz`).then((reply) => reply.ok, () => false);
+  for (let tries = 0; tries < 300 && !(await isUp()); tries++) await sleep(100);
+  const reply = await post("account/sign_in", login);
+  cookie = reply.headers.getSetCookie().map((line) => line.split(";")[0]).join("; ");
+}
+
+// Each part loses 0.5 mm a year, and is now 14.5 mm, with a year to go before it reaches its 14 mm.
+// Every third mooring isn't lifted for two years, so all of its parts should be marked.
+async function addMooring(number) {
+  const next_lift = daysFromNow(number % 3 === 0 ? 730 : 100);
+  const mooring = { name: `M${number}`, boat: "", note: "", next_lift };
+  const mooring_id = await call("moorings/add", { mooring });
+  const partIds = [];
+  for (const i of range(PARTS_EACH)) {
+    const part = { tag: `C-${number}-${i}`, spec: { kind: "chain", size: 19, discard: 14 } };
+    partIds.push(await call("positions/list_part", { mooring_id, listing: { name: "Chain", part } }));
+  }
+
+  for (const age of range(YEARS)) {
+    const lines = partIds.map((part_id) => ({ part_id, thickness: 14.5 + age / 2 }));
+    await call("readings/record", { day: daysFromNow(-1 - 365 * age), lines });
+  }
+}
+
+async function checkLargeHarbor() {
+  for (const batch of range(MOORINGS / 20)) {
+    await Promise.all(range(20).map((i) => addMooring(batch * 20 + i)));
+  }
+
+  const { moorings } = await timed("overview/harbor");
+  assert.equal(moorings.filter((it) => it.condition === "has_marked_parts").length, MOORINGS / 3);
+  assert.equal((await timed("work/list")).flatMap((it) => it.jobs).length, (MOORINGS / 3) * PARTS_EACH);
+  const parts = await timed("inventory/list");
+  assert.equal(parts.length, MOORINGS * PARTS_EACH);
+
+  const { part } = await timed("part_record/one", { id: parts[0].id });
+  const fit = ({ id }) => post("fitting/fit_as_extra", { part: part.whereabouts, mooring_id: id });
+  const replies = await Promise.all(moorings.slice(0, 20).map(fit));
+  assert.equal(replies.filter((reply) => reply.ok).length, 1);
+}
+
+const data = mkdtempSync(join(tmpdir(), "harbor-"));
+const settings = { DATA: data, TZ: "UTC0", ADMIN_EMAIL: login.email, ADMIN_PASSWORD: login.password };
+const server = spawn(process.env.PROGRAM, { env: { ...process.env, ...settings }, stdio: "ignore" });
+const exited = once(server, "exit");
+try {
+  await signIn();
+  await checkLargeHarbor();
+} finally {
+  server.kill();
+  await exited;
+  rmSync(data, { recursive: true });
+}
