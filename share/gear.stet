@@ -23,6 +23,13 @@ pub fn Spec.text(self) -> Text {
 // Whether such a part may go where the harbormaster has listed that one. A part is judged by its
 // own discard thickness, so one with a lower limit would pass when it's too thin for the mooring.
 pub fn Spec.suits(self, listed: Spec) -> Bool {
+  // The rules and the mutations both call this, so only this claim would notice a mistake in it.
+  claim every thickness: Thickness {
+    if result and thickness < listed.discard { thickness < @discard }
+  }
+
+  claim if result { @kind == listed.kind }
+
   @kind == listed.kind and @discard >= listed.discard
 }
 

@@ -6,6 +6,7 @@ import ./account { joined }
 import ./main { play }
 import ./test_harbor { add_mooring, chain, harbormaster, list_part, measure, stock, tags_on }
 import ./moorings
+import ./inventory
 
 with scenarios, test_tabs
 
@@ -121,5 +122,33 @@ test "a deckhand moves a part to another mooring, and takes one off" {
     tab.click("Take off and keep")
     tab.click("Put it in the store")
     expect tab.texts(css(".position .badge")) == ["Missing", "Missing"]
+  })
+}
+
+test "a spare is fitted from its own screen, which gives its verdict on each mooring" {
+  play(() => {
+    office = harbormaster()
+    (_, later) =
+      (add_mooring(office, "Soon", "2027-06-01"), add_mooring(office, "Later", "2028-06-01"))
+    _ = list_part(office, later, "Riser", "C-1")
+    spare = stock(office, "C-2")
+    measure(office, spare, "2026-01-01", 18.0)
+    measure(office, spare, "2027-01-01", 16.0)
+    tab = joined("ann").open_tab("/parts/{spare}")
+    tab.click("Move to a mooring")
+    for (name, verdict) in [("Soon", "Sound"), ("Later", "Replace: won't last")] {
+      tab.type("To mooring", name)
+      tab.press("enter")
+      expect tab.texts(css("dialog .badge")) == [verdict]
+    }
+
+    tab.click("Move it")
+    expect tab.is_visible("Choose where it goes.")
+    tab.click("Riser")
+    tab.click("Keep it in the store")
+    tab.click("Move it")
+    expect tab.has_text(css("main hgroup"), "Riser on mooring Later")
+    expect office.send(Server.inventory.list()).map(it => it.place)
+      == ["In the store", "Later (Riser)"]
   })
 }

@@ -2,9 +2,11 @@ import test_tabs { BrowserTab, css }
 import server/scenarios
 import ./account { joined }
 import ./main { play }
+import ./overview { wearing }
 import ./positions { Listing }
-import ./test_harbor { add_mooring, chain, harbormaster, list_part }
+import ./test_harbor { add_mooring, chain, harbormaster, list_part, opening_on }
 import ./moorings
+import ./fitting
 
 with scenarios
 
@@ -68,5 +70,20 @@ test "a deckhand can't list a part or change its discard thickness" with test_ta
       and e.kind is :forbidden
     expect ann.send(Server.positions.list_part(a1, Listing { name: "Tail", part: lowered })) fails e
       and e.message == "Only the harbormaster can list a mooring's parts."
+  })
+}
+
+test "a higher discard thickness marks the part, and holds for the one that replaces it" {
+  play(() => {
+    (office, ann) = (harbormaster(), joined("ann"))
+    a1 = add_mooring(office, "A1", "2027-06-01")
+    id = wearing(office, a1, "C-1", 17.0)
+    listed = PartDetails { tag: "C-1", spec: chain }
+    stricter = PartDetails { ..listed, spec: Spec { ..chain, discard: 16.8 } }
+    _ = office.send(Server.parts.update(id, Edit.of(listed, stricter)))
+    expect ann.send(Server.moorings.one(a1)).positions[0].verdict == :wont_last
+
+    ann.send(Server.fitting.fit_new(opening_on(ann, a1), "C-2", 19.0, :scrap))
+    expect ann.send(Server.moorings.one(a1)).positions[0].part?.details.spec == stricter.spec
   })
 }

@@ -3,7 +3,7 @@ import test_tabs { BrowserTab, css }
 import server/scenarios
 import ./main { play }
 import ./overview { wearing }
-import ./test_harbor { add_mooring, harbormaster, list_part }
+import ./test_harbor { add_mooring, harbormaster, list_part, seen }
 
 with scenarios, test_tabs
 
@@ -57,5 +57,35 @@ test "the chart's projection ends at the lift, and below the discard line just i
     expect heights.map(((selector, name)) => coordinate(tab, selector, name))
       == if is_marked { [20.99, 58.02, 82.72, 70.37] } else { [23.53, 38.24, 48.53, 82.35] }
     expect tab.count(css(".falls-short")) == if is_marked { 1 } else { 0 }
+  })
+}
+
+test "once the lift has passed, the figures and the chart run to today" {
+  play(() => {
+    office = harbormaster()
+    a1 = add_mooring(office, "A1", "2027-01-05")
+    wearing(office, a1, "C-1", 14.1)
+    tab = office.open_tab("/moorings/{a1}")
+
+    // At 3.9 mm a year, it has lost 0.63 mm in the 59 days since it was measured.
+    expect tab.texts(css(".figures div > *")).join(" ")
+      == "Last reading 14.1 mm By today 13.4 mm Discard below 14.0 mm"
+    expect tab.texts(css(".figures .danger")) == ["13.4 mm"]
+    expect tab.texts(css(".stats dd"))[4..] == ["Unsafe now", "C-1 was good until Jan 10, 2027"]
+    expect coordinate(tab, ".projection circle", "cx") > coordinate(tab, ".lift", "x1")
+  })
+}
+
+test "a mooring with a gap or a worn-out part isn't said to be good until any date" {
+  play(() => {
+    office = harbormaster()
+    a1 = add_mooring(office, "A1", "2027-06-01")
+    wearing(office, a1, "C-1", 17.0)
+    worn = wearing(office, a1, "C-2", 13.0)
+    tab = office.open_tab("/moorings/{a1}")
+    expect tab.texts(css(".stats dd"))[4..] == ["Unsafe now", "C-2 is worn out"]
+    office.send(Server.fitting.put_ashore(seen(office, worn), :scrap))
+    tab.reload()
+    expect tab.texts(css(".stats dd"))[4..] == ["Unknown", "a part is missing"]
   })
 }
