@@ -4,7 +4,7 @@ import ./account { joined }
 import ./main { play }
 import ./overview { mixed_harbor }
 import ./parts { PartDetails }
-import ./test_harbor { chain, harbormaster }
+import ./test_harbor { chain, harbormaster, measure }
 
 with scenarios, test_tabs
 
@@ -12,6 +12,9 @@ test "the list of parts says where each one is, and can be searched by mooring" 
   play(() => {
     office = harbormaster()
     mixed_harbor(office)
+
+    // An old reading that's entered late isn't the last one.
+    measure(office, office.send(Server.inventory.list())[2].id, "2025-01-01", 18.5)
     tab = office.open_tab("/parts")
     tab.click("Add spares")
     tab.type("Tag", "S-1")

@@ -56,6 +56,7 @@ test "the chart's projection ends at the lift, and below the discard line just i
     ]
     expect heights.map(((selector, name)) => coordinate(tab, selector, name))
       == if is_marked { [20.99, 58.02, 82.72, 70.37] } else { [23.53, 38.24, 48.53, 82.35] }
+    expect coordinate(tab, ".projection line", "y1") == coordinate(tab, ".measured", "y2")
     expect tab.count(css(".falls-short")) == if is_marked { 1 } else { 0 }
   })
 }

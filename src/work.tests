@@ -21,6 +21,9 @@ test "the work list has each job and its reason, most urgent first, and offers e
     )
     _ = stock(office, "Light", Spec { ..chain, discard: 10.0 })
     measure(office, stock(office, "Worn"), "2027-01-01", 13.0)
+    thinning = stock(office, "Won't last")
+    measure(office, thinning, "2026-01-01", 18.0)
+    measure(office, thinning, "2027-01-01", 14.2)
     wait(5s)
 
     expect tab.texts(css(".visit h2")) == ["Gap", "Worn", "Fast", "Late"]
