@@ -12,3 +12,4 @@
 .links > .danger { background: currentColor }
 .links > .unknown { color: var(--input) }
 .links > .gap { border: 2px dotted var(--destructive) }
+.boat { margin-inline-start: 0.6rem; font-weight: normal }

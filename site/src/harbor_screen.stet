@@ -78,14 +78,13 @@ view Totals(harbor: Harbor) {
 
 view MooringTable(harbor: Harbor) {
   live columns = [
-    data_table.column("name", "Mooring"),
+    data_table.column("name", "Mooring", also_shows: ["boat"]),
     data_table.column(
       "condition",
       "Condition",
       options: badges.condition_options(),
       cell_class: "card-top",
     ),
-    data_table.column("boat", "Boat"),
     data_table.column("string", "Parts", has_data: false),
     data_table.column("next_lift", "Next lift"),
   ]
@@ -95,13 +94,13 @@ view MooringTable(harbor: Harbor) {
   <data_table.DataTable table={@table} label="Moorings">
     view cell(mooring, field) {
       match field {
-        "name" => <a class="row-link" href="/moorings/{mooring.id}">
-          <strong>{mooring.name}</strong>
-        </a>
+        "name" => <span>
+          <a class="row-link" href="/moorings/{mooring.id}"><strong>{mooring.name}</strong></a>
+          <span class="muted boat">{mooring.boat}</span>
+        </span>
         "condition" => <ConditionBadge condition={mooring.condition}/>
         "string" => <Links verdicts={mooring.verdicts}/>
-        "next_lift" => <Lift day={mooring.next_lift} today={harbor.today}/>
-        else => "{@table.cell_text(mooring, field)}"
+        else => <Lift day={mooring.next_lift} today={harbor.today}/>
       }
     }
   </data_table.DataTable>
