@@ -146,10 +146,11 @@ pub fn verdict(
     }
   }
 
-  // No later reading or odd date can pass a part that's been measured too thin, and none is called
-  // sound on less than two days' readings.
+  // No later reading or odd date can pass a part that's been measured too thin, and none is
+  // projected on less than two days' readings.
   claim if is_measured_thin { result.is_marked() }
-  claim if result is :sound {
+  claim (result is :worn_out) == is_measured_thin
+  claim if result is :sound | :wont_last {
     any one in measurements {
       any other in measurements { one.day != other.day }
     }
