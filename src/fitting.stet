@@ -67,6 +67,9 @@ export mutation fit_new(
   fate: Fate = :scrap,
 ) {
   position_id = into.value.position_id
+
+  // This comes first, so that a refusal says where the old part is, and not where it was going.
+  parts.check_tag_is_free(db, tag)
   make_room(edit db, edit tx, into, fate)
   spec = db.position(position_id).spec
   if thickness < spec.discard {

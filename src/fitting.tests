@@ -114,6 +114,8 @@ test "a part isn't fitted if it's too light, of another kind, worn out or there 
       and e.message == too_thin
     expect ann.send(Server.fitting.fit_new(opening_on(ann, a1), "C-4", 13.9, :scrap)) fails e
       and e.message == "That's already below the discard thickness of 14.0 mm."
+    expect ann.send(Server.fitting.fit_new(opening_on(ann, a1), "C-1", 19.0, :scrap)) fails e
+      and e.message == "There's already a part tagged C-1, in A1 (Riser)."
     expect tags_on(ann, a1) == ["C-1"]
   })
 }

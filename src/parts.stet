@@ -20,7 +20,7 @@ export mutation add_spare(edit db: State, edit tx: Tx, details: PartDetails) -> 
 pub fn add(edit db: State, edit tx: Tx, details: PartDetails, place: Place) -> Text {
   id = tx.new_id()
   PartDetails { tag, spec } = details
-  check_tag_is_free(db, id, tag)
+  check_tag_is_free(db, tag)
   text = "put {tag}, {in_full(spec)}, in {db.place_name(place)}"
   last_move = logbook.write(edit db, edit tx, :plan, [id] + db.moorings_at([place]), text)
   db.parts.insert(id, Part { tag, spec, place, last_move })
@@ -36,7 +36,7 @@ export mutation update(
   access.check_harbormaster(tx, "change a part's tag or thicknesses")
   saved = db.part(id)
   PartDetails { tag, spec } = change.over(PartDetails { tag: saved.tag, spec: saved.spec })
-  check_tag_is_free(db, id, tag)
+  check_tag_is_free(db, tag, id: id)
   db.parts.put(id, Part { ..saved, tag, spec })
 
   subjects = [id] + db.moorings_at([saved.place])
@@ -59,7 +59,8 @@ export mutation update(
 
 fn in_full(spec: Spec) -> Text { "{spec.text()} (discard at {spec.discard} mm)" }
 
-fn check_tag_is_free(db: State, id: Str, tag: Str) {
+// `id` is the part that wants the tag, or none for one that hasn't been saved yet.
+pub fn check_tag_is_free(db: State, tag: Str, id: Str? = none) {
   (other_id, other) = db.parts.find(it => it.tag, unicode.name_key(tag)) else return
   if other_id != id {
     place = db.place_name(other.place)
