@@ -12,6 +12,10 @@ The brief doesn't settle these. Each says what the app does today.
 - **Does time ashore count as wear?** Yes, the rate is per calendar day. A part that spent long in the
   store between its last two inspections will wear faster than its projection says.
 - **What if the lift date has passed?** The mooring needs work, and its parts are projected to today.
+- **Which lift is "next" while a mooring is on deck?** The one that the harbormaster last set, until
+  they set another. So the inspection sheet warns of that, and says how long each part is good for.
+- **Does a part with fewer than two inspections need work?** No. It's shown as "Can't project yet",
+  and its mooring is neither called sound nor put on the work list for it.
 
 ## Rules that always hold
 ### Who may do what
