@@ -1,0 +1,106 @@
+// Several screens give a part's verdict, each by its own query. These tests ask all of them.
+import server/scenarios { TestClient, kill, start, wait }
+import ../share/gear { Spec }
+import ../share/wear { Verdict }
+import ./choices
+import ./fitting
+import ./inventory
+import ./main { play }
+import ./moorings
+import ./overview { wearing }
+import ./part_record
+import ./test_harbor {
+  add_mooring, chain, date, harbormaster, list_part, measure, mooring, opening_on, seen, stock,
+}
+import ./work
+
+with scenarios
+
+const heavy_chain = Spec { kind: :chain, size: 22.0, discard: 16.0 }
+
+// Expects every query to give this verdict for the top part of the harbor's only mooring.
+fn expect_everywhere(crew: TestClient, mooring_id: Str, part_id: Str, verdict: Verdict) {
+  expect crew.send(Server.moorings.one(mooring_id)).positions[0].verdict == verdict
+  expect crew.send(Server.overview.harbor()).moorings[0].verdicts == [some(verdict)]
+  expect crew.send(Server.part_record.one(part_id)).location is :fitted(it)
+    and it.verdict == verdict
+  expect crew.send(Server.inventory.list()).first_where(it => it.id == part_id)?.verdict == verdict
+  expect crew.send(Server.choices.destinations(part_id))[0].verdict == verdict
+  expect crew.send(Server.work.list()).sum(it => it.jobs.size)
+    == if verdict.is_marked() { 1 } else { 0 }
+}
+
+test "a heavier part in a lighter position is judged by its own discard thickness" {
+  play(() => {
+    office = harbormaster()
+    a1 = add_mooring(office, "A1", "2028-01-01")
+    _ = list_part(office, a1, "Riser", "C-1")
+
+    // It will be 15 mm at the lift, which is above the position's 14 and below its own 16.
+    heavy = stock(office, "Heavy", heavy_chain)
+    measure(office, heavy, "2026-01-01", 19.0)
+    measure(office, heavy, "2027-01-01", 17.0)
+    office.send(Server.fitting.fit(seen(office, heavy), opening_on(office, a1), :scrap))
+    expect_everywhere(office, a1, heavy, :wont_last)
+    expect office.send(Server.moorings.one(a1)).positions[0].part?.good_until == date("2027-07-02")
+
+    measure(office, heavy, "2027-03-01", 15.9)
+    expect_everywhere(office, a1, heavy, :worn_out)
+  })
+}
+
+test "a heavier spare is judged by its own discard thickness, wherever it's offered" {
+  play(() => {
+    office = harbormaster()
+    a1 = add_mooring(office, "A1", "2028-01-01")
+    wearing(office, a1, "C-1", 13.0)
+
+    // Each would be good enough by the position's 14 mm.
+    (worn, thinning) = (stock(office, "Worn", heavy_chain), stock(office, "Thinning", heavy_chain))
+    measure(office, worn, "2027-01-01", 15.9)
+    measure(office, thinning, "2026-01-01", 19.0)
+    measure(office, thinning, "2027-01-01", 17.0)
+
+    riser = opening_on(office, a1)
+    offered = office.send(Server.choices.spares(riser.value.position_id))
+    expect offered.map(it => (it.id, it.verdict)) == [(thinning, Verdict.wont_last)]
+    expect office.send(Server.work.list())[0].jobs[0].spare is none
+    expect office.send(Server.fitting.fit(seen(office, worn), riser, :scrap)) fails e
+      and e.message == "Worn is below its discard thickness, so it can't be fitted."
+  })
+}
+
+test "every query takes today from the harbor's time zone, on either side of Greenwich" {
+  play(() => {
+    office = harbormaster()
+    a1 = add_mooring(office, "A1", "2027-03-01")
+
+    // Both lose 0.1 mm a day, and are at their discard thickness on March 1.
+    (fitted, spare) = (list_part(office, a1, "Riser", "C-1"), stock(office, "C-2"))
+    for id in [fitted, spare] {
+      measure(office, id, "2027-02-27", 14.2)
+      measure(office, id, "2027-02-28", 14.1)
+    }
+
+    // At noon on March 1 in Greenwich, it's March 2 in Auckland. Half a day on, it's still March 1
+    // in Honolulu.
+    is_east = each(true, false)
+    wait(if is_east { 3h } else { 16h })
+    kill()
+    start([if is_east { "TZ=NZDT-13" } else { "TZ=HST10" }])
+    today = date(if is_east { "2027-03-02" } else { "2027-03-01" })
+    verdict: Verdict = if is_east { :wont_last } else { :sound }
+
+    expect_everywhere(office, a1, fitted, verdict)
+    expect office.send(Server.overview.harbor()).today == today
+    expect office.send(Server.moorings.one(a1)).today == today
+    expect office.send(Server.part_record.one(fitted)).today == today
+    expect office.send(Server.work.list()).map(it => it.jobs[0].spare)
+      == if is_east { [none] } else { [] }
+
+    riser = opening_on(office, a1)
+    expect office.send(Server.choices.spares(riser.value.position_id))[0].verdict == verdict
+    office.send(Server.fitting.fit_new(riser, "C-3", 19.0, :scrap))
+    expect office.send(Server.moorings.one(a1)).positions[0].part?.inspections[0].day == today
+  })
+}
