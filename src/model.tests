@@ -1,0 +1,305 @@
+// Has the crew do random things to the server and to the model in model_harbor.tests. The server
+// has to accept just what the model does, and every query has to give the model's answer.
+import calls { Edit, Seen }
+import random
+import time { Date }
+import server/scenarios { TestClient, kill, start, wait }
+import ../share/gear { Spec, Thickness }
+import ../share/wear { Verdict }
+import ../share/wording { Tag }
+import ./account { joined }
+import ./choices
+import ./fitting { Fate, Opening }
+import ./inventory
+import ./main { play }
+import ./model_harbor { Buoy, Gauging, Hand, Model, Piece, Slot, Spot }
+import ./moorings { Details }
+import ./overview
+import ./part_record
+import ./parts { PartDetails }
+import ./positions
+import ./readings { SheetLine }
+import ./test_harbor { add_mooring, chain, date, harbormaster, list_part, seen, stock }
+import ./work
+
+with scenarios
+
+const specs: List<Spec> = [
+  chain,
+  Spec { ..chain, size: 22.0, discard: 16.0 },
+  Spec { ..chain, discard: 15.0 },
+  Spec { ..chain, kind: :ring },
+]
+
+// These are on both sides of each discard thickness, and of a fifth over 19 mm.
+const tenths: List<Int> = [139, 140, 150, 159, 160, 165, 170, 175, 180, 190, 228, 229]
+const days_ago: List<Int> = [-1, 0, 0, 1, 60, 200, 365]
+const days_to_lift: List<Int> = [-30, -1, 0, 1, 60, 365, 900]
+
+type Deed =
+  | measure
+  | strike
+  | fit
+  | fit_new
+  | fit_as_extra
+  | put_ashore
+  | set_lift
+  | set_spec
+  | remove_position
+  | sleep
+  | restart
+
+// Those that are repeated come up more often.
+const deeds: List<Deed> = [
+  :measure, :measure, :measure, :measure, :strike, :strike, :fit, :fit, :fit, :fit_new,
+  :fit_as_extra, :put_ashore, :put_ashore, :set_lift, :set_lift, :set_spec, :remove_position,
+  :sleep, :restart,
+]
+
+type Trial { crew: List<TestClient>, model: Model, dice: random.Rng }
+
+test "the server accepts what a plain model does, and every query agrees with it" (seed: u64) {
+  set_time_limit(5m)
+  play(() => {
+    var trial = Trial(seed)
+    for _ in 0..40 {
+      trial.act()
+      (piece, slot) = (trial.pick(trial.model.pieces), trial.pick(trial.model.slots))
+      expect_same_moorings(trial.crew[0], trial.model)
+      expect_same_parts(trial.crew[0], trial.model, piece)
+      expect_same_work(trial.crew[0], trial.model, slot)
+    }
+  })
+}
+
+// Three moorings of two parts each, and three spares. Each part has had two readings tried.
+fn Trial.new(seed: u64) -> Trial {
+  office = harbormaster()
+  var trial = Trial {
+    crew: [joined("ann"), joined("bo"), copy office],
+    model: Model { today: date("2027-03-01").day_number() },
+    dice: random.new(seed),
+  }
+
+  for name in [Tag("A1"), "B2", "C3"] {
+    lift = trial.model.today + trial.pick(days_to_lift)
+    buoy_id = add_mooring(office, name, day(lift).text())
+    trial.model.buoys.push(Buoy { id: buoy_id, lift })
+    for listed in [copy chain, trial.pick(specs)] {
+      tag = trial.next_tag()
+      id = list_part(office, buoy_id, tag, tag, listed)
+      slot = Slot { id: lowest_position(office, buoy_id), buoy_id, spec: listed }
+      trial.model.pieces.push(Piece { id, tag, spec: listed, spot: :slot(slot.id) })
+      trial.model.slots.push(slot)
+    }
+
+    (tag, spare) = (trial.next_tag(), trial.pick(specs))
+    trial.model.pieces.push(Piece { id: stock(office, tag, spare), tag, spec: spare, spot: :store })
+  }
+
+  for at in 0..trial.model.pieces.size {
+    trial.measure(:ann, at, 365, 190)
+    trial.measure(:bo, at, 60, trial.pick(tenths))
+  }
+
+  trial
+}
+
+fn Trial.act(edit self) {
+  (hand, at) = (@pick(Hand.all), @dice.below(@model.pieces.size))
+  (slot, fate) = (@pick(@model.slots), @pick(Fate.all))
+  match @pick(deeds) {
+    :measure => @measure(hand, at, @pick(days_ago), @pick(tenths))
+    :strike => @strike(hand, at)
+    :fit => @fit(hand, at, slot, fate)
+    :fit_new => @fit_new(hand, slot, @pick(tenths), fate)
+    :fit_as_extra => @fit_as_extra(hand, at, @pick(@model.buoys))
+    :put_ashore => @put_ashore(hand, at, fate)
+    :set_lift => @set_lift(hand, @dice.below(@model.buoys.size), @pick(days_to_lift))
+    :set_spec => @set_spec(hand, at, @pick(specs))
+    :remove_position => if @model.slots.size > 1 { @remove_position(hand, slot) }
+    :sleep => {
+      wait(24h)
+      @model.today += 1
+    }
+    :restart => {
+      kill()
+      start([])
+    }
+  }
+}
+
+fn Trial.measure(edit self, hand: Hand, at: Int, age: Int, found: Int) {
+  (piece, when) = (copy @model.pieces[at], @model.today - age)
+  sheet = [SheetLine { part_id: piece.id, thickness: millimeters(found) }]
+  is_good = age >= 0 and piece.spot is not :heap and is_plausible(found, piece.spec)
+  reply = @crew[Int(hand)].post_call(Server.readings.record(day(when), sheet))
+  if is_accepted(reply, is_good) {
+    @model.pieces[at].gaugings.push(Gauging { day: when, tenths: found, author: hand })
+  }
+}
+
+fn Trial.strike(edit self, hand: Hand, at: Int) {
+  piece = copy @model.pieces[at]
+  if piece.gaugings.is_empty() { return }
+  which = @dice.below(piece.gaugings.size)
+  id = copy @crew[0].send(Server.part_record.one(piece.id)).readings[which].id
+  reply = @crew[Int(hand)].post_call(Server.readings.strike(piece.id, id))
+  if is_accepted(reply, hand is :hal or hand == piece.gaugings[which].author) {
+    @model.pieces[at].gaugings[which].is_struck = true
+  }
+}
+
+fn Trial.fit(edit self, hand: Hand, at: Int, slot: Slot, fate: Fate) {
+  piece = copy @model.pieces[at]
+  is_good = may_be_fitted(piece) and piece.suits(slot) and piece.spot != :slot(slot.id)
+  fitting = Server.fitting.fit(seen(@crew[0], piece.id), @opening(slot), fate)
+  if is_accepted(@crew[Int(hand)].post_call(fitting), is_good) {
+    @model.fit(piece.id, slot.id, ashore(fate))
+  }
+}
+
+fn Trial.fit_new(edit self, hand: Hand, slot: Slot, found: Int, fate: Fate) {
+  tag = @next_tag()
+  is_good = found >= slot.spec.discard.units and is_plausible(found, slot.spec)
+  fitting = Server.fitting.fit_new(@opening(slot), tag, millimeters(found), fate)
+  if not is_accepted(@crew[Int(hand)].post_call(fitting), is_good) { return }
+  id = copy @crew[0].send(Server.inventory.list())[@model.pieces.size].id
+  first = Gauging { day: @model.today, tenths: found, author: hand }
+  @model.pieces.push(Piece { id, tag, spec: slot.spec, spot: :store, gaugings: [first] })
+  @model.fit(id, slot.id, ashore(fate))
+}
+
+fn Trial.fit_as_extra(edit self, hand: Hand, at: Int, buoy: Buoy) {
+  piece = copy @model.pieces[at]
+  fitting = Server.fitting.fit_as_extra(seen(@crew[0], piece.id), buoy.id)
+  if not is_accepted(@crew[Int(hand)].post_call(fitting), may_be_fitted(piece)) { return }
+  id = lowest_position(@crew[0], buoy.id)
+  @model.slots.push(Slot { id, buoy_id: buoy.id, spec: piece.spec })
+  @model.fit(piece.id, id, :store)
+}
+
+fn Trial.put_ashore(edit self, hand: Hand, at: Int, fate: Fate) {
+  piece = copy @model.pieces[at]
+  is_good = hand is :hal or piece.spot is not :heap or fate is :scrap
+  reply = @crew[Int(hand)].post_call(Server.fitting.put_ashore(seen(@crew[0], piece.id), fate))
+  if is_accepted(reply, is_good) { @model.pieces[at].spot = ashore(fate) }
+}
+
+fn Trial.set_lift(edit self, hand: Hand, at: Int, days: Int) {
+  id = copy @model.buoys[at].id
+  was = copy @crew[0].send(Server.moorings.one(id)).details
+  change = Edit.of(was, Details { ..was, next_lift: day(@model.today + days) })
+  if is_accepted(@crew[Int(hand)].post_call(Server.moorings.update(id, change)), hand is :hal) {
+    @model.buoys[at].lift = @model.today + days
+  }
+}
+
+fn Trial.set_spec(edit self, hand: Hand, at: Int, wanted: Spec) {
+  piece = copy @model.pieces[at]
+  was = PartDetails { tag: Tag(piece.tag), spec: piece.spec }
+  change = Edit.of(was, PartDetails { ..was, spec: wanted })
+  reply = @crew[Int(hand)].post_call(Server.parts.update(piece.id, change))
+  if not is_accepted(reply, hand is :hal) or wanted == piece.spec { return }
+  @model.pieces[at].spec = wanted
+  for edit slot in @model.slots {
+    if piece.spot == :slot(slot.id) { slot.spec = wanted }
+  }
+}
+
+fn Trial.remove_position(edit self, hand: Hand, slot: Slot) {
+  reply = @crew[Int(hand)].post_call(Server.positions.remove(@opening(slot)))
+  if is_accepted(reply, hand is :hal and @model.piece_in(slot) is none) {
+    @model.slots.retain(it => it.id != slot.id)
+  }
+}
+
+// A refusal has to be the mutation's own, and not the 500 of a broken rule or a panic.
+fn is_accepted(reply: scenarios.Reply, is_good: Bool) -> Bool {
+  expect if is_good { reply.status() == 200 } else { 400 <= reply.status() < 500 }
+  is_good
+}
+
+fn expect_same_moorings(crew: TestClient, model: Model) {
+  rows = crew.send(Server.overview.harbor()).moorings
+  expect rows.map(it => it.id) == model.buoys.map(it => it.id)
+  for i, buoy in model.buoys {
+    (slots, survey) = (model.slots_on(buoy), crew.send(Server.moorings.one(buoy.id)))
+    verdicts = slots.map(it => model.verdict_in(it))
+    expect rows[i].verdicts == verdicts and survey.positions.map(it => it.verdict) == verdicts
+    expect rows[i].condition == model.condition(buoy) and survey.condition == model.condition(buoy)
+    expect survey.positions.map(it => (it.id, it.opening.spec, it.part?.id))
+      == slots.map(it => (it.id, it.spec, model.piece_in(it)?.id))
+  }
+}
+
+// Compares the list of parts, and all that's said about one of them.
+fn expect_same_parts(crew: TestClient, model: Model, piece: Piece) {
+  expect crew.send(Server.inventory.list()).map(it => (it.id, it.discard.units, it.verdict))
+    == model.pieces.map(it => (it.id, it.spec.discard.units, listed_verdict(model, it)))
+
+  record = crew.send(Server.part_record.one(piece.id))
+  expect record.part.inspections.map(it => (Int(it.day.day_number()), it.thickness.units))
+    == piece.inspections()
+  expect record.readings.map(it => (it.thickness.units, it.author, it.struck_by is not none))
+    == piece.gaugings.map(it => (it.tenths, Text(it.author.name), it.is_struck))
+  expect match record.location {
+    :fitted(it) => piece.spot is :slot(_) and it.verdict == listed_verdict(model, piece)
+    :in_store => piece.spot is :store
+    :scrapped => piece.spot is :heap
+  }
+
+  for i, offered in crew.send(Server.choices.destinations(piece.id)) {
+    slots = model.slots_on(model.buoys[i])
+    expect offered.verdict == model.verdict(piece, model.buoys[i])
+    expect offered.slots.map(it => it.id)
+      == slots.filter(it => piece.suits(it) and piece.spot != :slot(it.id)).map(it => it.id)
+  }
+}
+
+// Compares the work list, and the spares that are offered for one slot.
+fn expect_same_work(crew: TestClient, model: Model, slot: Slot) {
+  visits = crew.send(Server.work.list())
+  expect visits.map(it => it.id) == model.rounds().map(it => it.id)
+  expect visits.flat_map(it => it.jobs).map(it => (it.id, it.spare)) == model.jobs()
+
+  spares = model.pieces.filter(it => it.spot is :store and it.suits(slot) and not it.is_worn_out())
+  expect crew.send(Server.choices.spares(slot.id)).map(it => (it.id, it.verdict))
+    == spares.map(it => (it.id, model.verdict(it, model.buoy_of(slot))))
+}
+
+// A part that's ashore has a verdict only if it's worn out.
+fn listed_verdict(model: Model, piece: Piece) -> Verdict? {
+  if model.slots.first_where(it => piece.spot == :slot(it.id)) is some(slot) {
+    return model.verdict_in(slot)
+  }
+
+  if piece.is_worn_out() { :worn_out } else { none }
+}
+
+fn may_be_fitted(piece: Piece) -> Bool { piece.spot is not :heap and not piece.is_worn_out() }
+
+fn is_plausible(found: Int, listed: Spec) -> Bool {
+  found <= listed.size.units + listed.size.units / 5
+}
+
+fn ashore(fate: Fate) -> Spot {
+  if fate is :keep { :store } else { :heap }
+}
+
+fn Trial.opening(self, slot: Slot) -> Seen<Opening> {
+  Seen.of(Opening { position_id: slot.id, spec: slot.spec, occupant_id: @model.piece_in(slot)?.id })
+}
+
+fn Trial.pick<T: Copy>(edit self, options: [T]) -> T { copy options[@dice.below(options.size)] }
+
+fn Trial.next_tag(self) -> Tag { Tag("P-{@model.pieces.size}") }
+
+fn lowest_position(crew: TestClient, mooring_id: Str) -> Text {
+  positions = crew.send(Server.moorings.one(mooring_id)).positions
+  copy positions[positions.size - 1].id
+}
+
+fn day(number: Int) -> Date { Date.from_day_number(number) }
+
+fn millimeters(found: Int) -> Thickness { gear.Millimeters.units(found) }

@@ -1,0 +1,117 @@
+// A plain model of the harbor, written from NOTES.md. It calls none of the server's code, so that a
+// slip there can't be in both. Days are day numbers, and thicknesses are tenths of a millimeter.
+import ../share/condition { Condition }
+import ../share/gear { Spec }
+import ../share/wear { Verdict }
+
+pub type Hand = ann | bo | hal  // Hal is the harbormaster.
+pub type Spot = store | heap | slot(Text)
+
+pub data Gauging { day: Int, tenths: Int, author: Hand, is_struck: Bool = false }
+pub data Piece { id: Text, tag: Text, spec: Spec, spot: Spot, gaugings: List<Gauging> = [] }
+pub data Slot { id: Text, buoy_id: Text, spec: Spec }
+pub data Buoy { id: Text, lift: Int }
+
+// Each list is in the order that its items were added.
+pub data Model {
+  today: Int,
+  buoys: List<Buoy> = [],
+  slots: List<Slot> = [],
+  pieces: List<Piece> = [],
+}
+
+// Each day's thinnest reading that counts, as `(day, tenths)`, oldest first.
+pub fn Piece.inspections(self) -> List<(Int, Int)> {
+  counted = @gaugings.filter(it => not it.is_struck).map(it => (it.day, it.tenths)).sorted()
+  var found = List<(Int, Int)>()
+  for next in counted {
+    if not found.any(it => it.0 == next.0) { found.push(next) }
+  }
+
+  found
+}
+
+pub fn Piece.is_worn_out(self) -> Bool { @inspections().any(it => it.1 < @spec.discard.units) }
+
+pub fn Piece.suits(self, slot: Slot) -> Bool {
+  @spec.kind == slot.spec.kind and @spec.discard >= slot.spec.discard
+}
+
+pub fn Model.piece_in(self, slot: Slot) -> Piece? {
+  copy @pieces.first_where(it => it.spot == :slot(slot.id))
+}
+
+pub fn Model.slots_on(self, buoy: Buoy) -> List<Slot> { @slots.filter(it => it.buoy_id == buoy.id) }
+
+pub fn Model.buoy_of(self, slot: Slot) -> Buoy {
+  copy (@buoys.first_where(it => it.id == slot.buoy_id) else panic("each slot has a buoy"))
+}
+
+pub fn Model.verdict(self, piece: Piece, buoy: Buoy) -> Verdict {
+  if piece.is_worn_out() { return :worn_out }
+  [.., (first_day, first), (last_day, last)] = piece.inspections() else return :unprojected
+  days_ahead = max(buoy.lift, @today) - last_day
+  to_spare = last - piece.spec.discard.units
+  if (first - last) * days_ahead > to_spare * (last_day - first_day) { :wont_last } else { :sound }
+}
+
+// It's none for a gap.
+pub fn Model.verdict_in(self, slot: Slot) -> Verdict? {
+  @verdict(try @piece_in(slot), @buoy_of(slot))
+}
+
+pub fn Model.condition(self, buoy: Buoy) -> Condition {
+  verdicts = @slots_on(buoy).map(it => @verdict_in(it))
+  if verdicts.has(Verdict.worn_out) or verdicts.has(Verdict.wont_last) { return :has_marked_parts }
+  if verdicts.is_empty() or verdicts.has(none) { return :incomplete }
+  if buoy.lift < @today { return :overdue }
+  if verdicts.has(Verdict.unprojected) { :unprojected } else { :sound }
+}
+
+// The moorings that need work, most urgent first.
+pub fn Model.rounds(self) -> List<Buoy> {
+  @buoys.filter(it => @condition(it) is not :sound | :unprojected).sorted_by(it => @due(it))
+}
+
+// The last day before a part runs out or the lift is missed. It's 0 if one is worn out or missing.
+fn Model.due(self, buoy: Buoy) -> Int {
+  var due = buoy.lift
+  for slot in @slots_on(buoy) {
+    piece = @piece_in(slot) else return 0
+    if piece.is_worn_out() { return 0 }
+    [.., (first_day, first), (last_day, last)] = piece.inspections() else continue
+    if first <= last { continue }
+    to_spare = last - piece.spec.discard.units
+    due = min(due, last_day + to_spare * (last_day - first_day) / (first - last))
+  }
+
+  due
+}
+
+// The work list's jobs in order, as a slot's id and the tag of the spare for it.
+pub fn Model.jobs(self) -> List<(Text, Text?)> {
+  var jobs = List<(Text, Text?)>()
+  for buoy in @rounds() {
+    for slot in @slots_on(buoy) {
+      if @verdict_in(slot) is some(:sound | :unprojected) { continue }
+      usable = @pieces.filter(piece => {
+        piece.spot is :store
+          and piece.suits(slot)
+          and @verdict(piece, buoy) is :sound | :unprojected
+          and not jobs.any(job => job.1 == piece.tag)
+      })
+
+      jobs.push((slot.id, usable.min_by(it => it.spec.discard.units)?.tag))
+    }
+  }
+
+  jobs
+}
+
+// Puts a piece in a slot, and whatever was there in `ashore`.
+pub fn Model.fit(edit self, piece_id: Str, slot_id: Str, ashore: Spot) {
+  for edit piece in @pieces {
+    if piece.spot == :slot(slot_id) { piece.spot = ashore }
+    if piece.id == piece_id { piece.spot = :slot(slot_id) }
+  }
+}
