@@ -15,7 +15,15 @@ pub fn State.part(self, id: Str) -> Part {
 
 // A mooring's positions and their ids, from the buoy down.
 pub fn State.positions_on(self, mooring_id: Str) -> List<(Text, Position)> {
-  claim every found in result { @positions.row(found.0)?.mooring_id == mooring_id }
+  claim every found in result {
+    @positions.row(found.0) == found.1 and found.1.mooring_id == mooring_id
+  }
+
+  claim every id: Text {
+    if @positions.row(id)?.mooring_id == mooring_id {
+      any found in result { found.0 == id }
+    }
+  }
 
   unsorted = @positions.all_with_key(it => it.mooring, mooring_id).to_list()
   unsorted.sorted_by(((_, position)) => position.rank)
@@ -25,6 +33,11 @@ pub fn State.positions_on(self, mooring_id: Str) -> List<(Text, Position)> {
 pub fn State.part_at(self, position_id: Str) -> (Text, Part)? {
   claim if result is some((id, part)) {
     @parts.row(id) == part and part.place == :fitted(position_id)
+  }
+
+  // No part in the position is overlooked.
+  claim every id: Text {
+    if @parts.row(id)?.place == Place.fitted(position_id) { result?.0 == id }
   }
 
   @parts.find(it => it.position, position_id)
@@ -42,6 +55,13 @@ pub proof fn never_on_two_moorings(db: State, one: Text, other: Text) {
 }
 
 pub fn State.parts_in_store(self) -> List<(Text, Part)> {
+  claim every found in result { @parts.row(found.0) == found.1 and found.1.place is :in_store }
+  claim every id: Text {
+    if @parts.row(id)?.place == Place.in_store { any found in result { found.0 == id } }
+  }
+
+  claim every i in 0..result.size { every j in 0..i { result[i].0 != result[j].0 } }
+
   @parts.all().to_list().filter(((_, part)) => part.place is :in_store)
 }
 
@@ -68,6 +88,21 @@ pub fn State.place_name(self, place: Place) -> Text {
 
 // A part's readings that count, wherever they were taken.
 pub fn State.measurements(self, part_id: Str) -> List<Measurement> {
+  // It has each of this part's readings that isn't struck out, and nothing else.
+  claim every id: Text {
+    if @readings.row((part_id, id)) is some(reading) and reading.struck_by is none {
+      result.has(Measurement { day: reading.day, thickness: reading.thickness })
+    }
+  }
+
+  claim every found in result {
+    any key, reading in @readings.contents() {
+      key.0 == part_id
+        and reading.struck_by is none
+        and found == Measurement { day: reading.day, thickness: reading.thickness }
+    }
+  }
+
   readings = @readings.all().under(part_id).values().filter(it => it.struck_by is none)
   readings.map(it => Measurement { day: it.day, thickness: it.thickness })
 }
