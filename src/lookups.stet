@@ -55,12 +55,19 @@ pub proof fn never_on_two_moorings(db: State, one: Text, other: Text) {
 }
 
 pub fn State.parts_in_store(self) -> List<(Text, Part)> {
-  claim every found in result { @parts.row(found.0) == found.1 and found.1.place is :in_store }
-  claim every id: Text {
-    if @parts.row(id)?.place == Place.in_store { any found in result { found.0 == id } }
+  claim every found in result {
+    @parts.row(found.0) == found.1 and found.1.place is :in_store
   }
 
-  claim every i in 0..result.size { every j in 0..i { result[i].0 != result[j].0 } }
+  claim every id: Text {
+    if @parts.row(id)?.place == Place.in_store {
+      any found in result { found.0 == id }
+    }
+  }
+
+  claim every i in 0..result.size {
+    every j in 0..i { result[i].0 != result[j].0 }
+  }
 
   @parts.all().to_list().filter(((_, part)) => part.place is :in_store)
 }

@@ -26,6 +26,10 @@ fn Details.to_save(self) -> Mooring {
 const max_months_to_lift = 120
 
 export query one(_user: User, db: State, now: Now, zone: ServerZone, id: Text) -> MooringSurvey {
+  claim if succeeds {
+    result.id == id and result.today == zone.to_local(now).date and result.is_true(db)
+  }
+
   survey.of_mooring(db, id, zone.to_local(now).date)
 }
 

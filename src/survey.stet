@@ -6,7 +6,8 @@ import ../share/wording { PositionName }
 import ./fitting { Opening, Whereabouts }
 import ./moorings { Details }
 import ./parts { PartDetails }
-import ./state { Part, State }
+import ./state { Part, Position, State }
+import ./truth
 
 // `inspections` has one measurement for each day, oldest first. `good_until` is the last day on
 // which the part is projected not to be below its discard thickness, if there is one.
@@ -36,29 +37,79 @@ pub data MooringSurvey {
   positions: List<PositionSurvey>,
 }
 
+// Whether it has this part's own tag, thicknesses and readings.
+pub spec fn PartSurvey.is_true(self, db: State) -> Bool {
+  part = db.parts.row(@id) else return false
+  @details == PartDetails { tag: part.tag, spec: part.spec }
+    and @whereabouts == Whereabouts { part_id: @id, last_move: part.last_move }
+    and @inspections == wear.inspections(db.measurements(@id))
+    and @good_until == wear.trend(db.measurements(@id))?.good_until(part.spec.discard)
+}
+
+// Whether it has the part that's in the position now, and that part's verdict.
+pub spec fn PositionSurvey.is_true(self, db: State, today: Date) -> Bool {
+  @verdict == truth.verdict_in(db, @id, today)
+    and @opening.spec == db.positions.row(@id)?.spec
+    and @part?.id == db.part_at(@id)?.0
+    and if @part is some(part) { part.is_true(db) }
+}
+
+// Whether it has the mooring's own lift, each of its positions and no other, and its condition.
+pub spec fn MooringSurvey.is_true(self, db: State) -> Bool {
+  positions = db.positions_on(@id)
+  @details.next_lift == db.moorings.row(@id)?.next_lift
+    and truth.sums_up(db, @id, @today, @positions.map(it => it.verdict), @condition)
+    and every i, position in @positions {
+      position.id == positions[i].0 and position.is_true(db, @today)
+    }
+}
+
 pub fn of_mooring(db: State, id: Str, today: Date) -> MooringSurvey {
-  details = Details(db.mooring(id))
-  var positions = List<PositionSurvey>()
-  for (position_id, position) in db.positions_on(id) {
-    positions.push(PositionSurvey {
-      id: position_id,
-      name: position.name,
-      opening: fitting.opening(db, position_id),
-      part: db.part_at(position_id).map(((part_id, part)) => of_part(db, part_id, part)),
-      verdict: verdict_at(db, position_id, details.next_lift, today),
-    })
+  claim if succeeds {
+    result.id == id and result.today == today and result.is_true(db)
   }
 
+  details = Details(db.mooring(id))
+  positions = db.positions_on(id).map(
+    ((position_id, position)) => of_position(db, position_id, position, details.next_lift, today)
+  )
   summed_up = condition.of_mooring(positions.map(it => it.verdict), details.next_lift, today)
   MooringSurvey { id, details, today, condition: summed_up, positions }
 }
 
+fn of_position(
+  db: State,
+  id: Str,
+  position: Position,
+  next_lift: Date,
+  today: Date,
+) -> PositionSurvey {
+  proved require db.positions.row(id) == position
+  proved require db.moorings.row(position.mooring_id)?.next_lift == next_lift
+  claim if succeeds { result.id == id and result.is_true(db, today) }
+
+  PositionSurvey {
+    id,
+    name: position.name,
+    opening: fitting.opening(db, id),
+    part: db.part_at(id).map(((part_id, part)) => of_part(db, part_id, part)),
+    verdict: verdict_at(db, id, next_lift, today),
+  }
+}
+
 pub fn verdict_at(db: State, position_id: Str, next_lift: Date, today: Date) -> Verdict? {
+  claim if db.positions.row(position_id) is some(position)
+      and db.moorings.row(position.mooring_id)?.next_lift == next_lift {
+    result == truth.verdict_in(db, position_id, today)
+  }
+
   (part_id, part) = try db.part_at(position_id)
   wear.verdict(db.measurements(part_id), part.spec.discard, next_lift, today)
 }
 
 pub fn of_part(db: State, id: Str, part: Part) -> PartSurvey {
+  claim result.id == id and if db.parts.row(id) == part { result.is_true(db) }
+
   details = PartDetails { tag: part.tag, spec: part.spec }
   whereabouts = Whereabouts { part_id: id, last_move: part.last_move }
   measurements = db.measurements(id)

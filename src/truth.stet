@@ -1,0 +1,34 @@
+// What the screens have to be told, in terms of the saved rows. The queries' claims use these, and
+// no code does, so a query that judges by the wrong readings, thickness or lift can't be proved.
+import time { Date }
+import ../share/condition { Condition }
+import ../share/wear { Verdict }
+import ./state { State }
+
+// A part's verdict if it's on this mooring. That goes by its own readings and its own discard
+// thickness, whatever its position lists, and by this mooring's lift.
+pub spec fn verdict_on(db: State, part_id: Text, mooring_id: Text, today: Date) -> Verdict? {
+  (part, mooring) = (try db.parts.row(part_id), try db.moorings.row(mooring_id))
+  wear.verdict(db.measurements(part_id), part.spec.discard, mooring.next_lift, today)
+}
+
+// The verdict of the part that's in a position now, or none for a gap.
+pub spec fn verdict_in(db: State, position_id: Text, today: Date) -> Verdict? {
+  (part_id, _) = try db.part_at(position_id)
+  verdict_on(db, part_id, (try db.positions.row(position_id)).mooring_id, today)
+}
+
+// Whether these are the verdicts of all of a mooring's positions, and the condition that they give.
+pub spec fn sums_up(
+  db: State,
+  mooring_id: Text,
+  today: Date,
+  verdicts: [Verdict?],
+  summary: Condition,
+) -> Bool {
+  mooring = db.moorings.row(mooring_id) else return false
+  positions = db.positions_on(mooring_id)
+  verdicts.size == positions.size
+    and summary == condition.of_mooring(verdicts, mooring.next_lift, today)
+    and every i, verdict in verdicts { verdict == verdict_in(db, positions[i].0, today) }
+}
