@@ -1,10 +1,12 @@
 // What a deckhand can choose from when they fit a part. Each choice comes with the verdict that the
 // part would get there, so that they don't fit one which has to come straight off again.
+import time { Date }
 import server/backend { Now, ServerZone, User }
 import ../share/wear { Verdict }
 import ./fitting { Opening }
-import ./state { Part, State }
+import ./state { Part, Place, State }
 import ./survey { PartSurvey }
+import ./truth
 
 pub data Spare { key id: Text, part: PartSurvey, verdict: Verdict }
 
@@ -16,6 +18,19 @@ export query spares(
   zone: ServerZone,
   position_id: Text,
 ) -> List<Spare> {
+  // It has just the parts that could go there, each with the verdict that it would get.
+  claim if succeeds {
+    every it in result { it.is_true(db, position_id, zone.to_local(now).date) }
+  }
+
+  claim if succeeds {
+    every id: Text {
+      if is_spare_for(db, id, position_id) {
+        any it in result { it.id == id }
+      }
+    }
+  }
+
   position = db.positions.get(position_id) else return []
   (next_lift, today) = (db.mooring(position.mooring_id).next_lift, zone.to_local(now).date)
   var found = List<Spare>()
@@ -28,6 +43,18 @@ export query spares(
   }
 
   found
+}
+
+spec fn is_spare_for(db: State, part_id: Text, position_id: Text) -> Bool {
+  db.parts.row(part_id)?.place == Place.in_store and truth.may_go_in(db, part_id, position_id)
+}
+
+spec fn Spare.is_true(self, db: State, position_id: Text, today: Date) -> Bool {
+  position = db.positions.row(position_id) else return false
+  is_spare_for(db, @id, position_id)
+    and @verdict == truth.verdict_on(db, @id, position.mooring_id, today)
+    and @part.id == @id
+    and @part.is_true(db)
 }
 
 // `occupant` is the tag of the part that's there now.
@@ -44,6 +71,12 @@ export query destinations(
   zone: ServerZone,
   part_id: Text,
 ) -> List<Destination> {
+  claim if succeeds {
+    result.map(it => it.id) == db.moorings.entries().map(it => it.0) and every it in result {
+      it.verdict == truth.verdict_on(db, part_id, it.id, zone.to_local(now).date)
+    }
+  }
+
   (part, measurements, today) =
     (db.part(part_id), db.measurements(part_id), zone.to_local(now).date)
   db.moorings.all().to_list().map(((id, mooring)) => Destination {

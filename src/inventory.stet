@@ -6,6 +6,7 @@ import ../share/gear { Thickness }
 import ../share/wear { Verdict }
 import ./part_record
 import ./state { Part, State }
+import ./truth
 
 pub type Keeping = fitted | in_store | scrapped
 
@@ -24,11 +25,22 @@ pub data PartRow {
 pub PartRow is fields.Fields
 
 export query list(_user: User, db: State, now: Now, zone: ServerZone) -> List<PartRow> {
+  claim if succeeds {
+    result.map(it => it.id) == db.parts.entries().map(it => it.0) and every it in result {
+      it.verdict == truth.verdict_of(db, it.id, zone.to_local(now).date)
+    }
+  }
+
   today = zone.to_local(now).date
   db.parts.all().to_list().map(((id, part)) => row(db, id, part, today))
 }
 
 fn row(db: State, id: Str, part: Part, today: Date) -> PartRow {
+  proved require db.parts.row(id) == part
+  claim if succeeds {
+    result.id == id and result.verdict == truth.verdict_of(db, id, today)
+  }
+
   measurements = db.measurements(id)
   ashore: Verdict? = if wear.is_worn_out(measurements, part.spec.discard) {
     :worn_out

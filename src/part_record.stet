@@ -6,8 +6,9 @@ import ../share/gear { Thickness }
 import ../share/wear { Verdict }
 import ./access
 import ./account
-import ./state { Part, Position, Reading, State }
+import ./state { Part, Place, Position, Reading, State }
 import ./survey { PartSurvey }
+import ./truth
 
 pub data Fitting {
   mooring_id: Text,
@@ -40,6 +41,13 @@ pub data PartRecord {
 }
 
 export query one(user: User, db: State, now: Now, zone: ServerZone, id: Text) -> PartRecord {
+  claim if succeeds {
+    result.today == zone.to_local(now).date
+      and result.part.id == id
+      and result.part.is_true(db)
+      and result.location.is_true(db, id, result.today)
+  }
+
   (part, today) = (db.part(id), zone.to_local(now).date)
   PartRecord {
     part: survey.of_part(db, id, part),
@@ -51,7 +59,26 @@ export query one(user: User, db: State, now: Now, zone: ServerZone, id: Text) ->
   }
 }
 
+// Whether it's where this part is now, with that mooring's lift and the part's verdict there.
+pub spec fn Location.is_true(self, db: State, part_id: Text, today: Date) -> Bool {
+  place = db.parts.row(part_id)?.place
+  match self {
+    :in_store => place == Place.in_store
+    :scrapped => place == Place.scrapped
+    :fitted(it) => place is some(:fitted(position_id))
+      and it.mooring_id == db.positions.row(position_id)?.mooring_id
+      and it.next_lift == db.moorings.row(it.mooring_id)?.next_lift
+      and it.verdict == truth.verdict_of(db, part_id, today)
+  }
+}
+
 pub fn locate(db: State, part: Part, today: Date) -> Location {
+  claim if succeeds {
+    every id: Text {
+      if db.parts.row(id) == part { result.is_true(db, id, today) }
+    }
+  }
+
   :fitted(position_id) = part.place
     else return if part.place is :scrapped { :scrapped } else { :in_store }
   Position { mooring_id, name, .. } = db.position(position_id)

@@ -18,6 +18,34 @@ pub spec fn verdict_in(db: State, position_id: Text, today: Date) -> Verdict? {
   verdict_on(db, part_id, (try db.positions.row(position_id)).mooring_id, today)
 }
 
+// A part's verdict where it is now. One that's ashore has no lift to last until, so it has a
+// verdict only if it's worn out.
+pub spec fn verdict_of(db: State, part_id: Text, today: Date) -> Verdict? {
+  part = try db.parts.row(part_id)
+  if part.place is :fitted(position_id) {
+    return verdict_on(db, part_id, (try db.positions.row(position_id)).mooring_id, today)
+  }
+
+  if is_worn_out(db, part_id) { :worn_out } else { none }
+}
+
+// Whether the part has a reading that isn't struck out, and is below its own discard thickness.
+pub spec fn is_worn_out(db: State, part_id: Text) -> Bool {
+  part = db.parts.row(part_id) else return false
+  any it in db.measurements(part_id) { it.thickness < part.spec.discard }
+}
+
+// Whether the part is of the position's kind, has no lower a discard thickness, and is neither
+// scrapped nor worn out.
+pub spec fn may_go_in(db: State, part_id: Text, position_id: Text) -> Bool {
+  db.parts.row(part_id) is some(part)
+    and db.positions.row(position_id) is some(position)
+    and part.spec.kind == position.spec.kind
+    and part.spec.discard >= position.spec.discard
+    and part.place is not :scrapped
+    and not is_worn_out(db, part_id)
+}
+
 // Whether these are the verdicts of all of a mooring's positions, and the condition that they give.
 pub spec fn sums_up(
   db: State,
