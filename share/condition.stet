@@ -19,6 +19,9 @@ pub fn of_mooring(verdicts: [Verdict?], next_lift: Date, today: Date) -> Conditi
 
   claim result.needs_work == (has_fault or verdicts.is_empty() or next_lift < today)
 
+  claim (result is :has_marked_parts)
+    == any it in verdicts { it == Verdict.worn_out or it == Verdict.wont_last }
+
   // Nobody is told that a mooring is sound unless every part of it is known to be.
   claim (result is :sound)
     == (not verdicts.is_empty()

@@ -40,12 +40,60 @@ pub fn last_inspection(measurements: [Measurement]) -> Measurement? {
 
 // Every inspection, oldest first.
 pub fn inspections(measurements: [Measurement]) -> List<Measurement> {
+  claim are_inspections(result, measurements)
+  claim every i in 1..result.size { result[i - 1].day.day_number() < result[i].day.day_number() }
+
   var found = List<Measurement>()
-  for next in measurements.sorted_by(it => (it.day.day_number(), it.thickness.units)) {
+  in_order = measurements.sorted_by(it => (it.day.day_number(), it.thickness.units))
+  for at, next in in_order {
+    invariant every it in found { in_order[..at].has(it) }
+    invariant every i in 0..at {
+      any it in found { stands_for(it, in_order[i]) }
+    }
+
+    invariant every i in 1..found.size { found[i - 1].day.day_number() < found[i].day.day_number() }
+
     if found.last()?.day != next.day { found.push(next) }
+    prove stands_for(found[found.size - 1], next)
   }
 
   found
+}
+
+// Whether `found` has the thinnest of each day's measurements, and none that wasn't taken.
+spec fn are_inspections(found: [Measurement], measurements: [Measurement]) -> Bool {
+  (every it in found { measurements.has(it) }) and every taken in measurements {
+    any it in found { stands_for(it, taken) }
+  }
+}
+
+spec fn stands_for(inspection: Measurement, taken: Measurement) -> Bool {
+  inspection.day.day_number() == taken.day.day_number() and inspection.thickness <= taken.thickness
+}
+
+// The page and the work list are only given a part's inspections, and judge it by those.
+pub proof fn inspections_are_enough(
+  measurements: [Measurement],
+  discard: Thickness,
+  next_lift: Date,
+  today: Date,
+) {
+  claim verdict(inspections(measurements), discard, next_lift, today)
+    == verdict(measurements, discard, next_lift, today)
+
+  found = inspections(measurements)
+  prove is_worn_out(found, discard) == is_worn_out(measurements, discard)
+  same_inspection_before(found, measurements, Int.max_value())
+  if last_inspection(measurements) is some(latest) {
+    same_inspection_before(found, measurements, latest.day.day_number())
+  }
+
+  prove trend(found) == trend(measurements)
+}
+
+proof fn same_inspection_before(found: [Measurement], measurements: [Measurement], limit: Int) {
+  require are_inspections(found, measurements)
+  claim inspection_before(found, limit) == inspection_before(measurements, limit)
 }
 
 // It's none until the part has been inspected on two days.
@@ -170,7 +218,7 @@ fn Trend.falls_below(self, discard: Thickness, next_lift: Date, today: Date) -> 
   @thickness_on(horizon(next_lift, today)) < discard
 }
 
-spec fn are_last_two(
+pub spec fn are_last_two(
   measurements: [Measurement],
   earlier: Measurement,
   latest: Measurement,
@@ -183,7 +231,7 @@ spec fn are_last_two(
 
 // Whether the exact line is below `discard` on a day after the last inspection. Both sides are
 // multiplied by the days between the inspections, so that nothing is divided.
-spec fn is_below_on(
+pub spec fn is_below_on(
   earlier: Measurement,
   latest: Measurement,
   discard: Thickness,

@@ -2,8 +2,9 @@
 // no code does, so a query that judges by the wrong readings, thickness or lift can't be proved.
 import time { Date }
 import ../share/condition { Condition }
-import ../share/wear { Verdict }
-import ./state { State }
+import ../share/gear { Thickness }
+import ../share/wear { Measurement, Verdict }
+import ./state { Part, State }
 
 // A part's verdict if it's on this mooring. That goes by its own readings and its own discard
 // thickness, whatever its position lists, and by this mooring's lift.
@@ -59,4 +60,48 @@ pub spec fn sums_up(
   verdicts.size == positions.size
     and summary == condition.of_mooring(verdicts, mooring.next_lift, today)
     and every i, verdict in verdicts { verdict == verdict_in(db, positions[i].0, today) }
+}
+
+// The brief's rule, from the saved rows to what's said of the mooring. Wherever a part was
+// measured, the mooring that it's on now is listed for replacement if the part is too thin or won't
+// last.
+pub proof fn no_worn_part_is_passed(
+  db: State,
+  part_id: Text,
+  part: Part,
+  position_id: Text,
+  mooring_id: Text,
+  next_lift: Date,
+  today: Date,
+  verdicts: [Verdict?],
+  summary: Condition,
+) {
+  require db.parts.row(part_id) == part and part.place == :fitted(position_id)
+  require db.positions.row(position_id)?.mooring_id == mooring_id
+  require db.moorings.row(mooring_id)?.next_lift == next_lift
+  require db.positions_on(mooring_id) returns _ and db.part_at(position_id) returns _
+  require db.measurements(part_id) returns _
+  require sums_up(db, mooring_id, today, verdicts, summary)
+
+  claim if has_reading_below(db, part_id, part.spec.discard) { summary is :has_marked_parts }
+  claim if falls_below(db.measurements(part_id), part.spec.discard, next_lift) {
+    summary is :has_marked_parts
+  }
+}
+
+spec fn has_reading_below(db: State, part_id: Text, discard: Thickness) -> Bool {
+  any id: Text {
+    db.readings.row((part_id, id)) is some(reading)
+      and reading.struck_by is none
+      and reading.thickness < discard
+  }
+}
+
+spec fn falls_below(measurements: [Measurement], discard: Thickness, lift: Date) -> Bool {
+  any earlier in measurements {
+    any latest in measurements {
+      wear.are_last_two(measurements, earlier, latest)
+        and wear.is_below_on(earlier, latest, discard, lift)
+    }
+  }
 }
