@@ -261,7 +261,7 @@ fn expect_same_parts(crew: TestClient, model: Model, piece: Piece) {
 fn expect_same_work(crew: TestClient, model: Model, slot: Slot) {
   visits = crew.send(Server.work.list())
   expect visits.map(it => it.id) == model.rounds().map(it => it.id)
-  expect visits.flat_map(it => it.jobs).map(it => (it.id, it.spare)) == model.jobs()
+  expect visits.flat_map(it => it.jobs).map(it => (it.id, it.spare?.tag)) == model.jobs()
 
   spares = model.pieces.filter(it => it.spot is :store and it.suits(slot) and not it.is_worn_out())
   expect crew.send(Server.choices.spares(slot.id)).map(it => (it.id, it.verdict))

@@ -84,7 +84,11 @@ view JobLine(job: Job, today: Date) {
     <span class="supply">
       {@position.opening.spec.text()}
       <small class="muted">
-        if job.spare is some(tag) { "Take {tag} from the store" } else { "None in the store" }
+        if job.spare is some(spare) {
+          "Take {spare.tag} from the store"
+        } else {
+          "None in the store"
+        }
       </small>
     </span>
   </li>
