@@ -1,6 +1,7 @@
 // Replacing parts and moving them. Each call says what the deckhand saw, and changes take effect
 // one at a time, so of two who reach for the same part or position, the second is refused.
 import calls { Seen }
+import unicode
 import server/backend { ServerZone, Tx }
 import ../share/gear { Kind, Spec, Thickness }
 import ../share/wear
@@ -12,6 +13,7 @@ import ./parts { PartDetails }
 import ./positions
 import ./readings
 import ./state { Part, Place, State }
+import ./truth
 
 // A part, as it was when someone chose to move it. `last_move` differs once it has been moved, even
 // if it has come back.
@@ -42,6 +44,20 @@ export mutation fit(
       and db.parts.row(part.value.part_id)?.place == Place.fitted(into.value.position_id)
   }
 
+  // Anyone's good fitting is accepted, and no other.
+  claim if is_in_place(old db, part.value.part_id) {
+    succeeds
+      == (part.value.is_current(old db)
+        and into.value.is_current(old db)
+        and truth.may_go_in(old db, part.value.part_id, into.value.position_id)
+        and before?.place != Place.fitted(into.value.position_id))
+  }
+
+  // The part keeps its readings, and whoever else was about to move it is now too late.
+  claim identical(db.readings, old db.readings)
+  claim if succeeds { not part.value.is_current(db) }
+  claim if succeeds { only_swaps(old db, db, part.value.part_id, into.value, fate) }
+
   (part_id, position_id) = (part.value.part_id, into.value.position_id)
   saved = part_to_fit(db, part)
   if saved.place == :fitted(position_id) { fail calls.invalid("{saved.tag} is already there.") }
@@ -66,6 +82,13 @@ export mutation fit_new(
   thickness: Thickness,
   fate: Fate = :scrap,
 ) {
+  spec listed = into.value.spec
+  claim succeeds
+    == (into.value.is_current(old db)
+      and (old db).parts.find(it => it.tag, unicode.name_key(tag)) is none
+      and listed.discard <= thickness
+      and thickness.units <= listed.size.units + listed.size.units / 5)
+
   position_id = into.value.position_id
 
   // This comes first, so that a refusal says where the old part is, and not where it was going.
@@ -90,6 +113,21 @@ export mutation fit_as_extra(
   part: Seen<Whereabouts>,
   mooring_id: Text,
 ) {
+  claim if is_in_place(old db, part.value.part_id) {
+    succeeds
+      == (part.value.is_current(old db)
+        and old db.moorings.row(mooring_id) is not none
+        and old db.parts.row(part.value.part_id)?.place != Place.scrapped
+        and not truth.is_worn_out(old db, part.value.part_id))
+  }
+
+  claim identical(db.readings, old db.readings)
+  claim if succeeds {
+    not part.value.is_current(db)
+      and db.parts.row(part.value.part_id)?.place is some(:fitted(id))
+      and db.positions.row(id)?.mooring_id == mooring_id
+  }
+
   spec = part_to_fit(db, part).spec
   position_id = positions.add(edit db, edit tx, mooring_id, extra_name(spec.kind), spec)
   move(edit db, edit tx, part.value.part_id, :fitted(position_id))
@@ -104,6 +142,16 @@ table extra_name(kind: Kind) -> PositionName {
 
 // Sends a part to the store or the scrap heap, from wherever it is.
 export mutation put_ashore(edit db: State, edit tx: Tx, part: Seen<Whereabouts>, fate: Fate) {
+  spec is_brought_back =
+    old db.parts.row(part.value.part_id)?.place == Place.scrapped and fate is :keep
+  claim if is_in_place(old db, part.value.part_id) {
+    succeeds
+      == (part.value.is_current(old db)
+        and (not is_brought_back or access.is_harbormaster(old tx.role)))
+  }
+
+  claim if succeeds { db.parts.row(part.value.part_id)?.place == fate.place() }
+
   saved = unmoved_part(db, part)
   if saved.place == fate.place() { return }
   if saved.place is :scrapped { access.check_harbormaster(tx, "bring back a scrapped part") }
@@ -115,6 +163,14 @@ fn Fate.place(self) -> Place {
 }
 
 pub fn move(edit db: State, edit tx: Tx, id: Str, to: Place) {
+  claim if succeeds {
+    db.parts.differs_only_at(old db.parts, id)
+      and old db.parts.row(id) is some(was)
+      and db.parts.row(id) is some(now)
+      and now == Part { ..was, place: to, last_move: now.last_move }
+      and old db.log.row(now.last_move) is none
+  }
+
   saved = db.part(id)
   text = "moved {saved.tag} from {db.place_name(saved.place)} to {db.place_name(to)}"
   last_move =
@@ -162,4 +218,43 @@ fn part_to_fit(db: State, seen: Seen<Whereabouts>) -> Part {
 fn too_late(db: State, part: Part) -> Text {
   entry = db.log.get(part.last_move) else panic("every move is logged")
   "{account.name_of(db, entry.author_id)} has already {entry.text}, so nothing was saved."
+}
+
+// The rest of this file is what the claims say.
+
+// Whether the part hasn't moved since it was seen.
+spec fn Whereabouts.is_current(self, db: State) -> Bool {
+  db.parts.row(@part_id)?.last_move == @last_move
+}
+
+// Whether the position is still on a mooring, and lists and holds what it did when it was seen.
+spec fn Opening.is_current(self, db: State) -> Bool {
+  db.has_place(:fitted(@position_id))
+    and db.positions.row(@position_id)?.spec == @spec
+    and db.part_at(@position_id)?.0 == @occupant_id
+}
+
+// `State.invariants` keeps this true of every part.
+spec fn is_in_place(db: State, part_id: Text) -> Bool {
+  if db.parts.row(part_id) is some(part) { db.has_place(part.place) }
+}
+
+// Whether the part has gone in, any that was there has gone ashore, and no part has changed
+// otherwise.
+spec fn only_swaps(before: State, after: State, part_id: Text, into: Opening, fate: Fate) -> Bool {
+  every id: Text {
+    if before.parts.row(id) is some(was) {
+      place = if id == part_id {
+        Place.fitted(into.position_id)
+      } else if was.place == :fitted(into.position_id) {
+        if fate is :keep { Place.in_store } else { Place.scrapped }
+      } else {
+        was.place
+      }
+
+      after.parts.row(id) is some(now) and now == Part { ..was, place, last_move: now.last_move }
+    } else {
+      after.parts.row(id) is none
+    }
+  }
 }

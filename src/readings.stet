@@ -22,6 +22,22 @@ export mutation record(
   day: Date,
   lines: List<SheetLine>,
 ) -> Int {
+  spec today = zone.to_local(old tx.now).date
+  spec is_good = day <= today
+    and day.months_until(today) < 360
+    and (any line in lines { line.thickness is not none })
+    and every line in lines { line.is_good(old db) }
+
+  // Anyone's good sheet is accepted, and no other.
+  claim succeeds == is_good
+
+  // Each figure is saved under its own part, and nothing else is.
+  claim if succeeds {
+    every line in lines { line.is_saved(old db, db, day) }
+  }
+
+  claim if succeeds { only_adds(old db, db, day, lines) }
+
   check_day(day, zone.to_local(tx.now).date)
   var count = 0
   for i, line in lines {
@@ -30,6 +46,10 @@ export mutation record(
       db.readings.row(key) == (old db).readings.row(key)
         or ((old db).readings.row(key) is none and db.readings.row(key)?.author_id == tx.user_id)
     }
+
+    invariant every done in lines[..i] { done.is_good(old db) and done.is_saved(old db, db, day) }
+    invariant only_adds(old db, db, day, lines)
+    invariant count >= 0 and (count > 0) == any done in lines[..i] { done.thickness is not none }
 
     thickness = line.thickness else continue
     add(edit db, edit tx, line.part_id, day, thickness, field: "lines[{i}].thickness")
@@ -41,8 +61,42 @@ export mutation record(
   count
 }
 
+// Whether it's blank, or is at most a fifth over the size of a part that hasn't been scrapped.
+spec fn SheetLine.is_good(self, db: State) -> Bool {
+  thickness = @thickness else return true
+  db.parts.row(@part_id) is some(part)
+    and db.has_place(part.place)
+    and part.place is not :scrapped
+    and thickness.units <= part.spec.size.units + part.spec.size.units / 5
+}
+
+spec fn SheetLine.is_saved(self, before: State, after: State, day: Date) -> Bool {
+  @thickness is none
+    or any key: (Text, Text) { before.readings.row(key) is none and @is_at(after, key, day) }
+}
+
+spec fn only_adds(before: State, after: State, day: Date, lines: [SheetLine]) -> Bool {
+  every key: (Text, Text) {
+    after.readings.row(key) == before.readings.row(key)
+      or (before.readings.row(key) is none and any line in lines { line.is_at(after, key, day) })
+  }
+}
+
+// Whether the reading with this key is the line's, and counts.
+spec fn SheetLine.is_at(self, db: State, key: (Text, Text), day: Date) -> Bool {
+  db.readings.row(key) is some(reading)
+    and key.0 == @part_id
+    and reading.thickness == @thickness
+    and reading.day == day
+    and reading.struck_by is none
+}
+
 // A reading is never edited, so a screen that's out of date can't strike out a different figure.
 export mutation strike(edit db: State, edit tx: Tx, part_id: Text, id: Text) {
+  spec was = old db.readings.row((part_id, id))
+  claim if succeeds { db.readings.row((part_id, id))?.struck_by is not none }
+  claim if was?.author_id == old tx.user_id and old db.parts.row(part_id) is not none { succeeds }
+
   reading = db.readings.get((part_id, id)) else fail calls.not_found("There's no such reading.")
   if not access.may_strike(tx.user_id, tx.role, reading) {
     fail calls.forbidden("Only the harbormaster can strike out someone else's reading.")
