@@ -76,18 +76,26 @@ export mutation remove(edit db: State, edit tx: Tx, id: Text, seen: Seen<List<Op
   name = db.mooring(id).name
   position_ids = db.positions_on(id).map(((position_id, _)) => position_id)
   seen.check_unchanged(position_ids.map(it => fitting.opening(db, it)))
-  for position_id in position_ids {
+  clear_positions(edit db, edit tx, position_ids)
+  db.moorings.remove(id)
+  logbook.write(edit db, edit tx, :plan, [id], "removed mooring {name}")
+}
+
+// Removes these positions, and sends their parts to the store.
+fn clear_positions(edit db: State, edit tx: Tx, position_ids: [Text]) {
+  claim if succeeds {
+    only_added_to_log(old db, db, tx.user_id)
+      and only_took_parts_off(old db, db)
+      and only_removed_gaps(old db, db)
+      and every id in position_ids { db.positions.row(id) is none }
+  }
+
+  for at, position_id in position_ids {
     invariant tx.user_id == old tx.user_id and tx.role == old tx.role
     invariant only_added_to_log(old db, db, tx.user_id)
-    invariant every part_id: Text {
-      db.parts.row(part_id) == (old db).parts.row(part_id) or was_taken_off(old db, db, part_id)
-    }
-
-    invariant every key: Text {
-      db.positions.row(key) == (old db).positions.row(key)
-        or (db.positions.row(key) is none
-          and every part_id: Text { db.parts.row(part_id)?.place != Place.fitted(key) })
-    }
+    invariant only_took_parts_off(old db, db)
+    invariant only_removed_gaps(old db, db)
+    invariant every id in position_ids[..at] { db.positions.row(id) is none }
 
     if db.part_at(position_id) is some((part_id, _)) {
       fitting.move(edit db, edit tx, part_id, :in_store)
@@ -95,16 +103,27 @@ export mutation remove(edit db: State, edit tx: Tx, id: Text, seen: Seen<List<Op
 
     db.positions.remove(position_id)
   }
-
-  db.moorings.remove(id)
-  logbook.write(edit db, edit tx, :plan, [id], "removed mooring {name}")
 }
 
-// This and the next tell the prover what the loop in `remove` has done so far.
+// These say what `clear_positions` does, for the proofs of `State.rules`.
 spec fn only_added_to_log(before: State, after: State, user_id: Str) -> Bool {
   every id: Text {
     after.log.row(id) == before.log.row(id)
       or (before.log.row(id) is none and after.log.row(id)?.author_id == user_id)
+  }
+}
+
+spec fn only_removed_gaps(before: State, after: State) -> Bool {
+  every id: Text {
+    after.positions.row(id) == before.positions.row(id)
+      or (after.positions.row(id) is none
+        and every part_id: Text { after.parts.row(part_id)?.place != Place.fitted(id) })
+  }
+}
+
+spec fn only_took_parts_off(before: State, after: State) -> Bool {
+  every id: Text {
+    after.parts.row(id) == before.parts.row(id) or was_taken_off(before, after, id)
   }
 }
 

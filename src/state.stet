@@ -114,10 +114,11 @@ pub State is saved_state.Stored {
     // A new table won't compile until it's listed here.
     State { names: _, moorings: _, positions: _, parts: _, readings: _, log: _ } = after
 
-    tx.guard_rule(
+    kept_names = tx.keeps_rule(
       "only a harbormaster can set someone else's name",
       rules.names_are_own(before, after, tx),
     )
+    proved require kept_names
 
     kept_moorings = tx.keeps_rule(
       "only a harbormaster can add, change or remove a mooring",
@@ -169,12 +170,15 @@ pub State is saved_state.Stored {
 
   // These are true of all the rows, and a release tests them on the rows that it starts with.
   fn invariants(before: State, after: State, edit checks: saved_state.Checks) {
-    checks.guard_rule(
+    kept_on_moorings = checks.keeps_rule(
       "a position's mooring exists",
       invariants.positions_are_on_moorings(before, after),
     )
+    proved require kept_on_moorings
 
-    checks.guard_rule("a reading's part exists", invariants.readings_are_of_parts(before, after))
+    kept_of_parts =
+      checks.keeps_rule("a reading's part exists", invariants.readings_are_of_parts(before, after))
+    proved require kept_of_parts
 
     kept_suitable = checks.keeps_rule(
       "a fitted part suits its position",
