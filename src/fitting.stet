@@ -1,6 +1,7 @@
 // Replacing parts and moving them. Each call says what the deckhand saw, and changes take effect
 // one at a time, so of two who reach for the same part or position, the second is refused.
 import calls { Seen }
+import time { Date }
 import unicode
 import server/backend { ServerZone, Tx }
 import ../share/gear { Kind, Spec, Thickness }
@@ -45,7 +46,7 @@ export mutation fit(
   }
 
   // Anyone's good fitting is accepted, and no other.
-  claim if is_in_place(old db, part.value.part_id) {
+  claim if (old db).is_valid() {
     succeeds
       == (part.value.is_current(old db)
         and into.value.is_current(old db)
@@ -83,11 +84,23 @@ export mutation fit_new(
   fate: Fate = :scrap,
 ) {
   spec listed = into.value.spec
-  claim succeeds
-    == (into.value.is_current(old db)
-      and (old db).parts.find(it => it.tag, unicode.name_key(tag)) is none
-      and listed.discard <= thickness
-      and thickness.units <= listed.size.units + listed.size.units / 5)
+  claim if (old db).is_valid() {
+    succeeds
+      == (into.value.is_current(old db)
+        and (old db).parts.find(it => it.tag, unicode.name_key(tag)) is none
+        and listed.discard <= thickness
+        and thickness.units <= listed.size.units + listed.size.units / 5)
+  }
+
+  // The part that's now there is new, has the position's thicknesses, and has just this reading.
+  claim if succeeds {
+    any id: Text {
+      old db.parts.row(id) is none
+        and db.parts.row(id) is some(part)
+        and (part.tag, part.spec, part.place) == (tag, listed, Place.fitted(into.value.position_id))
+        and only_measured(old db, db, id, zone.to_local(tx.now).date, thickness)
+    }
+  }
 
   position_id = into.value.position_id
 
@@ -104,6 +117,12 @@ export mutation fit_new(
 
   part_id = parts.add(edit db, edit tx, PartDetails { tag, spec }, :fitted(position_id))
   readings.add(edit db, edit tx, part_id, zone.to_local(tx.now).date, thickness, field: "thickness")
+  prove only_measured(old db, db, part_id, zone.to_local(tx.now).date, thickness)
+  prove if (old db).is_valid() {
+    every it in db.measurements(part_id) { it.thickness == thickness }
+  }
+
+  prove if (old db).is_valid() { not wear.is_worn_out(db.measurements(part_id), spec.discard) }
 }
 
 // Fits a part at the bottom of a mooring, without replacing any.
@@ -113,7 +132,7 @@ export mutation fit_as_extra(
   part: Seen<Whereabouts>,
   mooring_id: Text,
 ) {
-  claim if is_in_place(old db, part.value.part_id) {
+  claim if (old db).is_valid() {
     succeeds
       == (part.value.is_current(old db)
         and old db.moorings.row(mooring_id) is not none
@@ -144,7 +163,7 @@ table extra_name(kind: Kind) -> PositionName {
 export mutation put_ashore(edit db: State, edit tx: Tx, part: Seen<Whereabouts>, fate: Fate) {
   spec is_brought_back =
     old db.parts.row(part.value.part_id)?.place == Place.scrapped and fate is :keep
-  claim if is_in_place(old db, part.value.part_id) {
+  claim if (old db).is_valid() {
     succeeds
       == (part.value.is_current(old db)
         and (not is_brought_back or access.is_harbormaster(old tx.role)))
@@ -227,16 +246,9 @@ spec fn Whereabouts.is_current(self, db: State) -> Bool {
   db.parts.row(@part_id)?.last_move == @last_move
 }
 
-// Whether the position is still on a mooring, and lists and holds what it did when it was seen.
+// Whether the position lists and holds what it did when it was seen.
 spec fn Opening.is_current(self, db: State) -> Bool {
-  db.has_place(:fitted(@position_id))
-    and db.positions.row(@position_id)?.spec == @spec
-    and db.part_at(@position_id)?.0 == @occupant_id
-}
-
-// `State.invariants` keeps this true of every part.
-spec fn is_in_place(db: State, part_id: Text) -> Bool {
-  if db.parts.row(part_id) is some(part) { db.has_place(part.place) }
+  db.positions.row(@position_id)?.spec == @spec and db.part_at(@position_id)?.0 == @occupant_id
 }
 
 // Whether the part has gone in, any that was there has gone ashore, and no part has changed
@@ -256,5 +268,23 @@ spec fn only_swaps(before: State, after: State, part_id: Text, into: Opening, fa
     } else {
       after.parts.row(id) is none
     }
+  }
+}
+
+// Whether the only change to the readings is that this part has gained this one.
+spec fn only_measured(
+  before: State,
+  after: State,
+  part_id: Text,
+  day: Date,
+  thickness: Thickness,
+) -> Bool {
+  any key: (Text, Text) {
+    key.0 == part_id
+      and after.readings.differs_only_at(before.readings, key)
+      and after.readings.row(key) is some(reading)
+      and reading.day == day
+      and reading.thickness == thickness
+      and reading.struck_by is none
   }
 }

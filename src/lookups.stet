@@ -81,17 +81,8 @@ pub fn State.moorings_at(self, places: [Place]) -> List<Text> {
   })
 }
 
-// Whether a place's position and mooring exist. `State.invariants` keeps that so for every part.
-pub spec fn State.has_place(self, place: Place) -> Bool {
-  if place is :fitted(id) {
-    @positions.row(id) is some(position) and @moorings.row(position.mooring_id) is not none
-  }
-}
-
 // As in "the store", or "A1 (Top chain)".
 pub fn State.place_name(self, place: Place) -> Text {
-  claim succeeds == @has_place(place)
-
   match place {
     :in_store => "the store"
     :scrapped => "the scrap heap"

@@ -29,7 +29,7 @@ export mutation record(
     and every line in lines { line.is_good(old db) }
 
   // Anyone's good sheet is accepted, and no other.
-  claim succeeds == is_good
+  claim if (old db).is_valid() { succeeds == is_good }
 
   // Each figure is saved under its own part, and nothing else is.
   claim if succeeds {
@@ -65,7 +65,6 @@ export mutation record(
 spec fn SheetLine.is_good(self, db: State) -> Bool {
   thickness = @thickness else return true
   db.parts.row(@part_id) is some(part)
-    and db.has_place(part.place)
     and part.place is not :scrapped
     and thickness.units <= part.spec.size.units + part.spec.size.units / 5
 }
@@ -95,7 +94,11 @@ spec fn SheetLine.is_at(self, db: State, key: (Text, Text), day: Date) -> Bool {
 export mutation strike(edit db: State, edit tx: Tx, part_id: Text, id: Text) {
   spec was = old db.readings.row((part_id, id))
   claim if succeeds { db.readings.row((part_id, id))?.struck_by is not none }
-  claim if was?.author_id == old tx.user_id and old db.parts.row(part_id) is not none { succeeds }
+  claim if (old db).is_valid() {
+    succeeds
+      == (was is some(it)
+        and (it.author_id == old tx.user_id or access.is_harbormaster(old tx.role)))
+  }
 
   reading = db.readings.get((part_id, id)) else fail calls.not_found("There's no such reading.")
   if not access.may_strike(tx.user_id, tx.role, reading) {

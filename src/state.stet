@@ -165,7 +165,12 @@ pub State is saved_state.Stored {
     )
     proved require kept_scrap
 
-    tx.guard_rule("a worn-out part isn't fitted", rules.worn_parts_stay_ashore(before, after))
+    // A new part is only known to have no readings if every saved reading has its part.
+    keeps_worn_ashore = rules.worn_parts_stay_ashore(before, after)
+    tx.guard_rule("a worn-out part isn't fitted", keeps_worn_ashore)
+    if not tx.skips_proof {
+      proved require if before.is_valid() { keeps_worn_ashore }
+    }
   }
 
   // These are true of all the rows, and a release tests them on the rows that it starts with.
@@ -185,5 +190,23 @@ pub State is saved_state.Stored {
       invariants.parts_suit_positions(before, after),
     )
     proved require kept_suitable
+
+    proved require if before.is_valid() and checks.have_passed() { after.is_valid() }
   }
 }
+
+// Whether each reading's part exists, and each fitted part's position, and each position's mooring.
+// That's true of a new server, and `invariants` proves that it stays so.
+pub spec fn State.is_valid(self) -> Bool {
+  (every key: (Text, Text) {
+    if @readings.row(key) is not none { @parts.row(key.0) is not none }
+  })
+    and (every id: Text {
+      if @parts.row(id)?.place is some(:fitted(at)) { @positions.row(at) is not none }
+    })
+    and every id: Text {
+      if @positions.row(id) is some(it) { @moorings.row(it.mooring_id) is not none }
+    }
+}
+
+pub proof fn new_state_is_valid() { claim State {}.is_valid() }
