@@ -63,7 +63,8 @@ The brief doesn't settle these. Each says what the app does today.
   as a slip of the finger. So is a lift that's over 10 years from today.
 - Mooring names and part tags are compared without regard to case.
 - Removing a mooring sends its parts to the store.
-- Anyone can change their own name, though not to someone else's. The change is logged.
+- Anyone can change their own name, though not to someone else's. The change is logged. Nor can
+  anyone be invited under a name that's taken, even by someone who has left.
 - The work list puts moorings with a worn-out or missing part first, and then goes by the day on which
   a part runs out or the lift is due. It offers each job the lightest spare that suits and would not be
   marked there.

@@ -38,14 +38,17 @@ export mutation rename(
   was = own_name(db, user)
   name = change.over(was)
   if name == was { return name }
-  others = db.names.all().to_list().filter(((id, _)) => id != user.id)
-  if others.any(((_, other)) => unicode.name_key(other) == unicode.name_key(name)) {
-    fail calls.invalid("Someone else in the crew has that name.")
-  }
-
+  check_name_is_free(db, user.id, name)
   db.names.put(user.id, name)
   logbook.write(edit db, edit tx, :plan, [], "changed their name from {was} to {name}")
   name
+}
+
+pub fn check_name_is_free(db: State, user_id: Str, name: Str) {
+  others = db.names.all().to_list().filter(((id, _)) => id != user_id)
+  if others.any(((_, other)) => unicode.name_key(other) == unicode.name_key(name)) {
+    fail calls.invalid("Someone else in the crew has that name.")
+  }
 }
 
 // The page calls this twice: the first call mails a code, and the second brings it. Without that, a

@@ -100,3 +100,9 @@ test "nobody can pass as someone else in the logbook" with scenarios {
       == "changed their name from ann to Ann"
   })
 }
+
+// The helpers and the other tests follow `anyone_may_join`, so they wouldn't notice it being
+// changed.
+test "nobody joins without an invitation" with scenarios {
+  play(() => { expect post_join("ann", none).status() == 403 })
+}

@@ -60,3 +60,18 @@ test "an admin can disable another, even the first, but not themselves" with sce
     expect ann.send(Server.people.set_disabled(ann_id, true)) fails e and e.kind is :forbidden
   })
 }
+
+test "nobody is invited under a name that someone else has, though they can be invited again"
+    with scenarios {
+  play(() => {
+    ((office, _), _) = (invited("hal", :harbormaster), invited("ann"))
+    expect office.send(Server.people.invite(" ANN", "hal2@example.com", :deckhand)) fails e
+      and e.message == "Someone else in the crew has that name."
+    for _ in 0..2 {
+      office.send(Server.people.invite("Bo", "bo@example.com", :deckhand))
+    }
+
+    expect office.send(Server.people.list()).map(it => it.name).sorted()
+      == ["Admin", "Bo", "ann", "hal"]
+  })
+}
