@@ -1,9 +1,10 @@
 import tasks
 import server/scenarios
 import ./account { joined }
+import ./inventory
 import ./main { play }
 import ./test_harbor {
-  add_mooring, chain, harbormaster, list_part, measure, opening_on, seen, tags_on,
+  add_mooring, chain, harbormaster, list_part, measure, opening_on, seen, stock, tags_on,
 }
 import ./moorings
 
@@ -44,6 +45,45 @@ test "of four deckhands who fit the same part at once, just one succeeds" {
       // Those who lost still have their old parts.
       for i, reply in replies {
         expect tags_on(office, targets[i]) == [if reply.status() == 200 { "C-1" } else { names[i] }]
+      }
+    })
+  })
+}
+
+// What a second deckhand does to C-1, or to B2's position, while the first fits one to the other.
+type Rival = adds_as_extra | scraps | fits_spare | fits_new
+
+test "if two deckhands reach for the same part or position in different ways, just one succeeds" {
+  play(() => {
+    (office, ann, bo) = (harbormaster(), joined("ann"), joined("bo"))
+    (a1, b2) = (add_mooring(office, "A1", "2027-06-01"), add_mooring(office, "B2", "2027-06-01"))
+    _ = list_part(office, b2, "Riser", "C-2")
+    (c1, c3) = (seen(office, stock(office, "C-1")), seen(office, stock(office, "C-3")))
+    (riser, rival) = (opening_on(office, b2), each(Rival.all))
+    if_bo_wins = match rival {
+      :adds_as_extra => "B2 (Riser), A1 (Extra chain), In the store"
+      :scraps => "B2 (Riser), Scrapped, In the store"
+      :fits_spare => "Scrapped, In the store, B2 (Riser)"
+      :fits_new => "Scrapped, In the store, In the store, B2 (Riser)"
+    }
+
+    simulate(only: [], () => {
+      replies = tasks.map_index(2, i => match (i, rival) {
+        (0, _) => ann.post_call(Server.fitting.fit(c1, riser, :scrap))
+        (_, :adds_as_extra) => bo.post_call(Server.fitting.fit_as_extra(c1, a1))
+        (_, :scraps) => bo.post_call(Server.fitting.put_ashore(c1, :scrap))
+        (_, :fits_spare) => bo.post_call(Server.fitting.fit(c3, riser, :scrap))
+        (_, :fits_new) => bo.post_call(Server.fitting.fit_new(riser, "C-4", 19.0, :scrap))
+      })
+
+      // These are where C-2, C-1, C-3 and any C-4 are.
+      places = office.send(Server.inventory.list()).map(it => it.place).join(", ")
+      if replies[0].status() == 200 {
+        expect replies[1].contains("ann has already")
+        expect places == "Scrapped, B2 (Riser), In the store"
+      } else {
+        expect replies[1].status() == 200 and replies[0].contains("bo has already")
+        expect places == if_bo_wins
       }
     })
   })

@@ -36,6 +36,7 @@ fn harbor() -> State {
   for id in ["riser", "gap"] { db.positions.insert(id, position("a1")) }
   db.parts.insert("c1", part("C-1", :fitted("riser")))
   for author_id in ["ann", "bo"] { db.readings.insert(("c1", author_id), reading(author_id)) }
+  db.readings.insert(("c1", "struck"), Reading { ..reading("ann"), struck_by: "hal" })
   db.parts.insert("junk", part("C-0", :scrapped))
   db.log.insert("old", entry("ann", ["c1"]))
   db
@@ -142,6 +143,14 @@ test "only its author or a harbormaster can strike out a reading, in their own n
   expect not is_allowed(:admin, db => db.readings.put(("c1", "ann"), Reading {
     ..struck,
     struck_by: "bo",
+  }))
+}
+
+test "a reading that's struck out stays so, under the name of whoever did it" {
+  expect not is_allowed(:admin, db => db.readings.put(("c1", "struck"), reading("ann")))
+  expect not is_allowed(:admin, db => db.readings.put(("c1", "struck"), Reading {
+    ..reading("ann"),
+    struck_by: "ann",
   }))
 }
 

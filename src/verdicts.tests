@@ -1,4 +1,5 @@
 // Several screens give a part's verdict, each by its own query. These tests ask all of them.
+import test_tabs { css }
 import server/scenarios { TestClient, kill, start, wait }
 import ../share/gear { Spec }
 import ../share/wear { Verdict }
@@ -30,22 +31,50 @@ fn expect_everywhere(crew: TestClient, mooring_id: Str, part_id: Str, verdict: V
     == if verdict.is_marked() { 1 } else { 0 }
 }
 
+// Returns the ids of a mooring and its part. That will be 15 mm at the lift, which is above the
+// position's discard thickness of 14 and below its own of 16.
+fn heavy_in_light_position(office: TestClient) -> (Text, Text) {
+  a1 = add_mooring(office, "A1", "2028-01-01")
+  _ = list_part(office, a1, "Riser", "C-1")
+  heavy = stock(office, "Heavy", heavy_chain)
+  measure(office, heavy, "2026-01-01", 19.0)
+  measure(office, heavy, "2027-01-01", 17.0)
+  office.send(Server.fitting.fit(seen(office, heavy), opening_on(office, a1), :scrap))
+  (a1, heavy)
+}
+
 test "a heavier part in a lighter position is judged by its own discard thickness" {
   play(() => {
     office = harbormaster()
-    a1 = add_mooring(office, "A1", "2028-01-01")
-    _ = list_part(office, a1, "Riser", "C-1")
-
-    // It will be 15 mm at the lift, which is above the position's 14 and below its own 16.
-    heavy = stock(office, "Heavy", heavy_chain)
-    measure(office, heavy, "2026-01-01", 19.0)
-    measure(office, heavy, "2027-01-01", 17.0)
-    office.send(Server.fitting.fit(seen(office, heavy), opening_on(office, a1), :scrap))
+    (a1, heavy) = heavy_in_light_position(office)
     expect_everywhere(office, a1, heavy, :wont_last)
     expect office.send(Server.moorings.one(a1)).positions[0].part?.good_until == date("2027-07-02")
 
     measure(office, heavy, "2027-03-01", 15.9)
     expect_everywhere(office, a1, heavy, :worn_out)
+  })
+}
+
+test "what the page works out for itself goes by that part's own discard thickness too"
+    with test_tabs {
+  play(() => {
+    office = harbormaster()
+    (a1, _) = heavy_in_light_position(office)
+    tab = office.open_tab("/work")
+    expect tab.is_visible("It's projected to fall below 16.0 mm after Jul 2, 2027.")
+
+    tab.visit("/moorings/{a1}")
+    expect tab.texts(css(".figures dd")) == ["17.0 mm", "15.0 mm", "16.0 mm"]
+    expect tab.texts(css(".figures .danger")) == ["15.0 mm"] and tab.count(css(".falls-short")) == 1
+    tab.click("Edit or set lift")
+    tab.type("Next lift", "2027-07-03")
+    expect tab.is_visible("With that date, Heavy must be replaced.")
+
+    tab.visit("/moorings/{a1}/inspect")
+    for (typed, verdict) in [("15.9", "Replace: worn out"), ("16.8", "Replace: won't last")] {
+      tab.type("Thickness of Heavy", typed)
+      expect tab.texts(css("output .badge")) == [verdict]
+    }
   })
 }
 
