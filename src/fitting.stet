@@ -281,6 +281,7 @@ spec fn only_measured(
 ) -> Bool {
   any key: (Text, Text) {
     key.0 == part_id
+      and before.readings.row(key) is none
       and after.readings.differs_only_at(before.readings, key)
       and after.readings.row(key) is some(reading)
       and reading.day == day

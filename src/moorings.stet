@@ -26,6 +26,7 @@ fn Details.to_save(self) -> Mooring {
 const max_months_to_lift = 120
 
 export query one(_user: User, db: State, now: Now, zone: ServerZone, id: Text) -> MooringSurvey {
+  claim succeeds == (db.moorings.row(id) is not none)
   claim if succeeds {
     result.id == id and result.today == zone.to_local(now).date and result.is_true(db)
   }

@@ -23,6 +23,7 @@ pub MooringRow is fields.Fields
 pub data Harbor { today: Date, moorings: List<MooringRow> }
 
 export query harbor(_user: User, db: State, now: Now, zone: ServerZone) -> Harbor {
+  claim succeeds
   claim if succeeds {
     result.today == zone.to_local(now).date
       and result.moorings.map(it => it.id) == db.moorings.entries().map(it => it.0)
@@ -39,6 +40,7 @@ spec fn MooringRow.is_true(self, db: State, today: Date) -> Bool {
 }
 
 fn row(db: State, id: Str, today: Date) -> MooringRow {
+  claim succeeds == (db.moorings.row(id) is not none)
   claim if succeeds { result.id == id and result.is_true(db, today) }
 
   Mooring { name, boat, next_lift, .. } = db.mooring(id)

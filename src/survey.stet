@@ -65,6 +65,7 @@ pub spec fn MooringSurvey.is_true(self, db: State) -> Bool {
 }
 
 pub fn of_mooring(db: State, id: Str, today: Date) -> MooringSurvey {
+  claim succeeds == (db.moorings.row(id) is not none)
   claim if succeeds {
     result.id == id and result.today == today and result.is_true(db)
   }
@@ -86,7 +87,7 @@ fn of_position(
 ) -> PositionSurvey {
   proved require db.positions.row(id) == position
   proved require db.moorings.row(position.mooring_id)?.next_lift == next_lift
-  claim if succeeds { result.id == id and result.is_true(db, today) }
+  claim succeeds and result.id == id and result.is_true(db, today)
 
   PositionSurvey {
     id,

@@ -20,6 +20,8 @@ pub data Visit { key id: Text, mooring: MooringSurvey, jobs: List<Job> }
 export query list(_user: User, db: State, now: Now, zone: ServerZone) -> List<Visit> {
   spec today = zone.to_local(now).date
 
+  claim succeeds
+
   // Every marked or missing part has a job.
   claim if succeeds {
     every id: Text {
@@ -29,7 +31,16 @@ export query list(_user: User, db: State, now: Now, zone: ServerZone) -> List<Vi
     }
   }
 
-  // Nothing else has, and each spare that's offered would do.
+  // Every mooring whose lift has passed has a visit.
+  claim if succeeds {
+    every id: Text {
+      if is_overdue(db, id, today) {
+        any visit in result { visit.id == id }
+      }
+    }
+  }
+
+  // Nothing is listed without need, and each spare that's offered would do.
   claim if succeeds {
     every visit in result { visit.mooring.today == today and visit.is_true(db) }
   }
@@ -57,6 +68,15 @@ export query list(_user: User, db: State, now: Now, zone: ServerZone) -> List<Vi
 }
 
 fn needing_work(db: State, today: Date) -> List<MooringSurvey> {
+  claim succeeds
+  claim if succeeds {
+    every id: Text {
+      if is_overdue(db, id, today) {
+        any it in result { it.id == id }
+      }
+    }
+  }
+
   claim if succeeds {
     every it in result {
       it.today == today and it.is_true(db) and it.condition.needs_work
@@ -185,6 +205,10 @@ spec fn is_to_do(db: State, position_id: Text, today: Date) -> Bool {
   db.positions.row(position_id) is some(position)
     and db.moorings.row(position.mooring_id) is not none
     and truth.verdict_in(db, position_id, today) is none | some(:worn_out | :wont_last)
+}
+
+spec fn is_overdue(db: State, mooring_id: Text, today: Date) -> Bool {
+  db.moorings.row(mooring_id) is some(mooring) and mooring.next_lift < today
 }
 
 spec fn Visit.is_true(self, db: State) -> Bool {
