@@ -16,6 +16,9 @@ The brief doesn't settle these. Each says what the app does today.
   they set another. So the inspection sheet warns of that, and says how long each part is good for.
 - **Does a part with fewer than two inspections need work?** No. It's shown as "Can't project yet",
   and its mooring is neither called sound nor put on the work list for it.
+- **What if two of the crew have the same name?** The second has to be invited under another, such as
+  "Ann B.", since readings and the logbook show only names. An admin who's added by ADMIN_EMAIL is the
+  exception, and is always called "Admin" at first.
 
 ## Rules that always hold
 ### Who may do what
@@ -31,6 +34,7 @@ The brief doesn't settle these. Each says what the app does today.
 ### Wear
 - Any part that's projected to fall below its discard thickness before the next lift is marked for
   replacement. The projection is the straight line through its last two inspections.
+- A part is judged by its own discard thickness, even in a position that lists a lower one.
 - A part that has been measured below its discard thickness is always marked, and can't be fitted.
 - A part with fewer than two inspections is never called sound.
 - A mooring is never called sound while a part is marked or missing, or its lift is overdue.

@@ -19,34 +19,73 @@ there's an admin. Admins give out roles, and can demote or disable each other.
     stet accept            # records the saved types, after they change
 
 ## What's proved
-- Given a part's readings, it's marked if and only if one is below its discard thickness, or the line
+### What the screens are told
+- A part is marked if and only if one of its readings is below its discard thickness, or the line
   through its last two inspections is below it by the next lift (or by today, if that's later). No part
-  is called sound without readings from two days. Finding a part's readings, leaving out those that are
-  struck out, and finding today's date are only tested.
-- Given its parts' verdicts, a mooring needs work if and only if a part is marked or missing, none is
-  listed or the lift has passed. It's called sound only if every part is.
-- Looking up two moorings' parts never finds the same part on both. Fitting a part into a position
-  succeeds only if it hasn't moved since the deckhand saw it, and then it's there.
-- No call can do any of these, and each is also checked as a change is saved:
-  - delete a part or a reading, move a reading to another part, or enter one in someone else's name
-  - change a reading, other than to strike it out as its author or a harbormaster
-  - change the logbook, or move a part without a new entry about it. The entry's words are only tested.
-  - fit a scrapped part, or one of the wrong kind or with too low a discard thickness for its position
-  - let a deckhand change a mooring, a part's tag or its thicknesses, or remove a position
+  is called sound without readings from two days.
+- Every verdict that the server sends goes by that part's own readings, wherever they were taken, less
+  those struck out. It goes by the part's own discard thickness, the lift of the mooring that it's on or
+  is offered for, and the date in the server's time zone. A part that's ashore is otherwise only judged
+  by whether it's worn out. src/truth.stet says this in terms of the saved rows.
+- The list of moorings has every mooring, with a verdict or a gap for each of its positions. A mooring
+  needs work if and only if a part is marked or missing, none is listed or the lift has passed. It's
+  called sound only if every part is. Looking up two moorings' parts never finds the same part on both.
+- The work list has every marked or missing part and every overdue mooring, and nothing that needs no
+  work. Each spare that it offers is in the store, suits the position and wouldn't be marked there, and
+  none is offered twice. That it finds a spare when there is one, and picks the lightest, is only tested.
+  So are its order, and that it lists a mooring that has no positions.
+- A position's choice of spares has just the parts in the store that suit it and aren't worn out.
+- The page is sent each day's thinnest reading, and those give the same verdict as all the readings do.
+
+### What's accepted
+- An inspection sheet is accepted if and only if it has a figure, its day is neither in the future nor 30
+  years ago, and each figure is for a part that isn't scrapped and is at most a fifth over its size. Each
+  is then saved under its own part, with that day and thickness.
+- A reading can be struck out by its author or a harbormaster, and by nobody else.
+- A part is fitted into a position if and only if neither has changed since the deckhand saw it, and the
+  part suits it, isn't scrapped or worn out, and isn't there already. It's then there with its readings,
+  the old part is where the deckhand sent it, and no other part has changed. A second deckhand who saw it
+  before that is refused.
+- Fitting a new part, fitting an extra and taking a part ashore are also accepted just when they should
+  be, and leave the part where it was sent. That the harbormaster's changes to the lists are accepted,
+  and that positions can be reordered, is only tested.
+
+### What no call can do
+Each of these is also checked as a change is saved.
+- delete a part or a reading, move a reading to another part, or enter one from someone else's account
+- change a reading, other than to strike it out as its author or a harbormaster
+- change the logbook, or move a part without a new entry about it. The entry's words are only tested.
+- fit a scrapped or worn-out part, or one of the wrong kind or with too low a discard thickness for its
+  position
+- leave a reading without its part, a fitted part without its position, or a position without its mooring
+- let a deckhand change a mooring, a part's tag or its thicknesses, or someone else's name, or remove a
+  position
+
+### Where the proofs stop
+They're about the server's queries and mutations, from a signed-in caller to the reply or the change that's
+handed to the store. They take Stet's word for the store, for sign-in and for time zones. They say nothing
+of a call that panics, and a change that's accepted still has to pass the checks below and reach the disk.
+Only the list of moorings, a mooring's screen and the work list are proved not to be refused.
 
 ## What's checked on every save, but not proved
-A position holds one part, and tags and moorings' names are unique. A worn-out part isn't fitted. No
-reading is dated in the future.
+A position holds one part, and tags and moorings' names are unique. No reading is dated after today in the
+world's earliest time zone.
 
 ## What's only tested
-Everything that the screens show, including the charts, the "good until" dates and the work list. That
-strangers see nothing, and that deckhands can't see email addresses. Deckhands who act at once, screens
-that are out of date, lost replies, crashes and failing disks. test/large_harbor.mjs runs the built
-server with 300 moorings and 18,000 readings.
+- All that the page does with a reply, including the charts and its previews of a verdict. The "good until"
+  dates, the order of a mooring's positions, and which positions a part is offered.
+- That strangers see nothing, that nobody joins uninvited or takes a name that's in use, and that deckhands
+  can't see email addresses.
+- Deckhands who act at once, lost replies, crashes and failing disks.
+
+src/model.tests has the crew do random work on the whole server and on a plain model, and compares what's
+accepted and what each query says. test/large_harbor.mjs runs the built server with 300 moorings and 18,000
+readings.
 
 ## Finding your way
 - share/ has the arithmetic, which both sides use. Start with wear.stet.
 - src/ is the server. state.stet has the saved data and its rules, and fitting.stet moves parts.
+  truth.stet has what the queries' claims compare their answers with.
 - site/src/ is the page, which starts in app.stet.
 - No table is private, since the whole crew sees the same harbor. Email addresses aren't in its tables.
 
