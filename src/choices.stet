@@ -34,7 +34,15 @@ export query spares(
   position = db.positions.get(position_id) else return []
   (next_lift, today) = (db.mooring(position.mooring_id).next_lift, zone.to_local(now).date)
   var found = List<Spare>()
-  for (id, part) in db.parts_in_store() {
+  stored = db.parts_in_store()
+  for at, (id, part) in stored {
+    invariant every it in found { it.is_true(db, position_id, today) }
+    invariant every done in stored[..at] {
+      if is_spare_for(db, done.0, position_id) {
+        any it in found { it.id == done.0 }
+      }
+    }
+
     if not part.spec.suits(position.spec) { continue }
     verdict = wear.verdict(db.measurements(id), part.spec.discard, next_lift, today)
     if verdict is not :worn_out {

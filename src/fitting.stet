@@ -119,6 +119,12 @@ export mutation fit_new(
   readings.add(edit db, edit tx, part_id, zone.to_local(tx.now).date, thickness, field: "thickness")
   prove only_measured(old db, db, part_id, zone.to_local(tx.now).date, thickness)
   prove if (old db).is_valid() {
+    every key, reading in db.readings.contents() {
+      if key.0 == part_id { reading.thickness == thickness }
+    }
+  }
+
+  prove if (old db).is_valid() {
     every it in db.measurements(part_id) { it.thickness == thickness }
   }
 
