@@ -2,7 +2,7 @@ import test_tabs { css }
 import server/scenarios { kill, start, wait }
 import ./account { joined }
 import ./main { play }
-import ./test_harbor { add_mooring, harbormaster, inspections_on, list_part, measure }
+import ./test_harbor { add_mooring, date, harbormaster, inspections_on, list_part, measure }
 
 with scenarios
 
@@ -79,6 +79,18 @@ test "a sheet is saved once, whatever the network does, and outlasts a restart" 
     expect office.send(Server.logbook.lines(none, none)).items.count(it => it.topic is :reading)
       == 1
     expect inspections_on(office, a1) == [1]
+  })
+}
+
+test "a sheet that has a part on it twice is refused" {
+  play(() => {
+    office = harbormaster()
+    a1 = add_mooring(office, "A1", "2028-03-01")
+    line = SheetLine { part_id: list_part(office, a1, "Riser", "C-1"), thickness: 18.0 }
+    sheet = List.filled(each(2, 1000), line)
+    expect joined("ann").send(Server.readings.record(date("2027-03-01"), sheet)) fails e
+      and e.message == "C-1 is on this sheet twice."
+    expect inspections_on(office, a1) == [0]
   })
 }
 
