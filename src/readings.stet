@@ -38,6 +38,9 @@ export mutation record(
 
   claim if succeeds { only_adds(old db, db, day, lines) }
 
+  // No reading is ever deleted, so one call mustn't be able to bury a part in them.
+  claim if succeeds { adds_one_each(old db, db) }
+
   check_day(day, zone.to_local(tx.now).date)
   var count = 0
   for i, line in lines {
@@ -79,6 +82,21 @@ spec fn only_adds(before: State, after: State, day: Date, lines: [SheetLine]) ->
     after.readings.row(key) == before.readings.row(key)
       or (before.readings.row(key) is none and any line in lines { line.is_at(after, key, day) })
   }
+}
+
+// Whether no part has gained more than one reading.
+spec fn adds_one_each(before: State, after: State) -> Bool {
+  every one: (Text, Text) {
+    every other: (Text, Text) {
+      if is_new(before, after, one) and is_new(before, after, other) and one.0 == other.0 {
+        one == other
+      }
+    }
+  }
+}
+
+spec fn is_new(before: State, after: State, key: (Text, Text)) -> Bool {
+  before.readings.row(key) is none and after.readings.row(key) is not none
 }
 
 // Whether the reading with this key is the line's, and counts.
