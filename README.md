@@ -38,9 +38,9 @@ there's an admin. Admins give out roles, and can demote or disable each other.
 - The page is sent each day's thinnest reading, and those give the same verdict as all the readings do.
 
 ### What's accepted
-- An inspection sheet is accepted if and only if it has a figure, its day is neither in the future nor 30
-  years ago, and each figure is for a part that isn't scrapped and is at most a fifth over its size. Each
-  is then saved under its own part, with that day and thickness.
+- An inspection sheet is accepted if and only if it has a figure, has no part twice, its day is neither in
+  the future nor 30 years ago, and each figure is for a part that isn't scrapped and is at most a fifth over
+  its size. Each is then saved under its own part, with that day and thickness, and no part gains two.
 - A reading can be struck out by its author or a harbormaster, and by nobody else.
 - A part is fitted into a position if and only if neither has changed since the deckhand saw it, and the
   part suits it, isn't scrapped or worn out, and isn't there already. It's then there with its readings,

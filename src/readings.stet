@@ -26,6 +26,7 @@ export mutation record(
   spec is_good = day <= today
     and day.months_until(today) < 360
     and (any line in lines { line.thickness is not none })
+    and has_each_part_once(lines)
     and every line in lines { line.is_good(old db) }
 
   // Anyone's good sheet is accepted, and no other.
@@ -42,6 +43,7 @@ export mutation record(
   claim if succeeds { adds_one_each(old db, db) }
 
   check_day(day, zone.to_local(tx.now).date)
+  check_each_part_once(db, lines)
   var count = 0
   for i, line in lines {
     invariant tx.user_id == old tx.user_id
@@ -51,7 +53,7 @@ export mutation record(
     }
 
     invariant every done in lines[..i] { done.is_good(old db) and done.is_saved(old db, db, day) }
-    invariant only_adds(old db, db, day, lines)
+    invariant only_adds(old db, db, day, lines[..i]) and adds_one_each(old db, db)
     invariant count >= 0 and (count > 0) == any done in lines[..i] { done.thickness is not none }
 
     thickness = line.thickness else continue
@@ -62,6 +64,12 @@ export mutation record(
   if count == 0 { fail calls.invalid("Enter at least one thickness.") }
   log_sheet(edit db, edit tx, day, lines)
   count
+}
+
+spec fn has_each_part_once(lines: [SheetLine]) -> Bool {
+  every i in 0..lines.size {
+    every j in 0..i { lines[i].part_id != lines[j].part_id }
+  }
 }
 
 // Whether it's blank, or is at most a fifth over the size of a part that hasn't been scrapped.
@@ -157,6 +165,22 @@ fn check_day(day: Date, today: Date) {
 
   if day.months_until(today) >= max_months_old {
     fail calls.invalid("That's over 30 years ago. Check the year.", field: "day")
+  }
+}
+
+fn check_each_part_once(db: State, lines: [SheetLine]) {
+  claim succeeds == has_each_part_once(lines)
+
+  var part_ids = Set<Text>()
+  for i, line in lines {
+    invariant has_each_part_once(lines[..i])
+    invariant every id: Text {
+      part_ids.has(id) == any done in lines[..i] { done.part_id == id }
+    }
+
+    if not part_ids.add(line.part_id) {
+      fail calls.invalid("{db.part(line.part_id).tag} is on this sheet twice.")
+    }
   }
 }
 
