@@ -1,10 +1,10 @@
 import test_tabs { BrowserTab, css }
-import server/scenarios
+import server/scenarios { wait }
 import ./account { joined }
 import ./main { play }
 import ./overview { wearing }
 import ./positions { Listing }
-import ./test_harbor { add_mooring, chain, harbormaster, list_part, opening_on }
+import ./test_harbor { add_mooring, chain, harbormaster, list_part, opening_on, seen, stock }
 import ./moorings
 import ./fitting
 
@@ -85,5 +85,23 @@ test "a higher discard thickness marks the part, and holds for the one that repl
 
     ann.send(Server.fitting.fit_new(opening_on(ann, a1), "C-2", 19.0, :scrap))
     expect ann.send(Server.moorings.one(a1)).positions[0].part?.details.spec == stricter.spec
+  })
+}
+
+test "editing a spare doesn't lower the bar on a mooring that it was fitted to meanwhile"
+    with test_tabs {
+  play(() => {
+    (office, ann) = (harbormaster(), joined("ann"))
+    (a1, spare) = (add_mooring(office, "A1", "2027-06-01"), stock(office, "C-2"))
+    _ = list_part(office, a1, "Riser", "C-1")
+    tab = office.open_tab("/parts/{spare}")
+    tab.click("More")
+    tab.click("Edit part")
+    tab.type("Discard below (mm)", "10")
+    ann.send(Server.fitting.fit(seen(ann, spare), opening_on(ann, a1), :scrap))
+    wait(5s)
+    tab.click("Save")
+    expect opening_on(ann, a1).value.spec == chain
+    expect tab.has_text(css("dialog"), "ann has already moved C-2 from the store to A1 (Riser)")
   })
 }
