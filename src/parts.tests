@@ -3,6 +3,7 @@ import server/scenarios { wait }
 import ./account { joined }
 import ./main { play }
 import ./overview { wearing }
+import ./part_record
 import ./positions { Listing }
 import ./test_harbor { add_mooring, chain, harbormaster, list_part, opening_on, seen, stock }
 import ./moorings
@@ -103,5 +104,39 @@ test "editing a spare doesn't lower the bar on a mooring that it was fitted to m
     tab.click("Save")
     expect opening_on(ann, a1).value.spec == chain
     expect tab.has_text(css("dialog"), "ann has already moved C-2 from the store to A1 (Riser)")
+  })
+}
+
+// Where a deckhand takes a part while the harbormaster's edit of it is on its way.
+type Detour = nowhere | into_position | as_extra | to_store
+
+test "an edit only changes the position where the harbormaster saw the part" with test_tabs {
+  play(() => {
+    (office, ann) = (harbormaster(), joined("ann"))
+    (a1, b2) = (add_mooring(office, "A1", "2027-06-01"), add_mooring(office, "B2", "2027-06-01"))
+    (fitted, spare) = (list_part(office, a1, "Riser", "C-1"), stock(office, "C-2"))
+    _ = list_part(office, b2, "Riser", "C-3")
+    (is_fitted, detour) = (each(true, false), each(Detour.all))
+    id = if is_fitted { fitted } else { spare }
+    tab = office.open_tab(if is_fitted { "/moorings/{a1}" } else { "/parts/{id}" })
+    tab.click(if is_fitted { "More for Riser" } else { "More" })
+    tab.click("Edit part")
+    tab.type("Discard below (mm)", "10")
+    tab.set_network(:late_request(2s))
+    tab.click("Save")
+    match detour {
+      :nowhere => {}
+      :into_position => ann.send(Server.fitting.fit(seen(ann, id), opening_on(ann, b2), :scrap))
+      :as_extra => ann.send(Server.fitting.fit_as_extra(seen(ann, id), b2))
+      :to_store => ann.send(Server.fitting.put_ashore(seen(ann, id), :keep))
+    }
+
+    wait(10s)
+    is_saved = detour is :nowhere or (detour is :to_store and not is_fitted)
+    lowered = Spec { ..chain, discard: 10.0 }
+    expect ann.send(Server.moorings.one(b2)).positions.all(it => it.opening.spec == chain)
+    expect opening_on(ann, a1).value.spec == if is_saved and is_fitted { lowered } else { chain }
+    expect ann.send(Server.part_record.one(id)).part.details.spec
+      == if is_saved { lowered } else { chain }
   })
 }
