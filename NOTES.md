@@ -62,7 +62,8 @@ The brief doesn't settle these. Each says what the app does today.
   which counts as work until it's filled or the harbormaster removes the position.
 - A part can also be moved onto a mooring as an extra, which adds a position at the bottom.
 - A new part that a deckhand fits takes its size and discard thickness from its position, and is
-  measured as it goes on. Changing a fitted part's size or discard thickness changes its position's.
+  measured as it goes on. Changing a fitted part's size or discard thickness changes its position's,
+  so an edit is refused if the part has moved since the harbormaster opened it.
 - A reading that's over a fifth thicker than the part was when new, or over 30 years old, is refused
   as a slip of the finger. So is a lift that's over 10 years from today.
 - Mooring names and part tags are compared without regard to case.

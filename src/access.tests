@@ -62,7 +62,7 @@ test "only a harbormaster can tell what someone's email address is" with scenari
       _ = outsider.post_call(Server.fitting.fit(seen(admin, spare), opening_on(admin, a1), :keep))
       _ = outsider.post_call(Server.fitting.fit_new(opening_on(admin, a1), "C-3", 19.0, :keep))
       _ = outsider.post_call(Server.positions.remove(opening_on(admin, a1)))
-      _ = outsider.post_call(Server.parts.update(spare, Edit.of(details, details)))
+      _ = outsider.post_call(Server.parts.update(seen(admin, spare), Edit.of(details, details)))
     }
   })
 }
@@ -131,7 +131,7 @@ fn set_up_mooring(admin: TestClient, name: Str) {
   var details = PartDetails { tag, spec: chain }
   for kind in Kind.all.reversed() {
     changed = PartDetails { tag, spec: Spec { ..chain, kind } }
-    details = admin.send(Server.parts.update(part_id, Edit.of(details, changed)))
+    details = admin.send(Server.parts.update(seen(admin, part_id), Edit.of(details, changed)))
   }
 
   admin.send(Server.fitting.put_ashore(seen(admin, part_id), :keep))

@@ -220,7 +220,7 @@ pub fn check_opening(db: State, seen: Seen<Opening>) {
   seen.check_unchanged(current, message: message)
 }
 
-fn unmoved_part(db: State, seen: Seen<Whereabouts>) -> Part {
+pub fn unmoved_part(db: State, seen: Seen<Whereabouts>) -> Part {
   part_id = seen.value.part_id
   part = db.part(part_id)
   seen.check_unchanged(

@@ -199,7 +199,7 @@ fn Trial.set_spec(edit self, hand: Hand, at: Int, wanted: Spec) {
   piece = copy @model.pieces[at]
   was = PartDetails { tag: Tag(piece.tag), spec: piece.spec }
   change = Edit.of(was, PartDetails { ..was, spec: wanted })
-  reply = @crew[Int(hand)].post_call(Server.parts.update(piece.id, change))
+  reply = @crew[Int(hand)].post_call(Server.parts.update(seen(@crew[0], piece.id), change))
   if not is_accepted(reply, hand is :hal) or wanted == piece.spec { return }
   @model.pieces[at].spec = wanted
   for edit slot in @model.slots {

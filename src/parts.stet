@@ -1,10 +1,11 @@
 // The harbor's parts, wherever they are.
-import calls { Edit }
+import calls { Edit, Seen }
 import unicode
 import server/backend { Tx }
 import ../share/gear { Spec }
 import ../share/wording { Tag }
 import ./access
+import ./fitting { Whereabouts }
 import ./logbook
 import ./state { Part, Place, Position, State }
 
@@ -27,14 +28,27 @@ pub fn add(edit db: State, edit tx: Tx, details: PartDetails, place: Place) -> T
   id
 }
 
+// This changes the position that the part is in too, so it's refused if the part has moved.
 export mutation update(
   edit db: State,
   edit tx: Tx,
-  id: Text,
+  part: Seen<Whereabouts>,
   change: Edit<PartDetails>,
 ) -> PartDetails {
+  spec was = old db.parts.row(part.value.part_id)
+  claim if succeeds { was?.last_move == part.value.last_move }
+
+  // The part is saved as it's returned, and no position changes but its own.
+  claim if succeeds {
+    was is some(it)
+      and db.parts.row(part.value.part_id) == Part { ..it, tag: result.tag, spec: result.spec }
+      and every id: Text {
+        db.positions.row(id) == old db.positions.row(id) or it.place == :fitted(id)
+      }
+  }
+
   access.check_harbormaster(tx, "change a part's tag or thicknesses")
-  saved = db.part(id)
+  (id, saved) = (part.value.part_id, fitting.unmoved_part(db, part))
   PartDetails { tag, spec } = change.over(PartDetails { tag: saved.tag, spec: saved.spec })
   check_tag_is_free(db, tag, id: id)
   db.parts.put(id, Part { ..saved, tag, spec })

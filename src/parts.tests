@@ -67,7 +67,7 @@ test "a deckhand can't list a part or change its discard thickness" with test_ta
 
     listed = PartDetails { tag: "C-1", spec: chain }
     lowered = PartDetails { tag: "C-2", spec: Spec { ..chain, discard: 1.0 } }
-    expect ann.send(Server.parts.update(id, Edit.of(listed, lowered))) fails e
+    expect ann.send(Server.parts.update(seen(ann, id), Edit.of(listed, lowered))) fails e
       and e.kind is :forbidden
     expect ann.send(Server.positions.list_part(a1, Listing { name: "Tail", part: lowered })) fails e
       and e.message == "Only the harbormaster can list a mooring's parts."
@@ -81,7 +81,7 @@ test "a higher discard thickness marks the part, and holds for the one that repl
     id = wearing(office, a1, "C-1", 17.0)
     listed = PartDetails { tag: "C-1", spec: chain }
     stricter = PartDetails { ..listed, spec: Spec { ..chain, discard: 16.8 } }
-    _ = office.send(Server.parts.update(id, Edit.of(listed, stricter)))
+    _ = office.send(Server.parts.update(seen(office, id), Edit.of(listed, stricter)))
     expect ann.send(Server.moorings.one(a1)).positions[0].verdict == :wont_last
 
     ann.send(Server.fitting.fit_new(opening_on(ann, a1), "C-2", 19.0, :scrap))

@@ -1,4 +1,5 @@
 // The harbormaster's forms for a part.
+import calls { Seen }
 import editing { Draft }
 import widgets/dialog
 import widgets/toasts
@@ -77,6 +78,7 @@ pub view AddSpareDialog(on.close) {
 
 pub view EditPartDialog(part: PartSurvey, on.close) {
   var draft = Draft.of(part.details)
+  var as_opened = part.whereabouts
 
   <dialog.Dialog aria-label="Edit part" on.close={on.close()}>
     <h2>"Edit {part.details.tag}"</h2>
@@ -84,7 +86,8 @@ pub view EditPartDialog(part: PartSurvey, on.close) {
       edits={edit @draft}
       key={part.id}
       on.submit={
-        await Server.parts.update(part.id, form)
+        // allow(unchecked-edit): It was copied when the dialog opened, so no refresh changes it.
+        await Server.parts.update(Seen.of(@as_opened), form)
         on.close()
       }
     >

@@ -88,6 +88,6 @@ view PartActions(record: PartRecord, is_harbormaster: Bool) {
   </div>
   if @moving is some(seen) { <MoveDialog part={seen} on.close={@moving = none}/> }
   if @is_editing {
-    <EditPartDialog part={@part} on.close={@is_editing = false}/>
+    <EditPartDialog key={@part.id} part={@part} on.close={@is_editing = false}/>
   }
 }

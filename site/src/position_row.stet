@@ -75,7 +75,7 @@ pub view PositionRow(
       :replace(seen) => <ReplaceDialog position={seen} on.close={@errand = :idle}/>
       :move(part) => <MoveDialog part={part} on.close={@errand = :idle}/>
       :change(id) => if position.part is some(part) and part.id == id {
-        <EditPartDialog part={part} on.close={@errand = :idle}/>
+        <EditPartDialog key={id} part={part} on.close={@errand = :idle}/>
       }
     }
   </li>
