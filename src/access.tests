@@ -62,6 +62,9 @@ test "only a harbormaster can tell what someone's email address is" with scenari
       _ = outsider.post_call(Server.fitting.fit(seen(admin, spare), opening_on(admin, a1), :keep))
       _ = outsider.post_call(Server.fitting.fit_new(opening_on(admin, a1), "C-3", 19.0, :keep))
       _ = outsider.post_call(Server.positions.remove(opening_on(admin, a1)))
+      _ = outsider.post_call(Server.readings.record(date("2027-03-01"), [
+        SheetLine { part_id: spare, thickness: 18.0 },
+      ]))
       _ = outsider.post_call(Server.parts.update(seen(admin, spare), Edit.of(details, details)))
     }
   })
