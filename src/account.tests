@@ -106,3 +106,11 @@ test "nobody can pass as someone else in the logbook" with scenarios {
 test "nobody joins without an invitation" with scenarios {
   play(() => { expect post_join("ann", none).status() == 403 })
 }
+
+test "nobody can take another's name by adding a character that doesn't show" with scenarios {
+  play(() => {
+    (ann, _) = (joined("ann"), joined("bo"))
+    expect ann.send(Server.account.rename(Edit.of("ann", "bo\u{200e}"))) fails e
+      and e.message == "Someone else in the crew has that name."
+  })
+}
