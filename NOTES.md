@@ -66,7 +66,8 @@ The brief doesn't settle these. Each says what the app does today.
   so an edit is refused if the part has moved since the harbormaster opened it.
 - A reading that's over a fifth thicker than the part was when new, or over 30 years old, is refused
   as a slip of the finger. So is a lift that's over 10 years from today.
-- Mooring names and part tags are compared without regard to case.
+- People's names, mooring names and part tags are compared without regard to case, extra spaces or
+  characters that don't show.
 - Removing a mooring sends its parts to the store.
 - Anyone can change their own name, though not to someone else's. The change is logged. Nor can
   anyone be invited under a name that's taken, even by someone who has left.

@@ -1,12 +1,12 @@
 // Joining, signing in, and a user's own account.
 import calls { Edit }
-import unicode
 import server/backend { Password, Session, Tx, User }
 import ../share/joining { anyone_may_join }
 import ./access
 import ./account_mail
 import ./logbook
 import ./roles { Role }
+import ./spelling
 import ./state { database, State }
 
 pub type UserName = state.UserName
@@ -46,7 +46,7 @@ export mutation rename(
 
 pub fn check_name_is_free(db: State, user_id: Str, name: Str) {
   others = db.names.all().to_list().filter(((id, _)) => id != user_id)
-  if others.any(((_, other)) => unicode.name_key(other) == unicode.name_key(name)) {
+  if others.any(((_, other)) => spelling.look(other) == spelling.look(name)) {
     fail calls.invalid("Someone else in the crew has that name.")
   }
 }

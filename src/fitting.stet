@@ -2,7 +2,6 @@
 // one at a time, so of two who reach for the same part or position, the second is refused.
 import calls { Seen }
 import time { Date }
-import unicode
 import server/backend { ServerZone, Tx }
 import ../share/gear { Kind, Spec, Thickness }
 import ../share/wear
@@ -13,6 +12,7 @@ import ./logbook
 import ./parts { PartDetails }
 import ./positions
 import ./readings
+import ./spelling
 import ./state { Part, Place, State }
 import ./truth
 
@@ -87,7 +87,7 @@ export mutation fit_new(
   claim if (old db).is_valid() {
     succeeds
       == (into.value.is_current(old db)
-        and (old db).parts.find(it => it.tag, unicode.name_key(tag)) is none
+        and is_unused(old db, tag)
         and listed.discard <= thickness
         and thickness.units <= listed.size.units + listed.size.units / 5)
   }
@@ -255,6 +255,13 @@ spec fn Whereabouts.is_current(self, db: State) -> Bool {
 // Whether the position lists and holds what it did when it was seen.
 spec fn Opening.is_current(self, db: State) -> Bool {
   db.positions.row(@position_id)?.spec == @spec and db.part_at(@position_id)?.0 == @occupant_id
+}
+
+// Whether no part has a tag that looks like this one.
+spec fn is_unused(db: State, tag: Str) -> Bool {
+  every id: Text {
+    if db.parts.row(id) is some(part) { spelling.look(part.tag) != spelling.look(tag) }
+  }
 }
 
 // Whether the part has gone in, any that was there has gone ashore, and no part has changed

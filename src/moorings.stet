@@ -1,13 +1,13 @@
 // The harbormaster's list of moorings.
 import calls { Edit, Seen }
 import time { Date }
-import unicode
 import server/backend { Now, ServerZone, Tx, User }
 import ../share/dates
 import ../share/wording { BoatName, MooringName, Note }
 import ./access
 import ./fitting { Opening }
 import ./logbook
+import ./spelling
 import ./state { Mooring, Place, State }
 import ./survey { MooringSurvey }
 
@@ -61,7 +61,7 @@ export mutation update(
   access.check_harbormaster(tx, "change a mooring")
   saved = Details(db.mooring(id))
   mooring = change.over(saved)
-  check_name_is_free(db, id, mooring.name)
+  if mooring.name != saved.name { check_name_is_free(db, id, mooring.name) }
   if mooring.next_lift != saved.next_lift {
     check_lift(mooring.next_lift, zone.to_local(tx.now).date)
   }
@@ -154,10 +154,9 @@ fn changes(was: Details, now: Details) -> List<Text> {
 }
 
 fn check_name_is_free(db: State, id: Str, name: Str) {
-  (other_id, other) = db.moorings.find(it => it.name, unicode.name_key(name)) else return
-  if other_id != id {
-    fail calls.invalid("There's already a mooring called {other.name}.", field: "name")
-  }
+  alike = db.moorings.all_with_key(it => it.look, spelling.look(name)).to_list()
+  (_, other) = alike.first_where(it => it.0 != id) else return
+  fail calls.invalid("There's already a mooring called {other.name}.", field: "name")
 }
 
 // A date that has passed is allowed, since a harbor may have overdue moorings to list.

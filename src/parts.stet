@@ -1,12 +1,12 @@
 // The harbor's parts, wherever they are.
 import calls { Edit, Seen }
-import unicode
 import server/backend { Tx }
 import ../share/gear { Spec }
 import ../share/wording { Tag }
 import ./access
 import ./fitting { Whereabouts }
 import ./logbook
+import ./spelling
 import ./state { Part, Place, Position, State }
 
 pub data PartDetails { tag: Tag, spec: Spec }
@@ -50,7 +50,7 @@ export mutation update(
   access.check_harbormaster(tx, "change a part's tag or thicknesses")
   (id, saved) = (part.value.part_id, fitting.unmoved_part(db, part))
   PartDetails { tag, spec } = change.over(PartDetails { tag: saved.tag, spec: saved.spec })
-  check_tag_is_free(db, tag, id: id)
+  if tag != saved.tag { check_tag_is_free(db, tag, id: id) }
   db.parts.put(id, Part { ..saved, tag, spec })
 
   subjects = [id] + db.moorings_at([saved.place])
@@ -75,9 +75,8 @@ fn in_full(spec: Spec) -> Text { "{spec.text()} (discard at {spec.discard} mm)" 
 
 // `id` is the part that wants the tag, or none for one that hasn't been saved yet.
 pub fn check_tag_is_free(db: State, tag: Str, id: Str? = none) {
-  (other_id, other) = db.parts.find(it => it.tag, unicode.name_key(tag)) else return
-  if other_id != id {
-    place = db.place_name(other.place)
-    fail calls.invalid("There's already a part tagged {other.tag}, in {place}.", field: "tag")
-  }
+  alike = db.parts.all_with_key(it => it.look, spelling.look(tag)).to_list()
+  (_, other) = alike.first_where(it => it.0 != id) else return
+  place = db.place_name(other.place)
+  fail calls.invalid("There's already a part tagged {other.tag}, in {place}.", field: "tag")
 }

@@ -14,6 +14,7 @@ import ../share/wording { BoatName, MooringName, Note, PositionName, Tag }
 import ./invariants
 import ./roles { Role }
 import ./rules
+import ./spelling
 
 // A form shows the message that follows each `where`.
 pub type UserName = Text
@@ -21,11 +22,13 @@ pub type UserName = Text
 
 pub data Mooring { name: MooringName, boat: BoatName, note: Note, next_lift: time.Date }
 
-pub data MooringIndexes { name: store.Index<Text> }
+// `look` isn't unique, here or for parts, since rows from before it was added may share one.
+pub data MooringIndexes { name: store.Index<Text>, look: store.Index<Text> }
 
 pub MooringIndexes is store.Indexes<Text, Mooring> {
   fn add_keys(edit self, _id: Text, mooring: Mooring) {
     @name.add_unique(unicode.name_key(mooring.name))
+    @look.add(spelling.look(mooring.name))
   }
 }
 
@@ -45,11 +48,16 @@ pub type Place = in_store | fitted(position_id: Text) | scrapped
 // `last_move` is the id of the logbook's entry for how it got there.
 pub data Part { tag: Tag, spec: Spec, place: Place, last_move: Text }
 
-pub data PartIndexes { tag: store.Index<Text>, position: store.Index<Text> }
+pub data PartIndexes {
+  tag: store.Index<Text>,
+  look: store.Index<Text>,
+  position: store.Index<Text>,
+}
 
 pub PartIndexes is store.Indexes<Text, Part> {
   fn add_keys(edit self, _id: Text, part: Part) {
     @tag.add_unique(unicode.name_key(part.tag))
+    @look.add(spelling.look(part.tag))
     if part.place is :fitted(position_id) { @position.add_unique(position_id) }
   }
 }
