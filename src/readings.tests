@@ -1,8 +1,11 @@
 import test_tabs { css }
 import server/scenarios { kill, start, wait }
 import ./account { joined }
+import ./fitting
 import ./main { play }
-import ./test_harbor { add_mooring, date, harbormaster, inspections_on, list_part, measure }
+import ./test_harbor {
+  add_mooring, date, harbormaster, inspections_on, list_part, measure, opening_on, seen,
+}
 
 with scenarios
 
@@ -117,5 +120,22 @@ test "on the day of a lift, the sheet says how long each part is good for" with 
 
     // A quarter of a year's wear is left, which is 91 days.
     expect tab.texts(css("output > *")) == ["Sound", "Good until May 31, 2027"]
+  })
+}
+
+test "a figure is still saved if someone replaces its part before the sheet is sent"
+    with test_tabs {
+  play(() => {
+    (office, bo) = (harbormaster(), joined("bo"))
+    a1 = add_mooring(office, "A1", "2028-03-01")
+    (c1, _) = (list_part(office, a1, "Riser", "C-1"), list_part(office, a1, "Tail", "C-2"))
+    tab = joined("ann").open_tab("/moorings/{a1}/inspect")
+    tab.type("Thickness of C-1", "13.5")
+    bo.send(Server.fitting.fit_new(opening_on(bo, a1), "C-3", 19.0, :keep))
+    wait(5s)
+    tab.type("Thickness of C-2", "17")
+    tab.click("Save readings")
+    expect bo.send(Server.fitting.fit_as_extra(seen(bo, c1), a1)) fails e
+      and e.message == "C-1 is below its discard thickness, so it can't be fitted."
   })
 }
