@@ -1,0 +1,69 @@
+// What's saved has to be what the deckhand typed and was shown, whatever happens to an open sheet.
+import calls { Seen }
+import test_tabs { css }
+import server/scenarios { TestClient, wait }
+import ./account { joined }
+import ./fitting
+import ./main { play }
+import ./moorings
+import ./part_record
+import ./positions
+import ./test_harbor { add_mooring, harbormaster, list_part, opening_on, seen, stock }
+
+with scenarios, test_tabs
+
+fn readings_of(crew: TestClient, part_id: Str) -> List<Text> {
+  crew.send(Server.part_record.one(part_id)).readings.map(it => "{it.day} {it.thickness}")
+}
+
+// What someone else does to the top part of the mooring.
+type Upset = new_part | spare | taken_off | moved_away | moved_down | reordered | position_removed
+
+test "each figure is saved under its own part, whatever is done to the mooring meanwhile" {
+  play(() => {
+    office = harbormaster()
+    (a1, b2) = (add_mooring(office, "A1", "2028-03-01"), add_mooring(office, "B2", "2028-03-01"))
+    (c1, c2) = (list_part(office, a1, "Riser", "C-1"), list_part(office, a1, "Tail", "C-2"))
+    (c3, is_typed) = (stock(office, "C-3"), each(true, false))
+    tab = joined("ann").open_tab("/moorings/{a1}/inspect")
+    if is_typed { tab.type("Thickness of C-1", "15") }
+
+    (part, riser, upset) = (seen(office, c1), opening_on(office, a1), each(Upset.all))
+    order = office.send(Server.moorings.one(a1)).positions.map(it => it.id)
+    match upset {
+      :new_part => office.send(Server.fitting.fit_new(riser, "C-4", 19.0, :keep))
+      :spare => office.send(Server.fitting.fit(seen(office, c3), riser, :keep))
+      :taken_off | :position_removed => office.send(Server.fitting.put_ashore(part, :keep))
+      :moved_away => office.send(Server.fitting.fit_as_extra(part, b2))
+      :moved_down => office.send(Server.fitting.fit_as_extra(part, a1))
+      :reordered => office.send(Server.positions.reorder(a1, Seen.of(order), order.reversed()))
+    }
+
+    wait(5s)
+    if upset is :position_removed { office.send(Server.positions.remove(opening_on(office, a1))) }
+    tab.type("Thickness of C-2", "17")
+    wait(5s)
+    expect tab.is_visible("Thickness of C-1") == (is_typed or upset is :moved_down | :reordered)
+    tab.click("Save readings")
+    expect readings_of(office, c1) == if is_typed { ["2027-03-01 15.0"] } else { [] }
+    expect readings_of(office, c2) == ["2027-03-01 17.0"] and readings_of(office, c3).is_empty()
+  })
+}
+
+test "if a part is scrapped meanwhile, the sheet says so at its figure, and keeps the others" {
+  play(() => {
+    office = harbormaster()
+    a1 = add_mooring(office, "A1", "2028-03-01")
+    (_, c2) = (list_part(office, a1, "Riser", "C-1"), list_part(office, a1, "Tail", "C-2"))
+    tab = joined("ann").open_tab("/moorings/{a1}/inspect")
+    tab.type("Thickness of C-1", "13.5")
+    tab.type("Thickness of C-2", "17")
+    office.send(Server.fitting.fit_new(opening_on(office, a1), "C-3", 19.0, :scrap))
+    wait(5s)
+    tab.click("Save readings")
+    expect tab.has_text(css("li:last-child"), "C-1 has been scrapped.")
+    tab.type("Thickness of C-1", "")
+    tab.click("Save readings")
+    expect readings_of(office, c2) == ["2027-03-01 17.0"]
+  })
+}
