@@ -56,6 +56,8 @@ The brief doesn't settle these. Each says what the app does today.
 ## Other rules that a user would notice
 - Thicknesses are in millimeters, to one decimal place, from 0.1 to 200.
 - A part's readings from one day are one inspection, and the thinnest counts.
+- If a part is taken off while a deckhand has its figure on an open sheet, the figure is still saved
+  with it. A scrapped part takes no readings, so that figure has to be cleared first.
 - A part that would be exactly at its discard thickness on the day of the lift isn't marked.
   Projected thicknesses are rounded down.
 - A mooring is a list of positions, from the buoy down. A part that's moved or taken off leaves a gap,

@@ -67,3 +67,16 @@ test "if a part is scrapped meanwhile, the sheet says so at its figure, and keep
     expect readings_of(office, c2) == ["2027-03-01 17.0"]
   })
 }
+
+test "a sheet's figures come back after a reload" {
+  play(() => {
+    office = harbormaster()
+    a1 = add_mooring(office, "A1", "2028-03-01")
+    c1 = list_part(office, a1, "Riser", "C-1")
+    tab = joined("ann").open_tab("/moorings/{a1}/inspect")
+    tab.type("Thickness of C-1", "15")
+    tab.reload()
+    tab.click("Save readings")
+    expect readings_of(office, c1) == ["2027-03-01 15.0"]
+  })
+}

@@ -15,9 +15,20 @@ import ./layout { Field, Shell }
 // sound for that lift may not last until the one after.
 const days_to_be_this_lift = 30
 
+// `has_left` is whether the part has come off the mooring since the sheet was opened.
+data Line { key id: Text, position: Text, part: PartSurvey, has_left: Bool = false }
+
 view InspectionScreen(id: Text) at "/moorings/{id}/inspect" in Shell {
   live mooring = await Server.moorings.one(id)
   var day = @mooring.today
+  var drawn: List<Line> = []
+  live lines = lines_for(@mooring, @drawn)
+
+  task remember_lines {
+    restart on @mooring
+
+    @drawn = @lines
+  }
 
   <title>"Inspect {@mooring.details.name}"</title>
 
@@ -50,17 +61,7 @@ view InspectionScreen(id: Text) at "/moorings/{id}/inspect" in Shell {
       required
     />
     <ol>
-      for i, position in @mooring.positions {
-        part = position.part else continue
-        <SheetRow
-          key={part.id}
-          row={i}
-          name={position.name}
-          part={part}
-          mooring={@mooring}
-          day={@day}
-        />
-      }
+      for i, line in @lines { <SheetRow row={i} line={line} mooring={@mooring} day={@day}/> }
     </ol>
     <footer>
       <button type="button" on.click={router.push("/moorings/{id}")}>"Cancel"</button>
@@ -69,17 +70,31 @@ view InspectionScreen(id: Text) at "/moorings/{id}/inspect" in Shell {
   </form>
 }
 
-// It shows what the verdict would be as the figure is typed, while the part is still within reach.
-view SheetRow(row: Int, name: Str, part: PartSurvey, mooring: MooringSurvey, day: Date) {
-  var typed = ""
-  live spec = part.details.spec
+// The mooring's parts, and then any that it had earlier. A worn part is often replaced before the
+// sheet is sent, and its figure mustn't go with its row.
+fn lines_for(mooring: MooringSurvey, earlier: [Line]) -> List<Line> {
+  fitted = mooring.positions.filter_map(it => {
+    part = try it.part
+    Line { id: part.id, position: it.name, part }
+  })
 
+  gone = earlier.filter(line => not fitted.any(it => it.id == line.id))
+  fitted + gone.map(line => Line { ..line, has_left: true })
+}
+
+// It shows what the verdict would be as the figure is typed, while the part is still within reach.
+view SheetRow(row: Int, line: Line, mooring: MooringSurvey, day: Date) {
+  var typed: Text? = none
+  live part = line.part
+  live spec = @part.details.spec
+
+  if line.has_left and @typed is none { return }
   <li>
     <div>
-      <strong>{name}</strong>
-      <small>"{part.details.tag} · {@spec.text()} · discard below {@spec.discard} mm"</small>
+      <strong>{line.position}</strong>
+      <small>"{@part.details.tag} · {@spec.text()} · discard below {@spec.discard} mm"</small>
       <small>
-        if wear.last_inspection(part.inspections) is some(last) {
+        if wear.last_inspection(@part.inspections) is some(last) {
           "Last {last.thickness} mm, on {dates.spelled(last.day)}"
         } else {
           "Never measured"
@@ -87,16 +102,18 @@ view SheetRow(row: Int, name: Str, part: PartSurvey, mooring: MooringSurvey, day
       </small>
     </div>
     <output>
-      if typed_reading(day, @typed) is some(reading) {
-        <Preview part={part} mooring={mooring} reading={reading}/>
+      if line.has_left {
+        <span class="badge warning">"Taken off"</span>
+      } else if typed_reading(day, @typed else "") is some(reading) {
+        <Preview part={@part} mooring={mooring} reading={reading}/>
       }
     </output>
-    <input type="hidden" name="lines[{row}].part_id" value={part.id}/>
+    <input type="hidden" name="lines[{row}].part_id" value={line.id}/>
     <fieldset name="lines[{row}].thickness">
       <div class="input">
         <input
           name="lines[{row}].thickness"
-          aria-label="Thickness of {part.details.tag}"
+          aria-label="Thickness of {@part.details.tag}"
           inputmode="decimal"
           autocomplete="off"
           on.input={@typed = value}
