@@ -139,3 +139,19 @@ test "a figure is still saved if someone replaces its part before the sheet is s
       and e.message == "C-1 is below its discard thickness, so it can't be fitted."
   })
 }
+
+test "a sheet that's sent the next morning doesn't clear a mark" with test_tabs {
+  play(() => {
+    office = harbormaster()
+    a1 = add_mooring(office, "A1", "2028-03-01")
+    c1 = list_part(office, a1, "Riser", "C-1")
+    measure(office, c1, "2026-03-01", 18.0)
+    measure(office, c1, "2027-03-01", 15.0)
+    tab = joined("ann").open_tab("/moorings/{a1}/inspect")
+    tab.type("Thickness of C-1", "15")
+    wait(22h)
+    expect tab.texts(css("output .badge")) == ["Replace: won't last"]
+    tab.click("Save readings")
+    expect tab.texts(css(".position .badge")) == ["Replace: won't last"]
+  })
+}
