@@ -80,3 +80,37 @@ test "a sheet's figures come back after a reload" {
     expect readings_of(office, c1) == ["2027-03-01 15.0"]
   })
 }
+
+type Night = before_typing | after_typing | after_typing_and_reload | after_choosing_a_day
+
+test "a reading is dated when it was typed, unless another day was chosen" {
+  set_time_limit(2m)
+  play(() => {
+    office = harbormaster()
+    a1 = add_mooring(office, "A1", "2028-03-01")
+    c1 = list_part(office, a1, "Riser", "C-1")
+    wait(14h + 50m)
+    (is_sheet, night) = (each(true, false), each(Night.all))
+    tab = joined("ann").open_tab(if is_sheet { "/moorings/{a1}/inspect" } else { "/parts/{c1}" })
+    if not is_sheet { tab.click("Add a reading") }
+    (figure, day, save) = if is_sheet {
+      ("Thickness of C-1", "Day of the inspection", "Save readings")
+    } else {
+      ("Thickness (mm)", "Day", "Save")
+    }
+
+    if night is :after_choosing_a_day { tab.type(day, "2027-02-20") }
+    if night is not :before_typing { tab.type(figure, "15") }
+    wait(1h)
+
+    // A reload closes the dialog, and quotes its figure.
+    if night is :after_typing_and_reload and is_sheet { tab.reload() }
+    if night is :before_typing { tab.type(figure, "15") }
+    tab.click(save)
+    expect readings_of(office, c1) == match night {
+      :before_typing => ["2027-03-02 15.0"]
+      :after_typing | :after_typing_and_reload => ["2027-03-01 15.0"]
+      :after_choosing_a_day => ["2027-02-20 15.0"]
+    }
+  })
+}
