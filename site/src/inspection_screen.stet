@@ -1,4 +1,5 @@
 // The sheet that a deckhand fills in while a mooring is on deck.
+import form_state
 import router
 import time { Date }
 import widgets/toasts
@@ -20,7 +21,9 @@ data Line { key id: Text, position: Text, part: PartSurvey, has_left: Bool = fal
 
 view InspectionScreen(id: Text) at "/moorings/{id}/inspect" in Shell {
   live mooring = await Server.moorings.one(id)
-  var day = @mooring.today
+  var begun_on: Date? = none
+  var chosen_day: Date? = none
+  live usual_day = @begun_on else @mooring.today
   var drawn: List<Line> = []
   live lines = lines_for(@mooring, @drawn)
 
@@ -30,10 +33,16 @@ view InspectionScreen(id: Text) at "/moorings/{id}/inspect" in Shell {
     @drawn = @lines
   }
 
+  // The day of the first figure goes in a field, since a reload brings back fields and not vars.
+  fn begin() {
+    if @begun_on is none { await form_state.enter("sheet", "begun_on", @mooring.today.text()) }
+  }
+
   <title>"Inspect {@mooring.details.name}"</title>
 
   // allow(unchecked-edit): It only adds readings, and suggests today as their day.
   <form
+    id="sheet"
     class="sheet"
     on.submit={
       count = await Server.readings.record(form)
@@ -51,17 +60,18 @@ view InspectionScreen(id: Text) at "/moorings/{id}/inspect" in Shell {
         "The next lift is still set for {dates.spelled(@mooring.details.next_lift)}. If this is that lift, go by each part's “Good until” until the harbormaster sets a new date."
       </p>
     }
+    <input hidden name="begun_on" aria-label="Begun on" on.input={@begun_on = Date.parse(value)}/>
     <Field
       label="Day of the inspection"
       class="day"
       type="date"
       name="day"
-      value={@mooring.today}
-      on.input={@day = value}
+      value={@usual_day}
+      on.input={@chosen_day = value}
       required
     />
     <ol>
-      for i, line in @lines { <SheetRow row={i} line={line} mooring={@mooring} day={@day}/> }
+      for i, line in @lines { <SheetRow row={i} line={line} mooring={@mooring} day={@chosen_day else @usual_day} on.type={await begin()}/> }
     </ol>
     <footer>
       <button type="button" on.click={router.push("/moorings/{id}")}>"Cancel"</button>
@@ -83,7 +93,7 @@ fn lines_for(mooring: MooringSurvey, earlier: [Line]) -> List<Line> {
 }
 
 // It shows what the verdict would be as the figure is typed, while the part is still within reach.
-view SheetRow(row: Int, line: Line, mooring: MooringSurvey, day: Date) {
+view SheetRow(row: Int, line: Line, mooring: MooringSurvey, day: Date, on.type) {
   var typed: Text? = none
   live part = line.part
   live spec = @part.details.spec
@@ -116,7 +126,10 @@ view SheetRow(row: Int, line: Line, mooring: MooringSurvey, day: Date) {
           aria-label="Thickness of {@part.details.tag}"
           inputmode="decimal"
           autocomplete="off"
-          on.input={@typed = value}
+          on.input={
+            @typed = value
+            on.type()
+          }
         />
         <span>"mm"</span>
       </div>

@@ -75,6 +75,8 @@ view Correction(part_id: Text, reading: ReadingRow) {
 }
 
 view ReadingDialog(part_id: Text, today: Date, on.close) {
+  var begun_on: Date? = none  // so that midnight doesn't change the day of what's been typed
+
   <dialog.Dialog aria-label="New reading" on.close={on.close()}>
     <h2>"New reading"</h2>
     // allow(unchecked-edit): It only adds a reading, and suggests today as its day.
@@ -91,9 +93,10 @@ view ReadingDialog(part_id: Text, today: Date, on.close) {
           name="lines[0].thickness"
           inputmode="decimal"
           autocomplete="off"
+          on.input={@begun_on = @begun_on else today}
           required
         />
-        <Field label="Day" name="day" type="date" value={today} required/>
+        <Field label="Day" name="day" type="date" value={@begun_on else today} required/>
       </div>
       <DialogButtons on.cancel={on.close()}>"Save"</DialogButtons>
     </form>
