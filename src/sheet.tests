@@ -81,6 +81,20 @@ test "a sheet's figures come back after a reload" {
   })
 }
 
+test "a sheet for an earlier day comes back after a reload too" {
+  play(() => {
+    office = harbormaster()
+    a1 = add_mooring(office, "A1", "2028-03-01")
+    _ = list_part(office, a1, "Riser", "C-1")
+    tab = joined("ann").open_tab("/moorings/{a1}/inspect")
+    tab.type("Day of the inspection", "2027-02-20")
+    tab.type("Thickness of C-1", "15")
+    tab.reload()
+    expect tab.value("Thickness of C-1") == "15"
+    expect tab.value("Day of the inspection") == "2027-02-20"
+  })
+}
+
 type Night = before_typing | after_typing | after_typing_and_reload | after_choosing_a_day
 
 test "a reading is dated when it was typed, unless another day was chosen" {
