@@ -68,16 +68,35 @@ test "if a part is scrapped meanwhile, the sheet says so at its figure, and keep
   })
 }
 
-test "a sheet's figures come back after a reload" {
+type Return = reload | back | new_tab
+
+test "all that's typed on a sheet comes back, however the deckhand returns to it" {
+  set_time_limit(2m)
   play(() => {
-    office = harbormaster()
+    (office, ann) = (harbormaster(), joined("ann"))
     a1 = add_mooring(office, "A1", "2028-03-01")
-    c1 = list_part(office, a1, "Riser", "C-1")
-    tab = joined("ann").open_tab("/moorings/{a1}/inspect")
+    (c1, c2) = (list_part(office, a1, "Riser", "C-1"), list_part(office, a1, "Tail", "C-2"))
+    var tab = ann.open_tab("/moorings/{a1}/inspect")
+    day = each("2027-03-01", "2027-02-20")
     tab.type("Thickness of C-1", "15")
-    tab.reload()
+    if day != "2027-03-01" { tab.type("Day of the inspection", day) }
+    tab.type("Thickness of C-2", "17")
+    if each(false, true) { wait(16h) }
+
+    match each(Return.all) {
+      :reload => tab.reload()
+      :back => {
+        tab.click("Parts")
+        tab.back()
+      }
+      :new_tab => {
+        tab.close()
+        tab = ann.open_tab("/moorings/{a1}/inspect")
+      }
+    }
+
     tab.click("Save readings")
-    expect readings_of(office, c1) == ["2027-03-01 15.0"]
+    expect readings_of(office, c1) + readings_of(office, c2) == ["{day} 15.0", "{day} 17.0"]
   })
 }
 
