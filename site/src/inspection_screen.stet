@@ -22,7 +22,7 @@ data Line { key id: Text, position: Text, part: PartSurvey, has_left: Bool = fal
 view InspectionScreen(id: Text) at "/moorings/{id}/inspect" in Shell {
   live mooring = await Server.moorings.one(id)
   var begun_on: Date? = none
-  var chosen_day: Date? = none
+  var chosen_day = ""  // Stet puts no typing back if a field has changed a record, such as a Date.
   live usual_day = @begun_on else @mooring.today
   var drawn: List<Line> = []
   live lines = lines_for(@mooring, @drawn)
@@ -35,7 +35,9 @@ view InspectionScreen(id: Text) at "/moorings/{id}/inspect" in Shell {
 
   // The day of the first figure goes in a field, since a reload brings back fields and not vars.
   fn begin() {
-    if @begun_on is none { await form_state.enter("sheet", "begun_on", @mooring.today.text()) }
+    if @begun_on is none {
+      await form_state.enter("sheet", "begun_on", @mooring.today.text())
+    }
   }
 
   <title>"Inspect {@mooring.details.name}"</title>
@@ -67,11 +69,19 @@ view InspectionScreen(id: Text) at "/moorings/{id}/inspect" in Shell {
       type="date"
       name="day"
       value={@usual_day}
-      on.input={@chosen_day = value}
+      on.input={@chosen_day = value.text()}
       required
     />
     <ol>
-      for i, line in @lines { <SheetRow row={i} line={line} mooring={@mooring} day={@chosen_day else @usual_day} on.type={await begin()}/> }
+      for i, line in @lines {
+        <SheetRow
+          row={i}
+          line={line}
+          mooring={@mooring}
+          day={Date.parse(@chosen_day) else @usual_day}
+          on.type={await begin()}
+        />
+      }
     </ol>
     <footer>
       <button type="button" on.click={router.push("/moorings/{id}")}>"Cancel"</button>
