@@ -155,3 +155,14 @@ test "a sheet that's sent the next morning doesn't clear a mark" with test_tabs 
     expect tab.texts(css(".position .badge")) == ["Replace: won't last"]
   })
 }
+
+test "a figure without its decimal point isn't previewed as sound" with test_tabs {
+  play(() => {
+    office = harbormaster()
+    a1 = add_mooring(office, "A1", "2028-03-01")
+    measure(office, list_part(office, a1, "Riser", "C-1"), "2026-03-01", 17.0)
+    tab = joined("ann").open_tab("/moorings/{a1}/inspect")
+    tab.type("Thickness of C-1", "135")
+    expect tab.texts(css("output .badge")) == ["Check the figure"]
+  })
+}
