@@ -8,7 +8,7 @@ import ./main { play }
 import ./moorings
 import ./part_record
 import ./positions
-import ./test_harbor { add_mooring, harbormaster, list_part, opening_on, seen, stock }
+import ./test_harbor { add_mooring, harbormaster, list_part, measure, opening_on, seen, stock }
 
 with scenarios, test_tabs
 
@@ -145,5 +145,20 @@ test "a reading is dated when it was typed, unless another day was chosen" {
       :after_typing | :after_typing_and_reload => ["2027-03-01 15.0"]
       :after_choosing_a_day => ["2027-02-20 15.0"]
     }
+  })
+}
+
+test "the sheet previews a verdict just if the figure will be saved, and it's the one that results" {
+  set_time_limit(2m)
+  play(() => {
+    office = harbormaster()
+    a1 = add_mooring(office, "A1", "2028-03-01")
+    measure(office, list_part(office, a1, "Riser", "C-1"), "2026-03-01", 17.0)
+    tab = joined("ann").open_tab("/moorings/{a1}/inspect")
+    tab.type("Thickness of C-1", each("13.9", "14.5", "22.8", "22.9", "135"))
+    tab.type("Day of the inspection", each("2027-03-01", "2027-03-02", "1997-03-02", "1997-03-01"))
+    previewed = tab.texts(css("output .badge")).filter(it => not it.starts_with("Check the"))
+    tab.click("Save readings")
+    expect previewed == tab.texts(css(".position .badge"))
   })
 }
