@@ -67,8 +67,8 @@ The brief doesn't settle these. Each says what the app does today.
 - A new part that a deckhand fits takes its size and discard thickness from its position, and is
   measured as it goes on. Changing a fitted part's size or discard thickness changes its position's,
   so an edit is refused if the part has moved since the harbormaster opened it.
-- A reading that's over a fifth thicker than the part was when new, or over 30 years old, is refused
-  as a slip of the finger. So is a lift that's over 10 years from today.
+- A reading that's over a fifth thicker than the part was when new, or 30 years old or more, is
+  refused as a slip of the finger. So is a lift that's 10 years or more from today.
 - People's names, mooring names and part tags are compared without regard to case, extra spaces or
   characters that don't show.
 - Removing a mooring sends its parts to the store.

@@ -4,15 +4,13 @@ import time { Date }
 import server/backend { ServerZone, Tx }
 import ../share/dates
 import ../share/gear { Thickness }
+import ../share/slips
 import ./access
 import ./logbook
 import ./state { Part, Reading, State }
 
 // One line of an inspection sheet. It's left blank for a part that wasn't measured.
 pub data SheetLine { part_id: Text, thickness: Thickness? }
-
-// A reading that's older than this is taken for a mistyped year, which would make wear look slow.
-const max_months_old = 360
 
 // Saves all of a sheet's readings or none, and returns how many there were.
 export mutation record(
@@ -148,10 +146,7 @@ pub fn add(edit db: State, edit tx: Tx, part_id: Str, day: Date, thickness: Thic
 
 fn refusal(part: Part, thickness: Thickness) -> Text? {
   if part.place is :scrapped { return "{part.tag} has been scrapped." }
-
-  // Rust and loose tolerances can add a little. Any more is a slip, which would hide the part's
-  // wear.
-  if thickness.units * 5 > part.spec.size.units * 6 {
+  if slips.is_too_thick(thickness, part.spec) {
     return "{part.tag} was only {part.spec.size} mm when new. Check the figure."
   }
 
@@ -159,13 +154,7 @@ fn refusal(part: Part, thickness: Thickness) -> Text? {
 }
 
 fn check_day(day: Date, today: Date) {
-  if day > today {
-    fail calls.invalid("That day hasn't come yet.", field: "day")
-  }
-
-  if day.months_until(today) >= max_months_old {
-    fail calls.invalid("That's over 30 years ago. Check the year.", field: "day")
-  }
+  if slips.in_day(day, today) is some(reason) { fail calls.invalid(reason, field: "day") }
 }
 
 fn check_each_part_once(db: State, lines: [SheetLine]) {

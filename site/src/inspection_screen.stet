@@ -5,6 +5,7 @@ import time { Date }
 import widgets/toasts
 import ../../share/dates
 import ../../share/gear { Millimeters, Thickness }
+import ../../share/slips
 import ../../share/wear { Measurement }
 import ../../src/moorings
 import ../../src/readings
@@ -151,6 +152,16 @@ view Preview(part: PartSurvey, mooring: MooringSurvey, reading: Measurement) {
   live discard = part.details.spec.discard
   live measurements = part.inspections + [reading]
   live verdict = wear.verdict(@measurements, @discard, mooring.details.next_lift, mooring.today)
+
+  if slips.is_too_thick(reading.thickness, part.details.spec) {
+    <span class="badge warning">"Check the figure"</span>
+    return
+  }
+
+  if slips.in_day(reading.day, mooring.today) is not none {
+    <span class="badge warning">"Check the day"</span>
+    return
+  }
 
   <VerdictBadge verdict={@verdict}/>
   if @verdict is not :worn_out and wear.trend(@measurements)?.good_until(@discard) is some(day) {
