@@ -166,3 +166,15 @@ test "a figure without its decimal point isn't previewed as sound" with test_tab
     expect tab.texts(css("output .badge")) == ["Check the figure"]
   })
 }
+
+test "the sheet asks for a part that reads thicker than before to be measured again"
+    with test_tabs {
+  play(() => {
+    office = harbormaster()
+    a1 = add_mooring(office, "A1", "2028-03-01")
+    measure(office, list_part(office, a1, "Riser", "C-1"), "2026-03-01", 15.0)
+    tab = joined("ann").open_tab("/moorings/{a1}/inspect")
+    tab.type("Thickness of C-1", "18.5")
+    expect tab.has_text(css("output"), "Measure it again.")
+  })
+}
