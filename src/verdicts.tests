@@ -1,5 +1,5 @@
 // Several screens give a part's verdict, each by its own query. These tests ask all of them.
-import test_tabs { css }
+import test_tabs { BrowserTab, css }
 import server/scenarios { TestClient, kill, start, wait }
 import ../share/gear { Spec }
 import ../share/wear { Verdict }
@@ -132,4 +132,30 @@ test "every query takes today from the harbor's time zone, on either side of Gre
     office.send(Server.fitting.fit_new(riser, "C-3", 19.0, :scrap))
     expect office.send(Server.moorings.one(a1)).positions[0].part?.inspections[0].day == today
   })
+}
+
+test "a doubtful projection is called so on the sheet, on the mooring and on the part's screen"
+    with test_tabs {
+  play(() => {
+    office = harbormaster()
+    a1 = add_mooring(office, "A1", "2027-06-01")
+    c1 = list_part(office, a1, "Riser", "C-1")
+
+    // January 30 is 30 days before today.
+    (earlier, typed) = (each("2027-01-30", "2027-01-31"), each("14.9", "15.0", "15.1"))
+    measure(office, c1, earlier, 15.0)
+    expected = (typed == "15.1", typed != "15.1" and earlier == "2027-01-31")
+    tab = office.open_tab("/moorings/{a1}/inspect")
+    tab.type("Thickness of C-1", typed)
+    expect doubts_on(tab) == expected
+    tab.click("Save readings")
+    expect doubts_on(tab) == expected
+    tab.click("C-1")
+    expect doubts_on(tab) == expected
+  })
+}
+
+// Whether the screen asks for the part to be measured again, and whether it calls its rate rough.
+fn doubts_on(tab: BrowserTab) -> (Bool, Bool) {
+  (tab.has_text(css("main"), "Measure it again"), tab.has_text(css("main"), "wear is rough"))
 }
