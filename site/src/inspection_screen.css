@@ -12,7 +12,8 @@ li {
 }
 li:last-child { border-bottom: 0; padding-bottom: 0 }
 li small { display: block; color: var(--muted-foreground) }
-output { text-align: end }
+output { text-align: end; max-width: 16rem }
+li .doubt { color: var(--warning); flex-basis: 100% }
 fieldset { display: contents }
 li :global(.field-error) { grid-column: 1 / -1; text-align: end }
 
@@ -21,6 +22,6 @@ li :global(.field-error) { grid-column: 1 / -1; text-align: end }
 
 @media (width < 40rem) {
   li { grid-template-columns: 1fr 7rem }
-  output { grid-area: 2 / 1 / auto / -1; display: flex; align-items: center; gap: 0.5rem }
+  output { grid-area: 2 / 1 / auto / -1; display: flex; flex-wrap: wrap; align-items: center; gap: 0.25rem 0.5rem; max-width: none; text-align: start }
   output:empty { display: none }
 }

@@ -12,6 +12,7 @@ import ../../src/readings
 import ../../src/survey { MooringSurvey, PartSurvey }
 import ./badges { VerdictBadge }
 import ./layout { Field, Shell }
+import ./working { doubt }
 
 // If the lift is this near or has passed, it's probably the one that's under way. A part that's
 // sound for that lift may not last until the one after.
@@ -166,6 +167,9 @@ view Preview(part: PartSurvey, mooring: MooringSurvey, reading: Measurement) {
   <VerdictBadge verdict={@verdict}/>
   if @verdict is not :worn_out and wear.trend(@measurements)?.good_until(@discard) is some(day) {
     <small>"Good until {dates.spelled(day)}"</small>
+  }
+  if @verdict is not :worn_out and doubt(@measurements) is some(reason) {
+    <small class="doubt">{reason}</small>
   }
 }
 

@@ -10,6 +10,7 @@
 .name { grid-area: name; padding-block: 0.85rem; overflow-wrap: anywhere }
 .name h3 { margin: 0; font-size: 1rem }
 .name p { margin: 0 0 0.35rem; color: var(--muted-foreground) }
+.doubt { display: block; margin-top: 0.35rem; color: var(--warning) }
 .wear { grid-area: chart }
 .figures { grid-area: figures; display: grid; grid-template-columns: repeat(3, 1fr); gap: 0.75rem; margin: 0 }
 .figures dt { font-size: 0.8rem; font-weight: normal; color: var(--muted-foreground); margin: 0 }

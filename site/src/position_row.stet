@@ -14,6 +14,7 @@ import ./part_forms { EditPartDialog }
 import ./position_forms { RenameDialog }
 import ./replace_dialog { ReplaceDialog }
 import ./wear_chart { WearChart }
+import ./working { doubt }
 import ../../src/positions
 
 // A dialog keeps what it was opened for, since the position may hold another part by the time it's
@@ -49,6 +50,11 @@ pub view PositionRow(
         <VerdictBadge verdict={verdict}/>
       } else {
         <span class="badge danger">"Missing"</span>
+      }
+      if position.verdict != :worn_out
+          and position.part is some(part)
+          and doubt(part.inspections) is some(reason) {
+        <small class="doubt">{reason}</small>
       }
     </div>
     if position.part is some(part) {

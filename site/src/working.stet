@@ -1,7 +1,7 @@
 // Shows how a part's projection was worked out, so that anyone can check it.
 import time { Date }
 import ../../share/dates
-import ../../share/wear { Trend }
+import ../../share/wear { Measurement }
 import ../../src/survey { PartSurvey }
 
 // Over a shorter time than this, a tenth of a millimeter's error makes a large difference.
@@ -19,7 +19,7 @@ pub view Working(part: PartSurvey, today: Date, next_lift: Date?) {
 
   line = wear.trend(part.inspections)
 
-  if line is some(trend) { <Doubts line={trend}/> }
+  if doubt(part.inspections) is some(reason) { <p class="alert warning">{reason}</p> }
   <dl class="working">
     if line is some(trend) {
       <Step label="Inspection before last">{trend.earlier.text()}</Step>
@@ -49,15 +49,15 @@ pub view Working(part: PartSurvey, today: Date, next_lift: Date?) {
   }
 }
 
-view Doubts(line: Trend) {
+// Why a part's projection shouldn't be trusted, if there's a reason.
+pub fn doubt(measurements: [Measurement]) -> Str? {
+  line = try wear.trend(measurements)
   if line.latest.thickness > line.earlier.thickness {
-    <p class="alert warning">
-      "It read thicker than the time before, so no wear is projected. Measure it again."
-    </p>
+    "It read thicker than the time before, so no wear is projected. Measure it again."
   } else if line.days() < days_for_a_fair_rate {
-    <p class="alert warning">
-      "Its last two inspections are close together, so the rate of wear is rough."
-    </p>
+    "Its last two inspections are close together, so the rate of wear is rough."
+  } else {
+    none
   }
 }
 
