@@ -41,7 +41,7 @@ pub fn parts_are_harbormasters(before: State, after: State, tx: Tx) -> Bool {
 pub fn readings_are_faithful(before: State, after: State, tx: Tx) -> Bool {
   after.readings.all_changes(before.readings, (_, was, now) => {
     reading = now else return false
-    entered = was else return reading.author_id == tx.user_id
+    entered = was else return reading.author_id == tx.user_id and reading.struck_by is none
     entered.struck_by is none
       and reading == Reading { ..entered, struck_by: tx.user_id }
       and (entered.author_id == tx.user_id or is_harbormaster(tx.role))
@@ -64,6 +64,13 @@ pub fn moves_are_logged(before: State, after: State) -> Bool {
     not before.log.has(part.last_move)
       and after.log.get(part.last_move) is some(entry)
       and entry.subjects.has(id)
+  })
+}
+
+// Otherwise its part would go too, with nothing in the logbook.
+pub fn filled_positions_stay_put(before: State, after: State) -> Bool {
+  after.positions.all_changes(before.positions, (id, was, now) => {
+    was is none or now is none or was?.mooring_id == now?.mooring_id or after.part_at(id) is none
   })
 }
 

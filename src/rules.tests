@@ -146,6 +146,11 @@ test "only its author or a harbormaster can strike out a reading, in their own n
   }))
 }
 
+test "a reading can't be entered as already struck out by someone else" {
+  struck = Reading { ..reading("ann"), struck_by: "hal" }
+  expect not is_allowed(:admin, db => db.readings.put(("c1", "new"), struck))
+}
+
 test "a reading that's struck out stays so, under the name of whoever did it" {
   expect not is_allowed(:admin, db => db.readings.put(("c1", "struck"), reading("ann")))
   expect not is_allowed(:admin, db => db.readings.put(("c1", "struck"), Reading {
@@ -166,6 +171,10 @@ test "every move is written in the logbook" {
     put_logged(edit db, "c1", part("C-1", :in_store))
     db.log.put("new", entry("ann", ["another part"]))
   })
+}
+
+test "a part can't get to another mooring unlogged, by having its position moved" {
+  expect not is_allowed(:admin, db => db.positions.put("riser", position("b2")))
 }
 
 test "a scrapped part only goes back to the store, and only by a harbormaster" {

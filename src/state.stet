@@ -167,6 +167,12 @@ pub State is saved_state.Stored {
       tx.keeps_rule("every move is written in the logbook", rules.moves_are_logged(before, after))
     proved require kept_moves
 
+    kept_in_place = tx.keeps_rule(
+      "a position that holds a part stays on its mooring",
+      rules.filled_positions_stay_put(before, after),
+    )
+    proved require kept_in_place
+
     kept_scrap = tx.keeps_rule(
       "a scrapped part only goes back to the store, and only by a harbormaster",
       rules.scrap_stays_ashore(before, after, tx),
