@@ -14,6 +14,9 @@ pub fn is_too_thick(thickness: Thickness, spec: Spec) -> Bool {
 // Why a reading can't be for this day, if it can't.
 pub fn in_day(day: Date, today: Date) -> Str? {
   if day > today { return "That day hasn't come yet." }
-  if day.months_until(today) >= max_months_old { return "That's over 30 years ago. Check the year." }
+  if day.months_until(today) >= max_months_old {
+    return "That's over 30 years ago. Check the year."
+  }
+
   none
 }

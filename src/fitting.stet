@@ -102,6 +102,17 @@ export mutation fit_new(
     }
   }
 
+  // The old part is where the deckhand sent it, and no other has moved.
+  claim if succeeds {
+    every id: Text {
+      if old db.parts.row(id) is some(was) {
+        is_replaced = was.place == :fitted(into.value.position_id)
+        ashore = if fate is :keep { Place.in_store } else { Place.scrapped }
+        db.parts.row(id)?.place == if is_replaced { ashore } else { was.place }
+      }
+    }
+  }
+
   position_id = into.value.position_id
 
   // This comes first, so that a refusal says where the old part is, and not where it was going.
@@ -147,6 +158,7 @@ export mutation fit_as_extra(
   }
 
   claim identical(db.readings, old db.readings)
+  claim if succeeds { db.parts.differs_only_at(old db.parts, part.value.part_id) }
   claim if succeeds {
     not part.value.is_current(db)
       and db.parts.row(part.value.part_id)?.place is some(:fitted(id))
@@ -175,7 +187,11 @@ export mutation put_ashore(edit db: State, edit tx: Tx, part: Seen<Whereabouts>,
         and (not is_brought_back or access.is_harbormaster(old tx.role)))
   }
 
-  claim if succeeds { db.parts.row(part.value.part_id)?.place == fate.place() }
+  claim if succeeds {
+    db.parts.differs_only_at(old db.parts, part.value.part_id)
+      and db.parts.row(part.value.part_id)?.place
+        == if fate is :keep { Place.in_store } else { Place.scrapped }
+  }
 
   saved = unmoved_part(db, part)
   if saved.place == fate.place() { return }

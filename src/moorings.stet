@@ -35,6 +35,8 @@ export query one(_user: User, db: State, now: Now, zone: ServerZone, id: Text) -
 }
 
 export mutation add(edit db: State, edit tx: Tx, zone: ServerZone, mooring: Details) -> Text {
+  claim if succeeds { db.moorings.row(result)?.next_lift == mooring.next_lift }
+
   access.check_harbormaster(tx, "add a mooring")
   id = tx.new_id()
   check_name_is_free(db, id, mooring.name)
@@ -58,6 +60,11 @@ export mutation update(
   id: Text,
   change: Edit<Details>,
 ) -> Details {
+  claim if succeeds {
+    db.moorings.differs_only_at(old db.moorings, id)
+      and db.moorings.row(id)?.next_lift == result.next_lift
+  }
+
   access.check_harbormaster(tx, "change a mooring")
   saved = Details(db.mooring(id))
   mooring = change.over(saved)

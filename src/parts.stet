@@ -13,6 +13,10 @@ pub data PartDetails { tag: Tag, spec: Spec }
 
 // Returns the spare's id.
 export mutation add_spare(edit db: State, edit tx: Tx, details: PartDetails) -> Text {
+  claim if succeeds {
+    db.parts.row(result) is some(part) and (part.spec, part.place) == (details.spec, Place.in_store)
+  }
+
   access.check_harbormaster(tx, "add a spare")
   add(edit db, edit tx, details, :in_store)
 }

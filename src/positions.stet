@@ -13,6 +13,14 @@ pub data Listing { name: PositionName, part: PartDetails }
 
 // Adds a position at the bottom of a mooring, with the part that's there. Returns the part's id.
 export mutation list_part(edit db: State, edit tx: Tx, mooring_id: Text, listing: Listing) -> Text {
+  claim if succeeds {
+    db.parts.row(result) is some(part)
+      and part.spec == listing.part.spec
+      and part.place is :fitted(id)
+      and db.positions.row(id) is some(position)
+      and (position.mooring_id, position.spec) == (mooring_id, listing.part.spec)
+  }
+
   access.check_harbormaster(tx, "list a mooring's parts")
   position_id = add(edit db, edit tx, mooring_id, listing.name, listing.part.spec)
   parts.add(edit db, edit tx, listing.part, :fitted(position_id))

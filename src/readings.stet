@@ -118,6 +118,7 @@ spec fn SheetLine.is_at(self, db: State, key: (Text, Text), day: Date) -> Bool {
 export mutation strike(edit db: State, edit tx: Tx, part_id: Text, id: Text) {
   spec was = old db.readings.row((part_id, id))
   claim if succeeds { db.readings.row((part_id, id))?.struck_by is not none }
+  claim db.readings.differs_only_at(old db.readings, (part_id, id))
   claim if (old db).is_valid() {
     succeeds
       == (was is some(it)
