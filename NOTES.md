@@ -57,6 +57,8 @@ The brief doesn't settle these. Each says what the app does today.
 - Thicknesses are in millimeters, to one decimal place, from 0.1 to 200.
 - A part's readings from one day are one inspection, and the thinnest counts.
 - Readings are dated the day that their form's first figure was typed, unless another is chosen.
+- A reading shows where its part was when it was entered, which for a late entry may not be where it
+  was measured.
 - If a part is taken off while a deckhand has its figure on an open sheet, the figure is still saved
   with it. A scrapped part takes no readings, so that figure has to be cleared first.
 - A part that would be exactly at its discard thickness on the day of the lift isn't marked.

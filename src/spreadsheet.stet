@@ -8,7 +8,13 @@ import ./account
 import ./state { database, State }
 
 const headings: List<Text> = [
-  "Tag", "Part", "Discard below (mm)", "Day", "Thickness (mm)", "Where it was", "Entered by",
+  "Tag",
+  "Part",
+  "Discard below (mm)",
+  "Day",
+  "Thickness (mm)",
+  "Where it was when entered",
+  "Entered by",
   "Struck out by",
 ]
 

@@ -11,7 +11,7 @@ import ./layout { DialogButtons, Field }
 const columns = [
   data_table.column("day", "Day"),
   data_table.column("thickness", "Thickness", cell_class: "card-top"),
-  data_table.column("place", "Where it was"),
+  data_table.column("place", "Where it was when entered"),
   data_table.column("author", "Entered by"),
   data_table.column("strike", "Correction", has_data: false),
 ]
