@@ -3,22 +3,43 @@
 ## Open questions
 The brief doesn't settle these. Each says what the app does today.
 
+### Those that can pass an unsafe mooring
+The owner should settle these before a release.
+
+- **What if the last two inspections are only days apart?** They're still the two that count, so
+  measuring a marked part again can clear its mark. One that went from 18 mm to 15 in a year, and reads
+  15 again the next day, is "Sound" and leaves the work list. Its sheet, its mooring and its own screen
+  warn that the rate is rough if they're under 30 days apart, but the lists don't. Readings within 30
+  days could count as one inspection instead.
 - **What if the last inspection reads thicker than the one before?** Steel doesn't grow back, so the
-  part is projected to stay as it is, and the page asks for it to be measured again.
+  part is projected to stay as it is. One that reads 17, 15 and then 15.1 is "Sound". The same three
+  screens ask for it to be measured again. It could be "Can't project yet" instead, or keep its old rate.
+- **Does a part with fewer than two inspections need work?** No, even if its one reading is right at its
+  discard thickness. It's shown as "Can't project yet", and its mooring is neither called sound nor put
+  on the work list for it. It could be projected from its thickness when new, given a date for that.
+- **Does time ashore count as wear?** Yes, the rate is per calendar day. A part that lost 3 mm in one
+  year afloat and then spent three in the store is projected at a quarter of its real rate. The app could
+  count only the days that it was fitted.
+- **Which lift is "next" while a mooring is on deck?** The one that the harbormaster last set, until
+  they set another, so a part with a week left is "Sound". The inspection sheet warns of that, and says
+  how long each part is good for. The sheet could ask for the next date instead.
+- **May a deckhand fit an extra to a mooring whose parts haven't been listed?** Yes, and it's then judged
+  by that one part, so it leaves the work list and can be "Sound". That could be refused, or the
+  harbormaster could say when a list is complete.
+
+### Others
 - **What if a part once read below its discard thickness, and later above?** It stays marked until
   the low reading is struck out. That's stricter than the last two inspections alone.
-- **What if the last two inspections are only days apart?** They're still the two that count. The
-  page warns that the rate is rough if they're under 30 days apart.
-- **Does time ashore count as wear?** Yes, the rate is per calendar day. A part that spent long in the
-  store between its last two inspections will wear faster than its projection says.
 - **What if the lift date has passed?** The mooring needs work, and its parts are projected to today.
-- **Which lift is "next" while a mooring is on deck?** The one that the harbormaster last set, until
-  they set another. So the inspection sheet warns of that, and says how long each part is good for.
-- **Does a part with fewer than two inspections need work?** No. It's shown as "Can't project yet",
-  and its mooring is neither called sound nor put on the work list for it.
+- **May a scrapped part be given a reading?** No. So if it's scrapped before the sheet is sent, the figure
+  that condemned it isn't recorded, and wouldn't stop it being fitted if the harbormaster brought it back.
+- **How many readings may one person enter?** Any number, though only one for each part in a call. None is
+  ever deleted, and about a million on one part would stop the lists from loading. There could be a quota.
 - **What if two of the crew have the same name?** The second has to be invited under another, such as
   "Ann B.", since readings and the logbook show only names. An admin who's added by ADMIN_EMAIL is the
-  exception, and is always called "Admin" at first.
+  exception, and is always called "Admin" at first. A letter from another alphabet makes a name different,
+  even if it looks the same.
+- **Are "C-1", "C 1" and "C1" the same tag?** No, so one real part could be entered under each.
 
 ## Rules that always hold
 ### Who may do what

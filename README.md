@@ -41,25 +41,29 @@ there's an admin. Admins give out roles, and can demote or disable each other.
 - An inspection sheet is accepted if and only if it has a figure, has no part twice, its day is neither in
   the future nor 30 years ago, and each figure is for a part that isn't scrapped and is at most a fifth over
   its size. Each is then saved under its own part, with that day and thickness, and no part gains two.
-- A reading can be struck out by its author or a harbormaster, and by nobody else.
-- A part is fitted into a position if and only if neither has changed since the deckhand saw it, and the
-  part suits it, isn't scrapped or worn out, and isn't there already. It's then there with its readings,
-  the old part is where the deckhand sent it, and no other part has changed. A second deckhand who saw it
-  before that is refused.
+- A reading can be struck out by its author or a harbormaster, and by nobody else. No other goes with it.
+- A part is fitted into a position if and only if it hasn't moved since the deckhand saw it, the position
+  lists and holds what it did, and the part suits it, isn't scrapped or worn out, and isn't there already.
+  It's then there with its readings, the old part is where the deckhand sent it, and no other part has
+  changed. A second deckhand who saw it before that is refused. A part that won't last is still fitted.
 - Fitting a new part, fitting an extra and taking a part ashore are also accepted just when they should
-  be, and leave the part where it was sent. That the harbormaster's changes to the lists are accepted,
-  and that positions can be reordered, is only tested.
+  be. They leave the part, and any that it replaces, where it was sent, and move no other.
+- A new mooring is saved with the lift that the harbormaster gave, and a listed part or a spare with its
+  thicknesses. An edit of a part is refused if the part has moved, and changes no position but its own.
+  That the harbormaster's changes are accepted, that an edit saves what was typed, and that positions can
+  be reordered, is only tested.
 
 ### What no call can do
 Each of these is also checked as a change is saved.
 - delete a part or a reading, move a reading to another part, or enter one from someone else's account
 - change a reading, other than to strike it out as its author or a harbormaster
-- change the logbook, or move a part without a new entry about it. The entry's words are only tested.
+- change the logbook, or move a part without a new entry about it, even by moving its position. The
+  entry's words are only tested.
 - fit a scrapped or worn-out part, or one of the wrong kind or with too low a discard thickness for its
   position
 - leave a reading without its part, a fitted part without its position, or a position without its mooring
-- let a deckhand change a mooring, a part's tag or its thicknesses, or someone else's name, or remove a
-  position
+- let a deckhand change a mooring's details or lift, a part's tag or its thicknesses, or someone else's
+  name, or remove a position
 
 ### Where the proofs stop
 They're about the server's queries and mutations, from a signed-in caller to the reply or the change that's
@@ -68,7 +72,7 @@ of a call that panics, and a change that's accepted still has to pass the checks
 Only the list of moorings, a mooring's screen and the work list are proved not to be refused.
 
 ## What's checked on every save, but not proved
-A position holds one part, and tags and moorings' names are unique. No reading is dated after today in the
+A position holds one part, and no two tags or moorings' names differ only in case. No reading is dated after today in the
 world's earliest time zone.
 
 ## What's only tested
@@ -76,6 +80,7 @@ world's earliest time zone.
   dates, the order of a mooring's positions, and which positions a part is offered.
 - That strangers see nothing, that nobody joins uninvited or takes a name that's in use, and that deckhands
   can't see email addresses.
+- Which names and tags count as the same. The claim about fitting a new part shares that with the code.
 - Deckhands who act at once, lost replies, crashes and failing disks.
 
 src/model.tests has the crew do random work on the whole server and on a plain model, and compares what's
