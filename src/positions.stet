@@ -23,7 +23,15 @@ export mutation list_part(edit db: State, edit tx: Tx, mooring_id: Text, listing
 
   access.check_harbormaster(tx, "list a mooring's parts")
   position_id = add(edit db, edit tx, mooring_id, listing.name, listing.part.spec)
-  parts.add(edit db, edit tx, listing.part, :fitted(position_id))
+  part_id = parts.add(edit db, edit tx, listing.part, :fitted(position_id))
+
+  // A new part has no readings, so it isn't worn out.
+  prove if (old db).is_valid() {
+    every key, _ in db.readings.contents() { key.0 != part_id }
+  }
+
+  prove if (old db).is_valid() { db.measurements(part_id).is_empty() }
+  part_id
 }
 
 export mutation rename(
