@@ -1,6 +1,6 @@
 #!/usr/bin/env node
 // Fills the built server with a large harbor, checks what it marks, and prints how long the heaviest
-// screens take. Then it has twenty requests race to fit one part.
+// screens take. Then it has twenty requests race to fit one part, and sends the longest sheets.
 import assert from "node:assert/strict";
 import { spawn } from "node:child_process";
 import { once } from "node:events";
@@ -78,6 +78,11 @@ async function checkLargeHarbor() {
   const fit = ({ id }) => post("fitting/fit_as_extra", { part: part.whereabouts, mooring_id: id });
   const replies = await Promise.all(moorings.slice(0, 20).map(fit));
   assert.equal(replies.filter((reply) => reply.ok).length, 1);
+
+  const [day, lines] = [daysFromNow(-1), parts.map(({ id }) => ({ part_id: id, thickness: 14.5 }))];
+  assert.equal(await timed("readings/record", { day, lines }), parts.length);
+  const flood = await post("readings/record", { day, lines: range(30_000).map(() => lines[0]) });
+  assert.match(await flood.text(), /is on this sheet twice/);
 }
 
 const data = mkdtempSync(join(tmpdir(), "harbor-"));
