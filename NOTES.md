@@ -20,26 +20,13 @@ The owner should settle these before a release.
 - **Does time ashore count as wear?** Yes, the rate is per calendar day. A part that lost 3 mm in one
   year afloat and then spent three in the store is projected at a quarter of its real rate. The app could
   count only the days that it was fitted.
-- **Which lift is "next" while a mooring is on deck?** The one that the harbormaster last set, until
-  they set another, so a part with a week left is "Sound". The inspection sheet warns of that, and says
-  how long each part is good for. The sheet could ask for the next date instead.
 - **May a deckhand fit an extra to a mooring whose parts haven't been listed?** Yes, and it's then judged
   by that one part, so it leaves the work list and can be "Sound". That could be refused, or the
   harbormaster could say when a list is complete.
 
 ### Others
-- **What if a part once read below its discard thickness, and later above?** It stays marked until
-  the low reading is struck out. That's stricter than the last two inspections alone.
-- **What if the lift date has passed?** The mooring needs work, and its parts are projected to today.
 - **May a scrapped part be given a reading?** No. So if it's scrapped before the sheet is sent, the figure
   that condemned it isn't recorded, and wouldn't stop it being fitted if the harbormaster brought it back.
-- **How many readings may one person enter?** Any number, though only one for each part in a call. None is
-  ever deleted, and about a million on one part would stop the lists from loading. There could be a quota.
-- **What if two of the crew have the same name?** The second has to be invited under another, such as
-  "Ann B.", since readings and the logbook show only names. An admin who's added by ADMIN_EMAIL is the
-  exception, and is always called "Admin" at first. A letter from another alphabet makes a name different,
-  even if it looks the same.
-- **Are "C-1", "C 1" and "C1" the same tag?** No, so one real part could be entered under each.
 
 ## Rules that always hold
 ### Who may do what
@@ -56,7 +43,10 @@ The owner should settle these before a release.
 - Any part that's projected to fall below its discard thickness before the next lift is marked for
   replacement. The projection is the straight line through its last two inspections.
 - A part is judged by its own discard thickness, even in a position that lists a lower one.
-- A part that has been measured below its discard thickness is always marked, and can't be fitted.
+- The next lift is the one that the harbormaster last set, even while the mooring is on deck. If it has
+  passed, the mooring needs work, and its parts are projected to today.
+- A part that has been measured below its discard thickness is marked, and can't be fitted, whatever it
+  reads later. Only striking out the low reading clears that.
 - A part with fewer than two inspections is never called sound.
 - A mooring is never called sound while a part is marked or missing, or its lift is overdue.
 
@@ -77,6 +67,7 @@ The owner should settle these before a release.
 ## Other rules that a user would notice
 - Thicknesses are in millimeters, to one decimal place, from 0.1 to 200.
 - A part's readings from one day are one inspection, and the thinnest counts.
+- There's no quota on readings, though a call takes only one for each part.
 - Readings are dated the day that their form's first figure was typed, unless another is chosen.
 - A reading shows where its part was when it was entered, which for a late entry may not be where it
   was measured.
@@ -93,10 +84,12 @@ The owner should settle these before a release.
 - A reading that's over a fifth thicker than the part was when new, or 30 years old or more, is
   refused as a slip of the finger. So is a lift that's 10 years or more from today.
 - People's names, mooring names and part tags are compared without regard to case, extra spaces or
-  characters that don't show.
+  characters that don't show. A letter from another alphabet makes a name different, even if it looks the
+  same, and "C-1", "C 1" and "C1" are three tags.
 - Removing a mooring sends its parts to the store.
 - Anyone can change their own name, though not to someone else's. The change is logged. Nor can
-  anyone be invited under a name that's taken, even by someone who has left.
+  anyone be invited under a name that's taken, even by someone who has left. An admin who's added by
+  ADMIN_EMAIL is the exception, and is always called "Admin" at first.
 - The work list puts moorings with a worn-out or missing part first, and then goes by the day on which
   a part runs out or the lift is due. It offers each job the lightest spare that suits and would not be
   marked there.
