@@ -4,6 +4,7 @@ import test_tabs { css }
 import server/scenarios { TestClient, wait }
 import ./account { joined }
 import ./fitting
+import ./inventory
 import ./main { play }
 import ./moorings
 import ./part_record
@@ -50,21 +51,24 @@ test "each figure is saved under its own part, whatever is done to the mooring m
   })
 }
 
-test "if a part is scrapped meanwhile, the sheet says so at its figure, and keeps the others" {
+test "the figure that condemned a part is saved, though the part is scrapped meanwhile" {
   play(() => {
-    office = harbormaster()
+    (office, bo) = (harbormaster(), joined("bo"))
     a1 = add_mooring(office, "A1", "2028-03-01")
-    (_, c2) = (list_part(office, a1, "Riser", "C-1"), list_part(office, a1, "Tail", "C-2"))
+    (c1, c2) = (list_part(office, a1, "Riser", "C-1"), list_part(office, a1, "Tail", "C-2"))
     tab = joined("ann").open_tab("/moorings/{a1}/inspect")
     tab.type("Thickness of C-1", "13.5")
     tab.type("Thickness of C-2", "17")
-    office.send(Server.fitting.fit_new(opening_on(office, a1), "C-3", 19.0, :scrap))
+    bo.send(Server.fitting.fit_new(opening_on(bo, a1), "C-3", 19.0, :scrap))
     wait(5s)
     tab.click("Save readings")
-    expect tab.has_text(css("li:last-child"), "C-1 has been scrapped.")
-    tab.type("Thickness of C-1", "")
-    tab.click("Save readings")
+    expect readings_of(office, c1) == ["2027-03-01 13.5"]
     expect readings_of(office, c2) == ["2027-03-01 17.0"]
+
+    office.send(Server.fitting.put_ashore(seen(office, c1), :keep))
+    expect bo.send(Server.inventory.list())[0].verdict == :worn_out
+    expect bo.send(Server.fitting.fit(seen(bo, c1), opening_on(bo, a1), :keep)) fails e
+      and e.message == "C-1 is below its discard thickness, so it can't be fitted."
   })
 }
 
