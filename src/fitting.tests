@@ -160,7 +160,7 @@ test "a part isn't fitted if it's too light, of another kind, worn out or there 
   })
 }
 
-test "a scrapped part isn't fitted or measured until the harbormaster brings it back" {
+test "a scrapped part isn't fitted until the harbormaster brings it back" {
   play(() => {
     (office, ann) = (harbormaster(), joined("ann"))
     a1 = add_mooring(office, "A1", "2027-06-01")
@@ -168,7 +168,6 @@ test "a scrapped part isn't fitted or measured until the harbormaster brings it 
     ann.send(Server.fitting.put_ashore(seen(ann, c1), :scrap))
     expect office.send(Server.fitting.fit_as_extra(seen(ann, c1), a1)) fails e
       and e.message == "C-1 has been scrapped."
-    expect measure(ann, c1, "2027-03-01", 18.0) fails e and e.message == "C-1 has been scrapped."
     expect ann.send(Server.fitting.put_ashore(seen(ann, c1), :keep)) fails e
       and e.kind is :forbidden
 

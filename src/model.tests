@@ -132,7 +132,7 @@ fn Trial.act(edit self) {
 fn Trial.measure(edit self, hand: Hand, at: Int, age: Int, found: Int) {
   (piece, when) = (copy @model.pieces[at], @model.today - age)
   sheet = [SheetLine { part_id: piece.id, thickness: millimeters(found) }]
-  is_good = age >= 0 and piece.spot is not :heap and is_plausible(found, piece.spec)
+  is_good = age >= 0 and is_plausible(found, piece.spec)
   reply = @crew[Int(hand)].post_call(Server.readings.record(day(when), sheet))
   if is_accepted(reply, is_good) {
     @model.pieces[at].gaugings.push(Gauging { day: when, tenths: found, author: hand })

@@ -84,3 +84,16 @@ test "the screen says when the last two inspections are doubtful" {
     expect tab.has_text(css(".alert"), "the rate of wear is rough")
   })
 }
+
+test "a part's screen takes a reading, wherever the part is" {
+  play(() => {
+    office = harbormaster()
+    id = wearing(office, add_mooring(office, "A1", "2027-06-01"), "C-1", 17.0)
+    office.send(Server.fitting.put_ashore(seen(office, id), each(fitting.Fate.all)))
+    tab = joined("ann").open_tab("/parts/{id}")
+    tab.click("Add a reading")
+    tab.type("Thickness (mm)", "13.5")
+    tab.click("Save")
+    expect tab.has_text(css(".alert.danger"), "It measured 13.5 mm on Mar 1, 2027")
+  })
+}

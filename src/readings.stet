@@ -70,11 +70,10 @@ spec fn has_each_part_once(lines: [SheetLine]) -> Bool {
   }
 }
 
-// Whether it's blank, or is at most a fifth over the size of a part that hasn't been scrapped.
+// Whether it's blank, or is at most a fifth over its part's size, wherever that part is.
 spec fn SheetLine.is_good(self, db: State) -> Bool {
   thickness = @thickness else return true
   db.parts.row(@part_id) is some(part)
-    and part.place is not :scrapped
     and thickness.units <= part.spec.size.units + part.spec.size.units / 5
 }
 
