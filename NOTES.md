@@ -24,10 +24,6 @@ The owner should settle these before a release.
   by that one part, so it leaves the work list and can be "Sound". That could be refused, or the
   harbormaster could say when a list is complete.
 
-### Others
-- **May a scrapped part be given a reading?** No. So if it's scrapped before the sheet is sent, the figure
-  that condemned it isn't recorded, and wouldn't stop it being fitted if the harbormaster brought it back.
-
 ## Rules that always hold
 ### Who may do what
 - Nobody sees or changes anything without signing in, and nobody joins without an invitation.
@@ -72,7 +68,7 @@ The owner should settle these before a release.
 - A reading shows where its part was when it was entered, which for a late entry may not be where it
   was measured.
 - If a part is taken off while a deckhand has its figure on an open sheet, the figure is still saved
-  with it. A scrapped part takes no readings, so that figure has to be cleared first.
+  with it. A scrapped part takes readings like any other.
 - A part that would be exactly at its discard thickness on the day of the lift isn't marked.
   Projected thicknesses are rounded down.
 - A mooring is a list of positions, from the buoy down. A part that's moved or taken off leaves a gap,

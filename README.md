@@ -39,8 +39,8 @@ there's an admin. Admins give out roles, and can demote or disable each other.
 
 ### What's accepted
 - An inspection sheet is accepted if and only if it has a figure, has no part twice, its day is neither in
-  the future nor 30 years ago, and each figure is for a part that isn't scrapped and is at most a fifth over
-  its size. Each is then saved under its own part, with that day and thickness, and no part gains two.
+  the future nor 30 years ago, and each figure is at most a fifth over its part's size, wherever that part
+  is. Each is then saved under its own part, with that day and thickness, and no part gains two.
 - A reading can be struck out by its author or a harbormaster, and by nobody else. No other goes with it.
 - A part is fitted into a position if and only if it hasn't moved since the deckhand saw it, the position
   lists and holds what it did, and the part suits it, isn't scrapped or worn out, and isn't there already.

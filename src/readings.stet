@@ -7,7 +7,7 @@ import ../share/gear { Thickness }
 import ../share/slips
 import ./access
 import ./logbook
-import ./state { Part, Reading, State }
+import ./state { Reading, State }
 
 // One line of an inspection sheet. It's left blank for a part that wasn't measured.
 pub data SheetLine { part_id: Text, thickness: Thickness? }
@@ -139,18 +139,13 @@ export mutation strike(edit db: State, edit tx: Tx, part_id: Text, id: Text) {
 // `field` is where the form shows a refusal.
 pub fn add(edit db: State, edit tx: Tx, part_id: Str, day: Date, thickness: Thickness, field: Str) {
   part = db.part(part_id)
-  if refusal(part, thickness) is some(reason) { fail calls.invalid(reason, field: field) }
-  reading = Reading { day, thickness, author_id: tx.user_id, place: db.place_name(part.place) }
-  db.readings.insert((part_id, tx.new_id()), reading)
-}
-
-fn refusal(part: Part, thickness: Thickness) -> Text? {
-  if part.place is :scrapped { return "{part.tag} has been scrapped." }
   if slips.is_too_thick(thickness, part.spec) {
-    return "{part.tag} was only {part.spec.size} mm when new. Check the figure."
+    reason = "{part.tag} was only {part.spec.size} mm when new. Check the figure."
+    fail calls.invalid(reason, field: field)
   }
 
-  none
+  reading = Reading { day, thickness, author_id: tx.user_id, place: db.place_name(part.place) }
+  db.readings.insert((part_id, tx.new_id()), reading)
 }
 
 fn check_day(day: Date, today: Date) {

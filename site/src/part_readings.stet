@@ -23,9 +23,7 @@ pub view PartReadings(record: PartRecord) {
   <section>
     <header>
       <h2>"Readings"</h2>
-      if record.location is not :scrapped {
-        <button on.click={@is_adding = true}><Icon name={icons.ruler}/>"Add a reading"</button>
-      }
+      <button on.click={@is_adding = true}><Icon name={icons.ruler}/>"Add a reading"</button>
     </header>
     <data_table.Table table={@table} label="Readings" empty="It hasn't been measured yet.">
       view cell(reading, field) {
