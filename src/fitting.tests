@@ -7,6 +7,7 @@ import ./test_harbor {
   add_mooring, chain, harbormaster, list_part, measure, opening_on, seen, stock, tags_on,
 }
 import ./moorings
+import ./work
 
 with scenarios
 
@@ -174,5 +175,22 @@ test "a scrapped part isn't fitted until the harbormaster brings it back" {
     office.send(Server.fitting.put_ashore(seen(ann, c1), :keep))
     ann.send(Server.fitting.fit_as_extra(seen(ann, c1), a1))
     expect tags_on(ann, a1) == ["gap", "C-1"]
+  })
+}
+
+test "only a harbormaster can fit an extra to a mooring that has no positions" {
+  play(() => {
+    (office, ann) = (harbormaster(), joined("ann"))
+    (a1, spare) = (add_mooring(office, "A1", "2028-01-01"), stock(office, "C-1"))
+    measure(ann, spare, "2026-03-01", 19.0)
+    measure(ann, spare, "2027-03-01", 18.8)
+    adding = Server.fitting.fit_as_extra(seen(ann, spare), a1)
+    expect ann.send(adding) fails e
+      and e.message == "The harbormaster has to list this mooring's parts first."
+    expect ann.send(Server.inventory.list()).map(it => it.place) == ["In the store"]
+    expect ann.send(Server.work.list()).map(it => it.id) == [a1]
+
+    office.send(adding)
+    expect tags_on(ann, a1) == ["C-1"]
   })
 }
