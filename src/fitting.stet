@@ -149,10 +149,12 @@ export mutation fit_as_extra(
   part: Seen<Whereabouts>,
   mooring_id: Text,
 ) {
+  spec is_listed = any id: Text { old db.positions.row(id)?.mooring_id == mooring_id }
   claim if (old db).is_valid() {
     succeeds
       == (part.value.is_current(old db)
         and old db.moorings.row(mooring_id) is not none
+        and (is_listed or access.is_harbormaster(old tx.role))
         and old db.parts.row(part.value.part_id)?.place != Place.scrapped
         and not truth.is_worn_out(old db, part.value.part_id))
   }

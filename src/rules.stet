@@ -26,6 +26,16 @@ pub fn positions_are_harbormasters(before: State, after: State, tx: Tx) -> Bool 
   })
 }
 
+// A mooring is judged by its positions, so the first one takes it off the work list.
+pub fn first_positions_are_harbormasters(before: State, after: State, tx: Tx) -> Bool {
+  is_harbormaster(tx.role)
+    or after.positions.all_new_values(
+      before.positions,
+      it => it.mooring_id,
+      id => { before.positions.count_by(it => it.mooring, id) > 0 },
+    )
+}
+
 // A deckhand may add a part only by fitting it, with the thicknesses that its position already had.
 pub fn parts_are_harbormasters(before: State, after: State, tx: Tx) -> Bool {
   after.parts.all_changes(before.parts, (_, was, now) => {

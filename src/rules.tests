@@ -84,6 +84,10 @@ test "only a harbormaster can change or remove a position" {
   expect is_for_harbormasters(db => db.positions.remove("gap"))
 }
 
+test "only a harbormaster can give a mooring its first position" {
+  expect is_for_harbormasters(db => db.positions.put("extra", position("b2")))
+}
+
 // Saves a part, with an entry in the logbook for its move.
 fn put_logged(edit db: State, id: Str, moved: Part) {
   db.log.put("new", entry("ann", [id]))

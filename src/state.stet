@@ -146,6 +146,12 @@ pub State is saved_state.Stored {
     )
     proved require kept_positions
 
+    kept_unlisted = tx.keeps_rule(
+      "only a harbormaster can give a mooring its first position",
+      rules.first_positions_are_harbormasters(before, after, tx),
+    )
+    proved require kept_unlisted
+
     kept_parts = tx.keeps_rule(
       "no part is deleted, and only a harbormaster chooses its discard thickness",
       rules.parts_are_harbormasters(before, after, tx),
