@@ -20,9 +20,6 @@ The owner should settle these before a release.
 - **Does time ashore count as wear?** Yes, the rate is per calendar day. A part that lost 3 mm in one
   year afloat and then spent three in the store is projected at a quarter of its real rate. The app could
   count only the days that it was fitted.
-- **May a deckhand fit an extra to a mooring whose parts haven't been listed?** Yes, and it's then judged
-  by that one part, so it leaves the work list and can be "Sound". That could be refused, or the
-  harbormaster could say when a list is complete.
 
 ## Rules that always hold
 ### Who may do what
@@ -33,6 +30,8 @@ The owner should settle these before a release.
 - A **harbormaster** does all that too. Only they can add, change or remove a mooring, set its next
   lift, list a part, change a part's tag or discard thickness, remove a position, bring back a
   scrapped part, strike out someone else's reading, invite deckhands or see email addresses.
+- Only a harbormaster can give a mooring its first position, so a deckhand can't fit an extra to one
+  that has none.
 - An **admin** is a harbormaster who also gives out roles.
 
 ### Wear

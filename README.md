@@ -63,7 +63,7 @@ Each of these is also checked as a change is saved.
   position
 - leave a reading without its part, a fitted part without its position, or a position without its mooring
 - let a deckhand change a mooring's details or lift, a part's tag or its thicknesses, or someone else's
-  name, or remove a position
+  name, remove a position, or give a mooring its first
 
 ### Where the proofs stop
 They're about the server's queries and mutations, from a signed-in caller to the reply or the change that's

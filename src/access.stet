@@ -2,7 +2,7 @@
 import calls
 import server/backend { Tx }
 import ./roles { Role }
-import ./state { Reading }
+import ./state { Reading, State }
 
 // An admin counts as a harbormaster too.
 pub fn is_harbormaster(rank: Int) -> Bool {
@@ -17,6 +17,11 @@ pub fn is_harbormaster(rank: Int) -> Bool {
 // `deed` finishes the sentence that a deckhand is shown.
 pub fn check_harbormaster(tx: Tx, deed: Str) {
   if not is_harbormaster(tx.role) { fail calls.forbidden("Only the harbormaster can {deed}.") }
+}
+
+// On a mooring with no positions, one extra part would pass for the whole of it.
+pub fn may_fit_extra(db: State, rank: Int, mooring_id: Str) -> Bool {
+  is_harbormaster(rank) or db.positions.count_by(it => it.mooring, mooring_id) > 0
 }
 
 pub fn may_strike(user_id: Str, rank: Int, reading: Reading) -> Bool {

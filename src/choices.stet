@@ -3,6 +3,7 @@
 import time { Date }
 import server/backend { Now, ServerZone, User }
 import ../share/wear { Verdict }
+import ./access
 import ./fitting { Opening }
 import ./state { Part, Place, State }
 import ./survey { PartSurvey }
@@ -69,11 +70,18 @@ spec fn Spare.is_true(self, db: State, position_id: Text, today: Date) -> Bool {
 pub data Slot { key id: Text, name: Text, opening: Opening, occupant: Text? }
 
 // `slots` has the mooring's positions that the part suits.
-pub data Destination { key id: Text, name: Text, boat: Text, verdict: Verdict, slots: List<Slot> }
+pub data Destination {
+  key id: Text,
+  name: Text,
+  boat: Text,
+  verdict: Verdict,
+  slots: List<Slot>,
+  may_fit_extra: Bool,
+}
 
 // Every mooring, as somewhere to put this part.
 export query destinations(
-  _user: User,
+  user: User,
   db: State,
   now: Now,
   zone: ServerZone,
@@ -93,6 +101,7 @@ export query destinations(
     boat: mooring.boat,
     verdict: wear.verdict(measurements, part.spec.discard, mooring.next_lift, today),
     slots: slots_for(db, part, id),
+    may_fit_extra: access.may_fit_extra(db, user.role, id),
   })
 }
 

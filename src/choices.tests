@@ -152,3 +152,17 @@ test "a spare is fitted from its own screen, which gives its verdict on each moo
       == ["In the store", "Later (Riser)"]
   })
 }
+
+test "an extra on a mooring that has no positions is only offered to a harbormaster" {
+  play(() => {
+    (office, is_deckhand) = (harbormaster(), each(true, false))
+    (_, spare) = (add_mooring(office, "A1", "2027-06-01"), stock(office, "C-1"))
+    crew = if is_deckhand { joined("ann") } else { copy office }
+    tab = crew.open_tab("/parts/{spare}")
+    tab.click("Move to a mooring")
+    tab.type("To mooring", "A1")
+    tab.press("enter")
+    expect tab.is_visible("As an extra part") != is_deckhand
+    expect tab.is_visible("The harbormaster has to list this mooring's parts first.") == is_deckhand
+  })
+}

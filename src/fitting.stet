@@ -168,6 +168,10 @@ export mutation fit_as_extra(
   }
 
   spec = part_to_fit(db, part).spec
+  if db.moorings.has(mooring_id) and not access.may_fit_extra(db, tx.role, mooring_id) {
+    fail calls.forbidden("The harbormaster has to list this mooring's parts first.")
+  }
+
   position_id = positions.add(edit db, edit tx, mooring_id, extra_name(spec.kind), spec)
   move(edit db, edit tx, part.value.part_id, :fitted(position_id))
 }

@@ -58,7 +58,7 @@ test "if two deckhands reach for the same part or position in different ways, ju
   play(() => {
     (office, ann, bo) = (harbormaster(), joined("ann"), joined("bo"))
     (a1, b2) = (add_mooring(office, "A1", "2027-06-01"), add_mooring(office, "B2", "2027-06-01"))
-    _ = list_part(office, b2, "Riser", "C-2")
+    _ = (list_part(office, a1, "Riser", "C-0"), list_part(office, b2, "Riser", "C-2"))
     (c1, c3) = (seen(office, stock(office, "C-1")), seen(office, stock(office, "C-3")))
     (riser, rival) = (opening_on(office, b2), each(Rival.all))
     if_bo_wins = match rival {
@@ -78,7 +78,7 @@ test "if two deckhands reach for the same part or position in different ways, ju
       })
 
       // These are where C-2, C-1, C-3 and any C-4 are.
-      places = office.send(Server.inventory.list()).map(it => it.place).join(", ")
+      places = office.send(Server.inventory.list())[1..].map(it => it.place).join(", ")
       if replies[0].status() == 200 {
         expect replies[1].contains("ann has already")
         expect places == "Scrapped, B2 (Riser), In the store"

@@ -72,7 +72,8 @@ test "the server accepts what a plain model does, and every query agrees with it
   })
 }
 
-// Three moorings of two parts each, and three spares. Each part has had two readings tried.
+// Three moorings of two parts each, one with none, and three spares. Each part has had two readings
+// tried.
 fn Trial.new(seed: u64) -> Trial {
   office = harbormaster()
   var trial = Trial {
@@ -97,6 +98,8 @@ fn Trial.new(seed: u64) -> Trial {
     trial.model.pieces.push(Piece { id: stock(office, tag, spare), tag, spec: spare, spot: :store })
   }
 
+  lift = trial.model.today + 365
+  trial.model.buoys.push(Buoy { id: add_mooring(office, "Unlisted", day(lift).text()), lift })
   for at in 0..trial.model.pieces.size {
     trial.measure(:ann, at, 365, 190)
     trial.measure(:bo, at, 60, trial.pick(tenths))
@@ -173,7 +176,8 @@ fn Trial.fit_new(edit self, hand: Hand, slot: Slot, found: Int, fate: Fate) {
 fn Trial.fit_as_extra(edit self, hand: Hand, at: Int, buoy: Buoy) {
   piece = copy @model.pieces[at]
   fitting = Server.fitting.fit_as_extra(seen(@crew[0], piece.id), buoy.id)
-  if not is_accepted(@crew[Int(hand)].post_call(fitting), may_be_fitted(piece)) { return }
+  is_good = may_be_fitted(piece) and (hand is :hal or not @model.slots_on(buoy).is_empty())
+  if not is_accepted(@crew[Int(hand)].post_call(fitting), is_good) { return }
   id = lowest_position(@crew[0], buoy.id)
   @model.slots.push(Slot { id, buoy_id: buoy.id, spec: piece.spec })
   @model.fit(piece.id, id, :store)
@@ -252,6 +256,7 @@ fn expect_same_parts(crew: TestClient, model: Model, piece: Piece) {
   for i, offered in crew.send(Server.choices.destinations(piece.id)) {
     slots = model.slots_on(model.buoys[i])
     expect offered.verdict == model.verdict(piece, model.buoys[i])
+    expect offered.may_fit_extra == not slots.is_empty()
     expect offered.slots.map(it => it.id)
       == slots.filter(it => piece.suits(it) and piece.spot != :slot(it.id)).map(it => it.id)
   }

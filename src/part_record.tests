@@ -14,7 +14,7 @@ test "a part's screen shows its working, and its readings from every mooring tha
     (office, ann) = (harbormaster(), joined("ann"))
     (a1, b2) = (add_mooring(office, "A1", "2027-06-01"), add_mooring(office, "B2", "2028-03-01"))
     id = wearing(office, a1, "C-1", 17.0)
-    ann.send(Server.fitting.fit_as_extra(seen(ann, id), b2))
+    office.send(Server.fitting.fit_as_extra(seen(ann, id), b2))
     tab = ann.open_tab("/moorings/{b2}")
     tab.click("C-1")
     tab.click("Add a reading")

@@ -101,20 +101,25 @@ view PlacementForm(part: PartSurvey, destination: Destination, on.close) {
           </span>
         </label>
       }
-      <label>
-        <input
-          type="radio"
-          name="slot"
-          aria-label="As an extra part"
-          checked={@placement is :extra}
-          on.change={@placement = :extra}
-        />
-        <span>
-          <strong>"As an extra part"</strong>
-          <small>"Goes at the bottom, and replaces nothing"</small>
-        </span>
-      </label>
+      if destination.may_fit_extra {
+        <label>
+          <input
+            type="radio"
+            name="slot"
+            aria-label="As an extra part"
+            checked={@placement is :extra}
+            on.change={@placement = :extra}
+          />
+          <span>
+            <strong>"As an extra part"</strong>
+            <small>"Goes at the bottom, and replaces nothing"</small>
+          </span>
+        </label>
+      }
     </div>
+    if not destination.may_fit_extra {
+      <p class="alert warning">"The harbormaster has to list this mooring's parts first."</p>
+    }
     if @placement is :into(slot) { <FateField tag={slot.occupant}/> }
     <DialogButtons on.cancel={on.close()}>"Move it"</DialogButtons>
   </form>
