@@ -16,6 +16,11 @@ pub const chain = Spec { kind: :chain, size: 19.0, discard: 14.0 }
 
 pub fn date(text: Str) -> time.Date { time.Date.parse(text) else panic("that isn't a date") }
 
+// Moves the server's clock by whole days. After a month or more, everyone has to sign in again.
+pub fn change_date(from: Str, to: Str) {
+  scenarios.move_clock(date(to).start_of_day() - date(from).start_of_day())
+}
+
 pub fn harbormaster() -> TestClient { invited("hal", :harbormaster).0 }
 
 pub fn mooring(name: MooringName, next_lift: Str) -> Details {

@@ -1,0 +1,68 @@
+// Parts that the last two inspections alone would pass. Each is a 19 mm chain that's discarded
+// below 14, and today is January 1, 2027.
+import test_tabs { css }
+import server/scenarios { TestClient }
+import ./main { play }
+import ./part_record
+import ./test_harbor { add_mooring, change_date, date, harbormaster, list_part, measure }
+import ./verdicts { expect_everywhere }
+
+with scenarios
+
+// Returns the harbormaster, and the ids of a mooring that's lifted in a year and of its one part.
+fn riser_at_new_year() -> (TestClient, Text, Text) {
+  change_date("2027-03-01", "2027-01-01")
+  office = harbormaster()
+  a1 = add_mooring(office, "A1", "2028-01-01")
+  c1 = list_part(office, a1, "Riser", "C-1")
+  (office, a1, c1)
+}
+
+fn good_until(crew: TestClient, part_id: Str) -> Text {
+  crew.send(Server.part_record.one(part_id)).part.good_until?.text() else "no end"
+}
+
+test "measuring a marked part again the next day doesn't clear its mark" with test_tabs {
+  play(() => {
+    (office, a1, c1) = riser_at_new_year()
+    measure(office, c1, "2026-01-01", 18.0)
+    measure(office, c1, "2026-12-31", 15.0)
+    tab = office.open_tab("/moorings/{a1}/inspect")
+    tab.type("Thickness of C-1", "15")
+    expect tab.value("Day of the inspection") == "2027-01-01"
+    expect tab.texts(css("output > *"))[..2] == ["Replace: won't last", "Good until May 2, 2027"]
+    tab.click("Save readings")
+    expect_everywhere(office, a1, c1, :wont_last)
+    expect good_until(office, c1) == "2027-05-02"
+  })
+}
+
+test "a reading that's a little thicker doesn't clear a mark, though a year without wear does" {
+  play(() => {
+    ((office, a1, c1), is_thicker) = (riser_at_new_year(), each(true, false))
+    measure(office, c1, "2025-01-01", 17.0)
+    measure(office, c1, "2026-01-01", 15.0)
+    measure(office, c1, "2027-01-01", if is_thicker { 15.1 } else { 15.0 })
+    expect_everywhere(office, a1, c1, if is_thicker { :wont_last } else { :sound })
+    expect good_until(office, c1) == if is_thicker { "2026-07-02" } else { "no end" }
+  })
+}
+
+test "a part isn't sound until it has been watched for 90 days" {
+  play(() => {
+    ((office, a1, c1), first) = (riser_at_new_year(), each("2026-10-03", "2026-10-04"))
+    measure(office, c1, first, 18.0)
+    measure(office, c1, "2027-01-01", 18.0)
+    expect_everywhere(office, a1, c1, if first == "2026-10-03" { :sound } else { :unprojected })
+  })
+}
+
+test "a part with no steady line is still marked by its last two inspections" {
+  play(() => {
+    (office, a1, c1) = riser_at_new_year()
+    measure(office, c1, "2026-11-02", 19.0)
+    measure(office, c1, "2027-01-01", 17.0)
+    expect_everywhere(office, a1, c1, :wont_last)
+    expect good_until(office, c1) == "2027-04-01"
+  })
+}
