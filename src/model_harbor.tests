@@ -47,12 +47,34 @@ pub fn Model.buoy_of(self, slot: Slot) -> Buoy {
   copy (@buoys.first_where(it => it.id == slot.buoy_id) else panic("each slot has a buoy"))
 }
 
+// The inspections that a steady line runs between.
+fn Piece.steady_ends(self) -> ((Int, Int), (Int, Int))? {
+  thinnest = copy try @inspections().sorted_by(it => -it.1).last()
+  earlier = copy try @inspections().last_where(it => thinnest.0 - it.0 >= 90)
+  (earlier, thinnest)
+}
+
+// These give the last day before a line runs out, for a piece that isn't worn out.
+fn Piece.limit_by_last_two(self) -> Int? {
+  [.., (first_day, first), (last_day, last)] = @inspections() else return none
+  if first <= last { return none }
+  last_day + (last - @spec.discard.units) * (last_day - first_day) / (first - last)
+}
+
+fn Piece.steady_limit(self) -> Int? {
+  ((first_day, first), (last_day, last)) = try @steady_ends()
+  if first == last { return none }
+  last_day + (last - @spec.discard.units) * (last_day - first_day) / (first - last)
+}
+
+pub fn Piece.good_until(self) -> Int? {
+  [@limit_by_last_two(), @steady_limit()].filter_map(it => it).min()
+}
+
 pub fn Model.verdict(self, piece: Piece, buoy: Buoy) -> Verdict {
   if piece.is_worn_out() { return :worn_out }
-  [.., (first_day, first), (last_day, last)] = piece.inspections() else return :unprojected
-  days_ahead = max(buoy.lift, @today) - last_day
-  to_spare = last - piece.spec.discard.units
-  if (first - last) * days_ahead > to_spare * (last_day - first_day) { :wont_last } else { :sound }
+  if piece.good_until() is some(day) and day < max(buoy.lift, @today) { return :wont_last }
+  if piece.steady_ends() is none { :unprojected } else { :sound }
 }
 
 // It's none for a gap.
@@ -79,10 +101,7 @@ fn Model.due(self, buoy: Buoy) -> Int {
   for slot in @slots_on(buoy) {
     piece = @piece_in(slot) else return 0
     if piece.is_worn_out() { return 0 }
-    [.., (first_day, first), (last_day, last)] = piece.inspections() else continue
-    if first <= last { continue }
-    to_spare = last - piece.spec.discard.units
-    due = min(due, last_day + to_spare * (last_day - first_day) / (first - last))
+    if piece.good_until() is some(day) { due = min(due, day) }
   }
 
   due
