@@ -6,14 +6,6 @@ The brief doesn't settle these. Each says what the app does today.
 ### Those that can pass an unsafe mooring
 The owner should settle these before a release.
 
-- **What if the last two inspections are only days apart?** They're still the two that count, so
-  measuring a marked part again can clear its mark. One that went from 18 mm to 15 in a year, and reads
-  15 again the next day, is "Sound" and leaves the work list. Its sheet, its mooring and its own screen
-  warn that the rate is rough if they're under 30 days apart, but the lists don't. Readings within 30
-  days could count as one inspection instead.
-- **What if the last inspection reads thicker than the one before?** Steel doesn't grow back, so the
-  part is projected to stay as it is. One that reads 17, 15 and then 15.1 is "Sound". The same three
-  screens ask for it to be measured again. It could be "Can't project yet" instead, or keep its old rate.
 - **Does a part with fewer than two inspections need work?** No, even if its one reading is right at its
   discard thickness. It's shown as "Can't project yet", and its mooring is neither called sound nor put
   on the work list for it. It could be projected from its thickness when new, given a date for that.
@@ -35,14 +27,18 @@ The owner should settle these before a release.
 - An **admin** is a harbormaster who also gives out roles.
 
 ### Wear
-- Any part that's projected to fall below its discard thickness before the next lift is marked for
-  replacement. The projection is the straight line through its last two inspections.
+- A part has up to two lines. One runs through its last two inspections. Its **steady line** runs to its
+  thinnest inspection (the latest, if several are equal), from the latest that's at least 90 days
+  before that. With no such inspection, it has no steady line.
+- A part is marked "won't last" if either line falls below its discard thickness by the next lift. So the
+  steady line never clears a mark that the last two inspections give.
+- Every screen, preview and offer of a spare judges a part alike.
 - A part is judged by its own discard thickness, even in a position that lists a lower one.
 - The next lift is the one that the harbormaster last set, even while the mooring is on deck. If it has
   passed, the mooring needs work, and its parts are projected to today.
 - A part that has been measured below its discard thickness is marked, and can't be fitted, whatever it
   reads later. Only striking out the low reading clears that.
-- A part with fewer than two inspections is never called sound.
+- No part is called sound unless it has a steady line, and both its lines last until the next lift.
 - A mooring is never called sound while a part is marked or missing, or its lift is overdue.
 
 ### Parts
@@ -70,6 +66,10 @@ The owner should settle these before a release.
   with it. A scrapped part takes readings like any other.
 - A part that would be exactly at its discard thickness on the day of the lift isn't marked.
   Projected thicknesses are rounded down.
+- "Good until", the projected thickness, the chart and the working follow whichever line runs out first, or
+  the last two inspections on a tie. The working says which line it is.
+- The sheet, the mooring and the part's screen warn if a part's last two inspections are under 30 days
+  apart, or if the last is thicker. A thicker reading counts as no wear between those two.
 - A mooring is a list of positions, from the buoy down. A part that's moved or taken off leaves a gap,
   which counts as work until it's filled or the harbormaster removes the position.
 - A part can also be moved onto a mooring as an extra, which adds a position at the bottom.

@@ -19,7 +19,10 @@ pub fn Plot.new(spec: Spec, inspections: [Measurement], today: Date, until: Date
   margin = max(20, (last - first) / 16)
 
   var tenths = inspections.map(it => it.thickness.units) + [spec.size.units, spec.discard.units]
-  if wear.trend(inspections) is some(line) { tenths.push(line.thickness_on(until).units) }
+  if wear.projection(inspections, spec.discard) is some(line) {
+    tenths.push(line.thickness_on(until).units)
+  }
+
   (thinnest, thickest) = (tenths.min() else never, tenths.max() else never)
   room = max(2, (thickest - thinnest) / 8)
 

@@ -20,7 +20,7 @@ test "nothing is drawn outside the plot" (readings: List<(u16, u8)>, today: u16,
   plot = Plot(chain, inspections, day(today), until)
   var points = inspections.map(it => plot.point(it.day, it.thickness))
   points.push(plot.point(day(today), chain.discard))
-  if wear.trend(inspections) is some(line) {
+  if wear.projection(inspections, chain.discard) is some(line) {
     points.push(plot.point(until, line.thickness_on(until)))
   }
 

@@ -9,8 +9,14 @@ pub data Measurement { day: Date, thickness: Thickness }
 
 pub fn Measurement.text(self) -> Text { "{@thickness} mm on {dates.spelled(@day)}" }
 
-// The straight line through a part's last two inspections.
-pub data Trend { earlier: Measurement, latest: Measurement }
+// A part has up to two lines. The last two inspections show a sudden turn for the worse, and the
+// steady line keeps the wear that a repeated or thicker reading would hide.
+pub type Basis = last_two | steady
+
+pub const days_for_a_steady_line = 90
+
+// The straight line through two of a part's inspections.
+pub data Trend { basis: Basis, earlier: Measurement, latest: Measurement }
   where earlier.day.day_number() < latest.day.day_number()
 
 // Returns the last inspection before the day with this number. A day's measurements are one
@@ -36,6 +42,17 @@ spec fn counts_over(one: Measurement, other: Measurement) -> Bool {
 
 pub fn last_inspection(measurements: [Measurement]) -> Measurement? {
   inspection_before(measurements, Int.max_value())
+}
+
+// Of several that are equally thin, it's the latest.
+pub fn thinnest_inspection(measurements: [Measurement]) -> Measurement? {
+  claim if result is some(found) {
+    measurements.has(found) and is_thinnest(measurements, found)
+  } else {
+    measurements.is_empty()
+  }
+
+  measurements.min_by(it => (it.thickness.units, -it.day.day_number()))
 }
 
 // Every inspection, oldest first.
@@ -88,7 +105,7 @@ pub proof fn inspections_are_enough(
     same_inspection_before(found, measurements, latest.day.day_number())
   }
 
-  prove trend(found) == trend(measurements)
+  prove last_two_line(found) == last_two_line(measurements)
 }
 
 proof fn same_inspection_before(found: [Measurement], measurements: [Measurement], limit: Int) {
@@ -97,7 +114,7 @@ proof fn same_inspection_before(found: [Measurement], measurements: [Measurement
 }
 
 // It's none until the part has been inspected on two days.
-pub fn trend(measurements: [Measurement]) -> Trend? {
+pub fn last_two_line(measurements: [Measurement]) -> Trend? {
   claim every earlier in measurements {
     every latest in measurements {
       if are_last_two(measurements, earlier, latest) {
@@ -108,7 +125,24 @@ pub fn trend(measurements: [Measurement]) -> Trend? {
 
   latest = try last_inspection(measurements)
   earlier = try inspection_before(measurements, latest.day.day_number())
-  Trend { earlier, latest }
+  Trend { basis: :last_two, earlier, latest }
+}
+
+// The line to the thinnest inspection, from the last one that's long enough before it.
+pub fn steady_line(measurements: [Measurement]) -> Trend? {
+  latest = try thinnest_inspection(measurements)
+  earlier = try last_inspection(measurements.filter(it => {
+    latest.day.day_number() - it.day.day_number() >= days_for_a_steady_line
+  }))
+
+  Trend { basis: :steady, earlier, latest }
+}
+
+// The line that the screens show: whichever runs out first, or the last two inspections on a tie.
+pub fn projection(measurements: [Measurement], discard: Thickness) -> Trend? {
+  last_two = try last_two_line(measurements)
+  steady = steady_line(measurements) else return last_two
+  if steady.last_day(discard) < last_two.last_day(discard) { steady } else { last_two }
 }
 
 spec fn is_same(one: Measurement, other: Measurement) -> Bool {
@@ -122,8 +156,8 @@ pub fn Trend.loss(self) -> Millimeters {
   Millimeters.units(max(0, @earlier.thickness.units - @latest.thickness.units))
 }
 
-// The projected thickness, rounded down. For a day that isn't after the last inspection, it's what
-// was measured then.
+// The projected thickness, rounded down. For a day that isn't after `latest`, it's what was
+// measured then.
 pub fn Trend.thickness_on(self, day: Date) -> Millimeters {
   days_ahead = max(0, day.day_number() - @latest.day.day_number())
   worn = (@loss().units * days_ahead).ceil_div(@days())
@@ -135,6 +169,14 @@ pub fn Trend.thickness_on(self, day: Date) -> Millimeters {
 pub fn Trend.good_until(self, discard: Thickness) -> Date? {
   if @latest.thickness < discard or @loss() == 0 { return none }
   @latest.day.plus_days(@days_left(discard))
+}
+
+// The number of that day, for comparing lines. A line that's too thin at `latest` has run out by
+// then.
+fn Trend.last_day(self, discard: Thickness) -> Int {
+  if @latest.thickness < discard { return @latest.day.day_number() - 1 }
+  if @loss() == 0 { return Int.max_value() }
+  @latest.day.day_number() + @days_left(discard)
 }
 
 fn Trend.days_left(self, discard: Thickness) -> Int {
@@ -164,7 +206,7 @@ pub fn horizon(next_lift: Date, today: Date) -> Date {
 pub type Verdict =
   | worn_out     // It has been measured below its discard thickness.
   | wont_last    // It's projected to fall below that before the next lift.
-  | unprojected  // It hasn't had two inspections.
+  | unprojected  // It isn't marked, but has no steady line.
   | sound
 
 // Whether the part is marked for replacement.
@@ -182,14 +224,14 @@ pub fn verdict(
 ) -> Verdict {
   spec is_measured_thin = any it in measurements { it.thickness < discard }
 
-  // The brief's rule. A part is marked just if it's been measured too thin, or the line through its
-  // last two inspections falls below its discard thickness by the next lift, or by today.
+  // The brief's rule. A part is marked if the line through its last two inspections falls below its
+  // discard thickness by the next lift, or by today.
   claim every earlier in measurements {
     every latest in measurements {
       if are_last_two(measurements, earlier, latest) {
         falls = is_below_on(earlier, latest, discard, next_lift)
           or is_below_on(earlier, latest, discard, today)
-        result is not :unprojected and result.is_marked() == (is_measured_thin or falls)
+        if falls { result.is_marked() }
       }
     }
   }
@@ -205,8 +247,12 @@ pub fn verdict(
   }
 
   if is_worn_out(measurements, discard) { return :worn_out }
-  line = trend(measurements) else return :unprojected
-  if line.falls_below(discard, next_lift, today) { :wont_last } else { :sound }
+  if last_two_line(measurements)?.falls_below(discard, next_lift, today) == true {
+    return :wont_last
+  }
+
+  steady = steady_line(measurements) else return :unprojected
+  if steady.falls_below(discard, next_lift, today) { :wont_last } else { :sound }
 }
 
 fn Trend.falls_below(self, discard: Thickness, next_lift: Date, today: Date) -> Bool {
@@ -216,6 +262,13 @@ fn Trend.falls_below(self, discard: Thickness, next_lift: Date, today: Date) -> 
       or is_below_on(@earlier, @latest, discard, today))
 
   @thickness_on(horizon(next_lift, today)) < discard
+}
+
+spec fn is_thinnest(measurements: [Measurement], found: Measurement) -> Bool {
+  every other in measurements {
+    found.thickness < other.thickness
+      or (found.thickness == other.thickness and other.day.day_number() <= found.day.day_number())
+  }
 }
 
 pub spec fn are_last_two(

@@ -21,6 +21,11 @@ test "any history gets the model's verdict, for a lift on either side of its las
       thickness: Millimeters.units(it.tenths),
     })
 
+    if not piece.is_worn_out() {
+      expect wear.projection(measurements, chain.discard)?.good_until(chain.discard)
+        == piece.good_until().map(day)
+    }
+
     last_day = piece.good_until() else today + 3650
     for lift in [today - 30, today + 365, last_day, last_day + 1] {
       expect wear.verdict(measurements, chain.discard, day(lift), day(today))

@@ -32,6 +32,7 @@ test "a part's screen shows its working, and its readings from every mooring tha
       "14.0 mm",
       "Dec 21, 2027",
     ]
+    expect tab.texts(css(".basis")) == ["This is the line through its last two inspections."]
     expect tab.texts(css("h1 .badge")) == ["Replace: won't last"]
       and tab.count(css(".inspection")) == 3
     expect tab.texts(css("tbody td")).filter(it => it != "").join(" | ")

@@ -34,6 +34,22 @@ test "measuring a marked part again the next day doesn't clear its mark" with te
     tab.click("Save readings")
     expect_everywhere(office, a1, c1, :wont_last)
     expect good_until(office, c1) == "2027-05-02"
+    expect tab.texts(css(".figures dd")) == ["15.0 mm", "12.0 mm", "14.0 mm"]
+
+    tab.click("C-1")
+    expect tab.texts(css(".basis")) == ["This is its steady line, which runs out first."]
+    expect tab.texts(css(".working dd")) == [
+      "18.0 mm on Jan 1, 2026",
+      "15.0 mm on Jan 1, 2027",
+      "3.0 mm in 365 days",
+      "3.0 mm",
+      "12.0 mm on Jan 1, 2028",
+      "14.0 mm",
+      "May 2, 2027",
+    ]
+    expect tab.texts(css(".falls-short text")) == ["12.0"]
+    tab.click("Work list")
+    expect tab.is_visible("It's projected to fall below 14.0 mm after May 2, 2027.")
   })
 }
 

@@ -43,7 +43,8 @@ pub spec fn PartSurvey.is_true(self, db: State) -> Bool {
   @details == PartDetails { tag: part.tag, spec: part.spec }
     and @whereabouts == Whereabouts { part_id: @id, last_move: part.last_move }
     and @inspections == wear.inspections(db.measurements(@id))
-    and @good_until == wear.trend(db.measurements(@id))?.good_until(part.spec.discard)
+    and @good_until
+      == wear.projection(db.measurements(@id), part.spec.discard)?.good_until(part.spec.discard)
 }
 
 // Whether it has the part that's in the position now, and that part's verdict.
@@ -114,6 +115,6 @@ pub fn of_part(db: State, id: Str, part: Part) -> PartSurvey {
   details = PartDetails { tag: part.tag, spec: part.spec }
   whereabouts = Whereabouts { part_id: id, last_move: part.last_move }
   measurements = db.measurements(id)
-  good_until = wear.trend(measurements)?.good_until(part.spec.discard)
+  good_until = wear.projection(measurements, part.spec.discard)?.good_until(part.spec.discard)
   PartSurvey { id, details, whereabouts, inspections: wear.inspections(measurements), good_until }
 }

@@ -104,9 +104,10 @@ test "every query takes today from the harbor's time zone, on either side of Gre
     office = harbormaster()
     a1 = add_mooring(office, "A1", "2027-03-01")
 
-    // Both lose 0.1 mm a day, and are at their discard thickness on March 1.
+    // Both now lose 0.1 mm a day, and are at their discard thickness on March 1.
     (fitted, spare) = (list_part(office, a1, "Riser", "C-1"), stock(office, "C-2"))
     for id in [fitted, spare] {
+      measure(office, id, "2026-03-01", 15.0)
       measure(office, id, "2027-02-27", 14.2)
       measure(office, id, "2027-02-28", 14.1)
     }

@@ -153,6 +153,7 @@ view Preview(part: PartSurvey, mooring: MooringSurvey, reading: Measurement) {
   live discard = part.details.spec.discard
   live measurements = part.inspections + [reading]
   live verdict = wear.verdict(@measurements, @discard, mooring.details.next_lift, mooring.today)
+  live good_until = wear.projection(@measurements, @discard)?.good_until(@discard)
 
   if slips.is_too_thick(reading.thickness, part.details.spec) {
     <span class="badge warning">"Check the figure"</span>
@@ -165,7 +166,7 @@ view Preview(part: PartSurvey, mooring: MooringSurvey, reading: Measurement) {
   }
 
   <VerdictBadge verdict={@verdict}/>
-  if @verdict is not :worn_out and wear.trend(@measurements)?.good_until(@discard) is some(day) {
+  if @verdict is not :worn_out and @good_until is some(day) {
     <small>"Good until {dates.spelled(day)}"</small>
   }
   if @verdict is not :worn_out and doubt(@measurements) is some(reason) {

@@ -36,7 +36,7 @@ pub view WearChart(part: PartSurvey, today: Date, next_lift: Date?, is_small: Bo
             "Next lift"
           </text>
         }
-        if wear.trend(part.inspections) is some(line) {
+        if wear.projection(part.inspections, @spec.discard) is some(line) {
           <Projection
             plot={@plot}
             line={line}

@@ -1,7 +1,7 @@
 // Shows how a part's projection was worked out, so that anyone can check it.
 import time { Date }
 import ../../share/dates
-import ../../share/wear { Measurement }
+import ../../share/wear { Basis, Measurement }
 import ../../src/survey { PartSurvey }
 
 // Over a shorter time than this, a tenth of a millimeter's error makes a large difference.
@@ -17,13 +17,19 @@ pub view Working(part: PartSurvey, today: Date, next_lift: Date?) {
     </p>
   }
 
-  line = wear.trend(part.inspections)
+  line = wear.projection(part.inspections, @discard)
 
   if doubt(part.inspections) is some(reason) { <p class="alert warning">{reason}</p> }
+  if line is some(trend) { <p class="basis">{introduction(trend.basis)}</p> }
   <dl class="working">
     if line is some(trend) {
-      <Step label="Inspection before last">{trend.earlier.text()}</Step>
-      <Step label="Last inspection">{trend.latest.text()}</Step>
+      is_steady = trend.basis is :steady
+      <Step label={if is_steady { "Earlier inspection" } else { "Inspection before last" }}>
+        {trend.earlier.text()}
+      </Step>
+      <Step label={if is_steady { "Thinnest inspection" } else { "Last inspection" }}>
+        {trend.latest.text()}
+      </Step>
       <Step label="Wear between them">
         "{trend.loss()} mm in {trend.days().with_noun("day", "days")}"
       </Step>
@@ -44,18 +50,25 @@ pub view Working(part: PartSurvey, today: Date, next_lift: Date?) {
       <Step label="Good until">{dates.spelled(day)}</Step>
     }
   </dl>
-  if line is none {
-    <p class="muted">"Its wear can be projected once it has been measured on two days."</p>
+  if @too_thin is none and wear.steady_line(part.inspections) is none {
+    <p class="muted">
+      "It can't be called sound without a steady line. That needs an inspection at least {wear.days_for_a_steady_line} days afloat before its thinnest."
+    </p>
   }
+}
+
+table introduction(basis: Basis) -> Str {
+  :last_two => "This is the line through its last two inspections."
+  :steady   => "This is its steady line, which runs out first."
 }
 
 // Why a part's projection shouldn't be trusted, if there's a reason.
 pub fn doubt(measurements: [Measurement]) -> Str? {
-  line = try wear.trend(measurements)
+  line = try wear.last_two_line(measurements)
   if line.latest.thickness > line.earlier.thickness {
-    "It read thicker than the time before, so no wear is projected. Measure it again."
+    "It read thicker than the time before, so its last two inspections show no wear. Measure it again."
   } else if line.days() < days_for_a_fair_rate {
-    "Its last two inspections are close together, so the rate of wear is rough."
+    "Its last two inspections are close together, so between those two the rate of wear is rough."
   } else {
     none
   }
