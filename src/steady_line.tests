@@ -1,10 +1,16 @@
 // Parts that the last two inspections alone would pass. Each is a 19 mm chain that's discarded
 // below 14, and today is January 1, 2027.
+import calls { Edit }
 import test_tabs { css }
-import server/scenarios { TestClient }
+import server/scenarios { TestClient, kill, start }
+import ./account { signed_in }
+import ./fitting
 import ./main { play }
+import ./moorings
 import ./part_record
-import ./test_harbor { add_mooring, change_date, date, harbormaster, list_part, measure }
+import ./test_harbor {
+  add_mooring, change_date, date, harbormaster, list_part, measure, mooring, opening_on, seen,
+}
 import ./verdicts { expect_everywhere }
 
 with scenarios
@@ -80,5 +86,42 @@ test "a part with no steady line is still marked by its last two inspections" {
     measure(office, c1, "2027-01-01", 17.0)
     expect_everywhere(office, a1, c1, :wont_last)
     expect good_until(office, c1) == "2027-04-01"
+  })
+}
+
+// The same, for a part that lost 3 mm in 2023, lay three years in the store, and has just gone
+// back.
+fn refitted_riser() -> (TestClient, Text, Text) {
+  change_date("2027-03-01", "2024-01-01")
+  var office = harbormaster()
+  a1 = add_mooring(office, "A1", "2028-01-01")
+  c1 = list_part(office, a1, "Riser", "C-1")
+  measure(office, c1, "2023-01-01", 19.0)
+  measure(office, c1, "2024-01-01", 16.0)
+  office.send(Server.fitting.put_ashore(seen(office, c1), :keep))
+
+  change_date("2024-01-01", "2027-01-01")
+  office = signed_in("hal")
+  office.send(Server.fitting.fit(seen(office, c1), opening_on(office, a1), :keep))
+  (office, a1, c1)
+}
+
+test "years in the store don't slow a part's rate of wear, before or after a restart" {
+  play(() => {
+    (office, a1, c1) = refitted_riser()
+    measure(office, c1, "2027-01-01", 16.0)
+    if each(false, true) {
+      kill()
+      start([])
+    }
+
+    expect_everywhere(office, a1, c1, :wont_last)
+    expect good_until(office, c1) == "2027-09-01"
+
+    var details = mooring("A1", "2028-01-01")
+    for lift in ["2027-09-01", "2027-09-02"] {
+      details = office.send(Server.moorings.update(a1, Edit.of(details, mooring("A1", lift))))
+      expect_everywhere(office, a1, c1, if lift == "2027-09-01" { :sound } else { :wont_last })
+    }
   })
 }
