@@ -3,11 +3,11 @@
 import calls { Edit, Seen }
 import random
 import time { Date }
-import server/scenarios { TestClient, kill, start, wait }
+import server/scenarios { TestClient, kill, move_clock, start, wait }
 import ../share/gear { Spec, Thickness }
 import ../share/wear { Verdict }
 import ../share/wording { Tag }
-import ./account { joined }
+import ./account { joined, signed_in }
 import ./choices
 import ./fitting { Fate, Opening }
 import ./inventory
@@ -47,13 +47,14 @@ type Deed =
   | set_spec
   | remove_position
   | sleep
+  | winter
   | restart
 
 // Those that are repeated come up more often.
 const deeds: List<Deed> = [
   :measure, :measure, :measure, :measure, :strike, :strike, :fit, :fit, :fit, :fit_new,
   :fit_as_extra, :put_ashore, :put_ashore, :set_lift, :set_lift, :set_spec, :remove_position,
-  :sleep, :restart,
+  :sleep, :winter, :winter, :restart,
 ]
 
 type Trial { crew: List<TestClient>, model: Model, dice: random.Rng }
@@ -123,13 +124,20 @@ fn Trial.act(edit self) {
     :remove_position => if @model.slots.size > 1 { @remove_position(hand, slot) }
     :sleep => {
       wait(24h)
-      @model.today += 1
+      @model.end_day()
     }
+    :winter => @skip_days(@pick([30, 89, 90, 200]))
     :restart => {
       kill()
       start([])
     }
   }
+}
+
+fn Trial.skip_days(edit self, days: Int) {
+  move_clock(24h * days)
+  for _ in 0..days { @model.end_day() }
+  @crew = Hand.all.map(it => signed_in(it.name))
 }
 
 fn Trial.measure(edit self, hand: Hand, at: Int, age: Int, found: Int) {
@@ -245,6 +253,7 @@ fn expect_same_parts(crew: TestClient, model: Model, piece: Piece) {
   record = crew.send(Server.part_record.one(piece.id))
   expect record.part.inspections.map(it => (Int(it.day.day_number()), it.thickness.units))
     == piece.inspections()
+  if not piece.is_worn_out() { expect record.part.good_until == piece.good_until().map(day) }
   expect record.readings.map(it => (it.thickness.units, it.author, it.struck_by is not none))
     == piece.gaugings.map(it => (it.tenths, Text(it.author.name), it.is_struck))
   expect match record.location {

@@ -8,7 +8,7 @@ pub type Hand = ann | bo | hal  // Hal is the harbormaster.
 pub type Spot = store | heap | slot(Text)
 
 pub data Gauging { day: Int, tenths: Int, author: Hand, is_struck: Bool = false }
-pub data Piece { id: Text, tag: Text, spec: Spec, spot: Spot, gaugings: List<Gauging> = [] }
+pub data Piece { id: Text, tag: Text, spec: Spec, spot: Spot, gaugings: List<Gauging> = [], days_ashore: List<Int> = [] }
 pub data Slot { id: Text, buoy_id: Text, spec: Spec }
 pub data Buoy { id: Text, lift: Int }
 
@@ -47,10 +47,14 @@ pub fn Model.buoy_of(self, slot: Slot) -> Buoy {
   copy (@buoys.first_where(it => it.id == slot.buoy_id) else panic("each slot has a buoy"))
 }
 
+fn Piece.days_afloat(self, from: Int, to: Int) -> Int {
+  to - from - @days_ashore.count(day => from <= day < to)
+}
+
 // The inspections that a steady line runs between.
 fn Piece.steady_ends(self) -> ((Int, Int), (Int, Int))? {
   thinnest = copy try @inspections().sorted_by(it => -it.1).last()
-  earlier = copy try @inspections().last_where(it => thinnest.0 - it.0 >= 90)
+  earlier = copy try @inspections().last_where(it => @days_afloat(it.0, thinnest.0) >= 90)
   (earlier, thinnest)
 }
 
@@ -64,7 +68,12 @@ fn Piece.limit_by_last_two(self) -> Int? {
 fn Piece.steady_limit(self) -> Int? {
   ((first_day, first), (last_day, last)) = try @steady_ends()
   if first == last { return none }
-  last_day + (last - @spec.discard.units) * (last_day - first_day) / (first - last)
+  var limit = last_day + (last - @spec.discard.units) * @days_afloat(first_day, last_day) / (first - last)
+  for day in @days_ashore {
+    if last_day <= day <= limit { limit += 1 }
+  }
+
+  limit
 }
 
 pub fn Piece.good_until(self) -> Int? {
@@ -133,4 +142,13 @@ pub fn Model.fit(edit self, piece_id: Str, slot_id: Str, ashore: Spot) {
     if piece.spot == :slot(slot_id) { piece.spot = ashore }
     if piece.id == piece_id { piece.spot = :slot(slot_id) }
   }
+}
+
+// A day counts as ashore for each piece that ends it there.
+pub fn Model.end_day(edit self) {
+  for edit piece in @pieces {
+    if piece.spot is not :slot(_) { piece.days_ashore.push(@today) }
+  }
+
+  @today += 1
 }

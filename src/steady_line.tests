@@ -1,8 +1,8 @@
 // Parts that the last two inspections alone would pass. Each is a 19 mm chain that's discarded
 // below 14, and today is January 1, 2027.
-import calls { Edit }
+import calls { Edit, Seen }
 import test_tabs { css }
-import server/scenarios { TestClient, kill, start }
+import server/scenarios { TestClient, kill, start, wait }
 import ./account { signed_in }
 import ./fitting
 import ./main { play }
@@ -10,6 +10,7 @@ import ./moorings
 import ./part_record
 import ./test_harbor {
   add_mooring, change_date, date, harbormaster, list_part, measure, mooring, opening_on, seen,
+  stock,
 }
 import ./verdicts { expect_everywhere }
 
@@ -123,5 +124,47 @@ test "years in the store don't slow a part's rate of wear, before or after a res
       details = office.send(Server.moorings.update(a1, Edit.of(details, mooring("A1", lift))))
       expect_everywhere(office, a1, c1, if lift == "2027-09-01" { :sound } else { :wont_last })
     }
+  })
+}
+
+type Landing = added | taken_off | scrapped | swapped_out | renewed | mooring_removed
+
+test "a stay runs between the harbor's own dates, however the part goes ashore and comes back" {
+  play(() => {
+    (office, a1, riser) = riser_at_new_year()
+    b2 = add_mooring(office, "B2", "2028-01-01")
+    (other, landing) = (list_part(office, b2, "Riser", "C-2"), each(Landing.all))
+
+    // At noon on January 1 in Greenwich, it's January 2 in Auckland.
+    wait(3h)
+    kill()
+    start(["TZ=NZDT-13"])
+    (id, opening) =
+      (if landing is :added { stock(office, "C-3") } else { riser }, opening_on(office, a1))
+    match landing {
+      :added => {}
+      :taken_off => office.send(Server.fitting.put_ashore(seen(office, id), :keep))
+      :scrapped => office.send(Server.fitting.put_ashore(seen(office, id), :scrap))
+      :swapped_out => office.send(Server.fitting.fit(seen(office, other), opening, :keep))
+      :renewed => office.send(Server.fitting.fit_new(opening, "C-4", 19.0, :scrap))
+      :mooring_removed => office.send(Server.moorings.remove(a1, Seen.of([opening.value])))
+    }
+
+    // It's fitted on January 12, having been in the store since the 6th at the latest.
+    change_date("2027-01-02", "2027-01-06")
+    office.send(Server.fitting.put_ashore(seen(office, id), :keep))
+    change_date("2027-01-06", "2027-01-12")
+    if each(true, false) {
+      office.send(Server.fitting.fit(seen(office, id), opening_on(office, b2), :keep))
+    } else {
+      office.send(Server.fitting.fit_as_extra(seen(office, id), b2))
+    }
+
+    // It has 121 days afloat left on January 2, and the ten days ashore add to those.
+    change_date("2027-01-12", "2027-01-20")
+    measure(office, id, "2026-01-02", 18.0)
+    measure(office, id, "2027-01-01", 15.0)
+    measure(office, id, "2027-01-02", 15.0)
+    expect good_until(office, id) == "2027-05-13"
   })
 }
