@@ -35,6 +35,7 @@ pub fn opening(db: State, position_id: Str) -> Opening {
 export mutation fit(
   edit db: State,
   edit tx: Tx,
+  zone: ServerZone,
   part: Seen<Whereabouts>,
   into: Seen<Opening>,
   fate: Fate = :scrap,
@@ -69,8 +70,9 @@ export mutation fit(
     )
   }
 
-  make_room(edit db, edit tx, into, fate)
-  move(edit db, edit tx, part_id, :fitted(position_id))
+  today = zone.to_local(tx.now).date
+  make_room(edit db, edit tx, into, fate, today)
+  move(edit db, edit tx, part_id, :fitted(position_id), today)
 }
 
 // Fits a part that's new to the harbor, like for like, and records its first reading.
@@ -113,11 +115,11 @@ export mutation fit_new(
     }
   }
 
-  position_id = into.value.position_id
+  (position_id, today) = (into.value.position_id, zone.to_local(tx.now).date)
 
   // This comes first, so that a refusal says where the old part is, and not where it was going.
   parts.check_tag_is_free(db, tag)
-  make_room(edit db, edit tx, into, fate)
+  make_room(edit db, edit tx, into, fate, today)
   spec = db.position(position_id).spec
   if thickness < spec.discard {
     fail calls.invalid(
@@ -126,9 +128,9 @@ export mutation fit_new(
     )
   }
 
-  part_id = parts.add(edit db, edit tx, PartDetails { tag, spec }, :fitted(position_id))
-  readings.add(edit db, edit tx, part_id, zone.to_local(tx.now).date, thickness, field: "thickness")
-  prove only_measured(old db, db, part_id, zone.to_local(tx.now).date, thickness)
+  part_id = parts.add(edit db, edit tx, PartDetails { tag, spec }, :fitted(position_id), today)
+  readings.add(edit db, edit tx, part_id, today, thickness, field: "thickness")
+  prove only_measured(old db, db, part_id, today, thickness)
   prove if (old db).is_valid() {
     every key, reading in db.readings.contents() {
       if key.0 == part_id { reading.thickness == thickness }
@@ -146,6 +148,7 @@ export mutation fit_new(
 export mutation fit_as_extra(
   edit db: State,
   edit tx: Tx,
+  zone: ServerZone,
   part: Seen<Whereabouts>,
   mooring_id: Text,
 ) {
@@ -173,7 +176,7 @@ export mutation fit_as_extra(
   }
 
   position_id = positions.add(edit db, edit tx, mooring_id, extra_name(spec.kind), spec)
-  move(edit db, edit tx, part.value.part_id, :fitted(position_id))
+  move(edit db, edit tx, part.value.part_id, :fitted(position_id), zone.to_local(tx.now).date)
 }
 
 table extra_name(kind: Kind) -> PositionName {
@@ -184,7 +187,13 @@ table extra_name(kind: Kind) -> PositionName {
 }
 
 // Sends a part to the store or the scrap heap, from wherever it is.
-export mutation put_ashore(edit db: State, edit tx: Tx, part: Seen<Whereabouts>, fate: Fate) {
+export mutation put_ashore(
+  edit db: State,
+  edit tx: Tx,
+  zone: ServerZone,
+  part: Seen<Whereabouts>,
+  fate: Fate,
+) {
   spec is_brought_back =
     old db.parts.row(part.value.part_id)?.place == Place.scrapped and fate is :keep
   claim if (old db).is_valid() {
@@ -202,19 +211,20 @@ export mutation put_ashore(edit db: State, edit tx: Tx, part: Seen<Whereabouts>,
   saved = unmoved_part(db, part)
   if saved.place == fate.place() { return }
   if saved.place is :scrapped { access.check_harbormaster(tx, "bring back a scrapped part") }
-  move(edit db, edit tx, part.value.part_id, fate.place())
+  move(edit db, edit tx, part.value.part_id, fate.place(), zone.to_local(tx.now).date)
 }
 
 fn Fate.place(self) -> Place {
   if self is :scrap { :scrapped } else { :in_store }
 }
 
-pub fn move(edit db: State, edit tx: Tx, id: Str, to: Place) {
+pub fn move(edit db: State, edit tx: Tx, id: Str, to: Place, today: Date) {
   claim if succeeds {
     db.parts.differs_only_at(old db.parts, id)
       and old db.parts.row(id) is some(was)
       and db.parts.row(id) is some(now)
-      and now == Part { ..was, place: to, last_move: now.last_move }
+      and now == Part { ..was, place: to, last_move: now.last_move, ashore: now.ashore }
+      and now.ashore == was.ashore.after_move(to is :fitted(_), today)
       and old db.log.row(now.last_move) is none
   }
 
@@ -222,13 +232,14 @@ pub fn move(edit db: State, edit tx: Tx, id: Str, to: Place) {
   text = "moved {saved.tag} from {db.place_name(saved.place)} to {db.place_name(to)}"
   last_move =
     logbook.write(edit db, edit tx, :move, [Text(id)] + db.moorings_at([saved.place, to]), text)
-  db.parts.put(id, Part { ..saved, place: to, last_move })
+  ashore = saved.ashore.after_move(to is :fitted(_), today)
+  db.parts.put(id, Part { ..saved, place: to, last_move, ashore })
 }
 
-fn make_room(edit db: State, edit tx: Tx, seen: Seen<Opening>, fate: Fate) {
+fn make_room(edit db: State, edit tx: Tx, seen: Seen<Opening>, fate: Fate, today: Date) {
   check_opening(db, seen)
   if db.part_at(seen.value.position_id) is some((occupant_id, _)) {
-    move(edit db, edit tx, occupant_id, fate.place())
+    move(edit db, edit tx, occupant_id, fate.place(), today)
   }
 }
 
@@ -299,7 +310,8 @@ spec fn only_swaps(before: State, after: State, part_id: Text, into: Opening, fa
         was.place
       }
 
-      after.parts.row(id) is some(now) and now == Part { ..was, place, last_move: now.last_move }
+      after.parts.row(id) is some(now)
+        and now == Part { ..was, place, last_move: now.last_move, ashore: now.ashore }
     } else {
       after.parts.row(id) is none
     }

@@ -8,7 +8,16 @@ pub type Hand = ann | bo | hal  // Hal is the harbormaster.
 pub type Spot = store | heap | slot(Text)
 
 pub data Gauging { day: Int, tenths: Int, author: Hand, is_struck: Bool = false }
-pub data Piece { id: Text, tag: Text, spec: Spec, spot: Spot, gaugings: List<Gauging> = [], days_ashore: List<Int> = [] }
+
+pub data Piece {
+  id: Text,
+  tag: Text,
+  spec: Spec,
+  spot: Spot,
+  gaugings: List<Gauging> = [],
+  days_ashore: List<Int> = [],
+}
+
 pub data Slot { id: Text, buoy_id: Text, spec: Spec }
 pub data Buoy { id: Text, lift: Int }
 
@@ -68,7 +77,8 @@ fn Piece.limit_by_last_two(self) -> Int? {
 fn Piece.steady_limit(self) -> Int? {
   ((first_day, first), (last_day, last)) = try @steady_ends()
   if first == last { return none }
-  var limit = last_day + (last - @spec.discard.units) * @days_afloat(first_day, last_day) / (first - last)
+  var limit =
+    last_day + (last - @spec.discard.units) * @days_afloat(first_day, last_day) / (first - last)
   for day in @days_ashore {
     if last_day <= day <= limit { limit += 1 }
   }

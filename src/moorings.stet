@@ -79,18 +79,24 @@ export mutation update(
 }
 
 // Sends the mooring's parts to the store. `seen` has its positions, so none goes there unnoticed.
-export mutation remove(edit db: State, edit tx: Tx, id: Text, seen: Seen<List<Opening>>) {
+export mutation remove(
+  edit db: State,
+  edit tx: Tx,
+  zone: ServerZone,
+  id: Text,
+  seen: Seen<List<Opening>>,
+) {
   access.check_harbormaster(tx, "remove a mooring")
   name = db.mooring(id).name
   position_ids = db.positions_on(id).map(((position_id, _)) => position_id)
   seen.check_unchanged(position_ids.map(it => fitting.opening(db, it)))
-  clear_positions(edit db, edit tx, position_ids)
+  clear_positions(edit db, edit tx, position_ids, zone.to_local(tx.now).date)
   db.moorings.remove(id)
   logbook.write(edit db, edit tx, :plan, [id], "removed mooring {name}")
 }
 
 // Removes these positions, and sends their parts to the store.
-fn clear_positions(edit db: State, edit tx: Tx, position_ids: [Text]) {
+fn clear_positions(edit db: State, edit tx: Tx, position_ids: [Text], today: Date) {
   claim if succeeds {
     only_added_to_log(old db, db, tx.user_id)
       and only_took_parts_off(old db, db)
@@ -106,7 +112,7 @@ fn clear_positions(edit db: State, edit tx: Tx, position_ids: [Text]) {
     invariant every id in position_ids[..at] { db.positions.row(id) is none }
 
     if db.part_at(position_id) is some((part_id, _)) {
-      fitting.move(edit db, edit tx, part_id, :in_store)
+      fitting.move(edit db, edit tx, part_id, :in_store, today)
     }
 
     db.positions.remove(position_id)

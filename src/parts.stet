@@ -1,6 +1,8 @@
 // The harbor's parts, wherever they are.
 import calls { Edit, Seen }
-import server/backend { Tx }
+import time { Date }
+import server/backend { ServerZone, Tx }
+import ../share/afloat { TimeAshore }
 import ../share/gear { Spec }
 import ../share/wording { Tag }
 import ./access
@@ -12,23 +14,33 @@ import ./state { Part, Place, Position, State }
 pub data PartDetails { tag: Tag, spec: Spec }
 
 // Returns the spare's id.
-export mutation add_spare(edit db: State, edit tx: Tx, details: PartDetails) -> Text {
+export mutation add_spare(
+  edit db: State,
+  edit tx: Tx,
+  zone: ServerZone,
+  details: PartDetails,
+) -> Text {
   claim if succeeds {
     db.parts.row(result) is some(part) and (part.spec, part.place) == (details.spec, Place.in_store)
   }
 
+  claim if succeeds {
+    db.parts.row(result)?.ashore == TimeAshore { since: zone.to_local(old tx.now).date }
+  }
+
   access.check_harbormaster(tx, "add a spare")
-  add(edit db, edit tx, details, :in_store)
+  add(edit db, edit tx, details, :in_store, zone.to_local(tx.now).date)
 }
 
 // Saves a part that's new to the harbor, and returns its id.
-pub fn add(edit db: State, edit tx: Tx, details: PartDetails, place: Place) -> Text {
+pub fn add(edit db: State, edit tx: Tx, details: PartDetails, place: Place, today: Date) -> Text {
   id = tx.new_id()
   PartDetails { tag, spec } = details
   check_tag_is_free(db, tag)
   text = "put {tag}, {in_full(spec)}, in {db.place_name(place)}"
   last_move = logbook.write(edit db, edit tx, :plan, [id] + db.moorings_at([place]), text)
-  db.parts.insert(id, Part { tag, spec, place, last_move })
+  ashore = TimeAshore {}.after_move(place is :fitted(_), today)
+  db.parts.insert(id, Part { tag, spec, place, last_move, ashore })
   id
 }
 

@@ -1,6 +1,6 @@
 // The positions on a mooring, each of which holds one part.
 import calls { Edit, Seen }
-import server/backend { Tx }
+import server/backend { ServerZone, Tx }
 import ../share/gear { Spec }
 import ../share/wording { PositionName }
 import ./access
@@ -12,7 +12,13 @@ import ./state { Position, State }
 pub data Listing { name: PositionName, part: PartDetails }
 
 // Adds a position at the bottom of a mooring, with the part that's there. Returns the part's id.
-export mutation list_part(edit db: State, edit tx: Tx, mooring_id: Text, listing: Listing) -> Text {
+export mutation list_part(
+  edit db: State,
+  edit tx: Tx,
+  zone: ServerZone,
+  mooring_id: Text,
+  listing: Listing,
+) -> Text {
   claim if succeeds {
     db.parts.row(result) is some(part)
       and part.spec == listing.part.spec
@@ -22,8 +28,9 @@ export mutation list_part(edit db: State, edit tx: Tx, mooring_id: Text, listing
   }
 
   access.check_harbormaster(tx, "list a mooring's parts")
+  today = zone.to_local(tx.now).date
   position_id = add(edit db, edit tx, mooring_id, listing.name, listing.part.spec)
-  part_id = parts.add(edit db, edit tx, listing.part, :fitted(position_id))
+  part_id = parts.add(edit db, edit tx, listing.part, :fitted(position_id), today)
 
   // A new part has no readings, so it isn't worn out.
   prove if (old db).is_valid() {

@@ -2,6 +2,7 @@
 // `State.rules` gives the rule in words.
 import time
 import server/saved_state { Tx }
+import ../share/afloat { TimeAshore }
 import ../share/wear
 import ./access { is_harbormaster }
 import ./state { Position, Reading, State }
@@ -74,6 +75,17 @@ pub fn moves_are_logged(before: State, after: State) -> Bool {
     not before.log.has(part.last_move)
       and after.log.get(part.last_move) is some(entry)
       and entry.subjects.has(id)
+  })
+}
+
+// A rule can't know the harbor's date, so the mutations' own claims say which day is saved.
+pub fn stays_follow_moves(before: State, after: State) -> Bool {
+  after.parts.all_changes(before.parts, (_, was, now) => {
+    part = now else return true
+    earlier = was?.ashore else TimeAshore {}
+    if was?.place == part.place { return part.ashore == earlier }
+    (part.ashore.since is none) == (part.place is :fitted(_))
+      and earlier.past.all(stay => part.ashore.past.has(stay))
   })
 }
 

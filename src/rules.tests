@@ -1,5 +1,6 @@
 // These tests break each rule on purpose. The mutations never do, so nothing else would notice if a
 // rule were weakened or removed.
+import ../share/afloat { Stay, TimeAshore }
 import ../share/gear { Spec }
 import ../share/wording
 import ./roles { Role }
@@ -20,8 +21,10 @@ fn position(mooring_id: Str, spec: Spec = chain) -> Position {
   Position { mooring_id, name: "Riser", rank: 0, spec }
 }
 
+const last_year = Stay { from: time.Date { ..day, year: 2026 }, until: day }
+
 fn part(tag: wording.Tag, place: Place, spec: Spec = chain) -> Part {
-  Part { tag, spec, place, last_move: "old" }
+  Part { tag, spec, place, last_move: "old", ashore: TimeAshore { past: [last_year] } }
 }
 
 fn reading(author_id: Str) -> Reading { Reading { day, thickness: 15.0, author_id, place: "A1" } }
@@ -91,7 +94,8 @@ test "only a harbormaster can give a mooring its first position" {
 // Saves a part, with an entry in the logbook for its move.
 fn put_logged(edit db: State, id: Str, moved: Part) {
   db.log.put("new", entry("ann", [id]))
-  db.parts.put(id, Part { ..moved, last_move: "new" })
+  ashore = moved.ashore.after_move(moved.place is :fitted(_), day)
+  db.parts.put(id, Part { ..moved, last_move: "new", ashore })
 }
 
 test "no part is deleted, and only a harbormaster chooses its discard thickness" {
@@ -174,6 +178,18 @@ test "every move is written in the logbook" {
   expect not is_allowed(:admin, db => {
     put_logged(edit db, "c1", part("C-1", :in_store))
     db.log.put("new", entry("ann", ["another part"]))
+  })
+}
+
+test "every move ashore begins a stay, every fitting ends it, and no stay is forgotten" {
+  (fitted, landed) =
+    (TimeAshore { past: [last_year] }, TimeAshore { past: [last_year], since: day })
+  place = each(Place.in_store, Place.scrapped, Place.fitted("gap"), Place.fitted("riser"))
+  ashore = each(fitted, landed, TimeAshore {}, TimeAshore { since: day })
+  is_right = ashore == if place is :fitted(_) { fitted } else { landed }
+  expect is_right == is_allowed(:admin, db => {
+    db.log.put("new", entry("ann", ["c1"]))
+    db.parts.put("c1", Part { ..part("C-1", place), last_move: "new", ashore })
   })
 }
 

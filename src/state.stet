@@ -8,6 +8,7 @@ import unicode
 import server/members
 import server/saved_state
 import server/store
+import ../share/afloat { TimeAshore }
 import ../share/gear { Spec, Thickness }
 import ../share/wear { Measurement }
 import ../share/wording { BoatName, MooringName, Note, PositionName, Tag }
@@ -46,7 +47,13 @@ pub type Place = in_store | fitted(position_id: Text) | scrapped
 
 // `place` is the only record of where a part is, so there's no way to save one on two moorings.
 // `last_move` is the id of the logbook's entry for how it got there.
-pub data Part { tag: Tag, spec: Spec, place: Place, last_move: Text }
+pub data Part {
+  tag: Tag,
+  spec: Spec,
+  place: Place,
+  last_move: Text,
+  ashore: TimeAshore = TimeAshore {},
+}
 
 pub data PartIndexes {
   tag: store.Index<Text>,
@@ -172,6 +179,12 @@ pub State is saved_state.Stored {
     kept_moves =
       tx.keeps_rule("every move is written in the logbook", rules.moves_are_logged(before, after))
     proved require kept_moves
+
+    kept_stays = tx.keeps_rule(
+      "every move ashore begins a stay, every fitting ends it, and no stay is forgotten",
+      rules.stays_follow_moves(before, after),
+    )
+    proved require kept_stays
 
     kept_in_place = tx.keeps_rule(
       "a position that holds a part stays on its mooring",
