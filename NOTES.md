@@ -9,9 +9,6 @@ The owner should settle these before a release.
 - **Does a part with fewer than two inspections need work?** No, even if its one reading is right at its
   discard thickness. It's shown as "Can't project yet", and its mooring is neither called sound nor put
   on the work list for it. It could be projected from its thickness when new, given a date for that.
-- **Does time ashore count as wear?** Yes, the rate is per calendar day. A part that lost 3 mm in one
-  year afloat and then spent three in the store is projected at a quarter of its real rate. The app could
-  count only the days that it was fitted.
 
 ## Rules that always hold
 ### Who may do what
@@ -29,7 +26,11 @@ The owner should settle these before a release.
 ### Wear
 - A part has up to two lines. One runs through its last two inspections. Its **steady line** runs to its
   thinnest inspection (the latest, if several are equal), from the latest that's at least 90 days
-  before that. With no such inspection, it has no steady line.
+  afloat before that. With no such inspection, it has no steady line.
+- The steady line counts only days afloat, for its rate and as it's carried forward. A stay in the store or
+  as scrap takes off the days from the date that the part was put or added there to the date that it was
+  fitted, or to today. Every other day is afloat, including those before the part was entered and all from
+  today on. The line through the last two inspections counts every day.
 - A part is marked "won't last" if either line falls below its discard thickness by the next lift. So the
   steady line never clears a mark that the last two inspections give.
 - Every screen, preview and offer of a spare judges a part alike.

@@ -2,8 +2,13 @@
 
 A harbor's inspection log. The harbormaster lists each mooring's parts, their discard thicknesses and
 its next lift. Deckhands enter readings, and replace and move parts. The app charts each part's wear,
-projects it from the last two inspections, and makes a work list of what won't last until the lift.
-NOTES.md has the rules, and who may do what.
+projects it by two lines, and makes a work list of what won't last until the lift. One line runs through
+the last two inspections. The other, the steady line, spans at least 90 days afloat, and leaves out stays
+in the store or as scrap. NOTES.md has the rules, and who may do what.
+
+Stays go by the dates on which the moves were entered, so enter each move on the day that it's made.
+A stay that began before the app recorded stays counts as afloat, which can make that part's wear look
+slower than it is.
 
 ## Starting it
 It's written in Stet, and needs Node 22.15 or later for its tests and for `--watch`.

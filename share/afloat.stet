@@ -35,3 +35,28 @@ fn TimeAshore.ended_on(self, until: Date) -> Stays {
 
   if from.day_number() < until.day_number() { @past + [Stay { from, until }] } else { @past }
 }
+
+// It's 0 unless `to` is after `from`.
+pub fn days_afloat(stays: Stays, from: Date, to: Date) -> Int {
+  max(0, to.day_number() - from.day_number()) - days_ashore(stays, from, to)
+}
+
+pub fn days_ashore(stays: [Stay], from: Date, to: Date) -> Int {
+  stays.sum(it => it.days_within(from, to))
+}
+
+fn Stay.days_within(self, from: Date, to: Date) -> Int {
+  max(0, min(@until.day_number(), to.day_number()) - max(@from.day_number(), from.day_number()))
+}
+
+// The number of the last day that's no more than this many days afloat after `from`.
+pub fn last_day_within(stays: Stays, from: Date, days: Int) -> Int {
+  require days >= 0
+
+  var last = from.day_number() + days
+  for stay in stays {
+    if stay.from.day_number() <= last { last += stay.days_within(from, stay.until) }
+  }
+
+  last
+}

@@ -25,3 +25,9 @@ test "if the date goes back, no day is taken off twice, and none from today on" 
   expect ashore.stays(day(0)) == [] and ashore.stays(day(4)) == [stay(1, 4)]
   expect ashore.stays(day(9)) == [stay(1, 5), stay(5, 9)]
 }
+
+test "a part that goes ashore on its last good day is good until it's fitted again" {
+  stays: Stays = [stay(-9, 2), stay(5, 10)]
+  expect [2, 3, 4].map(it => last_day_within(stays, day(0), it) - 20_000) == [4, 10, 11]
+  expect [4, 5, 10, 11].map(it => days_afloat(stays, day(0), day(it))) == [2, 3, 3, 4]
+}

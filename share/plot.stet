@@ -1,6 +1,7 @@
 // Lays out the chart of a part's wear. Positions are percentages of the plot's width and height,
 // from its top left corner, so the chart can be any size while its labels stay legible.
 import time { Date }
+import ./afloat { Stays }
 import ./dates
 import ./gear { Millimeters, Spec }
 import ./wear { Measurement }
@@ -13,13 +14,19 @@ pub type Plot { first_day: Int, last_day: Int, low: Int, high: Int }
 
 // It has room for every inspection, today and the day that the part has to last until. The
 // thicknesses run from the part's size to below its discard thickness.
-pub fn Plot.new(spec: Spec, inspections: [Measurement], today: Date, until: Date) -> Plot {
+pub fn Plot.new(
+  spec: Spec,
+  inspections: [Measurement],
+  stays: Stays,
+  today: Date,
+  until: Date,
+) -> Plot {
   days = inspections.map(it => it.day.day_number()) + [today.day_number(), until.day_number()]
   (first, last) = (days.min() else never, days.max() else never)
   margin = max(20, (last - first) / 16)
 
   var tenths = inspections.map(it => it.thickness.units) + [spec.size.units, spec.discard.units]
-  if wear.projection(inspections, spec.discard) is some(line) {
+  if wear.projection(inspections, stays, spec.discard) is some(line) {
     tenths.push(line.thickness_on(until).units)
   }
 

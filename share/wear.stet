@@ -2,6 +2,7 @@
 // previews a change with it, so the two agree. It's all in whole days and tenths of a millimeter,
 // so no rounding can change a verdict.
 import time { Date }
+import ./afloat { Stays, days_afloat }
 import ./dates
 import ./gear { Millimeters, Thickness }
 
@@ -10,14 +11,15 @@ pub data Measurement { day: Date, thickness: Thickness }
 pub fn Measurement.text(self) -> Text { "{@thickness} mm on {dates.spelled(@day)}" }
 
 // A part has up to two lines. The last two inspections show a sudden turn for the worse, and the
-// steady line keeps the wear that a repeated or thicker reading would hide.
+// steady line keeps the wear that a repeated reading, a thicker one or time ashore would hide.
 pub type Basis = last_two | steady
 
 pub const days_for_a_steady_line = 90
 
-// The straight line through two of a part's inspections.
-pub data Trend { basis: Basis, earlier: Measurement, latest: Measurement }
-  where earlier.day.day_number() < latest.day.day_number()
+// The line through two of a part's inspections. It leaves out the days of `stays`, which only a
+// steady line has.
+pub data Trend { basis: Basis, earlier: Measurement, latest: Measurement, stays: Stays = [] }
+  where days_afloat(stays, earlier.day, latest.day) > 0
 
 // Returns the last inspection before the day with this number. A day's measurements are one
 // inspection, and the thinnest counts.
@@ -91,12 +93,13 @@ spec fn stands_for(inspection: Measurement, taken: Measurement) -> Bool {
 // The page and the work list are only given a part's inspections, and judge it by those.
 pub proof fn inspections_are_enough(
   measurements: [Measurement],
+  stays: Stays,
   discard: Thickness,
   next_lift: Date,
   today: Date,
 ) {
-  claim verdict(inspections(measurements), discard, next_lift, today)
-    == verdict(measurements, discard, next_lift, today)
+  claim verdict(inspections(measurements), stays, discard, next_lift, today)
+    == verdict(measurements, stays, discard, next_lift, today)
 
   found = inspections(measurements)
   prove is_worn_out(found, discard) == is_worn_out(measurements, discard)
@@ -129,19 +132,19 @@ pub fn last_two_line(measurements: [Measurement]) -> Trend? {
 }
 
 // The line to the thinnest inspection, from the last one that's long enough before it.
-pub fn steady_line(measurements: [Measurement]) -> Trend? {
+pub fn steady_line(measurements: [Measurement], stays: Stays) -> Trend? {
   latest = try thinnest_inspection(measurements)
   earlier = try last_inspection(measurements.filter(it => {
-    latest.day.day_number() - it.day.day_number() >= days_for_a_steady_line
+    days_afloat(stays, it.day, latest.day) >= days_for_a_steady_line
   }))
 
-  Trend { basis: :steady, earlier, latest }
+  Trend { basis: :steady, earlier, latest, stays }
 }
 
 // The line that the screens show: whichever runs out first, or the last two inspections on a tie.
-pub fn projection(measurements: [Measurement], discard: Thickness) -> Trend? {
+pub fn projection(measurements: [Measurement], stays: Stays, discard: Thickness) -> Trend? {
   last_two = try last_two_line(measurements)
-  steady = steady_line(measurements) else return last_two
+  steady = steady_line(measurements, stays) else return last_two
   if steady.last_day(discard) < last_two.last_day(discard) { steady } else { last_two }
 }
 
@@ -149,7 +152,7 @@ spec fn is_same(one: Measurement, other: Measurement) -> Bool {
   one.day.day_number() == other.day.day_number() and one.thickness == other.thickness
 }
 
-pub fn Trend.days(self) -> Int { @latest.day.day_number() - @earlier.day.day_number() }
+pub fn Trend.days(self) -> Int { days_afloat(@stays, @earlier.day, @latest.day) }
 
 // Steel doesn't grow back, so a part that reads thicker than before has lost nothing.
 pub fn Trend.loss(self) -> Millimeters {
@@ -159,7 +162,7 @@ pub fn Trend.loss(self) -> Millimeters {
 // The projected thickness, rounded down. For a day that isn't after `latest`, it's what was
 // measured then.
 pub fn Trend.thickness_on(self, day: Date) -> Millimeters {
-  days_ahead = max(0, day.day_number() - @latest.day.day_number())
+  days_ahead = days_afloat(@stays, @latest.day, day)
   worn = (@loss().units * days_ahead).ceil_div(@days())
   Millimeters.units(max(0, @latest.thickness.units - worn))
 }
@@ -168,34 +171,29 @@ pub fn Trend.thickness_on(self, day: Date) -> Millimeters {
 // or won't be within the calendar's range, as when it isn't wearing.
 pub fn Trend.good_until(self, discard: Thickness) -> Date? {
   if @latest.thickness < discard or @loss() == 0 { return none }
-  @latest.day.plus_days(@days_left(discard))
+  @latest.day.plus_days(@last_day(discard) - @latest.day.day_number())
 }
 
-// The number of that day, for comparing lines. A line that's too thin at `latest` has run out by
-// then.
-fn Trend.last_day(self, discard: Thickness) -> Int {
-  if @latest.thickness < discard { return @latest.day.day_number() - 1 }
-  if @loss() == 0 { return Int.max_value() }
-  @latest.day.day_number() + @days_left(discard)
-}
-
-fn Trend.days_left(self, discard: Thickness) -> Int {
-  require @latest.thickness >= discard and @loss() > 0
-
-  // The date that's shown for a part agrees with its verdict, to the day.
-  claim every day: Date {
-    (@thickness_on(day) >= discard) == (day.day_number() <= @latest.day.day_number() + result)
+// The number of the last day on which the line isn't below `least`. One that's too thin at `latest`
+// has run out by then.
+fn Trend.last_day(self, least: Millimeters) -> Int {
+  // The date that's shown for a part agrees with its projected thickness, to the day.
+  claim if 0 < least <= @latest.thickness {
+    every day: Date {
+      (@thickness_on(day) >= least) == (day.day_number() <= result)
+    }
   }
 
-  (@latest.thickness.units - discard.units) * @days() / @loss().units
+  if @latest.thickness < least { return @latest.day.day_number() - 1 }
+  if @loss() == 0 { return Int.max_value() }
+  days_left = (@latest.thickness.units - least.units) * @days() / @loss().units
+  afloat.last_day_within(@stays, @latest.day, days_left)
 }
 
 // The day on which the line reaches nothing, or `limit` if that's sooner. A chart's line ends
 // there, so that it has the right slope.
 pub fn Trend.gone_by(self, limit: Date) -> Date {
-  if @loss() == 0 { return limit }
-  gone = @latest.day.plus_days(@latest.thickness.units * @days() / @loss().units) else return limit
-  if gone < limit { gone } else { limit }
+  Date.from_day_number(min(@last_day(0), limit.day_number()))
 }
 
 // The day that a mooring's parts have to last until. If its lift is overdue, they're still wearing.
@@ -218,6 +216,7 @@ pub fn is_worn_out(measurements: [Measurement], discard: Thickness) -> Bool {
 
 pub fn verdict(
   measurements: [Measurement],
+  stays: Stays,
   discard: Thickness,
   next_lift: Date,
   today: Date,
@@ -251,7 +250,7 @@ pub fn verdict(
     return :wont_last
   }
 
-  steady = steady_line(measurements) else return :unprojected
+  steady = steady_line(measurements, stays) else return :unprojected
   if steady.falls_below(discard, next_lift, today) { :wont_last } else { :sound }
 }
 

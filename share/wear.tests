@@ -3,7 +3,7 @@ fn date(text: Str) -> Date { Date.parse(text) else panic("that isn't a date") }
 fn on(day: Str, thickness: Thickness) -> Measurement { Measurement { day: date(day), thickness } }
 
 fn judge(measurements: [Measurement], discard: Thickness, lift: Str) -> Verdict {
-  verdict(measurements, discard, date(lift), today: date("2027-03-01"))
+  verdict(measurements, [], discard, date(lift), today: date("2027-03-01"))
 }
 
 // It loses 1 mm in 100 days, so it reaches 14 mm on July 20, 200 days after its last inspection.
@@ -72,7 +72,7 @@ test "the screens follow the line that runs out first, and the last two inspecti
     (16.5, :last_two, "2027-07-20"),
     (16.6, :last_two, "2027-06-16"),
   ] {
-    line = projection(steady() + [on("2026-11-12", halfway)], 14.0)
+    line = projection(steady() + [on("2026-11-12", halfway)], [], 14.0)
     expect line?.basis == basis and line?.good_until(14.0) == date(last_day)
   }
 }

@@ -45,9 +45,10 @@ export query spares(
     }
 
     if not part.spec.suits(position.spec) { continue }
-    verdict = wear.verdict(db.measurements(id), part.spec.discard, next_lift, today)
+    stays = part.ashore.stays(today)
+    verdict = wear.verdict(db.measurements(id), stays, part.spec.discard, next_lift, today)
     if verdict is not :worn_out {
-      found.push(Spare { id, part: survey.of_part(db, id, part), verdict })
+      found.push(Spare { id, part: survey.of_part(db, id, part, today), verdict })
     }
   }
 
@@ -63,7 +64,7 @@ spec fn Spare.is_true(self, db: State, position_id: Text, today: Date) -> Bool {
   is_spare_for(db, @id, position_id)
     and @verdict == truth.verdict_on(db, @id, position.mooring_id, today)
     and @part.id == @id
-    and @part.is_true(db)
+    and @part.is_true(db, today)
 }
 
 // `occupant` is the tag of the part that's there now.
@@ -95,11 +96,12 @@ export query destinations(
 
   (part, measurements, today) =
     (db.part(part_id), db.measurements(part_id), zone.to_local(now).date)
+  stays = part.ashore.stays(today)
   db.moorings.all().to_list().map(((id, mooring)) => Destination {
     id,
     name: mooring.name,
     boat: mooring.boat,
-    verdict: wear.verdict(measurements, part.spec.discard, mooring.next_lift, today),
+    verdict: wear.verdict(measurements, stays, part.spec.discard, mooring.next_lift, today),
     slots: slots_for(db, part, id),
     may_fit_extra: access.may_fit_extra(db, user.role, id),
   })

@@ -44,13 +44,13 @@ export query one(user: User, db: State, now: Now, zone: ServerZone, id: Text) ->
   claim if succeeds {
     result.today == zone.to_local(now).date
       and result.part.id == id
-      and result.part.is_true(db)
+      and result.part.is_true(db, result.today)
       and result.location.is_true(db, id, result.today)
   }
 
   (part, today) = (db.part(id), zone.to_local(now).date)
   PartRecord {
-    part: survey.of_part(db, id, part),
+    part: survey.of_part(db, id, part, today),
     location: locate(db, part, today),
     today,
     readings: db.readings.all()

@@ -1,5 +1,6 @@
 // What the screens are told about a mooring and its parts, as they stand today.
 import time { Date }
+import ../share/afloat { Stays }
 import ../share/condition { Condition }
 import ../share/wear { Measurement, Verdict }
 import ../share/wording { PositionName }
@@ -16,6 +17,7 @@ pub data PartSurvey {
   details: PartDetails,
   whereabouts: Whereabouts,
   inspections: List<Measurement>,
+  stays: Stays,
   good_until: Date?,
 }
 
@@ -37,14 +39,15 @@ pub data MooringSurvey {
   positions: List<PositionSurvey>,
 }
 
-// Whether it has this part's own tag, thicknesses and readings.
-pub spec fn PartSurvey.is_true(self, db: State) -> Bool {
+// Whether it has this part's own tag, thicknesses, readings and stays.
+pub spec fn PartSurvey.is_true(self, db: State, today: Date) -> Bool {
   part = db.parts.row(@id) else return false
   @details == PartDetails { tag: part.tag, spec: part.spec }
     and @whereabouts == Whereabouts { part_id: @id, last_move: part.last_move }
     and @inspections == wear.inspections(db.measurements(@id))
-    and @good_until
-      == wear.projection(db.measurements(@id), part.spec.discard)?.good_until(part.spec.discard)
+    and @stays == part.ashore.stays(today)
+    and @good_until == wear.projection(db.measurements(@id), @stays, part.spec.discard)
+      ?.good_until(part.spec.discard)
 }
 
 // Whether it has the part that's in the position now, and that part's verdict.
@@ -52,7 +55,7 @@ pub spec fn PositionSurvey.is_true(self, db: State, today: Date) -> Bool {
   @verdict == truth.verdict_in(db, @id, today)
     and @opening.spec == db.positions.row(@id)?.spec
     and @part?.id == db.part_at(@id)?.0
-    and if @part is some(part) { part.is_true(db) }
+    and if @part is some(part) { part.is_true(db, today) }
 }
 
 // Whether it has the mooring's own lift, each of its positions and no other, and its condition.
@@ -94,7 +97,7 @@ fn of_position(
     id,
     name: position.name,
     opening: fitting.opening(db, id),
-    part: db.part_at(id).map(((part_id, part)) => of_part(db, part_id, part)),
+    part: db.part_at(id).map(((part_id, part)) => of_part(db, part_id, part, today)),
     verdict: verdict_at(db, id, next_lift, today),
   }
 }
@@ -106,15 +109,29 @@ pub fn verdict_at(db: State, position_id: Str, next_lift: Date, today: Date) -> 
   }
 
   (part_id, part) = try db.part_at(position_id)
-  wear.verdict(db.measurements(part_id), part.spec.discard, next_lift, today)
+  wear.verdict(
+    db.measurements(part_id),
+    part.ashore.stays(today),
+    part.spec.discard,
+    next_lift,
+    today,
+  )
 }
 
-pub fn of_part(db: State, id: Str, part: Part) -> PartSurvey {
-  claim result.id == id and if db.parts.row(id) == part { result.is_true(db) }
+pub fn of_part(db: State, id: Str, part: Part, today: Date) -> PartSurvey {
+  claim result.id == id and if db.parts.row(id) == part { result.is_true(db, today) }
 
   details = PartDetails { tag: part.tag, spec: part.spec }
   whereabouts = Whereabouts { part_id: id, last_move: part.last_move }
-  measurements = db.measurements(id)
-  good_until = wear.projection(measurements, part.spec.discard)?.good_until(part.spec.discard)
-  PartSurvey { id, details, whereabouts, inspections: wear.inspections(measurements), good_until }
+  (measurements, stays) = (db.measurements(id), part.ashore.stays(today))
+  good_until =
+    wear.projection(measurements, stays, part.spec.discard)?.good_until(part.spec.discard)
+  PartSurvey {
+    id,
+    details,
+    whereabouts,
+    inspections: wear.inspections(measurements),
+    stays,
+    good_until,
+  }
 }

@@ -6,11 +6,12 @@ import ../share/gear { Thickness }
 import ../share/wear { Measurement, Verdict }
 import ./state { Part, State }
 
-// A part's verdict if it's on this mooring. That goes by its own readings and its own discard
+// A part's verdict if it's on this mooring. That goes by its own readings, stays and discard
 // thickness, whatever its position lists, and by this mooring's lift.
 pub spec fn verdict_on(db: State, part_id: Text, mooring_id: Text, today: Date) -> Verdict? {
   (part, mooring) = (try db.parts.row(part_id), try db.moorings.row(mooring_id))
-  wear.verdict(db.measurements(part_id), part.spec.discard, mooring.next_lift, today)
+  stays = part.ashore.stays(today)
+  wear.verdict(db.measurements(part_id), stays, part.spec.discard, mooring.next_lift, today)
 }
 
 // The verdict of the part that's in a position now, or none for a gap.

@@ -51,12 +51,12 @@ export query list(_user: User, db: State, now: Now, zone: ServerZone) -> List<Vi
   }
 
   moorings = needing_work(db, zone.to_local(now).date)
-  var spares = lightest_first(db)
+  var spares = lightest_first(db, zone.to_local(now).date)
   var visits = List<Visit>()
   for at, mooring in moorings {
     invariant visits.size == at
     invariant every i, visit in visits { visit.mooring == moorings[i] and visit.is_true(db) }
-    invariant every spare in spares { is_in_store(db, spare) }
+    invariant every spare in spares { is_in_store(db, spare, today) }
     invariant every id: Text {
       visits.sum(it => offers(it.jobs, id)) + on_hand(spares, id) <= 1
     }
@@ -123,20 +123,21 @@ fn deadline(mooring: MooringSurvey) -> Int {
 }
 
 // The store's parts. The lightest come first, so that a heavy one is left for where it's needed.
-fn lightest_first(db: State) -> List<PartSurvey> {
-  claim every spare in result { is_in_store(db, spare) }
+fn lightest_first(db: State, today: Date) -> List<PartSurvey> {
+  claim every spare in result { is_in_store(db, spare, today) }
   claim every id: Text { on_hand(result, id) <= 1 }
 
-  var spares = db.parts_in_store().map(((id, part)) => survey.of_part(db, id, part))
+  var spares = db.parts_in_store().map(((id, part)) => survey.of_part(db, id, part, today))
   spares.sort_by(it => it.details.spec.discard)
   spares
 }
 
 // Takes the spares that it offers out of `spares`.
 fn jobs_on(db: State, mooring: MooringSurvey, edit spares: List<PartSurvey>) -> List<Job> {
-  proved require mooring.is_true(db) and every spare in spares { is_in_store(db, spare) }
+  proved require mooring.is_true(db)
+    and every spare in spares { is_in_store(db, spare, mooring.today) }
   claim are_jobs_on(db, mooring, result)
-  claim every spare in spares { is_in_store(db, spare) }
+  claim every spare in spares { is_in_store(db, spare, mooring.today) }
   claim every id: Text {
     offers(result, id) + on_hand(spares, id) == on_hand(old spares, id)
   }
@@ -148,7 +149,7 @@ fn jobs_on(db: State, mooring: MooringSurvey, edit spares: List<PartSurvey>) -> 
       if is_to_do(db, done.id, mooring.today) { has_job(jobs, done.id) }
     }
 
-    invariant every spare in spares { is_in_store(db, spare) }
+    invariant every spare in spares { is_in_store(db, spare, mooring.today) }
     invariant every id: Text {
       offers(jobs, id) + on_hand(spares, id) == on_hand(old spares, id)
     }
@@ -175,9 +176,9 @@ fn take_spare(
 ) -> Offer? {
   proved require position.opening.spec == _db.positions.row(position.id)?.spec
   proved require mooring.details.next_lift == _db.moorings.row(mooring.id)?.next_lift
-  proved require every spare in spares { is_in_store(_db, spare) }
+  proved require every spare in spares { is_in_store(_db, spare, mooring.today) }
   claim if result is some(offer) { offer.would_do(_db, position.id, mooring) }
-  claim every spare in spares { is_in_store(_db, spare) }
+  claim every spare in spares { is_in_store(_db, spare, mooring.today) }
   claim every id: Text {
     on_hand(spares, id) == on_hand(old spares, id) - if result?.part_id == id { 1 } else { 0 }
   }
@@ -185,12 +186,14 @@ fn take_spare(
   (lift, today) = (mooring.details.next_lift, mooring.today)
   at = try spares.find_where(spare => {
     spare.details.spec.suits(position.opening.spec)
-      and not wear.verdict(spare.inspections, spare.details.spec.discard, lift, today).is_marked()
+      and not wear.verdict(spare.inspections, spare.stays, spare.details.spec.discard, lift, today)
+        .is_marked()
   })
 
   spare = spares.remove(at)
   proof wear.inspections_are_enough(
     _db.measurements(spare.id),
+    spare.stays,
     spare.details.spec.discard,
     lift,
     today,
@@ -240,8 +243,8 @@ spec fn Offer.would_do(self, db: State, position_id: Text, mooring: MooringSurve
     and truth.verdict_on(db, @part_id, mooring.id, mooring.today) is some(:sound | :unprojected)
 }
 
-spec fn is_in_store(db: State, spare: PartSurvey) -> Bool {
-  spare.is_true(db) and db.parts.row(spare.id)?.place == Place.in_store
+spec fn is_in_store(db: State, spare: PartSurvey, today: Date) -> Bool {
+  spare.is_true(db, today) and db.parts.row(spare.id)?.place == Place.in_store
 }
 
 spec fn has_position(mooring: MooringSurvey, id: Text) -> Bool {

@@ -90,8 +90,8 @@ pub view PositionRow(
 view Figures(part: PartSurvey, next_lift: Date, today: Date) {
   live discard = part.details.spec.discard
   live last = wear.last_inspection(part.inspections)
-  live projected =
-    wear.projection(part.inspections, @discard)?.thickness_on(wear.horizon(next_lift, today))
+  live projected = wear.projection(part.inspections, part.stays, @discard)
+    ?.thickness_on(wear.horizon(next_lift, today))
 
   <dl class="figures">
     <Figure label="Last reading" thickness={@last?.thickness} discard={@discard}/>

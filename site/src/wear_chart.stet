@@ -9,7 +9,7 @@ import ../../src/survey { PartSurvey }
 pub view WearChart(part: PartSurvey, today: Date, next_lift: Date?, is_small: Bool = false) {
   live spec = part.details.spec
   live until = wear.horizon(next_lift else today, today)
-  live plot = Plot(@spec, part.inspections, today, @until)
+  live plot = Plot(@spec, part.inspections, part.stays, today, @until)
   live points = part.inspections.map(it => @plot.point(it.day, it.thickness))
 
   <div class="chart" class.small={is_small}>
@@ -36,7 +36,7 @@ pub view WearChart(part: PartSurvey, today: Date, next_lift: Date?, is_small: Bo
             "Next lift"
           </text>
         }
-        if wear.projection(part.inspections, @spec.discard) is some(line) {
+        if wear.projection(part.inspections, part.stays, @spec.discard) is some(line) {
           <Projection
             plot={@plot}
             line={line}

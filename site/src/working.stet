@@ -17,7 +17,7 @@ pub view Working(part: PartSurvey, today: Date, next_lift: Date?) {
     </p>
   }
 
-  line = wear.projection(part.inspections, @discard)
+  line = wear.projection(part.inspections, part.stays, @discard)
 
   if doubt(part.inspections) is some(reason) { <p class="alert warning">{reason}</p> }
   if line is some(trend) { <p class="basis">{introduction(trend.basis)}</p> }
@@ -50,7 +50,7 @@ pub view Working(part: PartSurvey, today: Date, next_lift: Date?) {
       <Step label="Good until">{dates.spelled(day)}</Step>
     }
   </dl>
-  if @too_thin is none and wear.steady_line(part.inspections) is none {
+  if @too_thin is none and wear.steady_line(part.inspections, part.stays) is none {
     <p class="muted">
       "It can't be called sound without a steady line. That needs an inspection at least {wear.days_for_a_steady_line} days afloat before its thinnest."
     </p>
