@@ -68,7 +68,8 @@ The owner should settle these before a release.
 - A part that would be exactly at its discard thickness on the day of the lift isn't marked.
   Projected thicknesses are rounded down.
 - "Good until", the projected thickness, the chart and the working follow whichever line runs out first, or
-  the last two inspections on a tie. The working says which line it is.
+  the last two inspections on a tie. The working says which line it is, and how many days ashore it left
+  out since the first of its two inspections. On the chart, a steady line is level during a stay.
 - The sheet, the mooring and the part's screen warn if a part's last two inspections are under 30 days
   apart, or if the last is thicker. A thicker reading counts as no wear between those two.
 - A mooring is a list of positions, from the buoy down. A part that's moved or taken off leaves a gap,

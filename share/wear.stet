@@ -190,10 +190,12 @@ fn Trend.last_day(self, least: Millimeters) -> Int {
   afloat.last_day_within(@stays, @latest.day, days_left)
 }
 
-// The day on which the line reaches nothing, or `limit` if that's sooner. A chart's line ends
-// there, so that it has the right slope.
-pub fn Trend.gone_by(self, limit: Date) -> Date {
-  Date.from_day_number(min(@last_day(0), limit.day_number()))
+// The days on which a chart's line starts, bends and ends. It's level during each stay, and it ends
+// before `limit` if it reaches nothing, so that it has the right slope.
+pub fn Trend.corners(self, limit: Date) -> List<Date> {
+  end = Date.from_day_number(min(@last_day(0), limit.day_number()))
+  bends = @stays.flat_map(it => [it.from, it.until]).filter(day => @latest.day < day < end)
+  [@latest.day] + bends + [end]
 }
 
 // The day that a mooring's parts have to last until. If its lift is overdue, they're still wearing.

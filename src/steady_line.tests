@@ -3,11 +3,13 @@
 import calls { Edit, Seen }
 import test_tabs { css }
 import server/scenarios { TestClient, kill, start, wait }
+import ../share/gear { Thickness }
 import ./account { signed_in }
 import ./fitting
 import ./main { play }
 import ./moorings
 import ./part_record
+import ./survey { coordinate }
 import ./test_harbor {
   add_mooring, change_date, date, harbormaster, list_part, measure, mooring, opening_on, seen,
   stock,
@@ -48,7 +50,7 @@ test "measuring a marked part again the next day doesn't clear its mark" with te
     expect tab.texts(css(".working dd")) == [
       "18.0 mm on Jan 1, 2026",
       "15.0 mm on Jan 1, 2027",
-      "3.0 mm in 365 days",
+      "3.0 mm in 365 days afloat",
       "3.0 mm",
       "12.0 mm on Jan 1, 2028",
       "14.0 mm",
@@ -124,6 +126,57 @@ test "years in the store don't slow a part's rate of wear, before or after a res
       details = office.send(Server.moorings.update(a1, Edit.of(details, mooring("A1", lift))))
       expect_everywhere(office, a1, c1, if lift == "2027-09-01" { :sound } else { :wont_last })
     }
+  })
+}
+
+test "the working and the chart leave out the days ashore, before the thinnest inspection or after"
+    with test_tabs {
+  play(() => {
+    ((office, a1, c1), is_thinnest) = (refitted_riser(), each(true, false))
+    last: Thickness = if is_thinnest { 16.0 } else { 16.1 }
+    measure(office, c1, "2027-01-01", last)
+    tab = office.open_tab("/moorings/{a1}")
+    expect tab.texts(css(".figures dd")) == ["{last} mm", "13.0 mm", "14.0 mm"]
+    tab.click("C-1")
+    expect tab.texts(css(".working dd")) == [
+      "19.0 mm on Jan 1, 2023",
+      if is_thinnest { "16.0 mm on Jan 1, 2027" } else { "16.0 mm on Jan 1, 2024" },
+      "3.0 mm in 365 days afloat",
+      "1,096 days ashore",
+      "3.0 mm",
+      "13.0 mm on Jan 1, 2028",
+      "14.0 mm",
+      "Sep 1, 2027",
+    ]
+
+    // The projection stays at 16.0 until today, and only then falls.
+    falling = ".falls-short line:last-of-type"
+    expect tab.count(css(".projection line")) == if is_thinnest { 1 } else { 2 }
+    expect coordinate(tab, falling, "x1") == coordinate(tab, ".today", "x1")
+    expect coordinate(tab, falling, "y1") == coordinate(tab, ".inspection:nth-of-type(2)", "cy")
+    expect coordinate(tab, falling, "x2") == coordinate(tab, ".lift", "x1")
+  })
+}
+
+test "the previews of a figure and of a lift leave out the days ashore too" with test_tabs {
+  play(() => {
+    (office, a1, _) = refitted_riser()
+    tab = office.open_tab("/moorings/{a1}")
+    tab.click("Edit or set lift")
+    tab.type("Next lift", "2027-09-01")
+    expect tab.is_visible("With that date, C-1 must be replaced.")
+    tab.click("Cancel")
+
+    // That mark was from the last two inspections, which count every day, until this reading.
+    tab.click("Enter readings")
+    tab.type("Thickness of C-1", "16")
+    expect tab.texts(css("output > *")) == ["Replace: won't last", "Good until Sep 1, 2027"]
+    tab.click("Save readings")
+    tab.click("Edit or set lift")
+    tab.type("Next lift", "2027-09-01")
+    expect tab.is_visible("With that date, no part is marked for replacement.")
+    tab.type("Next lift", "2027-09-02")
+    expect tab.is_visible("With that date, C-1 must be replaced.")
   })
 }
 

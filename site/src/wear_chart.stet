@@ -65,10 +65,11 @@ pub view WearChart(part: PartSurvey, today: Date, next_lift: Date?, is_small: Bo
 
 view Projection(plot: Plot, line: Trend, until: Date, part: PartSurvey, is_labeled: Bool) {
   live thickness = line.thickness_on(until)
-  live end = plot.point(line.gone_by(until), @thickness)
+  live points = line.corners(until).map(day => plot.point(day, line.thickness_on(day)))
+  live end = @points[@points.size - 1]
 
   <g class="projection" class.falls-short={@thickness < part.details.spec.discard}>
-    <Segment from={plot.point(line.latest.day, line.latest.thickness)} to={@end}/>
+    for i in 1..@points.size { <Segment from={@points[i - 1]} to={@points[i]}/> }
     <circle cx="{@end.x}%" cy="{@end.y}%" r={if is_labeled { 5 } else { 3 }}/>
     if is_labeled {
       <text x="{@end.x}%" y="{@end.y}%" dx="9" dy="0.35em">"{@thickness}"</text>

@@ -1,5 +1,6 @@
 // Shows how a part's projection was worked out, so that anyone can check it.
 import time { Date }
+import ../../share/afloat
 import ../../share/dates
 import ../../share/wear { Basis, Measurement }
 import ../../src/survey { PartSurvey }
@@ -32,7 +33,12 @@ pub view Working(part: PartSurvey, today: Date, next_lift: Date?) {
       </Step>
       <Step label="Wear between them">
         "{trend.loss()} mm in {trend.days().with_noun("day", "days")}"
+        if is_steady { " afloat" }
       </Step>
+      left_out = afloat.days_ashore(trend.stays, trend.earlier.day, today)
+      if left_out > 0 {
+        <Step label="Left out">"{left_out.with_noun("day", "days")} ashore"</Step>
+      }
       <Step label="Wear in a year">
         "{(F64(trend.loss().units) * 36.5 / F64(trend.days())).to_fixed(1)} mm"
       </Step>
