@@ -13,14 +13,12 @@ pub table Condition | label: Str          | needs_work: Bool {
 
 // `verdicts` has one for each position, which is none for a gap.
 pub fn of_mooring(verdicts: [Verdict?], next_lift: Date, today: Date) -> Condition {
-  spec has_fault = any it in verdicts {
-    it is none or it == Verdict.worn_out or it == Verdict.wont_last
-  }
+  spec has_fault = any it in verdicts { it is none | some(:worn_out | :wont_last | :near_discard) }
 
   claim result.needs_work == (has_fault or verdicts.is_empty() or next_lift < today)
 
   claim (result is :has_marked_parts)
-    == any it in verdicts { it == Verdict.worn_out or it == Verdict.wont_last }
+    == any it in verdicts { it is some(:worn_out | :wont_last | :near_discard) }
 
   // Nobody is told that a mooring is sound unless every part of it is known to be.
   claim (result is :sound)

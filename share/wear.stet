@@ -204,13 +204,14 @@ pub fn horizon(next_lift: Date, today: Date) -> Date {
 }
 
 pub type Verdict =
-  | worn_out     // It has been measured below its discard thickness.
-  | wont_last    // It's projected to fall below that before the next lift.
-  | unprojected  // It isn't marked, but has no steady line.
+  | worn_out      // It has been measured below its discard thickness.
+  | wont_last     // It's projected to fall below that before the next lift.
+  | near_discard  // It has no steady line, and a quarter or less of its allowance for wear is left.
+  | unprojected   // It isn't marked, but has no steady line.
   | sound
 
 // Whether the part is marked for replacement.
-pub fn Verdict.is_marked(self) -> Bool { self is :worn_out | :wont_last }
+pub fn Verdict.is_marked(self) -> Bool { self is :worn_out | :wont_last | :near_discard }
 
 pub fn is_worn_out(measurements: [Measurement], discard: Thickness) -> Bool {
   measurements.any(it => it.thickness < discard)

@@ -93,7 +93,13 @@ pub fn Piece.good_until(self) -> Int? {
 pub fn Model.verdict(self, piece: Piece, buoy: Buoy) -> Verdict {
   if piece.is_worn_out() { return :worn_out }
   if piece.good_until() is some(day) and day < max(buoy.lift, @today) { return :wont_last }
-  if piece.steady_ends() is none { :unprojected } else { :sound }
+  if piece.steady_ends() is not none { return :sound }
+  quarter_mark = F64(piece.spec.size.units + 3 * piece.spec.discard.units) / 4.0
+  if piece.inspections().any(it => F64(it.1) <= quarter_mark) {
+    :near_discard
+  } else {
+    :unprojected
+  }
 }
 
 // It's none for a gap.
@@ -103,7 +109,10 @@ pub fn Model.verdict_in(self, slot: Slot) -> Verdict? {
 
 pub fn Model.condition(self, buoy: Buoy) -> Condition {
   verdicts = @slots_on(buoy).map(it => @verdict_in(it))
-  if verdicts.has(Verdict.worn_out) or verdicts.has(Verdict.wont_last) { return :has_marked_parts }
+  if verdicts.any(it => it is some(:worn_out | :wont_last | :near_discard)) {
+    return :has_marked_parts
+  }
+
   if verdicts.is_empty() or verdicts.has(none) { return :incomplete }
   if buoy.lift < @today { return :overdue }
   if verdicts.has(Verdict.unprojected) { :unprojected } else { :sound }

@@ -4,16 +4,17 @@ import ../../share/condition { Condition }
 import ../../share/wear { Verdict }
 
 pub table tone(verdict: Verdict) -> Literal {
-  :worn_out or :wont_last => "danger"
-  :unprojected            => "unknown"
-  :sound                  => "success"
+  :worn_out or :wont_last or :near_discard => "danger"
+  :unprojected                             => "unknown"
+  :sound                                   => "success"
 }
 
 table wording(verdict: Verdict) -> Str {
-  :worn_out    => "Replace: worn out"
-  :wont_last   => "Replace: won't last"
-  :unprojected => "Can't project yet"
-  :sound       => "Sound"
+  :worn_out     => "Replace: worn out"
+  :wont_last    => "Replace: won't last"
+  :near_discard => "Replace: near discard"
+  :unprojected  => "Can't project yet"
+  :sound        => "Sound"
 }
 
 pub view VerdictBadge(verdict: Verdict) {
