@@ -1,14 +1,7 @@
 # Notes
 
 ## Open questions
-The brief doesn't settle these. Each says what the app does today.
-
-### Those that can pass an unsafe mooring
-The owner should settle these before a release.
-
-- **Does a part with fewer than two inspections need work?** No, even if its one reading is right at its
-  discard thickness. It's shown as "Can't project yet", and its mooring is neither called sound nor put
-  on the work list for it. It could be projected from its thickness when new, given a date for that.
+None.
 
 ## Rules that always hold
 ### Who may do what
@@ -33,6 +26,9 @@ The owner should settle these before a release.
   today on. The line through the last two inspections counts every day.
 - A part is marked "won't last" if either line falls below its discard thickness by the next lift. So the
   steady line never clears a mark that the last two inspections give.
+- A part with no steady line that isn't otherwise marked is marked "near discard" if its thinnest inspection
+  leaves a quarter or less of the gap between its size and its discard thickness. It's then treated like one
+  that won't last. Any other unmarked part with no steady line is "Can't project yet".
 - Every screen, preview and offer of a spare judges a part alike.
 - A part is judged by its own discard thickness, even in a position that lists a lower one.
 - The next lift is the one that the harbormaster last set, even while the mooring is on deck. If it has
@@ -70,6 +66,8 @@ The owner should settle these before a release.
 - "Good until", the projected thickness, the chart and the working follow whichever line runs out first, or
   the last two inspections on a tie. The working says which line it is, and how many days ashore it left
   out since the first of its two inspections. On the chart, a steady line is level during a stay.
+- A part with no steady line still shows the projection of its last two inspections, which is drawn in gray
+  unless it falls short. A mooring's "Good until" names a part that's near discard.
 - The sheet, the mooring and the part's screen warn if a part's last two inspections are under 30 days
   apart, or if the last is thicker. A thicker reading counts as no wear between those two.
 - A mooring is a list of positions, from the buoy down. A part that's moved or taken off leaves a gap,
@@ -89,5 +87,5 @@ The owner should settle these before a release.
   ADMIN_EMAIL is the exception, and is always called "Admin" at first.
 - The work list puts moorings with a worn-out or missing part first, and then goes by the day on which
   a part runs out or the lift is due. It offers each job the lightest spare that suits and would not be
-  marked there.
+  marked there. A part that's near discard, with no day on which it runs out, goes by its mooring's lift.
 - "Today" is the date in the server's time zone.

@@ -4,7 +4,7 @@
 import time { Date }
 import ./afloat { Stays, days_afloat }
 import ./dates
-import ./gear { Millimeters, Thickness }
+import ./gear { Millimeters, Spec, Thickness }
 
 pub data Measurement { day: Date, thickness: Thickness }
 
@@ -94,15 +94,15 @@ spec fn stands_for(inspection: Measurement, taken: Measurement) -> Bool {
 pub proof fn inspections_are_enough(
   measurements: [Measurement],
   stays: Stays,
-  discard: Thickness,
+  spec: Spec,
   next_lift: Date,
   today: Date,
 ) {
-  claim verdict(inspections(measurements), stays, discard, next_lift, today)
-    == verdict(measurements, stays, discard, next_lift, today)
+  claim verdict(inspections(measurements), stays, spec, next_lift, today)
+    == verdict(measurements, stays, spec, next_lift, today)
 
   found = inspections(measurements)
-  prove is_worn_out(found, discard) == is_worn_out(measurements, discard)
+  prove is_worn_out(found, spec.discard) == is_worn_out(measurements, spec.discard)
   same_inspection_before(found, measurements, Int.max_value())
   if last_inspection(measurements) is some(latest) {
     same_inspection_before(found, measurements, latest.day.day_number())
@@ -217,22 +217,27 @@ pub fn is_worn_out(measurements: [Measurement], discard: Thickness) -> Bool {
   measurements.any(it => it.thickness < discard)
 }
 
+fn is_near_discard(measurements: [Measurement], spec: Spec) -> Bool {
+  allowance = spec.size.units - spec.discard.units
+  measurements.any(it => (it.thickness.units - spec.discard.units) * 4 <= allowance)
+}
+
 pub fn verdict(
   measurements: [Measurement],
   stays: Stays,
-  discard: Thickness,
+  spec: Spec,
   next_lift: Date,
   today: Date,
 ) -> Verdict {
-  spec is_measured_thin = any it in measurements { it.thickness < discard }
+  spec is_measured_thin = any it in measurements { it.thickness < spec.discard }
 
   // The brief's rule. A part is marked if the line through its last two inspections falls below its
   // discard thickness by the next lift, or by today.
   claim every earlier in measurements {
     every latest in measurements {
       if are_last_two(measurements, earlier, latest) {
-        falls = is_below_on(earlier, latest, discard, next_lift)
-          or is_below_on(earlier, latest, discard, today)
+        falls = is_below_on(earlier, latest, spec.discard, next_lift)
+          or is_below_on(earlier, latest, spec.discard, today)
         if falls { result.is_marked() }
       }
     }
@@ -248,12 +253,14 @@ pub fn verdict(
     }
   }
 
+  discard = spec.discard
   if is_worn_out(measurements, discard) { return :worn_out }
   if last_two_line(measurements)?.falls_below(discard, next_lift, today) == true {
     return :wont_last
   }
 
-  steady = steady_line(measurements, stays) else return :unprojected
+  steady = steady_line(measurements, stays)
+    else return if is_near_discard(measurements, spec) { :near_discard } else { :unprojected }
   if steady.falls_below(discard, next_lift, today) { :wont_last } else { :sound }
 }
 

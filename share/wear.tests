@@ -3,7 +3,8 @@ fn date(text: Str) -> Date { Date.parse(text) else panic("that isn't a date") }
 fn on(day: Str, thickness: Thickness) -> Measurement { Measurement { day: date(day), thickness } }
 
 fn judge(measurements: [Measurement], discard: Thickness, lift: Str) -> Verdict {
-  verdict(measurements, [], discard, date(lift), today: date("2027-03-01"))
+  chain = Spec { kind: :chain, size: 19.0, discard }
+  verdict(measurements, [], chain, date(lift), today: date("2027-03-01"))
 }
 
 // It loses 1 mm in 100 days, so it reaches 14 mm on July 20, 200 days after its last inspection.
@@ -32,7 +33,9 @@ test "a day's readings are one inspection, and the thinnest counts" {
 
 test "a part with fewer than two inspections isn't projected" {
   expect judge([], 14.0, "2027-06-01") is :unprojected
-  expect judge([on("2027-01-01", 16.0), on("2027-01-01", 14.0)], 14.0, "2027-06-01") is :unprojected
+  expect judge([on("2027-01-01", 16.0), on("2027-01-01", 15.3)], 14.0, "2027-06-01") is :unprojected
+  expect judge([on("2027-01-01", 16.0), on("2027-01-01", 14.0)], 14.0, "2027-06-01")
+    is :near_discard
 }
 
 test "a part that has been measured too thin stays marked" {

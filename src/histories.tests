@@ -2,7 +2,7 @@
 import random
 import time { Date }
 import ../share/afloat { Stays, TimeAshore }
-import ../share/gear { Millimeters }
+import ../share/gear { Millimeters, Spec }
 import ../share/wear { Measurement }
 import ./model_harbor { Buoy, Gauging, Model, Piece }
 import ./test_harbor { chain }
@@ -29,14 +29,16 @@ test "any history gets the model's verdict, for a lift on either side of its las
 
     last_day = piece.good_until() else today + 3650
     for lift in [today - 30, today + 365, last_day, last_day + 1] {
-      expect wear.verdict(measurements, stays, chain.discard, day(lift), day(today))
+      expect wear.verdict(measurements, stays, piece.spec, day(lift), day(today))
         == Model { today }.verdict(piece, Buoy { id: "", lift })
     }
   }
 }
 
 fn draw(edit dice: random.Rng) -> (Piece, Stays) {
-  var piece = Piece { id: "", tag: "", spec: chain, spot: :store }
+  // At 18 mm, 15 is exactly a quarter of the way from the discard thickness.
+  listed = Spec { ..chain, size: if dice.below(2) == 0 { 18.0 } else { 19.0 } }
+  var piece = Piece { id: "", tag: "", spec: listed, spot: :store }
   for _ in 0..dice.below(6) {
     (age, found) = (days_ago[dice.below(days_ago.size)], tenths[dice.below(tenths.size)])
     piece.gaugings.push(Gauging { day: today - age, tenths: found, author: :ann })

@@ -109,13 +109,7 @@ pub fn verdict_at(db: State, position_id: Str, next_lift: Date, today: Date) -> 
   }
 
   (part_id, part) = try db.part_at(position_id)
-  wear.verdict(
-    db.measurements(part_id),
-    part.ashore.stays(today),
-    part.spec.discard,
-    next_lift,
-    today,
-  )
+  wear.verdict(db.measurements(part_id), part.ashore.stays(today), part.spec, next_lift, today)
 }
 
 pub fn of_part(db: State, id: Str, part: Part, today: Date) -> PartSurvey {

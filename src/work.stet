@@ -186,7 +186,7 @@ fn take_spare(
   (lift, today) = (mooring.details.next_lift, mooring.today)
   at = try spares.find_where(spare => {
     spare.details.spec.suits(position.opening.spec)
-      and not wear.verdict(spare.inspections, spare.stays, spare.details.spec.discard, lift, today)
+      and not wear.verdict(spare.inspections, spare.stays, spare.details.spec, lift, today)
         .is_marked()
   })
 
@@ -194,7 +194,7 @@ fn take_spare(
   proof wear.inspections_are_enough(
     _db.measurements(spare.id),
     spare.stays,
-    spare.details.spec.discard,
+    spare.details.spec,
     lift,
     today,
   )

@@ -152,8 +152,9 @@ view SheetRow(row: Int, line: Line, mooring: MooringSurvey, day: Date, on.type) 
 view Preview(part: PartSurvey, mooring: MooringSurvey, reading: Measurement) {
   live discard = part.details.spec.discard
   live measurements = part.inspections + [reading]
-  live verdict =
-    wear.verdict(@measurements, part.stays, @discard, mooring.details.next_lift, mooring.today)
+  live verdict = wear.verdict(
+    @measurements, part.stays, part.details.spec, mooring.details.next_lift, mooring.today,
+  )
   live good_until = wear.projection(@measurements, part.stays, @discard)?.good_until(@discard)
 
   if slips.is_too_thick(reading.thickness, part.details.spec) {

@@ -110,18 +110,21 @@ fn good_until(mooring: MooringSurvey) -> (Text, Text) {
 
   if mooring.positions.any(it => it.part is none) { return ("Unknown", "a part is missing") }
 
+  near_discard = mooring.positions.first_where(it => it.verdict == :near_discard)?.part?.details.tag
+  warning = near_discard.map(it => "{it} is near discard")
   parts = mooring.positions.filter_map(it => it.part)
   limits = parts.filter_map(part => (try part.good_until, Text(part.details.tag)))
-  (day, tag) = limits.min_by(it => it.0) else return ("Unknown", "no wear has been measured yet")
+  (day, tag) =
+    limits.min_by(it => it.0) else return ("Unknown", warning else "no wear has been measured yet")
   if day < mooring.today {
     return ("Unsafe now", "{tag} was good until {dates.spelled(day)}")
   }
 
+  var reason = "set by {tag}"
   unknown = mooring.positions.count(it => it.verdict == :unprojected)
-  (
-    dates.spelled(day),
-    if unknown == 0 { "set by {tag}" } else { "set by {tag}, with {unknown} not projected" },
-  )
+  if unknown > 0 { reason += ", with {unknown} not projected" }
+  if warning is some(words) { reason += ", but {words}" }
+  (dates.spelled(day), reason)
 }
 
 view PartString(mooring: MooringSurvey, is_harbormaster: Bool) {

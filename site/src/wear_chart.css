@@ -14,6 +14,7 @@ text { fill: var(--muted-foreground); font-size: 0.8rem; font-variant-numeric: t
 .inspection { fill: var(--primary-text) }
 
 .projection { color: var(--success) }
+.projection.unsteady { color: var(--muted-foreground) }
 .projection.falls-short { color: var(--destructive) }
 .projection line { stroke: currentColor; stroke-width: 2; stroke-dasharray: 5 4 }
 .projection circle { fill: var(--background); stroke: currentColor; stroke-width: 2 }

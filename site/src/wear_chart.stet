@@ -68,7 +68,11 @@ view Projection(plot: Plot, line: Trend, until: Date, part: PartSurvey, is_label
   live points = line.corners(until).map(day => plot.point(day, line.thickness_on(day)))
   live end = @points[@points.size - 1]
 
-  <g class="projection" class.falls-short={@thickness < part.details.spec.discard}>
+  <g
+    class="projection"
+    class.unsteady={wear.steady_line(part.inspections, part.stays) is none}
+    class.falls-short={@thickness < part.details.spec.discard}
+  >
     for i in 1..@points.size { <Segment from={@points[i - 1]} to={@points[i]}/> }
     <circle cx="{@end.x}%" cy="{@end.y}%" r={if is_labeled { 5 } else { 3 }}/>
     if is_labeled {

@@ -2,6 +2,7 @@
 import icons { Icon }
 import time { Date }
 import ../../share/dates
+import ../../share/wear
 import ../../src/survey { PositionSurvey }
 import ../../src/work { Job, Visit }
 import ./layout { Shell }
@@ -99,6 +100,11 @@ fn reason(position: PositionSurvey, today: Date) -> Text {
   discard = part.details.spec.discard
   if part.inspections.first_where(it => it.thickness < discard) is some(found) {
     return "It measured {found.text()}, below its {discard} mm."
+  }
+
+  if position.verdict == :near_discard {
+    thinnest = wear.thinnest_inspection(part.inspections) else panic("it was marked for a reading")
+    return "It measured {thinnest.text()}, near its {discard} mm, and has no steady line yet."
   }
 
   day = part.good_until else panic("a part that won't last has a last day")
