@@ -2,7 +2,7 @@
 // previews a change with it, so the two agree. It's all in whole days and tenths of a millimeter,
 // so no rounding can change a verdict.
 import time { Date }
-import ./afloat { Stays, days_afloat }
+import ./afloat { Stays, count_afloat, days_afloat }
 import ./dates
 import ./gear { Millimeters, Spec, Thickness }
 
@@ -109,6 +109,15 @@ pub proof fn inspections_are_enough(
   }
 
   prove last_two_line(found) == last_two_line(measurements)
+  same_steady_line(found, measurements, stays)
+  prove is_near_discard(found, spec) == is_near_discard(measurements, spec)
+}
+
+proof fn same_steady_line(found: [Measurement], measurements: [Measurement], stays: Stays) {
+  require are_inspections(found, measurements)
+  claim steady_line(found, stays) == steady_line(measurements, stays)
+
+  prove thinnest_inspection(found) == thinnest_inspection(measurements)
 }
 
 proof fn same_inspection_before(found: [Measurement], measurements: [Measurement], limit: Int) {
@@ -133,6 +142,21 @@ pub fn last_two_line(measurements: [Measurement]) -> Trend? {
 
 // The line to the thinnest inspection, from the last one that's long enough before it.
 pub fn steady_line(measurements: [Measurement], stays: Stays) -> Trend? {
+  claim if result is some(line) {
+    line.stays == stays
+      and measurements.has(line.earlier)
+      and measurements.has(line.latest)
+      and are_steady_ends(measurements, stays, line.earlier, line.latest)
+  }
+
+  claim every earlier in measurements {
+    every thinnest in measurements {
+      if are_steady_ends(measurements, stays, earlier, thinnest) {
+        result is some(line) and is_same(line.earlier, earlier) and is_same(line.latest, thinnest)
+      }
+    }
+  }
+
   latest = try thinnest_inspection(measurements)
   earlier = try last_inspection(measurements.filter(it => {
     days_afloat(stays, it.day, latest.day) >= days_for_a_steady_line
@@ -162,6 +186,8 @@ pub fn Trend.loss(self) -> Millimeters {
 // The projected thickness, rounded down. For a day that isn't after `latest`, it's what was
 // measured then.
 pub fn Trend.thickness_on(self, day: Date) -> Millimeters {
+  claim never panics
+
   days_ahead = days_afloat(@stays, @latest.day, day)
   worn = (@loss().units * days_ahead).ceil_div(@days())
   Millimeters.units(max(0, @latest.thickness.units - worn))
@@ -230,26 +256,43 @@ pub fn verdict(
   today: Date,
 ) -> Verdict {
   spec is_measured_thin = any it in measurements { it.thickness < spec.discard }
-
-  // The brief's rule. A part is marked if the line through its last two inspections falls below its
-  // discard thickness by the next lift, or by today.
-  claim every earlier in measurements {
-    every latest in measurements {
-      if are_last_two(measurements, earlier, latest) {
-        falls = is_below_on(earlier, latest, spec.discard, next_lift)
-          or is_below_on(earlier, latest, spec.discard, today)
-        if falls { result.is_marked() }
-      }
-    }
+  spec falls = last_two_fall_below(measurements, spec.discard, next_lift)
+    or last_two_fall_below(measurements, spec.discard, today)
+    or steady_line_falls_below(measurements, stays, spec.discard, next_lift)
+    or steady_line_falls_below(measurements, stays, spec.discard, today)
+  spec has_steady_line = any earlier in measurements {
+    any thinnest in measurements { are_steady_ends(measurements, stays, earlier, thinnest) }
   }
 
-  // No later reading or odd date can pass a part that's been measured too thin, and none is
-  // projected on less than two days' readings.
-  claim if is_measured_thin { result.is_marked() }
+  spec is_in_last_quarter = any it in measurements {
+    4 * it.thickness.units <= spec.size.units + 3 * spec.discard.units
+  }
+
   claim (result is :worn_out) == is_measured_thin
+  claim (result is :wont_last) == (not is_measured_thin and falls)
+  claim if not is_measured_thin and not falls {
+    result
+      == if has_steady_line {
+        Verdict.sound
+      } else if is_in_last_quarter {
+        Verdict.near_discard
+      } else {
+        Verdict.unprojected
+      }
+  }
+
+  // No later reading or odd date can pass a part that's been measured too thin. None is projected
+  // on less than two days' readings, or called sound before it's been watched for 90 days.
+  claim if is_measured_thin { result.is_marked() }
   claim if result is :sound | :wont_last {
     any one in measurements {
       any other in measurements { one.day != other.day }
+    }
+  }
+
+  claim if result is :sound {
+    any one in measurements {
+      any other in measurements { one.day.day_number() + 90 <= other.day.day_number() }
     }
   }
 
@@ -267,10 +310,111 @@ pub fn verdict(
 fn Trend.falls_below(self, discard: Thickness, next_lift: Date, today: Date) -> Bool {
   require @latest.thickness >= discard
   claim result
-    == (is_below_on(@earlier, @latest, discard, next_lift)
-      or is_below_on(@earlier, @latest, discard, today))
+    == (is_below_afloat(@earlier, @latest, @stays, discard, next_lift)
+      or is_below_afloat(@earlier, @latest, @stays, discard, today))
 
+  claim if @stays.is_empty() {
+    result
+      == (is_below_on(@earlier, @latest, discard, next_lift)
+        or is_below_on(@earlier, @latest, discard, today))
+  }
+
+  claim result == (@last_day(discard) < max(next_lift.day_number(), today.day_number()))
+
+  proof rounding_is_harmless(self, discard, next_lift)
+  proof rounding_is_harmless(self, discard, today)
   @thickness_on(horizon(next_lift, today)) < discard
+}
+
+proof fn rounding_is_harmless(line: Trend, discard: Thickness, day: Date) {
+  require line.latest.thickness >= discard
+
+  spec is_below = line.thickness_on(day) < discard
+  claim is_below == is_below_afloat(line.earlier, line.latest, line.stays, discard, day)
+  claim if line.stays.is_empty() {
+    is_below == is_below_on(line.earlier, line.latest, discard, day)
+  }
+
+  claim is_below == (line.last_day(discard) < day.day_number())
+}
+
+// Nobody is shown a "Good until" that disagrees with the verdict beside it.
+pub proof fn good_until_agrees(
+  measurements: [Measurement],
+  stays: Stays,
+  spec: Spec,
+  next_lift: Date,
+  today: Date,
+) {
+  require not is_worn_out(measurements, spec.discard)
+  claim (verdict(measurements, stays, spec, next_lift, today) is :wont_last)
+    == (projection(measurements, stays, spec.discard)?.good_until(spec.discard) is some(day)
+      and day.day_number() < max(next_lift.day_number(), today.day_number()))
+
+  prove if steady_line(measurements, stays) is not none { last_two_line(measurements) is not none }
+
+  if projection(measurements, stays, spec.discard) is some(line) {
+    prove line.latest.thickness >= spec.discard
+    rounding_is_harmless(line, spec.discard, line.latest.day)
+    prove line.last_day(spec.discard) >= line.latest.day.day_number()
+    prove (verdict(measurements, stays, spec, next_lift, today) is :wont_last)
+      == (line.last_day(spec.discard) < max(next_lift.day_number(), today.day_number()))
+  }
+}
+
+// Steel doesn't grow back, so a later reading that's thicker never clears the steady line's mark.
+pub proof fn thicker_reading_clears_nothing(
+  measurements: [Measurement],
+  thicker: Measurement,
+  stays: Stays,
+  discard: Thickness,
+  day: Date,
+) {
+  require every it in measurements { it.day.day_number() <= thicker.day.day_number() }
+  require any it in measurements { it.thickness < thicker.thickness }
+  claim if steady_line_falls_below(measurements, stays, discard, day) {
+    steady_line_falls_below(measurements + [thicker], stays, discard, day)
+  }
+}
+
+pub spec fn last_two_fall_below(
+  measurements: [Measurement],
+  discard: Thickness,
+  day: Date,
+) -> Bool {
+  any earlier in measurements {
+    any latest in measurements {
+      are_last_two(measurements, earlier, latest) and is_below_on(earlier, latest, discard, day)
+    }
+  }
+}
+
+pub spec fn steady_line_falls_below(
+  measurements: [Measurement],
+  stays: Stays,
+  discard: Thickness,
+  day: Date,
+) -> Bool {
+  any earlier in measurements {
+    any thinnest in measurements {
+      are_steady_ends(measurements, stays, earlier, thinnest)
+        and is_below_afloat(earlier, thinnest, stays, discard, day)
+    }
+  }
+}
+
+spec fn are_steady_ends(
+  measurements: [Measurement],
+  stays: Stays,
+  earlier: Measurement,
+  thinnest: Measurement,
+) -> Bool {
+  end = thinnest.day.day_number()
+  is_thinnest(measurements, thinnest)
+    and count_afloat(stays, earlier.day.day_number(), end) >= 90
+    and every other in measurements {
+      count_afloat(stays, other.day.day_number(), end) < 90 or counts_over(earlier, other)
+    }
 }
 
 spec fn is_thinnest(measurements: [Measurement], found: Measurement) -> Bool {
@@ -280,7 +424,7 @@ spec fn is_thinnest(measurements: [Measurement], found: Measurement) -> Bool {
   }
 }
 
-pub spec fn are_last_two(
+spec fn are_last_two(
   measurements: [Measurement],
   earlier: Measurement,
   latest: Measurement,
@@ -293,7 +437,7 @@ pub spec fn are_last_two(
 
 // Whether the exact line is below `discard` on a day after the last inspection. Both sides are
 // multiplied by the days between the inspections, so that nothing is divided.
-pub spec fn is_below_on(
+spec fn is_below_on(
   earlier: Measurement,
   latest: Measurement,
   discard: Thickness,
@@ -303,4 +447,18 @@ pub spec fn is_below_on(
   ahead = day.day_number() - latest.day.day_number()
   lost = earlier.thickness.units - latest.thickness.units
   ahead > 0 and latest.thickness.units * between - lost * ahead < discard.units * between
+}
+
+// The same, counting only days afloat.
+spec fn is_below_afloat(
+  earlier: Measurement,
+  latest: Measurement,
+  stays: Stays,
+  discard: Thickness,
+  day: Date,
+) -> Bool {
+  between = count_afloat(stays, earlier.day.day_number(), latest.day.day_number())
+  ahead = count_afloat(stays, latest.day.day_number(), day.day_number())
+  lost = earlier.thickness.units - latest.thickness.units
+  latest.thickness.units * between - lost * ahead < discard.units * between
 }

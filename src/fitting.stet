@@ -59,6 +59,9 @@ export mutation fit(
   claim identical(db.readings, old db.readings)
   claim if succeeds { not part.value.is_current(db) }
   claim if succeeds { only_swaps(old db, db, part.value.part_id, into.value, fate) }
+  claim if succeeds {
+    truth.dates_moves(old db, db, zone.to_local(old tx.now).date)
+  }
 
   (part_id, position_id) = (part.value.part_id, into.value.position_id)
   saved = part_to_fit(db, part)
@@ -115,10 +118,15 @@ export mutation fit_new(
     }
   }
 
+  claim if succeeds {
+    truth.dates_moves(old db, db, zone.to_local(old tx.now).date)
+  }
+
   (position_id, today) = (into.value.position_id, zone.to_local(tx.now).date)
 
   // This comes first, so that a refusal says where the old part is, and not where it was going.
   parts.check_tag_is_free(db, tag)
+  prove is_unused(old db, tag)
   make_room(edit db, edit tx, into, fate, today)
   spec = db.position(position_id).spec
   if thickness < spec.discard {
@@ -170,6 +178,10 @@ export mutation fit_as_extra(
       and db.positions.row(id)?.mooring_id == mooring_id
   }
 
+  claim if succeeds {
+    truth.dates_moves(old db, db, zone.to_local(old tx.now).date)
+  }
+
   spec = part_to_fit(db, part).spec
   if db.moorings.has(mooring_id) and not access.may_fit_extra(db, tx.role, mooring_id) {
     fail calls.forbidden("The harbormaster has to list this mooring's parts first.")
@@ -208,6 +220,10 @@ export mutation put_ashore(
         == if fate is :keep { Place.in_store } else { Place.scrapped }
   }
 
+  claim if succeeds {
+    truth.dates_moves(old db, db, zone.to_local(old tx.now).date)
+  }
+
   saved = unmoved_part(db, part)
   if saved.place == fate.place() { return }
   if saved.place is :scrapped { access.check_harbormaster(tx, "bring back a scrapped part") }
@@ -219,6 +235,10 @@ fn Fate.place(self) -> Place {
 }
 
 pub fn move(edit db: State, edit tx: Tx, id: Str, to: Place, today: Date) {
+  claim if (old db).is_valid() and old db.parts.row(id) is not none and to is not :fitted(_) {
+    succeeds
+  }
+
   claim if succeeds {
     db.parts.differs_only_at(old db.parts, id)
       and old db.parts.row(id) is some(was)
@@ -237,6 +257,8 @@ pub fn move(edit db: State, edit tx: Tx, id: Str, to: Place, today: Date) {
 }
 
 fn make_room(edit db: State, edit tx: Tx, seen: Seen<Opening>, fate: Fate, today: Date) {
+  claim if (old db).is_valid() { succeeds == seen.value.is_current(old db) }
+
   check_opening(db, seen)
   if db.part_at(seen.value.position_id) is some((occupant_id, _)) {
     move(edit db, edit tx, occupant_id, fate.place(), today)

@@ -10,6 +10,7 @@ import ./logbook
 import ./spelling
 import ./state { Mooring, Place, State }
 import ./survey { MooringSurvey }
+import ./truth
 
 pub data Details { name: MooringName, boat: BoatName, note: Note, next_lift: Date }
 
@@ -86,6 +87,10 @@ export mutation remove(
   id: Text,
   seen: Seen<List<Opening>>,
 ) {
+  claim if succeeds {
+    truth.dates_moves(old db, db, zone.to_local(old tx.now).date)
+  }
+
   access.check_harbormaster(tx, "remove a mooring")
   name = db.mooring(id).name
   position_ids = db.positions_on(id).map(((position_id, _)) => position_id)
@@ -99,7 +104,7 @@ export mutation remove(
 fn clear_positions(edit db: State, edit tx: Tx, position_ids: [Text], today: Date) {
   claim if succeeds {
     only_added_to_log(old db, db, tx.user_id)
-      and only_took_parts_off(old db, db)
+      and only_took_parts_off(old db, db, today)
       and only_removed_gaps(old db, db)
       and every id in position_ids { db.positions.row(id) is none }
   }
@@ -107,7 +112,7 @@ fn clear_positions(edit db: State, edit tx: Tx, position_ids: [Text], today: Dat
   for at, position_id in position_ids {
     invariant tx.user_id == old tx.user_id and tx.role == old tx.role
     invariant only_added_to_log(old db, db, tx.user_id)
-    invariant only_took_parts_off(old db, db)
+    invariant only_took_parts_off(old db, db, today)
     invariant only_removed_gaps(old db, db)
     invariant every id in position_ids[..at] { db.positions.row(id) is none }
 
@@ -135,17 +140,18 @@ spec fn only_removed_gaps(before: State, after: State) -> Bool {
   }
 }
 
-spec fn only_took_parts_off(before: State, after: State) -> Bool {
+spec fn only_took_parts_off(before: State, after: State, today: Date) -> Bool {
   every id: Text {
-    after.parts.row(id) == before.parts.row(id) or was_taken_off(before, after, id)
+    after.parts.row(id) == before.parts.row(id) or was_taken_off(before, after, id, today)
   }
 }
 
-spec fn was_taken_off(before: State, after: State, id: Text) -> Bool {
+spec fn was_taken_off(before: State, after: State, id: Text, today: Date) -> Bool {
   before.parts.row(id) is some(was)
     and was.place is :fitted(_)
     and after.parts.row(id) is some(part)
     and part.place is :in_store
+    and part.ashore == was.ashore.after_move(false, today)
     and before.log.row(part.last_move) is none
     and after.log.row(part.last_move) is some(entry)
     and entry.subjects.has(id)

@@ -10,6 +10,7 @@ import ./fitting { Whereabouts }
 import ./logbook
 import ./spelling
 import ./state { Part, Place, Position, State }
+import ./truth
 
 pub data PartDetails { tag: Tag, spec: Spec }
 
@@ -25,7 +26,7 @@ export mutation add_spare(
   }
 
   claim if succeeds {
-    db.parts.row(result)?.ashore == TimeAshore { since: zone.to_local(old tx.now).date }
+    truth.dates_moves(old db, db, zone.to_local(old tx.now).date)
   }
 
   access.check_harbormaster(tx, "add a spare")

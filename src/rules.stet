@@ -83,9 +83,14 @@ pub fn stays_follow_moves(before: State, after: State) -> Bool {
   after.parts.all_changes(before.parts, (_, was, now) => {
     part = now else return true
     earlier = was?.ashore else TimeAshore {}
-    if was?.place == part.place { return part.ashore == earlier }
-    (part.ashore.since is none) == (part.place is :fitted(_))
-      and earlier.past.all(stay => part.ashore.past.has(stay))
+    (is_fitted, had_stay) = (part.place is :fitted(_), earlier.since is not none)
+    if part.ashore == earlier { return was?.place == part.place or had_stay != is_fitted }
+    TimeAshore { past, since } = part.ashore
+    if is_fitted {
+      had_stay and since is none and earlier.past.all(stay => past.has(stay))
+    } else {
+      not had_stay and past == earlier.past
+    }
   })
 }
 

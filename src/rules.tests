@@ -94,7 +94,7 @@ test "only a harbormaster can give a mooring its first position" {
 // Saves a part, with an entry in the logbook for its move.
 fn put_logged(edit db: State, id: Str, moved: Part) {
   db.log.put("new", entry("ann", [id]))
-  ashore = moved.ashore.after_move(moved.place is :fitted(_), day)
+  ashore = (db.parts.get(id)?.ashore else TimeAshore {}).after_move(moved.place is :fitted(_), day)
   db.parts.put(id, Part { ..moved, last_move: "new", ashore })
 }
 

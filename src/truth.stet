@@ -1,6 +1,7 @@
 // What the screens have to be told, in terms of the saved rows. The queries' claims use these, and
 // no code does, so a query that judges by the wrong readings, thickness or lift can't be proved.
 import time { Date }
+import ../share/afloat { TimeAshore }
 import ../share/condition { Condition }
 import ../share/gear { Thickness }
 import ../share/wear { Measurement, Verdict }
@@ -81,11 +82,20 @@ pub proof fn no_worn_part_is_passed(
   require db.positions.row(position_id)?.mooring_id == mooring_id
   require db.moorings.row(mooring_id)?.next_lift == next_lift
   require db.positions_on(mooring_id) returns _ and db.part_at(position_id) returns _
-  require db.measurements(part_id) returns _
+  require db.measurements(part_id) returns _ and part.ashore.stays(today) returns _
   require sums_up(db, mooring_id, today, verdicts, summary)
 
   claim if has_reading_below(db, part_id, part.spec.discard) { summary is :has_marked_parts }
-  claim if falls_below(db.measurements(part_id), part.spec.discard, next_lift) {
+  claim if wear.last_two_fall_below(db.measurements(part_id), part.spec.discard, next_lift) {
+    summary is :has_marked_parts
+  }
+
+  claim if wear.steady_line_falls_below(
+    db.measurements(part_id),
+    part.ashore.stays(today),
+    part.spec.discard,
+    next_lift,
+  ) {
     summary is :has_marked_parts
   }
 }
@@ -98,11 +108,12 @@ spec fn has_reading_below(db: State, part_id: Text, discard: Thickness) -> Bool 
   }
 }
 
-spec fn falls_below(measurements: [Measurement], discard: Thickness, lift: Date) -> Bool {
-  any earlier in measurements {
-    any latest in measurements {
-      wear.are_last_two(measurements, earlier, latest)
-        and wear.is_below_on(earlier, latest, discard, lift)
+// Whether each part that's been added or changed has that in its stays, as a move on this date.
+pub spec fn dates_moves(before: State, after: State, today: Date) -> Bool {
+  every id: Text {
+    if after.parts.row(id) is some(part) and before.parts.row(id) != part {
+      earlier = before.parts.row(id)?.ashore else TimeAshore {}
+      part.ashore == earlier.after_move(part.place is :fitted(_), today)
     }
   }
 }
