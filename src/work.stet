@@ -207,8 +207,7 @@ fn take_spare(
 spec fn is_to_do(db: State, position_id: Text, today: Date) -> Bool {
   db.positions.row(position_id) is some(position)
     and db.moorings.row(position.mooring_id) is not none
-    and truth.verdict_in(db, position_id, today) is none
-      | some(:worn_out | :wont_last | :near_discard)
+    and truth.verdict_in(db, position_id, today) is not some(:sound | :unprojected)
 }
 
 spec fn is_overdue(db: State, mooring_id: Text, today: Date) -> Bool {
