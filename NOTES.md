@@ -24,8 +24,8 @@ None.
   as scrap takes off the days from the date that the part was put or added there to the date that it was
   fitted, or to today. Every other day is afloat, including those before the part was entered and all from
   today on. The line through the last two inspections counts every day.
-- A part is marked "won't last" if either line falls below its discard thickness by the next lift. So the
-  steady line never clears a mark that the last two inspections give.
+- A part is marked "won't last" if either line falls below its discard thickness by the next lift, or by
+  today if that's later. So the steady line never clears a mark that the last two inspections give.
 - A part with no steady line that isn't otherwise marked is marked "near discard" if its thinnest inspection
   leaves a quarter or less of the gap between its size and its discard thickness. It's then treated like one
   that won't last. Any other unmarked part with no steady line is "Can't project yet".

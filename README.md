@@ -8,7 +8,7 @@ in the store or as scrap. NOTES.md has the rules, and who may do what.
 
 Stays go by the dates on which the moves were entered, so enter each move on the day that it's made.
 A stay that began before the app recorded stays counts as afloat, which can make that part's wear look
-slower than it is.
+slower than it is. Once a stay is saved, a release from before then won't start on the data.
 
 ## Starting it
 It's written in Stet, and needs Node 22.15 or later for its tests and for `--watch`.
@@ -25,11 +25,18 @@ there's an admin. Admins give out roles, and can demote or disable each other.
 
 ## What's proved
 ### What the screens are told
-- A part is marked if and only if one of its readings is below its discard thickness, or the line
-  through its last two inspections is below it by the next lift (or by today, if that's later). No part
-  is called sound without readings from two days.
+- A part is worn out if and only if one of its readings is below its discard thickness. Any other won't
+  last if and only if either line is below that by the next lift (or by today, if that's later). Of the
+  rest, just those with a steady line are sound, and the others are near discard if and only if a reading
+  leaves a quarter or less of the gap between their size and their discard thickness.
+- No part is called sound without readings at least 90 days apart. A later reading that's thicker than the
+  thinnest never clears the steady line's mark.
+- A part that isn't worn out won't last if and only if its "Good until" is before the lift or today.
+- The steady line counts just the days that are in no stay, and no stay runs past today. Each move, and
+  each new spare, goes into the part's stays under the harbor's date. From then on, its stays are just the
+  days that it ended ashore. What they are once the server's date has been set back is only tested.
 - Every verdict that the server sends goes by that part's own readings, wherever they were taken, less
-  those struck out. It goes by the part's own discard thickness, the lift of the mooring that it's on or
+  those struck out. It goes by the part's own thicknesses and stays, the lift of the mooring that it's on or
   is offered for, and the date in the server's time zone. A part that's ashore is otherwise only judged
   by whether it's worn out. src/truth.stet says this in terms of the saved rows.
 - The list of moorings has every mooring, with a verdict or a gap for each of its positions. A mooring
@@ -64,6 +71,7 @@ Each of these is also checked as a change is saved.
 - change a reading, other than to strike it out as its author or a harbormaster
 - change the logbook, or move a part without a new entry about it, even by moving its position. The
   entry's words are only tested.
+- put a part ashore without a stay, fit it without ending that stay, or lose one of its earlier stays
 - fit a scrapped or worn-out part, or one of the wrong kind or with too low a discard thickness for its
   position
 - leave a reading without its part, a fitted part without its position, or a position without its mooring
@@ -81,19 +89,19 @@ A position holds one part, and no two tags or moorings' names differ only in cas
 world's earliest time zone.
 
 ## What's only tested
-- All that the page does with a reply, including the charts and its previews of a verdict. The "good until"
-  dates, the order of a mooring's positions, and which positions a part is offered.
+- All that the page does with a reply, including the charts and its previews of a verdict. Which line is
+  shown on a tie, the order of a mooring's positions, and where a part is offered, including as an extra.
 - That strangers see nothing, that nobody joins uninvited or takes a name that's in use, and that deckhands
   can't see email addresses.
 - Which names and tags count as the same. The claim about fitting a new part shares that with the code.
 - Deckhands who act at once, lost replies, crashes and failing disks.
 
 src/model.tests has the crew do random work on the whole server and on a plain model, and compares what's
-accepted and what each query says. test/large_harbor.mjs runs the built server with 300 moorings and 18,000
-readings.
+accepted and what each query says. src/histories.tests compares the arithmetic with that model on many more
+histories. test/large_harbor.mjs runs the built server with 300 moorings and 18,000 readings.
 
 ## Finding your way
-- share/ has the arithmetic, which both sides use. Start with wear.stet.
+- share/ has the arithmetic, which both sides use. Start with wear.stet. afloat.stet counts days afloat.
 - src/ is the server. state.stet has the saved data and its rules, and fitting.stet moves parts.
   truth.stet has what the queries' claims compare their answers with.
 - site/src/ is the page, which starts in app.stet.
