@@ -8,10 +8,11 @@ None.
 - Nobody sees or changes anything without signing in, and nobody joins without an invitation.
 - Everyone who is signed in sees every mooring, part and reading, and the logbook.
 - A **deckhand** enters readings, strikes out their own, and replaces, moves, reorders, takes off and
-  scraps parts.
+  scraps parts. They also raise moorings, sign off lifts, and call off those that they raised.
 - A **harbormaster** does all that too. Only they can add, change or remove a mooring, set its next
-  lift, list a part, change a part's tag or discard thickness, remove a position, bring back a
-  scrapped part, strike out someone else's reading, invite deckhands or see email addresses.
+  lift or its lift interval, list a part, change a part's tag or discard thickness, remove a position, bring
+  back a scrapped part, strike out someone else's reading, call off someone else's lift, sign off with
+  something outstanding, invite deckhands or see email addresses.
 - Only a harbormaster can give a mooring its first position, so a deckhand can't fit an extra to one
   that has none.
 - An **admin** is a harbormaster who also gives out roles.
@@ -31,12 +32,29 @@ None.
   that won't last. Any other unmarked part with no steady line is "Can't project yet".
 - Every screen, preview and offer of a spare judges a part alike.
 - A part is judged by its own discard thickness, even in a position that lists a lower one.
-- The next lift is the one that the harbormaster last set, even while the mooring is on deck. If it has
-  passed, the mooring needs work, and its parts are projected to today.
+- If the next lift has passed, the mooring needs work, and its parts are projected to today.
 - A part that has been measured below its discard thickness is marked, and can't be fitted, whatever it
   reads later. Only striking out the low reading clears that.
 - No part is called sound unless it has a steady line, and both its lines last until the next lift.
-- A mooring is never called sound while a part is marked or missing, or its lift is overdue.
+- A mooring is never called sound while a part is marked, missing or not measured, or while it's on deck
+  or its lift is overdue.
+
+### Lifts
+- A mooring's **lift interval** is 1 to 60 whole months, and 12 unless it's been set. Changing it moves no date.
+- A mooring can be raised if it has positions and isn't on deck, so it has at most one lift under way. Its
+  next lift becomes today plus its interval, or that month's last day if it's too short.
+- A mooring that's on deck needs work and can't be removed. Its days on deck count as afloat.
+- A deckhand changes a next lift only by raising or calling off. Calling off puts back the date from before
+  the raising, unless a harbormaster has changed it since. Readings and moves stay.
+- What's **outstanding** is each gap, each marked part, each part with no reading dated on or after the day of
+  raising, and having no positions. Struck-out readings never count.
+- No deckhand signs off a lift with anything outstanding, even if someone changes the mooring or its readings
+  at that moment. A harbormaster can, with a reason, unless they weren't shown all of it. That clears no mark.
+- A sign-off or calling off from an out-of-date screen never ends a later lift.
+- A part that was on a mooring at its sign-off is "Not measured", in place of "Sound" or "Can't project yet",
+  for as long as it has no reading dated on or after that raising. That follows it to any mooring, which then
+  needs work. It isn't a mark, so its job takes no spare, and the part can be offered as one.
+- Each raising, sign-off and calling off is written in the logbook.
 
 ### Parts
 - A part is never on two moorings, even if two deckhands fit it at once. The second is told who got
@@ -51,6 +69,7 @@ None.
 - A part's readings follow it when it moves.
 - No part, reading or logbook entry is ever deleted. A wrong reading is struck out, and stays in view.
 - Nobody enters a reading in someone else's name, or for a day that hasn't come.
+- A signed-off lift's record never changes.
 
 ## Other rules that a user would notice
 - Thicknesses are in millimeters, to one decimal place, from 0.1 to 200.
@@ -85,7 +104,24 @@ None.
 - Anyone can change their own name, though not to someone else's. The change is logged. Nor can
   anyone be invited under a name that's taken, even by someone who has left. An admin who's added by
   ADMIN_EMAIL is the exception, and is always called "Admin" at first.
-- The work list puts moorings with a worn-out or missing part first, and then goes by the day on which
-  a part runs out or the lift is due. It offers each job the lightest spare that suits and would not be
-  marked there. A part that's near discard, with no day on which it runs out, goes by its mooring's lift.
+- A mooring's condition is the first that applies of "Replace parts", "Part missing", "On deck", "Lift overdue",
+  "Not measured", "Can't project yet" and "Sound". One that's on deck says so wherever it's listed, whatever
+  its condition.
+- The work list puts moorings that are on deck first. Among those, and among the rest, any with a worn-out or
+  missing part come first, and then it goes by the day on which a part runs out or the lift is due. It offers
+  each gap or marked part the lightest spare that suits and would not be marked there. A part that's near
+  discard, with no day on which it runs out, goes by its mooring's lift.
+- The work list's **coming lifts** are the moorings that aren't on deck, and are overdue or due within 60 days,
+  soonest first. Each shows the parts that would be marked if its next lift were one interval after its due
+  day, or after today if it's overdue. That marks nothing. They're totalled by each part's own kind and size,
+  whatever is in the store, and include those that are marked already.
+- The sheet warns if a mooring that isn't on deck is overdue or due within 30 days, and offers to raise it.
+  Any figures that have been typed stay.
+- A marked part only counts as shown to the harbormaster if it still has the mark that they saw. So their
+  sign-off is refused if a part that wouldn't last has since been found worn out.
+- A date that a harbormaster changes while a mooring is on deck stays when the lift is called off, even if
+  they've changed it back.
+- A mooring's screen lists its signed-off lifts, newest first. Each gives who raised it and signed it off, both
+  days, any reason that a harbormaster gave, the next lift, and each position's part, latest inspection and
+  verdict just after sign-off. People, positions and parts keep the names that they had then.
 - "Today" is the date in the server's time zone.

@@ -6,6 +6,9 @@ projects it by two lines, and makes a work list of what won't last until the lif
 the last two inspections. The other, the steady line, spans at least 90 days afloat, and leaves out stays
 in the store or as scrap. NOTES.md has the rules, and who may do what.
 
+Equal readings 90 days afloat apart show no wear, however thin the part. A chain that reads 18.0, then 14.0
+a year later, and then 14.0 after 90 more days is "Sound", though it's right at its discard thickness.
+
 Stays go by the dates on which the moves were entered, so enter each move on the day that it's made.
 A stay that began before the app recorded stays counts as afloat, which can make that part's wear look
 slower than it is. Once a stay is saved, a release from before then won't start on the data.
