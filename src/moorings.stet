@@ -3,6 +3,7 @@ import calls { Edit, Seen }
 import time { Date }
 import server/backend { Now, ServerZone, Tx, User }
 import ../share/dates
+import ../share/schedule { LiftInterval }
 import ../share/wording { BoatName, MooringName, Note }
 import ./access
 import ./fitting { Opening }
@@ -12,15 +13,21 @@ import ./state { Mooring, Place, State }
 import ./survey { MooringSurvey }
 import ./truth
 
-pub data Details { name: MooringName, boat: BoatName, note: Note, next_lift: Date }
+pub data Details {
+  name: MooringName,
+  boat: BoatName,
+  note: Note,
+  next_lift: Date,
+  interval: LiftInterval = 12,
+}
 
 pub fn Details.new(mooring: Mooring) -> Details {
-  Mooring { name, boat, note, next_lift } = mooring
-  Details { name, boat, note, next_lift }
+  Mooring { name, boat, note, next_lift, interval } = mooring
+  Details { name, boat, note, next_lift, interval }
 }
 
 fn Details.to_save(self) -> Mooring {
-  Mooring { name: @name, boat: @boat, note: @note, next_lift: @next_lift }
+  Mooring { name: @name, boat: @boat, note: @note, next_lift: @next_lift, interval: @interval }
 }
 
 // A lift that's further from today than this is taken for a mistyped year.
@@ -167,6 +174,11 @@ fn changes(was: Details, now: Details) -> List<Text> {
   if now.next_lift != was.next_lift {
     (from, to) = (dates.spelled(was.next_lift), dates.spelled(now.next_lift))
     found.push("changed the next lift of {now.name} from {from} to {to}")
+  }
+
+  if now.interval != was.interval {
+    months = now.interval.with_noun("month", "months")
+    found.push("changed the lift interval of {now.name} from {was.interval} to {months}")
   }
 
   found

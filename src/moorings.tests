@@ -1,3 +1,4 @@
+import calls { Edit }
 import test_tabs { css }
 import server/scenarios { anonymous, becomes_true }
 import ./account { joined }
@@ -79,5 +80,49 @@ test "the harbormaster sees which parts a later lift would mark, and saving it m
     expect tab.is_visible("With that date, C-1 must be replaced.")
     tab.click("Save")
     expect tab.texts(css(".position .badge")) == ["Replace: won't last", "Sound"]
+  })
+}
+
+test "a lift interval is 12 months until it's changed, to 1 to 60, which moves no date"
+    with test_tabs {
+  play(() => {
+    office = harbormaster()
+    tab = office.open_tab("/")
+    tab.click("Add a mooring")
+    expect tab.value("Lift interval (months)") == "12"
+    tab.type("Name", "A1")
+    tab.type("Next lift", "2027-06-01")
+    tab.click("Add")
+
+    tab.click("Edit or set lift")
+    for months in ["0", "61"] {
+      tab.type("Lift interval (months)", months)
+      tab.click("Save")
+      expect tab.is_visible("Enter a whole number of months, from 1 to 60.")
+    }
+
+    tab.type("Lift interval (months)", "60")
+    tab.click("Save")
+    expect tab.texts(css(".stats dd"))[0] == "Jun 1, 2027"
+    expect tab.texts(css(".log p")) == [
+      "hal changed the lift interval of A1 from 12 to 60 months.",
+      "hal added mooring A1, to be lifted on Jun 1, 2027.",
+    ]
+  })
+}
+
+test "the server refuses an interval of 0 or 61, and any from a deckhand" {
+  play(() => {
+    office = harbormaster()
+    for (months, status) in [(0, 400), (61, 400), (1, 200)] {
+      fields = `"name":"B2","boat":"","note":"","next_lift":"2027-06-01","interval":`
+      reply = office.post("/_calls/moorings/add", `{"mooring":{` + fields + "{months}}}")
+      expect reply.status() == status
+    }
+
+    (a1, was) = (add_mooring(office, "A1", "2027-06-01"), mooring("A1", "2027-06-01"))
+    change = Edit.of(was, Details { ..was, interval: 6 })
+    expect joined("ann").send(Server.moorings.update(a1, change)) fails e and e.kind is :forbidden
+    expect office.send(Server.moorings.one(a1)).details.interval == 12
   })
 }

@@ -10,6 +10,7 @@ import server/saved_state
 import server/store
 import ../share/afloat { TimeAshore }
 import ../share/gear { Spec, Thickness }
+import ../share/schedule { LiftInterval }
 import ../share/wear { Measurement }
 import ../share/wording { BoatName, MooringName, Note, PositionName, Tag }
 import ./invariants
@@ -21,7 +22,7 @@ import ./spelling
 pub type UserName = Text
   where not it.is_blank() and it.char_count() <= 100, "Enter a name of up to 100 characters."
 
-pub data Mooring { name: MooringName, boat: BoatName, note: Note, next_lift: time.Date }
+pub data Mooring { name: MooringName, boat: BoatName, note: Note, next_lift: time.Date, interval: LiftInterval = 12 }
 
 // `look` isn't unique, here or for parts, since rows from before it was added may share one.
 pub data MooringIndexes { name: store.Index<Text>, look: store.Index<Text> }

@@ -103,5 +103,8 @@ view MooringFields(edit details: Draft<Details>) {
     value={edit @details.note}
     placeholder="Where it lies, its depth or its sinker"
   />
-  <Field label="Next lift" type="date" value={edit @details.next_lift} required/>
+  <div class="field-pair">
+    <Field label="Next lift" type="date" value={edit @details.next_lift} required/>
+    <Field label="Lift interval (months)" inputmode="numeric" value={edit @details.interval} required/>
+  </div>
 }
