@@ -1,4 +1,10 @@
 // When a mooring is lifted.
+import time { Date }
 
 // The months from one lift to the next.
 pub type LiftInterval = Int where 1 <= it <= 60, "Enter a whole number of months, from 1 to 60."
+
+// It's the last day of its month if that's too short.
+pub fn lift_after(day: Date, interval: LiftInterval) -> Date {
+  day.plus_months(interval) else panic("lifts are within years of today")
+}

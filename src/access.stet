@@ -2,7 +2,7 @@
 import calls
 import server/backend { Tx }
 import ./roles { Role }
-import ./state { Reading, State }
+import ./state { Raising, Reading, State }
 
 // An admin counts as a harbormaster too.
 pub fn is_harbormaster(rank: Int) -> Bool {
@@ -26,4 +26,8 @@ pub fn may_fit_extra(db: State, rank: Int, mooring_id: Str) -> Bool {
 
 pub fn may_strike(user_id: Str, rank: Int, reading: Reading) -> Bool {
   reading.author_id == user_id or is_harbormaster(rank)
+}
+
+pub fn may_call_off(user_id: Str, rank: Int, raising: Raising) -> Bool {
+  raising.author_id == user_id or is_harbormaster(rank)
 }

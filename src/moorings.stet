@@ -9,7 +9,7 @@ import ./access
 import ./fitting { Opening }
 import ./logbook
 import ./spelling
-import ./state { Mooring, Place, State }
+import ./state { Mooring, Place, Raising, State }
 import ./survey { MooringSurvey }
 import ./truth
 
@@ -22,12 +22,19 @@ pub data Details {
 }
 
 pub fn Details.new(mooring: Mooring) -> Details {
-  Mooring { name, boat, note, next_lift, interval } = mooring
+  Mooring { name, boat, note, next_lift, interval, raising: _ } = mooring
   Details { name, boat, note, next_lift, interval }
 }
 
-fn Details.to_save(self) -> Mooring {
-  Mooring { name: @name, boat: @boat, note: @note, next_lift: @next_lift, interval: @interval }
+fn Details.to_save(self, raising: Raising?) -> Mooring {
+  Mooring {
+    name: @name,
+    boat: @boat,
+    note: @note,
+    next_lift: @next_lift,
+    interval: @interval,
+    raising,
+  }
 }
 
 // A lift that's further from today than this is taken for a mistyped year.
@@ -49,7 +56,7 @@ export mutation add(edit db: State, edit tx: Tx, zone: ServerZone, mooring: Deta
   id = tx.new_id()
   check_name_is_free(db, id, mooring.name)
   check_lift(mooring.next_lift, zone.to_local(tx.now).date)
-  db.moorings.insert(id, mooring.to_save())
+  db.moorings.insert(id, mooring.to_save(none))
   lift = dates.spelled(mooring.next_lift)
   logbook.write(
     edit db,
@@ -77,11 +84,13 @@ export mutation update(
   saved = Details(db.mooring(id))
   mooring = change.over(saved)
   if mooring.name != saved.name { check_name_is_free(db, id, mooring.name) }
+  var raising = db.mooring(id).raising
   if mooring.next_lift != saved.next_lift {
     check_lift(mooring.next_lift, zone.to_local(tx.now).date)
+    raising = raising.map(it => Raising { ..it, was_due: none })
   }
 
-  db.moorings.put(id, mooring.to_save())
+  db.moorings.put(id, mooring.to_save(raising))
   for text in changes(saved, mooring) { logbook.write(edit db, edit tx, :plan, [id], text) }
   mooring
 }
@@ -99,7 +108,11 @@ export mutation remove(
   }
 
   access.check_harbormaster(tx, "remove a mooring")
-  name = db.mooring(id).name
+  Mooring { name, raising, .. } = db.mooring(id)
+  if raising is not none {
+    fail calls.invalid("{name} is on deck, so it can't be removed.")
+  }
+
   position_ids = db.positions_on(id).map(((position_id, _)) => position_id)
   seen.check_unchanged(position_ids.map(it => fitting.opening(db, it)))
   clear_positions(edit db, edit tx, position_ids, zone.to_local(tx.now).date)

@@ -6,6 +6,7 @@ import ./account_mail
 import ./choices
 import ./fitting
 import ./inventory
+import ./lifts
 import ./logbook
 import ./moorings
 import ./overview
@@ -32,6 +33,7 @@ pub fn add(edit router: backend.Router) {
   choices.add_routes(edit router)
   fitting.add_routes(edit router)
   inventory.add_routes(edit router)
+  lifts.add_routes(edit router)
   logbook.add_routes(edit router)
   moorings.add_routes(edit router)
   overview.add_routes(edit router)

@@ -5,14 +5,44 @@ import server/saved_state { Tx }
 import ../share/afloat { TimeAshore }
 import ../share/wear
 import ./access { is_harbormaster }
-import ./state { Position, Reading, State }
+import ./state { Mooring, Position, Raising, Reading, State }
 
 pub fn names_are_own(before: State, after: State, tx: Tx) -> Bool {
   is_harbormaster(tx.role) or after.names.all_changes(before.names, (id, _, _) => id == tx.user_id)
 }
 
 pub fn moorings_are_harbormasters(before: State, after: State, tx: Tx) -> Bool {
-  is_harbormaster(tx.role) or after.moorings.all_changes(before.moorings, (_, _, _) => false)
+  is_harbormaster(tx.role) or after.moorings.all_changes(before.moorings, (_, was, now) => {
+    (some(earlier), some(later)) = (was, now) else return false
+    is_raised(earlier, later, tx) or is_called_off(earlier, later, tx)
+  })
+}
+
+// A rule can't know the harbor's date, so `lifts.raise` claims which day is saved.
+fn is_raised(was: Mooring, now: Mooring, tx: Tx) -> Bool {
+  raising = now.raising else return false
+  was.raising is none
+    and raising.author_id == tx.user_id
+    and raising.was_due == was.next_lift
+    and raising.day.plus_months(was.interval) is some(next_lift)
+    and now == Mooring { ..was, next_lift, raising }
+}
+
+fn is_called_off(was: Mooring, now: Mooring, tx: Tx) -> Bool {
+  raising = was.raising else return false
+  raising.author_id == tx.user_id
+    and now == Mooring { ..was, next_lift: raising.was_due else was.next_lift, raising: none }
+}
+
+// Until a lift ends, all that can happen to it is to lose the date that calling it off puts back.
+pub fn raisings_last(before: State, after: State) -> Bool {
+  after.moorings.all_changes(before.moorings, (_, was, now) => {
+    earlier = was?.raising else return true
+    mooring = now else return false
+    later = mooring.raising else return true
+    later == Raising { ..earlier, was_due: none }
+      or (later == earlier and mooring.next_lift == was?.next_lift)
+  })
 }
 
 pub fn log_is_faithful(before: State, after: State, tx: Tx) -> Bool {

@@ -4,7 +4,7 @@ import ../share/afloat { Stay, TimeAshore }
 import ../share/gear { Spec }
 import ../share/wording
 import ./roles { Role }
-import ./state { Entry, Mooring, Part, Place, Reading }
+import ./state { Entry, Mooring, Part, Place, Raising, Reading }
 import ./test_harbor { chain }
 
 const day = time.Date { year: 2027, month: 3, day: 1 }
@@ -47,7 +47,10 @@ fn harbor() -> State {
 
 // Returns whether the rules let Ann make this edit to the harbor, if she has that role.
 fn is_allowed(role: Role, make_edit: fn(edit State)) -> Bool {
-  before = harbor()
+  is_allowed_in(harbor(), role, make_edit)
+}
+
+fn is_allowed_in(before: State, role: Role, make_edit: fn(edit State)) -> Bool {
   var after = copy before, tx = saved_state.fake_tx("ann", day.start_of_day(), role.rank())
   make_edit(edit after)
   saved_state.run_rules(before, after, edit tx)
@@ -66,6 +69,54 @@ test "only a harbormaster can set someone else's name" {
 test "only a harbormaster can add, change or remove a mooring" {
   expect is_for_harbormasters(db => db.moorings.put(each("a1", "c3"), mooring("C3")))
   expect is_for_harbormasters(db => db.moorings.remove("b2"))
+}
+
+const next_year = time.Date { ..day, year: 2028 }
+
+fn raised(author_id: Str, id: Str = "lift", was_due: time.Date? = day) -> Mooring {
+  Mooring {
+    ..mooring("A1"),
+    next_lift: next_year,
+    raising: Raising { id, author_id, day, was_due },
+  }
+}
+
+fn harbor_with(a1: Mooring) -> State {
+  var db = harbor()
+  db.moorings.put("a1", a1)
+  db
+}
+
+test "a deckhand raises a mooring in their own name, for one interval, and changes nothing else" {
+  expect is_allowed(:deckhand, db => db.moorings.put("a1", raised("ann")))
+  wrong = each(
+    raised("bo"),
+    raised("ann", was_due: none),
+    Mooring { ..raised("ann"), next_lift: day },
+    Mooring { ..raised("ann"), interval: 6 },
+    Mooring { ..raised("ann"), raising: none },
+  )
+  expect not is_allowed(:deckhand, db => db.moorings.put("a1", wrong))
+}
+
+test "a deckhand only calls off their own lift, and can't choose the date that's left" {
+  (raiser, was_due, next_lift) = (each("ann", "bo"), each(some(day), none), each(day, next_year))
+  before = harbor_with(raised(raiser, was_due: was_due))
+  expect is_allowed_in(before, :deckhand, db => db.moorings.put("a1", Mooring {
+    ..mooring("A1"),
+    next_lift,
+  })) == (raiser == "ann" and next_lift == (was_due else next_year))
+}
+
+test "a mooring that's on deck isn't removed or raised again" {
+  var before = harbor_with(raised("ann"))
+  before.moorings.put("b2", Mooring { ..raised("ann"), name: "B2" })
+  expect not is_allowed_in(before, :admin, db => db.moorings.remove("b2"))
+  expect not is_allowed_in(before, :admin, db => db.moorings.put("a1", raised("ann", id: "later")))
+
+  was_due = each(some(day), none)
+  redated = Mooring { ..raised("ann", was_due: was_due), next_lift: day }
+  expect is_allowed_in(before, :admin, db => db.moorings.put("a1", redated)) == (was_due is none)
 }
 
 test "the logbook is only added to, in one's own name" {

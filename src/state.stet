@@ -22,7 +22,19 @@ import ./spelling
 pub type UserName = Text
   where not it.is_blank() and it.char_count() <= 100, "Enter a name of up to 100 characters."
 
-pub data Mooring { name: MooringName, boat: BoatName, note: Note, next_lift: time.Date, interval: LiftInterval = 12 }
+// A lift that's under way. `id` tells it from the mooring's other lifts. `was_due` is the date that
+// calling it off puts back, and is none once a harbormaster has changed the next lift.
+pub data Raising { id: Text, author_id: Text, day: time.Date, was_due: time.Date? }
+
+// `raising` is the only record of a lift that's under way, so there's no way to save two.
+pub data Mooring {
+  name: MooringName,
+  boat: BoatName,
+  note: Note,
+  next_lift: time.Date,
+  interval: LiftInterval = 12,
+  raising: Raising? = none,
+}
 
 // `look` isn't unique, here or for parts, since rows from before it was added may share one.
 pub data MooringIndexes { name: store.Index<Text>, look: store.Index<Text> }
@@ -80,7 +92,7 @@ pub data Reading {
   struck_by: Text? = none,
 }
 
-pub type Topic = plan | reading | move
+pub type Topic = plan | reading | move | lift
 
 // A line of the logbook. `subjects` has the ids of the moorings and parts that it's about, and
 // `text` names them as they were called at the time.
@@ -137,10 +149,16 @@ pub State is saved_state.Stored {
     proved require kept_names
 
     kept_moorings = tx.keeps_rule(
-      "only a harbormaster can add, change or remove a mooring",
+      "only a harbormaster can add, change or remove a mooring, other than by a step of a lift",
       rules.moorings_are_harbormasters(before, after, tx),
     )
     proved require kept_moorings
+
+    kept_raisings = tx.keeps_rule(
+      "a mooring that's on deck isn't removed or raised again",
+      rules.raisings_last(before, after),
+    )
+    proved require kept_raisings
 
     kept_log = tx.keeps_rule(
       "the logbook is only added to, in one's own name",

@@ -1,9 +1,11 @@
 // What the scenes use to set up a harbor. In a scene, today is Monday, March 1, 2027.
-import calls { Seen }
+import calls { Edit, Seen }
 import time
 import server/scenarios { TestClient }
 import ../share/gear { Spec, Thickness }
+import ../share/schedule { LiftInterval }
 import ../share/wording { MooringName, PositionName, Tag }
+import ./account { joined }
 import ./fitting { Opening, Whereabouts }
 import ./moorings { Details }
 import ./parts { PartDetails }
@@ -23,6 +25,12 @@ pub fn change_date(from: Str, to: Str) {
 
 pub fn harbormaster() -> TestClient { invited("hal", :harbormaster).0 }
 
+// Sets the date to January 1, 2027, and returns the harbormaster and two deckhands, Dee and Bo.
+pub fn crew_at_new_year() -> (TestClient, TestClient, TestClient) {
+  change_date("2027-03-01", "2027-01-01")
+  (harbormaster(), joined("dee"), joined("bo"))
+}
+
 pub fn mooring(name: MooringName, next_lift: Str) -> Details {
   Details { name, boat: "", note: "", next_lift: date(next_lift) }
 }
@@ -30,6 +38,23 @@ pub fn mooring(name: MooringName, next_lift: Str) -> Details {
 // Returns the mooring's id.
 pub fn add_mooring(office: TestClient, name: MooringName, next_lift: Str) -> Text {
   office.send(Server.moorings.add(mooring(name, next_lift)))
+}
+
+pub fn due_on(crew: TestClient, mooring_id: Str) -> Text {
+  crew.send(Server.moorings.one(mooring_id)).details.next_lift.text()
+}
+
+pub fn set_lift(office: TestClient, mooring_id: Str, day: Str) {
+  was = office.send(Server.moorings.one(mooring_id)).details
+  _ = office.send(Server.moorings.update(mooring_id, Edit.of(was, Details {
+    ..was,
+    next_lift: date(day),
+  })))
+}
+
+pub fn set_interval(office: TestClient, mooring_id: Str, interval: LiftInterval) {
+  was = office.send(Server.moorings.one(mooring_id)).details
+  _ = office.send(Server.moorings.update(mooring_id, Edit.of(was, Details { ..was, interval })))
 }
 
 // Returns the part's id.

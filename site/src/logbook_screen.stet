@@ -55,6 +55,7 @@ view LogLine(line: Line) {
         :plan => icons.clipboard_list
         :reading => icons.ruler
         :move => icons.arrow_left_right
+        :lift => icons.anchor
       }}
     />
     <p><strong>{line.author}</strong>" {line.text}."</p>

@@ -105,6 +105,11 @@ view MooringFields(edit details: Draft<Details>) {
   />
   <div class="field-pair">
     <Field label="Next lift" type="date" value={edit @details.next_lift} required/>
-    <Field label="Lift interval (months)" inputmode="numeric" value={edit @details.interval} required/>
+    <Field
+      label="Lift interval (months)"
+      inputmode="numeric"
+      value={edit @details.interval}
+      required
+    />
   </div>
 }

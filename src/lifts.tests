@@ -1,0 +1,142 @@
+// Raising a mooring, and calling its lift off. Today is January 1, 2027, unless a test changes it.
+import calls { Seen }
+import tasks
+import server/scenarios { kill, start, wait }
+import ./fitting
+import ./main { play }
+import ./moorings
+import ./test_harbor {
+  add_mooring, change_date, crew_at_new_year, due_on, harbormaster, list_part, measure, opening_on,
+  seen, set_interval, set_lift, stock, tags_on, inspections_on,
+}
+import ./work
+
+with scenarios
+
+test "a mooring that's raised on August 31, with an interval of 6, is next lifted on February 29" {
+  play(() => {
+    change_date("2027-03-01", "2027-08-31")
+    office = harbormaster()
+    a1 = add_mooring(office, "A1", "2027-09-10")
+    _ = list_part(office, a1, "Riser", "C-1")
+    set_interval(office, a1, 6)
+    expect due_on(office, a1) == "2027-09-10"
+    _ = office.send(Server.lifts.raise(a1))
+    expect due_on(office, a1) == "2028-02-29"
+  })
+}
+
+test "a raising goes by the harbor's own date" {
+  play(() => {
+    (office, dee, _) = crew_at_new_year()
+    a1 = add_mooring(office, "A1", "2027-01-01")
+    _ = list_part(office, a1, "Riser", "C-1")
+
+    // At noon on January 1 in Greenwich, it's January 2 in Auckland.
+    wait(3h)
+    kill()
+    start(["TZ=NZDT-13"])
+    _ = dee.send(Server.lifts.raise(a1))
+    expect due_on(dee, a1) == "2028-01-02"
+  })
+}
+
+test "a mooring with no positions isn't raised, and one that's on deck isn't removed" {
+  play(() => {
+    (office, dee, _) = crew_at_new_year()
+    a1 = add_mooring(office, "A1", "2027-01-01")
+    expect office.send(Server.lifts.raise(a1)) fails e
+      and e.message == "The harbormaster has to list this mooring's parts first."
+
+    _ = list_part(office, a1, "Riser", "C-1")
+    lift = dee.send(Server.lifts.raise(a1))
+    removing = Server.moorings.remove(a1, Seen.of([opening_on(office, a1).value]))
+    expect office.send(removing) fails e and e.message == "A1 is on deck, so it can't be removed."
+    dee.send(Server.lifts.call_off(a1, lift))
+    office.send(removing)
+  })
+}
+
+test "only its raiser or a harbormaster calls a lift off, and its readings and moves stay" {
+  play(() => {
+    (office, dee, bo) = crew_at_new_year()
+    a1 = add_mooring(office, "A1", "2026-12-01")
+    _ = list_part(office, a1, "Riser", "C-1")
+    calling_off = Server.lifts.call_off(a1, dee.send(Server.lifts.raise(a1)))
+    bo.send(Server.fitting.fit_new(opening_on(bo, a1), "C-2", 19.0, :scrap))
+    expect bo.send(calling_off) fails e
+      and e.message == "Only dee or the harbormaster can call off this lift."
+
+    each(dee, office).send(calling_off)
+    expect due_on(bo, a1) == "2026-12-01"
+    expect tags_on(bo, a1) == ["C-2"] and inspections_on(bo, a1) == [1]
+    expect bo.send(Server.logbook.lines(a1, none)).items
+        .filter(it => it.topic is :lift)
+        .map(it => it.text)
+      == [
+        "called off the lift of A1, which is due on Dec 1, 2026",
+        "raised A1, to be lifted next on Jan 1, 2028",
+      ]
+  })
+}
+
+type Meanwhile = new_date | date_and_back | new_interval
+
+test "calling off keeps a date that the harbormaster has changed, and only such a date" {
+  play(() => {
+    (office, dee, _) = crew_at_new_year()
+    a1 = add_mooring(office, "A1", "2026-12-01")
+    _ = list_part(office, a1, "Riser", "C-1")
+    (lift, meanwhile) = (dee.send(Server.lifts.raise(a1)), each(Meanwhile.all))
+    if meanwhile is :new_interval {
+      set_interval(office, a1, 6)
+    } else {
+      set_lift(office, a1, "2027-06-01")
+    }
+
+    if meanwhile is :date_and_back { set_lift(office, a1, "2028-01-01") }
+    dee.send(Server.lifts.call_off(a1, lift))
+    expect due_on(dee, a1) == match meanwhile {
+      :new_date => "2027-06-01"
+      :date_and_back => "2028-01-01"
+      :new_interval => "2026-12-01"
+    }
+  })
+}
+
+test "if two raise a mooring at once, there's one lift, and the second is told who raised it" {
+  play(() => {
+    (office, dee, bo) = crew_at_new_year()
+    a1 = add_mooring(office, "A1", "2027-01-01")
+    _ = list_part(office, a1, "Riser", "C-1")
+    crew = [dee, bo]
+    simulate(only: [], () => {
+      replies = tasks.map_index(2, i => crew[i].post_call(Server.lifts.raise(a1)))
+      if replies[0].status() == 200 {
+        expect replies[1].contains("dee has already raised A1.")
+      } else {
+        expect replies[1].status() == 200 and replies[0].contains("bo has already raised A1.")
+      }
+
+      expect office.send(Server.logbook.lines(a1, none)).items.count(it => it.topic is :lift) == 1
+    })
+  })
+}
+
+test "a spare is offered for a gap until the mooring is raised, and again if that's called off" {
+  play(() => {
+    (office, dee, _) = crew_at_new_year()
+    a1 = add_mooring(office, "A1", "2027-02-01")
+    dee.send(Server.fitting.put_ashore(seen(dee, list_part(office, a1, "Riser", "C-1")), :scrap))
+
+    // It's good until July 2.
+    spare = stock(office, "C-2")
+    measure(dee, spare, "2026-01-01", 17.0)
+    measure(dee, spare, "2027-01-01", 15.0)
+    expect dee.send(Server.work.list())[0].jobs[0].spare?.tag == "C-2"
+    lift = dee.send(Server.lifts.raise(a1))
+    expect dee.send(Server.work.list())[0].jobs[0].spare is none
+    dee.send(Server.lifts.call_off(a1, lift))
+    expect dee.send(Server.work.list())[0].jobs[0].spare?.tag == "C-2"
+  })
+}
