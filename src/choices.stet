@@ -75,6 +75,7 @@ pub data Destination {
   key id: Text,
   name: Text,
   boat: Text,
+  is_on_deck: Bool,
   verdict: Verdict,
   slots: List<Slot>,
   may_fit_extra: Bool,
@@ -101,6 +102,7 @@ export query destinations(
     id,
     name: mooring.name,
     boat: mooring.boat,
+    is_on_deck: mooring.raising is not none,
     verdict: wear.verdict(measurements, stays, part.spec, mooring.next_lift, today),
     slots: slots_for(db, part, id),
     may_fit_extra: access.may_fit_extra(db, user.role, id),

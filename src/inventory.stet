@@ -49,8 +49,10 @@ fn row(db: State, id: Str, part: Part, today: Date) -> PartRow {
   }
 
   (keeping, place, verdict) = match part_record.locate(db, part, today) {
-    :fitted(fitting) =>
-      (Keeping.fitted, "{fitting.mooring} ({fitting.position})", some(fitting.verdict))
+    :fitted(fitting) => {
+      on_deck = if fitting.is_on_deck { ", on deck" } else { "" }
+      (Keeping.fitted, "{fitting.mooring} ({fitting.position}){on_deck}", some(fitting.verdict))
+    }
     :in_store => (Keeping.in_store, "In the store", ashore)
     :scrapped => (Keeping.scrapped, "Scrapped", ashore)
   }

@@ -1,10 +1,12 @@
 // Raising a mooring, and calling its lift off. Today is January 1, 2027, unless a test changes it.
 import calls { Seen }
 import tasks
+import test_tabs { css }
 import server/scenarios { kill, start, wait }
 import ./fitting
 import ./main { play }
 import ./moorings
+import ./overview { wearing }
 import ./test_harbor {
   add_mooring, change_date, crew_at_new_year, due_on, harbormaster, list_part, measure, opening_on,
   seen, set_interval, set_lift, stock, tags_on, inspections_on,
@@ -138,5 +140,38 @@ test "a spare is offered for a gap until the mooring is raised, and again if tha
     expect dee.send(Server.work.list())[0].jobs[0].spare is none
     dee.send(Server.lifts.call_off(a1, lift))
     expect dee.send(Server.work.list())[0].jobs[0].spare?.tag == "C-2"
+  })
+}
+
+test "a mooring that's on deck says so wherever it's listed, and comes first on the work list"
+    with test_tabs {
+  play(() => {
+    office = harbormaster()
+    (a1, b2, c3) = (
+      add_mooring(office, "A1", "2027-03-01"),
+      add_mooring(office, "B2", "2027-02-01"),
+      add_mooring(office, "C3", "2027-03-01"),
+    )
+    (_, c2) = (wearing(office, a1, "C-1", 13.0), wearing(office, b2, "C-2", 17.0))
+    wearing(office, c3, "C-3", 15.0)
+    for id in [b2, c3] { _ = office.send(Server.lifts.raise(id)) }
+
+    tab = office.open_tab("/")
+    expect tab.texts(css(".row-link")) == ["A1", "C3", "B2"]
+    expect tab.texts(css("td .badge")) == ["Replace parts", "Replace parts", "On deck", "On deck"]
+    expect tab.texts(css(".stats dd"))[0] == "3"
+    tab.visit("/work")
+    expect tab.texts(css(".visit h2, .visit .badge")) == ["C3", "On deck", "B2", "On deck", "A1"]
+    expect tab.texts(css(".visit li strong"))
+      == ["Replace C-3 · C-3", "Sign off its lift", "Sign off its lift", "Replace C-1 · C-1"]
+    tab.visit("/parts")
+    expect tab.is_visible("A1 (C-1)") and tab.is_visible("B2 (C-2), on deck")
+    tab.visit("/parts/{c2}")
+    expect tab.has_text(css("hgroup"), "mooring B2, which is on deck")
+    tab.click("Move to a mooring")
+    for (name, badges) in [("A1", 0), ("C3", 1)] {
+      tab.type("To mooring", name)
+      expect tab.count(css("[role=option] .badge", text: "On deck")) == badges
+    }
   })
 }

@@ -5,14 +5,16 @@ import random
 import time { Date }
 import server/scenarios { TestClient, kill, move_clock, start, wait }
 import ../share/gear { Spec, Thickness }
+import ../share/schedule { LiftInterval }
 import ../share/wear { Verdict }
 import ../share/wording { Tag }
 import ./account { joined, signed_in }
 import ./choices
 import ./fitting { Fate, Opening }
 import ./inventory
+import ./lifts
 import ./main { play }
-import ./model_harbor { Buoy, Gauging, Hand, Model, Piece, Slot, Spot }
+import ./model_harbor { Buoy, Gauging, Hand, Haul, Model, Piece, Slot, Spot, months_on }
 import ./moorings { Details }
 import ./overview
 import ./part_record
@@ -44,6 +46,9 @@ type Deed =
   | fit_as_extra
   | put_ashore
   | set_lift
+  | set_interval
+  | raise
+  | call_off
   | set_spec
   | remove_position
   | sleep
@@ -54,7 +59,7 @@ type Deed =
 const deeds: List<Deed> = [
   :measure, :measure, :measure, :measure, :strike, :strike, :fit, :fit, :fit, :fit_new,
   :fit_as_extra, :put_ashore, :put_ashore, :set_lift, :set_lift, :set_spec, :remove_position,
-  :sleep, :winter, :winter, :restart,
+  :sleep, :winter, :winter, :restart, :set_interval, :raise, :raise, :raise, :call_off,
 ]
 
 type Trial { crew: List<TestClient>, model: Model, dice: random.Rng }
@@ -63,7 +68,7 @@ test "the server accepts what a plain model does, and every query agrees with it
   set_time_limit(5m)
   play(() => {
     var trial = Trial(seed)
-    for _ in 0..40 {
+    for _ in 0..50 {
       trial.act()
       (piece, slot) = (trial.pick(trial.model.pieces), trial.pick(trial.model.slots))
       expect_same_moorings(trial.crew[0], trial.model)
@@ -120,6 +125,10 @@ fn Trial.act(edit self) {
     :fit_as_extra => @fit_as_extra(hand, at, @pick(@model.buoys))
     :put_ashore => @put_ashore(hand, at, fate)
     :set_lift => @set_lift(hand, @dice.below(@model.buoys.size), @pick(days_to_lift))
+    :set_interval =>
+      @set_interval(hand, @dice.below(@model.buoys.size), @pick([LiftInterval(1), 6, 60]))
+    :raise => @raise(hand, @dice.below(@model.buoys.size))
+    :call_off => if @pick_on_deck() is some(on_deck) { @call_off(hand, on_deck) }
     :set_spec => @set_spec(hand, at, @pick(specs))
     :remove_position => if @model.slots.size > 1 { @remove_position(hand, slot) }
     :sleep => {
@@ -203,7 +212,40 @@ fn Trial.set_lift(edit self, hand: Hand, at: Int, days: Int) {
   was = copy @crew[0].send(Server.moorings.one(id)).details
   change = Edit.of(was, Details { ..was, next_lift: day(@model.today + days) })
   if is_accepted(@crew[Int(hand)].post_call(Server.moorings.update(id, change)), hand is :hal) {
-    @model.buoys[at].lift = @model.today + days
+    edit buoy = @model.buoys[at]
+    if edit buoy.haul is some(haul) and buoy.lift != @model.today + days { haul.is_redated = true }
+    buoy.lift = @model.today + days
+  }
+}
+
+fn Trial.set_interval(edit self, hand: Hand, at: Int, interval: LiftInterval) {
+  id = copy @model.buoys[at].id
+  was = copy @crew[0].send(Server.moorings.one(id)).details
+  change = Edit.of(was, Details { ..was, interval })
+  if is_accepted(@crew[Int(hand)].post_call(Server.moorings.update(id, change)), hand is :hal) {
+    @model.buoys[at].months = interval
+  }
+}
+
+fn Trial.raise(edit self, hand: Hand, at: Int) {
+  buoy = copy @model.buoys[at]
+  raising = Server.lifts.raise(buoy.id)
+  if buoy.haul is not none or @model.slots_on(buoy).is_empty() {
+    _ = is_accepted(@crew[Int(hand)].post_call(raising), false)
+    return
+  }
+
+  haul = Haul { id: @crew[Int(hand)].send(raising), hand, day: @model.today, old_lift: buoy.lift }
+  @model.buoys[at] = Buoy { ..buoy, lift: months_on(@model.today, buoy.months), haul }
+}
+
+fn Trial.call_off(edit self, hand: Hand, at: Int) {
+  buoy = copy @model.buoys[at]
+  haul = buoy.haul else panic("it's on deck")
+  reply = @crew[Int(hand)].post_call(Server.lifts.call_off(buoy.id, haul.id))
+  if is_accepted(reply, hand is :hal or hand == haul.hand) {
+    @model.buoys[at].haul = none
+    if not haul.is_redated { @model.buoys[at].lift = haul.old_lift }
   }
 }
 
@@ -240,6 +282,7 @@ fn expect_same_moorings(crew: TestClient, model: Model) {
     verdicts = slots.map(it => model.verdict_in(it))
     expect rows[i].verdicts == verdicts and survey.positions.map(it => it.verdict) == verdicts
     expect rows[i].condition == model.condition(buoy) and survey.condition == model.condition(buoy)
+    expect (rows[i].next_lift, rows[i].is_on_deck) == (day(buoy.lift), buoy.haul is not none)
     expect survey.positions.map(it => (it.id, it.opening.spec, it.part?.id))
       == slots.map(it => (it.id, it.spec, model.piece_in(it)?.id))
   }
@@ -306,6 +349,13 @@ fn Trial.opening(self, slot: Slot) -> Seen<Opening> {
 }
 
 fn Trial.pick<T: Copy>(edit self, options: [T]) -> T { copy options[@dice.below(options.size)] }
+
+// Where one of the buoys that are on deck is in the model's list.
+fn Trial.pick_on_deck(edit self) -> Int? {
+  found =
+    List.filled_by(@model.buoys.size, at => Int(at)).filter(at => @model.buoys[at].haul is not none)
+  if found.is_empty() { none } else { @pick(found) }
+}
 
 fn Trial.next_tag(self) -> Tag { Tag("P-{@model.pieces.size}") }
 

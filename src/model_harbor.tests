@@ -1,5 +1,6 @@
 // A plain model of the harbor, written from NOTES.md. It calls none of the server's code, so that a
 // slip there can't be in both. Days are day numbers, and thicknesses are tenths of a millimeter.
+import time { Date }
 import ../share/condition { Condition }
 import ../share/gear { Spec }
 import ../share/wear { Verdict }
@@ -19,7 +20,11 @@ pub data Piece {
 }
 
 pub data Slot { id: Text, buoy_id: Text, spec: Spec }
-pub data Buoy { id: Text, lift: Int }
+
+// A lift that's under way.
+pub data Haul { id: Text, hand: Hand, day: Int, old_lift: Int, is_redated: Bool = false }
+
+pub data Buoy { id: Text, lift: Int, months: Int = 12, haul: Haul? = none }
 
 // Each list is in the order that its items were added.
 pub data Model {
@@ -114,13 +119,15 @@ pub fn Model.condition(self, buoy: Buoy) -> Condition {
   }
 
   if verdicts.is_empty() or verdicts.has(none) { return :incomplete }
+  if buoy.haul is not none { return :on_deck }
   if buoy.lift < @today { return :overdue }
   if verdicts.has(Verdict.unprojected) { :unprojected } else { :sound }
 }
 
 // The moorings that need work, most urgent first.
 pub fn Model.rounds(self) -> List<Buoy> {
-  @buoys.filter(it => @condition(it) is not :sound | :unprojected).sorted_by(it => @due(it))
+  found = @buoys.filter(it => @condition(it) is not :sound | :unprojected).sorted_by(it => @due(it))
+  found.filter(it => it.haul is not none) + found.filter(it => it.haul is none)
 }
 
 // The last day before a part runs out or the lift is missed. It's 0 if one is worn out or missing.
@@ -170,4 +177,17 @@ pub fn Model.end_day(edit self) {
   }
 
   @today += 1
+}
+
+// The last day, in the month that's this many on, that's no later in its month than `from` is.
+pub fn months_on(from: Int, months: Int) -> Int {
+  start = Date.from_day_number(from)
+  var found = from
+  for number in from..=from + 31 * months {
+    day = Date.from_day_number(number)
+    is_in_month = (day.year - start.year) * 12 + day.month - start.month == months
+    if is_in_month and day.day <= start.day { found = number }
+  }
+
+  found
 }

@@ -14,6 +14,7 @@ pub data MooringRow {
   name: Text,
   boat: Text,
   next_lift: Date,
+  is_on_deck: Bool,
   condition: Condition,
   verdicts: List<Verdict?>,
 }
@@ -36,6 +37,7 @@ export query harbor(_user: User, db: State, now: Now, zone: ServerZone) -> Harbo
 
 spec fn MooringRow.is_true(self, db: State, today: Date) -> Bool {
   @next_lift == db.moorings.row(@id)?.next_lift
+    and @is_on_deck == truth.is_on_deck(db, @id)
     and truth.sums_up(db, @id, today, @verdicts, @condition)
 }
 
@@ -43,7 +45,8 @@ fn row(db: State, id: Str, today: Date) -> MooringRow {
   claim succeeds == (db.moorings.row(id) is not none)
   claim if succeeds { result.id == id and result.is_true(db, today) }
 
-  Mooring { name, boat, next_lift, .. } = db.mooring(id)
+  Mooring { name, boat, next_lift, raising, .. } = db.mooring(id)
+  is_on_deck = raising is not none
   verdicts = db.positions_on(id)
     .map(((position_id, _)) => survey.verdict_at(db, position_id, next_lift, today))
   MooringRow {
@@ -51,7 +54,8 @@ fn row(db: State, id: Str, today: Date) -> MooringRow {
     name,
     boat,
     next_lift,
-    condition: condition.of_mooring(verdicts, next_lift, today),
+    is_on_deck,
+    condition: condition.of_mooring(verdicts, is_on_deck, next_lift, today),
     verdicts,
   }
 }

@@ -13,6 +13,7 @@ import ./truth
 pub data Fitting {
   mooring_id: Text,
   mooring: Text,
+  is_on_deck: Bool,
   position: Text,
   next_lift: Date,
   verdict: Verdict,
@@ -88,6 +89,7 @@ pub fn locate(db: State, part: Part, today: Date) -> Location {
   :fitted(Fitting {
     mooring_id,
     mooring: mooring.name,
+    is_on_deck: mooring.raising is not none,
     position: name,
     next_lift: mooring.next_lift,
     verdict,

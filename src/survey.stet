@@ -35,6 +35,7 @@ pub data MooringSurvey {
   key id: Text,
   details: Details,
   today: Date,
+  is_on_deck: Bool,
   condition: Condition,
   positions: List<PositionSurvey>,
 }
@@ -62,6 +63,7 @@ pub spec fn PositionSurvey.is_true(self, db: State, today: Date) -> Bool {
 pub spec fn MooringSurvey.is_true(self, db: State) -> Bool {
   positions = db.positions_on(@id)
   @details.next_lift == db.moorings.row(@id)?.next_lift
+    and @is_on_deck == truth.is_on_deck(db, @id)
     and truth.sums_up(db, @id, @today, @positions.map(it => it.verdict), @condition)
     and every i, position in @positions {
       position.id == positions[i].0 and position.is_true(db, @today)
@@ -74,12 +76,14 @@ pub fn of_mooring(db: State, id: Str, today: Date) -> MooringSurvey {
     result.id == id and result.today == today and result.is_true(db)
   }
 
-  details = Details(db.mooring(id))
+  mooring = db.mooring(id)
+  (details, is_on_deck) = (Details(mooring), mooring.raising is not none)
   positions = db.positions_on(id).map(
     ((position_id, position)) => of_position(db, position_id, position, details.next_lift, today)
   )
-  summed_up = condition.of_mooring(positions.map(it => it.verdict), details.next_lift, today)
-  MooringSurvey { id, details, today, condition: summed_up, positions }
+  summed_up =
+    condition.of_mooring(positions.map(it => it.verdict), is_on_deck, details.next_lift, today)
+  MooringSurvey { id, details, today, is_on_deck, condition: summed_up, positions }
 }
 
 fn of_position(

@@ -49,6 +49,10 @@ pub spec fn may_go_in(db: State, part_id: Text, position_id: Text) -> Bool {
     and not is_worn_out(db, part_id)
 }
 
+pub spec fn is_on_deck(db: State, mooring_id: Text) -> Bool {
+  db.moorings.row(mooring_id)?.raising is not none
+}
+
 // Whether these are the verdicts of all of a mooring's positions, and the condition that they give.
 pub spec fn sums_up(
   db: State,
@@ -60,7 +64,8 @@ pub spec fn sums_up(
   mooring = db.moorings.row(mooring_id) else return false
   positions = db.positions_on(mooring_id)
   verdicts.size == positions.size
-    and summary == condition.of_mooring(verdicts, mooring.next_lift, today)
+    and summary
+      == condition.of_mooring(verdicts, mooring.raising is not none, mooring.next_lift, today)
     and every i, verdict in verdicts { verdict == verdict_in(db, positions[i].0, today) }
 }
 

@@ -13,7 +13,8 @@ pub data Offer { part_id: Text, tag: Text }
 // A position that needs a part.
 pub data Job { key id: Text, position: PositionSurvey, spare: Offer? }
 
-// `jobs` is empty if all that's wrong is an overdue lift, or that no parts are listed.
+// `jobs` is empty if all that's wrong is an overdue or unfinished lift, or that no parts are
+// listed.
 pub data Visit { key id: Text, mooring: MooringSurvey, jobs: List<Job> }
 
 // The most urgent visit comes first, and has first pick of the spares.
@@ -31,10 +32,10 @@ export query list(_user: User, db: State, now: Now, zone: ServerZone) -> List<Vi
     }
   }
 
-  // Every mooring whose lift has passed has a visit.
+  // Every mooring that's on deck, or whose lift has passed, has a visit.
   claim if succeeds {
     every id: Text {
-      if is_overdue(db, id, today) {
+      if is_overdue(db, id, today) or truth.is_on_deck(db, id) {
         any visit in result { visit.id == id }
       }
     }
@@ -71,7 +72,7 @@ fn needing_work(db: State, today: Date) -> List<MooringSurvey> {
   claim succeeds
   claim if succeeds {
     every id: Text {
-      if is_overdue(db, id, today) {
+      if is_overdue(db, id, today) or truth.is_on_deck(db, id) {
         any it in result { it.id == id }
       }
     }
@@ -107,7 +108,7 @@ fn needing_work(db: State, today: Date) -> List<MooringSurvey> {
   }
 
   moorings.retain(it => it.condition.needs_work)
-  moorings.sort_by(deadline)
+  moorings.sort_by(it => (not it.is_on_deck, deadline(it)))
   moorings
 }
 

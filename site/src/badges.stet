@@ -27,13 +27,21 @@ pub fn verdict_options() -> List<FilterOption> {
 
 table condition_tone(condition: Condition) -> Literal {
   :has_marked_parts or :incomplete => "danger"
+  :on_deck                         => "primary"
   :overdue                         => "warning"
   :unprojected                     => "unknown"
   :sound                           => "success"
 }
 
-pub view ConditionBadge(condition: Condition) {
+// A more urgent condition doesn't hide that the mooring is on deck.
+pub view ConditionBadge(condition: Condition, is_on_deck: Bool) {
   <span class="badge {condition_tone(condition)}">{condition.label}</span>
+  if is_on_deck and condition is not :on_deck { <OnDeckBadge/> }
+}
+
+pub view OnDeckBadge() {
+  " "
+  <span class="badge {condition_tone(:on_deck)}">{Condition.on_deck.label}</span>
 }
 
 pub fn condition_options() -> List<FilterOption> {

@@ -98,7 +98,9 @@ view MooringTable(harbor: Harbor) {
           <a class="row-link" href="/moorings/{mooring.id}"><strong>{mooring.name}</strong></a>
           <span class="muted boat">{mooring.boat}</span>
         </span>
-        "condition" => <ConditionBadge condition={mooring.condition}/>
+        "condition" => <span>
+          <ConditionBadge condition={mooring.condition} is_on_deck={mooring.is_on_deck}/>
+        </span>
         "string" => <Links verdicts={mooring.verdicts}/>
         else => <Lift day={mooring.next_lift} today={harbor.today}/>
       }

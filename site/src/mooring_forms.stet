@@ -45,7 +45,7 @@ pub view EditMooringDialog(mooring: MooringSurvey, on.close) {
       <MooringFields details={edit @draft}/>
       if @draft.next_lift.value() is some(lift) { <LiftPreview mooring={mooring} lift={lift}/> }
       <footer>
-        <RemoveButton mooring={mooring}/>
+        if not mooring.is_on_deck { <RemoveButton mooring={mooring}/> }
         <button type="button" on.click={on.close()}>"Cancel"</button>
         <button class="primary">"Save"</button>
       </footer>

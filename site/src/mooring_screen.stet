@@ -26,7 +26,10 @@ view MooringScreen(id: Text) at "/moorings/{id}" in Shell {
   <title>"Mooring {@details.name}"</title>
   <header>
     <hgroup>
-      <h1>"Mooring {@details.name} " <ConditionBadge condition={@mooring.condition}/></h1>
+      <h1>
+        "Mooring {@details.name} "
+        <ConditionBadge condition={@mooring.condition} is_on_deck={@mooring.is_on_deck}/>
+      </h1>
       <p>{[@details.boat, @details.note].filter(it => not it.is_blank()).join(" · ")}</p>
     </hgroup>
     <div class="row">

@@ -8,7 +8,7 @@ import widgets/toasts
 import ../../src/choices { Destination, Slot }
 import ../../src/fitting { Fate }
 import ../../src/survey { PartSurvey }
-import ./badges { VerdictBadge }
+import ./badges { OnDeckBadge, VerdictBadge }
 import ./layout { DialogButtons }
 import ./replace_dialog { FateField }
 
@@ -38,6 +38,7 @@ pub view MoveDialog(part: PartSurvey, on.close) {
       >
         view row(mooring) {
           <span><strong>{mooring.name}</strong>" {mooring.boat}"</span>
+          if mooring.is_on_deck { <OnDeckBadge/> }
         }
       </combobox.Combobox>
     </label>

@@ -37,6 +37,7 @@ view PartScreen(id: Text) at "/parts/{id}" in Shell {
           :fitted(it) => {
             "{it.position} on "
             <a href="/moorings/{it.mooring_id}">"mooring {it.mooring}"</a>
+            if it.is_on_deck { ", which is on deck" }
           }
         }
       </p>

@@ -5,6 +5,7 @@ import ../../share/dates
 import ../../share/wear
 import ../../src/survey { PositionSurvey }
 import ../../src/work { Job, Visit }
+import ./badges { OnDeckBadge }
 import ./layout { Shell }
 
 view WorkScreen() at "/work" in Shell {
@@ -46,6 +47,7 @@ view VisitCard(visit: Visit) {
     <div class="row">
       <h2><a href="/moorings/{visit.id}">{@details.name}</a></h2>
       <span>{@details.boat}</span>
+      if visit.mooring.is_on_deck { <OnDeckBadge/> }
       <span class="muted end">"Lift {dates.spelled(@details.next_lift)}"</span>
     </div>
     <ul>
@@ -57,7 +59,14 @@ view VisitCard(visit: Visit) {
           </div>
         </li>
       }
-      if @details.next_lift < @today {
+      if visit.mooring.is_on_deck {
+        <li>
+          <div>
+            <strong>"Sign off its lift"</strong>
+            <small>"Its screen lists what's outstanding."</small>
+          </div>
+        </li>
+      } else if @details.next_lift < @today {
         <li>
           <div>
             <strong>"Lift it, or set the date of its next lift"</strong>
