@@ -1,13 +1,27 @@
 // A lift, from raising the mooring until it's signed off or called off. Changes take effect one at
 // a time, so what each of these checks is still so when it's saved.
 import calls
-import server/backend { ServerZone, Tx }
+import time { Date }
+import server/backend { ServerZone, Tx, User }
 import ../share/dates
 import ../share/schedule
 import ./access
 import ./account
 import ./logbook
 import ./state { Mooring, Raising, State }
+
+pub data UnderWay { id: Text, raised_by: Text, raised_on: Date, may_call_off: Bool }
+
+// It's none unless the mooring is on deck.
+export query under_way(user: User, db: State, mooring_id: Text) -> UnderWay? {
+  raising = try db.mooring(mooring_id).raising
+  UnderWay {
+    id: raising.id,
+    raised_by: account.name_of(db, raising.author_id),
+    raised_on: raising.day,
+    may_call_off: access.may_call_off(user.id, user.role, raising),
+  }
+}
 
 // Returns the lift's id.
 export mutation raise(edit db: State, edit tx: Tx, zone: ServerZone, mooring_id: Text) -> Text {

@@ -175,3 +175,37 @@ test "a mooring that's on deck says so wherever it's listed, and comes first on 
     }
   })
 }
+
+test "a deckhand raises a mooring from its screen, and calls off no lift but the one they were asked about"
+    with test_tabs {
+  play(() => {
+    (office, dee, bo) = crew_at_new_year()
+    a1 = add_mooring(office, "A1", "2026-12-01")
+    tab = dee.open_tab("/moorings/{a1}")
+    expect not tab.is_visible("Raise mooring")
+    wearing(office, a1, "C-1", 17.0)
+    wait(5s)
+    tab.click("Raise mooring")
+    expect tab.is_visible("Raised by dee on Jan 1, 2027") and not tab.is_visible("Raise mooring")
+    expect not bo.open_tab("/moorings/{a1}").is_visible("Call off")
+
+    tab.click("Call off")
+    is_raised_again = each(false, true)
+    if is_raised_again {
+      first = dee.send(Server.lifts.under_way(a1)) else panic("it's on deck")
+      office.send(Server.lifts.call_off(a1, first.id))
+      _ = dee.send(Server.lifts.raise(a1))
+      wait(5s)
+      expect not tab.is_visible("Call it off")
+    } else {
+      tab.click("Call it off")
+    }
+
+    expect (tab.texts(css("h1 .badge")), due_on(dee, a1))
+      == if is_raised_again {
+        (["On deck"], "2028-01-01")
+      } else {
+        (["Lift overdue"], "2026-12-01")
+      }
+  })
+}

@@ -9,7 +9,10 @@ import ./main { play }
 import ./moorings
 import ./part_record
 import ./positions
-import ./test_harbor { add_mooring, harbormaster, list_part, measure, opening_on, seen, stock }
+import ./test_harbor {
+  add_mooring, change_date, harbormaster, list_part, measure, opening_on, seen, set_interval,
+  set_lift, stock,
+}
 
 with scenarios, test_tabs
 
@@ -164,5 +167,32 @@ test "the sheet previews a verdict just if the figure will be saved, and it's th
     previewed = tab.texts(css("output .badge")).filter(it => not it.starts_with("Check the"))
     tab.click("Save readings")
     expect previewed == tab.texts(css(".position .badge"))
+  })
+}
+
+test "the warning of a near lift offers to raise the mooring, which keeps the typed figures" {
+  play(() => {
+    office = harbormaster()
+    a1 = add_mooring(office, "A1", "2027-03-31")
+    c1 = list_part(office, a1, "Riser", "C-1")
+    measure(office, c1, "2026-03-01", 16.0)
+
+    // After a month's interval the next lift is near again, but this one is under way.
+    set_interval(office, a1, 1)
+    change_date("2027-03-01", "2027-02-28")
+    tab = joined("ann").open_tab("/moorings/{a1}/inspect")
+    expect not tab.is_visible("Raise mooring")
+    set_lift(office, a1, "2027-03-01")
+    wait(5s)
+
+    // It's good for 19 more days.
+    tab.type("Thickness of C-1", "14.1")
+    expect tab.texts(css("output .badge")) == ["Sound"]
+    tab.click("Raise mooring")
+    if each(false, true) { tab.reload() }
+    expect tab.texts(css(".sheet .badge")) == ["On deck", "Replace: won't last"]
+    expect tab.count(css(".alert")) == 0 and readings_of(office, c1).size == 1
+    tab.click("Save readings")
+    expect readings_of(office, c1) == ["2026-03-01 16.0", "2027-02-28 14.1"]
   })
 }

@@ -1,4 +1,6 @@
 .sheet { width: 100%; max-width: 46rem; margin-inline: auto }
+.near-lift { display: flex; flex-wrap: wrap; align-items: center; gap: 0.5rem 1rem }
+.near-lift p { flex: 1 1 18rem; margin: 0 }
 .day { max-width: 12rem }
 ol { list-style: none; margin: 0; padding: 0; border-top: 1px solid var(--border) }
 li {

@@ -10,8 +10,9 @@ import ../../share/wear { Measurement }
 import ../../src/moorings
 import ../../src/readings
 import ../../src/survey { MooringSurvey, PartSurvey }
-import ./badges { VerdictBadge }
+import ./badges { OnDeckBadge, VerdictBadge }
 import ./layout { Field, Shell }
+import ./lift_panel { RaiseButton }
 import ./working { doubt }
 
 // If the lift is this near or has passed, it's probably the one that's under way. A part that's
@@ -47,6 +48,7 @@ view InspectionScreen(id: Text) at "/moorings/{id}/inspect" in Shell {
   // allow(unchecked-edit): It only adds readings, and suggests today as their day.
   <form
     id="sheet"
+    key={id}
     class="sheet"
     on.submit={
       count = await Server.readings.record(form)
@@ -56,13 +58,19 @@ view InspectionScreen(id: Text) at "/moorings/{id}/inspect" in Shell {
     }
   >
     <hgroup>
-      <h1>"Inspect {@mooring.details.name}"</h1>
+      <h1>
+        "Inspect {@mooring.details.name}" if @mooring.is_on_deck { <OnDeckBadge/> }
+      </h1>
       <p>"Measure each part where it's thinnest. Leave blank any that you didn't measure."</p>
     </hgroup>
-    if time.days_between(@mooring.today, @mooring.details.next_lift) <= days_to_be_this_lift {
-      <p class="alert warning">
-        "The next lift is still set for {dates.spelled(@mooring.details.next_lift)}. If this is that lift, go by each part's “Good until” until the harbormaster sets a new date."
-      </p>
+    if not @mooring.is_on_deck
+        and time.days_between(@mooring.today, @mooring.details.next_lift) <= days_to_be_this_lift {
+      <div class="alert warning near-lift">
+        <p>
+          "The next lift is still set for {dates.spelled(@mooring.details.next_lift)}. If this is that lift, raise the mooring, so that its parts are judged by the one after."
+        </p>
+        <RaiseButton mooring={@mooring}/>
+      </div>
     }
     <input hidden name="begun_on" aria-label="Begun on" on.input={@begun_on = Date.parse(value)}/>
     <Field

@@ -2,12 +2,14 @@
 import icons { Icon }
 import ../../share/dates
 import ../../src/account
+import ../../src/lifts
 import ../../src/logbook
 import ../../src/moorings
 import ../../src/survey { MooringSurvey }
 import ./badges { ConditionBadge }
 import ./gear_drawing { Buoy, Sinker }
 import ./layout { Shell }
+import ./lift_panel { LiftPanel, RaiseButton }
 import ./logbook_screen { History }
 import ./mooring_forms { EditMooringDialog }
 import ./part_forms { ListPartDialog }
@@ -19,6 +21,7 @@ type Errand = idle | change | list_parts | reorder
 view MooringScreen(id: Text) at "/moorings/{id}" in Shell {
   live me = await Server.account.me()
   live mooring = await Server.moorings.one(id)
+  live under_way = await Server.lifts.under_way(id)
   live history = await Server.logbook.lines(id, none)
   live details = @mooring.details
   var errand = Errand.idle
@@ -38,6 +41,7 @@ view MooringScreen(id: Text) at "/moorings/{id}" in Shell {
           <Icon name={icons.calendar}/>"Edit or set lift"
         </button>
       }
+      <RaiseButton mooring={@mooring}/>
       if @mooring.positions.any(it => it.part is not none) {
         <a class="button primary" href="/moorings/{id}/inspect">
           <Icon name={icons.ruler}/>"Enter readings"
@@ -52,10 +56,12 @@ view MooringScreen(id: Text) at "/moorings/{id}" in Shell {
       } else {
         "The date of the lift has passed. "
       }
-      "Until the harbormaster sets the next one, these parts are only projected as far as today."
+      if @mooring.is_on_deck { "Until " } else { "Until it's raised, or " }
+      "the harbormaster sets the next one, these parts are only projected as far as today."
     </p>
   }
   <Summary mooring={@mooring}/>
+  if @under_way is some(lift) { <LiftPanel key={lift.id} mooring_id={id} lift={lift}/> }
   <section>
     <header>
       <h2>"From the buoy down"</h2>
