@@ -243,6 +243,10 @@ pub fn is_worn_out(measurements: [Measurement], discard: Thickness) -> Bool {
   measurements.any(it => it.thickness < discard)
 }
 
+pub fn is_measured_since(measurements: [Measurement], day: Date) -> Bool {
+  measurements.any(it => it.day.day_number() >= day.day_number())
+}
+
 fn is_near_discard(measurements: [Measurement], spec: Spec) -> Bool {
   allowance = spec.size.units - spec.discard.units
   measurements.any(it => (it.thickness.units - spec.discard.units) * 4 <= allowance)

@@ -64,6 +64,8 @@ test "only a harbormaster can tell what someone's email address is" with scenari
       _ = outsider.post_call(Server.fitting.fit(seen(admin, spare), opening_on(admin, a1), :keep))
       _ = outsider.post_call(Server.fitting.fit_new(opening_on(admin, a1), "C-3", 19.0, :keep))
       _ = outsider.post_call(Server.positions.remove(opening_on(admin, a1)))
+      order = [opening_on(admin, a1).value.position_id]
+      _ = outsider.post_call(Server.positions.reorder(a1, Seen.of(order), order))
       _ = outsider.post_call(Server.moorings.remove(a1, Seen.of([opening_on(admin, a1).value])))
       _ = outsider.post_call(Server.readings.record(date("2027-03-01"), [
         SheetLine { part_id: spare, thickness: 18.0 },
@@ -91,6 +93,7 @@ test "neither a stranger nor someone who has left can see or touch the harbor" w
         outsider.post_call(Server.choices.spares(opening_on(admin, a1).value.position_id)),
         outsider.post_call(Server.choices.destinations(c1)),
         outsider.post_call(Server.lifts.raise(a1)),
+        outsider.post_call(Server.lifts.under_way(a1)),
         outsider.post_call(Server.fitting.put_ashore(seen(admin, c1), :scrap)),
         outsider.post_call(Server.readings.record(date("2027-03-01"), [
           SheetLine { part_id: c1, thickness: 18.0 },

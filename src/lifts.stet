@@ -2,23 +2,41 @@
 // a time, so what each of these checks is still so when it's saved.
 import calls
 import time { Date }
-import server/backend { ServerZone, Tx, User }
+import server/backend { Now, ServerZone, Tx, User }
 import ../share/dates
 import ../share/schedule
+import ../share/wear
 import ./access
 import ./account
 import ./logbook
-import ./state { Mooring, Raising, State }
+import ./outstanding { Fault, Outstanding }
+import ./spelling
+import ./state { Lift, LiftedPart, LiftedPosition, Mooring, Raising, State }
+import ./survey { PositionSurvey }
 
-pub data UnderWay { id: Text, raised_by: Text, raised_on: Date, may_call_off: Bool }
+pub data UnderWay {
+  id: Text,
+  raised_by: Text,
+  raised_on: Date,
+  outstanding: List<Outstanding>,
+  may_call_off: Bool,
+}
 
 // It's none unless the mooring is on deck.
-export query under_way(user: User, db: State, mooring_id: Text) -> UnderWay? {
+export query under_way(
+  user: User,
+  db: State,
+  now: Now,
+  zone: ServerZone,
+  mooring_id: Text,
+) -> UnderWay? {
   raising = try db.mooring(mooring_id).raising
+  mooring = survey.of_mooring(db, mooring_id, zone.to_local(now).date)
   UnderWay {
     id: raising.id,
     raised_by: account.name_of(db, raising.author_id),
     raised_on: raising.day,
+    outstanding: outstanding.on(mooring, raising.day),
     may_call_off: access.may_call_off(user.id, user.role, raising),
   }
 }
@@ -42,6 +60,74 @@ export mutation raise(edit db: State, edit tx: Tx, zone: ServerZone, mooring_id:
   text = "raised {mooring.name}, to be lifted next on {dates.spelled(next_lift)}"
   logbook.write(edit db, edit tx, :lift, [mooring_id], text)
   id
+}
+
+// `shown` is what the caller's screen gave as outstanding. Only a harbormaster's `reason` counts.
+export mutation sign_off(
+  edit db: State,
+  edit tx: Tx,
+  zone: ServerZone,
+  mooring_id: Text,
+  lift_id: Text,
+  shown: List<Fault>,
+  reason: Text,
+) {
+  (mooring, today) = (db.mooring(mooring_id), zone.to_local(tx.now).date)
+  raising = raising_to_end(mooring, lift_id)
+  left = outstanding.on(survey.of_mooring(db, mooring_id, today), raising.day)
+  has_reason = access.is_harbormaster(tx.role) and not spelling.look(reason).is_empty()
+  if not left.is_empty() {
+    if not has_reason { fail calls.invalid(refusal(tx, left)) }
+    check_all_were_shown(left, shown)
+  }
+
+  db.moorings.put(mooring_id, Mooring { ..mooring, raising: none })
+  db.lifts.insert((mooring_id, raising.id), Lift {
+    raised_by: account.name_of(db, raising.author_id),
+    raised_on: raising.day,
+    signed_by: account.name_of(db, tx.user_id),
+    signed_on: today,
+    reason: if has_reason { reason } else { none },
+    next_lift: mooring.next_lift,
+    positions: survey.of_mooring(db, mooring_id, today).positions.map(for_the_record),
+  })
+
+  var text = "signed off the lift of {mooring.name}"
+  if not left.is_empty() {
+    text += ", with {left.size.with_noun("thing", "things")} outstanding"
+  }
+
+  if has_reason { text += ", giving the reason “{reason}”" }
+  logbook.write(edit db, edit tx, :lift, [mooring_id], text)
+}
+
+fn refusal(tx: Tx, left: [Outstanding]) -> Text {
+  if access.is_harbormaster(tx.role) {
+    "Give a reason to sign it off anyway. {named(left)}"
+  } else {
+    "It can't be signed off yet. {named(left)}"
+  }
+}
+
+fn check_all_were_shown(left: [Outstanding], shown: [Fault]) {
+  unseen = left.filter(it => not shown.has(it.fault))
+  if not unseen.is_empty() {
+    fail calls.invalid(
+      "More is outstanding than you were shown, so nothing was saved. {named(unseen)}"
+    )
+  }
+}
+
+fn named(things: [Outstanding]) -> Text { things.map(it => it.text).join(" ") }
+
+fn for_the_record(position: PositionSurvey) -> LiftedPosition {
+  (some(part), some(verdict)) = (position.part, position.verdict)
+    else return LiftedPosition { name: position.name, part: none }
+  inspection = wear.last_inspection(part.inspections)
+  LiftedPosition {
+    name: position.name,
+    part: LiftedPart { id: part.id, tag: part.details.tag, inspection, verdict },
+  }
 }
 
 export mutation call_off(edit db: State, edit tx: Tx, mooring_id: Text, lift_id: Text) {

@@ -5,15 +5,21 @@ import server/saved_state { Tx }
 import ../share/afloat { TimeAshore }
 import ../share/wear
 import ./access { is_harbormaster }
-import ./state { Mooring, Position, Raising, Reading, State }
+import ./state { Lift, Mooring, Position, Raising, Reading, State }
 
 pub fn names_are_own(before: State, after: State, tx: Tx) -> Bool {
   is_harbormaster(tx.role) or after.names.all_changes(before.names, (id, _, _) => id == tx.user_id)
 }
 
 pub fn moorings_are_harbormasters(before: State, after: State, tx: Tx) -> Bool {
-  is_harbormaster(tx.role) or after.moorings.all_changes(before.moorings, (_, was, now) => {
+  is_harbormaster(tx.role) or after.moorings.all_changes(before.moorings, (id, was, now) => {
     (some(earlier), some(later)) = (was, now) else return false
+    if earlier.raising is some(raising)
+        and after.lifts.has((id, raising.id))
+        and not before.lifts.has((id, raising.id)) {
+      return later == Mooring { ..earlier, raising: none }
+    }
+
     is_raised(earlier, later, tx) or is_called_off(earlier, later, tx)
   })
 }
@@ -43,6 +49,32 @@ pub fn raisings_last(before: State, after: State) -> Bool {
     later == Raising { ..earlier, was_due: none }
       or (later == earlier and mooring.next_lift == was?.next_lift)
   })
+}
+
+pub fn lifts_are_final(before: State, after: State) -> Bool {
+  after.lifts.all_changes(before.lifts, ((mooring_id, id), was, now) => {
+    was is none
+      and before.moorings.get(mooring_id)?.raising is some(raising)
+      and (raising.id == id and now?.raised_on == raising.day)
+      and after.moorings.get(mooring_id) is some(mooring)
+      and (mooring.raising is none and now?.next_lift == mooring.next_lift)
+  })
+}
+
+// This goes by the rows as they're saved, and not by the record or by outstanding.stet.
+pub fn faulty_lifts_are_harbormasters(before: State, after: State, tx: Tx) -> Bool {
+  is_harbormaster(tx.role) or after.lifts.all_changes(before.lifts, ((mooring_id, _), _, now) => {
+    lift = now else return true
+    positions = after.positions_on(mooring_id)
+    not positions.is_empty() and positions.all(((id, _)) => has_passed(after, id, lift))
+  })
+}
+
+fn has_passed(db: State, position_id: Str, lift: Lift) -> Bool {
+  (id, part) = db.part_at(position_id) else return false
+  (measurements, stays) = (db.measurements(id), part.ashore.stays(lift.signed_on))
+  measurements.any(it => it.day >= lift.raised_on)
+    and not wear.verdict(measurements, stays, part.spec, lift.next_lift, lift.signed_on).is_marked()
 }
 
 pub fn log_is_faithful(before: State, after: State, tx: Tx) -> Bool {

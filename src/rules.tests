@@ -4,7 +4,7 @@ import ../share/afloat { Stay, TimeAshore }
 import ../share/gear { Spec }
 import ../share/wording
 import ./roles { Role }
-import ./state { Entry, Mooring, Part, Place, Raising, Reading }
+import ./state { Entry, Lift, Mooring, Part, Place, Raising, Reading }
 import ./test_harbor { chain }
 
 const day = time.Date { year: 2027, month: 3, day: 1 }
@@ -117,6 +117,72 @@ test "a mooring that's on deck isn't removed or raised again" {
   was_due = each(some(day), none)
   redated = Mooring { ..raised("ann", was_due: was_due), next_lift: day }
   expect is_allowed_in(before, :admin, db => db.moorings.put("a1", redated)) == (was_due is none)
+}
+
+const record = Lift {
+  raised_by: "Bo",
+  raised_on: day,
+  signed_by: "Ann",
+  signed_on: day,
+  reason: none,
+  next_lift: next_year,
+  positions: [],
+}
+
+// A1 is on deck, and has only C-1, which has been read at 18 mm today.
+fn harbor_to_sign_off() -> State {
+  var db = harbor_with(raised("bo"))
+  db.positions.remove("gap")
+  db.readings.remove(("c1", "bo"))
+  db.readings.put(("c1", "ann"), Reading { ..reading("ann"), thickness: 18.0 })
+  db
+}
+
+fn save_sign_off(edit db: State, next_lift: time.Date = next_year) {
+  db.moorings.put("a1", Mooring { ..mooring("A1"), next_lift })
+  db.lifts.put(("a1", "lift"), Lift { ..record, next_lift })
+}
+
+test "a lift's record is added as the lift ends, and never changes" {
+  before = harbor_to_sign_off()
+  expect not is_allowed_in(before, :admin, db => db.lifts.put(("a1", "lift"), record))
+  expect not is_allowed(:admin, db => save_sign_off(edit db))
+
+  var signed = copy before
+  save_sign_off(edit signed)
+  expect not is_allowed_in(signed, :admin, db => db.lifts.remove(("a1", "lift")))
+  expect not is_allowed_in(signed, :admin, db => db.lifts.put(("a1", "lift"), Lift {
+    ..record,
+    reason: "Fouled",
+  }))
+}
+
+test "a deckhand's sign-off moves no date" {
+  expect is_allowed_in(harbor_to_sign_off(), :deckhand, db => save_sign_off(edit db))
+  expect not is_allowed_in(
+    harbor_to_sign_off(),
+    :deckhand,
+    db => save_sign_off(edit db, next_lift: day),
+  )
+}
+
+type Flaw = gap | marked | unread | no_positions
+
+test "only a harbormaster can sign off a lift with something outstanding" {
+  var before = harbor_to_sign_off()
+  match each(Flaw.all) {
+    :gap => before.positions.put("gap", position("a1"))
+    :marked => before.readings.put(("c1", "ann"), reading("ann"))
+    :unread => before.readings.put(("c1", "ann"), Reading {
+      ..reading("ann"),
+      day: last_year.from,
+      thickness: 18.0,
+    })
+    :no_positions => before.positions.put("riser", position("b2"))
+  }
+
+  expect is_allowed_in(before, :harbormaster, db => save_sign_off(edit db))
+  expect not is_allowed_in(before, :deckhand, db => save_sign_off(edit db))
 }
 
 test "the logbook is only added to, in one's own name" {

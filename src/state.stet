@@ -11,7 +11,7 @@ import server/store
 import ../share/afloat { TimeAshore }
 import ../share/gear { Spec, Thickness }
 import ../share/schedule { LiftInterval }
-import ../share/wear { Measurement }
+import ../share/wear { Measurement, Verdict }
 import ../share/wording { BoatName, MooringName, Note, PositionName, Tag }
 import ./invariants
 import ./roles { Role }
@@ -92,6 +92,24 @@ pub data Reading {
   struck_by: Text? = none,
 }
 
+// A part, as it was just after a sign-off. `inspection` is its latest.
+pub data LiftedPart { id: Text, tag: Text, inspection: Measurement?, verdict: Verdict }
+
+// `part` is none for a gap.
+pub data LiftedPosition { name: Text, part: LiftedPart? }
+
+// The record of a lift that has been signed off. It has its own copy of all that it shows, even
+// people's names, so that no later change can reach it.
+pub data Lift {
+  raised_by: Text,
+  raised_on: time.Date,
+  signed_by: Text,
+  signed_on: time.Date,
+  reason: Text?,
+  next_lift: time.Date,
+  positions: List<LiftedPosition>,
+}
+
 pub type Topic = plan | reading | move | lift
 
 // A line of the logbook. `subjects` has the ids of the moorings and parts that it's about, and
@@ -114,6 +132,8 @@ pub type State {
   pub parts: store.Table<Text, Part, store.InMemory, PartIndexes> = store.Table(),
   // by the part's id, then its own
   pub readings: store.Table<(Text, Text), Reading> = store.Table(),
+  // by the mooring's id, then its raising's
+  pub lifts: store.Table<(Text, Text), Lift> = store.Table(),
   pub log: store.Table<Text, Entry, store.InMemory, EntryIndexes> = store.Table(),
 }
 
@@ -140,7 +160,7 @@ pub State is saved_state.Stored {
   // saved.
   fn rules(before: State, after: State, edit tx: saved_state.Tx) {
     // A new table won't compile until it's listed here.
-    State { names: _, moorings: _, positions: _, parts: _, readings: _, log: _ } = after
+    State { names: _, moorings: _, positions: _, parts: _, readings: _, lifts: _, log: _ } = after
 
     kept_names = tx.keeps_rule(
       "only a harbormaster can set someone else's name",
@@ -159,6 +179,17 @@ pub State is saved_state.Stored {
       rules.raisings_last(before, after),
     )
     proved require kept_raisings
+
+    kept_lifts = tx.keeps_rule(
+      "a lift's record is added as the lift ends, and never changes",
+      rules.lifts_are_final(before, after),
+    )
+    proved require kept_lifts
+
+    tx.guard_rule(
+      "only a harbormaster can sign off a lift with something outstanding",
+      rules.faulty_lifts_are_harbormasters(before, after, tx),
+    )
 
     kept_log = tx.keeps_rule(
       "the logbook is only added to, in one's own name",

@@ -7,7 +7,9 @@ import ../share/schedule { LiftInterval }
 import ../share/wording { MooringName, PositionName, Tag }
 import ./account { joined }
 import ./fitting { Opening, Whereabouts }
+import ./lifts
 import ./moorings { Details }
+import ./outstanding { Fault }
 import ./parts { PartDetails }
 import ./people { invited }
 import ./positions { Listing }
@@ -99,4 +101,20 @@ pub fn opening_on(crew: TestClient, mooring_id: Str) -> Seen<Opening> {
 pub fn tags_on(crew: TestClient, mooring_id: Str) -> List<Text> {
   positions = crew.send(Server.moorings.one(mooring_id)).positions
   positions.map(position => Text(position.part?.details.tag else "gap"))
+}
+
+// What a mooring's screen gives as outstanding, as the page would pass it to a sign-off.
+pub fn shown_on(crew: TestClient, mooring_id: Str) -> List<Fault> {
+  lift = crew.send(Server.lifts.under_way(mooring_id)) else panic("it's on deck")
+  lift.outstanding.map(it => it.fault)
+}
+
+// Signs off the lift that's under way, from a screen that's up to date.
+pub fn sign_off(crew: TestClient, mooring_id: Str, reason: Str = "") {
+  lift = crew.send(Server.lifts.under_way(mooring_id)) else panic("it's on deck")
+  crew.send(Server.lifts.sign_off(mooring_id, lift.id, shown_on(crew, mooring_id), reason))
+}
+
+pub fn condition_of(crew: TestClient, mooring_id: Str) -> Text {
+  crew.send(Server.moorings.one(mooring_id)).condition.label
 }
