@@ -8,6 +8,7 @@ pub table Condition | label: Str          | needs_work: Bool {
   incomplete        | "Part missing"      | true
   on_deck           | "On deck"           | true
   overdue           | "Lift overdue"      | true
+  unmeasured        | "Not measured"      | true
   unprojected       | "Can't project yet" | false
   sound             | "Sound"             | false
 }
@@ -19,7 +20,9 @@ pub fn of_mooring(
   next_lift: Date,
   today: Date,
 ) -> Condition {
-  spec has_fault = any it in verdicts { it is none | some(:worn_out | :wont_last | :near_discard) }
+  spec has_fault = any it in verdicts {
+    it is none | some(:worn_out | :wont_last | :near_discard | :unmeasured)
+  }
 
   claim result.needs_work == (has_fault or verdicts.is_empty() or is_on_deck or next_lift < today)
 
@@ -37,6 +40,7 @@ pub fn of_mooring(
   if verdicts.is_empty() or verdicts.any(it => it is none) { return :incomplete }
   if is_on_deck { return :on_deck }
   if next_lift < today { return :overdue }
+  if verdicts.any(it => it == :unmeasured) { return :unmeasured }
   if verdicts.any(it => it == :unprojected) { :unprojected } else { :sound }
 }
 
@@ -47,5 +51,7 @@ test "a mooring is summed up by its most urgent trouble" {
   expect of_mooring([Verdict.sound, none], true, yesterday, today) is :incomplete
   expect of_mooring([Verdict.unprojected], true, yesterday, today) is :on_deck
   expect of_mooring([Verdict.unprojected], false, yesterday, today) is :overdue
+  expect of_mooring([Verdict.unmeasured], false, yesterday, today) is :overdue
+  expect of_mooring([Verdict.unprojected, Verdict.unmeasured], false, today, today) is :unmeasured
   expect of_mooring([Verdict.sound], false, today, today) is :sound
 }

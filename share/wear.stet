@@ -95,11 +95,12 @@ pub proof fn inspections_are_enough(
   measurements: [Measurement],
   stays: Stays,
   spec: Spec,
+  measure_from: Date?,
   next_lift: Date,
   today: Date,
 ) {
-  claim verdict(inspections(measurements), stays, spec, next_lift, today)
-    == verdict(measurements, stays, spec, next_lift, today)
+  claim verdict(inspections(measurements), stays, spec, measure_from, next_lift, today)
+    == verdict(measurements, stays, spec, measure_from, next_lift, today)
 
   found = inspections(measurements)
   prove is_worn_out(found, spec.discard) == is_worn_out(measurements, spec.discard)
@@ -111,6 +112,7 @@ pub proof fn inspections_are_enough(
   prove last_two_line(found) == last_two_line(measurements)
   same_steady_line(found, measurements, stays)
   prove is_near_discard(found, spec) == is_near_discard(measurements, spec)
+  prove is_unmeasured(found, measure_from) == is_unmeasured(measurements, measure_from)
 }
 
 proof fn same_steady_line(found: [Measurement], measurements: [Measurement], stays: Stays) {
@@ -233,6 +235,7 @@ pub type Verdict =
   | worn_out      // It has been measured below its discard thickness.
   | wont_last     // It's projected to fall below that before the next lift.
   | near_discard  // It has no steady line, and a quarter or less of its allowance for wear is left.
+  | unmeasured    // It isn't marked, but has no reading from a lift that it was signed off in.
   | unprojected   // It isn't marked, but has no steady line.
   | sound
 
@@ -247,6 +250,12 @@ pub fn is_measured_since(measurements: [Measurement], day: Date) -> Bool {
   measurements.any(it => it.day.day_number() >= day.day_number())
 }
 
+// `measure_from` is the day of the latest raising that the part was signed off in, if there's been
+// one.
+pub fn is_unmeasured(measurements: [Measurement], measure_from: Date?) -> Bool {
+  measure_from is some(day) and not is_measured_since(measurements, day)
+}
+
 fn is_near_discard(measurements: [Measurement], spec: Spec) -> Bool {
   allowance = spec.size.units - spec.discard.units
   measurements.any(it => (it.thickness.units - spec.discard.units) * 4 <= allowance)
@@ -256,6 +265,7 @@ pub fn verdict(
   measurements: [Measurement],
   stays: Stays,
   spec: Spec,
+  measure_from: Date?,
   next_lift: Date,
   today: Date,
 ) -> Verdict {
@@ -272,14 +282,19 @@ pub fn verdict(
     4 * it.thickness.units <= spec.size.units + 3 * spec.discard.units
   }
 
+  spec was_missed = measure_from is some(raised_on)
+    and every it in measurements { it.day.day_number() < raised_on.day_number() }
+
   claim (result is :worn_out) == is_measured_thin
   claim (result is :wont_last) == (not is_measured_thin and falls)
   claim if not is_measured_thin and not falls {
     result
-      == if has_steady_line {
-        Verdict.sound
-      } else if is_in_last_quarter {
+      == if is_in_last_quarter and not has_steady_line {
         Verdict.near_discard
+      } else if was_missed {
+        Verdict.unmeasured
+      } else if has_steady_line {
+        Verdict.sound
       } else {
         Verdict.unprojected
       }
@@ -307,8 +322,10 @@ pub fn verdict(
   }
 
   steady = steady_line(measurements, stays)
-    else return if is_near_discard(measurements, spec) { :near_discard } else { :unprojected }
-  if steady.falls_below(discard, next_lift, today) { :wont_last } else { :sound }
+  if steady?.falls_below(discard, next_lift, today) == true { return :wont_last }
+  if steady is none and is_near_discard(measurements, spec) { return :near_discard }
+  if is_unmeasured(measurements, measure_from) { return :unmeasured }
+  if steady is none { :unprojected } else { :sound }
 }
 
 fn Trend.falls_below(self, discard: Thickness, next_lift: Date, today: Date) -> Bool {
@@ -347,11 +364,12 @@ pub proof fn good_until_agrees(
   measurements: [Measurement],
   stays: Stays,
   spec: Spec,
+  measure_from: Date?,
   next_lift: Date,
   today: Date,
 ) {
   require not is_worn_out(measurements, spec.discard)
-  claim (verdict(measurements, stays, spec, next_lift, today) is :wont_last)
+  claim (verdict(measurements, stays, spec, measure_from, next_lift, today) is :wont_last)
     == (projection(measurements, stays, spec.discard)?.good_until(spec.discard) is some(day)
       and day.day_number() < max(next_lift.day_number(), today.day_number()))
 
@@ -361,7 +379,7 @@ pub proof fn good_until_agrees(
     prove line.latest.thickness >= spec.discard
     rounding_is_harmless(line, spec.discard, line.latest.day)
     prove line.last_day(spec.discard) >= line.latest.day.day_number()
-    prove (verdict(measurements, stays, spec, next_lift, today) is :wont_last)
+    prove (verdict(measurements, stays, spec, measure_from, next_lift, today) is :wont_last)
       == (line.last_day(spec.discard) < max(next_lift.day_number(), today.day_number()))
   }
 }

@@ -4,7 +4,7 @@ fn on(day: Str, thickness: Thickness) -> Measurement { Measurement { day: date(d
 
 fn judge(measurements: [Measurement], discard: Thickness, lift: Str) -> Verdict {
   chain = Spec { kind: :chain, size: 19.0, discard }
-  verdict(measurements, [], chain, date(lift), today: date("2027-03-01"))
+  verdict(measurements, [], chain, none, date(lift), today: date("2027-03-01"))
 }
 
 // It loses 1 mm in 100 days, so it reaches 14 mm on July 20, 200 days after its last inspection.

@@ -46,7 +46,8 @@ export query spares(
 
     if not part.spec.suits(position.spec) { continue }
     stays = part.ashore.stays(today)
-    verdict = wear.verdict(db.measurements(id), stays, part.spec, next_lift, today)
+    verdict =
+      wear.verdict(db.measurements(id), stays, part.spec, part.measure_from, next_lift, today)
     if verdict is not :worn_out {
       found.push(Spare { id, part: survey.of_part(db, id, part, today), verdict })
     }
@@ -103,7 +104,9 @@ export query destinations(
     name: mooring.name,
     boat: mooring.boat,
     is_on_deck: mooring.raising is not none,
-    verdict: wear.verdict(measurements, stays, part.spec, mooring.next_lift, today),
+    verdict: wear.verdict(
+      measurements, stays, part.spec, part.measure_from, mooring.next_lift, today,
+    ),
     slots: slots_for(db, part, id),
     may_fit_extra: access.may_fit_extra(db, user.role, id),
   })

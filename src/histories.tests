@@ -29,8 +29,14 @@ test "any history gets the model's verdict, for a lift on either side of its las
 
     last_day = piece.good_until() else today + 3650
     for lift in [today - 30, today + 365, last_day, last_day + 1] {
-      expect wear.verdict(measurements, stays, piece.spec, day(lift), day(today))
-        == Model { today }.verdict(piece, Buoy { id: "", lift })
+      expect wear.verdict(
+        measurements,
+        stays,
+        piece.spec,
+        piece.raisings.max().map(day),
+        day(lift),
+        day(today),
+      ) == Model { today }.verdict(piece, Buoy { id: "", lift })
     }
   }
 }
@@ -42,6 +48,10 @@ fn draw(edit dice: random.Rng) -> (Piece, Stays) {
   for _ in 0..dice.below(6) {
     (age, found) = (days_ago[dice.below(days_ago.size)], tenths[dice.below(tenths.size)])
     piece.gaugings.push(Gauging { day: today - age, tenths: found, author: :ann })
+  }
+
+  for _ in 0..dice.below(3) {
+    piece.raisings.push(today - days_ago[dice.below(days_ago.size)])
   }
 
   var ashore = TimeAshore {}, is_fitted = true

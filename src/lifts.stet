@@ -11,7 +11,7 @@ import ./account
 import ./logbook
 import ./outstanding { Fault, Outstanding }
 import ./spelling
-import ./state { Lift, LiftedPart, LiftedPosition, Mooring, Raising, State }
+import ./state { Lift, LiftedPart, LiftedPosition, Mooring, Part, Raising, State }
 import ./survey { PositionSurvey }
 
 pub data UnderWay {
@@ -82,6 +82,7 @@ export mutation sign_off(
   }
 
   db.moorings.put(mooring_id, Mooring { ..mooring, raising: none })
+  require_readings(edit db, mooring_id, raising.day)
   db.lifts.insert((mooring_id, raising.id), Lift {
     raised_by: account.name_of(db, raising.author_id),
     raised_on: raising.day,
@@ -119,6 +120,16 @@ fn check_all_were_shown(left: [Outstanding], shown: [Fault]) {
 }
 
 fn named(things: [Outstanding]) -> Text { things.map(it => it.text).join(" ") }
+
+// Each of the mooring's parts is now "Not measured" whenever it has no reading from this day on.
+// One that came from a mooring which was raised later keeps that day.
+fn require_readings(edit db: State, mooring_id: Str, raised_on: Date) {
+  for (position_id, _) in db.positions_on(mooring_id) {
+    (id, part) = db.part_at(position_id) else continue
+    if part.measure_from is some(day) and day.day_number() >= raised_on.day_number() { continue }
+    db.parts.put(id, Part { ..part, measure_from: raised_on })
+  }
+}
 
 fn for_the_record(position: PositionSurvey) -> LiftedPosition {
   (some(part), some(verdict)) = (position.part, position.verdict)

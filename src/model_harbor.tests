@@ -17,6 +17,7 @@ pub data Piece {
   spot: Spot,
   gaugings: List<Gauging> = [],
   days_ashore: List<Int> = [],
+  raisings: List<Int> = [],  // The first day of each lift that it was signed off in.
 }
 
 pub data Slot { id: Text, buoy_id: Text, spec: Spec }
@@ -46,6 +47,8 @@ pub fn Piece.inspections(self) -> List<(Int, Int)> {
 }
 
 pub fn Piece.is_worn_out(self) -> Bool { @inspections().any(it => it.1 < @spec.discard.units) }
+
+pub fn Piece.is_read_since(self, day: Int) -> Bool { @inspections().any(it => it.0 >= day) }
 
 pub fn Piece.suits(self, slot: Slot) -> Bool {
   @spec.kind == slot.spec.kind and @spec.discard >= slot.spec.discard
@@ -96,6 +99,12 @@ pub fn Piece.good_until(self) -> Int? {
 }
 
 pub fn Model.verdict(self, piece: Piece, buoy: Buoy) -> Verdict {
+  by_wear = @verdict_by_wear(piece, buoy)
+  was_missed = piece.raisings.any(day => not piece.is_read_since(day))
+  if was_missed and by_wear is :sound | :unprojected { :unmeasured } else { by_wear }
+}
+
+fn Model.verdict_by_wear(self, piece: Piece, buoy: Buoy) -> Verdict {
   if piece.is_worn_out() { return :worn_out }
   if piece.good_until() is some(day) and day < max(buoy.lift, @today) { return :wont_last }
   if piece.steady_ends() is not none { return :sound }
@@ -121,6 +130,7 @@ pub fn Model.condition(self, buoy: Buoy) -> Condition {
   if verdicts.is_empty() or verdicts.has(none) { return :incomplete }
   if buoy.haul is not none { return :on_deck }
   if buoy.lift < @today { return :overdue }
+  if verdicts.has(Verdict.unmeasured) { return :unmeasured }
   if verdicts.has(Verdict.unprojected) { :unprojected } else { :sound }
 }
 
@@ -148,10 +158,15 @@ pub fn Model.jobs(self) -> List<(Text, Text?)> {
   for buoy in @rounds() {
     for slot in @slots_on(buoy) {
       if @verdict_in(slot) is some(:sound | :unprojected) { continue }
+      if @verdict_in(slot) == :unmeasured {
+        jobs.push((slot.id, none))
+        continue
+      }
+
       usable = @pieces.filter(piece => {
         piece.spot is :store
           and piece.suits(slot)
-          and @verdict(piece, buoy) is :sound | :unprojected
+          and @verdict(piece, buoy) is :sound | :unprojected | :unmeasured
           and not jobs.any(job => job.1 == piece.tag)
       })
 

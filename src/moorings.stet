@@ -172,6 +172,7 @@ spec fn was_taken_off(before: State, after: State, id: Text, today: Date) -> Boo
     and after.parts.row(id) is some(part)
     and part.place is :in_store
     and part.ashore == was.ashore.after_move(false, today)
+    and part.measure_from == was.measure_from
     and before.log.row(part.last_move) is none
     and after.log.row(part.last_move) is some(entry)
     and entry.subjects.has(id)

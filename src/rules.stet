@@ -74,7 +74,9 @@ fn has_passed(db: State, position_id: Str, lift: Lift) -> Bool {
   (id, part) = db.part_at(position_id) else return false
   (measurements, stays) = (db.measurements(id), part.ashore.stays(lift.signed_on))
   measurements.any(it => it.day >= lift.raised_on)
-    and not wear.verdict(measurements, stays, part.spec, lift.next_lift, lift.signed_on).is_marked()
+    and not wear.verdict(
+      measurements, stays, part.spec, part.measure_from, lift.next_lift, lift.signed_on,
+    ).is_marked()
 }
 
 pub fn log_is_faithful(before: State, after: State, tx: Tx) -> Bool {
@@ -153,6 +155,14 @@ pub fn stays_follow_moves(before: State, after: State) -> Bool {
     } else {
       not had_stay and past == earlier.past
     }
+  })
+}
+
+// Otherwise a part could stop being "Not measured" without being measured.
+pub fn readings_stay_due(before: State, after: State) -> Bool {
+  after.parts.all_changes(before.parts, (_, was, now) => {
+    earlier = was?.measure_from else return true
+    now?.measure_from is some(later) and earlier.day_number() <= later.day_number()
   })
 }
 

@@ -310,6 +310,15 @@ test "every move ashore begins a stay, every fitting ends it, and no stay is for
   })
 }
 
+test "the day from which a part needs a reading never goes back" {
+  (c1, measure_from) =
+    (part("C-1", :fitted("riser")), each(none, some(last_year.from), some(next_year)))
+  var before = harbor()
+  before.parts.put("c1", Part { ..c1, measure_from: day })
+  expect is_allowed_in(before, :admin, db => db.parts.put("c1", Part { ..c1, measure_from }))
+    == (measure_from == next_year)
+}
+
 test "a part can't get to another mooring unlogged, by having its position moved" {
   expect not is_allowed(:admin, db => db.positions.put("riser", position("b2")))
 }

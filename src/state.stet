@@ -59,13 +59,15 @@ pub PositionIndexes is store.Indexes<Text, Position> {
 pub type Place = in_store | fitted(position_id: Text) | scrapped
 
 // `place` is the only record of where a part is, so there's no way to save one on two moorings.
-// `last_move` is the id of the logbook's entry for how it got there.
+// `last_move` is the id of the logbook's entry for how it got there. `measure_from` is the day of
+// the latest raising that it was signed off in.
 pub data Part {
   tag: Tag,
   spec: Spec,
   place: Place,
   last_move: Text,
   ashore: TimeAshore = TimeAshore {},
+  measure_from: time.Date? = none,
 }
 
 pub data PartIndexes {
@@ -235,6 +237,12 @@ pub State is saved_state.Stored {
       rules.stays_follow_moves(before, after),
     )
     proved require kept_stays
+
+    kept_due = tx.keeps_rule(
+      "the day from which a part needs a reading never goes back",
+      rules.readings_stay_due(before, after),
+    )
+    proved require kept_due
 
     kept_in_place = tx.keeps_rule(
       "a position that holds a part stays on its mooring",

@@ -18,6 +18,7 @@ pub data PartSurvey {
   whereabouts: Whereabouts,
   inspections: List<Measurement>,
   stays: Stays,
+  measure_from: Date?,
   good_until: Date?,
 }
 
@@ -47,6 +48,7 @@ pub spec fn PartSurvey.is_true(self, db: State, today: Date) -> Bool {
     and @whereabouts == Whereabouts { part_id: @id, last_move: part.last_move }
     and @inspections == wear.inspections(db.measurements(@id))
     and @stays == part.ashore.stays(today)
+    and @measure_from == part.measure_from
     and @good_until == wear.projection(db.measurements(@id), @stays, part.spec.discard)
       ?.good_until(part.spec.discard)
 }
@@ -113,7 +115,14 @@ pub fn verdict_at(db: State, position_id: Str, next_lift: Date, today: Date) -> 
   }
 
   (part_id, part) = try db.part_at(position_id)
-  wear.verdict(db.measurements(part_id), part.ashore.stays(today), part.spec, next_lift, today)
+  wear.verdict(
+    db.measurements(part_id),
+    part.ashore.stays(today),
+    part.spec,
+    part.measure_from,
+    next_lift,
+    today,
+  )
 }
 
 pub fn of_part(db: State, id: Str, part: Part, today: Date) -> PartSurvey {
@@ -130,6 +139,7 @@ pub fn of_part(db: State, id: Str, part: Part, today: Date) -> PartSurvey {
     whereabouts,
     inspections: wear.inspections(measurements),
     stays,
+    measure_from: part.measure_from,
     good_until,
   }
 }

@@ -12,7 +12,14 @@ import ./state { Part, State }
 pub spec fn verdict_on(db: State, part_id: Text, mooring_id: Text, today: Date) -> Verdict? {
   (part, mooring) = (try db.parts.row(part_id), try db.moorings.row(mooring_id))
   stays = part.ashore.stays(today)
-  wear.verdict(db.measurements(part_id), stays, part.spec, mooring.next_lift, today)
+  wear.verdict(
+    db.measurements(part_id),
+    stays,
+    part.spec,
+    part.measure_from,
+    mooring.next_lift,
+    today,
+  )
 }
 
 // The verdict of the part that's in a position now, or none for a gap.

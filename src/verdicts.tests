@@ -28,7 +28,7 @@ pub fn expect_everywhere(crew: TestClient, mooring_id: Str, part_id: Str, verdic
   expect crew.send(Server.inventory.list()).first_where(it => it.id == part_id)?.verdict == verdict
   expect crew.send(Server.choices.destinations(part_id))[0].verdict == verdict
   expect crew.send(Server.work.list()).sum(it => it.jobs.size)
-    == if verdict.is_marked() { 1 } else { 0 }
+    == if verdict.is_marked() or verdict is :unmeasured { 1 } else { 0 }
 }
 
 // Returns the ids of a mooring and its part. That will be 15 mm at the lift, which is above the

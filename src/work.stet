@@ -10,7 +10,7 @@ import ./truth
 // A part in the store that would do for a job, and which no other job has.
 pub data Offer { part_id: Text, tag: Text }
 
-// A position that needs a part.
+// A position that needs a part, or whose part needs measuring. The second kind has no spare.
 pub data Job { key id: Text, position: PositionSurvey, spare: Offer? }
 
 // `jobs` is empty if all that's wrong is an overdue or unfinished lift, or that no parts are
@@ -23,7 +23,7 @@ export query list(_user: User, db: State, now: Now, zone: ServerZone) -> List<Vi
 
   claim succeeds
 
-  // Every marked or missing part has a job.
+  // Every marked, missing or unmeasured part has a job.
   claim if succeeds {
     every id: Text {
       if is_to_do(db, id, today) {
@@ -155,10 +155,10 @@ fn jobs_on(db: State, mooring: MooringSurvey, edit spares: List<PartSurvey>) -> 
       offers(jobs, id) + on_hand(spares, id) == on_hand(old spares, id)
     }
 
-    if not needs_part(position) { continue }
+    if not needs_part(position) and position.verdict != :unmeasured { continue }
     prove db.positions.row(position.id)?.mooring_id == mooring.id
     prove is_to_do(db, position.id, mooring.today)
-    spare = take_spare(db, edit spares, position, mooring)
+    spare = if needs_part(position) { take_spare(db, edit spares, position, mooring) } else { none }
     jobs.push(Job { id: position.id, position, spare })
   }
 
@@ -187,8 +187,9 @@ fn take_spare(
   (lift, today) = (mooring.details.next_lift, mooring.today)
   at = try spares.find_where(spare => {
     spare.details.spec.suits(position.opening.spec)
-      and not wear.verdict(spare.inspections, spare.stays, spare.details.spec, lift, today)
-        .is_marked()
+      and not wear.verdict(
+        spare.inspections, spare.stays, spare.details.spec, spare.measure_from, lift, today,
+      ).is_marked()
   })
 
   spare = spares.remove(at)
@@ -196,6 +197,7 @@ fn take_spare(
     _db.measurements(spare.id),
     spare.stays,
     spare.details.spec,
+    spare.measure_from,
     lift,
     today,
   )
@@ -204,7 +206,7 @@ fn take_spare(
 
 // The rest of this file is what the claims say.
 
-// Whether this position is a gap, or its part is marked.
+// Whether this position is a gap, or its part is marked or not measured.
 spec fn is_to_do(db: State, position_id: Text, today: Date) -> Bool {
   db.positions.row(position_id) is some(position)
     and db.moorings.row(position.mooring_id) is not none
@@ -232,7 +234,9 @@ spec fn Job.is_true(self, db: State, mooring: MooringSurvey) -> Bool {
   @id == @position.id
     and mooring.positions.has(@position)
     and is_to_do(db, @id, mooring.today)
-    and if @spare is some(offer) { offer.would_do(db, @id, mooring) }
+    and if @spare is some(offer) {
+      @position.verdict != :unmeasured and offer.would_do(db, @id, mooring)
+    }
 }
 
 // Whether the part is in the store, may go in the position, and wouldn't be marked there.
@@ -241,7 +245,8 @@ spec fn Offer.would_do(self, db: State, position_id: Text, mooring: MooringSurve
     and part.tag == @tag
     and part.place is :in_store
     and truth.may_go_in(db, @part_id, position_id)
-    and truth.verdict_on(db, @part_id, mooring.id, mooring.today) is some(:sound | :unprojected)
+    and truth.verdict_on(db, @part_id, mooring.id, mooring.today)
+      is some(:sound | :unprojected | :unmeasured)
 }
 
 spec fn is_in_store(db: State, spare: PartSurvey, today: Date) -> Bool {

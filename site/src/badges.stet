@@ -5,6 +5,7 @@ import ../../share/wear { Verdict }
 
 pub table tone(verdict: Verdict) -> Literal {
   :worn_out or :wont_last or :near_discard => "danger"
+  :unmeasured                              => "warning"
   :unprojected                             => "unknown"
   :sound                                   => "success"
 }
@@ -13,6 +14,7 @@ table wording(verdict: Verdict) -> Str {
   :worn_out     => "Replace: worn out"
   :wont_last    => "Replace: won't last"
   :near_discard => "Replace: near discard"
+  :unmeasured   => "Not measured"
   :unprojected  => "Can't project yet"
   :sound        => "Sound"
 }
@@ -28,7 +30,7 @@ pub fn verdict_options() -> List<FilterOption> {
 table condition_tone(condition: Condition) -> Literal {
   :has_marked_parts or :incomplete => "danger"
   :on_deck                         => "primary"
-  :overdue                         => "warning"
+  :overdue or :unmeasured          => "warning"
   :unprojected                     => "unknown"
   :sound                           => "success"
 }

@@ -134,6 +134,7 @@ fn troubles(verdicts: [Verdict?]) -> Text {
   counts = [
     (verdicts.count(it => it?.is_marked() == true), "to replace"),
     (verdicts.count(it => it is none), "missing"),
+    (verdicts.count(it => it == :unmeasured), "not measured"),
     (verdicts.count(it => it == :unprojected), "not projected"),
   ]
   found = counts.filter(((count, _)) => count > 0).map(((count, words)) => "{count} {words}")

@@ -161,7 +161,8 @@ view Preview(part: PartSurvey, mooring: MooringSurvey, reading: Measurement) {
   live discard = part.details.spec.discard
   live measurements = part.inspections + [reading]
   live verdict = wear.verdict(
-    @measurements, part.stays, part.details.spec, mooring.details.next_lift, mooring.today,
+    @measurements, part.stays, part.details.spec, part.measure_from, mooring.details.next_lift,
+    mooring.today,
   )
   live good_until = wear.projection(@measurements, part.stays, @discard)?.good_until(@discard)
 

@@ -57,7 +57,9 @@ pub view EditMooringDialog(mooring: MooringSurvey, on.close) {
 view LiftPreview(mooring: MooringSurvey, lift: Date) {
   live parts = mooring.positions.filter_map(it => it.part)
   live marked = @parts.filter(part => {
-    wear.verdict(part.inspections, part.stays, part.details.spec, lift, mooring.today).is_marked()
+    wear.verdict(
+      part.inspections, part.stays, part.details.spec, part.measure_from, lift, mooring.today,
+    ).is_marked()
   })
 
   if @parts.is_empty() { return }

@@ -1,6 +1,7 @@
 // One mooring, drawn from the buoy down, with the wear on each of its parts.
 import icons { Icon }
 import ../../share/dates
+import ../../share/wear { Verdict }
 import ../../src/account
 import ../../src/lifts
 import ../../src/logbook
@@ -130,8 +131,11 @@ fn good_until(mooring: MooringSurvey) -> (Text, Text) {
   }
 
   var reason = "set by {tag}"
-  unknown = mooring.positions.count(it => it.verdict == :unprojected)
-  if unknown > 0 { reason += ", with {unknown} not projected" }
+  for (verdict, words) in [(Verdict.unmeasured, "not measured"), (:unprojected, "not projected")] {
+    count = mooring.positions.count(it => it.verdict == verdict)
+    if count > 0 { reason += ", with {count} {words}" }
+  }
+
   if warning is some(words) { reason += ", but {words}" }
   (dates.spelled(day), reason)
 }

@@ -7,10 +7,12 @@ import ../../src/survey { PositionSurvey }
 import ../../src/work { Job, Visit }
 import ./badges { OnDeckBadge }
 import ./layout { Shell }
+import ./working { missed_lift }
 
 view WorkScreen() at "/work" in Shell {
   live visits = await Server.work.list()
-  live jobs = @visits.flat_map(it => it.jobs)
+  live replacements =
+    @visits.flat_map(it => it.jobs).filter(it => it.position.verdict != :unmeasured)
 
   <title>"Work list"</title>
   <header>
@@ -27,14 +29,14 @@ view WorkScreen() at "/work" in Shell {
     <div class="empty">
       <Icon name={icons.circle_check}/>
       <h2>"Nothing to do"</h2>
-      <p>"No part is marked or missing, and no lift is overdue."</p>
+      <p>"No part is marked, missing or unmeasured, and no lift is overdue or under way."</p>
     </div>
   } else {
     <div class="columns">
       <div class="stack wide">
         for visit in @visits { <VisitCard visit={visit}/> }
       </div>
-      if not @jobs.is_empty() { <Supplies jobs={@jobs}/> }
+      if not @replacements.is_empty() { <Supplies jobs={@replacements}/> }
     </div>
   }
 }
@@ -82,6 +84,16 @@ view VisitCard(visit: Visit) {
 
 view JobLine(job: Job, today: Date) {
   live position = job.position
+
+  if @position.verdict == :unmeasured and @position.part is some(part) {
+    <li>
+      <div>
+        <strong>"Measure {part.details.tag} · {@position.name}"</strong>
+        <small class="warning">{missed_lift(part) else panic("it's not measured")}</small>
+      </div>
+    </li>
+    return
+  }
 
   <li>
     <div>

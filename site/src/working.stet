@@ -18,6 +18,8 @@ pub view Working(part: PartSurvey, today: Date, next_lift: Date?) {
     </p>
   }
 
+  if missed_lift(part) is some(reason) { <p class="alert warning">{reason}</p> }
+
   line = wear.projection(part.inspections, part.stays, @discard)
 
   if doubt(part.inspections) is some(reason) { <p class="alert warning">{reason}</p> }
@@ -66,6 +68,13 @@ pub view Working(part: PartSurvey, today: Date, next_lift: Date?) {
 table introduction(basis: Basis) -> Str {
   :last_two => "This is the line through its last two inspections."
   :steady   => "This is its steady line, which runs out first."
+}
+
+// Why a part needs measuring, if it went unmeasured at a lift.
+pub fn missed_lift(part: PartSurvey) -> Text? {
+  day = try part.measure_from
+  if wear.is_measured_since(part.inspections, day) { return none }
+  "It has no reading from the lift of {dates.spelled(day)}, or since."
 }
 
 // Why a part's projection shouldn't be trusted, if there's a reason.
