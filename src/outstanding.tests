@@ -1,6 +1,7 @@
 // Signing off a lift. Today is January 1, 2027.
 import tasks
-import server/scenarios
+import test_tabs { css }
+import server/scenarios { wait }
 import ./fitting
 import ./lifts
 import ./main { play }
@@ -178,5 +179,57 @@ test "a deckhand's sign-off is accepted only if it comes before a change that wo
       expect replies[1].status()
         == if is_dee_first and rival is :signs_off | :calls_off { 400 } else { 200 }
     })
+  })
+}
+
+test "the screen lists what's outstanding, and a deckhand signs off once it's been seen to"
+    with test_tabs {
+  play(() => {
+    (office, dee, bo) = crew_at_new_year()
+    a1 = add_mooring(office, "A1", "2027-01-01")
+    wearing(office, a1, "C-1", 15.0)
+    c2 = list_part(office, a1, "Tail", "C-2")
+    tab = dee.open_tab("/moorings/{a1}")
+    tab.click("Raise mooring")
+    things: List<Text> = [
+      "C-1 won't last until the next lift.",
+      "C-2 has no reading from Jan 1, 2027 or later.",
+    ]
+    expect tab.texts(css(".outstanding li")) == things and not tab.is_visible("Sign off anyway")
+    tab.click("Sign off")
+    expect tab.screen().contains("It can't be signed off yet. {things.join(" ")}")
+
+    bo.send(Server.fitting.fit_new(opening_on(bo, a1), "C-3", 19.0, :scrap))
+    measure(bo, c2, "2027-01-01", 19.0)
+    wait(5s)
+    expect tab.is_visible("Nothing is outstanding.")
+    tab.click("Sign off")
+    expect tab.texts(css("h1 .badge")) == ["Can't project yet"]
+      and not tab.is_visible("Lift under way")
+  })
+}
+
+test "what turns up while the harbormaster types a reason stops the sign-off once, and is then listed"
+    with test_tabs {
+  play(() => {
+    (office, dee, bo) = crew_at_new_year()
+    a1 = add_mooring(office, "A1", "2027-01-01")
+    (c1, c2) = (wearing(office, a1, "C-1", 17.0), wearing(office, a1, "C-2", 17.0))
+    _ = dee.send(Server.lifts.raise(a1))
+    bo.send(Server.fitting.put_ashore(seen(bo, c1), :keep))
+    tab = office.open_tab("/moorings/{a1}")
+    tab.click("Sign off anyway")
+    tab.type("Reason", "No spare")
+    measure(bo, c2, "2027-01-01", 13.5)
+    if each(false, true) { wait(5s) }
+    expect tab.texts(css("dialog li")) == ["There's a gap at C-1."]
+    tab.click("Sign off")
+    expect tab.has_text(css("dialog"), "More is outstanding than you were shown")
+    expect tab.texts(css("dialog li")) == ["There's a gap at C-1.", "C-2 is worn out."]
+
+    tab.click("Sign off")
+    expect tab.count(css("dialog")) == 0 and tab.texts(css("h1 .badge")) == ["Replace parts"]
+    expect tab.texts(css(".log p"))[0]
+      == "hal signed off the lift of A1, with 2 things outstanding, giving the reason “No spare”."
   })
 }

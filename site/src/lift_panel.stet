@@ -3,7 +3,9 @@ import icons { Icon }
 import widgets/dialog
 import ../../share/dates
 import ../../src/lifts { UnderWay }
+import ../../src/outstanding { Outstanding }
 import ../../src/survey { MooringSurvey }
+import ./layout { DialogButtons, Field }
 
 // It sends no form, so the sheet that it's on keeps its figures.
 pub view RaiseButton(mooring: MooringSurvey) {
@@ -14,7 +16,9 @@ pub view RaiseButton(mooring: MooringSurvey) {
 }
 
 // Give it the lift's id as its key, so that a question about one lift isn't answered for the next.
-pub view LiftPanel(mooring_id: Text, lift: UnderWay) {
+pub view LiftPanel(mooring_id: Text, lift: UnderWay, is_harbormaster: Bool) {
+  var is_overriding = false
+
   fn call_off() {
     if await dialog.confirm(
       "Call off this lift?",
@@ -31,8 +35,62 @@ pub view LiftPanel(mooring_id: Text, lift: UnderWay) {
       <h2>"Lift under way"</h2>
       <p>"Raised by {lift.raised_by} on {dates.spelled(lift.raised_on)}"</p>
     </hgroup>
+    <OutstandingList things={lift.outstanding}/>
     <div class="row">
+      if is_harbormaster and not lift.outstanding.is_empty() {
+        <button on.click={@is_overriding = true}>"Sign off anyway"</button>
+      } else {
+        <button
+          class.primary={lift.outstanding.is_empty()}
+          on.click={await Server.lifts.sign_off(mooring_id, lift.id, [], "")}
+        >
+          "Sign off"
+        </button>
+      }
       if lift.may_call_off { <button on.click={await call_off()}>"Call off"</button> }
     </div>
   </div>
+  if @is_overriding {
+    <OverrideDialog mooring_id={mooring_id} lift={lift} on.close={@is_overriding = false}/>
+  }
+}
+
+view OutstandingList(things: List<Outstanding>) {
+  if things.is_empty() {
+    <p class="success">"Nothing is outstanding."</p>
+    return
+  }
+
+  <div>
+    <strong>"Outstanding"</strong>
+    <ul class="outstanding">
+      for i, thing in things key i { <li>{thing.text}</li> }
+    </ul>
+  </div>
+}
+
+// Its list holds still while the reason is typed, so that nothing can join it unnoticed. It only
+// catches up with a refusal, which names what's new.
+view OverrideDialog(mooring_id: Text, lift: UnderWay, on.close) {
+  var shown = lift.outstanding
+
+  fn sign_off(reason: Text) {
+    (await Server.lifts.sign_off(mooring_id, lift.id, @shown.map(it => it.fault), reason)) catch e {
+      // The screen may not have heard of the change yet.
+      if e.kind is :invalid and await Server.lifts.under_way(mooring_id) is some(latest) {
+        @shown = latest.outstanding
+      }
+
+      fail e
+    }
+  }
+
+  <dialog.Dialog aria-label="Sign off with a reason" on.close={on.close()}>
+    <hgroup><h2>"Sign off anyway?"</h2><p>"This clears no mark, and can't be undone."</p></hgroup>
+    <OutstandingList things={@shown}/>
+    <form key={lift.id} on.submit={await sign_off(form)}>
+      <Field label="Reason" name="reason" autocomplete="off" required autofocus/>
+      <DialogButtons on.cancel={on.close()}>"Sign off"</DialogButtons>
+    </form>
+  </dialog.Dialog>
 }

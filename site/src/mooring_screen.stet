@@ -62,7 +62,9 @@ view MooringScreen(id: Text) at "/moorings/{id}" in Shell {
     </p>
   }
   <Summary mooring={@mooring}/>
-  if @under_way is some(lift) { <LiftPanel key={lift.id} mooring_id={id} lift={lift}/> }
+  if @under_way is some(lift) {
+    <LiftPanel key={lift.id} mooring_id={id} lift={lift} is_harbormaster={@me.is_harbormaster}/>
+  }
   <section>
     <header>
       <h2>"From the buoy down"</h2>
