@@ -6,6 +6,7 @@ import ../share/gear { Kind, Spec }
 import ../share/wording { Tag }
 import ./account { joined, signed_in }
 import ./fitting
+import ./lift_records
 import ./lifts
 import ./main { play }
 import ./moorings
@@ -31,6 +32,7 @@ test "each route keeps users apart" with scenarios {
     :shared("/_calls/choices/*"),
     :shared("/_calls/fitting/*"),
     :shared("/_calls/inventory/*"),
+    :shared("/_calls/lift_records/*"),
     :shared("/_calls/lifts/*"),
     :shared("/_calls/logbook/*"),
     :shared("/_calls/moorings/*"),
@@ -92,6 +94,7 @@ test "neither a stranger nor someone who has left can see or touch the harbor" w
         outsider.post_call(Server.logbook.lines(none, none)),
         outsider.post_call(Server.choices.spares(opening_on(admin, a1).value.position_id)),
         outsider.post_call(Server.choices.destinations(c1)),
+        outsider.post_call(Server.lift_records.list(a1)),
         outsider.post_call(Server.lifts.raise(a1)),
         outsider.post_call(Server.lifts.under_way(a1)),
         outsider.post_call(Server.fitting.put_ashore(seen(admin, c1), :scrap)),

@@ -6,6 +6,7 @@ import ./account_mail
 import ./choices
 import ./fitting
 import ./inventory
+import ./lift_records
 import ./lifts
 import ./logbook
 import ./moorings
@@ -33,6 +34,7 @@ pub fn add(edit router: backend.Router) {
   choices.add_routes(edit router)
   fitting.add_routes(edit router)
   inventory.add_routes(edit router)
+  lift_records.add_routes(edit router)
   lifts.add_routes(edit router)
   logbook.add_routes(edit router)
   moorings.add_routes(edit router)

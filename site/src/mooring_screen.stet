@@ -3,6 +3,7 @@ import icons { Icon }
 import ../../share/dates
 import ../../share/wear { Verdict }
 import ../../src/account
+import ../../src/lift_records
 import ../../src/lifts
 import ../../src/logbook
 import ../../src/moorings
@@ -14,6 +15,7 @@ import ./lift_panel { LiftPanel, RaiseButton }
 import ./logbook_screen { History }
 import ./mooring_forms { EditMooringDialog }
 import ./part_forms { ListPartDialog }
+import ./past_lifts { PastLifts }
 import ./position_forms { ReorderDialog }
 import ./position_row { PositionRow }
 
@@ -23,6 +25,7 @@ view MooringScreen(id: Text) at "/moorings/{id}" in Shell {
   live me = await Server.account.me()
   live mooring = await Server.moorings.one(id)
   live under_way = await Server.lifts.under_way(id)
+  live past_lifts = await Server.lift_records.list(id)
   live history = await Server.logbook.lines(id, none)
   live details = @mooring.details
   var errand = Errand.idle
@@ -81,6 +84,7 @@ view MooringScreen(id: Text) at "/moorings/{id}" in Shell {
     </header>
     <PartString mooring={@mooring} is_harbormaster={@me.is_harbormaster}/>
   </section>
+  <PastLifts records={@past_lifts} interval={@details.interval}/>
   <History lines={@history} about={id}/>
   match @errand {
     :idle => {}
