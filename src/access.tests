@@ -5,6 +5,7 @@ import server/two_worlds
 import ../share/gear { Kind, Spec }
 import ../share/wording { Tag }
 import ./account { joined, signed_in }
+import ./coming_lifts
 import ./fitting
 import ./lift_records
 import ./lifts
@@ -30,6 +31,7 @@ test "each route keeps users apart" with scenarios {
     :shared("/_calls/account/join"),
     :shared("/_calls/reset/*"),
     :shared("/_calls/choices/*"),
+    :shared("/_calls/coming_lifts/*"),
     :shared("/_calls/fitting/*"),
     :shared("/_calls/inventory/*"),
     :shared("/_calls/lift_records/*"),
@@ -91,6 +93,7 @@ test "neither a stranger nor someone who has left can see or touch the harbor" w
         outsider.post_call(Server.part_record.one(c1)),
         outsider.post_call(Server.inventory.list()),
         outsider.post_call(Server.work.list()),
+        outsider.post_call(Server.coming_lifts.list()),
         outsider.post_call(Server.logbook.lines(none, none)),
         outsider.post_call(Server.choices.spares(opening_on(admin, a1).value.position_id)),
         outsider.post_call(Server.choices.destinations(c1)),

@@ -4,6 +4,7 @@ import server/http
 import ./account
 import ./account_mail
 import ./choices
+import ./coming_lifts
 import ./fitting
 import ./inventory
 import ./lift_records
@@ -32,6 +33,7 @@ pub fn config() -> http.Config {
 pub fn add(edit router: backend.Router) {
   account.add_routes(edit router)
   choices.add_routes(edit router)
+  coming_lifts.add_routes(edit router)
   fitting.add_routes(edit router)
   inventory.add_routes(edit router)
   lift_records.add_routes(edit router)

@@ -3,14 +3,17 @@ import icons { Icon }
 import time { Date }
 import ../../share/dates
 import ../../share/wear
+import ../../src/coming_lifts
 import ../../src/survey { PositionSurvey }
 import ../../src/work { Job, Visit }
 import ./badges { OnDeckBadge }
+import ./coming_section { ComingSection }
 import ./layout { Shell }
 import ./working { missed_lift }
 
 view WorkScreen() at "/work" in Shell {
   live visits = await Server.work.list()
+  live coming = await Server.coming_lifts.list()
   live replacements =
     @visits.flat_map(it => it.jobs).filter(it => it.position.verdict != :unmeasured)
 
@@ -19,7 +22,7 @@ view WorkScreen() at "/work" in Shell {
     <hgroup>
       <h1>"Work list"</h1><p>"What has to be done before each next lift, most urgent first"</p>
     </hgroup>
-    if not @visits.is_empty() {
+    if not @visits.is_empty() or not @coming.is_empty() {
       <button class="screen-only wide-only" on.click={Window.print()}>
         <Icon name={icons.printer}/>"Print"
       </button>
@@ -39,6 +42,7 @@ view WorkScreen() at "/work" in Shell {
       if not @replacements.is_empty() { <Supplies jobs={@replacements}/> }
     </div>
   }
+  <ComingSection lifts={@coming}/>
 }
 
 view VisitCard(visit: Visit) {
