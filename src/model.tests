@@ -4,14 +4,17 @@ import calls { Edit, Seen }
 import random
 import time { Date }
 import server/scenarios { TestClient, kill, move_clock, start, wait }
+import ../share/dates
 import ../share/gear { Spec, Thickness }
 import ../share/schedule { LiftInterval }
 import ../share/wear { Verdict }
 import ../share/wording { Tag }
 import ./account { joined, signed_in }
 import ./choices
+import ./coming_lifts
 import ./fitting { Fate, Opening }
 import ./inventory
+import ./lift_records
 import ./lifts
 import ./main { play }
 import ./model_harbor { Buoy, Gauging, Hand, Haul, Model, Piece, Slot, Spot, months_on }
@@ -48,6 +51,8 @@ type Deed =
   | set_lift
   | set_interval
   | raise
+  | overhaul
+  | sign_off
   | call_off
   | set_spec
   | remove_position
@@ -59,7 +64,8 @@ type Deed =
 const deeds: List<Deed> = [
   :measure, :measure, :measure, :measure, :strike, :strike, :fit, :fit, :fit, :fit_new,
   :fit_as_extra, :put_ashore, :put_ashore, :set_lift, :set_lift, :set_spec, :remove_position,
-  :sleep, :winter, :winter, :restart, :set_interval, :raise, :raise, :raise, :call_off,
+  :sleep, :winter, :winter, :restart, :set_interval, :raise, :raise, :raise, :call_off, :overhaul,
+  :sign_off, :sign_off, :sign_off,
 ]
 
 type Trial { crew: List<TestClient>, model: Model, dice: random.Rng }
@@ -68,10 +74,11 @@ test "the server accepts what a plain model does, and every query agrees with it
   set_time_limit(5m)
   play(() => {
     var trial = Trial(seed)
-    for _ in 0..50 {
+    for _ in 0..60 {
       trial.act()
       (piece, slot) = (trial.pick(trial.model.pieces), trial.pick(trial.model.slots))
       expect_same_moorings(trial.crew[0], trial.model)
+      expect_same_lifts(trial.crew[0], trial.model)
       expect_same_parts(trial.crew[0], trial.model, piece)
       expect_same_work(trial.crew[0], trial.model, slot)
     }
@@ -128,6 +135,8 @@ fn Trial.act(edit self) {
     :set_interval =>
       @set_interval(hand, @dice.below(@model.buoys.size), @pick([LiftInterval(1), 6, 60]))
     :raise => @raise(hand, @dice.below(@model.buoys.size))
+    :overhaul => if @pick_on_deck() is some(on_deck) { @overhaul(hand, on_deck) }
+    :sign_off => if @pick_on_deck() is some(on_deck) { @sign_off(@pick([hand, :hal]), on_deck) }
     :call_off => if @pick_on_deck() is some(on_deck) { @call_off(hand, on_deck) }
     :set_spec => @set_spec(hand, at, @pick(specs))
     :remove_position => if @model.slots.size > 1 { @remove_position(hand, slot) }
@@ -239,6 +248,25 @@ fn Trial.raise(edit self, hand: Hand, at: Int) {
   @model.buoys[at] = Buoy { ..buoy, lift: months_on(@model.today, buoy.months), haul }
 }
 
+// Without this, a deckhand would hardly ever find nothing outstanding.
+fn Trial.overhaul(edit self, hand: Hand, at: Int) {
+  for slot in @model.slots_on(@model.buoys[at]) {
+    if @dice.below(6) > 0 { @fit_new(hand, slot, 190, :keep) }
+  }
+
+  @sign_off(hand, at)
+}
+
+fn Trial.sign_off(edit self, hand: Hand, at: Int) {
+  buoy = copy @model.buoys[at]
+  haul = buoy.haul else panic("it's on deck")
+  faults = @model.faults(buoy, haul)
+  (hidden, reason) = (min(faults.size, @pick([0, 0, 0, 1])), @pick(["Fouled", "Fouled", " "]))
+  signing = Server.lifts.sign_off(buoy.id, haul.id, faults[hidden..], reason)
+  is_good = faults.is_empty() or (hand is :hal and hidden == 0 and reason != " ")
+  if is_accepted(@crew[Int(hand)].post_call(signing), is_good) { @model.sign_off(at, haul, hand) }
+}
+
 fn Trial.call_off(edit self, hand: Hand, at: Int) {
   buoy = copy @model.buoys[at]
   haul = buoy.haul else panic("it's on deck")
@@ -285,6 +313,31 @@ fn expect_same_moorings(crew: TestClient, model: Model) {
     expect (rows[i].next_lift, rows[i].is_on_deck) == (day(buoy.lift), buoy.haul is not none)
     expect survey.positions.map(it => (it.id, it.opening.spec, it.part?.id))
       == slots.map(it => (it.id, it.spec, model.piece_in(it)?.id))
+  }
+}
+
+fn expect_same_lifts(crew: TestClient, model: Model) {
+  expect crew.send(Server.coming_lifts.list()).map(it => (it.id, it.needs.map(need => need.tag)))
+    == model.coming()
+  for buoy in model.buoys {
+    expect crew.send(Server.lifts.under_way(buoy.id))?.outstanding.map(it => it.fault)
+      == buoy.haul.map(haul => model.faults(buoy, haul))
+    records = crew.send(Server.lift_records.list(buoy.id))
+    expect records.size == buoy.chits.size
+    for i, chit in buoy.chits {
+      record = records[i]
+      expect (record.raised_by, record.signed_by)
+        == (Text(chit.raiser.name), Text(chit.signer.name))
+      expect [record.raised_on, record.signed_on, record.next_lift]
+        == [day(chit.raised_on), day(chit.signed_on), day(chit.lift)]
+      expect record.rows.map(it => (it.tag, it.inspection, it.verdict)) == chit.rows.map(
+        ((tag, last, verdict)) => (
+          tag,
+          last.map(it => "{millimeters(it.1)} mm on {dates.spelled(day(it.0))}"),
+          verdict,
+        )
+      )
+    }
   }
 }
 

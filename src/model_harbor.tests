@@ -4,6 +4,7 @@ import time { Date }
 import ../share/condition { Condition }
 import ../share/gear { Spec }
 import ../share/wear { Verdict }
+import ./outstanding { Fault }
 
 pub type Hand = ann | bo | hal  // Hal is the harbormaster.
 pub type Spot = store | heap | slot(Text)
@@ -25,7 +26,17 @@ pub data Slot { id: Text, buoy_id: Text, spec: Spec }
 // A lift that's under way.
 pub data Haul { id: Text, hand: Hand, day: Int, old_lift: Int, is_redated: Bool = false }
 
-pub data Buoy { id: Text, lift: Int, months: Int = 12, haul: Haul? = none }
+// A signed-off lift. `rows` has each slot's tag, latest inspection and verdict.
+pub data Chit {
+  raiser: Hand,
+  raised_on: Int,
+  signer: Hand,
+  signed_on: Int,
+  lift: Int,
+  rows: List<(Text?, (Int, Int)?, Verdict?)>,
+}
+
+pub data Buoy { id: Text, lift: Int, months: Int = 12, haul: Haul? = none, chits: List<Chit> = [] }
 
 // Each list is in the order that its items were added.
 pub data Model {
@@ -175,6 +186,57 @@ pub fn Model.jobs(self) -> List<(Text, Text?)> {
   }
 
   jobs
+}
+
+pub fn Model.faults(self, buoy: Buoy, haul: Haul) -> List<Fault> {
+  var faults = List<Fault>()
+  if @slots_on(buoy).is_empty() { faults.push(:no_positions) }
+  for slot in @slots_on(buoy) {
+    if @piece_in(slot) is some(piece) {
+      verdict = @verdict(piece, buoy)
+      if verdict is :worn_out | :wont_last | :near_discard {
+        faults.push(:marked(piece.id, verdict))
+      }
+
+      if not piece.is_read_since(haul.day) { faults.push(:unread(piece.id)) }
+    } else {
+      faults.push(:gap(slot.id))
+    }
+  }
+
+  faults
+}
+
+pub fn Model.sign_off(edit self, at: Int, haul: Haul, signer: Hand) {
+  slots = @slots_on(@buoys[at])
+  for edit piece in @pieces {
+    if slots.any(it => piece.spot == :slot(it.id)) { piece.raisings.push(haul.day) }
+  }
+
+  rows =
+    slots.map(it => (@piece_in(it)?.tag, copy @piece_in(it)?.inspections().last(), @verdict_in(it)))
+  chit = Chit {
+    raiser: haul.hand,
+    raised_on: haul.day,
+    signer,
+    signed_on: @today,
+    lift: @buoys[at].lift,
+    rows,
+  }
+
+  @buoys[at].chits.insert(0, chit)
+  @buoys[at].haul = none
+}
+
+// Each coming lift's buoy, and the tags of the pieces that would be marked.
+pub fn Model.coming(self) -> List<(Text, List<Text>)> {
+  due = @buoys.filter(it => it.haul is none and it.lift <= @today + 60).sorted_by(it => it.lift)
+  due.map(buoy => {
+    later = Buoy { ..buoy, lift: months_on(max(buoy.lift, @today), buoy.months) }
+    pieces = @slots_on(buoy).filter_map(it => @piece_in(it))
+    marked = pieces.filter(it => @verdict(it, later) is :worn_out | :wont_last | :near_discard)
+    (buoy.id, marked.map(it => it.tag))
+  })
 }
 
 // Puts a piece in a slot, and whatever was there in `ashore`.
