@@ -29,6 +29,11 @@ pub fn of_mooring(
   claim (result is :has_marked_parts)
     == any it in verdicts { it is some(:worn_out | :wont_last | :near_discard) }
 
+  claim (result is :on_deck)
+    == (is_on_deck
+      and not verdicts.is_empty()
+      and every it in verdicts { it is some(:sound | :unprojected | :unmeasured) })
+
   // Nobody is told that a mooring is sound unless every part of it is known to be.
   claim (result is :sound)
     == (not verdicts.is_empty()

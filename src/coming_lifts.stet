@@ -4,6 +4,7 @@ import time { Date }
 import server/backend { Now, ServerZone, User }
 import ../share/gear { Spec }
 import ../share/schedule
+import ../share/wear
 import ./state { Mooring, State }
 import ./survey
 
@@ -25,17 +26,46 @@ pub data ComingLift {
 
 // Gives the soonest first.
 export query list(_user: User, db: State, now: Now, zone: ServerZone) -> List<ComingLift> {
+  spec day = zone.to_local(now).date
+  claim succeeds
+  claim if succeeds {
+    every id: Text {
+      is_coming(db, id, day) == any it in result { it.id == id }
+    }
+  }
+
+  claim if succeeds {
+    every it in result { it.is_true(db, day) }
+  }
+
+  claim if succeeds {
+    every i in 1..result.size { result[i - 1].due.day_number() <= result[i].due.day_number() }
+  }
+
   today = zone.to_local(now).date
   moorings = db.moorings.all().to_list().filter(((_, it)) => {
     it.raising is none and time.days_between(today, it.next_lift) <= days_ahead
   })
 
-  moorings
-    .map(((id, mooring)) => look_ahead(db, id, mooring, today))
-    .sorted_by(it => it.due.day_number())
+  lifts = moorings.map(((id, mooring)) => look_ahead(db, id, mooring, today))
+  prove every id: Text {
+    if is_coming(db, id, today) {
+      any it in moorings { it.0 == id }
+    }
+  }
+
+  prove every id: Text {
+    if is_coming(db, id, today) {
+      any it in lifts { it.id == id }
+    }
+  }
+
+  lifts.sorted_by(it => it.due.day_number())
 }
 
 fn look_ahead(db: State, id: Str, mooring: Mooring, today: Date) -> ComingLift {
+  claim result.id == id and if db.moorings.row(id) == mooring { result.is_true(db, today) }
+
   Mooring { name, boat, next_lift: due, interval, .. } = mooring
   is_overdue = due < today
   lift_after = schedule.lift_after(if is_overdue { today } else { due }, interval)
@@ -46,4 +76,38 @@ fn look_ahead(db: State, id: Str, mooring: Mooring, today: Date) -> ComingLift {
   })
 
   ComingLift { id, name, boat, due, is_overdue, lift_after, needs }
+}
+
+// The rest of this file is what the claims say.
+
+spec fn is_coming(db: State, id: Text, today: Date) -> Bool {
+  db.moorings.row(id) is some(it)
+    and it.raising is none
+    and it.next_lift.day_number() <= today.day_number() + 60
+}
+
+// Whether it has the mooring's own dates, and just the parts that would be marked.
+spec fn ComingLift.is_true(self, db: State, today: Date) -> Bool {
+  mooring = db.moorings.row(@id) else return false
+  @due == mooring.next_lift
+    and @lift_after == (if @due < today { today } else { @due }).plus_months(mooring.interval)
+    and (every need in @needs {
+      db.part_at(need.id) is some((_, part)) and (need.tag, need.spec) == (part.tag, part.spec)
+    })
+    and every id: Text {
+      (any need in @needs { need.id == id })
+        == (db.positions.row(id)?.mooring_id == @id and would_be_marked(db, id, @lift_after, today))
+    }
+}
+
+spec fn would_be_marked(db: State, position_id: Text, lift: Date, today: Date) -> Bool {
+  (id, part) = db.part_at(position_id) else return false
+  wear.verdict(
+    db.measurements(id),
+    part.ashore.stays(today),
+    part.spec,
+    part.measure_from,
+    lift,
+    today,
+  ) is :worn_out | :wont_last | :near_discard
 }

@@ -78,6 +78,17 @@ export mutation update(
   claim if succeeds {
     db.moorings.differs_only_at(old db.moorings, id)
       and db.moorings.row(id)?.next_lift == result.next_lift
+      and db.moorings.row(id)?.interval == result.interval
+  }
+
+  // A lift that's under way stays so, and calling it off won't undo a change of date.
+  claim if succeeds and old db.moorings.row(id) is some(was) {
+    db.moorings.row(id)?.raising
+      == if result.next_lift == was.next_lift {
+        was.raising
+      } else {
+        was.raising.map(it => Raising { ..it, was_due: none })
+      }
   }
 
   access.check_harbormaster(tx, "change a mooring")

@@ -5,6 +5,7 @@ import ../share/afloat { TimeAshore }
 import ../share/condition { Condition }
 import ../share/gear { Thickness }
 import ../share/wear { Measurement, Verdict }
+import ./outstanding { Fault }
 import ./state { Part, State }
 
 // A part's verdict if it's on this mooring. That goes by its own readings, stays and discard
@@ -58,6 +59,57 @@ pub spec fn may_go_in(db: State, part_id: Text, position_id: Text) -> Bool {
 
 pub spec fn is_on_deck(db: State, mooring_id: Text) -> Bool {
   db.moorings.row(mooring_id)?.raising is not none
+}
+
+pub spec fn is_on(db: State, part_id: Text, mooring_id: Text) -> Bool {
+  db.parts.row(part_id)?.place is some(:fitted(id))
+    and db.positions.row(id)?.mooring_id == mooring_id
+}
+
+// Whether the part has a reading that isn't struck out, and is dated on or after this day.
+pub spec fn is_read_since(db: State, part_id: Text, day: Date) -> Bool {
+  any it in db.measurements(part_id) { it.day.day_number() >= day.day_number() }
+}
+
+// Whether none of the mooring's parts is worn out, and each has been read since this day.
+pub spec fn has_only_checked_parts(db: State, mooring_id: Text, since: Date) -> Bool {
+  every id: Text {
+    if is_on(db, id, mooring_id) { is_checked(db, id, since) }
+  }
+}
+
+pub spec fn is_checked(db: State, part_id: Text, since: Date) -> Bool {
+  not is_worn_out(db, part_id) and is_read_since(db, part_id, since)
+}
+
+pub spec fn is_outstanding(
+  db: State,
+  mooring_id: Text,
+  raised_on: Date,
+  today: Date,
+  fault: Fault,
+) -> Bool {
+  positions = db.positions_on(mooring_id)
+  if positions.is_empty() { return fault is :no_positions }
+  any it in positions { is_outstanding_at(db, it.0, raised_on, today, fault) }
+}
+
+pub spec fn is_outstanding_at(
+  db: State,
+  position_id: Text,
+  raised_on: Date,
+  today: Date,
+  fault: Fault,
+) -> Bool {
+  match fault {
+    :no_positions => false
+    :gap(id) => id == position_id and db.part_at(position_id) is none
+    :marked(part_id, verdict) => db.part_at(position_id)?.0 == part_id
+      and verdict is not :sound | :unprojected | :unmeasured
+      and verdict_in(db, position_id, today) == verdict
+    :unread(part_id) =>
+      db.part_at(position_id)?.0 == part_id and not is_read_since(db, part_id, raised_on)
+  }
 }
 
 // Whether these are the verdicts of all of a mooring's positions, and the condition that they give.
