@@ -48,6 +48,7 @@ view ComingCard(lift: ComingLift) {
 view Totals(needs: List<Need>) {
   <div class="totals">
     <h3>"For the coming lifts"</h3>
+    <p class="muted">"This counts any that are marked already, and takes off no spares."</p>
     <ul class="list">
       for description, count in by_kind_and_size(needs) {
         <li><div>{description}</div><strong>"× {count}"</strong></li>
