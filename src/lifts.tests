@@ -7,9 +7,10 @@ import ./fitting
 import ./main { play }
 import ./moorings
 import ./overview { wearing }
+import ./state { Part, Position, Reading }
 import ./test_harbor {
-  add_mooring, change_date, crew_at_new_year, due_on, harbormaster, list_part, measure, opening_on,
-  seen, set_interval, set_lift, stock, tags_on, inspections_on,
+  chain, date, add_mooring, change_date, crew_at_new_year, due_on, harbormaster, list_part, measure,
+  opening_on, seen, set_interval, set_lift, stock, tags_on, inspections_on,
 }
 import ./work
 
@@ -208,4 +209,30 @@ test "a deckhand raises a mooring from its screen, and calls off no lift but the
         (["Lift overdue"], "2026-12-01")
       }
   })
+}
+
+// The store gives an old row each new field's default, so these rows name none of those fields.
+test "a mooring from before lifts were recorded has an interval of 12, no lifts, and its old verdicts" {
+  var db = State {}
+  db.moorings.insert("a1", Mooring {
+    name: "A1",
+    boat: "",
+    note: "",
+    next_lift: date("2027-06-01"),
+  })
+
+  db.positions.insert("riser", Position { mooring_id: "a1", name: "Riser", rank: 0, spec: chain })
+  db.parts.insert("c1", Part { tag: "C-1", spec: chain, place: :fitted("riser"), last_move: "" })
+  for day in ["2025-01-01", "2026-01-01"] {
+    db.readings.insert(("c1", day), Reading {
+      day: date(day),
+      thickness: 18.0,
+      author_id: "",
+      place: "",
+    })
+  }
+
+  found = survey.of_mooring(db, "a1", date("2027-01-01"))
+  expect (found.details.interval, found.is_on_deck, found.condition.label) == (12, false, "Sound")
+  expect db.lifts.size() == 0
 }

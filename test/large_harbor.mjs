@@ -1,6 +1,7 @@
 #!/usr/bin/env node
 // Fills the built server with a large harbor, checks what it marks, and prints how long the heaviest
 // screens take. Then it has twenty requests race to fit one part, and sends the longest sheets.
+// Last, it has three requests race to raise each mooring, and signs them all off.
 import assert from "node:assert/strict";
 import { spawn } from "node:child_process";
 import { once } from "node:events";
@@ -85,6 +86,26 @@ async function checkLargeHarbor() {
   assert.match(await flood.text(), /is on this sheet twice/);
 }
 
+// No part has been read today, so each is outstanding, and is "Not measured" unless it's marked.
+async function checkLifts() {
+  const { moorings } = await call("overview/harbor");
+  for (const { id: mooring_id } of moorings) {
+    const raisings = await Promise.all(range(3).map(() => post("lifts/raise", { mooring_id })));
+    assert.equal(raisings.filter((reply) => reply.ok).length, 1);
+  }
+
+  assert.equal((await timed("work/list")).filter((it) => it.mooring.is_on_deck).length, MOORINGS);
+  for (const { id: mooring_id } of moorings) {
+    const { id: lift_id, outstanding } = await call("lifts/under_way", { mooring_id });
+    const shown = outstanding.map((it) => it.fault);
+    await call("lifts/sign_off", { mooring_id, lift_id, shown, reason: "Fouled" });
+    assert.equal((await call("lift_records/list", { mooring_id })).length, 1);
+  }
+
+  const verdicts = (await timed("overview/harbor")).moorings.flatMap((it) => it.verdicts);
+  assert.equal(verdicts.filter((it) => it === "unmeasured" || it === "wont_last").length, MOORINGS * PARTS_EACH);
+}
+
 const data = mkdtempSync(join(tmpdir(), "harbor-"));
 const settings = { DATA: data, TZ: "UTC0", ADMIN_EMAIL: login.email, ADMIN_PASSWORD: login.password };
 const server = spawn(process.env.PROGRAM, { env: { ...process.env, ...settings }, stdio: "ignore" });
@@ -92,6 +113,7 @@ const exited = once(server, "exit");
 try {
   await signIn();
   await checkLargeHarbor();
+  await checkLifts();
 } finally {
   server.kill();
   await exited;
