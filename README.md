@@ -6,12 +6,18 @@ projects it by two lines, and makes a work list of what won't last until the lif
 the last two inspections. The other, the steady line, spans at least 90 days afloat, and leaves out stays
 in the store or as scrap. NOTES.md has the rules, and who may do what.
 
+On lift day, someone raises the mooring, and its parts are then judged by the lift after. The crew measures
+and replaces them until nothing is outstanding, and signs it off, which saves a record. The work list
+looks 60 days ahead, for what to order. A lift goes by the day on which its raising was entered, and earlier
+readings don't count for it, so enter it on the day.
+
 Equal readings 90 days afloat apart show no wear, however thin the part. A chain that reads 18.0, then 14.0
 a year later, and then 14.0 after 90 more days is "Sound", though it's right at its discard thickness.
 
 Stays go by the dates on which the moves were entered, so enter each move on the day that it's made.
 A stay that began before the app recorded stays counts as afloat, which can make that part's wear look
-slower than it is. Once a stay is saved, a release from before then won't start on the data.
+slower than it is. Once a stay, a lift or a lift interval is saved, a release from before those were
+recorded won't start on the data, so take a backup before you upgrade.
 
 ## Starting it
 It's written in Stet, and needs Node 22.15 or later for its tests and for `--watch`.
@@ -30,8 +36,9 @@ there's an admin. Admins give out roles, and can demote or disable each other.
 ### What the screens are told
 - A part is worn out if and only if one of its readings is below its discard thickness. Any other won't
   last if and only if either line is below that by the next lift (or by today, if that's later). Of the
-  rest, just those with a steady line are sound, and the others are near discard if and only if a reading
-  leaves a quarter or less of the gap between their size and their discard thickness.
+  rest, those with no steady line are near discard if and only if a reading leaves a quarter or less of the
+  gap between their size and their discard thickness. An unmarked part is not measured if and only if it has
+  no reading since a raising that it was signed off in. Just the others that have a steady line are sound.
 - No part is called sound without readings at least 90 days apart. A later reading that's thicker than the
   thinnest never clears the steady line's mark.
 - A part that isn't worn out won't last if and only if its "Good until" is before the lift or today.
@@ -43,12 +50,17 @@ there's an admin. Admins give out roles, and can demote or disable each other.
   is offered for, and the date in the server's time zone. A part that's ashore is otherwise only judged
   by whether it's worn out. src/truth.stet says this in terms of the saved rows.
 - The list of moorings has every mooring, with a verdict or a gap for each of its positions. A mooring
-  needs work if and only if a part is marked or missing, none is listed or the lift has passed. It's
-  called sound only if every part is. Looking up two moorings' parts never finds the same part on both.
-- The work list has every marked or missing part and every overdue mooring, and nothing that needs no
-  work. Each spare that it offers is in the store, suits the position and wouldn't be marked there, and
-  none is offered twice. That it finds a spare when there is one, and picks the lightest, is only tested.
-  So are its order, and that it lists a mooring that has no positions.
+  needs work if and only if a part is marked, missing or not measured, none is listed, it's on deck or the
+  lift has passed. It's called sound only if every part is, and it needs no work. Looking up two moorings'
+  parts never finds the same part on both.
+- The work list has every marked, missing or unmeasured part and every mooring that's overdue or on deck, and
+  nothing that needs no work. Each spare that it offers is in the store, suits the position and wouldn't be
+  marked there. None is offered twice, or for a job of measuring. That it finds a spare when there is one, and
+  picks the lightest, is only tested. So are its order, and that it lists a mooring that has no positions.
+- What's given as outstanding is just a mooring's gaps, its marked parts and its parts with no reading since
+  the raising, or else that it has no positions. The sentences that name them are only tested.
+- The coming lifts are just the moorings that aren't on deck and are overdue or due within 60 days, soonest
+  first. Each has just the parts that would be marked one interval on. Their totals are only tested.
 - A position's choice of spares has just the parts in the store that suit it and aren't worn out.
 - The page is sent each day's thinnest reading, and those give the same verdict as all the readings do.
 
@@ -67,6 +79,16 @@ there's an admin. Admins give out roles, and can demote or disable each other.
   thicknesses. An edit of a part is refused if the part has moved, and changes no position but its own.
   That the harbormaster's changes are accepted, that an edit saves what was typed, and that positions can
   be reordered, is only tested.
+- A mooring is raised if and only if it has positions and isn't on deck. Its next lift is then the harbor's
+  date plus its interval.
+- A lift is called off if and only if it's the one that the caller named, it's under way, and they raised it
+  or are a harbormaster. The next lift goes back, unless a harbormaster has changed it. No part or reading changes.
+- A lift is signed off if and only if it's the one that the caller named, it's under way, and either nothing is
+  outstanding, or a harbormaster gives a reason and was shown all of it. So no deckhand signs off a part that's
+  worn out or has no reading since the raising. That the page passes just what it showed is only tested.
+- A sign-off moves no date and changes no reading, and each part on the mooring then needs a reading from that
+  raising on. Its record has both days, the next lift, a harbormaster's reason, and each position's part, latest
+  inspection and verdict. The people's names in it, and sending it to the screen, are only tested.
 
 ### What no call can do
 Each of these is also checked as a change is saved.
@@ -74,22 +96,28 @@ Each of these is also checked as a change is saved.
 - change a reading, other than to strike it out as its author or a harbormaster
 - change the logbook, or move a part without a new entry about it, even by moving its position. The
   entry's words are only tested.
+- change or delete a signed-off lift's record, or add one other than as that lift ends
+- remove a mooring that's on deck, or give it a second lift while one is under way
+- take back or move earlier the day from which a part needs a reading
 - put a part ashore without a stay, fit it without ending that stay, or lose one of its earlier stays
 - fit a scrapped or worn-out part, or one of the wrong kind or with too low a discard thickness for its
   position
 - leave a reading without its part, a fitted part without its position, or a position without its mooring
-- let a deckhand change a mooring's details or lift, a part's tag or its thicknesses, or someone else's
+- let a deckhand change a mooring's details or interval, a part's tag or its thicknesses, or someone else's
   name, remove a position, or give a mooring its first
+- let a deckhand change a next lift, other than by raising the mooring or calling off their own lift
 
 ### Where the proofs stop
 They're about the server's queries and mutations, from a signed-in caller to the reply or the change that's
 handed to the store. They take Stet's word for the store, for sign-in and for time zones. They say nothing
 of a call that panics, and a change that's accepted still has to pass the checks below and reach the disk.
-Only the list of moorings, a mooring's screen and the work list are proved not to be refused.
+Of the queries, only the list of moorings, a mooring's parts and lift under way, the work list and the coming
+lifts are proved not to be refused.
 
 ## What's checked on every save, but not proved
 A position holds one part, and no two tags or moorings' names differ only in case. No reading is dated after today in the
-world's earliest time zone.
+world's earliest time zone. No call of any kind saves a deckhand's sign-off with something outstanding, which is
+proved only of the one that signs off.
 
 ## What's only tested
 - All that the page does with a reply, including the charts and its previews of a verdict. Which line is
@@ -97,6 +125,7 @@ world's earliest time zone.
 - That strangers see nothing, that nobody joins uninvited or takes a name that's in use, and that deckhands
   can't see email addresses.
 - Which names and tags count as the same. The claim about fitting a new part shares that with the code.
+- That each step of a lift is logged, and that the parts list and the move dialog say which moorings are on deck.
 - Deckhands who act at once, lost replies, crashes and failing disks.
 
 src/model.tests has the crew do random work on the whole server and on a plain model, and compares what's
@@ -106,14 +135,15 @@ histories. test/large_harbor.mjs runs the built server with 300 moorings and 18,
 ## Finding your way
 - share/ has the arithmetic, which both sides use. Start with wear.stet. afloat.stet counts days afloat.
 - src/ is the server. state.stet has the saved data and its rules, and fitting.stet moves parts.
-  truth.stet has what the queries' claims compare their answers with.
+  lifts.stet raises moorings and signs them off. truth.stet has what the queries' claims compare their answers with.
 - site/src/ is the page, which starts in app.stet.
 - No table is private, since the whole crew sees the same harbor. Email addresses aren't in its tables.
 
 The page uses Stet's look, data tables, sortable list, dialogs, tabs, menus, combobox, toasts and tooltips.
 The charts are drawn by hand, as Stet has no part for them. It leaves out these:
 - extra/data_table for a mooring's parts and the inspection sheet. One is a drawing that runs unbroken from
-  row to row, and the other is a form that's saved all at once.
+  row to row, and the other is a form that's saved all at once. Nor is it used for the work list and its coming lifts,
+  which are cards to print.
 - extra/zoomable, since a chart has a point or two a year, and fits on a phone.
 - widgets/shortcuts, since it's mostly used on a phone on deck.
 
