@@ -98,7 +98,7 @@ Each of these is also checked as a change is saved.
   entry's words are only tested.
 - change or delete a signed-off lift's record, or add one other than as that lift ends
 - remove a mooring that's on deck, or give it a second lift while one is under way
-- take back or move earlier the day from which a part needs a reading
+- set the day from which a part needs a reading other than by a sign-off, or move it earlier
 - put a part ashore without a stay, fit it without ending that stay, or lose one of its earlier stays
 - fit a scrapped or worn-out part, or one of the wrong kind or with too low a discard thickness for its
   position

@@ -158,11 +158,13 @@ pub fn stays_follow_moves(before: State, after: State) -> Bool {
   })
 }
 
-// Otherwise a part could stop being "Not measured" without being measured.
+// Otherwise a part could become "Not measured" with no lift, or stop being so with no reading.
 pub fn readings_stay_due(before: State, after: State) -> Bool {
   after.parts.all_changes(before.parts, (_, was, now) => {
-    earlier = was?.measure_from else return true
-    now?.measure_from is some(later) and earlier.day_number() <= later.day_number()
+    if was?.measure_from == now?.measure_from { return true }
+    later = now?.measure_from else return false
+    after.lifts.size() > before.lifts.size()
+      and (was?.measure_from else later).day_number() <= later.day_number()
   })
 }
 

@@ -310,13 +310,15 @@ test "every move ashore begins a stay, every fitting ends it, and no stay is for
   })
 }
 
-test "the day from which a part needs a reading never goes back" {
-  (c1, measure_from) =
-    (part("C-1", :fitted("riser")), each(none, some(last_year.from), some(next_year)))
-  var before = harbor()
+test "only a sign-off sets the day from which a part needs a reading, and it never goes back" {
+  (c1, is_signed_off) = (part("C-1", :fitted("riser")), each(true, false))
+  measure_from = each(none, some(last_year.from), some(next_year))
+  var before = harbor_to_sign_off()
   before.parts.put("c1", Part { ..c1, measure_from: day })
-  expect is_allowed_in(before, :admin, db => db.parts.put("c1", Part { ..c1, measure_from }))
-    == (measure_from == next_year)
+  expect (is_signed_off and measure_from == next_year) == is_allowed_in(before, :admin, db => {
+    if is_signed_off { save_sign_off(edit db) }
+    db.parts.put("c1", Part { ..c1, measure_from })
+  })
 }
 
 test "a part can't get to another mooring unlogged, by having its position moved" {

@@ -239,7 +239,7 @@ pub State is saved_state.Stored {
     proved require kept_stays
 
     kept_due = tx.keeps_rule(
-      "the day from which a part needs a reading never goes back",
+      "only a sign-off sets the day from which a part needs a reading, and it never goes back",
       rules.readings_stay_due(before, after),
     )
     proved require kept_due
