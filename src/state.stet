@@ -282,6 +282,15 @@ pub State is saved_state.Stored {
     )
     proved require kept_suitable
 
+    // At a start every row is new, and the proof of the last line needs this step to use that.
+    proved require every key: (Text, Text) {
+      if checks.have_passed()
+          and before.readings.row(key) is none
+          and after.readings.row(key) is not none {
+        after.parts.row(key.0) is not none
+      }
+    }
+
     proved require if before.is_valid() and checks.have_passed() { after.is_valid() }
   }
 }
