@@ -1,14 +1,16 @@
 # Notes
 
 ## Open questions
-None.
+- Should a swap be allowed if the other part is worn out, or too light for the position that it would go to?
+  The ticket doesn't say, and the rules under Parts and Wear forbid fitting it. So the swap is refused, even
+  within one mooring, and the part has to be scrapped or kept in the store.
 
 ## Rules that always hold
 ### Who may do what
 - Nobody sees or changes anything without signing in, and nobody joins without an invitation.
 - Everyone who is signed in sees every mooring, part and reading, and the logbook.
-- A **deckhand** enters readings, strikes out their own, and replaces, moves, reorders, takes off and
-  scraps parts. They also raise moorings, sign off lifts, and call off those that they raised.
+- A **deckhand** enters readings, strikes out their own, and replaces, moves, swaps, reorders, takes off
+  and scraps parts. They also raise moorings, sign off lifts, and call off those that they raised.
 - A **harbormaster** does all that too. Only they can add, change or remove a mooring, set its next
   lift or its lift interval, list a part, change a part's tag or discard thickness, remove a position, bring
   back a scrapped part, strike out someone else's reading, call off someone else's lift, sign off with
@@ -64,6 +66,9 @@ None.
   own. So a deckhand can't lower the bar by swapping in a lighter part.
 - A scrapped part is never fitted.
 - Every move is written in the logbook, under the name of whoever made it.
+- A **swap** puts each of two fitted parts in the other's position. It moves both or neither, and no others,
+  even if someone else reaches for one at that moment.
+- Each part keeps its own readings through a swap, and has no stay ashore. No position changes.
 
 ### The record
 - A part's readings follow it when it moves.
@@ -92,6 +97,12 @@ None.
 - A mooring is a list of positions, from the buoy down. A part that's moved or taken off leaves a gap,
   which counts as work until it's filled or the harbormaster removes the position.
 - A part can also be moved onto a mooring as an extra, which adds a position at the bottom.
+- When a fitted part is moved into a position that holds another, "Swap them" is offered after "Scrap it", which
+  is the default, and "Keep it in the store". The two may be on one mooring, and on deck or not. The dialog then
+  says where the other part will go and gives both new verdicts, or else says why they can't be swapped. A part
+  that won't last is still fitted.
+- A swap is refused if either part has moved since the dialog showed it, even if it has come back. It's one
+  entry in the logbook, which is in the history of both parts and both moorings.
 - A new part that a deckhand fits takes its size and discard thickness from its position, and is
   measured as it goes on. Changing a fitted part's size or discard thickness changes its position's,
   so an edit is refused if the part has moved since the harbormaster opened it.
@@ -114,7 +125,9 @@ None.
 - The work list's **coming lifts** are the moorings that aren't on deck, and are overdue or due within 60 days,
   soonest first. Each shows the parts that would be marked if its next lift were one interval after its due
   day, or after today if it's overdue. That marks nothing. They're totalled by each part's own kind and size,
-  whatever is in the store, and include those that are marked already.
+  whatever is in the store, and include those that are marked already. One with no such parts says "Nothing
+  to order so far."
+- A sign-off's reason has at most 500 characters. A longer one that was saved before that limit stays whole.
 - The sheet warns if a mooring that isn't on deck is overdue or due within 30 days, and offers to raise it.
   Any figures that have been typed stay.
 - A marked part only counts as shown to the harbormaster if it still has the mark that they saw. So their
