@@ -43,6 +43,18 @@ test "a sound mooring that's due in 60 days shows the chain that wouldn't last a
   })
 }
 
+test "a coming lift whose parts would all last says that there's nothing to order" {
+  play(() => {
+    (office, dee, _) = crew_at_new_year()
+    b2 = add_mooring(office, "B2", "2027-02-01")
+    c2 = list_part(office, b2, "Riser", "C-2")
+    measure(dee, c2, "2025-01-01", 19.0)
+    measure(dee, c2, "2026-01-01", 18.5)
+    expect dee.open_tab("/work").texts(css(".coming .card :is(h3, p, li)"))
+      == ["B2", "Nothing to order so far."]
+  })
+}
+
 test "the soonest comes first, one that's overdue goes by today, and one that's on deck is left out" {
   play(() => {
     (office, dee, _) = crew_at_new_year()

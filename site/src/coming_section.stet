@@ -32,10 +32,12 @@ view ComingCard(lift: ComingLift) {
         "{if lift.is_overdue { "Was due" } else { "Due" }} {dates.spelled(lift.due)}"
       </span>
     </div>
-    <p class="muted">
-      "{lift.needs.size.with_noun("part", "parts")} would be marked for a next lift on {dates.spelled(lift.lift_after)}."
-    </p>
-    if not lift.needs.is_empty() {
+    if lift.needs.is_empty() {
+      <p class="muted">"Nothing to order so far."</p>
+    } else {
+      <p class="muted">
+        "{lift.needs.size.with_noun("part", "parts")} would be marked for a next lift on {dates.spelled(lift.lift_after)}."
+      </p>
       <ul class="list">
         for need in lift.needs {
           <li><div>"{need.tag} · {need.position}"</div><span>{need.spec.text()}</span></li>
