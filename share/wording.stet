@@ -12,3 +12,7 @@ pub type Tag = Text
 
 pub type BoatName = Text where it.char_count() <= 80, "Keep the boat's name to 80 characters."
 pub type Note = Text where it.char_count() <= 500, "Keep the note to 500 characters."
+
+// Why a lift was signed off with something outstanding. A lift's record saves it as plain text,
+// since some are from before this limit.
+pub type Reason = Text where it.char_count() <= 500, "Keep the reason to 500 characters."

@@ -11,7 +11,7 @@ import ./part_record
 import ./parts { PartDetails }
 import ./positions
 import ./test_harbor {
-  add_mooring, chain, change_date, crew_at_new_year, opening_on, seen, set_lift, sign_off,
+  add_mooring, chain, change_date, crew_at_new_year, date, opening_on, seen, set_lift, sign_off,
 }
 import ./unmeasured { fouled_lift, verdicts_on }
 import ./readings
@@ -75,4 +75,19 @@ test "a mooring lists its own signed-off lifts, newest first, and none that was 
       == ["C-1", "C-2", "19.0 mm on Jan 1, 2027", "Can't project yet"]
     expect dee.send(Server.lift_records.list(b2)).is_empty()
   })
+}
+
+test "a reason that was saved before there was a limit is still given whole" {
+  (day, reason) = (date("2026-06-01"), "x".repeat(2000))
+  saved = Lift {
+    raised_by: "dee",
+    raised_on: day,
+    signed_by: "hal",
+    signed_on: day,
+    reason,
+    next_lift: day,
+    positions: [],
+  }
+
+  expect record("lift", saved).reason == reason
 }

@@ -6,6 +6,7 @@ import server/backend { Now, ServerZone, Tx, User }
 import ../share/dates
 import ../share/schedule
 import ../share/wear
+import ../share/wording { Reason }
 import ./access
 import ./account
 import ./logbook
@@ -92,7 +93,7 @@ export mutation sign_off(
   mooring_id: Text,
   lift_id: Text,
   shown: List<Fault>,
-  reason: Text,
+  reason: Reason,
 ) {
   spec was = old db.moorings.row(mooring_id)
   spec day = zone.to_local(old tx.now).date

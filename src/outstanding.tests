@@ -233,3 +233,28 @@ test "what turns up while the harbormaster types a reason stops the sign-off onc
       == "hal signed off the lift of A1, with 2 things outstanding, giving the reason “No spare”."
   })
 }
+
+test "a reason of 501 characters is refused by the page and by the server, and one of 500 is saved"
+    with test_tabs {
+  play(() => {
+    (office, dee, _) = crew_at_new_year()
+    a1 = add_mooring(office, "A1", "2028-01-01")
+    _ = list_part(office, a1, "Riser", "C-1")
+    (lift, letter) = (dee.send(Server.lifts.raise(a1)), each("x", "ø"))
+    refusal = "Keep the reason to 500 characters."
+    tab = office.open_tab("/moorings/{a1}")
+    tab.click("Sign off anyway")
+    tab.type("Reason", letter.repeat(501))
+    tab.click("Sign off")
+    expect tab.is_visible(refusal)
+
+    body = "\{\"mooring_id\": \"{a1}\", \"lift_id\": \"{lift}\", \"shown\": [], \"reason\": \"{letter.repeat(501)}\"}"
+    expect office.post("/_calls/lifts/sign_off", body).contains(refusal)
+    expect condition_of(dee, a1) == "On deck"
+
+    tab.type("Reason", letter.repeat(500))
+    tab.click("Sign off")
+    expect tab.is_visible("Reason: {letter.repeat(500)}")
+    expect dee.send(Server.lifts.under_way(a1)) is none
+  })
+}

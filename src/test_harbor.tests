@@ -4,7 +4,7 @@ import time
 import server/scenarios { TestClient }
 import ../share/gear { Spec, Thickness }
 import ../share/schedule { LiftInterval }
-import ../share/wording { MooringName, PositionName, Tag }
+import ../share/wording { MooringName, PositionName, Reason, Tag }
 import ./account { joined }
 import ./fitting { Opening, Whereabouts }
 import ./lifts
@@ -110,7 +110,7 @@ pub fn shown_on(crew: TestClient, mooring_id: Str) -> List<Fault> {
 }
 
 // Signs off the lift that's under way, from a screen that's up to date.
-pub fn sign_off(crew: TestClient, mooring_id: Str, reason: Str = "") {
+pub fn sign_off(crew: TestClient, mooring_id: Str, reason: Reason = "") {
   lift = crew.send(Server.lifts.under_way(mooring_id)) else panic("it's on deck")
   crew.send(Server.lifts.sign_off(mooring_id, lift.id, shown_on(crew, mooring_id), reason))
 }

@@ -2,6 +2,7 @@
 import icons { Icon }
 import widgets/dialog
 import ../../share/dates
+import ../../share/wording { Reason }
 import ../../src/lifts { UnderWay }
 import ../../src/outstanding { Outstanding }
 import ../../src/survey { MooringSurvey }
@@ -74,7 +75,7 @@ view OutstandingList(things: List<Outstanding>) {
 view OverrideDialog(mooring_id: Text, lift: UnderWay, on.close) {
   var shown = lift.outstanding
 
-  fn sign_off(reason: Text) {
+  fn sign_off(reason: Reason) {
     (await Server.lifts.sign_off(mooring_id, lift.id, @shown.map(it => it.fault), reason)) catch e {
       // The screen may not have heard of the change yet.
       if e.kind is :invalid and await Server.lifts.under_way(mooring_id) is some(latest) {
