@@ -63,10 +63,13 @@ test "only a harbormaster can tell what someone's email address is" with scenari
     // The test can't make up arguments for these.
     (a1, spare) = (add_mooring(admin, "A1", "2027-06-01"), stock(admin, "C-2"))
     _ = list_part(admin, a1, "Riser", "C-1")
+    b2 = add_mooring(admin, "B2", "2027-06-01")
+    (upper, lower) = (list_part(admin, b2, "Riser", "C-4"), list_part(admin, b2, "Tail", "C-5"))
     details = PartDetails { tag: "C-2", spec: chain }
     for outsider in [copy bo, anonymous()] {
       _ = outsider.post_call(Server.fitting.fit(seen(admin, spare), opening_on(admin, a1), :keep))
       _ = outsider.post_call(Server.fitting.fit_new(opening_on(admin, a1), "C-3", 19.0, :keep))
+      _ = outsider.post_call(Server.fitting.swap(seen(admin, upper), seen(admin, lower)))
       _ = outsider.post_call(Server.positions.remove(opening_on(admin, a1)))
       order = [opening_on(admin, a1).value.position_id]
       _ = outsider.post_call(Server.positions.reorder(a1, Seen.of(order), order))
@@ -101,6 +104,7 @@ test "neither a stranger nor someone who has left can see or touch the harbor" w
         outsider.post_call(Server.lifts.raise(a1)),
         outsider.post_call(Server.lifts.under_way(a1)),
         outsider.post_call(Server.fitting.put_ashore(seen(admin, c1), :scrap)),
+        outsider.post_call(Server.fitting.swap(seen(admin, c1), seen(admin, c1))),
         outsider.post_call(Server.readings.record(date("2027-03-01"), [
           SheetLine { part_id: c1, thickness: 18.0 },
         ])),

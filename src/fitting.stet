@@ -68,9 +68,7 @@ export mutation fit(
   if saved.place == :fitted(position_id) { fail calls.invalid("{saved.tag} is already there.") }
   listed = db.position(position_id).spec
   if not saved.spec.suits(listed) {
-    fail calls.invalid(
-      "That position needs a {listed.kind.name} with a discard thickness of {listed.discard} mm or more."
-    )
+    fail calls.invalid("That position needs {what_suits(listed)}.")
   }
 
   today = zone.to_local(tx.now).date
@@ -198,6 +196,49 @@ table extra_name(kind: Kind) -> PositionName {
   :ring    => "Extra ring"
 }
 
+// Puts each of two fitted parts in the other's position.
+export mutation swap(
+  edit db: State,
+  edit tx: Tx,
+  zone: ServerZone,
+  part: Seen<Whereabouts>,
+  other: Seen<Whereabouts>,
+) {
+  (id, other_id) = (part.value.part_id, other.value.part_id)
+  (here, there) = check_swap(db, part, other)
+  (from, to) = (Place.fitted(here), Place.fitted(there))
+  text = "swapped {db.part(id).tag} from {db.place_name(from)} with {db.part(other_id).tag} from {db.place_name(to)}"
+  entry_id =
+    logbook.write(edit db, edit tx, :move, [id, other_id] + db.moorings_at([from, to]), text)
+
+  // The store lets two parts share a position until the change ends, so neither goes ashore.
+  today = zone.to_local(tx.now).date
+  db.parts.put(id, moved(db.part(id), to, entry_id, today))
+  db.parts.put(other_id, moved(db.part(other_id), from, entry_id, today))
+}
+
+// Fails unless each part may go where the other is. Returns the positions that they're in.
+pub fn check_swap(db: State, part: Seen<Whereabouts>, other: Seen<Whereabouts>) -> (Text, Text) {
+  (one, two) = (part_to_fit(db, part), part_to_fit(db, other))
+  (:fitted(here), :fitted(there)) = (one.place, two.place)
+    else fail calls.invalid("Only parts that are on moorings can be swapped.")
+  if here == there { fail calls.invalid("{one.tag} is already there.") }
+  check_suits(db, one, there)
+  check_suits(db, two, here)
+  (here, there)
+}
+
+fn check_suits(db: State, part: Part, position_id: Str) {
+  listed = db.position(position_id).spec
+  if part.spec.suits(listed) { return }
+  place = db.place_name(:fitted(position_id))
+  fail calls.invalid("{part.tag} can't go in {place}, which needs {what_suits(listed)}.")
+}
+
+fn what_suits(listed: Spec) -> Text {
+  "a {listed.kind.name} with a discard thickness of {listed.discard} mm or more"
+}
+
 // Sends a part to the store or the scrap heap, from wherever it is.
 export mutation put_ashore(
   edit db: State,
@@ -252,8 +293,11 @@ pub fn move(edit db: State, edit tx: Tx, id: Str, to: Place, today: Date) {
   text = "moved {saved.tag} from {db.place_name(saved.place)} to {db.place_name(to)}"
   last_move =
     logbook.write(edit db, edit tx, :move, [Text(id)] + db.moorings_at([saved.place, to]), text)
-  ashore = saved.ashore.after_move(to is :fitted(_), today)
-  db.parts.put(id, Part { ..saved, place: to, last_move, ashore })
+  db.parts.put(id, moved(saved, to, last_move, today))
+}
+
+fn moved(part: Part, to: Place, last_move: Str, today: Date) -> Part {
+  Part { ..part, place: to, last_move, ashore: part.ashore.after_move(to is :fitted(_), today) }
 }
 
 fn make_room(edit db: State, edit tx: Tx, seen: Seen<Opening>, fate: Fate, today: Date) {
