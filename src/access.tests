@@ -100,6 +100,9 @@ test "neither a stranger nor someone who has left can see or touch the harbor" w
         outsider.post_call(Server.logbook.lines(none, none)),
         outsider.post_call(Server.choices.spares(opening_on(admin, a1).value.position_id)),
         outsider.post_call(Server.choices.destinations(c1)),
+        outsider.post_call(
+          Server.choices.swap_preview(seen(admin, c1).value, seen(admin, c1).value)
+        ),
         outsider.post_call(Server.lift_records.list(a1)),
         outsider.post_call(Server.lifts.raise(a1)),
         outsider.post_call(Server.lifts.under_way(a1)),

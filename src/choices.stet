@@ -1,10 +1,11 @@
 // What a deckhand can choose from when they fit a part. Each choice comes with the verdict that the
 // part would get there, so that they don't fit one which has to come straight off again.
+import calls { Seen }
 import time { Date }
 import server/backend { Now, ServerZone, User }
 import ../share/wear { Verdict }
 import ./access
-import ./fitting { Opening }
+import ./fitting { Opening, Whereabouts }
 import ./state { Part, Place, State }
 import ./survey { PartSurvey }
 import ./truth
@@ -68,8 +69,9 @@ spec fn Spare.is_true(self, db: State, position_id: Text, today: Date) -> Bool {
     and @part.is_true(db, today)
 }
 
-// `occupant` is the tag of the part that's there now.
-pub data Slot { key id: Text, name: Text, opening: Opening, occupant: Text? }
+// `occupant` is the tag of the part that's there now. `to_swap` is that part, unless the one that's
+// being moved has no position to leave it.
+pub data Slot { key id: Text, name: Text, opening: Opening, occupant: Text?, to_swap: Whereabouts? }
 
 // `slots` has the mooring's positions that the part suits.
 pub data Destination {
@@ -116,9 +118,46 @@ fn slots_for(db: State, part: Part, mooring_id: Str) -> List<Slot> {
   var slots = List<Slot>()
   for (id, position) in db.positions_on(mooring_id) {
     if part.place == :fitted(id) or not part.spec.suits(position.spec) { continue }
-    occupant = db.part_at(id).map(((_, there)) => Text(there.tag))
-    slots.push(Slot { id, name: position.name, opening: fitting.opening(db, id), occupant })
+    found = db.part_at(id)
+    occupant = found.map(((_, there)) => Text(there.tag))
+    to_swap = if part.place is :fitted(_) and found is some((part_id, there)) {
+      Whereabouts { part_id, last_move: there.last_move }
+    } else {
+      none
+    }
+
+    opening = fitting.opening(db, id)
+    slots.push(Slot { id, name: position.name, opening, occupant, to_swap })
   }
 
   slots
+}
+
+// Where a swap would put one of its parts, and that part's verdict there.
+pub data Arrival { tag: Text, place: Text, verdict: Verdict }
+
+pub type SwapPreview = allowed(part: Arrival, other: Arrival) | refused(reason: Text)
+
+// What `fitting.swap` would do with these two.
+export query swap_preview(
+  _user: User,
+  db: State,
+  now: Now,
+  zone: ServerZone,
+  part: Whereabouts,
+  other: Whereabouts,
+) -> SwapPreview {
+  (here, there) = fitting.check_swap(db, Seen.of(part), Seen.of(other)) catch e {
+    return :refused(e.message)
+  }
+
+  today = zone.to_local(now).date
+  :allowed(arrival(db, part.part_id, there, today), arrival(db, other.part_id, here, today))
+}
+
+fn arrival(db: State, part_id: Str, position_id: Str, today: Date) -> Arrival {
+  (part, mooring) = (db.part(part_id), db.mooring(db.position(position_id).mooring_id))
+  (measurements, stays) = (db.measurements(part_id), part.ashore.stays(today))
+  verdict = wear.verdict(measurements, stays, part.spec, part.measure_from, mooring.next_lift, today)
+  Arrival { tag: part.tag, place: db.place_name(:fitted(position_id)), verdict }
 }

@@ -2,6 +2,7 @@
 import tasks
 import server/scenarios { TestClient }
 import ../share/gear { Spec }
+import ./choices
 import ./fitting
 import ./inventory
 import ./lift_records
@@ -91,6 +92,8 @@ test "a swap that would fit a part where it mayn't go is refused from either end
     ] {
       expect swap(dee, c1, id) fails e and e.message == reason
       expect swap(dee, id, c1) fails e and e.message == reason
+      expect dee.send(Server.choices.swap_preview(seen(dee, c1).value, seen(dee, id).value))
+        == :refused(reason)
     }
 
     expect (places(dee), dee.send(Server.logbook.lines(none, none))) == before

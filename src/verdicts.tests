@@ -99,6 +99,26 @@ test "a heavier spare is judged by its own discard thickness, wherever it's offe
   })
 }
 
+test "a swap's preview judges each part by its own discard thickness, and by its new mooring's lift" {
+  play(() => {
+    office = harbormaster()
+    (_, heavy) = heavy_in_light_position(office)
+
+    // Heavy is good until July 2, and C-2 until the day of A1's lift.
+    is_in_time = each(true, false)
+    b2 = add_mooring(office, "B2", if is_in_time { "2027-07-02" } else { "2027-07-03" })
+    c2 = wearing(office, b2, "C-2", 16.0)
+    expect previewed(office, heavy, c2) == [if is_in_time { :sound } else { :wont_last }, :sound]
+  })
+}
+
+// The verdicts that two parts would have if they were swapped.
+fn previewed(crew: TestClient, part_id: Str, other_id: Str) -> List<Verdict> {
+  asking = Server.choices.swap_preview(seen(crew, part_id).value, seen(crew, other_id).value)
+  :allowed(part, other) = crew.send(asking) else panic("they can be swapped")
+  [part.verdict, other.verdict]
+}
+
 test "every query takes today from the harbor's time zone, on either side of Greenwich" {
   play(() => {
     office = harbormaster()
@@ -132,6 +152,9 @@ test "every query takes today from the harbor's time zone, on either side of Gre
     expect office.send(Server.choices.spares(riser.value.position_id))[0].verdict == verdict
     office.send(Server.fitting.fit_new(riser, "C-3", 19.0, :scrap))
     expect office.send(Server.moorings.one(a1)).positions[0].part?.inspections[0].day == today
+
+    office.send(Server.fitting.fit_as_extra(seen(office, spare), a1))
+    expect previewed(office, spare, list_part(office, a1, "Tail", "C-4"))[0] == verdict
   })
 }
 
