@@ -158,6 +158,7 @@ export query swap_preview(
 fn arrival(db: State, part_id: Str, position_id: Str, today: Date) -> Arrival {
   (part, mooring) = (db.part(part_id), db.mooring(db.position(position_id).mooring_id))
   (measurements, stays) = (db.measurements(part_id), part.ashore.stays(today))
-  verdict = wear.verdict(measurements, stays, part.spec, part.measure_from, mooring.next_lift, today)
+  verdict =
+    wear.verdict(measurements, stays, part.spec, part.measure_from, mooring.next_lift, today)
   Arrival { tag: part.tag, place: db.place_name(:fitted(position_id)), verdict }
 }

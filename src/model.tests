@@ -261,7 +261,8 @@ fn Trial.sign_off(edit self, hand: Hand, at: Int) {
   buoy = copy @model.buoys[at]
   haul = buoy.haul else panic("it's on deck")
   faults = @model.faults(buoy, haul)
-  (hidden, reason) = (min(faults.size, @pick([0, 0, 0, 1])), @pick([Reason("Fouled"), "Fouled", " "]))
+  (hidden, reason) =
+    (min(faults.size, @pick([0, 0, 0, 1])), @pick([Reason("Fouled"), "Fouled", " "]))
   signing = Server.lifts.sign_off(buoy.id, haul.id, faults[hidden..], reason)
   is_good = faults.is_empty() or (hand is :hal and hidden == 0 and reason != " ")
   if is_accepted(@crew[Int(hand)].post_call(signing), is_good) { @model.sign_off(at, haul, hand) }

@@ -6,7 +6,7 @@ import widgets/combobox
 import widgets/dialog
 import widgets/toasts
 import ../../src/choices { Destination, Slot }
-import ../../src/fitting { Fate }
+import ../../src/fitting { Fate, Whereabouts }
 import ../../src/survey { PartSurvey }
 import ./badges { OnDeckBadge, VerdictBadge }
 import ./layout { DialogButtons }
@@ -63,8 +63,25 @@ fn matching(destinations: [Destination], typed: Str) -> List<Destination> {
 
 type Placement = undecided | into(slot: Slot) | extra
 
+// What becomes of the part that's in the way.
+type Answer = scrap | keep | swap
+
 view PlacementForm(part: PartSurvey, destination: Destination, on.close) {
   var placement = Placement.undecided
+
+  fn put_in(seen: Seen<Whereabouts>, slot: Slot, fate: Answer = :scrap) {
+    // allow(unchecked-edit): The slot was copied when it was chosen.
+    if fate is :swap {
+      other = slot.to_swap else panic("a swap is only offered with another part")
+      await Server.fitting.swap(seen, Seen.of(other))
+    } else {
+      await Server.fitting.fit(
+        seen,
+        Seen.of(slot.opening),
+        if fate is :keep { :keep } else { :scrap },
+      )
+    }
+  }
 
   <form
     on.submit={
@@ -72,8 +89,7 @@ view PlacementForm(part: PartSurvey, destination: Destination, on.close) {
       seen = Seen.of(part.whereabouts)
       match @placement {
         :undecided => fail calls.invalid("Choose where it goes.")
-        // allow(unchecked-edit): It was copied when it was chosen.
-        :into(slot) => await Server.fitting.fit(seen, Seen.of(slot.opening), form)
+        :into(slot) => await put_in(seen, slot, form)
         :extra => await Server.fitting.fit_as_extra(seen, destination.id)
       }
 
@@ -121,9 +137,40 @@ view PlacementForm(part: PartSurvey, destination: Destination, on.close) {
     if not destination.may_fit_extra {
       <p class="alert warning">"The harbormaster has to list this mooring's parts first."</p>
     }
-    if @placement is :into(slot) { <FateField tag={slot.occupant}/> }
+    if @placement is :into(slot) and slot.occupant is not none {
+      <AnswerField part={part.whereabouts} slot={slot}/>
+    }
     <DialogButtons on.cancel={on.close()}>"Move it"</DialogButtons>
   </form>
+}
+
+// It's only drawn while there's a part in the way, so `is_swap` starts over when the buttons do.
+view AnswerField(part: Whereabouts, slot: Slot) {
+  var is_swap = false
+
+  <FateField
+    tag={slot.occupant}
+    may_swap={slot.to_swap is not none}
+    on.change={@is_swap = value == "swap"}
+  />
+  if @is_swap and slot.to_swap is some(other) { <SwapOutcome part={part} other={other}/> }
+}
+
+view SwapOutcome(part: Whereabouts, other: Whereabouts) {
+  live preview = Server.choices.swap_preview(part, other)
+
+  <div class="stack swap" role="status">
+    match @preview {
+      none => {}
+      some(:refused(reason)) => <p class="alert warning">"They can't be swapped. {reason}"</p>
+      some(:allowed(moved, displaced)) => {
+        <p>"{displaced.tag} will go to {displaced.place}."</p>
+        for i, it in [moved, displaced] key i {
+          <p class="row">"{it.tag} in {it.place}:" <VerdictBadge verdict={it.verdict}/></p>
+        }
+      }
+    }
+  </div>
 }
 
 // Asks first, and then sends the part to the store or the scrap heap.
