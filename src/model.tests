@@ -47,6 +47,7 @@ type Deed =
   | fit
   | fit_new
   | fit_as_extra
+  | swap
   | put_ashore
   | set_lift
   | set_interval
@@ -65,7 +66,7 @@ const deeds: List<Deed> = [
   :measure, :measure, :measure, :measure, :strike, :strike, :fit, :fit, :fit, :fit_new,
   :fit_as_extra, :put_ashore, :put_ashore, :set_lift, :set_lift, :set_spec, :remove_position,
   :sleep, :winter, :winter, :restart, :set_interval, :raise, :raise, :raise, :call_off, :overhaul,
-  :sign_off, :sign_off, :sign_off,
+  :sign_off, :sign_off, :sign_off, :swap, :swap, :swap,
 ]
 
 type Trial { crew: List<TestClient>, model: Model, dice: random.Rng }
@@ -130,6 +131,7 @@ fn Trial.act(edit self) {
     :fit => @fit(hand, at, slot, fate)
     :fit_new => @fit_new(hand, slot, @pick(tenths), fate)
     :fit_as_extra => @fit_as_extra(hand, at, @pick(@model.buoys))
+    :swap => @swap(hand, at, @model.piece_in(slot) else @pick(@model.pieces))
     :put_ashore => @put_ashore(hand, at, fate)
     :set_lift => @set_lift(hand, @dice.below(@model.buoys.size), @pick(days_to_lift))
     :set_interval =>
@@ -207,6 +209,28 @@ fn Trial.fit_as_extra(edit self, hand: Hand, at: Int, buoy: Buoy) {
   id = lowest_position(@crew[0], buoy.id)
   @model.slots.push(Slot { id, buoy_id: buoy.id, spec: piece.spec })
   @model.fit(piece.id, id, :store)
+}
+
+fn Trial.swap(edit self, hand: Hand, at: Int, other: Piece) {
+  piece = copy @model.pieces[at]
+  verdicts = [@verdict_in_place_of(piece, other), @verdict_in_place_of(other, piece)]
+  is_good = piece.id != other.id and not verdicts.has(none)
+  (moved, displaced) = (seen(@crew[0], piece.id), seen(@crew[0], other.id))
+  expect match @crew[0].send(Server.choices.swap_preview(moved.value, displaced.value)) {
+    :allowed(one, two) => is_good and verdicts == [some(one.verdict), some(two.verdict)]
+    :refused(_) => not is_good
+  }
+
+  if is_accepted(@crew[Int(hand)].post_call(Server.fitting.swap(moved, displaced)), is_good) {
+    @model.swap(piece, other)
+  }
+}
+
+// It's none unless the other piece is in a slot that this one may go in.
+fn Trial.verdict_in_place_of(self, piece: Piece, other: Piece) -> Verdict? {
+  slot = try @model.slot_of(other)
+  if not may_be_fitted(piece) or not piece.suits(slot) { return none }
+  @model.verdict(piece, @model.buoy_of(slot))
 }
 
 fn Trial.put_ashore(edit self, hand: Hand, at: Int, fate: Fate) {
@@ -363,8 +387,10 @@ fn expect_same_parts(crew: TestClient, model: Model, piece: Piece) {
     slots = model.slots_on(model.buoys[i])
     expect offered.verdict == model.verdict(piece, model.buoys[i])
     expect offered.may_fit_extra == not slots.is_empty()
-    expect offered.slots.map(it => it.id)
-      == slots.filter(it => piece.suits(it) and piece.spot != :slot(it.id)).map(it => it.id)
+    suited = slots.filter(it => piece.suits(it) and piece.spot != :slot(it.id))
+    expect offered.slots.map(it => it.id) == suited.map(it => it.id)
+    expect offered.slots.map(it => it.to_swap?.part_id)
+      == suited.map(it => if piece.spot is :slot(_) { model.piece_in(it)?.id } else { none })
   }
 }
 
@@ -381,10 +407,7 @@ fn expect_same_work(crew: TestClient, model: Model, slot: Slot) {
 
 // A part that's ashore has a verdict only if it's worn out.
 fn listed_verdict(model: Model, piece: Piece) -> Verdict? {
-  if model.slots.first_where(it => piece.spot == :slot(it.id)) is some(slot) {
-    return model.verdict_in(slot)
-  }
-
+  if model.slot_of(piece) is some(slot) { return model.verdict_in(slot) }
   if piece.is_worn_out() { :worn_out } else { none }
 }
 

@@ -69,6 +69,10 @@ pub fn Model.piece_in(self, slot: Slot) -> Piece? {
   copy @pieces.first_where(it => it.spot == :slot(slot.id))
 }
 
+pub fn Model.slot_of(self, piece: Piece) -> Slot? {
+  copy @slots.first_where(it => piece.spot == :slot(it.id))
+}
+
 pub fn Model.slots_on(self, buoy: Buoy) -> List<Slot> { @slots.filter(it => it.buoy_id == buoy.id) }
 
 pub fn Model.buoy_of(self, slot: Slot) -> Buoy {
@@ -244,6 +248,14 @@ pub fn Model.fit(edit self, piece_id: Str, slot_id: Str, ashore: Spot) {
   for edit piece in @pieces {
     if piece.spot == :slot(slot_id) { piece.spot = ashore }
     if piece.id == piece_id { piece.spot = :slot(slot_id) }
+  }
+}
+
+// Each of two pieces goes where the other was.
+pub fn Model.swap(edit self, one: Piece, other: Piece) {
+  for edit piece in @pieces {
+    if piece.id == one.id { piece.spot = other.spot }
+    if piece.id == other.id { piece.spot = one.spot }
   }
 }
 
