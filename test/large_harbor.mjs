@@ -1,7 +1,7 @@
 #!/usr/bin/env node
 // Fills the built server with a large harbor, checks what it marks, and prints how long the heaviest
 // screens take. Then it has twenty requests race to fit one part, and sends the longest sheets.
-// Last, it has three requests race to raise each mooring, and signs them all off.
+// Last, it has requests race to swap parts and to raise each mooring, and signs them all off.
 import assert from "node:assert/strict";
 import { spawn } from "node:child_process";
 import { once } from "node:events";
@@ -86,6 +86,23 @@ async function checkLargeHarbor() {
   assert.match(await flood.text(), /is on this sheet twice/);
 }
 
+// Twenty parts each try to swap with the first, half of them from the other end.
+async function checkSwaps() {
+  const before = await call("inventory/list");
+  const records = await Promise.all(range(21).map((i) => call("part_record/one", { id: before[i * 50].id })));
+  const [first, ...others] = records.map((it) => it.part.whereabouts);
+  await timed("choices/destinations", { part_id: first.part_id });
+  await timed("choices/swap_preview", { part: first, other: others[0] });
+  const swap = (it, i) => post("fitting/swap", i % 2 ? { part: first, other: it } : { part: it, other: first });
+  const replies = await Promise.all(others.map(swap));
+  assert.equal(replies.filter((reply) => reply.ok).length, 1);
+
+  const won = (replies.findIndex((reply) => reply.ok) + 1) * 50;
+  const places = before.map((it) => it.place);
+  [places[0], places[won]] = [places[won], places[0]];
+  assert.deepEqual((await call("inventory/list")).map((it) => it.place), places);
+}
+
 // No part has been read today, so each is outstanding, and is "Not measured" unless it's marked.
 async function checkLifts() {
   const { moorings } = await call("overview/harbor");
@@ -113,6 +130,7 @@ const exited = once(server, "exit");
 try {
   await signIn();
   await checkLargeHarbor();
+  await checkSwaps();
   await checkLifts();
 } finally {
   server.kill();
