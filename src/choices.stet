@@ -147,6 +147,18 @@ export query swap_preview(
   part: Whereabouts,
   other: Whereabouts,
 ) -> SwapPreview {
+  spec day = zone.to_local(now).date
+
+  // It allows just the swaps that would be accepted, and judges each part by the other's mooring.
+  claim if db.is_valid() {
+    succeeds and (result is :allowed(_, _)) == fitting.may_swap(db, part, other)
+  }
+
+  claim if succeeds and result is :allowed(moved, displaced) {
+    moved.is_true(db, part.part_id, other.part_id, day)
+      and displaced.is_true(db, other.part_id, part.part_id, day)
+  }
+
   (here, there) = fitting.check_swap(db, Seen.of(part), Seen.of(other)) catch e {
     return :refused(e.message)
   }
@@ -161,4 +173,12 @@ fn arrival(db: State, part_id: Str, position_id: Str, today: Date) -> Arrival {
   verdict =
     wear.verdict(measurements, stays, part.spec, part.measure_from, mooring.next_lift, today)
   Arrival { tag: part.tag, place: db.place_name(:fitted(position_id)), verdict }
+}
+
+// Whether it has this part's tag, and its verdict on the mooring that the other is on.
+spec fn Arrival.is_true(self, db: State, part_id: Text, other_id: Text, today: Date) -> Bool {
+  db.parts.row(part_id)?.tag == @tag
+    and db.parts.row(other_id)?.place is some(:fitted(position_id))
+    and db.positions.row(position_id) is some(position)
+    and @verdict == truth.verdict_on(db, part_id, position.mooring_id, today)
 }

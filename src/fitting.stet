@@ -13,7 +13,7 @@ import ./parts { PartDetails }
 import ./positions
 import ./readings
 import ./spelling
-import ./state { Part, Place, State }
+import ./state { Entry, Part, Place, State }
 import ./truth
 
 // A part, as it was when someone chose to move it. `last_move` differs once it has been moved, even
@@ -58,7 +58,10 @@ export mutation fit(
   // The part keeps its readings, and whoever else was about to move it is now too late.
   claim identical(db.readings, old db.readings)
   claim if succeeds { not part.value.is_current(db) }
-  claim if succeeds { only_swaps(old db, db, part.value.part_id, into.value, fate) }
+  claim if succeeds {
+    only_replaces(old db, db, part.value.part_id, into.value, fate)
+  }
+
   claim if succeeds {
     truth.dates_moves(old db, db, zone.to_local(old tx.now).date)
   }
@@ -204,6 +207,51 @@ export mutation swap(
   part: Seen<Whereabouts>,
   other: Seen<Whereabouts>,
 ) {
+  spec day = zone.to_local(old tx.now).date
+
+  // Anyone's good swap is accepted, and no other.
+  claim if (old db).is_valid() { succeeds == may_swap(old db, part.value, other.value) }
+
+  // Both parts move or neither does, and whoever else was about to move one is now too late.
+  claim if succeeds {
+    only_trade_places(old db, db, part.value.part_id, other.value.part_id)
+      and not part.value.is_current(db)
+      and not other.value.is_current(db)
+  } else {
+    identical(db.parts, old db.parts)
+  }
+
+  claim identical(db.readings, old db.readings) and identical(db.positions, old db.positions)
+
+  // No position is emptied, and no part has a day ashore that it didn't have before.
+  claim if succeeds {
+    every id: Text {
+      if old db.parts.row(id) is some(was) and was.place is :fitted(_) {
+        any holder: Text { db.parts.row(holder)?.place == was.place }
+      }
+    }
+  }
+
+  claim if succeeds {
+    every id: Text {
+      if old db.parts.row(id) is some(was) and was.ashore.since is none {
+        db.parts.row(id)?.ashore == was.ashore
+      }
+    }
+  }
+
+  claim if succeeds { truth.dates_moves(old db, db, day) }
+
+  // One new entry, in the caller's name, is about both parts and both moorings.
+  claim if succeeds {
+    db.parts.row(part.value.part_id)?.last_move is some(entry_id)
+      and old db.log.row(entry_id) is none
+      and db.log.row(entry_id) is some(entry)
+      and entry.author_id == old tx.user_id
+      and is_about(old db, entry, part.value.part_id)
+      and is_about(old db, entry, other.value.part_id)
+  }
+
   (id, other_id) = (part.value.part_id, other.value.part_id)
   (here, there) = check_swap(db, part, other)
   (from, to) = (Place.fitted(here), Place.fitted(there))
@@ -219,6 +267,12 @@ export mutation swap(
 
 // Fails unless each part may go where the other is. Returns the positions that they're in.
 pub fn check_swap(db: State, part: Seen<Whereabouts>, other: Seen<Whereabouts>) -> (Text, Text) {
+  claim if db.is_valid() { succeeds == may_swap(db, part.value, other.value) }
+  claim if succeeds {
+    db.parts.row(part.value.part_id)?.place == Place.fitted(result.0)
+      and db.parts.row(other.value.part_id)?.place == Place.fitted(result.1)
+  }
+
   (one, two) = (part_to_fit(db, part), part_to_fit(db, other))
   (:fitted(here), :fitted(there)) = (one.place, two.place)
     else fail calls.invalid("Only parts that are on moorings can be swapped.")
@@ -356,6 +410,39 @@ spec fn Opening.is_current(self, db: State) -> Bool {
   db.positions.row(@position_id)?.spec == @spec and db.part_at(@position_id)?.0 == @occupant_id
 }
 
+// Whether these are two fitted parts that haven't moved since they were seen, and each may go where
+// the other is.
+pub spec fn may_swap(db: State, part: Whereabouts, other: Whereabouts) -> Bool {
+  part.is_current(db)
+    and other.is_current(db)
+    and db.parts.row(part.part_id)?.place is some(:fitted(here))
+    and db.parts.row(other.part_id)?.place is some(:fitted(there))
+    and here != there
+    and truth.may_go_in(db, part.part_id, there)
+    and truth.may_go_in(db, other.part_id, here)
+}
+
+// Whether each of the two parts is where the other was, and no part has changed otherwise.
+spec fn only_trade_places(before: State, after: State, one: Text, other: Text) -> Bool {
+  every id: Text {
+    if id == one or id == other {
+      before.parts.row(if id == one { other } else { one })?.place is some(place)
+        and before.parts.row(id) is some(was)
+        and after.parts.row(id) is some(now)
+        and now == Part { ..was, place, last_move: now.last_move, ashore: now.ashore }
+    } else {
+      after.parts.row(id) == before.parts.row(id)
+    }
+  }
+}
+
+// Whether the entry is in the history of this part, and of the mooring that it's on.
+spec fn is_about(db: State, entry: Entry, part_id: Text) -> Bool {
+  entry.subjects.has(part_id) and every id: Text {
+    if truth.is_on(db, part_id, id) { entry.subjects.has(id) }
+  }
+}
+
 // Whether no part has a tag that looks like this one.
 spec fn is_unused(db: State, tag: Str) -> Bool {
   every id: Text {
@@ -365,7 +452,13 @@ spec fn is_unused(db: State, tag: Str) -> Bool {
 
 // Whether the part has gone in, any that was there has gone ashore, and no part has changed
 // otherwise.
-spec fn only_swaps(before: State, after: State, part_id: Text, into: Opening, fate: Fate) -> Bool {
+spec fn only_replaces(
+  before: State,
+  after: State,
+  part_id: Text,
+  into: Opening,
+  fate: Fate,
+) -> Bool {
   every id: Text {
     if before.parts.row(id) is some(was) {
       place = if id == part_id {
