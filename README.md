@@ -1,7 +1,7 @@
 # Mooring Check
 
 A harbor's inspection log. The harbormaster lists each mooring's parts, their discard thicknesses and
-its next lift. Deckhands enter readings, and replace and move parts. The app charts each part's wear,
+its next lift. Deckhands enter readings, and replace, move and swap parts. The app charts each part's wear,
 projects it by two lines, and makes a work list of what won't last until the lift. One line runs through
 the last two inspections. The other, the steady line, spans at least 90 days afloat, and leaves out stays
 in the store or as scrap. NOTES.md has the rules, and who may do what.
@@ -10,6 +10,9 @@ On lift day, someone raises the mooring, and its parts are then judged by the li
 and replaces them until nothing is outstanding, and signs it off, which saves a record. The work list
 looks 60 days ahead, for what to order. A lift goes by the day on which its raising was entered, and earlier
 readings don't count for it, so enter it on the day.
+
+To swap two fitted parts, move one into the other's position and choose "Swap them". Both move in one step,
+so neither mooring has a gap. Each has to suit its new position, and neither can be worn out.
 
 Equal readings 90 days afloat apart show no wear, however thin the part. A chain that reads 18.0, then 14.0
 a year later, and then 14.0 after 90 more days is "Sound", though it's right at its discard thickness.
@@ -62,6 +65,8 @@ there's an admin. Admins give out roles, and can demote or disable each other.
 - The coming lifts are just the moorings that aren't on deck and are overdue or due within 60 days, soonest
   first. Each has just the parts that would be marked one interval on. Their totals are only tested.
 - A position's choice of spares has just the parts in the store that suit it and aren't worn out.
+- A swap's preview allows just the swaps that would be accepted, and gives each part its verdict on the other's
+  mooring. The places that it names, and its reason for refusing, are only tested.
 - The page is sent each day's thinnest reading, and those give the same verdict as all the readings do.
 
 ### What's accepted
@@ -75,6 +80,11 @@ there's an admin. Admins give out roles, and can demote or disable each other.
   changed. A second deckhand who saw it before that is refused. A part that won't last is still fitted.
 - Fitting a new part, fitting an extra and taking a part ashore are also accepted just when they should
   be. They leave the part, and any that it replaces, where it was sent, and move no other.
+- Two parts are swapped if and only if they're in different positions, neither has moved since the deckhand
+  saw it, and each suits the other's position and isn't worn out. Each is then where the other was, and no
+  other part, position or reading has changed. Neither begins a stay. A refused swap moves nothing, and anyone
+  who saw either part before an accepted one can no longer move it. One new entry, in the caller's name, is
+  about both parts and both moorings.
 - A new mooring is saved with the lift that the harbormaster gave, and a listed part or a spare with its
   thicknesses. An edit of a part is refused if the part has moved, and changes no position but its own.
   That the harbormaster's changes are accepted, that an edit saves what was typed, and that positions can
@@ -121,11 +131,12 @@ proved only of the one that signs off.
 
 ## What's only tested
 - All that the page does with a reply, including the charts and its previews of a verdict. Which line is
-  shown on a tie, the order of a mooring's positions, and where a part is offered, including as an extra.
+  shown on a tie, the order of a mooring's positions, and where a part is offered, including as an extra or for a swap.
 - That strangers see nothing, that nobody joins uninvited or takes a name that's in use, and that deckhands
   can't see email addresses.
 - Which names and tags count as the same. The claim about fitting a new part shares that with the code.
 - That each step of a lift is logged, and that the parts list and the move dialog say which moorings are on deck.
+- That a sign-off's reason is refused if it's over 500 characters, and that a longer one from before is shown whole.
 - Deckhands who act at once, lost replies, crashes and failing disks.
 
 src/model.tests has the crew do random work on the whole server and on a plain model, and compares what's
@@ -134,7 +145,7 @@ histories. test/large_harbor.mjs runs the built server with 300 moorings and 18,
 
 ## Finding your way
 - share/ has the arithmetic, which both sides use. Start with wear.stet. afloat.stet counts days afloat.
-- src/ is the server. state.stet has the saved data and its rules, and fitting.stet moves parts.
+- src/ is the server. state.stet has the saved data and its rules, and fitting.stet moves and swaps parts.
   lifts.stet raises moorings and signs them off. truth.stet has what the queries' claims compare their answers with.
 - site/src/ is the page, which starts in app.stet.
 - No table is private, since the whole crew sees the same harbor. Email addresses aren't in its tables.
