@@ -82,9 +82,9 @@ there's an admin. Admins give out roles, and can demote or disable each other.
   be. They leave the part, and any that it replaces, where it was sent, and move no other.
 - Two parts are swapped if and only if they're in different positions, neither has moved since the deckhand
   saw it, and each suits the other's position and isn't worn out. Each is then where the other was, and no
-  other part, position or reading has changed. Neither begins a stay. A refused swap moves nothing, and anyone
-  who saw either part before an accepted one can no longer move it. One new entry, in the caller's name, is
-  about both parts and both moorings.
+  position, reading or other part has changed. Neither begins a stay, and one new entry, in the caller's name,
+  is about both parts and both moorings. A second deckhand who saw either part as the first did is refused.
+  A refused swap moves nothing.
 - A new mooring is saved with the lift that the harbormaster gave, and a listed part or a spare with its
   thicknesses. An edit of a part is refused if the part has moved, and changes no position but its own.
   That the harbormaster's changes are accepted, that an edit saves what was typed, and that positions can
