@@ -36,108 +36,129 @@ there's an admin. Admins give out roles, and can demote or disable each other.
     stet accept            # records the saved types, after they change
 
 ## What's proved
-### What the screens are told
-- A part is worn out if and only if one of its readings is below its discard thickness. Any other won't
-  last if and only if either line is below that by the next lift (or by today, if that's later). Of the
-  rest, those with no steady line are near discard if and only if a reading leaves a quarter or less of the
-  gap between their size and their discard thickness. An unmarked part is not measured if and only if it has
-  no reading since a raising that it was signed off in. Just the others that have a steady line are sound.
-- No part is called sound without readings at least 90 days apart. A later reading that's thicker than the
-  thinnest never clears the steady line's mark.
-- A part that isn't worn out won't last if and only if its "Good until" is before the lift or today.
-- The steady line counts just the days that are in no stay, and no stay runs past today. Each move, and
-  each new spare, goes into the part's stays under the harbor's date. From then on, its stays are just the
-  days that it ended ashore. What they are once the server's date has been set back is only tested.
-- Every verdict that the server sends goes by that part's own readings, wherever they were taken, less
-  those struck out. It goes by the part's own thicknesses and stays, the lift of the mooring that it's on or
-  is offered for, and the date in the server's time zone. A part that's ashore is otherwise only judged
-  by whether it's worn out. src/truth.stet says this in terms of the saved rows.
-- The list of moorings has every mooring, with a verdict or a gap for each of its positions. A mooring
-  needs work if and only if a part is marked, missing or not measured, none is listed, it's on deck or the
-  lift has passed. It's called sound only if every part is, and it needs no work. Looking up two moorings'
-  parts never finds the same part on both.
-- The work list has every marked, missing or unmeasured part and every mooring that's overdue or on deck, and
-  nothing that needs no work. Each spare that it offers is in the store, suits the position and wouldn't be
-  marked there. None is offered twice, or for a job of measuring. That it finds a spare when there is one, and
-  picks the lightest, is only tested. So are its order, and that it lists a mooring that has no positions.
-- What's given as outstanding is just a mooring's gaps, its marked parts and its parts with no reading since
-  the raising, or else that it has no positions. The sentences that name them are only tested.
-- The coming lifts are just the moorings that aren't on deck and are overdue or due within 60 days, soonest
-  first. Each has just the parts that would be marked one interval on. Their totals are only tested.
-- A position's choice of spares has just the parts in the store that suit it and aren't worn out.
-- A swap's preview allows just the swaps that would be accepted, and gives each part its verdict on the other's
-  mooring. The places that it names, and its reason for refusing, are only tested.
+The proofs are about the server: what it tells the screens, and which changes it accepts. The page is only
+tested. Below, a reading that's been struck out doesn't count, and a part is *marked* if it's worn out, won't
+last or is near discard. A part *suits* a position of its kind that lists no higher a discard thickness than its own.
+
+### A part's verdict
+A part gets the first of these that applies.
+1. **Worn out:** one of its readings is below its discard thickness.
+2. **Won't last:** either line falls below that by the next lift, or by today if that's later. That's just
+   when its "Good until" is before that day.
+3. **Near discard:** it has no steady line, and a reading leaves a quarter or less of the gap between its
+   size and its discard thickness.
+4. **Not measured:** it was on a mooring at a sign-off, and has no reading since that lift began.
+5. **Sound** if it has a steady line, and otherwise **Can't project yet**.
+
+These hold too.
+- A verdict goes by the part's own thicknesses, stays and readings, wherever they were taken. The lift is that
+  of the mooring that it's on or is offered for, and today is the date in the server's time zone. A part that's
+  ashore is otherwise only judged by whether it's worn out.
+- No part is called sound without readings at least 90 days apart.
+- A later reading that's thicker than the thinnest never clears the steady line's mark. An equal or thinner one can.
+- The steady line leaves out just the days that the part ended ashore, going by when its moves were entered.
+  That's only tested once the server's date has been set back.
 - The page is sent each day's thinnest reading, and those give the same verdict as all the readings do.
 
-### What's accepted
-- An inspection sheet is accepted if and only if it has a figure, has no part twice, its day is neither in
-  the future nor 30 years ago, and each figure is at most a fifth over its part's size, wherever that part
-  is. Each is then saved under its own part, with that day and thickness, and no part gains two.
-- A reading can be struck out by its author or a harbormaster, and by nobody else. No other goes with it.
-- A part is fitted into a position if and only if it hasn't moved since the deckhand saw it, the position
-  lists and holds what it did, and the part suits it, isn't scrapped or worn out, and isn't there already.
-  It's then there with its readings, the old part is where the deckhand sent it, and no other part has
-  changed. A second deckhand who saw it before that is refused. A part that won't last is still fitted.
-- Fitting a new part, fitting an extra and taking a part ashore are also accepted just when they should
-  be. They leave the part, and any that it replaces, where it was sent, and move no other.
-- Two parts are swapped if and only if they're in different positions, neither has moved since the deckhand
-  saw it, and each suits the other's position and isn't worn out. Each is then where the other was, and no
-  position, reading or other part has changed. Neither begins a stay, and one new entry, in the caller's name,
-  is about both parts and both moorings. A second deckhand who saw either part as the first did is refused.
-  A refused swap moves nothing.
-- A new mooring is saved with the lift that the harbormaster gave, and a listed part or a spare with its
-  thicknesses. An edit of a part is refused if the part has moved, and changes no position but its own.
-  That the harbormaster's changes are accepted, that an edit saves what was typed, and that positions can
-  be reordered, is only tested.
-- A mooring is raised if and only if it has positions and isn't on deck. Its next lift is then the harbor's
-  date plus its interval.
-- A lift is called off if and only if it's the one that the caller named, it's under way, and they raised it
-  or are a harbormaster. The next lift goes back, unless a harbormaster has changed it. No part or reading changes.
-- A lift is signed off if and only if it's the one that the caller named, it's under way, and either nothing is
-  outstanding, or a harbormaster gives a reason and was shown all of it. So no deckhand signs off a part that's
-  worn out or has no reading since the raising. That the page passes just what it showed is only tested.
-- A sign-off moves no date and changes no reading, and each part on the mooring then needs a reading from that
-  raising on. Its record has both days, the next lift, a harbormaster's reason, and each position's part, latest
-  inspection and verdict. The people's names in it, and sending it to the screen, are only tested.
+### Moorings and lists
+- No part is ever on two moorings.
+- The list of moorings has every mooring, with a verdict or a gap for each position.
+- A mooring needs work just when a part is marked, missing or not measured, it has no positions, it's on deck,
+  or its lift has passed. It's called sound only if it needs no work and every part is sound.
+- The work list has every marked, missing or unmeasured part, every mooring that's overdue or on deck, and
+  nothing that needs no work. Its order, and that it lists a mooring with no positions, are only tested.
+- Each spare on the work list is in the store, suits its position, and wouldn't be marked there. None is offered
+  twice, or for a job of measuring. Whether it finds a spare, and which it picks, is only tested.
+- When a part is replaced, the choice of spares is just those in the store that suit and aren't worn out.
+- What's outstanding at a lift is just the mooring's gaps, its marked parts and its parts with no reading since
+  the raising, or else that it has no positions.
+- The coming lifts are just the moorings that aren't on deck and are overdue or due within 60 days, soonest
+  first. Each has just the parts that would be marked one interval on. Their totals are only tested.
 
-### What no call can do
+### Readings
+- A sheet is accepted just when it has a figure, has no part twice, its day is neither in the future nor 30
+  years ago, and no figure is more than a fifth over its part's size. Each figure is then saved once, under its
+  own part, wherever that part is.
+- Only its author or a harbormaster can strike out a reading. No other reading goes with it.
+
+### Moving parts
+A move is refused if its part has moved since the deckhand saw it. So of two who fit the same part, the second
+is refused. A part keeps its readings through a fitting or a swap, and one that won't last is still fitted.
+- **Fitting** is otherwise accepted just when the position lists and holds what the deckhand saw, and the part
+  suits it and isn't scrapped, worn out or there already. The old part goes where they sent it, and no other moves.
+- **A new part** is fitted in the same way, if its tag is free and its reading is neither below the discard
+  thickness nor more than a fifth over its size. It takes the position's thicknesses.
+- **An extra** can be any part that isn't scrapped or worn out. A deckhand can't fit one to a mooring with no positions.
+- **Going ashore** is open to anyone, but only a harbormaster brings a part back from scrap. Neither this nor an
+  extra moves another part.
+- **A swap** is accepted just when the two parts are in different positions, neither has moved, and each suits the
+  other's position and isn't worn out. Both move or neither does, and no position or other part changes. Neither
+  has a stay ashore. One logbook entry, in the caller's name, is about both parts and both moorings.
+- **A swap's preview** allows just the swaps that would be accepted, and gives each part's verdict in its new place.
+
+### Lifts
+- A mooring can be **raised** just when it has positions and isn't on deck. Its next lift is then today plus its interval.
+- A lift can be **called off** only by whoever raised it or a harbormaster. The next lift goes back, unless a
+  harbormaster has changed it. No part or reading changes.
+- A lift can be **signed off** just when nothing is outstanding, or a harbormaster gives a reason and was shown all
+  of it. So no deckhand signs off a part that's marked, or has no reading since the raising.
+- Calling off and signing off end only the lift that the caller saw, and only while it's under way.
+- A sign-off moves no date and changes no reading. Each part on the mooring then needs a reading from that raising on.
+- Its record has both days, the next lift, a harbormaster's reason, and each position's part, latest inspection
+  and verdict. Showing that record is only tested.
+
+### The harbormaster's lists
+- A new mooring is saved with the lift that was given, and a listed part or a spare with its thicknesses.
+- An edit of a part is refused if the part has moved, and changes no position but its own.
+- That these changes are accepted, that an edit saves what was typed, and that positions can be reordered, is only tested.
+
+### What nobody can do
 Each of these is also checked as a change is saved.
-- delete a part or a reading, move a reading to another part, or enter one from someone else's account
+- delete a part or a reading, move a reading to another part, or enter one in someone else's name
 - change a reading, other than to strike it out as its author or a harbormaster
-- change the logbook, or move a part without a new entry about it, even by moving its position. The
-  entry's words are only tested.
-- change or delete a signed-off lift's record, or add one other than as that lift ends
-- remove a mooring that's on deck, or give it a second lift while one is under way
+- change or delete a logbook entry. It shows its author's present name, though, so that follows a change of name.
+- move a part without a new logbook entry about it
+- change or delete a signed-off lift's record, or add one other than as that lift ends. Once its mooring is
+  removed, though, no screen shows it.
+- remove a mooring that's on deck, or raise it again
 - set the day from which a part needs a reading other than by a sign-off, or move it earlier
 - put a part ashore without a stay, fit it without ending that stay, or lose one of its earlier stays
-- fit a scrapped or worn-out part, or one of the wrong kind or with too low a discard thickness for its
-  position
+- fit a part that's scrapped, worn out or doesn't suit its position
 - leave a reading without its part, a fitted part without its position, or a position without its mooring
-- let a deckhand change a mooring's details or interval, a part's tag or its thicknesses, or someone else's
-  name, remove a position, or give a mooring its first
-- let a deckhand change a next lift, other than by raising the mooring or calling off their own lift
+
+Nor can a deckhand
+- add or remove a mooring, change its details or interval, remove a position, or give a mooring its first
+- change a part's tag or thicknesses, or someone else's name
+- change a next lift, other than by raising the mooring or calling off their own lift
 
 ### Where the proofs stop
-They're about the server's queries and mutations, from a signed-in caller to the reply or the change that's
-handed to the store. They take Stet's word for the store, for sign-in and for time zones. They say nothing
-of a call that panics, and a change that's accepted still has to pass the checks below and reach the disk.
-Of the queries, only the list of moorings, a mooring's parts and lift under way, the work list and the coming
-lifts are proved not to be refused.
+They run from a signed-in caller to the reply, or to the change that's handed to the store. They take Stet's word
+for the store, for sign-in and for time zones. They say nothing of a call that panics, or of input that's outside
+its limits, such as a tag that's too long. A change that's accepted still has to pass the checks below and reach the disk.
+
+The list of moorings, a mooring's parts and lift under way, the work list, the coming lifts and a swap's preview
+are proved to give an answer. What's said above of the other screens holds whenever they get one.
 
 ## What's checked on every save, but not proved
-A position holds one part, and no two tags or moorings' names differ only in case. No reading is dated after today in the
-world's earliest time zone. No call of any kind saves a deckhand's sign-off with something outstanding, which is
-proved only of the one that signs off.
+- A position holds one part, and no two tags or moorings' names differ only in case.
+- No reading is dated after today in the world's earliest time zone.
+- No call of any kind saves a deckhand's sign-off with something outstanding. That's proved only of the call that signs off.
 
 ## What's only tested
-- All that the page does with a reply, including the charts and its previews of a verdict. Which line is
-  shown on a tie, the order of a mooring's positions, and where a part is offered, including as an extra or for a swap.
+- All that the page does. That includes reading a typed figure, sending the answer that was chosen in a dialog,
+  and saying what a harbormaster was shown. It also includes the charts, a mooring's "Good until", and the
+  verdicts that are previewed on the sheet and for a new lift date.
+- The words that go with an answer: the names of moorings, places and people, logbook entries, refusals, and the
+  sentences that say what's outstanding.
+- Which line is shown on a tie, the order of a mooring's positions, and where a part is offered, including as an
+  extra or for a swap.
 - That strangers see nothing, that nobody joins uninvited or takes a name that's in use, and that deckhands
   can't see email addresses.
-- Which names and tags count as the same. The claim about fitting a new part shares that with the code.
+- Which names and tags count as the same, and so whether a new part's tag is free.
 - That each step of a lift is logged, and that the parts list and the move dialog say which moorings are on deck.
 - That a sign-off's reason is refused if it's over 500 characters, and that a longer one from before is shown whole.
-- Deckhands who act at once, lost replies, crashes and failing disks.
+- The spreadsheet of readings.
+- Calls that arrive at the same moment, lost replies, crashes and failing disks.
 
 src/model.tests has the crew do random work on the whole server and on a plain model, and compares what's
 accepted and what each query says. src/histories.tests compares the arithmetic with that model on many more
