@@ -1,10 +1,5 @@
 # Notes
 
-## Open questions
-- Should a swap be allowed if the other part is worn out, or too light for the position that it would go to?
-  The ticket doesn't say, and the rules under Parts and Wear forbid fitting it. So the swap is refused, even
-  within one mooring, and the part has to be scrapped or kept in the store.
-
 ## Rules that always hold
 ### Who may do what
 - Nobody sees or changes anything without signing in, and nobody joins without an invitation.
@@ -68,6 +63,7 @@
 - Every move is written in the logbook, under the name of whoever made it.
 - A **swap** puts each of two fitted parts in the other's position. It moves both or neither, and no others,
   even if someone else reaches for one at that moment.
+- A swap that would fit a worn-out or too light part is refused, even within one mooring.
 - Each part keeps its own readings through a swap, and has no stay ashore. No position changes.
 
 ### The record

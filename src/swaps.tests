@@ -100,6 +100,19 @@ test "a swap that would fit a part where it mayn't go is refused from either end
   })
 }
 
+test "a swap that would fit a worn-out or too light part is refused within one mooring too" {
+  play(() => {
+    (office, dee, _) = crew_at_new_year()
+    (a1, _, c1, _) = two_risers(office)
+    heavy = list_part(office, a1, "Tail", "C-3", Spec { ..chain, discard: 14.1 })
+    worn = list_part(office, a1, "Ground chain", "C-4")
+    measure(dee, worn, "2027-01-01", 13.9)
+    expect swap(dee, c1, heavy) fails e and e.message.starts_with("C-1 can't go in A1 (Tail)")
+    expect swap(dee, c1, worn) fails e and e.message.starts_with("C-4 is below its discard")
+    expect tags_on(dee, a1) == ["C-1", "C-3", "C-4"]
+  })
+}
+
 // What Bo does while Dee swaps C-1 with C-2. C-3 is in A1's tail.
 type Rival = swaps_from_other_end | swaps_with_third | replaces | takes_off | adds_as_extra
 
