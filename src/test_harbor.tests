@@ -82,6 +82,26 @@ pub fn measure(crew: TestClient, part_id: Str, day: Str, thickness: Thickness) {
   _ = crew.send(Server.readings.record(date(day), [SheetLine { part_id, thickness }]))
 }
 
+// Returns the ids of A1, which is due on January 1, 2028, and of C-1, which is sound in its riser.
+pub fn sound_riser(office: TestClient) -> (Text, Text) {
+  a1 = add_mooring(office, "A1", "2028-01-01")
+  c1 = list_part(office, a1, "Riser", "C-1")
+  measure(office, c1, "2025-01-01", 18.0)
+  measure(office, c1, "2026-01-01", 17.5)
+  (a1, c1)
+}
+
+// The readings of a part that Dee entered, as in "2027-01-01 13.5".
+pub fn dees_readings(crew: TestClient, part_id: Str) -> List<Text> {
+  readings = crew.send(Server.part_record.one(part_id)).readings
+  readings.filter(it => it.author == "dee").map(it => "{it.day} {it.thickness}")
+}
+
+pub fn remove_mooring(office: TestClient, mooring_id: Str) {
+  openings = office.send(Server.moorings.one(mooring_id)).positions.map(it => it.opening)
+  office.send(Server.moorings.remove(mooring_id, Seen.of(openings)))
+}
+
 // How many inspections each of a mooring's parts has had, from the buoy down.
 pub fn inspections_on(crew: TestClient, mooring_id: Str) -> List<Int> {
   positions = crew.send(Server.moorings.one(mooring_id)).positions

@@ -1,0 +1,80 @@
+// A sheet keeps its figures when their parts or their mooring go. Today is January 1, 2027.
+import test_tabs { css, in_row }
+import server/scenarios { wait }
+import ./fitting
+import ./inventory
+import ./main { play }
+import ./test_harbor {
+  add_mooring, crew_at_new_year, dees_readings, list_part, remove_mooring, seen, sound_riser,
+}
+import ./work
+
+with scenarios, test_tabs
+
+const not_listed = "That mooring isn't in the harbor's list."
+
+test "the figures on a removed mooring's sheet are still saved, so its worn chain isn't offered" {
+  play(() => {
+    (office, dee, _) = crew_at_new_year()
+    (a1, c1) = sound_riser(office)
+    c2 = list_part(office, a1, "Tail", "C-2")
+    c3 = list_part(office, add_mooring(office, "B2", "2028-01-01"), "Riser", "C-3")
+    office.send(Server.fitting.put_ashore(seen(office, c3), :scrap))
+    tab = dee.open_tab("/moorings/{a1}/inspect")
+    tab.type("Thickness of C-1", "13.5")
+    tab.type("Thickness of C-2", "18")
+    remove_mooring(office, a1)
+    wait(5s)
+    if each(false, true) { tab.reload() }
+
+    expect not tab.is_visible(not_listed) and tab.has_text(css("main"), "A1 has been removed.")
+    expect (tab.value("Thickness of C-1"), tab.value("Thickness of C-2")) == ("13.5", "18")
+    tab.click("Save readings")
+    expect tab.address() == "/"
+    expect dees_readings(dee, c1) == ["2027-01-01 13.5"]
+    expect dees_readings(dee, c2) == ["2027-01-01 18.0"]
+    expect dee.send(Server.inventory.list())[0].verdict == :worn_out
+    expect dee.send(Server.work.list())[0].jobs.map(it => it.spare?.tag) == [some("C-2")]
+  })
+}
+
+test "a sheet with no figure gives way when its mooring is removed" {
+  play(() => {
+    (office, dee, _) = crew_at_new_year()
+    (a1, _) = sound_riser(office)
+    tab = dee.open_tab("/moorings/{a1}/inspect")
+    if each(false, true) { tab.type("Day of the inspection", "2026-12-30") }
+    remove_mooring(office, a1)
+    wait(5s)
+    if each(false, true) { tab.reload() }
+    expect tab.is_visible(not_listed) and not tab.is_visible("Save readings")
+    tab.visit("/moorings/never-listed/inspect")
+    expect tab.is_visible(not_listed)
+  })
+}
+
+test "the figure for a part that's been put in the store comes back after a reload, with its day" {
+  play(() => {
+    (office, dee, bo) = crew_at_new_year()
+    (a1, c1) = sound_riser(office)
+    c2 = list_part(office, a1, "Tail", "C-2")
+    tab = dee.open_tab("/moorings/{a1}/inspect")
+    tab.type("Thickness of C-1", "13.5")
+    tab.type("Thickness of C-2", "18")
+    tab.type("Day of the inspection", "2026-12-30")
+    bo.send(Server.fitting.put_ashore(seen(bo, c1), :keep))
+    if each(false, true) { wait(5s) }
+    tab.reload()
+
+    expect (tab.value("Thickness of C-1"), tab.value("Thickness of C-2")) == ("13.5", "18")
+    expect tab.value("Day of the inspection") == "2026-12-30"
+    expect tab.texts(in_row("Riser", css(".badge"))) == ["Taken off"]
+    tab.click("Save readings")
+    expect dees_readings(dee, c1) + dees_readings(dee, c2) == ["2026-12-30 13.5", "2026-12-30 18.0"]
+    expect dee.send(Server.work.list())[0].jobs.map(it => it.spare?.tag) == [none]
+
+    tab.click("Enter readings")
+    expect tab.texts(css(".sheet li strong")) == ["Tail"] and tab.value("Thickness of C-2") == ""
+    expect tab.value("Day of the inspection") == "2027-01-01"
+  })
+}
