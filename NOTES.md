@@ -68,6 +68,7 @@
 
 ### The record
 - A part's readings follow it when it moves.
+- A figure on an open sheet is saved with its own part, whatever is done meanwhile to that part or its mooring.
 - No part, reading or logbook entry is ever deleted. A wrong reading is struck out, and stays in view.
 - Nobody enters a reading in someone else's name, or for a day that hasn't come.
 - A signed-off lift's record never changes.
@@ -79,8 +80,10 @@
 - Readings are dated the day that their form's first figure was typed, unless another is chosen.
 - A reading shows where its part was when it was entered, which for a late entry may not be where it
   was measured.
-- If a part is taken off while a deckhand has its figure on an open sheet, the figure is still saved
-  with it. A scrapped part takes readings like any other.
+- A part that has left the mooring keeps its row on a sheet that has its figure, and says "Taken off" in place
+  of a verdict. A scrapped part takes readings like any other.
+- If its mooring is removed, a sheet with a figure says so, and saving or canceling leads to the list of moorings.
+  One with no figure says "That mooring isn't in the harbor's list."
 - A part that would be exactly at its discard thickness on the day of the lift isn't marked.
   Projected thicknesses are rounded down.
 - "Good until", the projected thickness, the chart and the working follow whichever line runs out first, or

@@ -11,6 +11,11 @@ and replaces them until nothing is outstanding, and signs it off, which saves a 
 looks 60 days ahead, for what to order. A lift goes by the day on which its raising was entered, and earlier
 readings don't count for it, so enter it on the day.
 
+A sheet's figures and their day stay on the phone until they're saved, canceled or discarded, for up to six months.
+They come back after a reload, a closed tab or a link, with a notice that they haven't been saved. So "Enter
+readings" goes on with an unsaved sheet, and its "Discard" starts a new one. They outlast a sign-out, and only come
+back for the same account.
+
 To swap two fitted parts, move one into the other's position and choose "Swap them". Both move in one step,
 so neither mooring has a gap. Each has to suit its new position, and neither can be worn out.
 
@@ -162,7 +167,8 @@ are proved to give an answer. What's said above of the other screens holds whene
 
 src/model.tests has the crew do random work on the whole server and on a plain model, and compares what's
 accepted and what each query says. src/histories.tests compares the arithmetic with that model on many more
-histories. test/large_harbor.mjs runs the built server with 300 moorings and 18,000 readings.
+histories. src/open_sheet.tests does random things to the parts and the mooring behind an open sheet, and expects
+each figure to be saved with its part. test/large_harbor.mjs runs the built server with 300 moorings and 18,000 readings.
 
 ## Finding your way
 - share/ has the arithmetic, which both sides use. Start with wear.stet. afloat.stet counts days afloat.
@@ -171,7 +177,7 @@ histories. test/large_harbor.mjs runs the built server with 300 moorings and 18,
 - site/src/ is the page, which starts in app.stet.
 - No table is private, since the whole crew sees the same harbor. Email addresses aren't in its tables.
 
-The page uses Stet's look, data tables, sortable list, dialogs, tabs, menus, combobox, toasts and tooltips.
+The page uses Stet's look, data tables, sortable list, dialogs, tabs, menus, combobox, toasts, tooltips and drafts.
 The charts are drawn by hand, as Stet has no part for them. It leaves out these:
 - extra/data_table for a mooring's parts and the inspection sheet. One is a drawing that runs unbroken from
   row to row, and the other is a form that's saved all at once. Nor is it used for the work list and its coming lifts,

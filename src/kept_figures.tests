@@ -5,7 +5,8 @@ import ./fitting
 import ./inventory
 import ./main { play }
 import ./test_harbor {
-  add_mooring, crew_at_new_year, dees_readings, list_part, remove_mooring, seen, sound_riser,
+  add_mooring, change_date, crew_at_new_year, dees_readings, list_part, remove_mooring, seen,
+  sound_riser,
 }
 import ./work
 
@@ -76,5 +77,68 @@ test "the figure for a part that's been put in the store comes back after a relo
     tab.click("Enter readings")
     expect tab.texts(css(".sheet li strong")) == ["Tail"] and tab.value("Thickness of C-2") == ""
     expect tab.value("Day of the inspection") == "2027-01-01"
+  })
+}
+
+test "the only figure can be retyped after its mooring is removed, and is still checked" {
+  play(() => {
+    (office, dee, _) = crew_at_new_year()
+    (a1, c1) = sound_riser(office)
+    _ = list_part(office, a1, "Tail", "C-2")
+    tab = dee.open_tab("/moorings/{a1}/inspect")
+    tab.type("Thickness of C-2", "135")
+    remove_mooring(office, a1)
+    tab.reload()
+    tab.click("Save readings")
+    expect tab.texts(css("li .field-error")) == ["C-2 was only 19.0 mm when new. Check the figure."]
+    tab.type("Thickness of C-2", "")
+    tab.type("Thickness of C-2", "13.5")
+    tab.click("Save readings")
+    expect dee.send(Server.inventory.list()).map(it => it.verdict) == [none, some(:worn_out)]
+    expect dees_readings(dee, c1).is_empty()
+  })
+}
+
+type Ending = cancel | discard | erase
+
+test "a figure that was canceled, discarded or erased leaves neither itself nor its day behind" {
+  play(() => {
+    (office, dee, _) = crew_at_new_year()
+    (a1, c1) = sound_riser(office)
+    _ = list_part(office, a1, "Tail", "C-2")
+    tab = dee.open_tab("/moorings/{a1}/inspect")
+    tab.type("Thickness of C-1", "13.5")
+    ending = each(Ending.all)
+    if ending is not :erase { tab.type("Day of the inspection", "2026-12-30") }
+    match ending {
+      :cancel => tab.click("Cancel")
+      :discard => {
+        tab.reload()
+        tab.click("Discard")
+        expect tab.value("Day of the inspection") == "2027-01-01"
+      }
+      :erase => tab.type("Thickness of C-1", "")
+    }
+
+    office.send(Server.fitting.put_ashore(seen(office, c1), :keep))
+    change_date("2027-01-01", "2027-01-10")
+    tab.visit("/moorings/{a1}/inspect")
+    expect tab.texts(css(".sheet li strong")) == ["Tail"] and not tab.is_visible("Discard")
+    expect tab.value("Day of the inspection") == "2027-01-10"
+  })
+}
+
+test "a sheet is saved once, though its reply is lost and the page reloads" {
+  play(() => {
+    (office, dee, _) = crew_at_new_year()
+    (a1, c1) = sound_riser(office)
+    tab = dee.open_tab("/moorings/{a1}/inspect")
+    tab.type("Thickness of C-1", "13.5")
+    tab.set_network(each(:lost_reply(1), :lost_request(1)))
+    tab.click("Save readings")
+    tab.reload()
+    wait(45s)
+    if tab.value("Thickness of C-1") != "" { tab.click("Save readings") }
+    expect dees_readings(dee, c1) == ["2027-01-01 13.5"]
   })
 }

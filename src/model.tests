@@ -13,6 +13,7 @@ import ./account { joined, signed_in }
 import ./choices
 import ./coming_lifts
 import ./fitting { Fate, Opening }
+import ./inspection
 import ./inventory
 import ./lift_records
 import ./lifts
@@ -338,6 +339,7 @@ fn expect_same_moorings(crew: TestClient, model: Model) {
     expect (rows[i].next_lift, rows[i].is_on_deck) == (day(buoy.lift), buoy.haul is not none)
     expect survey.positions.map(it => (it.id, it.opening.spec, it.part?.id))
       == slots.map(it => (it.id, it.spec, model.piece_in(it)?.id))
+    expect crew.send(Server.inspection.subject(buoy.id)).mooring == survey
   }
 }
 

@@ -40,6 +40,9 @@ fn Details.to_save(self, raising: Raising?) -> Mooring {
 // A lift that's further from today than this is taken for a mistyped year.
 const max_months_to_lift = 120
 
+// How the logbook's last entry about a mooring begins. That's all that's left of its name.
+const removal = "removed mooring "
+
 export query one(_user: User, db: State, now: Now, zone: ServerZone, id: Text) -> MooringSurvey {
   claim succeeds == (db.moorings.row(id) is not none)
   claim if succeeds {
@@ -128,7 +131,12 @@ export mutation remove(
   seen.check_unchanged(position_ids.map(it => fitting.opening(db, it)))
   clear_positions(edit db, edit tx, position_ids, zone.to_local(tx.now).date)
   db.moorings.remove(id)
-  logbook.write(edit db, edit tx, :plan, [id], "removed mooring {name}")
+  logbook.write(edit db, edit tx, :plan, [id], "{removal}{name}")
+}
+
+pub fn name_at_removal(db: State, id: Str) -> Text? {
+  [entry] = db.log.all_with_key(it => it.subject, id).reversed().limit(1).values() else return none
+  Text(try entry.text.strip_prefix(removal))
 }
 
 // Removes these positions, and sends their parts to the store.

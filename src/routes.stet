@@ -6,6 +6,7 @@ import ./account_mail
 import ./choices
 import ./coming_lifts
 import ./fitting
+import ./inspection
 import ./inventory
 import ./lift_records
 import ./lifts
@@ -35,6 +36,7 @@ pub fn add(edit router: backend.Router) {
   choices.add_routes(edit router)
   coming_lifts.add_routes(edit router)
   fitting.add_routes(edit router)
+  inspection.add_routes(edit router)
   inventory.add_routes(edit router)
   lift_records.add_routes(edit router)
   lifts.add_routes(edit router)

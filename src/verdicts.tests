@@ -5,6 +5,7 @@ import ../share/gear { Spec }
 import ../share/wear { Verdict }
 import ./choices
 import ./fitting
+import ./inspection
 import ./inventory
 import ./main { play }
 import ./moorings
@@ -22,6 +23,7 @@ const heavy_chain = Spec { kind: :chain, size: 22.0, discard: 16.0 }
 // Expects every query to give this verdict for the top part of the harbor's only mooring.
 pub fn expect_everywhere(crew: TestClient, mooring_id: Str, part_id: Str, verdict: Verdict) {
   expect crew.send(Server.moorings.one(mooring_id)).positions[0].verdict == verdict
+  expect crew.send(Server.inspection.subject(mooring_id)).mooring?.positions[0].verdict == verdict
   expect crew.send(Server.overview.harbor()).moorings[0].verdicts == [some(verdict)]
   expect crew.send(Server.part_record.one(part_id)).location is :fitted(it)
     and it.verdict == verdict

@@ -2,7 +2,7 @@
 // import that file here.
 import calls { CallError }
 import site
-import ./layout { Layout, Porch }
+import ./layout { ErrorCard, Layout, Porch }
 import ./account_screen
 import ./harbor_screen
 import ./inspection_screen
@@ -25,11 +25,6 @@ view ErrorPage(error: CallError) at else in Layout {
   if error.kind is :signed_out and not Server.session_ended {
     <Porch><SignInForm/></Porch>
   } else {
-    <Porch>
-      <div class="card stack">
-        <h1>{error.message}</h1>
-        <a href="/">"Go to the moorings"</a>
-      </div>
-    </Porch>
+    <ErrorCard message={error.message}/>
   }
 }

@@ -1,5 +1,6 @@
 // The sheet that a deckhand fills in while a mooring is on deck.
-import form_state
+import drafts
+import editing { Draft }
 import router
 import time { Date }
 import widgets/toasts
@@ -7,11 +8,11 @@ import ../../share/dates
 import ../../share/gear { Millimeters, Thickness }
 import ../../share/slips
 import ../../share/wear { Measurement }
-import ../../src/moorings
-import ../../src/readings
+import ../../src/inspection { Subject }
+import ../../src/readings { SheetLine }
 import ../../src/survey { MooringSurvey, PartSurvey }
 import ./badges { OnDeckBadge, VerdictBadge }
-import ./layout { Field, Shell }
+import ./layout { ErrorCard, Field, Shell }
 import ./lift_panel { RaiseButton }
 import ./working { doubt }
 
@@ -19,112 +20,152 @@ import ./working { doubt }
 // sound for that lift may not last until the one after.
 const days_to_be_this_lift = 30
 
-// `has_left` is whether the part has come off the mooring since the sheet was opened.
-data Line { key id: Text, position: Text, part: PartSurvey, has_left: Bool = false }
+// `position` is where the part was when its figure was typed, since it may be taken off.
+data Line { key part_id: Text, thickness: Thickness? = none, position: Text? = none }
+
+// What the device keeps until it's saved. `begun_on` is the day of the first figure.
+data Sheet { lines: List<Line>, begun_on: Date? = none, chosen_day: Text? = none }
 
 view InspectionScreen(id: Text) at "/moorings/{id}/inspect" in Shell {
-  live mooring = await Server.moorings.one(id)
+  live subject = await Server.inspection.subject(id)
+  live positions = @subject.mooring?.positions else []
+
+  // A draft only comes back while all of its lines are there, so a part never loses its line.
+  live parts = @positions.filter_map(it => it.part) + @subject.taken_off
+
+  // allow(unchecked-edit): Its lines start blank, and only add readings.
+  var draft = Draft.of(Sheet { lines: @parts.map(it => Line { part_id: it.id }) })
+  live has_figure = @draft.lines.any(it => not it.thickness.text().is_blank())
+
+  // This is the draft's, but it stays while the only figure is being retyped.
   var begun_on: Date? = none
-  var chosen_day = ""  // Stet puts no typing back if a field has changed a record, such as a Date.
-  live usual_day = @begun_on else @mooring.today
-  var drawn: List<Line> = []
-  live lines = lines_for(@mooring, @drawn)
+  live usual_day = @draft.begun_on.value() else @begun_on else @subject.today
+  live day = @draft.chosen_day.value() else @usual_day.text()
+  live is_void = @subject.mooring is none and not @has_figure and @begun_on is none
 
-  task remember_lines {
-    restart on @mooring
-
-    @drawn = @lines
+  // An erased figure leaves nothing in the draft, or its day would be the next lift's too.
+  fn note_typing() {
+    @begun_on = @usual_day
+    @draft.begun_on.set(if @has_figure { @begun_on } else { none })
   }
 
-  // The day of the first figure goes in a field, since a reload brings back fields and not vars.
-  fn begin() {
-    if @begun_on is none {
-      await form_state.enter("sheet", "begun_on", @mooring.today.text())
-    }
+  fn save(sheet: Sheet, day: Date) -> Int {
+    lines = sheet.lines.map(it => SheetLine { part_id: it.part_id, thickness: it.thickness })
+    await Server.readings.record(day, lines)
   }
 
-  <title>"Inspect {@mooring.details.name}"</title>
+  fn leave() {
+    if @subject.mooring is none { router.push("/") } else { router.push("/moorings/{id}") }
+  }
 
+  if @is_void {
+    <ErrorCard message="That mooring isn't in the harbor's list."/>
+  } else {
+    <title>"Inspect {@subject.name}"</title>
+  }
+
+  // It's there even if it's void, since only a form that's drawn gets its draft back.
   // allow(unchecked-edit): It only adds readings, and suggests today as their day.
   <form
-    id="sheet"
+    edits={edit @draft}
     key={id}
     class="sheet"
+    hidden={@is_void}
+    on.reset={@begun_on = none}
     on.submit={
-      count = await Server.readings.record(form)
+      count = await save(form)
       toasts.show("Saved {count.with_noun("reading", "readings")}.", kind: :success)
       form.reset()
-      router.push("/moorings/{id}")
+      leave()
     }
   >
-    <hgroup>
-      <h1>
-        "Inspect {@mooring.details.name}" if @mooring.is_on_deck { <OnDeckBadge/> }
-      </h1>
-      <p>"Measure each part where it's thinnest. Leave blank any that you didn't measure."</p>
-    </hgroup>
-    if not @mooring.is_on_deck
-        and time.days_between(@mooring.today, @mooring.details.next_lift) <= days_to_be_this_lift {
-      <div class="alert warning near-lift">
-        <p>
-          "The next lift is still set for {dates.spelled(@mooring.details.next_lift)}. If this is that lift, raise the mooring, so that its parts are judged by the one after."
-        </p>
-        <RaiseButton mooring={@mooring}/>
-      </div>
-    }
-    <input hidden name="begun_on" aria-label="Begun on" on.input={@begun_on = Date.parse(value)}/>
+    if not @is_void { <Heading subject={@subject}/> }
+    <drafts.Autosave name="sheet"/>
     <Field
       label="Day of the inspection"
       class="day"
       type="date"
       name="day"
-      value={@usual_day}
-      on.input={@chosen_day = value.text()}
+      value={@day}
+      on.input={@draft.chosen_day.set(value)}
       required
     />
     <ol>
-      for i, line in @lines {
+      for i, line in @draft.lines {
+        part = @parts.first_where(it => it.id == line.part_id.text()) else continue
         <SheetRow
           row={i}
-          line={line}
-          mooring={@mooring}
-          day={Date.parse(@chosen_day) else @usual_day}
-          on.type={await begin()}
+          line={edit @draft.lines[i]}
+          part={part}
+          mooring={@subject.mooring}
+          day={Date.parse(@day) else @usual_day}
+          on.type={note_typing()}
         />
       }
     </ol>
     <footer>
-      <button type="button" on.click={router.push("/moorings/{id}")}>"Cancel"</button>
+      <button
+        type="button"
+        on.click={
+          form.reset()
+          leave()
+        }
+      >
+        "Cancel"
+      </button>
       <button class="primary">"Save readings"</button>
     </footer>
   </form>
 }
 
-// The mooring's parts, and then any that it had earlier. A worn part is often replaced before the
-// sheet is sent, and its figure mustn't go with its row.
-fn lines_for(mooring: MooringSurvey, earlier: [Line]) -> List<Line> {
-  fitted = mooring.positions.filter_map(it => {
-    part = try it.part
-    Line { id: part.id, position: it.name, part }
-  })
-
-  gone = earlier.filter(line => not fitted.any(it => it.id == line.id))
-  fitted + gone.map(line => Line { ..line, has_left: true })
+view Heading(subject: Subject) {
+  <hgroup>
+    <h1>
+      "Inspect {subject.name}" if subject.mooring?.is_on_deck == true { <OnDeckBadge/> }
+    </h1>
+    <p>"Measure each part where it's thinnest. Leave blank any that you didn't measure."</p>
+  </hgroup>
+  if subject.mooring is some(mooring) {
+    if not mooring.is_on_deck
+        and time.days_between(mooring.today, mooring.details.next_lift) <= days_to_be_this_lift {
+      <div class="alert warning near-lift">
+        <p>
+          "The next lift is still set for {dates.spelled(mooring.details.next_lift)}. If this is that lift, raise the mooring, so that its parts are judged by the one after."
+        </p>
+        <RaiseButton mooring={mooring}/>
+      </div>
+    }
+  } else {
+    <p class="alert warning" role="status">
+      "{subject.name} has been removed. You can still save these figures with their parts."
+    </p>
+  }
 }
 
 // It shows what the verdict would be as the figure is typed, while the part is still within reach.
-view SheetRow(row: Int, line: Line, mooring: MooringSurvey, day: Date, on.type) {
-  var typed: Text? = none
-  live part = line.part
-  live spec = @part.details.spec
+// A worn part is often replaced before the sheet is sent, and its row stays if it has a figure.
+view SheetRow(
+  row: Int,
+  edit line: Draft<Line>,
+  part: PartSurvey,
+  mooring: MooringSurvey?,
+  day: Date,
+  on.type,
+) {
+  live spec = part.details.spec
+  live fitted_in: Text? = mooring?.positions.first_where(it => it.part?.id == part.id)?.name
 
-  if line.has_left and @typed is none { return }
+  // This is the line's, but it stays while the figure is being retyped.
+  var typed_in: Text? = none
+
+  position = @fitted_in else @line.position.value() else @typed_in else return
+
   <li>
     <div>
-      <strong>{line.position}</strong>
-      <small>"{@part.details.tag} · {@spec.text()} · discard below {@spec.discard} mm"</small>
+      <strong>{position}</strong>
+      <small>"{part.details.tag} · {@spec.text()} · discard below {@spec.discard} mm"</small>
       <small>
-        if wear.last_inspection(@part.inspections) is some(last) {
+        if wear.last_inspection(part.inspections) is some(last) {
           "Last {last.thickness} mm, on {dates.spelled(last.day)}"
         } else {
           "Never measured"
@@ -132,22 +173,23 @@ view SheetRow(row: Int, line: Line, mooring: MooringSurvey, day: Date, on.type) 
       </small>
     </div>
     <output>
-      if line.has_left {
+      if @fitted_in is none {
         <span class="badge warning">"Taken off"</span>
-      } else if typed_reading(day, @typed else "") is some(reading) {
-        <Preview part={@part} mooring={mooring} reading={reading}/>
+      } else if mooring is some(it)
+          and typed_reading(day, @line.thickness.text()) is some(reading) {
+        <Preview part={part} mooring={it} reading={reading}/>
       }
     </output>
-    <input type="hidden" name="lines[{row}].part_id" value={line.id}/>
     <fieldset name="lines[{row}].thickness">
       <div class="input">
         <input
-          name="lines[{row}].thickness"
-          aria-label="Thickness of {@part.details.tag}"
+          aria-label="Thickness of {part.details.tag}"
           inputmode="decimal"
           autocomplete="off"
+          value={edit @line.thickness}
           on.input={
-            @typed = value
+            @typed_in = position
+            @line.position.set(if @line.thickness.text().is_blank() { none } else { @typed_in })
             on.type()
           }
         />

@@ -1,5 +1,6 @@
 // What the screens share.
 import avatar { Avatar }
+import drafts
 import icons { Icon }
 import router
 import widgets/dialog
@@ -52,7 +53,7 @@ pub view Shell(children: view()) in Layout {
         <menus.MenuItem on.click={Server.sign_out("/")}>"Sign out"</menus.MenuItem>
       </menus.Menu>
     </header>
-    <main class="flow">children()</main>
+    <main class="flow"><drafts.UnsavedDrafts/>children()</main>
   </div>
 }
 
@@ -77,6 +78,16 @@ pub view Porch(children: view()) {
     </div>
     children()
   </main>
+}
+
+// Takes the place of a screen that has nothing to show.
+pub view ErrorCard(message: Str) {
+  <Porch>
+    <div class="card stack">
+      <h1>{message}</h1>
+      <a href="/">"Go to the moorings"</a>
+    </div>
+  </Porch>
 }
 
 // An input and its label. If what's typed is refused, Stet puts the reason after the label, inside
