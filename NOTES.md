@@ -33,6 +33,7 @@
 - A part that has been measured below its discard thickness is marked, and can't be fitted, whatever it
   reads later. Only striking out the low reading clears that.
 - No part is called sound unless it has a steady line, and both its lines last until the next lift.
+- The sheet gives a verdict for just the figures that it would save for its mooring's parts, in any language.
 - A mooring is never called sound while a part is marked, missing or not measured, or while it's on deck
   or its lift is overdue.
 
@@ -74,7 +75,8 @@
 - A signed-off lift's record never changes.
 
 ## Other rules that a user would notice
-- Thicknesses are in millimeters, to one decimal place, from 0.1 to 200.
+- Thicknesses are in millimeters, to one decimal place, from 0.1 to 200. They can be typed with a point or with
+  the decimal mark of the browser's language. "17.50" has two places, and is refused.
 - A part's readings from one day are one inspection, and the thinnest counts.
 - There's no quota on readings, though a call takes only one for each part.
 - Readings are dated the day that their form's first figure was typed, unless another is chosen.

@@ -168,7 +168,8 @@ are proved to give an answer. What's said above of the other screens holds whene
 src/model.tests has the crew do random work on the whole server and on a plain model, and compares what's
 accepted and what each query says. src/histories.tests compares the arithmetic with that model on many more
 histories. src/open_sheet.tests does random things to the parts and the mooring behind an open sheet, and expects
-each figure to be saved with its part. test/large_harbor.mjs runs the built server with 300 moorings and 18,000 readings.
+each figure to be saved with its part. src/typed_figures.tests types random figures in six languages, and expects
+a verdict for just those that are saved. test/large_harbor.mjs runs the built server with 300 moorings and 18,000 readings.
 
 ## Finding your way
 - share/ has the arithmetic, which both sides use. Start with wear.stet. afloat.stet counts days afloat.

@@ -21,6 +21,7 @@ test "a figure with a decimal comma gets its verdict where that's the custom, an
     tab = open_sheet_in(each("nb-NO", "de-DE"), dee, a1)
     typed = each("13,5", "14,5", "17,9")
     tab.type("Thickness of C-1", typed)
+    if each(false, true) { tab.reload() }
     shown = tab.texts(css("output > *"))
     expect match typed {
       "13,5" => shown == ["Replace: worn out"]

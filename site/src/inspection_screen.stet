@@ -5,7 +5,7 @@ import router
 import time { Date }
 import widgets/toasts
 import ../../share/dates
-import ../../share/gear { Millimeters, Thickness }
+import ../../share/gear { Thickness }
 import ../../share/slips
 import ../../share/wear { Measurement }
 import ../../src/inspection { Subject }
@@ -98,7 +98,7 @@ view InspectionScreen(id: Text) at "/moorings/{id}/inspect" in Shell {
           line={edit @draft.lines[i]}
           part={part}
           mooring={@subject.mooring}
-          day={Date.parse(@day) else @usual_day}
+          day={Date.parse(@day)}
           on.type={note_typing()}
         />
       }
@@ -149,7 +149,7 @@ view SheetRow(
   edit line: Draft<Line>,
   part: PartSurvey,
   mooring: MooringSurvey?,
-  day: Date,
+  day: Date?,
   on.type,
 ) {
   live spec = part.details.spec
@@ -175,9 +175,8 @@ view SheetRow(
     <output>
       if @fitted_in is none {
         <span class="badge warning">"Taken off"</span>
-      } else if mooring is some(it)
-          and typed_reading(day, @line.thickness.text()) is some(reading) {
-        <Preview part={part} mooring={it} reading={reading}/>
+      } else if mooring is some(it) and @line.thickness.value() is some(thickness) {
+        <Preview part={part} mooring={it} day={day} thickness={thickness}/>
       }
     </output>
     <fieldset name="lines[{row}].thickness">
@@ -199,7 +198,18 @@ view SheetRow(
   </li>
 }
 
-view Preview(part: PartSurvey, mooring: MooringSurvey, reading: Measurement) {
+// `day` is none while its field doesn't hold one.
+view Preview(part: PartSurvey, mooring: MooringSurvey, day: Date?, thickness: Thickness) {
+  if slips.is_too_thick(thickness, part.details.spec) {
+    <span class="badge warning">"Check the figure"</span>
+  } else if day is some(it) and slips.in_day(it, mooring.today) is none {
+    <Outlook part={part} mooring={mooring} reading={Measurement { day: it, thickness }}/>
+  } else {
+    <span class="badge warning">"Check the day"</span>
+  }
+}
+
+view Outlook(part: PartSurvey, mooring: MooringSurvey, reading: Measurement) {
   live discard = part.details.spec.discard
   live measurements = part.inspections + [reading]
   live verdict = wear.verdict(
@@ -208,16 +218,6 @@ view Preview(part: PartSurvey, mooring: MooringSurvey, reading: Measurement) {
   )
   live good_until = wear.projection(@measurements, part.stays, @discard)?.good_until(@discard)
 
-  if slips.is_too_thick(reading.thickness, part.details.spec) {
-    <span class="badge warning">"Check the figure"</span>
-    return
-  }
-
-  if slips.in_day(reading.day, mooring.today) is not none {
-    <span class="badge warning">"Check the day"</span>
-    return
-  }
-
   <VerdictBadge verdict={@verdict}/>
   if @verdict is not :worn_out and @good_until is some(day) {
     <small>"Good until {dates.spelled(day)}"</small>
@@ -225,8 +225,4 @@ view Preview(part: PartSurvey, mooring: MooringSurvey, reading: Measurement) {
   if @verdict is not :worn_out and doubt(@measurements) is some(reason) {
     <small class="doubt">{reason}</small>
   }
-}
-
-fn typed_reading(day: Date, typed: Str) -> Measurement? {
-  Measurement { day, thickness: try Thickness.of(try Millimeters.read(typed.trim())) }
 }
