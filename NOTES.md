@@ -98,6 +98,8 @@
 - A mooring is a list of positions, from the buoy down. A part that's moved or taken off leaves a gap,
   which counts as work until it's filled or the harbormaster removes the position.
 - A part can also be moved onto a mooring as an extra, which adds a position at the bottom.
+- The move dialog lists the moorings whose name or boat has what's typed, in order of name. One whose whole name
+  has been typed comes first, in any case and with any extra spaces, and Enter chooses the first.
 - When a fitted part is moved into a position that holds another, "Swap them" is offered after "Scrap it", which
   is the default, and "Keep it in the store". The two may be on one mooring, and on deck or not. The dialog then
   says where the other part will go and gives both new verdicts, or else says why they can't be swapped. A part

@@ -2,11 +2,11 @@
 import calls { Edit }
 import server/backend { Password, Session, Tx, User }
 import ../share/joining { anyone_may_join }
+import ../share/spelling
 import ./access
 import ./account_mail
 import ./logbook
 import ./roles { Role }
-import ./spelling
 import ./state { database, State }
 
 pub type UserName = state.UserName

@@ -4,6 +4,7 @@ import calls { Seen }
 import time { Date }
 import server/backend { ServerZone, Tx }
 import ../share/gear { Kind, Spec, Thickness }
+import ../share/spelling
 import ../share/wear
 import ../share/wording { PositionName, Tag }
 import ./access
@@ -12,7 +13,6 @@ import ./logbook
 import ./parts { PartDetails }
 import ./positions
 import ./readings
-import ./spelling
 import ./state { Entry, Part, Place, State }
 import ./truth
 

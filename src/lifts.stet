@@ -5,13 +5,13 @@ import time { Date }
 import server/backend { Now, ServerZone, Tx, User }
 import ../share/dates
 import ../share/schedule
+import ../share/spelling
 import ../share/wear
 import ../share/wording { Reason }
 import ./access
 import ./account
 import ./logbook
 import ./outstanding { Fault, Outstanding }
-import ./spelling
 import ./state { Lift, LiftedPart, LiftedPosition, Mooring, Part, Raising, State }
 import ./survey
 import ./truth

@@ -4,11 +4,11 @@ import time { Date }
 import server/backend { Now, ServerZone, Tx, User }
 import ../share/dates
 import ../share/schedule { LiftInterval }
+import ../share/spelling
 import ../share/wording { BoatName, MooringName, Note }
 import ./access
 import ./fitting { Opening }
 import ./logbook
-import ./spelling
 import ./state { Mooring, Place, Raising, State }
 import ./survey { MooringSurvey }
 import ./truth

@@ -4,11 +4,11 @@ import time { Date }
 import server/backend { ServerZone, Tx }
 import ../share/afloat { TimeAshore }
 import ../share/gear { Spec }
+import ../share/spelling
 import ../share/wording { Tag }
 import ./access
 import ./fitting { Whereabouts }
 import ./logbook
-import ./spelling
 import ./state { Part, Place, Position, State }
 import ./truth
 

@@ -11,12 +11,12 @@ import server/store
 import ../share/afloat { TimeAshore }
 import ../share/gear { Spec, Thickness }
 import ../share/schedule { LiftInterval }
+import ../share/spelling
 import ../share/wear { Measurement, Verdict }
 import ../share/wording { BoatName, MooringName, Note, PositionName, Tag }
 import ./invariants
 import ./roles { Role }
 import ./rules
-import ./spelling
 
 // A form shows the message that follows each `where`.
 pub type UserName = Text

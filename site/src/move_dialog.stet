@@ -5,6 +5,7 @@ import text_search
 import widgets/combobox
 import widgets/dialog
 import widgets/toasts
+import ../../share/spelling
 import ../../src/choices { Destination, Slot }
 import ../../src/fitting { Fate, Whereabouts }
 import ../../src/survey { PartSurvey }
@@ -55,9 +56,15 @@ pub view MoveDialog(part: PartSurvey, on.close) {
   </dialog.Dialog>
 }
 
+// Enter chooses the first, so that's the one whose whole name has been typed, if there is one.
 fn matching(destinations: [Destination], typed: Str) -> List<Destination> {
-  var found = destinations.filter(it => text_search.contains("{it.name} {it.boat}", typed))
+  wanted = spelling.look(typed)
+  var found = destinations.filter(it => {
+    spelling.look(it.name) == wanted or text_search.contains("{it.name} {it.boat}", typed)
+  })
+
   locale.sort_by(edit found, it => it.name)
+  found.sort_by(it => spelling.look(it.name) != wanted)
   found
 }
 
