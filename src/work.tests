@@ -1,9 +1,14 @@
 import test_tabs { css }
-import server/scenarios { wait }
+import server/scenarios { TestClient, wait }
+import ../share/gear { Thickness }
 import ./account { joined }
+import ./lifts
 import ./main { play }
 import ./overview { mixed_harbor, wearing }
-import ./test_harbor { add_mooring, chain, harbormaster, measure, stock }
+import ./test_harbor {
+  add_mooring, chain, crew_at_new_year, harbormaster, measure, set_interval, set_lift, sound_riser,
+  stock,
+}
 
 with scenarios, test_tabs
 
@@ -49,5 +54,79 @@ test "the work list has each job and its reason, most urgent first, and offers e
     ]
     expect tab.is_visible("The store has spares for 3 of the 4 jobs.")
     expect tab.texts(css("aside li > *")) == ["19 mm chain", "× 1"]
+  })
+}
+
+// Wears out A1's chain on January 1, 2027, and stocks S-1, which was read that day and a year
+// before. Returns A1's id.
+fn job_and_spare(office: TestClient, lift: Str, earlier: Thickness, latest: Thickness) -> Text {
+  (a1, c1) = sound_riser(office)
+  set_lift(office, a1, lift)
+  measure(office, c1, "2027-01-01", 13.5)
+  s1 = stock(office, "S-1")
+  measure(office, s1, "2026-01-01", earlier)
+  measure(office, s1, "2027-01-01", latest)
+  a1
+}
+
+fn is_offered(crew: TestClient) -> Bool {
+  crew.send(Server.work.list())[0].jobs[0].spare is not none
+}
+
+test "a spare that would be no use once the mooring is up isn't offered, so one is ordered" {
+  play(() => {
+    (office, dee, _) = crew_at_new_year()
+    a1 = job_and_spare(office, "2027-01-10", 16.1, 14.1)
+    tab = dee.open_tab("/work")
+    expect tab.texts(css(".supply small")) == ["None in the store"]
+    expect tab.texts(css(".columns aside li > *")) == ["19 mm chain", "× 1"]
+
+    tab.visit("/moorings/{a1}")
+    tab.click("Replace Riser")
+    tab.click("From the store (1)")
+    expect tab.texts(css(".choices :is(strong, .badge)")) == ["S-1", "Sound"]
+
+    _ = stock(office, "S-2")
+    tab.visit("/work")
+    expect tab.texts(css(".supply small")) == ["Take S-2 from the store"]
+  })
+}
+
+test "a spare has to last an interval from the due day of a coming lift, and otherwise from today" {
+  play(() => {
+    (office, dee, _) = crew_at_new_year()
+
+    // It's good until January 1, 2028.
+    a1 = job_and_spare(office, "2027-01-10", 18.0, 16.0)
+    for (lift, expected) in [
+      ("2026-12-20", true),
+      ("2027-01-01", true),
+      ("2027-01-02", false),
+      ("2027-01-10", false),
+      ("2027-03-02", false),
+      ("2027-03-03", true),
+      ("2028-01-02", false),
+    ] {
+      set_lift(office, a1, lift)
+      expect is_offered(dee) == expected
+    }
+
+    // Once it's on deck, only its next lift counts.
+    _ = dee.send(Server.lifts.raise(a1))
+    expect is_offered(dee)
+    set_interval(office, a1, 60)
+    expect is_offered(dee)
+  })
+}
+
+test "a spare that won't last a year is offered for a mooring that's lifted twice a year" {
+  play(() => {
+    (office, dee, _) = crew_at_new_year()
+
+    // It's good until November 27.
+    a1 = job_and_spare(office, "2027-03-03", 18.0, 15.9)
+    expect not is_offered(dee)
+    set_interval(office, a1, 6)
+    expect is_offered(dee)
   })
 }
