@@ -182,6 +182,7 @@ pub fn Model.jobs(self) -> List<(Text, Text?)> {
         piece.spot is :store
           and piece.suits(slot)
           and @verdict(piece, buoy) is :sound | :unprojected | :unmeasured
+          and @verdict(piece, @once_raised(buoy)) is :sound | :unprojected | :unmeasured
           and not jobs.any(job => job.1 == piece.tag)
       })
 
@@ -190,6 +191,13 @@ pub fn Model.jobs(self) -> List<(Text, Text?)> {
   }
 
   jobs
+}
+
+// The buoy with the next lift that it will have when the crew gets to it.
+fn Model.once_raised(self, buoy: Buoy) -> Buoy {
+  if buoy.haul is not none { return buoy }
+  is_coming = @today <= buoy.lift <= @today + 60
+  Buoy { ..buoy, lift: months_on(if is_coming { buoy.lift } else { @today }, buoy.months) }
 }
 
 pub fn Model.faults(self, buoy: Buoy, haul: Haul) -> List<Fault> {

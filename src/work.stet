@@ -239,7 +239,8 @@ spec fn Job.is_true(self, db: State, mooring: MooringSurvey) -> Bool {
     }
 }
 
-// Whether the part is in the store, may go in the position, and wouldn't be marked there.
+// Whether the part is in the store, may go in the position, and wouldn't be marked there, either
+// now or once the mooring has been raised to fit it.
 spec fn Offer.would_do(self, db: State, position_id: Text, mooring: MooringSurvey) -> Bool {
   db.parts.row(@part_id) is some(part)
     and part.tag == @tag
@@ -247,6 +248,25 @@ spec fn Offer.would_do(self, db: State, position_id: Text, mooring: MooringSurve
     and truth.may_go_in(db, @part_id, position_id)
     and truth.verdict_on(db, @part_id, mooring.id, mooring.today)
       is some(:sound | :unprojected | :unmeasured)
+    and (truth.is_on_deck(db, mooring.id)
+      or lasts_once_raised(db, @part_id, mooring.id, mooring.today))
+}
+
+// A mooring is raised on its due day if that's in the next 60 days, and otherwise today.
+spec fn lasts_once_raised(db: State, part_id: Text, mooring_id: Text, today: Date) -> Bool {
+  part = db.parts.row(part_id) else return false
+  mooring = db.moorings.row(mooring_id) else return false
+  days_to_go = mooring.next_lift.day_number() - today.day_number()
+  raised_on = if 0 <= days_to_go <= 60 { mooring.next_lift } else { today }
+  raised_on.plus_months(mooring.interval) is some(lift)
+    and wear.verdict(
+      db.measurements(part_id),
+      part.ashore.stays(today),
+      part.spec,
+      part.measure_from,
+      lift,
+      today,
+    ) is :sound | :unprojected | :unmeasured
 }
 
 spec fn is_in_store(db: State, spare: PartSurvey, today: Date) -> Bool {

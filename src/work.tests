@@ -1,13 +1,18 @@
+import random
 import test_tabs { css }
 import server/scenarios { TestClient, wait }
-import ../share/gear { Thickness }
-import ./account { joined }
+import ../share/gear { Millimeters, Thickness }
+import ../share/schedule { LiftInterval }
+import ../share/wording { Tag }
+import ./account { joined, signed_in }
+import ./fitting
 import ./lifts
 import ./main { play }
+import ./moorings
 import ./overview { mixed_harbor, wearing }
 import ./test_harbor {
-  add_mooring, chain, crew_at_new_year, harbormaster, measure, set_interval, set_lift, sound_riser,
-  stock,
+  add_mooring, chain, change_date, date, opening_on, seen, crew_at_new_year, harbormaster, measure,
+  set_interval, set_lift, sound_riser, stock,
 }
 
 with scenarios, test_tabs
@@ -128,5 +133,37 @@ test "a spare that won't last a year is offered for a mooring that's lifted twic
     expect not is_offered(dee)
     set_interval(office, a1, 6)
     expect is_offered(dee)
+  })
+}
+
+test "a crew that raises the mooring and fits the spare that it was sent with finds it unmarked" {
+  set_time_limit(5m)
+  play(() => {
+    (office, _, _) = crew_at_new_year()
+    var dice = random.new(u64(each(0..24)))
+    (a1, c1) = sound_riser(office)
+    measure(office, c1, "2027-01-01", 13.5)
+    days_to_go = [-400, -1, 0, 1, 30, 60, 61, 400][dice.below(8)]
+    lift = date("2027-01-01").plus_days(days_to_go) else panic("that's near today")
+    set_lift(office, a1, lift.text())
+    set_interval(office, a1, LiftInterval(1 + dice.below(24)))
+
+    // Those that run out soonest are stocked first, so the offer is one that only just lasts.
+    var tenths = 140
+    while tenths < 180 {
+      spare = stock(office, Tag("S-{tenths}"))
+      measure(office, spare, "2026-01-01", 18.0)
+      measure(office, spare, "2027-01-01", Thickness(Millimeters.units(tenths)))
+      tenths += 1 + dice.below(3)
+    }
+
+    offer =
+      office.send(Server.work.list())[0].jobs[0].spare else panic("the thickest lasts for years")
+    is_on_due_day = 0 <= days_to_go <= 60 and dice.below(4) > 0
+    if is_on_due_day { change_date("2027-01-01", lift.text()) }
+    crew = signed_in("dee")
+    _ = crew.send(Server.lifts.raise(a1))
+    crew.send(Server.fitting.fit(seen(crew, offer.part_id), opening_on(crew, a1), :scrap))
+    expect crew.send(Server.moorings.one(a1)).positions[0].verdict == :sound
   })
 }
