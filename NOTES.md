@@ -28,6 +28,7 @@
   leaves a quarter or less of the gap between its size and its discard thickness. It's then treated like one
   that won't last. Any other unmarked part with no steady line is "Can't project yet".
 - Every screen, preview and offer of a spare judges a part alike.
+- A spare that the work list offers is unmarked if the mooring is raised and it's fitted that day.
 - A part is judged by its own discard thickness, even in a position that lists a lower one.
 - If the next lift has passed, the mooring needs work, and its parts are projected to today.
 - A part that has been measured below its discard thickness is marked, and can't be fitted, whatever it
@@ -125,6 +126,9 @@
   missing part come first, and then it goes by the day on which a part runs out or the lift is due. It offers
   each gap or marked part the lightest spare that suits and would not be marked there. A part that's near
   discard, with no day on which it runs out, goes by its mooring's lift.
+- For a mooring that isn't on deck, a spare also has to be unmarked for the next lift that raising would set. The
+  raising is taken to be on the due day for a coming lift that isn't overdue, and otherwise today. The dialogs
+  only judge a spare by the lift that's set, so they can call one sound that the work list passes over.
 - The work list's **coming lifts** are the moorings that aren't on deck, and are overdue or due within 60 days,
   soonest first. Each shows the parts that would be marked if its next lift were one interval after its due
   day, or after today if it's overdue. That marks nothing. They're totalled by each part's own kind and size,

@@ -72,8 +72,10 @@ These hold too.
   or its lift has passed. It's called sound only if it needs no work and every part is sound.
 - The work list has every marked, missing or unmeasured part, every mooring that's overdue or on deck, and
   nothing that needs no work. Its order, and that it lists a mooring with no positions, are only tested.
-- Each spare on the work list is in the store, suits its position, and wouldn't be marked there. None is offered
-  twice, or for a job of measuring. Whether it finds a spare, and which it picks, is only tested.
+- Each spare on the work list is in the store, suits its position, and wouldn't be marked there. Unless the
+  mooring is on deck, nor would it be for a lift one interval after the raising. That's taken to be on the due day
+  if it's in the next 60 days, and otherwise today. No spare is offered twice, or for a job of measuring. Whether
+  it finds a spare, which it picks, and that it's still unmarked when it's fitted on that day, are only tested.
 - When a part is replaced, the choice of spares is just those in the store that suit and aren't worn out.
 - What's outstanding at a lift is just the mooring's gaps, its marked parts and its parts with no reading since
   the raising, or else that it has no positions.

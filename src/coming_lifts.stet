@@ -3,7 +3,7 @@
 import time { Date }
 import server/backend { Now, ServerZone, User }
 import ../share/gear { Spec }
-import ../share/schedule
+import ../share/schedule { LiftInterval }
 import ../share/wear
 import ./state { Mooring, State }
 import ./survey
@@ -76,6 +76,13 @@ fn look_ahead(db: State, id: Str, mooring: Mooring, today: Date) -> ComingLift {
   })
 
   ComingLift { id, name, boat, due, is_overdue, lift_after, needs }
+}
+
+// The next lift that raising a mooring would set. It's taken to be raised on its due day if that's
+// coming up, and otherwise today.
+pub fn lift_once_raised(due: Date, interval: LiftInterval, today: Date) -> Date {
+  is_soon = 0 <= time.days_between(today, due) <= days_ahead
+  schedule.lift_after(if is_soon { due } else { today }, interval)
 }
 
 // The rest of this file is what the claims say.

@@ -3,6 +3,7 @@ import calls { Seen }
 import tasks
 import test_tabs { css }
 import server/scenarios { kill, start, wait }
+import ../share/schedule { LiftInterval }
 import ./fitting
 import ./main { play }
 import ./moorings
@@ -126,21 +127,23 @@ test "if two raise a mooring at once, there's one lift, and the second is told w
   })
 }
 
-test "a spare is offered for a gap until the mooring is raised, and again if that's called off" {
+test "raising a mooring takes no spare off the work list, though it may add one until it's called off" {
   play(() => {
     (office, dee, _) = crew_at_new_year()
-    a1 = add_mooring(office, "A1", "2027-02-01")
+    (due, interval) = each(("2027-02-01", LiftInterval(12)), ("2027-08-01", 6))
+    a1 = add_mooring(office, "A1", due)
+    set_interval(office, a1, interval)
     dee.send(Server.fitting.put_ashore(seen(dee, list_part(office, a1, "Riser", "C-1")), :scrap))
 
     // It's good until July 2.
     spare = stock(office, "C-2")
     measure(dee, spare, "2026-01-01", 17.0)
     measure(dee, spare, "2027-01-01", 15.0)
-    expect dee.send(Server.work.list())[0].jobs[0].spare?.tag == "C-2"
-    lift = dee.send(Server.lifts.raise(a1))
     expect dee.send(Server.work.list())[0].jobs[0].spare is none
+    lift = dee.send(Server.lifts.raise(a1))
+    expect (dee.send(Server.work.list())[0].jobs[0].spare?.tag == "C-2") == (interval == 6)
     dee.send(Server.lifts.call_off(a1, lift))
-    expect dee.send(Server.work.list())[0].jobs[0].spare?.tag == "C-2"
+    expect dee.send(Server.work.list())[0].jobs[0].spare is none
   })
 }
 

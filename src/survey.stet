@@ -61,10 +61,11 @@ pub spec fn PositionSurvey.is_true(self, db: State, today: Date) -> Bool {
     and if @part is some(part) { part.is_true(db, today) }
 }
 
-// Whether it has the mooring's own lift, each of its positions and no other, and its condition.
+// Whether it has the mooring's own lift and interval, just its own positions, and its condition.
 pub spec fn MooringSurvey.is_true(self, db: State) -> Bool {
   positions = db.positions_on(@id)
   @details.next_lift == db.moorings.row(@id)?.next_lift
+    and @details.interval == db.moorings.row(@id)?.interval
     and @is_on_deck == truth.is_on_deck(db, @id)
     and truth.sums_up(db, @id, @today, @positions.map(it => it.verdict), @condition)
     and every i, position in @positions {

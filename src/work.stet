@@ -3,6 +3,7 @@ import time { Date }
 import server/backend { Now, ServerZone, User }
 import ../share/gear { Spec }
 import ../share/wear
+import ./coming_lifts
 import ./state { Place, State }
 import ./survey { MooringSurvey, PartSurvey, PositionSurvey }
 import ./truth
@@ -167,8 +168,8 @@ fn jobs_on(db: State, mooring: MooringSurvey, edit spares: List<PartSurvey>) -> 
 
 fn needs_part(position: PositionSurvey) -> Bool { position.verdict?.is_marked() else true }
 
-// Picks a spare that suits the position, and that wouldn't be marked as soon as it was fitted.
-// Only its claims read `_db`.
+// Picks a spare that suits the position, and that wouldn't be marked there, now or once the mooring
+// is up. Only its claims read `_db`.
 fn take_spare(
   _db: State,
   edit spares: List<PartSurvey>,
@@ -177,6 +178,8 @@ fn take_spare(
 ) -> Offer? {
   proved require position.opening.spec == _db.positions.row(position.id)?.spec
   proved require mooring.details.next_lift == _db.moorings.row(mooring.id)?.next_lift
+  proved require mooring.details.interval == _db.moorings.row(mooring.id)?.interval
+  proved require mooring.is_on_deck == truth.is_on_deck(_db, mooring.id)
   proved require every spare in spares { is_in_store(_db, spare, mooring.today) }
   claim if result is some(offer) { offer.would_do(_db, position.id, mooring) }
   claim every spare in spares { is_in_store(_db, spare, mooring.today) }
@@ -185,23 +188,33 @@ fn take_spare(
   }
 
   (lift, today) = (mooring.details.next_lift, mooring.today)
+  lift_once_up = if mooring.is_on_deck {
+    lift
+  } else {
+    coming_lifts.lift_once_raised(lift, mooring.details.interval, today)
+  }
+
   at = try spares.find_where(spare => {
     spare.details.spec.suits(position.opening.spec)
-      and not wear.verdict(
-        spare.inspections, spare.stays, spare.details.spec, spare.measure_from, lift, today,
-      ).is_marked()
+      and lasts(spare, lift, today)
+      and lasts(spare, lift_once_up, today)
   })
 
   spare = spares.remove(at)
+  spec taken = _db.measurements(spare.id)
   proof wear.inspections_are_enough(
-    _db.measurements(spare.id),
-    spare.stays,
-    spare.details.spec,
-    spare.measure_from,
-    lift,
-    today,
+    taken, spare.stays, spare.details.spec, spare.measure_from, lift, today,
+  )
+  proof wear.inspections_are_enough(
+    taken, spare.stays, spare.details.spec, spare.measure_from, lift_once_up, today,
   )
   Offer { part_id: spare.id, tag: spare.details.tag }
+}
+
+fn lasts(spare: PartSurvey, lift: Date, today: Date) -> Bool {
+  not wear.verdict(
+    spare.inspections, spare.stays, spare.details.spec, spare.measure_from, lift, today,
+  ).is_marked()
 }
 
 // The rest of this file is what the claims say.
