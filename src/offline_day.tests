@@ -1,9 +1,12 @@
 // The day of a figure that's typed with no signal. Each scene starts at 09:00 on January 1, 2027.
+import random
 import test_tabs { BrowserTab, css, open_blank_tab }
-import server/scenarios { TestClient, move_clock, wait }
+import zone
+import server/scenarios { TestClient, kill, move_clock, start, wait }
 import ./lifts
 import ./main { play }
-import ./test_harbor { crew_at_new_year, dees_readings, sign_off, sound_riser }
+import ./moorings
+import ./test_harbor { crew_at_new_year, date, dees_readings, sign_off, sound_riser }
 
 with scenarios, test_tabs
 
@@ -13,8 +16,8 @@ table Form | figure: Str        | day: Str                | save: Str {
 }
 
 // Opens the screen that has this form, on a phone that's in this time zone.
-fn Form.open(self, dee: TestClient, a1: Str, c1: Str, zone: Str = "UTC") -> BrowserTab {
-  open_blank_tab(browser: "phone").set_time_zone(zone)
+fn Form.open(self, dee: TestClient, a1: Str, c1: Str, phone_zone: Str = "UTC") -> BrowserTab {
+  open_blank_tab(browser: "phone").set_time_zone(phone_zone)
   address = if self is :sheet { "/moorings/{a1}/inspect" } else { "/parts/{c1}" }
   dee.open_tab(address, browser: "phone")
 }
@@ -30,7 +33,7 @@ test "a figure that's typed with no signal on the day of the raising counts for 
   play(() => {
     (office, dee, bo) = crew_at_new_year()
     ((a1, c1), form) = (sound_riser(office), each(Form.all))
-    tab = form.open(dee, a1, c1, zone: each("UTC", "America/Los_Angeles"))
+    tab = form.open(dee, a1, c1, phone_zone: each("UTC", "America/Los_Angeles"))
     if form is :dialog { tab.click("Add a reading") }
     tab.set_network(:offline)
     wait(22h)
@@ -65,5 +68,48 @@ test "a figure that's typed with no signal keeps that day, or the one that was c
     form.reconnect_and_save(tab)
     expect dees_readings(dee, c1)
       == if choice is :no_day { ["2027-01-01 17.4"] } else { ["2026-12-30 17.4"] }
+  })
+}
+
+// The last two put their clocks forward and back shortly before January 2 begins.
+const harbor_zones: List<Text> = [
+  "UTC0", "NZDT-13", "NST3:30", "STD-1DST,J1/22:30,J300", "STD-1DST,J200,J1/23:59",
+]
+
+fn pick<T: Copy>(edit dice: random.Rng, options: [T]) -> T {
+  copy options[dice.below(options.size)]
+}
+
+test "a figure gets the harbor's day when it was typed, whatever the phone's clock and signal" {
+  set_time_limit(5m)
+  play(() => {
+    (office, dee, _) = crew_at_new_year()
+    ((a1, c1), harbor_zone) = (sound_riser(office), harbor_zones[each(0..harbor_zones.size)])
+    var dice = random.new(u64(harbor_zone.size * 10 + each(0..8)))
+    kill()
+    start(["TZ={harbor_zone}"])
+    rules = zone.parse_posix(harbor_zone) else panic("that's a zone")
+    midnight = rules.start_of_day(date("2027-01-02"))
+
+    // The phone's clock starts at the server's, which is then put right.
+    form = pick(edit dice, Form.all)
+    opened_at = midnight - pick(edit dice, [1m, 70m])
+    move_clock(opened_at + pick(edit dice, [0s, 0s, 3m, -3m, 50h, -50h]) - Clock.now())
+    tab = form.open(dee, a1, c1, phone_zone: pick(edit dice, ["UTC", "Asia/Tokyo", "Pacific/Apia"]))
+    move_clock(opened_at - Clock.now())
+    if dice.below(2) == 0 { tab.reload() } else { wait(5s) }
+
+    if dice.below(4) > 0 { tab.set_network(:offline) }
+    wait(midnight + pick(edit dice, [-30s, 30s, 20m]) - Clock.now())
+    if form is :dialog { tab.click("Add a reading") }
+    today = dee.send(Server.moorings.one(a1)).today.text()
+    expect tab.value(form.day) == today
+    tab.type(form.figure, "17.4")
+    if form is :sheet { expect tab.texts(css("output .badge")) == ["Sound"] }
+
+    wait(1m)
+    expect tab.value(form.day) == today
+    form.reconnect_and_save(tab)
+    expect dees_readings(dee, c1) == ["{today} 17.4"]
   })
 }
