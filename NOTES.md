@@ -80,7 +80,8 @@
   the decimal mark of the browser's language. "17.50" has two places, and is refused.
 - A part's readings from one day are one inspection, and the thinnest counts.
 - There's no quota on readings, though a call takes only one for each part.
-- Readings are dated the day that their form's first figure was typed, unless another is chosen.
+- Readings are dated the harbor's day when their form's first figure was typed, unless another is chosen. The form
+  shows that day, with or without a signal.
 - A reading shows where its part was when it was entered, which for a late entry may not be where it
   was measured.
 - A part that has left the mooring keeps its row on a sheet that has its figure, and says "Taken off" in place

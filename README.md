@@ -16,6 +16,11 @@ They come back after a reload, a closed tab or a link, with a notice that they h
 readings" goes on with an unsaved sheet, and its "Discard" starts a new one. They outlast a sign-out, and only come
 back for the same account.
 
+With no signal, the page tells the harbor's day by the time that has passed on the phone since it last heard from
+the server, to within about ten seconds. The phone's time zone makes no difference, and nor does a clock that was
+already wrong. But if the phone's clock is changed while there's no signal, the day can be wrong, so check it before
+you save. Saving and reloading both need a signal.
+
 To swap two fitted parts, move one into the other's position and choose "Swap them". Both move in one step,
 so neither mooring has a gap. Each has to suit its new position, and neither can be worn out.
 
@@ -171,7 +176,8 @@ src/model.tests has the crew do random work on the whole server and on a plain m
 accepted and what each query says. src/histories.tests compares the arithmetic with that model on many more
 histories. src/open_sheet.tests does random things to the parts and the mooring behind an open sheet, and expects
 each figure to be saved with its part. src/typed_figures.tests types random figures in six languages, and expects
-a verdict for just those that are saved. test/large_harbor.mjs runs the built server with 300 moorings and 18,000 readings.
+a verdict for just those that are saved. src/offline_day.tests types figures round midnight, with no signal and a
+wrong clock. test/large_harbor.mjs runs the built server with 300 moorings and 18,000 readings.
 
 ## Finding your way
 - share/ has the arithmetic, which both sides use. Start with wear.stet. afloat.stet counts days afloat.

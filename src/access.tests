@@ -7,6 +7,7 @@ import ../share/wording { Tag }
 import ./account { joined, signed_in }
 import ./coming_lifts
 import ./fitting
+import ./harbor_clock
 import ./inspection
 import ./lift_records
 import ./lifts
@@ -34,6 +35,7 @@ test "each route keeps users apart" with scenarios {
     :shared("/_calls/choices/*"),
     :shared("/_calls/coming_lifts/*"),
     :shared("/_calls/fitting/*"),
+    :shared("/_calls/harbor_clock/*"),
     :shared("/_calls/inspection/*"),
     :shared("/_calls/inventory/*"),
     :shared("/_calls/lift_records/*"),
@@ -95,6 +97,7 @@ test "neither a stranger nor someone who has left can see or touch the harbor" w
       replies = [
         outsider.post_call(Server.overview.harbor()),
         outsider.post_call(Server.moorings.one(a1)),
+        outsider.post_call(Server.harbor_clock.tell()),
         outsider.post_call(Server.inspection.subject(a1)),
         outsider.post_call(Server.part_record.one(c1)),
         outsider.post_call(Server.inventory.list()),

@@ -2,7 +2,7 @@
 import random
 import test_tabs { BrowserTab, css, open_blank_tab }
 import zone
-import server/scenarios { TestClient, kill, move_clock, start, wait }
+import server/scenarios { TestClient, host, kill, main_host, move_clock, start, wait }
 import ./lifts
 import ./main { play }
 import ./moorings
@@ -36,7 +36,7 @@ test "a figure that's typed with no signal on the day of the raising counts for 
     tab = form.open(dee, a1, c1, phone_zone: each("UTC", "America/Los_Angeles"))
     if form is :dialog { tab.click("Add a reading") }
     tab.set_network(:offline)
-    wait(22h)
+    move_clock(22h)
     _ = bo.send(Server.lifts.raise(a1))
     tab.type(form.figure, "17.4")
     expect tab.value(form.day) == "2027-01-02"
@@ -80,27 +80,22 @@ fn pick<T: Copy>(edit dice: random.Rng, options: [T]) -> T {
   copy options[dice.below(options.size)]
 }
 
-test "a figure gets the harbor's day when it was typed, whatever the phone's clock and signal" {
+test "a figure gets the harbor's day when it was typed, whatever the time zones and the signal" {
   set_time_limit(5m)
   play(() => {
     (office, dee, _) = crew_at_new_year()
     ((a1, c1), harbor_zone) = (sound_riser(office), harbor_zones[each(0..harbor_zones.size)])
-    var dice = random.new(u64(harbor_zone.size * 10 + each(0..8)))
+    var dice = random.new(u64(harbor_zone.size * 10 + each(0..6)))
     kill()
     start(["TZ={harbor_zone}"])
     rules = zone.parse_posix(harbor_zone) else panic("that's a zone")
     midnight = rules.start_of_day(date("2027-01-02"))
 
-    // The phone's clock starts at the server's, which is then put right.
-    form = pick(edit dice, Form.all)
-    opened_at = midnight - pick(edit dice, [1m, 70m])
-    move_clock(opened_at + pick(edit dice, [0s, 0s, 3m, -3m, 50h, -50h]) - Clock.now())
+    (form, to_midnight) = (pick(edit dice, Form.all), pick(edit dice, [1m, 70m]))
+    move_clock(midnight - to_midnight - Clock.now())
     tab = form.open(dee, a1, c1, phone_zone: pick(edit dice, ["UTC", "Asia/Tokyo", "Pacific/Apia"]))
-    move_clock(opened_at - Clock.now())
-    if dice.below(2) == 0 { tab.reload() } else { wait(5s) }
-
     if dice.below(4) > 0 { tab.set_network(:offline) }
-    wait(midnight + pick(edit dice, [-30s, 30s, 20m]) - Clock.now())
+    wait(to_midnight + pick(edit dice, [-30s, 30s, 20m]))
     if form is :dialog { tab.click("Add a reading") }
     today = dee.send(Server.moorings.one(a1)).today.text()
     expect tab.value(form.day) == today
@@ -111,5 +106,27 @@ test "a figure gets the harbor's day when it was typed, whatever the phone's clo
     expect tab.value(form.day) == today
     form.reconnect_and_save(tab)
     expect dees_readings(dee, c1) == ["{today} 17.4"]
+  })
+}
+
+// A tab has the clock of the machine that a step is taken on. Moving that runs none of its timers.
+test "a phone that sleeps through midnight with no signal goes by the time that has passed on it" {
+  play(() => {
+    (office, dee, _) = crew_at_new_year()
+    ((a1, c1), form, phone) = (sound_riser(office), each(Form.all), host("phone"))
+    phone.move_clock(each(0s, 3m, -3m, 50h, -50h))
+    (asleep, day) = each((14h + 59m, "2027-01-01"), (15h + 1m, "2027-01-02"))
+    tab = phone.run_function(() => {
+      opened = form.open(dee, a1, c1)
+      if form is :dialog { opened.click("Add a reading") }
+      opened.set_network(:offline)
+      opened
+    })
+
+    phone.move_clock(asleep)
+    main_host().move_clock(asleep)
+    phone.run_function(() => tab.type(form.figure, "17.4"))
+    form.reconnect_and_save(tab)
+    expect dees_readings(dee, c1) == ["{day} 17.4"]
   })
 }

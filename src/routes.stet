@@ -6,6 +6,7 @@ import ./account_mail
 import ./choices
 import ./coming_lifts
 import ./fitting
+import ./harbor_clock
 import ./inspection
 import ./inventory
 import ./lift_records
@@ -36,6 +37,7 @@ pub fn add(edit router: backend.Router) {
   choices.add_routes(edit router)
   coming_lifts.add_routes(edit router)
   fitting.add_routes(edit router)
+  harbor_clock.add_routes(edit router)
   inspection.add_routes(edit router)
   inventory.add_routes(edit router)
   lift_records.add_routes(edit router)

@@ -12,6 +12,7 @@ import ../../src/inspection { Subject }
 import ../../src/readings { SheetLine }
 import ../../src/survey { MooringSurvey, PartSurvey }
 import ./badges { OnDeckBadge, VerdictBadge }
+import ./harbor_day
 import ./layout { ErrorCard, Field, Shell }
 import ./lift_panel { RaiseButton }
 import ./working { doubt }
@@ -28,6 +29,7 @@ data Sheet { lines: List<Line>, begun_on: Date? = none, chosen_day: Text? = none
 
 view InspectionScreen(id: Text) at "/moorings/{id}/inspect" in Shell {
   live subject = await Server.inspection.subject(id)
+  live today = harbor_day.today else @subject.today
   live positions = @subject.mooring?.positions else []
 
   // A draft only comes back while all of its lines are there, so a part never loses its line.
@@ -39,12 +41,13 @@ view InspectionScreen(id: Text) at "/moorings/{id}/inspect" in Shell {
 
   // This is the draft's, but it stays while the only figure is being retyped.
   var begun_on: Date? = none
-  live usual_day = @draft.begun_on.value() else @begun_on else @subject.today
+  live usual_day = @draft.begun_on.value() else @begun_on else @today
   live day = @draft.chosen_day.value() else @usual_day.text()
   live is_void = @subject.mooring is none and not @has_figure and @begun_on is none
 
   // An erased figure leaves nothing in the draft, or its day would be the next lift's too.
   fn note_typing() {
+    harbor_day.catch_up()
     @begun_on = @usual_day
     @draft.begun_on.set(if @has_figure { @begun_on } else { none })
   }
@@ -99,6 +102,7 @@ view InspectionScreen(id: Text) at "/moorings/{id}/inspect" in Shell {
           part={part}
           mooring={@subject.mooring}
           day={Date.parse(@day)}
+          today={@today}
           on.type={note_typing()}
         />
       }
@@ -150,6 +154,7 @@ view SheetRow(
   part: PartSurvey,
   mooring: MooringSurvey?,
   day: Date?,
+  today: Date,
   on.type,
 ) {
   live spec = part.details.spec
@@ -176,7 +181,13 @@ view SheetRow(
       if @fitted_in is none {
         <span class="badge warning">"Taken off"</span>
       } else if mooring is some(it) and @line.thickness.value() is some(thickness) {
-        <Preview part={part} mooring={it} day={day} thickness={thickness}/>
+        <Preview
+          part={part}
+          next_lift={it.details.next_lift}
+          today={today}
+          day={day}
+          thickness={thickness}
+        />
       }
     </output>
     <fieldset name="lines[{row}].thickness">
@@ -199,23 +210,26 @@ view SheetRow(
 }
 
 // `day` is none while its field doesn't hold one.
-view Preview(part: PartSurvey, mooring: MooringSurvey, day: Date?, thickness: Thickness) {
+view Preview(part: PartSurvey, next_lift: Date, today: Date, day: Date?, thickness: Thickness) {
   if slips.is_too_thick(thickness, part.details.spec) {
     <span class="badge warning">"Check the figure"</span>
-  } else if day is some(it) and slips.in_day(it, mooring.today) is none {
-    <Outlook part={part} mooring={mooring} reading={Measurement { day: it, thickness }}/>
+  } else if day is some(it) and slips.in_day(it, today) is none {
+    <Outlook
+      part={part}
+      next_lift={next_lift}
+      today={today}
+      reading={Measurement { day: it, thickness }}
+    />
   } else {
     <span class="badge warning">"Check the day"</span>
   }
 }
 
-view Outlook(part: PartSurvey, mooring: MooringSurvey, reading: Measurement) {
+view Outlook(part: PartSurvey, next_lift: Date, today: Date, reading: Measurement) {
   live discard = part.details.spec.discard
   live measurements = part.inspections + [reading]
-  live verdict = wear.verdict(
-    @measurements, part.stays, part.details.spec, part.measure_from, mooring.details.next_lift,
-    mooring.today,
-  )
+  live verdict =
+    wear.verdict(@measurements, part.stays, part.details.spec, part.measure_from, next_lift, today)
   live good_until = wear.projection(@measurements, part.stays, @discard)?.good_until(@discard)
 
   <VerdictBadge verdict={@verdict}/>

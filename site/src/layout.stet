@@ -8,6 +8,8 @@ import widgets/menus
 import widgets/toasts
 import widgets/tooltips
 import ../../src/account
+import ../../src/harbor_clock
+import ./harbor_day
 import ./sign_in { SignInAgain }
 
 // Goes around every screen.
@@ -28,9 +30,16 @@ pub view Layout(children: view()) {
 // Goes around the screens that need an account.
 pub view Shell(children: view()) in Layout {
   live me = await Server.account.me()
+  live harbor_time = await Server.harbor_clock.tell()
 
   // Shows what the rest of the crew does meanwhile.
   task live { await Server.follow_changes() }
+
+  task keep_time {
+    restart on @harbor_time
+
+    await harbor_day.follow(@harbor_time)
+  }
 
   <div class="shell">
     <header class="dark">

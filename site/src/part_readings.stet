@@ -6,6 +6,7 @@ import widgets/dialog
 import ../../share/dates
 import ../../src/part_record { PartRecord, ReadingRow }
 import ../../src/readings
+import ./harbor_day
 import ./layout { DialogButtons, Field }
 
 const columns = [
@@ -42,7 +43,11 @@ pub view PartReadings(record: PartRecord) {
     if @table.page_count > 1 { <data_table.Footer table={@table}/> }
   </section>
   if @is_adding {
-    <ReadingDialog part_id={record.part.id} today={record.today} on.close={@is_adding = false}/>
+    <ReadingDialog
+      part_id={record.part.id}
+      today={harbor_day.today else record.today}
+      on.close={@is_adding = false}
+    />
   }
 }
 
@@ -91,7 +96,10 @@ view ReadingDialog(part_id: Text, today: Date, on.close) {
           name="lines[0].thickness"
           inputmode="decimal"
           autocomplete="off"
-          on.input={@begun_on = @begun_on else today}
+          on.input={
+            harbor_day.catch_up()
+            @begun_on = @begun_on else harbor_day.today else today
+          }
           required
         />
         <Field label="Day" name="day" type="date" value={@begun_on else today} required/>

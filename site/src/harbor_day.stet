@@ -1,0 +1,29 @@
+// The harbor's day, which goes on changing while there's no signal. A query's `today` doesn't, so
+// a form that dates what's typed asks here.
+import time { Date }
+import ../../share/harbor_time { HarborTime }
+
+// It's none until the page's script has started.
+pub var today: Date? = none
+
+var last_heard: HarborTime? = none
+
+// How far the server's clock is ahead of the phone's. This goes by the phone's wall clock, since
+// its monotonic one may stop while it sleeps.
+var correction = 0s
+
+// Keeps `today` up to date from the server's latest answer. It never returns.
+pub fn follow(heard: HarborTime) {
+  @last_heard = heard
+  if not (heard.now <= Clock.now() + @correction < heard.now + harbor_time.step) {
+    @correction = heard.now - Clock.now()
+  }
+
+  loop {
+    catch_up()
+    await sleep(harbor_time.step)
+  }
+}
+
+// Call this before dating anything, since a phone that has just woken may not have run its timers.
+pub fn catch_up() { @today = @last_heard?.day_at(Clock.now() + @correction) }
