@@ -46,7 +46,7 @@ test "a decimal point works in each language, and a figure that's refused gets n
     tab.type("Thickness of C-1", each("17.50", if language == "en-US" { "13,5" } else { "17,50" }))
     expect tab.count(css("output > *")) == 0
     tab.click("Save readings")
-    expect tab.count(css("li .field-error")) == 1 and dees_readings(dee, c1).is_empty()
+    expect tab.count(css("li > .field-error")) == 1 and dees_readings(dee, c1).is_empty()
   })
 }
 

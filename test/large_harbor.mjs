@@ -75,6 +75,7 @@ async function checkLargeHarbor() {
   const parts = await timed("inventory/list");
   assert.equal(parts.length, MOORINGS * PARTS_EACH);
 
+  await timed("inspection/subject", { id: moorings[0].id });
   const { part } = await timed("part_record/one", { id: parts[0].id });
   const fit = ({ id }) => post("fitting/fit_as_extra", { part: part.whereabouts, mooring_id: id });
   const replies = await Promise.all(moorings.slice(0, 20).map(fit));

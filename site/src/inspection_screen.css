@@ -16,7 +16,6 @@ li:last-child { border-bottom: 0; padding-bottom: 0 }
 li small { display: block; color: var(--muted-foreground) }
 output { text-align: end; max-width: 16rem }
 li .doubt { color: var(--warning); flex-basis: 100% }
-fieldset { display: contents }
 li :global(.field-error) { grid-column: 1 / -1; text-align: end }
 
 /* The figures are typed on a wet deck, so they're large. */

@@ -52,6 +52,7 @@ view InspectionScreen(id: Text) at "/moorings/{id}/inspect" in Shell {
     @draft.begun_on.set(if @has_figure { @begun_on } else { none })
   }
 
+  // A refusal names `lines[i].thickness`, which is also that figure's place in the draft.
   fn save(sheet: Sheet, day: Date) -> Int {
     lines = sheet.lines.map(it => SheetLine { part_id: it.part_id, thickness: it.thickness })
     await Server.readings.record(day, lines)
@@ -97,7 +98,6 @@ view InspectionScreen(id: Text) at "/moorings/{id}/inspect" in Shell {
       for i, line in @draft.lines {
         part = @parts.first_where(it => it.id == line.part_id.text()) else continue
         <SheetRow
-          row={i}
           line={edit @draft.lines[i]}
           part={part}
           mooring={@subject.mooring}
@@ -149,7 +149,6 @@ view Heading(subject: Subject) {
 // It shows what the verdict would be as the figure is typed, while the part is still within reach.
 // A worn part is often replaced before the sheet is sent, and its row stays if it has a figure.
 view SheetRow(
-  row: Int,
   edit line: Draft<Line>,
   part: PartSurvey,
   mooring: MooringSurvey?,
@@ -190,22 +189,21 @@ view SheetRow(
         />
       }
     </output>
-    <fieldset name="lines[{row}].thickness">
-      <div class="input">
-        <input
-          aria-label="Thickness of {part.details.tag}"
-          inputmode="decimal"
-          autocomplete="off"
-          value={edit @line.thickness}
-          on.input={
-            @typed_in = position
-            @line.position.set(if @line.thickness.text().is_blank() { none } else { @typed_in })
-            on.type()
-          }
-        />
-        <span>"mm"</span>
-      </div>
-    </fieldset>
+    // If the figure is refused, Stet puts the reason after the label.
+    <label class="input">
+      <input
+        aria-label="Thickness of {part.details.tag}"
+        inputmode="decimal"
+        autocomplete="off"
+        value={edit @line.thickness}
+        on.input={
+          @typed_in = position
+          @line.position.set(if @line.thickness.text().is_blank() { none } else { @typed_in })
+          on.type()
+        }
+      />
+      <span>"mm"</span>
+    </label>
   </li>
 }
 
