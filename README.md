@@ -169,21 +169,23 @@ are proved to give an answer. What's said above of the other screens holds whene
 - Which names and tags count as the same, and so whether a new part's tag is free.
 - That each step of a lift is logged, and that the parts list and the move dialog say which moorings are on deck.
 - That a sign-off's reason is refused if it's over 500 characters, and that a longer one from before is shown whole.
+- What the sheet is told of parts that have been taken off, of a mooring that's been removed, and of the time.
 - The spreadsheet of readings.
 - Calls that arrive at the same moment, lost replies, crashes and failing disks.
 
 src/model.tests has the crew do random work on the whole server and on a plain model, and compares what's
 accepted and what each query says. src/histories.tests compares the arithmetic with that model on many more
-histories. src/open_sheet.tests does random things to the parts and the mooring behind an open sheet, and expects
-each figure to be saved with its part. src/typed_figures.tests types random figures in six languages, and expects
-a verdict for just those that are saved. src/offline_day.tests types figures round midnight, with no signal and a
-wrong clock. test/large_harbor.mjs runs the built server with 300 moorings and 18,000 readings.
+histories. test/large_harbor.mjs runs the built server with 300 moorings and 18,000 readings.
+
+Three tests draw cases for the sheet. src/open_sheet.tests changes the parts and the mooring behind it, and expects
+each figure to be saved with its part. src/typed_figures.tests types figures in six languages, and expects a verdict
+for just those that are saved. src/offline_day.tests types round midnight, in several time zones and with no signal.
 
 ## Finding your way
 - share/ has the arithmetic, which both sides use. Start with wear.stet. afloat.stet counts days afloat.
 - src/ is the server. state.stet has the saved data and its rules, and fitting.stet moves and swaps parts.
   lifts.stet raises moorings and signs them off. truth.stet has what the queries' claims compare their answers with.
-- site/src/ is the page, which starts in app.stet.
+- site/src/ is the page, which starts in app.stet. harbor_day.stet keeps the harbor's day while there's no signal.
 - No table is private, since the whole crew sees the same harbor. Email addresses aren't in its tables.
 
 The page uses Stet's look, data tables, sortable list, dialogs, tabs, menus, combobox, toasts, tooltips and drafts.
