@@ -5,10 +5,10 @@ import ../share/gear { Spec }
 import ../share/wording { Tag }
 import ./lifts
 import ./main { play }
-import ./overview { wearing }
 import ./test_harbor {
   add_mooring, chain, condition_of, crew_at_new_year, list_part, measure, set_interval, set_lift,
 }
+import ./test_moorings { wearing }
 
 with scenarios, test_tabs
 

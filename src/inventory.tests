@@ -2,9 +2,9 @@ import test_tabs { css }
 import server/scenarios { wait }
 import ./account { joined }
 import ./main { play }
-import ./overview { mixed_harbor }
 import ./parts { PartDetails }
 import ./test_harbor { chain, harbormaster, measure }
+import ./test_moorings { mixed_harbor }
 
 with scenarios, test_tabs
 

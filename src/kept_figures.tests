@@ -5,9 +5,9 @@ import ./fitting
 import ./inventory
 import ./main { play }
 import ./test_harbor {
-  add_mooring, change_date, crew_at_new_year, dees_readings, list_part, remove_mooring, seen,
-  sound_riser,
+  add_mooring, change_date, crew_at_new_year, list_part, readings_of, remove_mooring, seen,
 }
+import ./test_moorings { sound_riser }
 import ./work
 
 with scenarios, test_tabs
@@ -32,8 +32,8 @@ test "the figures on a removed mooring's sheet are still saved, so its worn chai
     expect (tab.value("Thickness of C-1"), tab.value("Thickness of C-2")) == ("13.5", "18")
     tab.click("Save readings")
     expect tab.address() == "/"
-    expect dees_readings(dee, c1) == ["2027-01-01 13.5"]
-    expect dees_readings(dee, c2) == ["2027-01-01 18.0"]
+    expect readings_of(dee, c1, by: "dee") == ["2027-01-01 13.5"]
+    expect readings_of(dee, c2, by: "dee") == ["2027-01-01 18.0"]
     expect dee.send(Server.inventory.list())[0].verdict == :worn_out
     expect dee.send(Server.work.list())[0].jobs.map(it => it.spare?.tag) == [some("C-2")]
   })
@@ -71,7 +71,8 @@ test "the figure for a part that's been put in the store comes back after a relo
     expect tab.value("Day of the inspection") == "2026-12-30"
     expect tab.texts(in_row("Riser", css(".badge"))) == ["Taken off"]
     tab.click("Save readings")
-    expect dees_readings(dee, c1) + dees_readings(dee, c2) == ["2026-12-30 13.5", "2026-12-30 18.0"]
+    expect readings_of(dee, c1, by: "dee") + readings_of(dee, c2, by: "dee")
+      == ["2026-12-30 13.5", "2026-12-30 18.0"]
     expect dee.send(Server.work.list())[0].jobs.map(it => it.spare?.tag) == [none]
 
     tab.click("Enter readings")
@@ -95,7 +96,7 @@ test "the only figure can be retyped after its mooring is removed, and is still 
     tab.type("Thickness of C-2", "13.5")
     tab.click("Save readings")
     expect dee.send(Server.inventory.list()).map(it => it.verdict) == [none, some(:worn_out)]
-    expect dees_readings(dee, c1).is_empty()
+    expect readings_of(dee, c1, by: "dee").is_empty()
   })
 }
 
@@ -139,6 +140,6 @@ test "a sheet is saved once, though its reply is lost and the page reloads" {
     tab.reload()
     wait(45s)
     if tab.value("Thickness of C-1") != "" { tab.click("Save readings") }
-    expect dees_readings(dee, c1) == ["2027-01-01 13.5"]
+    expect readings_of(dee, c1, by: "dee") == ["2027-01-01 13.5"]
   })
 }

@@ -6,15 +6,15 @@ import ./account
 import ./fitting
 import ./lifts
 import ./main { play }
-import ./overview { wearing }
 import ./part_record
 import ./parts { PartDetails }
 import ./positions
+import ./readings
 import ./test_harbor {
   add_mooring, chain, change_date, crew_at_new_year, date, opening_on, seen, set_lift, sign_off,
+  verdicts_on,
 }
-import ./unmeasured { fouled_lift, verdicts_on }
-import ./readings
+import ./test_moorings { fouled_lift, wearing }
 
 with scenarios, test_tabs
 

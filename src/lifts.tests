@@ -7,12 +7,12 @@ import ../share/schedule { LiftInterval }
 import ./fitting
 import ./main { play }
 import ./moorings
-import ./overview { wearing }
 import ./state { Part, Position, Reading }
 import ./test_harbor {
-  chain, date, add_mooring, change_date, crew_at_new_year, due_on, harbormaster, list_part, measure,
-  opening_on, seen, set_interval, set_lift, stock, tags_on, inspections_on,
+  add_mooring, chain, change_date, crew_at_new_year, date, due_on, harbormaster, inspections_on,
+  list_part, measure, opening_on, seen, set_interval, set_lift, stock, tags_on,
 }
+import ./test_moorings { wearing }
 import ./work
 
 with scenarios

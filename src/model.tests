@@ -25,6 +25,7 @@ import ./part_record
 import ./parts { PartDetails }
 import ./positions
 import ./readings { SheetLine }
+import ./test_dice { pick }
 import ./test_harbor { add_mooring, chain, date, harbormaster, list_part, seen, stock }
 import ./work
 
@@ -78,7 +79,8 @@ test "the server accepts what a plain model does, and every query agrees with it
     var trial = Trial(seed)
     for _ in 0..60 {
       trial.act()
-      (piece, slot) = (trial.pick(trial.model.pieces), trial.pick(trial.model.slots))
+      (piece, slot) =
+        (pick(edit trial.dice, trial.model.pieces), pick(edit trial.dice, trial.model.slots))
       expect_same_moorings(trial.crew[0], trial.model)
       expect_same_lifts(trial.crew[0], trial.model)
       expect_same_parts(trial.crew[0], trial.model, piece)
@@ -98,10 +100,10 @@ fn Trial.new(seed: u64) -> Trial {
   }
 
   for name in [Tag("A1"), "B2", "C3"] {
-    lift = trial.model.today + trial.pick(days_to_lift)
+    lift = trial.model.today + pick(edit trial.dice, days_to_lift)
     buoy_id = add_mooring(office, name, day(lift).text())
     trial.model.buoys.push(Buoy { id: buoy_id, lift })
-    for listed in [copy chain, trial.pick(specs)] {
+    for listed in [copy chain, pick(edit trial.dice, specs)] {
       tag = trial.next_tag()
       id = list_part(office, buoy_id, tag, tag, listed)
       slot = Slot { id: lowest_position(office, buoy_id), buoy_id, spec: listed }
@@ -109,7 +111,7 @@ fn Trial.new(seed: u64) -> Trial {
       trial.model.slots.push(slot)
     }
 
-    (tag, spare) = (trial.next_tag(), trial.pick(specs))
+    (tag, spare) = (trial.next_tag(), pick(edit trial.dice, specs))
     trial.model.pieces.push(Piece { id: stock(office, tag, spare), tag, spec: spare, spot: :store })
   }
 
@@ -117,37 +119,42 @@ fn Trial.new(seed: u64) -> Trial {
   trial.model.buoys.push(Buoy { id: add_mooring(office, "Unlisted", day(lift).text()), lift })
   for at in 0..trial.model.pieces.size {
     trial.measure(:ann, at, 365, 190)
-    trial.measure(:bo, at, 60, trial.pick(tenths))
+    trial.measure(:bo, at, 60, pick(edit trial.dice, tenths))
   }
 
   trial
 }
 
 fn Trial.act(edit self) {
-  (hand, at) = (@pick(Hand.all), @dice.below(@model.pieces.size))
-  (slot, fate) = (@pick(@model.slots), @pick(Fate.all))
-  match @pick(deeds) {
-    :measure => @measure(hand, at, @pick(days_ago), @pick(tenths))
+  (hand, at) = (pick(edit @dice, Hand.all), @dice.below(@model.pieces.size))
+  (slot, fate) = (pick(edit @dice, @model.slots), pick(edit @dice, Fate.all))
+  match pick(edit @dice, deeds) {
+    :measure => @measure(hand, at, pick(edit @dice, days_ago), pick(edit @dice, tenths))
     :strike => @strike(hand, at)
     :fit => @fit(hand, at, slot, fate)
-    :fit_new => @fit_new(hand, slot, @pick(tenths), fate)
-    :fit_as_extra => @fit_as_extra(hand, at, @pick(@model.buoys))
-    :swap => @swap(hand, at, @model.piece_in(slot) else @pick(@model.pieces))
+    :fit_new => @fit_new(hand, slot, pick(edit @dice, tenths), fate)
+    :fit_as_extra => @fit_as_extra(hand, at, pick(edit @dice, @model.buoys))
+    :swap => @swap(hand, at, @model.piece_in(slot) else pick(edit @dice, @model.pieces))
     :put_ashore => @put_ashore(hand, at, fate)
-    :set_lift => @set_lift(hand, @dice.below(@model.buoys.size), @pick(days_to_lift))
-    :set_interval =>
-      @set_interval(hand, @dice.below(@model.buoys.size), @pick([LiftInterval(1), 6, 60]))
+    :set_lift => @set_lift(hand, @dice.below(@model.buoys.size), pick(edit @dice, days_to_lift))
+    :set_interval => @set_interval(
+      hand,
+      @dice.below(@model.buoys.size),
+      pick(edit @dice, [LiftInterval(1), 6, 60]),
+    )
     :raise => @raise(hand, @dice.below(@model.buoys.size))
     :overhaul => if @pick_on_deck() is some(on_deck) { @overhaul(hand, on_deck) }
-    :sign_off => if @pick_on_deck() is some(on_deck) { @sign_off(@pick([hand, :hal]), on_deck) }
+    :sign_off => if @pick_on_deck() is some(on_deck) {
+      @sign_off(pick(edit @dice, [hand, :hal]), on_deck)
+    }
     :call_off => if @pick_on_deck() is some(on_deck) { @call_off(hand, on_deck) }
-    :set_spec => @set_spec(hand, at, @pick(specs))
+    :set_spec => @set_spec(hand, at, pick(edit @dice, specs))
     :remove_position => if @model.slots.size > 1 { @remove_position(hand, slot) }
     :sleep => {
       wait(24h)
       @model.end_day()
     }
-    :winter => @skip_days(@pick([30, 89, 90, 200]))
+    :winter => @skip_days(pick(edit @dice, [30, 89, 90, 200]))
     :restart => {
       kill()
       start([])
@@ -286,8 +293,10 @@ fn Trial.sign_off(edit self, hand: Hand, at: Int) {
   buoy = copy @model.buoys[at]
   haul = buoy.haul else panic("it's on deck")
   faults = @model.faults(buoy, haul)
-  (hidden, reason) =
-    (min(faults.size, @pick([0, 0, 0, 1])), @pick([Reason("Fouled"), "Fouled", " "]))
+  (hidden, reason) = (
+    min(faults.size, pick(edit @dice, [0, 0, 0, 1])),
+    pick(edit @dice, [Reason("Fouled"), "Fouled", " "]),
+  )
   signing = Server.lifts.sign_off(buoy.id, haul.id, faults[hidden..], reason)
   is_good = faults.is_empty() or (hand is :hal and hidden == 0 and reason != " ")
   if is_accepted(@crew[Int(hand)].post_call(signing), is_good) { @model.sign_off(at, haul, hand) }
@@ -427,13 +436,11 @@ fn Trial.opening(self, slot: Slot) -> Seen<Opening> {
   Seen.of(Opening { position_id: slot.id, spec: slot.spec, occupant_id: @model.piece_in(slot)?.id })
 }
 
-fn Trial.pick<T: Copy>(edit self, options: [T]) -> T { copy options[@dice.below(options.size)] }
-
 // Where one of the buoys that are on deck is in the model's list.
 fn Trial.pick_on_deck(edit self) -> Int? {
   found =
     List.filled_by(@model.buoys.size, at => Int(at)).filter(at => @model.buoys[at].haul is not none)
-  if found.is_empty() { none } else { @pick(found) }
+  if found.is_empty() { none } else { pick(edit @dice, found) }
 }
 
 fn Trial.next_tag(self) -> Tag { Tag("P-{@model.pieces.size}") }

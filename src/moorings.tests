@@ -3,8 +3,8 @@ import test_tabs { css }
 import server/scenarios { anonymous, becomes_true }
 import ./account { joined }
 import ./main { play }
-import ./overview { wearing }
-import ./test_harbor { add_mooring, date, harbormaster, mooring }
+import ./test_harbor { add_mooring, harbormaster, mooring }
+import ./test_moorings { wearing }
 
 with scenarios
 

@@ -8,7 +8,8 @@ import ../share/wording { BoatName, MooringName }
 import ./main { play }
 import ./moorings { Details }
 import ./overview
-import ./test_harbor { add_mooring, crew_at_new_year, mooring, sound_riser }
+import ./test_harbor { add_mooring, crew_at_new_year, mooring }
+import ./test_moorings { sound_riser }
 
 with scenarios, test_tabs
 

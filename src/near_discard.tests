@@ -5,9 +5,10 @@ import server/scenarios
 import ./choices
 import ./fitting
 import ./main { play }
-import ./overview { wearing }
-import ./test_harbor { add_mooring, harbormaster, list_part, measure, opening_on, seen, stock }
-import ./verdicts { expect_everywhere }
+import ./test_harbor {
+  add_mooring, expect_everywhere, harbormaster, list_part, measure, opening_on, seen, stock,
+}
+import ./test_moorings { wearing }
 import ./work
 
 with scenarios

@@ -6,7 +6,9 @@ import server/scenarios { TestClient, host, kill, main_host, move_clock, start, 
 import ./lifts
 import ./main { play }
 import ./moorings
-import ./test_harbor { crew_at_new_year, date, dees_readings, sign_off, sound_riser }
+import ./test_dice { pick }
+import ./test_harbor { crew_at_new_year, date, readings_of, sign_off }
+import ./test_moorings { sound_riser }
 
 with scenarios, test_tabs
 
@@ -43,7 +45,7 @@ test "a figure that's typed with no signal on the day of the raising counts for 
     if form is :sheet { expect tab.texts(css("output .badge")) == ["Sound"] }
 
     form.reconnect_and_save(tab)
-    expect dees_readings(dee, c1) == ["2027-01-02 17.4"]
+    expect readings_of(dee, c1, by: "dee") == ["2027-01-02 17.4"]
     sign_off(dee, a1)
   })
 }
@@ -66,7 +68,7 @@ test "a figure that's typed with no signal keeps that day, or the one that was c
     wait(30m)
 
     form.reconnect_and_save(tab)
-    expect dees_readings(dee, c1)
+    expect readings_of(dee, c1, by: "dee")
       == if choice is :no_day { ["2027-01-01 17.4"] } else { ["2026-12-30 17.4"] }
   })
 }
@@ -75,10 +77,6 @@ test "a figure that's typed with no signal keeps that day, or the one that was c
 const harbor_zones: List<Text> = [
   "UTC0", "NZDT-13", "NST3:30", "STD-1DST,J1/22:30,J300", "STD-1DST,J200,J1/23:59",
 ]
-
-fn pick<T: Copy>(edit dice: random.Rng, options: [T]) -> T {
-  copy options[dice.below(options.size)]
-}
 
 test "a figure gets the harbor's day when it was typed, whatever the time zones and the signal" {
   set_time_limit(5m)
@@ -105,7 +103,7 @@ test "a figure gets the harbor's day when it was typed, whatever the time zones 
     wait(1m)
     expect tab.value(form.day) == today
     form.reconnect_and_save(tab)
-    expect dees_readings(dee, c1) == ["{today} 17.4"]
+    expect readings_of(dee, c1, by: "dee") == ["{today} 17.4"]
   })
 }
 
@@ -127,6 +125,6 @@ test "a phone that sleeps through midnight with no signal goes by the time that 
     main_host().move_clock(asleep)
     phone.run_function(() => tab.type(form.figure, "17.4"))
     form.reconnect_and_save(tab)
-    expect dees_readings(dee, c1) == ["{day} 17.4"]
+    expect readings_of(dee, c1, by: "dee") == ["{day} 17.4"]
   })
 }

@@ -12,8 +12,9 @@ import ./main { play }
 import ./moorings { Details }
 import ./parts { PartDetails }
 import ./positions
+import ./test_dice { pick }
 import ./test_harbor {
-  add_mooring, chain, crew_at_new_year, dees_readings, list_part, remove_mooring, seen, stock,
+  add_mooring, chain, crew_at_new_year, list_part, readings_of, remove_mooring, seen, stock,
 }
 
 with scenarios, test_tabs
@@ -53,7 +54,7 @@ test "each figure stays by its tag and is saved with its part, whatever happens 
     for round in 0..8 {
       deck.type_a_figure()
       deck.upset(round)
-      if deck.pick([true, false]) { wait(5s) }
+      if pick(edit deck.dice, [true, false]) { wait(5s) }
       deck.revisit()
       wait(5s)
       deck.expect_figures()
@@ -62,7 +63,7 @@ test "each figure stays by its tag and is saved with its part, whatever happens 
     deck.tab.click("Save readings")
     expect deck.tab.address() == if deck.is_removed { "/" } else { "/moorings/{deck.a1}" }
     for part in deck.office.send(Server.inventory.list()) {
-      expect dees_readings(deck.office, part.id)
+      expect readings_of(deck.office, part.id, by: "dee")
         == if deck.figures.get(part.id) is some(figure) { ["{deck.day} {figure}"] } else { [] }
     }
   })
@@ -79,7 +80,7 @@ fn Deck.new(seed: Int) -> Deck {
 
 fn Deck.type_a_figure(edit self) {
   rows = @office.send(Server.inventory.list()).filter(it => @tab.is_visible(field(it.tag)))
-  (part, figure) = (@pick(rows), "1{@dice.below(10)}.{@dice.below(10)}")
+  (part, figure) = (pick(edit @dice, rows), "1{@dice.below(10)}.{@dice.below(10)}")
   @tab.type(field(part.tag), figure)
   @figures[part.id] = figure
   if @dice.below(8) == 0 {
@@ -90,14 +91,14 @@ fn Deck.type_a_figure(edit self) {
 
 // Whether the server accepts it makes no difference to what Dee is owed.
 fn Deck.upset(edit self, round: Int) {
-  (office, fate) = (copy @office, @pick(Fate.all))
+  (office, fate) = (copy @office, pick(edit @dice, Fate.all))
   parts = office.send(Server.inventory.list())
-  (part, other) = (@pick(parts), @pick(parts))
+  (part, other) = (pick(edit @dice, parts), pick(edit @dice, parts))
   id = if @is_removed or @dice.below(4) == 0 { copy @b2 } else { copy @a1 }
   mooring = office.send(Server.moorings.one(id))
-  (moved, opening) = (seen(office, part.id), Seen.of(@pick(mooring.positions).opening))
+  (moved, opening) = (seen(office, part.id), Seen.of(pick(edit @dice, mooring.positions).opening))
   order = mooring.positions.map(it => it.id)
-  match @pick(Upset.all) {
+  match pick(edit @dice, Upset.all) {
     :put_ashore => _ = office.post_call(Server.fitting.put_ashore(moved, fate))
     :fit => _ = office.post_call(Server.fitting.fit(moved, opening, fate))
     :fit_new => office.send(Server.fitting.fit_new(opening, Tag("N-{round}"), 19.0, fate))
@@ -123,7 +124,7 @@ fn Deck.upset(edit self, round: Int) {
 }
 
 fn Deck.revisit(edit self) {
-  match @pick(Visit.all) {
+  match pick(edit @dice, Visit.all) {
     :stay => {}
     :reload => @tab.reload()
     :back => {
@@ -150,5 +151,3 @@ fn Deck.expect_figures(self) {
 }
 
 fn field(tag: Str) -> Text { "Thickness of {tag}" }
-
-fn Deck.pick<T: Copy>(edit self, options: [T]) -> T { copy options[@dice.below(options.size)] }

@@ -4,18 +4,18 @@ import test_tabs { css }
 import server/scenarios { wait }
 import ./fitting
 import ./lifts
+import ./logbook
 import ./main { play }
-import ./overview { wearing }
+import ./moorings
+import ./part_record
 import ./positions
 import ./readings { SheetLine }
 import ./test_harbor {
   add_mooring, condition_of, crew_at_new_year, date, due_on, list_part, measure, opening_on, seen,
   set_lift, shown_on, sign_off,
 }
+import ./test_moorings { wearing }
 import ./work
-import ./moorings
-import ./logbook
-import ./part_record
 
 with scenarios
 

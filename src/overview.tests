@@ -1,34 +1,11 @@
 import test_tabs { css }
-import server/scenarios { TestClient, wait }
-import ../share/gear { Thickness }
-import ../share/wording { Tag }
+import server/scenarios { wait }
 import ./account { joined }
 import ./main { play }
-import ./test_harbor { add_mooring, harbormaster, list_part, measure, seen }
-import ./fitting
+import ./test_harbor { add_mooring, harbormaster }
+import ./test_moorings { mixed_harbor, wearing }
 
 with scenarios, test_tabs
-
-// Lists a chain that was 18 mm on the first day of 2026, and `latest` a year later.
-pub fn wearing(office: TestClient, mooring_id: Str, tag: Tag, latest: Thickness) -> ignorable Text {
-  id = list_part(office, mooring_id, tag, tag)
-  measure(office, id, "2026-01-01", 18.0)
-  measure(office, id, "2027-01-01", latest)
-  id
-}
-
-// A mooring in each condition. The discard thickness is 14 mm throughout.
-pub fn mixed_harbor(office: TestClient) {
-  wearing(office, add_mooring(office, "Sound", "2027-03-31"), "C-1", 17.0)
-  _ = list_part(office, add_mooring(office, "New", "2027-03-01"), "Riser", "C-2")
-  wearing(office, add_mooring(office, "Late", "2027-02-28"), "C-3", 17.0)
-  gapped = add_mooring(office, "Gap", "2027-04-01")
-  office.send(Server.fitting.put_ashore(seen(office, wearing(office, gapped, "C-4", 17.0)), :keep))
-  worn = add_mooring(office, "Worn", "2027-09-01")
-  wearing(office, worn, "C-5", 13.0)
-  wearing(office, worn, "C-6", 17.0)
-  wearing(office, worn, "C-7", 15.0)
-}
 
 test "the moorings that need work come first, and the totals add up" {
   play(() => {

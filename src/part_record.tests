@@ -3,9 +3,9 @@ import server/scenarios
 import ./account { joined }
 import ./fitting
 import ./main { play }
-import ./overview { wearing }
 import ./readings
 import ./test_harbor { add_mooring, harbormaster, measure, seen }
+import ./test_moorings { wearing }
 
 with scenarios, test_tabs
 

@@ -1,13 +1,13 @@
 import test_tabs { BrowserTab, css }
 import server/scenarios { wait }
 import ./account { joined }
+import ./fitting
 import ./main { play }
-import ./overview { wearing }
+import ./moorings
 import ./part_record
 import ./positions { Listing }
 import ./test_harbor { add_mooring, chain, harbormaster, list_part, opening_on, seen, stock }
-import ./moorings
-import ./fitting
+import ./test_moorings { wearing }
 
 with scenarios
 

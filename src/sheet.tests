@@ -1,24 +1,19 @@
 // What's saved has to be what the deckhand typed and was shown, whatever happens to an open sheet.
 import calls { Seen }
 import test_tabs { css }
-import server/scenarios { TestClient, wait }
+import server/scenarios { wait }
 import ./account { joined }
 import ./fitting
 import ./inventory
 import ./main { play }
 import ./moorings
-import ./part_record
 import ./positions
 import ./test_harbor {
-  add_mooring, change_date, harbormaster, list_part, measure, opening_on, seen, set_interval,
-  set_lift, stock,
+  add_mooring, change_date, harbormaster, list_part, measure, opening_on, readings_of, seen,
+  set_interval, set_lift, stock,
 }
 
 with scenarios, test_tabs
-
-fn readings_of(crew: TestClient, part_id: Str) -> List<Text> {
-  crew.send(Server.part_record.one(part_id)).readings.map(it => "{it.day} {it.thickness}")
-}
 
 // What someone else does to the top part of the mooring.
 type Upset = new_part | spare | taken_off | moved_away | moved_down | reordered | position_removed

@@ -9,12 +9,11 @@ import ./fitting
 import ./main { play }
 import ./moorings
 import ./part_record
-import ./survey { coordinate }
 import ./test_harbor {
-  add_mooring, change_date, date, harbormaster, list_part, measure, mooring, opening_on, seen,
-  stock,
+  add_mooring, change_date, expect_everywhere, harbormaster, list_part, measure, mooring,
+  opening_on, seen, stock,
 }
-import ./verdicts { expect_everywhere }
+import ./test_page { coordinate }
 
 with scenarios
 

@@ -1,17 +1,12 @@
 // What a mooring's screen shows.
-import test_tabs { BrowserTab, css }
+import test_tabs { css }
 import server/scenarios
 import ./main { play }
-import ./overview { wearing }
 import ./test_harbor { add_mooring, harbormaster, list_part, seen }
+import ./test_moorings { wearing }
+import ./test_page { coordinate }
 
 with scenarios, test_tabs
-
-// One of an element's coordinates in a chart, as a percentage from the top left.
-pub fn coordinate(tab: BrowserTab, selector: Str, name: Str) -> F64 {
-  text = tab.attribute(css(selector), name) else panic("it's drawn")
-  text.strip_suffix("%")?.to_float() else panic("it's a percentage")
-}
 
 test "each part shows its last reading, its projection and its discard thickness" {
   play(() => {

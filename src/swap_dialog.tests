@@ -4,11 +4,11 @@ import server/scenarios { TestClient, kill, start, wait }
 import ./fitting
 import ./main { play }
 import ./moorings
-import ./part_record
-import ./swaps { places, two_risers }
 import ./test_harbor {
-  condition_of, crew_at_new_year, date, list_part, measure, opening_on, seen, stock, tags_on,
+  condition_of, crew_at_new_year, date, list_part, measure, opening_on, places, readings_of, seen,
+  stock, tags_on,
 }
+import ./test_moorings { two_risers }
 import ./work
 
 with scenarios, test_tabs
@@ -30,10 +30,6 @@ fn choose_riser(tab: BrowserTab, mooring: Str) {
 fn answers(tab: BrowserTab) -> List<Text> { tab.texts(css("dialog fieldset label")) }
 
 fn preview(tab: BrowserTab) -> List<Text> { tab.texts(css(".swap p")) }
-
-fn readings_of(crew: TestClient, part_id: Str) -> List<Text> {
-  crew.send(Server.part_record.one(part_id)).readings.map(it => "{it.day} {it.thickness}")
-}
 
 test "a swap from either end makes both moorings sound, is in all four histories, and outlasts a restart" {
   play(() => {

@@ -4,7 +4,6 @@ import server/scenarios { TestClient }
 import ../share/gear { Spec }
 import ./choices
 import ./fitting
-import ./inventory
 import ./lift_records
 import ./lifts
 import ./logbook
@@ -12,31 +11,15 @@ import ./main { play }
 import ./moorings
 import ./part_record
 import ./test_harbor {
-  add_mooring, chain, change_date, condition_of, crew_at_new_year, due_on, list_part, measure,
-  opening_on, seen, set_interval, shown_on, sign_off, stock, tags_on,
+  chain, change_date, condition_of, crew_at_new_year, due_on, list_part, measure, opening_on,
+  places, seen, set_interval, shown_on, sign_off, stock, tags_on,
 }
+import ./test_moorings { two_risers }
 
 with scenarios
 
-// Returns the ids of A1, B2, and the chains in their risers. C-1 is good until September 1, which
-// is after B2's lift and before A1's. C-2 would last on either.
-pub fn two_risers(office: TestClient) -> (Text, Text, Text, Text) {
-  (a1, b2) = (add_mooring(office, "A1", "2028-01-01"), add_mooring(office, "B2", "2027-06-01"))
-  (c1, c2) = (list_part(office, a1, "Riser", "C-1"), list_part(office, b2, "Riser", "C-2"))
-  measure(office, c1, "2025-01-01", 18.0)
-  measure(office, c1, "2026-01-01", 16.5)
-  measure(office, c2, "2025-01-01", 19.0)
-  measure(office, c2, "2026-01-01", 18.5)
-  (a1, b2, c1, c2)
-}
-
 fn swap(crew: TestClient, part_id: Str, other_id: Str) {
   crew.send(Server.fitting.swap(seen(crew, part_id), seen(crew, other_id)))
-}
-
-// Where each part is, in the order that they were listed.
-pub fn places(crew: TestClient) -> Text {
-  crew.send(Server.inventory.list()).map(it => it.place).join(", ")
 }
 
 fn swaps_in(crew: TestClient, about: Str) -> List<Text> {

@@ -1,20 +1,27 @@
-// What the scenes use to set up a harbor. In a scene, today is Monday, March 1, 2027.
+// What the scenes use to set up a harbor, work on it and read it back, all by calls to the server.
+// In a scene, today is Monday, March 1, 2027.
 import calls { Edit, Seen }
 import time
 import server/scenarios { TestClient }
 import ../share/gear { Spec, Thickness }
 import ../share/schedule { LiftInterval }
+import ../share/wear { Verdict }
 import ../share/wording { MooringName, PositionName, Reason, Tag }
 import ./account { joined }
+import ./choices
 import ./fitting { Opening, Whereabouts }
+import ./inspection
+import ./inventory
 import ./lifts
 import ./moorings { Details }
 import ./outstanding { Fault }
+import ./overview
+import ./part_record
 import ./parts { PartDetails }
 import ./people { invited }
 import ./positions { Listing }
 import ./readings { SheetLine }
-import ./part_record
+import ./work
 
 pub const chain = Spec { kind: :chain, size: 19.0, discard: 14.0 }
 
@@ -40,10 +47,6 @@ pub fn mooring(name: MooringName, next_lift: Str) -> Details {
 // Returns the mooring's id.
 pub fn add_mooring(office: TestClient, name: MooringName, next_lift: Str) -> Text {
   office.send(Server.moorings.add(mooring(name, next_lift)))
-}
-
-pub fn due_on(crew: TestClient, mooring_id: Str) -> Text {
-  crew.send(Server.moorings.one(mooring_id)).details.next_lift.text()
 }
 
 pub fn set_lift(office: TestClient, mooring_id: Str, day: Str) {
@@ -82,30 +85,9 @@ pub fn measure(crew: TestClient, part_id: Str, day: Str, thickness: Thickness) {
   _ = crew.send(Server.readings.record(date(day), [SheetLine { part_id, thickness }]))
 }
 
-// Returns the ids of A1, which is due on January 1, 2028, and of C-1, which is sound in its riser.
-pub fn sound_riser(office: TestClient) -> (Text, Text) {
-  a1 = add_mooring(office, "A1", "2028-01-01")
-  c1 = list_part(office, a1, "Riser", "C-1")
-  measure(office, c1, "2025-01-01", 18.0)
-  measure(office, c1, "2026-01-01", 17.5)
-  (a1, c1)
-}
-
-// The readings of a part that Dee entered, as in "2027-01-01 13.5".
-pub fn dees_readings(crew: TestClient, part_id: Str) -> List<Text> {
-  readings = crew.send(Server.part_record.one(part_id)).readings
-  readings.filter(it => it.author == "dee").map(it => "{it.day} {it.thickness}")
-}
-
 pub fn remove_mooring(office: TestClient, mooring_id: Str) {
   openings = office.send(Server.moorings.one(mooring_id)).positions.map(it => it.opening)
   office.send(Server.moorings.remove(mooring_id, Seen.of(openings)))
-}
-
-// How many inspections each of a mooring's parts has had, from the buoy down.
-pub fn inspections_on(crew: TestClient, mooring_id: Str) -> List<Int> {
-  positions = crew.send(Server.moorings.one(mooring_id)).positions
-  positions.filter_map(position => position.part?.inspections.size)
 }
 
 // A part, as the page would pass it to be moved.
@@ -116,11 +98,6 @@ pub fn seen(crew: TestClient, part_id: Str) -> Seen<Whereabouts> {
 // A mooring's top position, as the page would pass it to be filled.
 pub fn opening_on(crew: TestClient, mooring_id: Str) -> Seen<Opening> {
   Seen.of(crew.send(Server.moorings.one(mooring_id)).positions[0].opening)
-}
-
-pub fn tags_on(crew: TestClient, mooring_id: Str) -> List<Text> {
-  positions = crew.send(Server.moorings.one(mooring_id)).positions
-  positions.map(position => Text(position.part?.details.tag else "gap"))
 }
 
 // What a mooring's screen gives as outstanding, as the page would pass it to a sign-off.
@@ -135,6 +112,51 @@ pub fn sign_off(crew: TestClient, mooring_id: Str, reason: Reason = "") {
   crew.send(Server.lifts.sign_off(mooring_id, lift.id, shown_on(crew, mooring_id), reason))
 }
 
+// The rest of this file reads the harbor back.
+
+// A part's readings, as in "2027-01-01 13.5". With `by`, it's only those that that person entered.
+pub fn readings_of(crew: TestClient, part_id: Str, by: Str? = none) -> List<Text> {
+  readings = crew.send(Server.part_record.one(part_id)).readings
+  readings.filter(it => by is none or it.author == by).map(it => "{it.day} {it.thickness}")
+}
+
+// How many inspections each of a mooring's parts has had, from the buoy down.
+pub fn inspections_on(crew: TestClient, mooring_id: Str) -> List<Int> {
+  positions = crew.send(Server.moorings.one(mooring_id)).positions
+  positions.filter_map(position => position.part?.inspections.size)
+}
+
+pub fn tags_on(crew: TestClient, mooring_id: Str) -> List<Text> {
+  positions = crew.send(Server.moorings.one(mooring_id)).positions
+  positions.map(position => Text(position.part?.details.tag else "gap"))
+}
+
+pub fn due_on(crew: TestClient, mooring_id: Str) -> Text {
+  crew.send(Server.moorings.one(mooring_id)).details.next_lift.text()
+}
+
 pub fn condition_of(crew: TestClient, mooring_id: Str) -> Text {
   crew.send(Server.moorings.one(mooring_id)).condition.label
+}
+
+// Where each part is, in the order that they were listed.
+pub fn places(crew: TestClient) -> Text {
+  crew.send(Server.inventory.list()).map(it => it.place).join(", ")
+}
+
+pub fn verdicts_on(crew: TestClient, mooring_id: Str) -> List<Verdict> {
+  crew.send(Server.moorings.one(mooring_id)).positions.filter_map(it => it.verdict)
+}
+
+// Expects every query to give this verdict for the top part of the harbor's only mooring.
+pub fn expect_everywhere(crew: TestClient, mooring_id: Str, part_id: Str, verdict: Verdict) {
+  expect crew.send(Server.moorings.one(mooring_id)).positions[0].verdict == verdict
+  expect crew.send(Server.inspection.subject(mooring_id)).mooring?.positions[0].verdict == verdict
+  expect crew.send(Server.overview.harbor()).moorings[0].verdicts == [some(verdict)]
+  expect crew.send(Server.part_record.one(part_id)).location is :fitted(it)
+    and it.verdict == verdict
+  expect crew.send(Server.inventory.list()).first_where(it => it.id == part_id)?.verdict == verdict
+  expect crew.send(Server.choices.destinations(part_id))[0].verdict == verdict
+  expect crew.send(Server.work.list()).sum(it => it.jobs.size)
+    == if verdict.is_marked() or verdict is :unmeasured { 1 } else { 0 }
 }

@@ -4,8 +4,9 @@ import test_tabs { BrowserTab, css, open_blank_tab }
 import server/scenarios { TestClient }
 import ./main { play }
 import ./part_record
-import ./test_harbor { crew_at_new_year, dees_readings, sound_riser }
 import ./readings
+import ./test_harbor { crew_at_new_year, readings_of }
+import ./test_moorings { sound_riser }
 
 with scenarios, test_tabs
 
@@ -30,7 +31,7 @@ test "a figure with a decimal comma gets its verdict where that's the custom, an
     }
 
     tab.click("Save readings")
-    expect dees_readings(dee, c1) == ["2027-01-01 {typed.replace(",", ".")}"]
+    expect readings_of(dee, c1, by: "dee") == ["2027-01-01 {typed.replace(",", ".")}"]
   })
 }
 
@@ -46,7 +47,7 @@ test "a decimal point works in each language, and a figure that's refused gets n
     tab.type("Thickness of C-1", each("17.50", if language == "en-US" { "13,5" } else { "17,50" }))
     expect tab.count(css("output > *")) == 0
     tab.click("Save readings")
-    expect tab.count(css("li > .field-error")) == 1 and dees_readings(dee, c1).is_empty()
+    expect tab.count(css("li > .field-error")) == 1 and readings_of(dee, c1, by: "dee").is_empty()
   })
 }
 

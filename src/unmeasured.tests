@@ -1,42 +1,18 @@
 // Parts that were signed off without a reading. Today is January 1, 2027.
 import test_tabs { css }
-import server/scenarios { TestClient }
-import ../share/wear { Verdict }
+import server/scenarios
 import ./choices
 import ./fitting
 import ./lifts
 import ./main { play }
-import ./moorings
-import ./overview { wearing }
 import ./test_harbor {
-  add_mooring, change_date, condition_of, crew_at_new_year, list_part, measure, opening_on, seen,
-  sign_off, stock,
+  add_mooring, change_date, condition_of, crew_at_new_year, expect_everywhere, list_part, measure,
+  opening_on, seen, sign_off, stock, verdicts_on,
 }
-import ./verdicts { expect_everywhere }
+import ./test_moorings { fouled_lift, wearing }
 import ./work
 
 with scenarios
-
-// Dee raises A1 and reads only C-1, and the harbormaster signs it off. Returns the ids of A1, C-1
-// and C-2.
-pub fn fouled_lift(office: TestClient, dee: TestClient) -> (Text, Text, Text) {
-  a1 = add_mooring(office, "A1", "2027-01-01")
-  (c1, c2) = (list_part(office, a1, "Riser", "C-1"), list_part(office, a1, "Tail", "C-2"))
-  for id in [c1, c2] {
-    measure(dee, id, "2025-01-01", 19.0)
-    measure(dee, id, "2026-01-01", 18.5)
-  }
-
-  _ = dee.send(Server.lifts.raise(a1))
-  measure(dee, c1, "2027-01-01", 18.0)
-  expect sign_off(office, a1, reason: " ") fails e and e.message.starts_with("Give a reason")
-  sign_off(office, a1, reason: "Fouled")
-  (a1, c1, c2)
-}
-
-pub fn verdicts_on(crew: TestClient, mooring_id: Str) -> List<Verdict> {
-  crew.send(Server.moorings.one(mooring_id)).positions.filter_map(it => it.verdict)
-}
 
 test "a part that wasn't read is not measured, on any mooring, until it's read on or after that raising" {
   play(() => {

@@ -5,33 +5,19 @@ import ../share/gear { Spec }
 import ../share/wear { Verdict }
 import ./choices
 import ./fitting
-import ./inspection
-import ./inventory
 import ./main { play }
 import ./moorings
-import ./overview { wearing }
+import ./overview
 import ./part_record
 import ./test_harbor {
-  add_mooring, chain, date, harbormaster, list_part, measure, mooring, opening_on, seen, stock,
+  add_mooring, date, expect_everywhere, harbormaster, list_part, measure, opening_on, seen, stock,
 }
+import ./test_moorings { wearing }
 import ./work
 
 with scenarios
 
 const heavy_chain = Spec { kind: :chain, size: 22.0, discard: 16.0 }
-
-// Expects every query to give this verdict for the top part of the harbor's only mooring.
-pub fn expect_everywhere(crew: TestClient, mooring_id: Str, part_id: Str, verdict: Verdict) {
-  expect crew.send(Server.moorings.one(mooring_id)).positions[0].verdict == verdict
-  expect crew.send(Server.inspection.subject(mooring_id)).mooring?.positions[0].verdict == verdict
-  expect crew.send(Server.overview.harbor()).moorings[0].verdicts == [some(verdict)]
-  expect crew.send(Server.part_record.one(part_id)).location is :fitted(it)
-    and it.verdict == verdict
-  expect crew.send(Server.inventory.list()).first_where(it => it.id == part_id)?.verdict == verdict
-  expect crew.send(Server.choices.destinations(part_id))[0].verdict == verdict
-  expect crew.send(Server.work.list()).sum(it => it.jobs.size)
-    == if verdict.is_marked() or verdict is :unmeasured { 1 } else { 0 }
-}
 
 // Returns the ids of a mooring and its part. That will be 15 mm at the lift, which is above the
 // position's discard thickness of 14 and below its own of 16.

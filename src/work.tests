@@ -9,11 +9,11 @@ import ./fitting
 import ./lifts
 import ./main { play }
 import ./moorings
-import ./overview { mixed_harbor, wearing }
 import ./test_harbor {
-  add_mooring, chain, change_date, date, opening_on, seen, crew_at_new_year, harbormaster, measure,
-  set_interval, set_lift, sound_riser, stock,
+  add_mooring, chain, change_date, crew_at_new_year, date, harbormaster, measure, opening_on, seen,
+  set_interval, set_lift, stock,
 }
+import ./test_moorings { mixed_harbor, sound_riser, wearing }
 
 with scenarios, test_tabs
 
