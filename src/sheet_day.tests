@@ -1,17 +1,22 @@
-// The day of a figure that's typed with no signal. Each scene starts at 09:00 on January 1, 2027.
+// The day that a figure gets, on the sheet and in "Add a reading", with or without a signal. Each
+// scene starts at 09:00 UTC, on March 1, 2027, or on January 1 with `crew_at_new_year`.
 import random
 import test_tabs { BrowserTab, css, open_blank_tab }
 import zone
 import server/scenarios { TestClient, host, kill, main_host, move_clock, start, wait }
+import ./account { joined }
 import ./lifts
 import ./main { play }
 import ./moorings
 import ./test_dice { pick }
-import ./test_harbor { crew_at_new_year, date, readings_of, sign_off }
+import ./test_harbor {
+  add_mooring, crew_at_new_year, date, harbormaster, list_part, measure, readings_of, sign_off,
+}
 import ./test_moorings { sound_riser }
 
 with scenarios, test_tabs
 
+// The two forms that take a figure for C-1, and their labels.
 table Form | figure: Str        | day: Str                | save: Str {
   sheet    | "Thickness of C-1" | "Day of the inspection" | "Save readings"
   dialog   | "Thickness (mm)"   | "Day"                   | "Save"
@@ -28,6 +33,50 @@ fn Form.reconnect_and_save(self, tab: BrowserTab) {
   tab.set_network(:ok)
   wait(1m)
   tab.click(@save)
+}
+
+type Night = before_typing | after_typing | after_typing_and_reload | after_choosing_a_day
+
+test "a reading is dated when it was typed, unless another day was chosen" {
+  set_time_limit(2m)
+  play(() => {
+    office = harbormaster()
+    a1 = add_mooring(office, "A1", "2028-03-01")
+    c1 = list_part(office, a1, "Riser", "C-1")
+    wait(14h + 50m)
+    (form, night) = (each(Form.all), each(Night.all))
+    tab = form.open(joined("ann"), a1, c1)
+    if form is :dialog { tab.click("Add a reading") }
+    if night is :after_choosing_a_day { tab.type(form.day, "2027-02-20") }
+    if night is not :before_typing { tab.type(form.figure, "15") }
+    wait(1h)
+
+    // A reload closes the dialog, and quotes its figure.
+    if night is :after_typing_and_reload and form is :sheet { tab.reload() }
+    if night is :before_typing { tab.type(form.figure, "15") }
+    tab.click(form.save)
+    expect readings_of(office, c1) == match night {
+      :before_typing => ["2027-03-02 15.0"]
+      :after_typing | :after_typing_and_reload => ["2027-03-01 15.0"]
+      :after_choosing_a_day => ["2027-02-20 15.0"]
+    }
+  })
+}
+
+test "a sheet that's sent the next morning doesn't clear a mark" {
+  play(() => {
+    office = harbormaster()
+    a1 = add_mooring(office, "A1", "2028-03-01")
+    c1 = list_part(office, a1, "Riser", "C-1")
+    measure(office, c1, "2026-03-01", 18.0)
+    measure(office, c1, "2027-03-01", 15.0)
+    tab = joined("ann").open_tab("/moorings/{a1}/inspect")
+    tab.type("Thickness of C-1", "15")
+    wait(22h)
+    expect tab.texts(css("output .badge")) == ["Replace: won't last"]
+    tab.click("Save readings")
+    expect tab.texts(css(".position .badge")) == ["Replace: won't last"]
+  })
 }
 
 test "a figure that's typed with no signal on the day of the raising counts for that lift" {

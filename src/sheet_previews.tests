@@ -1,14 +1,96 @@
-// The sheet's verdict for a figure, as it's typed in each language. Today is January 1, 2027.
+// What the sheet says of a figure as it's typed, in any language, and of a lift that's near.
 import random
 import test_tabs { BrowserTab, css, open_blank_tab }
-import server/scenarios { TestClient }
+import server/scenarios { TestClient, wait }
+import ./account { joined }
 import ./main { play }
 import ./part_record
 import ./readings
-import ./test_harbor { crew_at_new_year, readings_of }
+import ./test_harbor {
+  add_mooring, change_date, crew_at_new_year, harbormaster, list_part, measure, readings_of,
+  set_interval, set_lift,
+}
 import ./test_moorings { sound_riser }
 
 with scenarios, test_tabs
+
+test "on the day of a lift, the sheet says how long each part is good for" {
+  play(() => {
+    office = harbormaster()
+    a1 = add_mooring(office, "A1", "2027-03-01")
+    measure(office, list_part(office, a1, "Riser", "C-1"), "2026-03-01", 16.5)
+    tab = joined("ann").open_tab("/moorings/{a1}/inspect")
+    tab.type("Thickness of C-1", "14.5")
+    expect tab.has_text(css(".alert"), "The next lift is still set for Mar 1, 2027.")
+
+    // A quarter of a year's wear is left, which is 91 days.
+    expect tab.texts(css("output > *")) == ["Sound", "Good until May 31, 2027"]
+  })
+}
+
+test "a figure without its decimal point isn't previewed as sound" {
+  play(() => {
+    office = harbormaster()
+    a1 = add_mooring(office, "A1", "2028-03-01")
+    measure(office, list_part(office, a1, "Riser", "C-1"), "2026-03-01", 17.0)
+    tab = joined("ann").open_tab("/moorings/{a1}/inspect")
+    tab.type("Thickness of C-1", "135")
+    expect tab.texts(css("output .badge")) == ["Check the figure"]
+  })
+}
+
+test "the sheet asks for a part that reads thicker than before to be measured again" {
+  play(() => {
+    office = harbormaster()
+    a1 = add_mooring(office, "A1", "2028-03-01")
+    measure(office, list_part(office, a1, "Riser", "C-1"), "2026-03-01", 15.0)
+    tab = joined("ann").open_tab("/moorings/{a1}/inspect")
+    tab.type("Thickness of C-1", "18.5")
+    expect tab.has_text(css("output"), "Measure it again.")
+  })
+}
+
+test "the sheet previews a verdict just if the figure will be saved, and it's the one that results" {
+  set_time_limit(2m)
+  play(() => {
+    office = harbormaster()
+    a1 = add_mooring(office, "A1", "2028-03-01")
+    measure(office, list_part(office, a1, "Riser", "C-1"), "2026-03-01", 17.0)
+    tab = joined("ann").open_tab("/moorings/{a1}/inspect")
+    tab.type("Thickness of C-1", each("13.9", "14.5", "22.8", "22.9", "135"))
+    tab.type("Day of the inspection", each("2027-03-01", "2027-03-02", "1997-03-02", "1997-03-01"))
+    previewed = tab.texts(css("output .badge")).filter(it => not it.starts_with("Check the"))
+    tab.click("Save readings")
+    expect previewed == tab.texts(css(".position .badge"))
+  })
+}
+
+test "the warning of a near lift offers to raise the mooring, which keeps the typed figures" {
+  play(() => {
+    office = harbormaster()
+    a1 = add_mooring(office, "A1", "2027-03-31")
+    c1 = list_part(office, a1, "Riser", "C-1")
+    measure(office, c1, "2026-03-01", 16.0)
+
+    // After a month's interval the next lift is near again, but this one is under way.
+    set_interval(office, a1, 1)
+    change_date("2027-03-01", "2027-02-28")
+    tab = joined("ann").open_tab("/moorings/{a1}/inspect")
+    expect not tab.is_visible("Raise mooring")
+    set_lift(office, a1, "2027-03-01")
+    wait(5s)
+
+    // It's good for 19 more days.
+    tab.type("Thickness of C-1", "14.1")
+    expect tab.texts(css("output .badge")) == ["Sound"]
+    tab.click("Raise mooring")
+    if each(false, true) { tab.reload() }
+    expect tab.texts(css(".sheet .badge")) == ["On deck", "Replace: won't last"]
+    expect tab.count(css(".alert")) == 0 and readings_of(office, c1).size == 1
+    tab.click("Save readings")
+    expect readings_of(office, c1) == ["2026-03-01 16.0", "2027-02-28 14.1"]
+  })
+}
 
 fn open_sheet_in(language: Str, dee: TestClient, mooring_id: Str) -> BrowserTab {
   open_blank_tab(browser: "phone").set_language(language)

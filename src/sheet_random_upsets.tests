@@ -16,10 +16,9 @@ import ./test_dice { pick }
 import ./test_harbor {
   add_mooring, chain, crew_at_new_year, list_part, readings_of, remove_mooring, seen, stock,
 }
+import ./test_page { Visit }
 
 with scenarios, test_tabs
-
-type Visit = stay | reload | back | new_tab
 
 type Upset =
   | put_ashore
@@ -55,7 +54,7 @@ test "each figure stays by its tag and is saved with its part, whatever happens 
       deck.type_a_figure()
       deck.upset(round)
       if pick(edit deck.dice, [true, false]) { wait(5s) }
-      deck.revisit()
+      pick(edit deck.dice, Visit.all).pay(edit deck.tab, deck.dee, deck.a1)
       wait(5s)
       deck.expect_figures()
     }
@@ -119,21 +118,6 @@ fn Deck.upset(edit self, round: Int) {
     :remove => if id == @a1 and not mooring.is_on_deck {
       remove_mooring(office, id)
       @is_removed = true
-    }
-  }
-}
-
-fn Deck.revisit(edit self) {
-  match pick(edit @dice, Visit.all) {
-    :stay => {}
-    :reload => @tab.reload()
-    :back => {
-      @tab.click("Logbook")
-      @tab.back()
-    }
-    :new_tab => {
-      @tab.close()
-      @tab = @dee.open_tab("/moorings/{@a1}/inspect")
     }
   }
 }
