@@ -5,10 +5,12 @@ import ../share/gear { Spec }
 import ../share/wording { Tag }
 import ./lifts
 import ./main { play }
+import ./part_record
 import ./test_harbor {
-  add_mooring, chain, condition_of, crew_at_new_year, list_part, measure, set_interval, set_lift,
+  add_mooring, chain, condition_of, crew_at_new_year, date, list_part, measure, set_interval,
+  set_lift, stock,
 }
-import ./test_moorings { wearing }
+import ./test_moorings { sound_riser, wearing }
 
 with scenarios, test_tabs
 
@@ -81,5 +83,28 @@ test "the soonest comes first, one that's overdue goes by today, and one that's 
       == "Late | Was due Jun 1, 2026 | C-2 · C-2 | Bare | Due Jan 1, 2027 | Soon | Due Feb 1, 2027 | S-1 · S-1 | C-4 · C-4 | C-5 · C-5"
     expect tab.texts(css(".totals li > *"))
       == ["19 mm chain", "× 2", "22 mm chain", "× 1", "19 mm shackle", "× 1"]
+  })
+}
+
+test "a coming lift and its spare both go by the last day of a month that's too short" {
+  play(() => {
+    (office, dee, _) = crew_at_new_year()
+    (a1, c1) = sound_riser(office)
+    set_lift(office, a1, "2027-01-31")
+    set_interval(office, a1, 1)
+    measure(dee, c1, "2027-01-01", 13.5)
+    (first_read, good_until, supply) = each(
+      ("2026-09-07", "2027-02-28", "Take S-1 from the store"),
+      ("2026-09-08", "2027-02-27", "None in the store"),
+    )
+    s1 = stock(office, "S-1")
+    measure(office, s1, first_read, 17.0)
+    measure(office, s1, "2027-01-01", 15.0)
+
+    tab = dee.open_tab("/work")
+    expect tab.texts(css(".coming .card p"))
+      == ["1 part would be marked for a next lift on Feb 28, 2027."]
+    expect dee.send(Server.part_record.one(s1)).part.good_until == date(good_until)
+    expect tab.texts(css(".supply small")) == [supply]
   })
 }

@@ -4,8 +4,8 @@ import ./account { joined }
 import ./fitting
 import ./main { play }
 import ./readings
-import ./test_harbor { add_mooring, harbormaster, measure, seen }
-import ./test_moorings { wearing }
+import ./test_harbor { add_mooring, crew_at_new_year, harbormaster, list_part, measure, seen }
+import ./test_moorings { sound_riser, wearing }
 
 with scenarios, test_tabs
 
@@ -37,6 +37,27 @@ test "a part's screen shows its working, and its readings from every mooring tha
       and tab.count(css(".inspection")) == 3
     expect tab.texts(css("tbody td")).filter(it => it != "").join(" | ")
       == "Mar 1, 2027 | 16.5 mm | B2 (Extra chain) | ann | Strike out | Jan 1, 2027 | 17.0 mm | A1 (C-1) | hal | Jan 1, 2026 | 18.0 mm | A1 (C-1) | hal"
+  })
+}
+
+test "a part with no steady line is projected by its last two, in gray unless it falls short" {
+  play(() => {
+    (office, dee, _) = crew_at_new_year()
+    (a1, _) = sound_riser(office)
+    (c2, is_short) = (list_part(office, a1, "Tail", "C-2"), each(false, true))
+    measure(office, c2, "2026-11-02", 19.0)
+    measure(office, c2, "2027-01-01", if is_short { 17.0 } else { 18.8 })
+    tab = dee.open_tab("/parts/{c2}")
+    working = tab.texts(css(".working div > *")).join(" ")
+    if is_short {
+      expect tab.texts(css("h1 .badge")) == ["Replace: won't last"]
+      expect working.contains("Good until Apr 1, 2027")
+      expect tab.count(css(".projection.falls-short")) == 1
+    } else {
+      expect tab.texts(css("h1 .badge")) == ["Can't project yet"]
+      expect working.contains("By the next lift 17.5 mm on Jan 1, 2028")
+      expect tab.count(css(".projection.unsteady:not(.falls-short)")) == 1
+    }
   })
 }
 

@@ -1,4 +1,4 @@
-import test_tabs { open_tab }
+import test_tabs { css, open_tab }
 import server/scenarios { TestClient, anonymous, checkpoint }
 import ./account { mailed_code, signed_in }
 import ./main { play }
@@ -73,5 +73,28 @@ test "nobody is invited under a name that someone else has, though they can be i
 
     expect office.send(Server.people.list()).map(it => it.name).sorted()
       == ["Admin", "Bo", "ann", "hal"]
+  })
+}
+
+test "withdrawing an invitation ends its link and frees its name" with scenarios, test_tabs {
+  play(() => {
+    ((office, _), since) = (invited("hal", :harbormaster), checkpoint())
+    office.send(Server.people.invite("Cy", "cy@example.com", :deckhand))
+    (code, inviting_other) =
+      (mailed_code("cy", since), Server.people.invite("Cy", "other@example.com", :deckhand))
+    expect office.send(inviting_other) fails e
+      and e.message == "Someone else in the crew has that name."
+
+    tab = office.open_tab("/people")
+    expect tab.texts(css("tbody strong")) == ["Admin", "Cy", "hal"]
+    tab.click("Change cy@example.com")
+    tab.click("Withdraw the invitation")
+    expect tab.texts(css("tbody strong")) == ["Admin", "hal"]
+    expect anonymous().send(Server.reset.set_password(code, "a-password")) fails e
+      and e.kind is :invalid
+
+    office.send(inviting_other)
+    expect office.send(Server.people.list()).filter(it => it.name == "Cy").map(it => it.email)
+      == ["other@example.com"]
   })
 }

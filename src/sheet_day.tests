@@ -4,13 +4,14 @@ import random
 import test_tabs { BrowserTab, css, open_blank_tab }
 import zone
 import server/scenarios { TestClient, host, kill, main_host, move_clock, start, wait }
-import ./account { joined }
+import ./account { joined, signed_in }
 import ./lifts
 import ./main { play }
 import ./moorings
 import ./test_dice { pick }
 import ./test_harbor {
-  add_mooring, crew_at_new_year, date, harbormaster, list_part, measure, readings_of, sign_off,
+  add_mooring, change_date, crew_at_new_year, date, harbormaster, list_part, measure, readings_of,
+  sign_off,
 }
 import ./test_moorings { sound_riser }
 
@@ -60,6 +61,43 @@ test "a reading is dated when it was typed, unless another day was chosen" {
       :after_typing | :after_typing_and_reload => ["2027-03-01 15.0"]
       :after_choosing_a_day => ["2027-02-20 15.0"]
     }
+  })
+}
+
+test "a figure that's retyped after midnight keeps its day, unless the page reloads while it's blank" {
+  play(() => {
+    (office, dee, _) = crew_at_new_year()
+    ((a1, c1), is_reloaded) = (sound_riser(office), each(false, true))
+    move_clock(14h + 50m)
+    tab = dee.open_tab("/moorings/{a1}/inspect")
+    tab.type("Thickness of C-1", "17.4")
+    wait(20m)
+    tab.type("Thickness of C-1", "")
+    if is_reloaded { tab.reload() }
+    tab.type("Thickness of C-1", "17.3")
+    tab.click("Save readings")
+    expect readings_of(dee, c1, by: "dee")
+      == if is_reloaded { ["2027-01-02 17.3"] } else { ["2027-01-01 17.3"] }
+  })
+}
+
+test "an unsaved sheet keeps its day, even for a figure that's typed months later" {
+  play(() => {
+    (office, dee, _) = crew_at_new_year()
+    (a1, c1) = sound_riser(office)
+    january = dee.open_tab("/moorings/{a1}/inspect", browser: "phone")
+    january.type("Thickness of C-1", "17")
+    january.close()
+
+    change_date("2027-01-01", "2027-05-01")
+    tab = signed_in("dee").open_tab("/moorings/{a1}", browser: "phone")
+    tab.click("Enter readings")
+    expect (tab.value("Thickness of C-1"), tab.value("Day of the inspection"))
+      == ("17", "2027-01-01")
+    expect tab.is_visible("Discard")
+    tab.type("Thickness of C-1", "16.8")
+    tab.click("Save readings")
+    expect readings_of(signed_in("dee"), c1, by: "dee") == ["2027-01-01 16.8"]
   })
 }
 

@@ -1,7 +1,7 @@
 // An unsaved sheet comes back after a reload, a link or a closed tab, unless it was given up.
-import test_tabs { css, in_row }
+import test_tabs { BrowserTab, css, in_row }
 import server/scenarios { wait }
-import ./account { joined }
+import ./account { joined, sign_in_by_form }
 import ./fitting
 import ./main { play }
 import ./test_harbor {
@@ -44,6 +44,32 @@ test "a sheet for an earlier day comes back after a reload too" {
     expect tab.value("Thickness of C-1") == "15"
     expect tab.value("Day of the inspection") == "2027-02-20"
   })
+}
+
+test "an unsaved sheet outlasts a sign-out, and only comes back for the same account" {
+  play(() => {
+    (office, dee, _) = crew_at_new_year()
+    (a1, _) = sound_riser(office)
+    tab = dee.open_tab("/moorings/{a1}/inspect")
+    tab.type("Thickness of C-1", "13.5")
+    tab.click("Logbook")
+
+    take_over_and_open_sheet(tab, "bo")
+    expect tab.value("Thickness of C-1") == "" and not tab.is_visible("Discard")
+
+    take_over_and_open_sheet(tab, "dee")
+    expect tab.value("Thickness of C-1") == "13.5" and tab.is_visible("Discard")
+    expect tab.texts(css("output .badge")) == ["Replace: worn out"]
+  })
+}
+
+// Signs out whoever has the phone, signs this person in, and presses "Enter readings" on A1.
+fn take_over_and_open_sheet(tab: BrowserTab, name: Str) {
+  tab.click("Your account")
+  tab.click("Sign out")
+  sign_in_by_form(tab, name, "a-password")
+  tab.click("A1")
+  tab.click("Enter readings")
 }
 
 test "the figure for a part that's been put in the store comes back after a reload, with its day" {

@@ -1,7 +1,7 @@
 // A sheet keeps its figures, whatever someone else does to its parts or its mooring.
-import calls { Seen }
+import calls { Edit, Seen }
 import test_tabs { css }
-import server/scenarios { wait }
+import server/scenarios { kill, start, wait }
 import ./account { joined }
 import ./fitting
 import ./inventory
@@ -9,8 +9,8 @@ import ./main { play }
 import ./moorings
 import ./positions
 import ./test_harbor {
-  add_mooring, crew_at_new_year, harbormaster, list_part, opening_on, readings_of, remove_mooring,
-  seen, stock,
+  add_mooring, crew_at_new_year, harbormaster, list_part, mooring, opening_on, readings_of,
+  remove_mooring, seen, stock,
 }
 import ./test_moorings { sound_riser }
 import ./work
@@ -90,6 +90,28 @@ test "the figure that condemned a part is saved, though the part is scrapped mea
   })
 }
 
+test "a part that's swapped away keeps its figure, and the one that takes its place gets a row" {
+  play(() => {
+    (office, dee, bo) = crew_at_new_year()
+    (a1, c1) = sound_riser(office)
+    c2 = list_part(office, add_mooring(office, "B2", "2028-01-01"), "Riser", "C-2")
+    tab = dee.open_tab("/moorings/{a1}/inspect")
+    tab.type("Thickness of C-1", "13.5")
+    bo.send(Server.fitting.swap(seen(bo, c1), seen(bo, c2)))
+    wait(5s)
+
+    expect (tab.value("Thickness of C-1"), tab.value("Thickness of C-2")) == ("13.5", "")
+    expect tab.texts(css(".sheet li:has([aria-label='Thickness of C-1']) output > *"))
+      == ["Taken off"]
+    expect tab.count(css("output > *")) == 1
+    tab.click("Save readings")
+    expect readings_of(dee, c1, by: "dee") == ["2027-01-01 13.5"]
+      and readings_of(dee, c2).is_empty()
+    tab.visit("/parts/{c1}")
+    expect tab.texts(css("tbody td"))[..4] == ["Jan 1, 2027", "13.5 mm", "B2 (Riser)", "dee"]
+  })
+}
+
 test "the figures on a removed mooring's sheet are still saved, so its worn chain isn't offered" {
   play(() => {
     (office, dee, _) = crew_at_new_year()
@@ -112,6 +134,27 @@ test "the figures on a removed mooring's sheet are still saved, so its worn chai
     expect readings_of(dee, c2, by: "dee") == ["2027-01-01 18.0"]
     expect dee.send(Server.inventory.list())[0].verdict == :worn_out
     expect dee.send(Server.work.list())[0].jobs.map(it => it.spare?.tag) == [some("C-2")]
+  })
+}
+
+test "a removed mooring's sheet has its last name after a restart, and can be canceled" {
+  play(() => {
+    (office, dee, _) = crew_at_new_year()
+    (a1, c1) = sound_riser(office)
+    tab = dee.open_tab("/moorings/{a1}/inspect")
+    tab.type("Thickness of C-1", "13.5")
+    renamed = Edit.of(mooring("A1", "2028-01-01"), mooring("North 1", "2028-01-01"))
+    _ = office.send(Server.moorings.update(a1, renamed))
+    remove_mooring(office, a1)
+    kill()
+    start([])
+    tab.reload()
+
+    expect tab.texts(css("h1")) == ["Inspect North 1"]
+    expect tab.has_text(css("main"), "North 1 has been removed.")
+    expect tab.value("Thickness of C-1") == "13.5"
+    tab.click("Cancel")
+    expect tab.address() == "/" and readings_of(dee, c1, by: "dee").is_empty()
   })
 }
 
