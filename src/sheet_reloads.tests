@@ -127,3 +127,26 @@ test "a figure that was canceled, discarded or erased leaves neither itself nor 
     expect tab.value("Day of the inspection") == "2027-01-10"
   })
 }
+
+// These names are how a later release finds its way into the sheets that this one leaves on phones.
+test "an unsaved sheet is stored under the same names as in earlier releases" {
+  play(() => {
+    (office, dee, _) = crew_at_new_year()
+    (a1, c1) = sound_riser(office)
+    tab = dee.open_tab("/moorings/{a1}/inspect")
+    tab.type("Thickness of C-1", "13.5")
+    tab.type("Day of the inspection", "2026-12-30")
+    wait(5s)
+    stored = tab.stored_keys(:unsent).filter_map(it => tab.stored(:unsent, it)).join("")
+    line = "lines,[./site/src/inspection_screen.Line,{c1}]"
+    for name in [
+      "place:/moorings/{a1}/inspect#sheet,",
+      "[{line},thickness]",
+      "[{line},position]",
+      "[begun_on]",
+      "[chosen_day]",
+    ] {
+      expect stored.replace(`\`, "").replace(`"`, "").contains(name)
+    }
+  })
+}

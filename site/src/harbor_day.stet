@@ -4,7 +4,7 @@ import time { Date }
 import ../../share/harbor_time { HarborTime }
 
 // It's none until the page's script has started.
-pub var today: Date? = none
+var reckoned: Date? = none
 
 var last_heard: HarborTime? = none
 
@@ -12,7 +12,17 @@ var last_heard: HarborTime? = none
 // its monotonic one may stop while it sleeps.
 var correction = 0s
 
-// Keeps `today` up to date from the server's latest answer. It never returns.
+// `fallback` is a query's `today`, which stands in until the page's script has started.
+pub fn today(fallback: Date) -> Date { @reckoned else fallback }
+
+// The day of a form's first figure, so that midnight doesn't change the day of what's been typed.
+// Call it as each figure is typed, with what it returned the time before.
+pub fn of_first_figure(so_far: Date?, fallback: Date) -> Date {
+  catch_up()  // A phone that has just woken may not have run its timers.
+  so_far else today(fallback)
+}
+
+// Keeps the day up to date from the server's latest answer. It never returns.
 pub fn follow(heard: HarborTime) {
   @last_heard = heard
   if not (heard.now <= Clock.now() + @correction < heard.now + harbor_time.step) {
@@ -25,5 +35,4 @@ pub fn follow(heard: HarborTime) {
   }
 }
 
-// Call this before dating anything, since a phone that has just woken may not have run its timers.
-pub fn catch_up() { @today = @last_heard?.day_at(Clock.now() + @correction) }
+fn catch_up() { @reckoned = @last_heard?.day_at(Clock.now() + @correction) }

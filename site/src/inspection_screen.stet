@@ -1,4 +1,6 @@
-// The sheet that a deckhand fills in while a mooring is on deck.
+// The sheet on which a deckhand enters the readings for a mooring's parts.
+part unsaved_sheet
+
 import drafts
 import editing { Draft }
 import router
@@ -21,15 +23,9 @@ import ./working { doubt }
 // sound for that lift may not last until the one after.
 const days_to_be_this_lift = 30
 
-// `position` is where the part was when its figure was typed, since it may be taken off.
-data Line { key part_id: Text, thickness: Thickness? = none, position: Text? = none }
-
-// What the device keeps until it's saved. `begun_on` is the day of the first figure.
-data Sheet { lines: List<Line>, begun_on: Date? = none, chosen_day: Text? = none }
-
 view InspectionScreen(id: Text) at "/moorings/{id}/inspect" in Shell {
   live subject = await Server.inspection.subject(id)
-  live today = harbor_day.today else @subject.today
+  live today = harbor_day.today(@subject.today)
   live positions = @subject.mooring?.positions else []
 
   // A draft only comes back while all of its lines are there, so a part never loses its line.
@@ -37,20 +33,11 @@ view InspectionScreen(id: Text) at "/moorings/{id}/inspect" in Shell {
 
   // allow(unchecked-edit): Its lines start blank, and only add readings.
   var draft = Draft.of(Sheet { lines: @parts.map(it => Line { part_id: it.id }) })
-  live has_figure = @draft.lines.any(it => not it.thickness.text().is_blank())
+  var memory = Memory {}
+  live day = @memory.day(@draft, @today)
 
-  // This is the draft's, but it stays while the only figure is being retyped.
-  var begun_on: Date? = none
-  live usual_day = @draft.begun_on.value() else @begun_on else @today
-  live day = @draft.chosen_day.value() else @usual_day.text()
-  live is_void = @subject.mooring is none and not @has_figure and @begun_on is none
-
-  // An erased figure leaves nothing in the draft, or its day would be the next lift's too.
-  fn note_typing() {
-    harbor_day.catch_up()
-    @begun_on = @usual_day
-    @draft.begun_on.set(if @has_figure { @begun_on } else { none })
-  }
+  // A removed mooring only keeps its sheet for the sake of the figures on it.
+  live has_sheet = @subject.mooring is not none or @memory.is_begun(@draft)
 
   // A refusal names `lines[i].thickness`, which is also that figure's place in the draft.
   fn save(sheet: Sheet, day: Date) -> Int {
@@ -62,20 +49,20 @@ view InspectionScreen(id: Text) at "/moorings/{id}/inspect" in Shell {
     if @subject.mooring is none { router.push("/") } else { router.push("/moorings/{id}") }
   }
 
-  if @is_void {
-    <ErrorCard message="That mooring isn't in the harbor's list."/>
-  } else {
+  if @has_sheet {
     <title>"Inspect {@subject.name}"</title>
+  } else {
+    <ErrorCard message="That mooring isn't in the harbor's list."/>
   }
 
-  // It's there even if it's void, since only a form that's drawn gets its draft back.
+  // It's hidden rather than left out, since only a form that's drawn gets its draft back.
   // allow(unchecked-edit): It only adds readings, and suggests today as their day.
   <form
     edits={edit @draft}
     key={id}
     class="sheet"
-    hidden={@is_void}
-    on.reset={@begun_on = none}
+    hidden={not @has_sheet}
+    on.reset={@memory = Memory {}}
     on.submit={
       count = await save(form)
       toasts.show("Saved {count.with_noun("reading", "readings")}.", kind: :success)
@@ -83,7 +70,7 @@ view InspectionScreen(id: Text) at "/moorings/{id}/inspect" in Shell {
       leave()
     }
   >
-    if not @is_void { <Heading subject={@subject}/> }
+    if @has_sheet { <Heading subject={@subject}/> }
     <drafts.Autosave name="sheet"/>
     <Field
       label="Day of the inspection"
@@ -98,12 +85,13 @@ view InspectionScreen(id: Text) at "/moorings/{id}/inspect" in Shell {
       for i, line in @draft.lines {
         part = @parts.first_where(it => it.id == line.part_id.text()) else continue
         <SheetRow
-          line={edit @draft.lines[i]}
+          figure={edit @draft.lines[i].thickness}
           part={part}
+          last_position={@memory.position(line)}
           mooring={@subject.mooring}
           day={Date.parse(@day)}
           today={@today}
-          on.type={note_typing()}
+          on.type={@memory.note_figure(edit @draft, i, value, @today)}
         />
       }
     </ol>
@@ -147,22 +135,21 @@ view Heading(subject: Subject) {
 }
 
 // It shows what the verdict would be as the figure is typed, while the part is still within reach.
-// A worn part is often replaced before the sheet is sent, and its row stays if it has a figure.
+// A worn part is often replaced before the sheet is sent, and its row stays if it has a figure,
+// under the `last_position` that it was typed in. `on.type` sends the position that the row shows.
 view SheetRow(
-  edit line: Draft<Line>,
+  edit figure: Draft<Thickness?>,
   part: PartSurvey,
+  last_position: Text?,
   mooring: MooringSurvey?,
   day: Date?,
   today: Date,
-  on.type,
+  on.type: Text,
 ) {
   live spec = part.details.spec
   live fitted_in: Text? = mooring?.positions.first_where(it => it.part?.id == part.id)?.name
 
-  // This is the line's, but it stays while the figure is being retyped.
-  var typed_in: Text? = none
-
-  position = @fitted_in else @line.position.value() else @typed_in else return
+  position = @fitted_in else last_position else return
 
   <li>
     <div>
@@ -179,7 +166,7 @@ view SheetRow(
     <output>
       if @fitted_in is none {
         <span class="badge warning">"Taken off"</span>
-      } else if mooring is some(it) and @line.thickness.value() is some(thickness) {
+      } else if mooring is some(it) and @figure.value() is some(thickness) {
         <Preview
           part={part}
           next_lift={it.details.next_lift}
@@ -195,12 +182,8 @@ view SheetRow(
         aria-label="Thickness of {part.details.tag}"
         inputmode="decimal"
         autocomplete="off"
-        value={edit @line.thickness}
-        on.input={
-          @typed_in = position
-          @line.position.set(if @line.thickness.text().is_blank() { none } else { @typed_in })
-          on.type()
-        }
+        value={edit @figure}
+        on.input={on.type(position)}
       />
       <span>"mm"</span>
     </label>

@@ -45,7 +45,7 @@ pub view PartReadings(record: PartRecord) {
   if @is_adding {
     <ReadingDialog
       part_id={record.part.id}
-      today={harbor_day.today else record.today}
+      today={harbor_day.today(record.today)}
       on.close={@is_adding = false}
     />
   }
@@ -78,7 +78,7 @@ view Correction(part_id: Text, reading: ReadingRow) {
 }
 
 view ReadingDialog(part_id: Text, today: Date, on.close) {
-  var begun_on: Date? = none  // so that midnight doesn't change the day of what's been typed
+  var first_day: Date? = none
 
   <dialog.Dialog aria-label="New reading" on.close={on.close()}>
     <h2>"New reading"</h2>
@@ -96,13 +96,10 @@ view ReadingDialog(part_id: Text, today: Date, on.close) {
           name="lines[0].thickness"
           inputmode="decimal"
           autocomplete="off"
-          on.input={
-            harbor_day.catch_up()
-            @begun_on = @begun_on else harbor_day.today else today
-          }
+          on.input={@first_day = harbor_day.of_first_figure(@first_day, today)}
           required
         />
-        <Field label="Day" name="day" type="date" value={@begun_on else today} required/>
+        <Field label="Day" name="day" type="date" value={@first_day else today} required/>
       </div>
       <DialogButtons on.cancel={on.close()}>"Save"</DialogButtons>
     </form>
