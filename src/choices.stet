@@ -3,9 +3,10 @@
 import calls { Seen }
 import time { Date }
 import server/backend { Now, ServerZone, User }
+import ../share/sightings { Opening, Whereabouts }
 import ../share/wear { Verdict }
 import ./access
-import ./fitting { Opening, Whereabouts }
+import ./fitting
 import ./state { Part, Place, State }
 import ./survey { PartSurvey }
 import ./truth
@@ -126,7 +127,7 @@ fn slots_for(db: State, part: Part, mooring_id: Str) -> List<Slot> {
       none
     }
 
-    opening = fitting.opening(db, id)
+    opening = db.opening(id)
     slots.push(Slot { id, name: position.name, opening, occupant, to_swap })
   }
 

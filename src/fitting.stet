@@ -1,14 +1,15 @@
-// Replacing parts and moving them. Each call says what the deckhand saw, and changes take effect
-// one at a time, so of two who reach for the same part or position, the second is refused.
+// Replacing parts and moving them. Each call says what the deckhand saw, and conflicts.stet refuses
+// it if that's out of date.
 import calls { Seen }
 import time { Date }
 import server/backend { ServerZone, Tx }
 import ../share/gear { Kind, Spec, Thickness }
+import ../share/sightings { Opening, Whereabouts }
 import ../share/spelling
 import ../share/wear
 import ../share/wording { PositionName, Tag }
 import ./access
-import ./account
+import ./conflicts { is_unchanged, is_unmoved }
 import ./logbook
 import ./parts { PartDetails }
 import ./positions
@@ -16,20 +17,8 @@ import ./readings
 import ./state { Entry, Part, Place, State }
 import ./truth
 
-// A part, as it was when someone chose to move it. `last_move` differs once it has been moved, even
-// if it has come back.
-pub data Whereabouts { part_id: Text, last_move: Text }
-
-// A position, as it was when someone chose to fill it.
-pub data Opening { position_id: Text, spec: Spec, occupant_id: Text? }
-
 // What becomes of a part that's taken off.
 pub type Fate = scrap | keep
-
-pub fn opening(db: State, position_id: Str) -> Opening {
-  occupant_id = db.part_at(position_id).map(((id, _)) => id)
-  Opening { position_id, spec: db.position(position_id).spec, occupant_id }
-}
 
 // Fits a part from the store or from another position, in place of any that's there.
 export mutation fit(
@@ -49,15 +38,15 @@ export mutation fit(
   // Anyone's good fitting is accepted, and no other.
   claim if (old db).is_valid() {
     succeeds
-      == (part.value.is_current(old db)
-        and into.value.is_current(old db)
+      == (is_unmoved(old db, part.value)
+        and is_unchanged(old db, into.value)
         and truth.may_go_in(old db, part.value.part_id, into.value.position_id)
         and before?.place != Place.fitted(into.value.position_id))
   }
 
   // The part keeps its readings, and whoever else was about to move it is now too late.
   claim identical(db.readings, old db.readings)
-  claim if succeeds { not part.value.is_current(db) }
+  claim if succeeds { not is_unmoved(db, part.value) }
   claim if succeeds {
     only_replaces(old db, db, part.value.part_id, into.value, fate)
   }
@@ -92,7 +81,7 @@ export mutation fit_new(
   spec listed = into.value.spec
   claim if (old db).is_valid() {
     succeeds
-      == (into.value.is_current(old db)
+      == (is_unchanged(old db, into.value)
         and is_unused(old db, tag)
         and listed.discard <= thickness
         and thickness.units <= listed.size.units + listed.size.units / 5)
@@ -164,7 +153,7 @@ export mutation fit_as_extra(
   spec is_listed = any id: Text { old db.positions.row(id)?.mooring_id == mooring_id }
   claim if (old db).is_valid() {
     succeeds
-      == (part.value.is_current(old db)
+      == (is_unmoved(old db, part.value)
         and old db.moorings.row(mooring_id) is not none
         and (is_listed or access.is_harbormaster(old tx.role))
         and old db.parts.row(part.value.part_id)?.place != Place.scrapped
@@ -174,7 +163,7 @@ export mutation fit_as_extra(
   claim identical(db.readings, old db.readings)
   claim if succeeds { db.parts.differs_only_at(old db.parts, part.value.part_id) }
   claim if succeeds {
-    not part.value.is_current(db)
+    not is_unmoved(db, part.value)
       and db.parts.row(part.value.part_id)?.place is some(:fitted(id))
       and db.positions.row(id)?.mooring_id == mooring_id
   }
@@ -215,8 +204,8 @@ export mutation swap(
   // Both parts move or neither does, and whoever else was about to move one is now too late.
   claim if succeeds {
     only_trade_places(old db, db, part.value.part_id, other.value.part_id)
-      and not part.value.is_current(db)
-      and not other.value.is_current(db)
+      and not is_unmoved(db, part.value)
+      and not is_unmoved(db, other.value)
   } else {
     identical(db.parts, old db.parts)
   }
@@ -305,7 +294,7 @@ export mutation put_ashore(
     old db.parts.row(part.value.part_id)?.place == Place.scrapped and fate is :keep
   claim if (old db).is_valid() {
     succeeds
-      == (part.value.is_current(old db)
+      == (is_unmoved(old db, part.value)
         and (not is_brought_back or access.is_harbormaster(old tx.role)))
   }
 
@@ -319,7 +308,7 @@ export mutation put_ashore(
     truth.dates_moves(old db, db, zone.to_local(old tx.now).date)
   }
 
-  saved = unmoved_part(db, part)
+  saved = conflicts.unmoved_part(db, part)
   if saved.place == fate.place() { return }
   if saved.place is :scrapped { access.check_harbormaster(tx, "bring back a scrapped part") }
   move(edit db, edit tx, part.value.part_id, fate.place(), zone.to_local(tx.now).date)
@@ -355,36 +344,16 @@ fn moved(part: Part, to: Place, last_move: Str, today: Date) -> Part {
 }
 
 fn make_room(edit db: State, edit tx: Tx, seen: Seen<Opening>, fate: Fate, today: Date) {
-  claim if (old db).is_valid() { succeeds == seen.value.is_current(old db) }
+  claim if (old db).is_valid() { succeeds == is_unchanged(old db, seen.value) }
 
-  check_opening(db, seen)
+  conflicts.check_opening(db, seen)
   if db.part_at(seen.value.position_id) is some((occupant_id, _)) {
     move(edit db, edit tx, occupant_id, fate.place(), today)
   }
 }
 
-pub fn check_opening(db: State, seen: Seen<Opening>) {
-  current = opening(db, seen.value.position_id)
-  message = match db.part_at(current.position_id) {
-    some((id, part)) if id != seen.value.occupant_id => too_late(db, part)
-    else => "That position has changed since you saw it, so nothing was saved. Look at it again."
-  }
-
-  seen.check_unchanged(current, message: message)
-}
-
-pub fn unmoved_part(db: State, seen: Seen<Whereabouts>) -> Part {
-  part_id = seen.value.part_id
-  part = db.part(part_id)
-  seen.check_unchanged(
-    Whereabouts { part_id, last_move: part.last_move },
-    message: too_late(db, part),
-  )
-  part
-}
-
 fn part_to_fit(db: State, seen: Seen<Whereabouts>) -> Part {
-  part = unmoved_part(db, seen)
+  part = conflicts.unmoved_part(db, seen)
   if part.place is :scrapped { fail calls.invalid("{part.tag} has been scrapped.") }
   if wear.is_worn_out(db.measurements(seen.value.part_id), part.spec.discard) {
     fail calls.invalid("{part.tag} is below its discard thickness, so it can't be fitted.")
@@ -393,28 +362,13 @@ fn part_to_fit(db: State, seen: Seen<Whereabouts>) -> Part {
   part
 }
 
-fn too_late(db: State, part: Part) -> Text {
-  entry = db.log.get(part.last_move) else panic("every move is logged")
-  "{account.name_of(db, entry.author_id)} has already {entry.text}, so nothing was saved."
-}
-
 // The rest of this file is what the claims say.
-
-// Whether the part hasn't moved since it was seen.
-spec fn Whereabouts.is_current(self, db: State) -> Bool {
-  db.parts.row(@part_id)?.last_move == @last_move
-}
-
-// Whether the position lists and holds what it did when it was seen.
-spec fn Opening.is_current(self, db: State) -> Bool {
-  db.positions.row(@position_id)?.spec == @spec and db.part_at(@position_id)?.0 == @occupant_id
-}
 
 // Whether these are two fitted parts that haven't moved since they were seen, and each may go where
 // the other is.
 pub spec fn may_swap(db: State, part: Whereabouts, other: Whereabouts) -> Bool {
-  part.is_current(db)
-    and other.is_current(db)
+  is_unmoved(db, part)
+    and is_unmoved(db, other)
     and db.parts.row(part.part_id)?.place is some(:fitted(here))
     and db.parts.row(other.part_id)?.place is some(:fitted(there))
     and here != there

@@ -54,6 +54,12 @@ pub proof fn never_on_two_moorings(db: State, one: Text, other: Text) {
   }
 }
 
+// A position, as it is now.
+pub fn State.opening(self, position_id: Str) -> Opening {
+  occupant_id = @part_at(position_id).map(((id, _)) => id)
+  Opening { position_id, spec: @position(position_id).spec, occupant_id }
+}
+
 pub fn State.parts_in_store(self) -> List<(Text, Part)> {
   claim every found in result {
     @parts.row(found.0) == found.1 and found.1.place is :in_store

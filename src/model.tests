@@ -7,12 +7,13 @@ import server/scenarios { TestClient, kill, move_clock, start, wait }
 import ../share/dates
 import ../share/gear { Spec, Thickness }
 import ../share/schedule { LiftInterval }
+import ../share/sightings { Opening }
 import ../share/wear { Verdict }
 import ../share/wording { Reason, Tag }
 import ./account { joined, signed_in }
 import ./choices
 import ./coming_lifts
-import ./fitting { Fate, Opening }
+import ./fitting { Fate }
 import ./inspection
 import ./inventory
 import ./lift_records

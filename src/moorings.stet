@@ -4,10 +4,11 @@ import time { Date }
 import server/backend { Now, ServerZone, Tx, User }
 import ../share/dates
 import ../share/schedule { LiftInterval }
+import ../share/sightings { Opening }
 import ../share/spelling
 import ../share/wording { BoatName, MooringName, Note }
 import ./access
-import ./fitting { Opening }
+import ./fitting
 import ./logbook
 import ./state { Mooring, Place, Raising, State }
 import ./survey { MooringSurvey }
@@ -128,7 +129,7 @@ export mutation remove(
   }
 
   position_ids = db.positions_on(id).map(((position_id, _)) => position_id)
-  seen.check_unchanged(position_ids.map(it => fitting.opening(db, it)))
+  seen.check_unchanged(position_ids.map(it => db.opening(it)))
   clear_positions(edit db, edit tx, position_ids, zone.to_local(tx.now).date)
   db.moorings.remove(id)
   logbook.write(edit db, edit tx, :plan, [id], "{removal}{name}")

@@ -4,10 +4,11 @@ import time { Date }
 import server/backend { ServerZone, Tx }
 import ../share/afloat { TimeAshore }
 import ../share/gear { Spec }
+import ../share/sightings { Whereabouts }
 import ../share/spelling
 import ../share/wording { Tag }
 import ./access
-import ./fitting { Whereabouts }
+import ./conflicts
 import ./logbook
 import ./state { Part, Place, Position, State }
 import ./truth
@@ -65,7 +66,7 @@ export mutation update(
   }
 
   access.check_harbormaster(tx, "change a part's tag or thicknesses")
-  (id, saved) = (part.value.part_id, fitting.unmoved_part(db, part))
+  (id, saved) = (part.value.part_id, conflicts.unmoved_part(db, part))
   PartDetails { tag, spec } = change.over(PartDetails { tag: saved.tag, spec: saved.spec })
   if tag != saved.tag { check_tag_is_free(db, tag, id: id) }
   db.parts.put(id, Part { ..saved, tag, spec })

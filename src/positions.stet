@@ -2,9 +2,10 @@
 import calls { Edit, Seen }
 import server/backend { ServerZone, Tx }
 import ../share/gear { Spec }
+import ../share/sightings { Opening }
 import ../share/wording { PositionName }
 import ./access
-import ./fitting { Opening }
+import ./conflicts
 import ./logbook
 import ./parts { PartDetails }
 import ./state { Position, State }
@@ -65,7 +66,7 @@ export mutation rename(
 // Closes a gap, for a mooring that no longer needs the part.
 export mutation remove(edit db: State, edit tx: Tx, seen: Seen<Opening>) {
   access.check_harbormaster(tx, "remove a position")
-  fitting.check_opening(db, seen)
+  conflicts.check_opening(db, seen)
   id = seen.value.position_id
   if db.part_at(id) is some((_, part)) { fail calls.invalid("Take {part.tag} off first.") }
   text = "removed the position {db.place_name(:fitted(id))}"

@@ -11,6 +11,7 @@ import server/store
 import ../share/afloat { TimeAshore }
 import ../share/gear { Spec, Thickness }
 import ../share/schedule { LiftInterval }
+import ../share/sightings { Opening }
 import ../share/spelling
 import ../share/wear { Measurement, Verdict }
 import ../share/wording { BoatName, MooringName, Note, PositionName, Tag }

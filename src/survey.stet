@@ -2,9 +2,9 @@
 import time { Date }
 import ../share/afloat { Stays }
 import ../share/condition { Condition }
+import ../share/sightings { Opening, Whereabouts }
 import ../share/wear { Measurement, Verdict }
 import ../share/wording { PositionName }
-import ./fitting { Opening, Whereabouts }
 import ./moorings { Details }
 import ./parts { PartDetails }
 import ./state { Part, Position, State }
@@ -103,7 +103,7 @@ fn of_position(
   PositionSurvey {
     id,
     name: position.name,
-    opening: fitting.opening(db, id),
+    opening: db.opening(id),
     part: db.part_at(id).map(((part_id, part)) => of_part(db, part_id, part, today)),
     verdict: verdict_at(db, id, next_lift, today),
   }

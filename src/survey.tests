@@ -1,6 +1,7 @@
 // What a mooring's screen shows.
 import test_tabs { css }
 import server/scenarios
+import ./fitting
 import ./main { play }
 import ./test_harbor { add_mooring, harbormaster, list_part, seen }
 import ./test_moorings { wearing }

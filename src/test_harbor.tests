@@ -5,11 +5,11 @@ import time
 import server/scenarios { TestClient }
 import ../share/gear { Spec, Thickness }
 import ../share/schedule { LiftInterval }
+import ../share/sightings { Opening, Whereabouts }
 import ../share/wear { Verdict }
 import ../share/wording { MooringName, PositionName, Reason, Tag }
 import ./account { joined }
 import ./choices
-import ./fitting { Opening, Whereabouts }
 import ./inspection
 import ./inventory
 import ./lifts

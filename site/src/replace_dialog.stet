@@ -3,9 +3,10 @@ import calls { Seen }
 import widgets/dialog
 import widgets/tabs
 import widgets/toasts
+import ../../share/sightings { Whereabouts }
 import ../../share/wear
 import ../../src/choices { Spare }
-import ../../src/fitting { Whereabouts }
+import ../../src/fitting
 import ../../src/survey { PositionSurvey }
 import ./badges { VerdictBadge }
 import ./layout { DialogButtons, Field }
