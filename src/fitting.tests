@@ -1,5 +1,6 @@
 import tasks
 import server/scenarios
+import ../share/gear { Spec }
 import ./account { joined }
 import ./inventory
 import ./main { play }

@@ -8,8 +8,8 @@ import ../share/sightings { Opening }
 import ../share/spelling
 import ../share/wording { BoatName, MooringName, Note }
 import ./access
-import ./fitting
 import ./logbook
+import ./moves
 import ./state { Mooring, Place, Raising, State }
 import ./survey { MooringSurvey }
 import ./truth
@@ -157,7 +157,7 @@ fn clear_positions(edit db: State, edit tx: Tx, position_ids: [Text], today: Dat
     invariant every id in position_ids[..at] { db.positions.row(id) is none }
 
     if db.part_at(position_id) is some((part_id, _)) {
-      fitting.move(edit db, edit tx, part_id, :in_store, today)
+      moves.move(edit db, edit tx, part_id, :in_store, today)
     }
 
     db.positions.remove(position_id)
