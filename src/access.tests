@@ -3,6 +3,7 @@ import server/access_test { Customer }
 import server/scenarios { TestClient, anonymous }
 import server/two_worlds
 import ../share/gear { Kind, Spec }
+import ../share/part_survey { PartDetails }
 import ../share/wording { Tag }
 import ./account { joined, signed_in }
 import ./coming_lifts
@@ -13,7 +14,7 @@ import ./lift_records
 import ./lifts
 import ./main { play }
 import ./moorings
-import ./parts { PartDetails }
+import ./parts
 import ./people { invited }
 import ./positions
 import ./readings { SheetLine }

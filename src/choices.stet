@@ -3,12 +3,13 @@
 import calls { Seen }
 import time { Date }
 import server/backend { Now, ServerZone, User }
+import ../share/part_survey { PartSurvey }
 import ../share/sightings { Opening, Whereabouts }
 import ../share/wear { Verdict }
 import ./access
 import ./fitting
 import ./state { Part, Place, State }
-import ./survey { PartSurvey }
+import ./survey
 import ./truth
 
 pub data Spare { key id: Text, part: PartSurvey, verdict: Verdict }
@@ -47,9 +48,7 @@ export query spares(
     }
 
     if not part.spec.suits(position.spec) { continue }
-    stays = part.ashore.stays(today)
-    verdict =
-      wear.verdict(db.measurements(id), stays, part.spec, part.measure_from, next_lift, today)
+    verdict = survey.judge(db, id, part, next_lift, today)
     if verdict is not :worn_out {
       found.push(Spare { id, part: survey.of_part(db, id, part, today), verdict })
     }
@@ -67,7 +66,7 @@ spec fn Spare.is_true(self, db: State, position_id: Text, today: Date) -> Bool {
   is_spare_for(db, @id, position_id)
     and @verdict == truth.verdict_on(db, @id, position.mooring_id, today)
     and @part.id == @id
-    and @part.is_true(db, today)
+    and survey.is_accurate(db, @part, today)
 }
 
 // `occupant` is the tag of the part that's there now. `to_swap` is that part, unless the one that's
@@ -99,17 +98,20 @@ export query destinations(
     }
   }
 
-  (part, measurements, today) =
-    (db.part(part_id), db.measurements(part_id), zone.to_local(now).date)
-  stays = part.ashore.stays(today)
+  (part, today) = (db.part(part_id), zone.to_local(now).date)
+  surveyed = survey.of_part(db, part_id, part, today)
+  prove every lift: Date {
+    surveyed.verdict(lift, today) == survey.judge(db, part_id, part, lift, today)
+  } by {
+    survey.survey_is_enough(db, surveyed, lift, today)
+  }
+
   db.moorings.all().to_list().map(((id, mooring)) => Destination {
     id,
     name: mooring.name,
     boat: mooring.boat,
     is_on_deck: mooring.raising is not none,
-    verdict: wear.verdict(
-      measurements, stays, part.spec, part.measure_from, mooring.next_lift, today,
-    ),
+    verdict: surveyed.verdict(mooring.next_lift, today),
     slots: slots_for(db, part, id),
     may_fit_extra: access.may_fit_extra(db, user.role, id),
   })
@@ -170,9 +172,7 @@ export query swap_preview(
 
 fn arrival(db: State, part_id: Str, position_id: Str, today: Date) -> Arrival {
   (part, mooring) = (db.part(part_id), db.mooring(db.position(position_id).mooring_id))
-  (measurements, stays) = (db.measurements(part_id), part.ashore.stays(today))
-  verdict =
-    wear.verdict(measurements, stays, part.spec, part.measure_from, mooring.next_lift, today)
+  verdict = survey.judge(db, part_id, part, mooring.next_lift, today)
   Arrival { tag: part.tag, place: db.place_name(:fitted(position_id)), verdict }
 }
 

@@ -64,18 +64,18 @@ export query list(_user: User, db: State, now: Now, zone: ServerZone) -> List<Co
 }
 
 fn look_ahead(db: State, id: Str, mooring: Mooring, today: Date) -> ComingLift {
-  claim result.id == id and if db.moorings.row(id) == mooring { result.is_true(db, today) }
+  proved require is_coming(db, id, today) and db.moorings.row(id) == mooring
+  claim result.id == id and result.is_true(db, today)
 
   Mooring { name, boat, next_lift: due, interval, .. } = mooring
-  is_overdue = due < today
-  lift_after = schedule.lift_after(if is_overdue { today } else { due }, interval)
+  lift_after = lift_once_raised(due, interval, today)
   needs = db.positions_on(id).filter_map(((position_id, position)) => {
     (_, part) = try db.part_at(position_id)
     if survey.verdict_at(db, position_id, lift_after, today)?.is_marked() != true { return none }
     Need { id: position_id, position: position.name, tag: part.tag, spec: part.spec }
   })
 
-  ComingLift { id, name, boat, due, is_overdue, lift_after, needs }
+  ComingLift { id, name, boat, due, is_overdue: due < today, lift_after, needs }
 }
 
 // The next lift that raising a mooring would set. It's taken to be raised on its due day if that's

@@ -6,6 +6,7 @@ import calls { Seen }
 import time { Date }
 import server/backend { ServerZone, Tx }
 import ../share/gear { Kind, Thickness }
+import ../share/part_survey { PartDetails }
 import ../share/sightings { Opening, Whereabouts }
 import ../share/spelling
 import ../share/wear
@@ -14,7 +15,7 @@ import ./access
 import ./conflicts { is_unchanged, is_unmoved }
 import ./logbook
 import ./moves
-import ./parts { PartDetails }
+import ./parts
 import ./positions
 import ./readings
 import ./state { Entry, Part, Place, State }

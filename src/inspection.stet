@@ -2,9 +2,10 @@
 // off or its mooring is removed, so this answers for those too.
 import time { Date }
 import server/backend { Now, ServerZone, User }
+import ../share/part_survey { PartSurvey }
 import ./moorings
 import ./state { State }
-import ./survey { MooringSurvey, PartSurvey }
+import ./survey { MooringSurvey }
 
 // `mooring` is none once it's been removed. `taken_off` has each part that was on it, and isn't
 // now.

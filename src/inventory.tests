@@ -1,8 +1,9 @@
 import test_tabs { css }
 import server/scenarios { wait }
+import ../share/part_survey { PartDetails }
 import ./account { joined }
 import ./main { play }
-import ./parts { PartDetails }
+import ./parts
 import ./test_harbor { chain, harbormaster, measure }
 import ./test_moorings { mixed_harbor }
 

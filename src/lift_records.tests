@@ -2,12 +2,13 @@
 import calls { Edit }
 import test_tabs { css }
 import server/scenarios { kill, start }
+import ../share/part_survey { PartDetails }
 import ./account
 import ./fitting
 import ./lifts
 import ./main { play }
 import ./part_record
-import ./parts { PartDetails }
+import ./parts
 import ./positions
 import ./readings
 import ./test_harbor {

@@ -6,6 +6,7 @@ import time { Date }
 import server/scenarios { TestClient, kill, move_clock, start, wait }
 import ../share/dates
 import ../share/gear { Spec, Thickness }
+import ../share/part_survey { PartDetails }
 import ../share/schedule { LiftInterval }
 import ../share/sightings { Opening }
 import ../share/wear { Verdict }
@@ -23,7 +24,7 @@ import ./model_harbor { Buoy, Gauging, Hand, Haul, Model, Piece, Slot, Spot, mon
 import ./moorings { Details }
 import ./overview
 import ./part_record
-import ./parts { PartDetails }
+import ./parts
 import ./positions
 import ./readings { SheetLine }
 import ./test_dice { pick }

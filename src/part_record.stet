@@ -3,11 +3,12 @@ import fields
 import time { Date }
 import server/backend { Now, ServerZone, User }
 import ../share/gear { Thickness }
+import ../share/part_survey { PartSurvey }
 import ../share/wear { Verdict }
 import ./access
 import ./account
 import ./state { Part, Place, Position, Reading, State }
-import ./survey { PartSurvey }
+import ./survey
 import ./truth
 
 pub data Fitting {
@@ -45,7 +46,7 @@ export query one(user: User, db: State, now: Now, zone: ServerZone, id: Text) ->
   claim if succeeds {
     result.today == zone.to_local(now).date
       and result.part.id == id
-      and result.part.is_true(db, result.today)
+      and survey.is_accurate(db, result.part, result.today)
       and result.location.is_true(db, id, result.today)
   }
 

@@ -4,16 +4,14 @@ import time { Date }
 import server/backend { ServerZone, Tx }
 import ../share/afloat { TimeAshore }
 import ../share/gear { Spec }
+import ../share/part_survey { PartDetails }
 import ../share/sightings { Whereabouts }
 import ../share/spelling
-import ../share/wording { Tag }
 import ./access
 import ./conflicts
 import ./logbook
 import ./state { Part, Place, Position, State }
 import ./truth
-
-pub data PartDetails { tag: Tag, spec: Spec }
 
 // Returns the spare's id.
 export mutation add_spare(

@@ -2,12 +2,13 @@
 import calls { Edit, Seen }
 import server/backend { ServerZone, Tx }
 import ../share/gear { Spec }
+import ../share/part_survey { PartDetails }
 import ../share/sightings { Opening }
 import ../share/wording { PositionName }
 import ./access
 import ./conflicts
 import ./logbook
-import ./parts { PartDetails }
+import ./parts
 import ./state { Position, State }
 
 pub data Listing { name: PositionName, part: PartDetails }

@@ -4,13 +4,14 @@ import calls { Edit, Seen }
 import random
 import test_tabs { BrowserTab }
 import server/scenarios { TestClient, wait }
+import ../share/part_survey { PartDetails }
 import ../share/wording { MooringName, Tag }
 import ./fitting { Fate }
 import ./inventory
 import ./lifts
 import ./main { play }
 import ./moorings { Details }
-import ./parts { PartDetails }
+import ./parts
 import ./positions
 import ./test_dice { pick }
 import ./test_harbor {

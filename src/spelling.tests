@@ -1,11 +1,12 @@
 // People, moorings and parts are told apart on the screen only by their names and tags.
 import calls { Edit }
 import server/scenarios
+import ../share/part_survey { PartDetails }
 import ../share/wording { Tag }
 import ./account
 import ./main { play }
 import ./moorings
-import ./parts { PartDetails }
+import ./parts
 import ./people { invited }
 import ./fitting
 import ./test_harbor {

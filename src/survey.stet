@@ -1,26 +1,13 @@
 // What the screens are told about a mooring and its parts, as they stand today.
 import time { Date }
-import ../share/afloat { Stays }
 import ../share/condition { Condition }
+import ../share/part_survey { PartDetails, PartSurvey }
 import ../share/sightings { Opening, Whereabouts }
-import ../share/wear { Measurement, Verdict }
+import ../share/wear { Verdict }
 import ../share/wording { PositionName }
 import ./moorings { Details }
-import ./parts { PartDetails }
 import ./state { Part, Position, State }
 import ./truth
-
-// `inspections` has one measurement for each day, oldest first. `good_until` is the last day on
-// which the part is projected not to be below its discard thickness, if there is one.
-pub data PartSurvey {
-  key id: Text,
-  details: PartDetails,
-  whereabouts: Whereabouts,
-  inspections: List<Measurement>,
-  stays: Stays,
-  measure_from: Date?,
-  good_until: Date?,
-}
 
 // `part` and `verdict` are none for a gap.
 pub data PositionSurvey {
@@ -42,15 +29,16 @@ pub data MooringSurvey {
 }
 
 // Whether it has this part's own tag, thicknesses, readings and stays.
-pub spec fn PartSurvey.is_true(self, db: State, today: Date) -> Bool {
-  part = db.parts.row(@id) else return false
-  @details == PartDetails { tag: part.tag, spec: part.spec }
-    and @whereabouts == Whereabouts { part_id: @id, last_move: part.last_move }
-    and @inspections == wear.inspections(db.measurements(@id))
-    and @stays == part.ashore.stays(today)
-    and @measure_from == part.measure_from
-    and @good_until == wear.projection(db.measurements(@id), @stays, part.spec.discard)
-      ?.good_until(part.spec.discard)
+pub spec fn is_accurate(db: State, it: PartSurvey, today: Date) -> Bool {
+  part = db.parts.row(it.id) else return false
+  it.details == PartDetails { tag: part.tag, spec: part.spec }
+    and it.whereabouts == Whereabouts { part_id: it.id, last_move: part.last_move }
+    and it.inspections == wear.inspections(db.measurements(it.id))
+    and it.stays == part.ashore.stays(today)
+    and it.measure_from == part.measure_from
+    and it.good_until
+      == wear.projection(db.measurements(it.id), it.stays, part.spec.discard)
+        ?.good_until(part.spec.discard)
 }
 
 // Whether it has the part that's in the position now, and that part's verdict.
@@ -58,7 +46,7 @@ pub spec fn PositionSurvey.is_true(self, db: State, today: Date) -> Bool {
   @verdict == truth.verdict_in(db, @id, today)
     and @opening.spec == db.positions.row(@id)?.spec
     and @part?.id == db.part_at(@id)?.0
-    and if @part is some(part) { part.is_true(db, today) }
+    and if @part is some(part) { is_accurate(db, part, today) }
 }
 
 // Whether it has the mooring's own lift and interval, just its own positions, and its condition.
@@ -116,31 +104,36 @@ pub fn verdict_at(db: State, position_id: Str, next_lift: Date, today: Date) -> 
   }
 
   (part_id, part) = try db.part_at(position_id)
-  wear.verdict(
-    db.measurements(part_id),
-    part.ashore.stays(today),
-    part.spec,
-    part.measure_from,
-    next_lift,
-    today,
-  )
+  judge(db, part_id, part, next_lift, today)
+}
+
+// A saved part's verdict, if it has to last until this lift. To judge one part for many lifts, ask
+// its survey, which only looks up its readings once.
+pub fn judge(db: State, id: Str, part: Part, next_lift: Date, today: Date) -> Verdict {
+  stays = part.ashore.stays(today)
+  wear.verdict(db.measurements(id), stays, part.spec, part.measure_from, next_lift, today)
 }
 
 pub fn of_part(db: State, id: Str, part: Part, today: Date) -> PartSurvey {
-  claim result.id == id and if db.parts.row(id) == part { result.is_true(db, today) }
+  claim result.id == id and if db.parts.row(id) == part { is_accurate(db, result, today) }
 
   details = PartDetails { tag: part.tag, spec: part.spec }
   whereabouts = Whereabouts { part_id: id, last_move: part.last_move }
-  (measurements, stays) = (db.measurements(id), part.ashore.stays(today))
-  good_until =
-    wear.projection(measurements, stays, part.spec.discard)?.good_until(part.spec.discard)
-  PartSurvey {
-    id,
-    details,
-    whereabouts,
-    inspections: wear.inspections(measurements),
-    stays,
-    measure_from: part.measure_from,
-    good_until,
-  }
+  PartSurvey(details, whereabouts, db.measurements(id), part.ashore.stays(today), part.measure_from)
+}
+
+// A part's survey gives the same verdict as its saved rows do.
+pub proof fn survey_is_enough(db: State, it: PartSurvey, next_lift: Date, today: Date) {
+  require is_accurate(db, it, today)
+  claim db.parts.row(it.id) is some(part)
+    and it.verdict(next_lift, today) == judge(db, it.id, part, next_lift, today)
+
+  wear.inspections_are_enough(
+    db.measurements(it.id),
+    it.stays,
+    it.details.spec,
+    it.measure_from,
+    next_lift,
+    today,
+  )
 }

@@ -4,6 +4,7 @@ import calls { Edit, Seen }
 import time
 import server/scenarios { TestClient }
 import ../share/gear { Spec, Thickness }
+import ../share/part_survey { PartDetails }
 import ../share/schedule { LiftInterval }
 import ../share/sightings { Opening, Whereabouts }
 import ../share/wear { Verdict }
@@ -17,7 +18,7 @@ import ./moorings { Details }
 import ./outstanding { Fault }
 import ./overview
 import ./part_record
-import ./parts { PartDetails }
+import ./parts
 import ./people { invited }
 import ./positions { Listing }
 import ./readings { SheetLine }

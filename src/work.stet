@@ -2,10 +2,11 @@
 import time { Date }
 import server/backend { Now, ServerZone, User }
 import ../share/gear { Spec }
+import ../share/part_survey { PartSurvey }
 import ../share/wear
 import ./coming_lifts
 import ./state { Place, State }
-import ./survey { MooringSurvey, PartSurvey, PositionSurvey }
+import ./survey { MooringSurvey, PositionSurvey }
 import ./truth
 
 // A part in the store that would do for a job, and which no other job has.
@@ -196,25 +197,14 @@ fn take_spare(
 
   at = try spares.find_where(spare => {
     spare.details.spec.suits(position.opening.spec)
-      and lasts(spare, lift, today)
-      and lasts(spare, lift_once_up, today)
+      and not spare.verdict(lift, today).is_marked()
+      and not spare.verdict(lift_once_up, today).is_marked()
   })
 
   spare = spares.remove(at)
-  spec taken = _db.measurements(spare.id)
-  proof wear.inspections_are_enough(
-    taken, spare.stays, spare.details.spec, spare.measure_from, lift, today,
-  )
-  proof wear.inspections_are_enough(
-    taken, spare.stays, spare.details.spec, spare.measure_from, lift_once_up, today,
-  )
+  proof survey.survey_is_enough(_db, spare, lift, today)
+  proof survey.survey_is_enough(_db, spare, lift_once_up, today)
   Offer { part_id: spare.id, tag: spare.details.tag }
-}
-
-fn lasts(spare: PartSurvey, lift: Date, today: Date) -> Bool {
-  not wear.verdict(
-    spare.inspections, spare.stays, spare.details.spec, spare.measure_from, lift, today,
-  ).is_marked()
 }
 
 // The rest of this file is what the claims say.
@@ -283,7 +273,7 @@ spec fn lasts_once_raised(db: State, part_id: Text, mooring_id: Text, today: Dat
 }
 
 spec fn is_in_store(db: State, spare: PartSurvey, today: Date) -> Bool {
-  spare.is_true(db, today) and db.parts.row(spare.id)?.place == Place.in_store
+  survey.is_accurate(db, spare, today) and db.parts.row(spare.id)?.place == Place.in_store
 }
 
 spec fn has_position(mooring: MooringSurvey, id: Text) -> Bool {

@@ -8,11 +8,12 @@ import time { Date }
 import widgets/toasts
 import ../../share/dates
 import ../../share/gear { Thickness }
+import ../../share/part_survey { PartSurvey }
 import ../../share/slips
 import ../../share/wear { Measurement }
 import ../../src/inspection { Subject }
 import ../../src/readings { SheetLine }
-import ../../src/survey { MooringSurvey, PartSurvey }
+import ../../src/survey { MooringSurvey }
 import ./badges { OnDeckBadge, VerdictBadge }
 import ./harbor_day
 import ./layout { ErrorCard, Field, Shell }
@@ -196,28 +197,20 @@ view Preview(part: PartSurvey, next_lift: Date, today: Date, day: Date?, thickne
     <span class="badge warning">"Check the figure"</span>
   } else if day is some(it) and slips.in_day(it, today) is none {
     <Outlook
-      part={part}
+      part={part.with_reading(Measurement { day: it, thickness })}
       next_lift={next_lift}
       today={today}
-      reading={Measurement { day: it, thickness }}
     />
   } else {
     <span class="badge warning">"Check the day"</span>
   }
 }
 
-view Outlook(part: PartSurvey, next_lift: Date, today: Date, reading: Measurement) {
-  live discard = part.details.spec.discard
-  live measurements = part.inspections + [reading]
-  live verdict =
-    wear.verdict(@measurements, part.stays, part.details.spec, part.measure_from, next_lift, today)
-  live good_until = wear.projection(@measurements, part.stays, @discard)?.good_until(@discard)
+view Outlook(part: PartSurvey, next_lift: Date, today: Date) {
+  live verdict = part.verdict(next_lift, today)
 
   <VerdictBadge verdict={@verdict}/>
-  if @verdict is not :worn_out and @good_until is some(day) {
-    <small>"Good until {dates.spelled(day)}"</small>
-  }
-  if @verdict is not :worn_out and doubt(@measurements) is some(reason) {
-    <small class="doubt">{reason}</small>
-  }
+  if @verdict is :worn_out { return }
+  if part.good_until is some(day) { <small>"Good until {dates.spelled(day)}"</small> }
+  if doubt(part.inspections) is some(reason) { <small class="doubt">{reason}</small> }
 }

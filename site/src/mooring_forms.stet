@@ -5,7 +5,6 @@ import locale
 import router
 import time { Date }
 import widgets/dialog
-import ../../share/wear
 import ../../src/moorings { Details }
 import ../../src/survey { MooringSurvey }
 import ./layout { DialogButtons, Field }
@@ -56,11 +55,7 @@ pub view EditMooringDialog(mooring: MooringSurvey, on.close) {
 // Says what a date would mean before it's saved, since an earlier lift may save a part.
 view LiftPreview(mooring: MooringSurvey, lift: Date) {
   live parts = mooring.positions.filter_map(it => it.part)
-  live marked = @parts.filter(part => {
-    wear.verdict(
-      part.inspections, part.stays, part.details.spec, part.measure_from, lift, mooring.today,
-    ).is_marked()
-  })
+  live marked = @parts.filter(it => it.verdict(lift, mooring.today).is_marked())
 
   if @parts.is_empty() { return }
   <p role="status" class="alert" class.danger={not @marked.is_empty()}>

@@ -5,11 +5,11 @@ import text_search
 import widgets/combobox
 import widgets/dialog
 import widgets/toasts
+import ../../share/part_survey { PartSurvey }
 import ../../share/sightings { Whereabouts }
 import ../../share/spelling
 import ../../src/choices { Destination, Slot }
 import ../../src/fitting { Fate }
-import ../../src/survey { PartSurvey }
 import ./badges { OnDeckBadge, VerdictBadge }
 import ./layout { DialogButtons }
 import ./replace_dialog { FateField }

@@ -4,9 +4,10 @@ import editing { Draft }
 import widgets/dialog
 import widgets/toasts
 import ../../share/gear { Kind, Spec }
-import ../../src/parts { PartDetails }
+import ../../share/part_survey { PartDetails, PartSurvey }
+import ../../src/parts
 import ../../src/positions { Listing }
-import ../../src/survey { MooringSurvey, PartSurvey }
+import ../../src/survey { MooringSurvey }
 import ./layout { DialogButtons, Field }
 
 // It stays open, since a mooring's parts are listed one after another.

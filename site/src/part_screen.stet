@@ -1,11 +1,11 @@
 // One part: its chart, how its projection was worked out, and all its readings.
 import icons { Icon }
 import widgets/menus
+import ../../share/part_survey { PartSurvey }
 import ../../share/wear
 import ../../src/account
 import ../../src/logbook
 import ../../src/part_record { Fitting, PartRecord }
-import ../../src/survey { PartSurvey }
 import ./badges { VerdictBadge }
 import ./layout { Shell }
 import ./logbook_screen { History }

@@ -5,8 +5,9 @@ import time { Date }
 import widgets/dialog
 import widgets/menus
 import ../../share/gear { Millimeters }
+import ../../share/part_survey { PartSurvey }
 import ../../share/wear
-import ../../src/survey { PartSurvey, PositionSurvey }
+import ../../src/survey { PositionSurvey }
 import ./badges { VerdictBadge }
 import ./gear_drawing { Gear }
 import ./move_dialog { MoveDialog, put_ashore }

@@ -1,9 +1,9 @@
 // The chart of a part's wear: its inspections, its discard thickness, and its projection to the
 // lift.
 import time { Date }
+import ../../share/part_survey { PartSurvey }
 import ../../share/plot { Plot, Point }
 import ../../share/wear { Trend }
-import ../../src/survey { PartSurvey }
 
 // `next_lift` is none for a part that's ashore, which isn't projected. A small chart has no labels.
 pub view WearChart(part: PartSurvey, today: Date, next_lift: Date?, is_small: Bool = false) {

@@ -2,8 +2,8 @@
 import time { Date }
 import ../../share/afloat
 import ../../share/dates
+import ../../share/part_survey { PartSurvey }
 import ../../share/wear { Basis, Measurement }
-import ../../src/survey { PartSurvey }
 
 // Over a shorter time than this, a tenth of a millimeter's error makes a large difference.
 const days_for_a_fair_rate = 30

@@ -1,0 +1,50 @@
+// What the screens are told about a part, which is all that it takes to judge it for any lift.
+import time { Date }
+import ./afloat { Stays }
+import ./gear { Spec }
+import ./sightings { Whereabouts }
+import ./wear { Measurement, Verdict }
+import ./wording { Tag }
+
+pub data PartDetails { tag: Tag, spec: Spec }
+
+// `inspections` has one measurement for each day, oldest first. `good_until` is the last day on
+// which the part is projected not to be below its discard thickness, if there is one.
+pub data PartSurvey {
+  key id: Text,
+  details: PartDetails,
+  whereabouts: Whereabouts,
+  inspections: List<Measurement>,
+  stays: Stays,
+  measure_from: Date?,
+  good_until: Date?,
+}
+
+pub fn PartSurvey.new(
+  details: PartDetails,
+  whereabouts: Whereabouts,
+  measurements: [Measurement],
+  stays: Stays,
+  measure_from: Date?,
+) -> PartSurvey {
+  discard = details.spec.discard
+  PartSurvey {
+    id: whereabouts.part_id,
+    details,
+    whereabouts,
+    inspections: wear.inspections(measurements),
+    stays,
+    measure_from,
+    good_until: wear.projection(measurements, stays, discard)?.good_until(discard),
+  }
+}
+
+// Its verdict, if it has to last until this lift.
+pub fn PartSurvey.verdict(self, next_lift: Date, today: Date) -> Verdict {
+  wear.verdict(@inspections, @stays, @details.spec, @measure_from, next_lift, today)
+}
+
+// The part as it would be once this reading was saved.
+pub fn PartSurvey.with_reading(self, reading: Measurement) -> PartSurvey {
+  PartSurvey(@details, @whereabouts, @inspections + [reading], @stays, @measure_from)
+}
