@@ -48,3 +48,20 @@ pub fn PartSurvey.verdict(self, next_lift: Date, today: Date) -> Verdict {
 pub fn PartSurvey.with_reading(self, reading: Measurement) -> PartSurvey {
   PartSurvey(@details, @whereabouts, @inspections + [reading], @stays, @measure_from)
 }
+
+// A survey has only a part's inspections, and gives the same verdict as all its readings do.
+pub proof fn survey_is_enough(
+  part: PartSurvey,
+  measurements: [Measurement],
+  next_lift: Date,
+  today: Date,
+) {
+  require part.inspections == wear.inspections(measurements)
+  claim part.verdict(next_lift, today) == wear.verdict(
+    measurements, part.stays, part.details.spec, part.measure_from, next_lift, today,
+  )
+
+  wear.inspections_are_enough(
+    measurements, part.stays, part.details.spec, part.measure_from, next_lift, today,
+  )
+}

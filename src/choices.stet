@@ -103,7 +103,7 @@ export query destinations(
   prove every lift: Date {
     surveyed.verdict(lift, today) == survey.judge(db, part_id, part, lift, today)
   } by {
-    survey.survey_is_enough(db, surveyed, lift, today)
+    part_survey.survey_is_enough(surveyed, db.measurements(part_id), lift, today)
   }
 
   db.moorings.all().to_list().map(((id, mooring)) => Destination {

@@ -121,19 +121,3 @@ pub fn of_part(db: State, id: Str, part: Part, today: Date) -> PartSurvey {
   whereabouts = Whereabouts { part_id: id, last_move: part.last_move }
   PartSurvey(details, whereabouts, db.measurements(id), part.ashore.stays(today), part.measure_from)
 }
-
-// A part's survey gives the same verdict as its saved rows do.
-pub proof fn survey_is_enough(db: State, it: PartSurvey, next_lift: Date, today: Date) {
-  require is_accurate(db, it, today)
-  claim db.parts.row(it.id) is some(part)
-    and it.verdict(next_lift, today) == judge(db, it.id, part, next_lift, today)
-
-  wear.inspections_are_enough(
-    db.measurements(it.id),
-    it.stays,
-    it.details.spec,
-    it.measure_from,
-    next_lift,
-    today,
-  )
-}

@@ -202,8 +202,8 @@ fn take_spare(
   })
 
   spare = spares.remove(at)
-  proof survey.survey_is_enough(_db, spare, lift, today)
-  proof survey.survey_is_enough(_db, spare, lift_once_up, today)
+  proof part_survey.survey_is_enough(spare, _db.measurements(spare.id), lift, today)
+  proof part_survey.survey_is_enough(spare, _db.measurements(spare.id), lift_once_up, today)
   Offer { part_id: spare.id, tag: spare.details.tag }
 }
 
