@@ -4,7 +4,8 @@ import calls { Seen }
 import time { Date }
 import server/backend { Now, ServerZone, User }
 import ../share/part_survey { PartSurvey }
-import ../share/sightings { Opening, Whereabouts }
+import ../share/sightings { Whereabouts }
+import ../share/slots { Occupant, Slot }
 import ../share/wear { Verdict }
 import ./access
 import ./fitting
@@ -69,10 +70,6 @@ spec fn Spare.is_true(self, db: State, position_id: Text, today: Date) -> Bool {
     and survey.is_accurate(db, @part, today)
 }
 
-// `occupant` is the tag of the part that's there now. `to_swap` is that part, unless the one that's
-// being moved has no position to leave it.
-pub data Slot { key id: Text, name: Text, opening: Opening, occupant: Text?, to_swap: Whereabouts? }
-
 // `slots` has the mooring's positions that the part suits.
 pub data Destination {
   key id: Text,
@@ -121,16 +118,13 @@ fn slots_for(db: State, part: Part, mooring_id: Str) -> List<Slot> {
   var slots = List<Slot>()
   for (id, position) in db.positions_on(mooring_id) {
     if part.place == :fitted(id) or not part.spec.suits(position.spec) { continue }
-    found = db.part_at(id)
-    occupant = found.map(((_, there)) => Text(there.tag))
-    to_swap = if part.place is :fitted(_) and found is some((part_id, there)) {
-      Whereabouts { part_id, last_move: there.last_move }
-    } else {
-      none
-    }
+    occupant = db.part_at(id).map(((part_id, there)) => Occupant {
+      part_id,
+      tag: there.tag,
+      last_move: if part.place is :fitted(_) { there.last_move } else { none },
+    })
 
-    opening = db.opening(id)
-    slots.push(Slot { id, name: position.name, opening, occupant, to_swap })
+    slots.push(Slot { id, name: position.name, spec: position.spec, occupant })
   }
 
   slots

@@ -402,7 +402,13 @@ fn expect_same_parts(crew: TestClient, model: Model, piece: Piece) {
     expect offered.may_fit_extra == not slots.is_empty()
     suited = slots.filter(it => piece.suits(it) and piece.spot != :slot(it.id))
     expect offered.slots.map(it => it.id) == suited.map(it => it.id)
-    expect offered.slots.map(it => it.to_swap?.part_id)
+    expect offered.slots.map(it => it.opening()) == suited.map(it => Opening {
+      position_id: it.id,
+      spec: it.spec,
+      occupant_id: model.piece_in(it)?.id,
+    })
+
+    expect offered.slots.map(it => it.occupant?.for_swap()?.part_id)
       == suited.map(it => if piece.spot is :slot(_) { model.piece_in(it)?.id } else { none })
   }
 }

@@ -7,12 +7,13 @@ import widgets/dialog
 import widgets/toasts
 import ../../share/part_survey { PartSurvey }
 import ../../share/sightings { Whereabouts }
+import ../../share/slots { Slot }
 import ../../share/spelling
-import ../../src/choices { Destination, Slot }
+import ../../src/choices { Destination }
 import ../../src/fitting { Fate }
 import ./badges { OnDeckBadge, VerdictBadge }
+import ./fate_field { FateField }
 import ./layout { DialogButtons }
-import ./replace_dialog { FateField }
 
 // `part` is as it was when the dialog opened, so the server can tell if someone else moves it
 // first.
@@ -71,34 +72,30 @@ fn matching(destinations: [Destination], typed: Str) -> List<Destination> {
 
 type Placement = undecided | into(slot: Slot) | extra
 
-// What becomes of the part that's in the way.
-type Answer = scrap | keep | swap
-
 view PlacementForm(part: PartSurvey, destination: Destination, on.close) {
   var placement = Placement.undecided
+  live occupant = if @placement is :into(slot) { slot.occupant } else { none }
 
-  fn put_in(seen: Seen<Whereabouts>, slot: Slot, fate: Answer = :scrap) {
-    // allow(unchecked-edit): The slot was copied when it was chosen.
-    if fate is :swap {
-      other = slot.to_swap else panic("a swap is only offered with another part")
-      await Server.fitting.swap(seen, Seen.of(other))
-    } else {
-      await Server.fitting.fit(
-        seen,
-        Seen.of(slot.opening),
-        if fate is :keep { :keep } else { :scrap },
-      )
-    }
+  // The occupant is either swapped with this part, or sent ashore by the form's `fate`.
+  var is_swap = false
+  live swap_with = if @is_swap { @occupant?.for_swap() } else { none }
+
+  // With no part in the way the question isn't drawn, so its answer starts over.
+  fn choose(chosen: Placement) {
+    @placement = chosen
+    if @occupant is none { @is_swap = false }
   }
 
   <form
     on.submit={
       // allow(unchecked-edit): It was copied when the dialog opened, so no refresh changes it.
       seen = Seen.of(part.whereabouts)
-      match @placement {
-        :undecided => fail calls.invalid("Choose where it goes.")
-        :into(slot) => await put_in(seen, slot, form)
-        :extra => await Server.fitting.fit_as_extra(seen, destination.id)
+      // allow(unchecked-edit): The slot was copied when it was chosen.
+      match (@placement, @swap_with) {
+        (:undecided, _) => fail calls.invalid("Choose where it goes.")
+        (:into(_), some(other)) => await Server.fitting.swap(seen, Seen.of(other))
+        (:into(slot), none) => await Server.fitting.fit(seen, Seen.of(slot.opening()), form)
+        (:extra, _) => await Server.fitting.fit_as_extra(seen, destination.id)
       }
 
       toasts.show("{part.details.tag} is now on {destination.name}.", kind: :success)
@@ -116,12 +113,12 @@ view PlacementForm(part: PartSurvey, destination: Destination, on.close) {
             name="slot"
             aria-label={slot.name}
             checked={@placement == :into(slot)}
-            on.change={@placement = :into(slot)}
+            on.change={choose(:into(slot))}
           />
           <span>
             <strong>{slot.name}</strong>
             <small>
-              if slot.occupant is some(tag) { "In place of {tag}" } else { "Fills the gap" }
+              if slot.occupant is some(it) { "In place of {it.tag}" } else { "Fills the gap" }
             </small>
           </span>
         </label>
@@ -133,7 +130,7 @@ view PlacementForm(part: PartSurvey, destination: Destination, on.close) {
             name="slot"
             aria-label="As an extra part"
             checked={@placement is :extra}
-            on.change={@placement = :extra}
+            on.change={choose(:extra)}
           />
           <span>
             <strong>"As an extra part"</strong>
@@ -145,23 +142,16 @@ view PlacementForm(part: PartSurvey, destination: Destination, on.close) {
     if not destination.may_fit_extra {
       <p class="alert warning">"The harbormaster has to list this mooring's parts first."</p>
     }
-    if @placement is :into(slot) and slot.occupant is not none {
-      <AnswerField part={part.whereabouts} slot={slot}/>
-    }
+    <FateField tag={@occupant?.tag} on.choose={@is_swap = false}>
+      if @occupant?.for_swap() is not none {
+        <label>
+          <input type="radio" name="fate" value="" on.change={@is_swap = true}/>"Swap them"
+        </label>
+      }
+    </FateField>
+    if @swap_with is some(other) { <SwapOutcome part={part.whereabouts} other={other}/> }
     <DialogButtons on.cancel={on.close()}>"Move it"</DialogButtons>
   </form>
-}
-
-// It's only drawn while there's a part in the way, so `is_swap` starts over when the buttons do.
-view AnswerField(part: Whereabouts, slot: Slot) {
-  var is_swap = false
-
-  <FateField
-    tag={slot.occupant}
-    may_swap={slot.to_swap is not none}
-    on.change={@is_swap = value == "swap"}
-  />
-  if @is_swap and slot.to_swap is some(other) { <SwapOutcome part={part} other={other}/> }
 }
 
 view SwapOutcome(part: Whereabouts, other: Whereabouts) {

@@ -9,6 +9,7 @@ import ../../src/choices { Spare }
 import ../../src/fitting
 import ../../src/survey { PositionSurvey }
 import ./badges { VerdictBadge }
+import ./fate_field { FateField }
 import ./layout { DialogButtons, Field }
 
 type Source = new_part | store
@@ -126,20 +127,4 @@ view SpareForm(position: PositionSurvey, spares: List<Spare>, on.done, on.cancel
     <FateField tag={position.part?.details.tag}/>
     <DialogButtons on.cancel={on.cancel()}>"Fit it"</DialogButtons>
   </form>
-}
-
-// Asks what becomes of the part that's in the way, if there is one.
-pub view FateField(tag: Text?, may_swap: Bool = false, ...fieldset) {
-  displaced = tag else return
-
-  <fieldset name="fate" ...>
-    <legend>"What becomes of {displaced}?"</legend>
-    <div class="row" style.column-gap="1.5rem">
-      <label><input type="radio" name="fate" value="scrap" checked/>"Scrap it"</label>
-      <label><input type="radio" name="fate" value="keep"/>"Keep it in the store"</label>
-      if may_swap {
-        <label><input type="radio" name="fate" value="swap"/>"Swap them"</label>
-      }
-    </div>
-  </fieldset>
 }
