@@ -24,7 +24,6 @@ import ./spreadsheet
 import ./state { database }
 import ./work
 
-// To keep one user from filling the server, add `calls_per_tenant` (`stet doc OVERLOAD`).
 pub fn config() -> http.Config {
   http.Config {
     logged_params: ["id"],  // The log shows each mutation's id, so it mustn't be a secret.
@@ -54,7 +53,6 @@ pub fn add(edit router: backend.Router) {
   spreadsheet.add_routes(edit router)
   work.add_routes(edit router)
   backend.add_sign_out(edit router, database)
-  router.background(() => account_mail.send_codes(database))
   router.background(() => account_mail.send_links(database))
 }
 

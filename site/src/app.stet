@@ -1,5 +1,4 @@
-// The page. Each screen is a view with an address. To add one, write it in a file of its own and
-// import that file here.
+// The page. Each screen is a view with an address, and is only served if its file is imported here.
 import calls { CallError }
 import site
 import ./layout { ErrorCard, Layout, Porch }
@@ -15,7 +14,7 @@ import ./reset_screens
 import ./work_screen
 import ./sign_in { SignInForm }
 
-// The page's settings, which an ordinary app leaves as they are.
+// The page uses Stet's default settings, by which an unsaved sheet outlasts a sign-out.
 const config = site.Config {}
 
 // This takes a screen's place if there's no such address, or if a query that the screen awaits is
