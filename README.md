@@ -1,54 +1,107 @@
 # Mooring Check
 
-A harbor's inspection log. The harbormaster lists each mooring's parts, their discard thicknesses and
-its next lift. Deckhands enter readings, and replace, move and swap parts. The app charts each part's wear,
-projects it by two lines, and makes a work list of what won't last until the lift. One line runs through
-the last two inspections. The other, the steady line, spans at least 90 days afloat, and leaves out stays
-in the store or as scrap. NOTES.md has the rules, and who may do what.
+Mooring Check is a harbor's inspection log. It says which parts of each mooring have to be replaced before that
+mooring is next lifted.
 
-On lift day, someone raises the mooring, and its parts are then judged by the lift after. The crew measures
-and replaces them until nothing is outstanding, and signs it off, which saves a record. The work list
-looks 60 days ahead, for what to order. A lift goes by the day on which its raising was entered, and earlier
-readings don't count for it, so enter it on the day.
+A mooring is a string of chains and shackles that holds a boat, and it wears thin underwater. The harbormaster
+lists each mooring's parts, the thickness at which each has to be discarded, and the date of the next lift.
+Deckhands enter thickness readings, and replace, move and swap parts. The app charts each part's wear and projects
+it forward. It marks any part that won't last until the lift, and puts it on a work list.
 
-A sheet's figures and their day stay on the phone until they're saved, canceled or discarded, for up to six months.
-They come back after a reload, a closed tab or a link, with a notice that they haven't been saved. So "Enter
-readings" goes on with an unsaved sheet, and its "Discard" starts a new one. They outlast a sign-out, and only come
-back for the same account.
+It's a web app with a server of its own, and the whole crew signs in to it. NOTES.md has its rules, and says who
+may do what. Read its [limits](#limits) before you rely on a verdict.
 
-With no signal, the page tells the harbor's day by the time that has passed on the phone since it last heard from
-the server, to within about ten seconds. The phone's time zone makes no difference, and nor does a clock that was
-already wrong. But if the phone's clock is changed while there's no signal, the day can be wrong, so check it before
-you save. Saving and reloading both need a signal.
-
-To swap two fitted parts, move one into the other's position and choose "Swap them". Both move in one step,
-so neither mooring has a gap. Each has to suit its new position, and neither can be worn out.
-
-Equal readings 90 days afloat apart show no wear, however thin the part. A chain that reads 18.0, then 14.0
-a year later, and then 14.0 after 90 more days is "Sound", though it's right at its discard thickness.
-
-Stays go by the dates on which the moves were entered, so enter each move on the day that it's made.
-A stay that began before the app recorded stays counts as afloat, which can make that part's wear look
-slower than it is. Once a stay, a lift or a lift interval is saved, a release from before those were
-recorded won't start on the data, so take a backup before you upgrade.
-
-## Starting it
-It's written in Stet, and needs Node 22.15 or later for its tests and for `--watch`.
+## A first lift
+You need Stet, and Node 22.15 or later. Start the server from this folder.
 
     ADMIN_EMAIL=you@example.com ADMIN_PASSWORD=a-long-password stet run --watch
 
-Open http://127.0.0.1:8081, sign in, add a mooring, and invite the others under Crew. `stet run` prints
-their invitations in place of mailing them. It also starts with no settings, but nobody can sign in until
-there's an admin. Admins give out roles, and can demote or disable each other.
+Open http://127.0.0.1:8081, and sign in with that address and password. You're now an admin, who can do all that a
+harbormaster can. Parts and readings can't be deleted, so don't try this on a real harbor's data.
 
-    stet prove             # proves the claims
-    stet test --scripts    # runs the tests, and then the built server
-    stet accept            # records the saved types, after they change
+1. **List a mooring.** Press "Add a mooring". Name it `A1`, set "Next lift" to a year from today, and press "Add".
+2. **List its chain.** Press "List parts". Enter `Riser` as the position, `C-1` as the tag, `19` as the thickness
+   when new and `14` under "Discard below". Press "Add part", and then "Done".
+3. **Enter last year's reading.** Press "Enter readings". Set the day to a year ago, type `18` beside C-1, and press
+   "Save readings". One reading shows no wear, so the chain says "Can't project yet".
+4. **Enter today's reading.** Press "Enter readings" again, leave the day as it is, and type `15`. The chain has lost
+   3 mm in a year and has 1 mm to spare, so the sheet says "Replace: won't last". Press "Save readings".
+5. **See it on the work list.** Press "Work list". Under A1 it says "Replace C-1", and "None in the store".
+6. **Raise the mooring.** Press "A1", and then "Raise mooring". The lift is now under way, and C-1 is outstanding.
+7. **Replace the chain.** Press "Replace" in the Riser's row. Enter `C-2` as the tag and `19` as today's thickness,
+   and press "Fit it". C-1 is scrapped, and the screen says "Nothing is outstanding."
+8. **Sign off.** Press "Sign off". The lift's record appears under "Signed-off lifts", and the work list says
+   "Nothing to do".
+
+To bring in the others, invite them under "Crew". `stet run` prints their invitations in place of mailing them.
+Admins give out roles, and can demote or disable each other.
+
+## Using it
+**A part's wear is projected by two lines.** One runs through its last two inspections, and shows a sudden turn for
+the worse. The other is its steady line, which spans at least 90 days afloat and leaves out its stays in the store or
+as scrap. The part is marked if either line falls below its discard thickness by the next lift.
+
+**On lift day,** someone raises the mooring, and its parts are then judged by the lift after. The crew measures and
+replaces them until nothing is outstanding, and then signs off. The work list looks 60 days ahead, for what to order.
+
+**To swap two fitted parts,** move one into the other's position and choose "Swap them". Both move in one step, so
+neither mooring has a gap.
+
+**An unsaved sheet stays on the phone** until it's saved, canceled or discarded. Its figures and their day come back
+after a reload, a closed tab or a link, with a notice. So "Enter readings" goes on with that sheet, and "Discard"
+empties it. It outlasts a sign-out, and only comes back for the same account.
+
+## Limits
+### What a verdict can miss
+- An equal or nearly equal reading, 90 days afloat later, can clear a mark, however thin the part is. A chain that's
+  discarded below 14.0 and reads 18.0, then 15.0 a year later, won't last. If it reads 14.9 after 90 more days, it's "Sound".
+- Time ashore that wasn't entered counts as afloat, which hides wear. So does a stay that began before the app
+  recorded stays. Stays go by the dates on which the moves were entered, so enter each move on the day that it's made.
+- One old low reading can condemn a chain that isn't wearing, since its steady line runs on from that reading.
+- Age alone never marks a part that has too few readings to project.
+
+### What it takes on trust
+- A deckhand can strike out their own low reading, measure again and sign off. The part's screen and the logbook
+  still show that reading, but the lift's record doesn't.
+- An invitation still works after its sender is disabled, so withdraw any that shouldn't.
+- A logbook entry shows its author's present name, and two names can be made to look alike, as NOTES.md explains.
+
+### Dates and the sheet
+- A lift goes by the day on which its raising was entered, and earlier readings don't count for it. Enter it on the day.
+- An unsaved sheet stays on the phone for up to six months. It keeps its old day, even for figures that are typed
+  months later. If you type on it and then press "Discard", that day stays too, until you leave or reload the page.
+- Saving and reloading both need a signal. With none, the page tells the harbor's day by the time that has passed on
+  the phone, to within about ten seconds. The phone's time zone makes no difference, and nor does a clock that was
+  already wrong. But if its clock is changed while there's no signal, the day can be wrong, so check it before you save.
+
+### The work list
+- A mooring's jobs get their spares from the buoy down, and not by need. The lightest spare is chosen by its discard
+  thickness alone, whatever its size.
+- The coming lifts don't count gaps, so one with a gap can say "Nothing to order so far."
+
+### What the screens say
+- Until the server answers, the dialogs say that no spare or mooring exists.
+- A mooring can say "no wear has been measured yet" of a chain whose wear has leveled off.
+- The spreadsheet writes the tag C-1 as 'C-1.
+- Once a mooring is removed, no screen shows its signed-off lifts.
+
+### What can be entered
+- A thickness is from 0.1 to 200 mm, with at most one decimal place, so "17.50" is refused.
+- A reading is refused if it's over a fifth thicker than the part was when new, or is 30 years old or more. So is a
+  lift that's 10 years or more from today.
+- A tag has at most 24 characters, a mooring's or a position's name 40, a boat's 80 and a person's 100. A note or a
+  sign-off's reason has at most 500.
+
+### Upgrading
+- Once a stay, a lift or a lift interval is saved, a release from before those were recorded won't start on the data.
+  Take a backup before you upgrade.
 
 ## What's proved
-The proofs are about the server: what it tells the screens, and which changes it accepts. The page is only
-tested. Below, a reading that's been struck out doesn't count, and a part is *marked* if it's worn out, won't
-last or is near discard. A part *suits* a position of its kind that lists no higher a discard thickness than its own.
+Stet's prover has shown that this section holds for every input, apart from what it calls only tested. It's about the
+server: which verdict a part gets, what the screens are told, and which changes are accepted. The page is only tested.
+
+Below, a reading that's been struck out doesn't count, and a part is *marked* if it's worn out, won't last or is near
+discard. A part *suits* a position of its kind that lists no higher a discard thickness than its own.
 
 ### A part's verdict
 A part gets the first of these that applies.
@@ -125,13 +178,12 @@ is refused. A part keeps its readings through a fitting or a swap, and one that 
 - That these changes are accepted, that an edit saves what was typed, and that positions can be reordered, is only tested.
 
 ### What nobody can do
-Each of these is also checked as a change is saved.
+These are also checked as each change is saved. Nobody can
 - delete a part or a reading, move a reading to another part, or enter one in someone else's name
 - change a reading, other than to strike it out as its author or a harbormaster
-- change or delete a logbook entry. It shows its author's present name, though, so that follows a change of name.
+- change or delete a logbook entry
 - move a part without a new logbook entry about it
-- change or delete a signed-off lift's record, or add one other than as that lift ends. Once its mooring is
-  removed, though, no screen shows it.
+- change or delete a signed-off lift's record, or add one other than as that lift ends
 - remove a mooring that's on deck, or raise it again
 - set the day from which a part needs a reading other than by a sign-off, or move it earlier
 - put a part ashore without a stay, fit it without ending that stay, or lose one of its earlier stays
@@ -157,36 +209,42 @@ are proved to give an answer. What's said above of the other screens holds whene
 - No call of any kind saves a deckhand's sign-off with something outstanding. That's proved only of the call that signs off.
 
 ## What's only tested
-- All that the page does. That includes reading a typed figure, sending the answer that was chosen in a dialog,
-  and saying what a harbormaster was shown. It also includes the charts, a mooring's "Good until", and the
+- All that the page does is only tested. That includes reading a typed figure, sending the answer that was chosen in a
+  dialog, and saying what a harbormaster was shown. It also includes the charts, a mooring's "Good until", and the
   verdicts that are previewed on the sheet and for a new lift date.
-- The words that go with an answer: the names of moorings, places and people, logbook entries, refusals, and the
+- So are the words that go with an answer: the names of moorings, places and people, logbook entries, refusals, and the
   sentences that say what's outstanding.
-- Which line is shown on a tie, the order of a mooring's positions, and where a part is offered, including as an
-  extra or for a swap.
-- That strangers see nothing, that nobody joins uninvited or takes a name that's in use, and that deckhands
-  can't see email addresses.
-- Which names and tags count as the same, and so whether a new part's tag is free.
-- That each step of a lift is logged, and that the parts list and the move dialog say which moorings are on deck.
-- That a sign-off's reason is refused if it's over 500 characters, and that a longer one from before is shown whole.
-- What the sheet is told of parts that have been taken off, of a mooring that's been removed, and of the time.
-- The spreadsheet of readings.
-- Calls that arrive at the same moment, lost replies, crashes and failing disks.
+- Tests alone show that strangers see nothing, that nobody joins uninvited or takes a name that's in use, and that
+  deckhands can't see email addresses.
+- They check which names and tags count as the same, and so whether a new part's tag is free.
+- They check which line is shown on a tie, the order of a mooring's positions, and where a part is offered, including
+  as an extra or for a swap.
+- They check that each step of a lift is logged, and that the parts list and the move dialog say which moorings are on deck.
+- They check that a sign-off's reason is refused if it's too long, and that a longer one from before is shown whole.
+- They check the spreadsheet of readings, and what the sheet is told of the time, of parts that have been taken off and
+  of a mooring that's been removed.
+- They try calls that arrive at the same moment, lost replies, crashes and failing disks.
 
 src/model.tests has the crew do random work on the whole server and on a plain model, and compares what's
 accepted and what each query says. src/histories.tests compares the arithmetic with that model on many more
-histories. test/large_harbor.mjs runs the built server with 300 moorings and 18,000 readings.
+histories. test/large_harbor.mjs runs the built server with 300 moorings and 18,000 readings. src/readme.tests follows
+the first lift above.
 
-Three tests draw cases for the sheet. src/open_sheet.tests changes the parts and the mooring behind it, and expects
-each figure to be saved with its part. src/typed_figures.tests types figures in six languages, and expects a verdict
-for just those that are saved. src/offline_day.tests types round midnight, in several time zones and with no signal.
+Three tests draw cases for the sheet. src/sheet_random_upsets.tests changes the parts and the mooring behind it, and
+expects each figure to be saved with its part. src/sheet_previews.tests types figures in six languages, and expects a
+verdict for just those that are saved. src/sheet_day.tests types round midnight, in several time zones and with no signal.
 
-## Finding your way
-- share/ has the arithmetic, which both sides use. Start with wear.stet. afloat.stet counts days afloat.
-- src/ is the server. state.stet has the saved data and its rules, and fitting.stet moves and swaps parts.
+## Working on it
+    stet test --scripts    # runs the tests, and then the built server
+    stet prove             # proves the claims
+    stet accept            # records the saved types, after they change
+
+- share/ has what both sides use. Start with wear.stet, which has the arithmetic. afloat.stet counts days afloat.
+- src/ is the server. state.stet has the saved data and its rules, and fitting.stet fits parts and takes them off.
   lifts.stet raises moorings and signs them off. truth.stet has what the queries' claims compare their answers with.
 - site/src/ is the page, which starts in app.stet. harbor_day.stet keeps the harbor's day while there's no signal.
 - No table is private, since the whole crew sees the same harbor. Email addresses aren't in its tables.
+- AGENTS.md says what a change has to keep to, and where the tests and their helpers are.
 
 The page uses Stet's look, data tables, sortable list, dialogs, tabs, menus, combobox, toasts, tooltips and drafts.
 The charts are drawn by hand, as Stet has no part for them. It leaves out these:
@@ -203,6 +261,6 @@ For a hosting service, run `stet release --verify --target x86_64-linux-gnu` and
 - HOST=0.0.0.0 serves other machines, and PORT is 8080 by default. HOSTS lists the names that people call it by, separated by commas, such as moorings.example.com or a router's nas.lan or nas.fritz.box. The server refuses any other, apart from an address or a local name such as localhost.
 - STET_BEHIND_PROXY=https says that a proxy in front of it handles TLS. With no proxy, as on a local network, set it to `none`. Passwords and cookies then travel unencrypted.
 - DATA is the folder that it saves in, which has to be on a disk that lasts. After the first start, set DATA_THERE=1, so that it won't start empty if that disk is missing. Back it up with `out/backup --from FOLDER --to NEW_FOLDER`, and never with cp.
-- ADMIN_EMAIL and ADMIN_PASSWORD add an admin. Use an address that's yours, since its mail can reset the password. If no admin can sign in, a new address adds another.
+- ADMIN_EMAIL and ADMIN_PASSWORD add an admin. Use an address that's yours, since its mail can reset the password. Nobody can sign in until there's an admin. If none can, a new address adds another.
 - SMTP is the mail relay's HOST:PORT, and SMTP_LOGIN is user:password@HOST if it needs a login. MAIL_FROM is the sender's address, and SITE_URL is where a mail's links lead.
 - TZ is the harbor's time zone, such as Europe/Oslo, which decides what day it is.
