@@ -21,13 +21,14 @@ pub data PartSurvey {
 }
 
 pub fn PartSurvey.new(
-  details: PartDetails,
-  whereabouts: Whereabouts,
+  take details: PartDetails,
+  take whereabouts: Whereabouts,
   measurements: [Measurement],
-  stays: Stays,
+  take stays: Stays,
   measure_from: Date?,
 ) -> PartSurvey {
   discard = details.spec.discard
+  good_until = wear.projection(measurements, stays, discard)?.good_until(discard)
   PartSurvey {
     id: whereabouts.part_id,
     details,
@@ -35,7 +36,7 @@ pub fn PartSurvey.new(
     inspections: wear.inspections(measurements),
     stays,
     measure_from,
-    good_until: wear.projection(measurements, stays, discard)?.good_until(discard),
+    good_until,
   }
 }
 
